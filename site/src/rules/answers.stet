@@ -1,0 +1,142 @@
+// The questionnaire as it has been filled in so far. Everything is kept as it was typed, and a
+// question that hasn't been answered is none, so that the page never has to guess.
+import json { Json }
+import unicode
+import ./design { Complication, Scale }
+import ./nouns { Noun, singular }
+
+pub const max_levels = 4
+pub const max_factors = 3
+pub const max_groups = 6
+
+// One kind of thing, such as the plants. `spread` lists how many are in each thing of the level
+// above, and `shares` how many of those got each treatment. Each is none if they're all equal.
+pub data Level is Json {
+  many: Text = "",
+  one: Text = "",
+  total: Text = "",
+  spread: Text? = none,
+  shares: Map<Text, Text>? = none,
+}
+
+pub type RepeatKind = once | readings | over_time | in_turn
+pub RepeatKind is Json
+
+// `level` is the innermost one whose things were the same each time.
+pub data Repeats is Json {
+  kind: RepeatKind? = none,
+  times: Text = "",
+  occasions: Text = "",
+  level: Size? = none,
+}
+
+pub type Origin = assigned | observed | number
+pub Origin is Json
+
+// `is_kept` says that, where other treatments were taken in turn, this one never changed.
+pub data Treatment is Json {
+  name: Text = "",
+  origin: Origin = :assigned,
+  groups: List<Text> = ["", ""],
+  level: Size? = none,
+  is_kept: Bool = false,
+} where 2 <= groups.size <= max_groups
+
+// The levels run from the outermost to the one that was measured.
+pub data Answers is Json {
+  outcome: Text = "",
+  scale: Scale? = none,
+  levels: List<Level> = [Level {}],
+  has_nothing_outside: Bool = false,
+  repeats: Repeats = Repeats {},
+  treatments: List<Treatment> = [Treatment {}],
+  complications: List<Complication> = [],
+} where 1 <= levels.size <= max_levels and treatments.size <= max_factors
+
+// A name that's left blank gets a stand-in, since names don't affect the analysis.
+pub fn name_or(typed: Str, stand_in: Str) -> Text {
+  name = unicode.trim(typed).words().list().join(" ")
+  if name.is_empty() { stand_in } else { name }
+}
+
+pub fn Answers.noun(self, level: Size) -> Noun {
+  stand_in = ["things", "groups", "clusters", "sites"][@levels.size - 1 - level]
+  many = name_or(@levels[level].many, stand_in)
+  Noun { one: name_or(@levels[level].one, singular(many)), many }
+}
+
+pub fn Answers.treatment_name(self, index: Size) -> Text {
+  name_or(@treatments[index].name, "treatment {index + 1}")
+}
+
+pub fn Treatment.group_names(self) -> List<Text> {
+  List.filled_by(@groups.size, group => name_or(@groups[group], "group {group + 1}"))
+}
+
+// The level that an answer names. If there's only one, it doesn't have to be named.
+pub fn Answers.chosen_level(self, choice: Size?) -> Size? {
+  if @levels.size == 1 { return 0 }
+  level = try choice
+  if level < @levels.size { level } else { none }
+}
+
+// Whether new things of this level were taken each time.
+pub fn Answers.is_fresh(self, level: Size) -> Bool {
+  if @repeats.kind is not some(:over_time | :in_turn) { return false }
+  @chosen_level(@repeats.level) is some(followed) and level > followed
+}
+
+pub fn Answers.is_in_turn(self, treatment: Treatment) -> Bool {
+  @repeats.kind == :in_turn and treatment.origin == :assigned and not treatment.is_kept
+}
+
+// A new level may be the one that was really treated, or followed, so those are asked again.
+pub fn Answers.insert_level(edit self, position: Size) {
+  @levels.insert(position, Level {})
+  @forget_counts_within_parent(position + 1)
+  if position == 0 { @has_nothing_outside = false }
+  @repeats.level = none
+  for edit treatment in @treatments { treatment.level = none }
+}
+
+pub fn Answers.remove_level(edit self, position: Size) {
+  _ = @levels.remove(position)
+  @forget_counts_within_parent(position)
+  if position == 0 { @has_nothing_outside = false }
+  @repeats.level = after_removal(@repeats.level, position)
+  for edit treatment in @treatments { treatment.level = after_removal(treatment.level, position) }
+}
+
+fn after_removal(choice: Size?, removed: Size) -> Size? {
+  level = try choice
+  if level == removed { none } else if level > removed { level - 1 } else { level }
+}
+
+fn Answers.forget_counts_within_parent(edit self, position: Size) {
+  if position >= @levels.size { return }
+  @levels[position].spread = none
+  @levels[position].shares = none
+}
+
+pub fn Answers.remove_treatment(edit self, index: Size) {
+  _ = @treatments.remove(index)
+  @clear_shares()
+}
+
+pub fn Answers.remove_group(edit self, index: Size, group: Size) {
+  _ = @treatments[index].groups.remove(group)
+  @clear_shares()
+}
+
+// Shares are filed by the positions of treatments and groups, so a removal would hand them to the
+// wrong ones. They're emptied and not set to none, which would mean that the groups are equal.
+fn Answers.clear_shares(edit self) {
+  for edit level in @levels {
+    if level.shares is not none { level.shares = Map() }
+  }
+}
+
+pub fn Answers.set_complication(edit self, complication: Complication, applies: Bool) {
+  @complications.retain(other => other != complication)
+  if applies { @complications.push(complication) }
+}
