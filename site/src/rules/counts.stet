@@ -1,0 +1,175 @@
+// Reads the numbers in the answers. Where they don't settle a count exactly, it asks for more.
+import ./answers { Answers }
+
+// The page lays out every measurement, and has to do that between two keystrokes.
+pub const max_measurements = 50_000
+
+pub type Question = outcome | nesting | repeats | treatments
+
+// Something that has to be answered or corrected before the design is known.
+pub data Gap { question: Question, request: Text }
+
+pub fn parse_count(text: Str) -> Size? { Size.of(try text.trim().parse_digits(10)) }
+
+// A total may be written as 1,200, but "5,4" isn't one.
+fn parse_total(text: Str) -> Size? {
+  count = try parse_count(text.replace(",", ""))
+  if text.has(',') and text.trim() != count.with_commas() { none } else { count }
+}
+
+// Reads either one count for all of the parents, or a list with a count for each.
+fn per_parent(text: Str, parents: Size) -> List<Size>? {
+  var counts = List<Size>()
+  for word in text.replace(",", " ").words() {
+    count = try parse_count(word)
+    if count > max_measurements { return none }
+    counts.push(count)
+  }
+
+  if counts.size == 1 { return List.filled(parents, counts[0]) }
+  if counts.size == parents { counts } else { none }
+}
+
+pub fn too_large(question: Question) -> Gap {
+  Gap {
+    question,
+    request: "This page can lay out {max_measurements.with_commas()} measurements at most. Describe a part of the study, or ask a statistician.",
+  }
+}
+
+pub fn total(answers: Answers, level: Size) -> Size {
+  request = "Say how many {answers.noun(level).many} there were, as a whole number from 1 up."
+  count = parse_total(answers.levels[level].total) else fail Gap { question: :nesting, request }
+  if count == 0 { fail Gap { question: :nesting, request } }
+  if count > max_measurements { fail too_large(:nesting) }
+  count
+}
+
+// How many things of this level each thing of the level above holds.
+pub fn spread(answers: Answers, level: Size) -> List<Size> {
+  count = total(answers, level)
+  if level == 0 { return [count] }
+
+  parents = total(answers, level - 1)
+  (inner, outer) = (answers.noun(level), answers.noun(level - 1))
+  if count < parents {
+    fail nesting_gap(
+      "There are fewer {inner.many} than {outer.many}. Give the number of {inner.many} in all of the {outer.many} together."
+    )
+  }
+
+  typed = answers.levels[level].spread else {
+    if count % parents == 0 { return List.filled(parents, count / parents) }
+    fail nesting_gap(
+      "{inner.counted(count)} don’t divide evenly among {outer.counted(parents)}. List how many each {outer.one} had."
+    )
+  }
+
+  request = "List how many {inner.many} each {outer.one} had: {parents.with_noun("number", "numbers")}, from 1 up."
+  held = per_parent(typed, parents) else fail nesting_gap(request)
+  if held.has(0) { fail nesting_gap(request) }
+  if held.sum() != count {
+    fail nesting_gap(
+      "The list adds up to {inner.counted(held.sum())}, but the total is {count.with_commas()}."
+    )
+  }
+
+  held
+}
+
+fn nesting_gap(request: Str) -> Gap { Gap { question: :nesting, request } }
+
+pub fn treatment_gap(request: Str) -> Gap { Gap { question: :treatments, request } }
+
+// The level whose things a treatment divides into groups, or none if it isn't placed or was taken
+// in turn. To treat the only plant in a pot is to treat the pot, so such a treatment moves outward.
+pub fn home_level(answers: Answers, index: Size) -> Size? {
+  treatment = answers.treatments[index]
+  if answers.is_in_turn(treatment) { return none }
+
+  var level = try answers.chosen_level(treatment.level)
+  while level > 0 and is_alone_in_parent(answers, level) { level -= 1 }
+  level
+}
+
+fn is_alone_in_parent(answers: Answers, level: Size) -> Bool {
+  answers.is_fresh(level) == answers.is_fresh(level - 1)
+    and parse_total(answers.levels[level].total) is some(count)
+    and parse_total(answers.levels[level - 1].total) == count
+}
+
+// One group from each treatment that divides a level. `groups` maps each treatment to its group,
+// and `key` is what the combination's share is filed under.
+pub data Combination { key: Text = "", names: List<Text> = [], groups: Map<Size, Size> = Map() }
+
+pub fn Combination.label(self) -> Text { @names.join(" + ") }
+
+pub fn combinations(answers: Answers, level: Size) -> List<Combination> {
+  var found: List<Combination> = [Combination {}]
+  for index, treatment in answers.treatments {
+    if treatment.origin == :number or home_level(answers, index) != level { continue }
+    names = treatment.group_names()
+    found = found.flat_map(
+      start => List.filled_by(names.size, group => start.with_group(index, group, names[group]))
+    )
+  }
+
+  found
+}
+
+fn Combination.with_group(self, treatment: Size, group: Size, name: Str) -> Combination {
+  var longer = Combination { ..self, key: "{@key}{treatment}:{group};" }
+  longer.names.push(name)
+  longer.groups[treatment] = group
+  longer
+}
+
+// For each thing of the level above, how many of its things have each combination.
+pub fn shares(answers: Answers, level: Size) -> List<List<Size>> {
+  held = spread(answers, level)
+  kinds = combinations(answers, level)
+  if answers.levels[level].shares is some(typed) and kinds.size > 1 {
+    return typed_shares(answers, level, typed, held)
+  }
+
+  if held.first_where(count => count % kinds.size != 0) is some(odd) {
+    place = if level == 0 { "" } else { " in one {answers.noun(level - 1).one}" }
+    fail treatment_gap(
+      "{answers.noun(level).counted(odd)}{place} can’t make {kinds.size} equal groups. Say how many were in each."
+    )
+  }
+
+  held.map(count => List.filled(kinds.size, count / kinds.size))
+}
+
+fn typed_shares(
+  answers: Answers,
+  level: Size,
+  typed: Map<Text, Text>,
+  held: [Size],
+) -> List<List<Size>> {
+  things = answers.noun(level)
+  var rows = List.filled(held.size, List<Size>())
+  for kind in combinations(answers, level) {
+    place = if level == 0 { "" } else { " in each {answers.noun(level - 1).one}" }
+    counts = per_parent(typed.get(kind.key) else "", held.size)
+      else fail treatment_gap("Say how many {things.many}{place} were in “{kind.label()}”.")
+    for parent, count in counts { rows[parent].push(count) }
+  }
+
+  for parent, row in rows {
+    if row.sum() == held[parent] { continue }
+    holder = if level == 0 { "the study" } else { "{answers.noun(level - 1).one} {parent + 1}" }
+    fail treatment_gap(
+      "The groups add up to {things.counted(row.sum())}, but {holder} has {held[parent].with_commas()}."
+    )
+  }
+
+  rows
+}
+
+expect parse_total(" 1,200 ") == 1200 and parse_total("5,4") is none and parse_total("-3") is none
+
+expect per_parent("5", 2) == [5, 5]
+  and per_parent("5, 4", 2) == [5, 4]
+  and per_parent("5 4", 3) is none
