@@ -1,0 +1,183 @@
+// Builds the design that the answers describe, or fails with the first Gap in them.
+import unicode
+import ./answers { Answers, name_or }
+import ./counts { Gap, treatment_gap }
+import ./dealing { deal }
+import ./design { Design, Factor, FactorKind, Outcome, combination_count }
+import ./nesting { Nesting, Tier, TierKind }
+import ./nouns { Noun }
+
+type Draft { tiers: List<Tier> = [], factors: List<Factor> = [] }
+
+pub fn reconstruct(answers: Answers) -> Design {
+  scale = answers.scale
+    else fail Gap { question: :outcome, request: "Say what kind of value each measurement is." }
+  check_nesting(answers)
+  repeat = read_repeat(answers)
+  check_treatments(answers)
+
+  var draft = Draft {}
+  for level in 0..answers.levels.size { draft.add_level(answers, level) }
+  if repeat is some(found) { draft.add_repeat(found) }
+
+  Design {
+    outcome: Outcome { name: name_or(answers.outcome, "outcome"), scale },
+    nesting: Nesting { tiers: draft.tiers },
+    factors: draft.factors,
+    complications: answers.complications,
+  }
+}
+
+fn check_nesting(answers: Answers) {
+  for level in 0..answers.levels.size { _ = counts.spread(answers, level) }
+  if not answers.has_nothing_outside {
+    request = "Say whether the {answers.noun(0).many} were grouped or paired in anything bigger."
+    fail Gap { question: :nesting, request }
+  }
+}
+
+fn check_treatments(answers: Answers) {
+  for index, treatment in answers.treatments {
+    _ = placed_level(answers, index)
+    keys = treatment.group_names().map(name => unicode.lower(name))
+    if treatment.origin != :number and Set.of(keys).size < keys.size {
+      fail treatment_gap("Give each group of {answers.treatment_name(index)} a different name.")
+    }
+  }
+}
+
+fn placed_level(answers: Answers, index: Size) -> Size {
+  answers.chosen_level(answers.treatments[index].level)
+    else fail treatment_gap("Say which things {answers.treatment_name(index)} applies to.")
+}
+
+// The factor for a treatment, with nothing assigned yet.
+fn factor_for(answers: Answers, index: Size, tier: Size, given_to: Size) -> Factor {
+  treatment = answers.treatments[index]
+  kind: FactorKind = match treatment.origin {
+    :assigned => :treatment
+    :observed => :observed
+    :number => :number
+  }
+
+  groups = if kind == :number { List<Text>() } else { treatment.group_names() }
+  Factor { name: answers.treatment_name(index), kind, groups, tier, given_to }
+}
+
+fn Draft.add_level(edit self, answers: Answers, level: Size) {
+  units = deal(counts.shares(answers, level))
+  @tiers.push(Tier { noun: answers.noun(level), parents: units.map(unit => unit.parent) })
+
+  combinations = counts.combinations(answers, level)
+  for index in 0..answers.treatments.size {
+    if counts.home_level(answers, index) != level { continue }
+    assignment = units.filter_map(unit => combinations[unit.combination].groups.get(index))
+    @factors.push(Factor { ..factor_for(answers, index, level, level), assignment })
+  }
+}
+
+// Each thing of `level` was gone back to `times` times, and `factors` tell those times apart.
+type Repeat { kind: TierKind, noun: Noun, level: Size, times: Size, factors: List<Factor> = [] }
+
+fn read_repeat(answers: Answers) -> Repeat? {
+  kind =
+    answers.repeats.kind else fail repeat_gap("Say whether anything was measured more than once.")
+  match kind {
+    :once => none
+    :readings => Repeat {
+      kind: :readings,
+      noun: Noun.from_plural("readings"),
+      level: answers.levels.size - 1,
+      times: times_measured(answers),
+    }
+    :over_time => repeat_over_time(answers)
+    :in_turn => repeat_in_turn(answers)
+  }
+}
+
+fn repeat_over_time(answers: Answers) -> Repeat {
+  (times, level) = (times_measured(answers), followed_level(answers))
+  noun = Noun.from_plural(name_or(answers.repeats.occasions, "visits"))
+  groups = List.filled_by(times, time => "{time + 1}")
+  factor = Factor { name: noun.one, kind: :time, groups, tier: level + 1, given_to: level }
+  Repeat { kind: :occasions, noun, level, times, factors: [factor] }
+}
+
+fn repeat_in_turn(answers: Answers) -> Repeat {
+  level = followed_level(answers)
+  var factors = List<Factor>()
+  for index, treatment in answers.treatments {
+    if not answers.is_in_turn(treatment) { continue }
+    given_to = placed_level(answers, index)
+    if given_to > level {
+      fail treatment_gap(
+        "The {answers.noun(given_to).many} were new each time, so they can’t have had every {answers.treatment_name(index)} in turn."
+      )
+    }
+
+    factors.push(factor_for(answers, index, level + 1, given_to))
+  }
+
+  if factors.is_empty() { fail treatment_gap("Say which treatment was taken in turn.") }
+  Repeat {
+    kind: :turns,
+    noun: Noun.from_plural("turns"),
+    level,
+    times: combination_count(factors),
+    factors,
+  }
+}
+
+fn times_measured(answers: Answers) -> Size {
+  gap = repeat_gap("Say how many times each was measured, as a whole number from 2 up.")
+  times = counts.parse_count(answers.repeats.times) else fail gap
+  if times < 2 { fail gap }
+  if times > counts.max_measurements { fail counts.too_large(:repeats) }
+  times
+}
+
+fn followed_level(answers: Answers) -> Size {
+  answers.chosen_level(answers.repeats.level)
+    else fail repeat_gap("Say which things were the same each time.")
+}
+
+fn repeat_gap(request: Str) -> Gap { Gap { question: :repeats, request } }
+
+// Puts a tier of repeats inside the followed things, and copies all that they hold for each repeat.
+// Every unit of the first repeat comes before any of the second, which is the order of measuring.
+fn Draft.add_repeat(edit self, repeat: Repeat) {
+  (level, times) = (repeat.level, repeat.times)
+  sizes = @tiers.map(tier => tier.parents.size)
+  if sizes[sizes.size - 1] * times > counts.max_measurements { fail counts.too_large(:repeats) }
+
+  for inner in level + 1..sizes.size {
+    once = @tiers[inner].parents
+    @tiers[inner].parents = List.filled_by(
+      times * once.size,
+      unit => unit / once.size * sizes[inner - 1] + once[unit % once.size],
+    )
+  }
+
+  for edit factor in @factors {
+    if factor.tier > level { factor = repeated(factor, times) }
+  }
+
+  followed = sizes[level]
+  parents = List.filled_by(times * followed, unit => Size(unit % followed))
+  @tiers.insert(level + 1, Tier { kind: repeat.kind, noun: repeat.noun, parents })
+
+  // The number of a repeat is written with a digit for each factor, which is that factor's group.
+  var stride = times * followed
+  for factor in repeat.factors {
+    stride /= factor.groups.size
+    assignment = List.filled_by(times * followed, unit => Size(unit / stride % factor.groups.size))
+    @factors.push(Factor { ..factor, assignment })
+  }
+}
+
+// A factor of things that were new each time, which are now a tier further in.
+fn repeated(factor: Factor, times: Size) -> Factor {
+  once = factor.assignment
+  assignment = List.filled_by(times * once.size, unit => once[unit % once.size])
+  Factor { ..factor, tier: factor.tier + 1, given_to: factor.tier + 1, assignment }
+}

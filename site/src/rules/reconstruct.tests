@@ -1,0 +1,90 @@
+import ./answers { Repeats, Treatment }
+import ./examples { Example }
+import ./studies { Study, design_of, simple, two_shares }
+
+fn sizes(design: Design) -> List<Size> { design.nesting.tiers.map(tier => tier.parents.size) }
+
+fn sample_sizes(design: Design) -> List<List<Size>> {
+  design.factors.map(
+    factor => List.filled_by(factor.groups.size, group => design.sample_size(factor, group))
+  )
+}
+
+test "forty leaves on eight plants in four trays" {
+  var answers = Example.leaves.answers()
+  expect sizes(reconstruct(answers)) == [4, 8, 40]
+  expect sample_sizes(reconstruct(answers)) == [[2, 2]]
+  answers.treatments[0].level = 1
+  expect sample_sizes(reconstruct(answers)) == [[4, 4]]
+  answers.treatments[0].level = 2
+  expect reconstruct(answers) fails Gap { question: :treatments, .. }  // Five leaves don't halve.
+  answers.levels[2].shares = two_shares("3", "2")
+  expect sample_sizes(reconstruct(answers)) == [[24, 16]]
+}
+
+test "each treatment of a split plot has its own sample size" {
+  expect sample_sizes(design_of(:field)) == [[3, 3], [6, 6, 6]]
+}
+
+test "leaves that are new each week sit inside that plant's week" {
+  weekly = Repeats { kind: :over_time, times: "2", level: 1 }
+  design = reconstruct(Answers { ..simple(:amount, [2, 2, 4], 2), repeats: weekly })
+  expect design.nesting.tiers.map(tier => tier.kind) == [:things, :things, :occasions, :things]
+  expect design.nesting.tiers[2].parents == [0, 1, 0, 1]
+  expect design.nesting.tiers[3].parents == [0, 0, 1, 1, 2, 2, 3, 3]
+  expect sample_sizes(design) == [[4, 4], [2, 2]]
+}
+
+test "with two treatments in turn, everyone gets each combination once" {
+  var answers = Example.coffee.answers()
+  answers.treatments.push(Treatment { name: "sleep", groups: ["4 h", "6 h", "8 h"] })
+  design = reconstruct(answers)
+  expect sizes(design) == [12, 72]
+  expect design.replication(1) == (1, 1)
+  expect sample_sizes(design) == [[12, 12], [12, 12, 12]]
+}
+
+test "an open question is asked, and not guessed" {
+  full = Example.leaves.answers()
+  expect reconstruct(Answers { ..full, scale: none }) fails Gap { question: :outcome, .. }
+  expect reconstruct(Answers { ..full, has_nothing_outside: false }) fails Gap {
+    question: :nesting,
+    ..,
+  }
+
+  expect reconstruct(Answers { ..full, treatments: [Treatment {}] }) fails Gap {
+    question: :treatments,
+    ..,
+  }
+
+  twins = Treatment { groups: ["Warm", "warm "], level: 0 }
+  expect reconstruct(Answers { ..full, treatments: [twins] }) fails Gap {
+    question: :treatments,
+    ..,
+  }
+
+  repeats = each(
+    Repeats {},
+    Repeats { kind: :readings, times: "1" },
+    Repeats { kind: :over_time, times: "3" },
+    Repeats { kind: :readings, times: "1251" },
+  )
+  expect reconstruct(Answers { ..full, repeats }) fails Gap { question: :repeats, .. }
+}
+
+test "sample sizes match arithmetic on the answers" (study: Study) {
+  answers = study.answers()
+  design = reconstruct(answers)
+  for treatment in answers.treatments {
+    level = treatment.level else panic("it was placed")
+    total = answers.levels[level].total.to_int() else panic("it's a number")
+    things = if answers.is_fresh(level) { design.nesting.size_of(level + 1) } else { total }
+    expected = if answers.is_in_turn(treatment) { things } else { things / treatment.groups.size }
+    factor = design.factors.first_where(it => it.name == treatment.name) else panic("it's kept")
+    for group in 0..factor.groups.size { expect design.sample_size(factor, group) == expected }
+  }
+}
+
+test "any answers give a design or a request" (answers: Answers) {
+  _ = reconstruct(answers) catch gap { expect not gap.request.is_empty() }
+}
