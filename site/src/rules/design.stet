@@ -44,11 +44,16 @@ pub data Design {
   }
 
 // Whether this unit of the tier `given_to` received the group, for good or for a turn.
-pub spec fn received(nesting: Nesting, factor: Factor, unit: Int, group: Int) -> Bool {
+spec fn received(nesting: Nesting, factor: Factor, unit: Int, group: Int) -> Bool {
   any part in 0..factor.assignment.size {
     factor.assignment[part] == group
       and holder(nesting.tiers, factor.tier, part, factor.given_to) == unit
   }
+}
+
+pub spec fn recipients(nesting: Nesting, factor: Factor, group: Int) -> Int {
+  tier = nesting.tiers.get(factor.given_to) else return 0
+  range_list(0, tier.parents.size).count(unit => received(nesting, factor, unit, group))
 }
 
 pub fn Design.sample_size(self, factor: Factor, group: Size) -> Size {
@@ -56,8 +61,7 @@ pub fn Design.sample_size(self, factor: Factor, group: Size) -> Size {
   require factor.assignment.size <= @nesting.size_of(factor.tier)
 
   // It's the exact count of the units that the group was assigned to.
-  claim result == range_list(0, @nesting.size_of(factor.given_to))
-    .count(unit => received(@nesting, factor, unit, group))
+  claim result == recipients(@nesting, factor, group)
 
   // However many leaves are measured, and however often, it's never more than the trays.
   claim result <= @nesting.size_of(factor.given_to)

@@ -45,10 +45,14 @@ pub fn Nesting.ancestor(self, tier: Size, unit: Size, outer: Size) -> Size {
 }
 
 // Whether two units of this tier have the same parent.
-pub fn Tier.has_siblings(self) -> Bool {
-  claim result == any later in 0..@parents.size {
-    any earlier in 0..later { @parents[earlier] == @parents[later] }
+pub spec fn are_siblings_in(tier: Tier) -> Bool {
+  any later in 0..tier.parents.size {
+    any earlier in 0..later { tier.parents[earlier] == tier.parents[later] }
   }
+}
+
+pub fn Tier.has_siblings(self) -> Bool {
+  claim result == are_siblings_in(self)
 
   var seen = Set<Size>()
   for unit, parent in @parents {
@@ -70,7 +74,7 @@ pub fn Tier.has_siblings(self) -> Bool {
 pub fn Nesting.groupings(self, tier: Size) -> List<Size> {
   require tier < @tiers.size
   claim every outer in result { outer < tier }
-  claim every outer in 0..tier { result.has(outer) == @tiers[outer + 1].has_siblings() }
+  claim every outer in 0..tier { result.has(outer) == are_siblings_in(@tiers[outer + 1]) }
 
   var found = List<Size>()
   for outer in 0..tier {

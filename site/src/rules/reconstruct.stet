@@ -176,7 +176,7 @@ fn Draft.add_repeat(edit self, repeat: Repeat) {
 }
 
 // A factor of things that were new each time, which are now a tier further in.
-fn repeated(factor: Factor, times: Size) -> Factor {
+fn repeated(take factor: Factor, times: Size) -> Factor {
   once = factor.assignment
   assignment = List.filled_by(times * once.size, unit => once[unit % once.size])
   Factor { ..factor, tier: factor.tier + 1, given_to: factor.tier + 1, assignment }

@@ -1,0 +1,190 @@
+// Chooses an analysis for a design, or says why it needs a statistician.
+import ./design { Complication, Design, Scale, combination_count, recipients }
+import ./nesting { are_siblings_in }
+import ./methods { Assumption, Comparison, Method, method_for }
+
+// With fewer outermost units, a mixed model for anything but an amount gives p values that are far
+// too small. This is a rule of thumb.
+pub const min_clusters = 10
+
+// A longer series needs a model of how each occasion resembles the last. It's a rule of thumb too.
+pub const max_occasions = 12
+
+// The method is given one value for each unit of `tier`, which is the mean of all that's inside
+// that unit. `groupings` are the tiers that it's told tie those values together.
+pub data Plan { method: Method, tier: Size, groupings: List<Size> }
+
+pub type Obstacle =
+  | complication(Complication)
+  | single_unit
+  | unreplicated
+  | incomplete(tier: Size)
+  | too_few_for_numbers(tier: Size)
+  | switched_together(tier: Size)
+  | long_series
+  | too_few_clusters
+  | no_standard_method
+
+pub type Advice = analysis(Plan) | referral(List<Obstacle>)
+
+// The plan knows every grouping, its method can allow for that many, and it never averages units
+// that were treated differently. guarantees.stet proves what follows for the measurements.
+pub spec fn is_sound(design: Design, plan: Plan) -> Bool {
+  tiers = design.nesting.tiers
+  plan.tier < tiers.size
+    and (every outer in 0..plan.tier {
+      plan.groupings.has(outer) == are_siblings_in(tiers[outer + 1])
+    })
+    and (plan.method.assumes != :independent or plan.groupings.is_empty())
+    and (plan.method.assumes != :matched or plan.groupings.size == 1)
+    and (every factor in design.factors { factor.tier <= plan.tier })
+}
+
+spec fn is_replicated(design: Design) -> Bool {
+  every factor in design.factors {
+    if factor.has_named_groups() {
+      every group in 0..factor.groups.size { recipients(design.nesting, factor, group) >= 2 }
+    }
+  }
+}
+
+pub fn advise(design: Design) -> Advice {
+  claim if result is :analysis(plan) { is_sound(design, plan) }
+
+  // A study is referred if it has anything that the page can't express, or a group of one unit.
+  claim if result is :analysis(_) { design.complications.is_empty() and is_replicated(design) }
+  claim if result is :referral(reasons) { not reasons.is_empty() }
+
+  // Nor is it referred for no reason. Amounts always get a method if nothing's in their way.
+  claim if design.outcome.scale == :amount and obstacles(design).is_empty() {
+    result is :analysis(_)
+  }
+
+  found = obstacles(design)
+  if not found.is_empty() { return :referral(found) }
+
+  plan = best_plan(design) else return :referral([:no_standard_method])
+  if lacks_clusters(design, plan) { return :referral([:too_few_clusters]) }
+  :analysis(plan)
+}
+
+// A classical test of means is preferred to a mixed model when averaging loses nothing, and when
+// there are too few clusters for the mixed model to be trusted.
+fn best_plan(design: Design) -> Plan? {
+  whole = try plan_at(design, design.nesting.innermost(), design.outcome.scale)
+  tier = deepest_factor_tier(design)
+  if design.nesting.size_of(tier) == design.nesting.measurements() { return whole }
+
+  averaged = plan_at(design, tier, :amount) else return whole
+  if averaged.method.assumes == :grouped { return whole }
+  loses_nothing = design.outcome.scale == :amount and is_even_inside(design, tier)
+  if loses_nothing or lacks_clusters(design, whole) { averaged } else { whole }
+}
+
+fn plan_at(design: Design, tier: Size, scale: Scale) -> Plan? {
+  require tier < design.nesting.tiers.size
+
+  groupings = design.nesting.groupings(tier)
+  values: Assumption = if groupings.is_empty() {
+    :independent
+  } else if groupings.size == 1 and is_matched(design, groupings[0]) {
+    :matched
+  } else {
+    :grouped
+  }
+
+  Plan { method: try method_for(values, scale, comparison(design)), tier, groupings }
+}
+
+// Whether each unit of this tier holds exactly one unit from each group of the only factor.
+fn is_matched(design: Design, tier: Size) -> Bool {
+  [factor] = design.factors[..] else return false
+  factor.has_groups() and factor.tier == tier + 1 and design.replication(factor.tier) == (1, 1)
+}
+
+pub fn comparison(design: Design) -> Comparison {
+  match design.factors[..] {
+    [] => :nothing
+    [factor] if factor.kind == :number => :slope
+    [factor] => if factor.groups.size == 2 { :two_groups } else { :several_groups }
+    else => if design.factors.all(factor => factor.has_groups()) { :factorial } else { :adjusted }
+  }
+}
+
+// Everything inside a unit of this tier was treated alike, so it can be averaged.
+pub fn deepest_factor_tier(design: Design) -> Size {
+  claim result < design.nesting.tiers.size
+  claim every factor in design.factors { factor.tier <= result }
+
+  design.factors.map(factor => factor.tier).max() else 0
+}
+
+pub fn is_even_inside(design: Design, tier: Size) -> Bool {
+  for inner in tier + 1..design.nesting.tiers.size {
+    if not design.nesting.is_even(inner) { return false }
+  }
+
+  true
+}
+
+fn lacks_clusters(design: Design, plan: Plan) -> Bool {
+  is_approximate = plan.method.assumes == :grouped and plan.method != :linear_mixed
+  is_approximate and design.nesting.size_of(0) < min_clusters
+}
+
+fn obstacles(design: Design) -> List<Obstacle> {
+  claim if result.is_empty() { design.complications.is_empty() and is_replicated(design) }
+
+  var found = design.complications.map(it => Obstacle.complication(it))
+  if design.nesting.size_of(0) < 2 {
+    found.push(:single_unit)
+  } else if has_lone_group(design) or design.replication(0).0 < 2 {
+    found.push(:unreplicated)
+  }
+
+  for tier in 0..design.nesting.tiers.size {
+    if obstacle_at(design, tier) is some(obstacle) { found.push(obstacle) }
+  }
+
+  found
+}
+
+fn has_lone_group(design: Design) -> Bool {
+  claim result == not is_replicated(design)
+
+  for factor in design.factors {
+    if not factor.has_named_groups() { continue }
+    for group in 0..factor.groups.size {
+      if design.sample_size(factor, group) < 2 { return true }
+    }
+  }
+
+  false
+}
+
+fn obstacle_at(design: Design, tier: Size) -> Obstacle? {
+  nesting = design.nesting
+  for factor in design.factors {
+    if factor.tier != tier { continue }
+    if factor.kind == :time and factor.groups.size > max_occasions { return :long_series }
+    if factor.kind == :number and spare_units(design, tier) < 1 {
+      return :too_few_for_numbers(tier)
+    }
+
+    if factor.is_in_turn() and nesting.size_of(factor.given_to) < nesting.parent_count(tier) {
+      return :switched_together(factor.given_to)
+    }
+  }
+
+  if tier > 0 and design.replication(tier).0 == 0 { :incomplete(tier) } else { none }
+}
+
+// The residual degrees of freedom in a tier: its units, less one for each parent and one for each
+// effect that's estimated there.
+pub fn spare_units(design: Design, tier: Size) -> Int {
+  here = design.factors.filter(factor => factor.tier == tier)
+  outside = design.factors.filter(factor => factor.tier < tier)
+  effects = (combination_count(here) - 1) * combination_count(outside)
+  slopes = here.count(factor => factor.kind == :number)
+  design.nesting.size_of(tier) - design.nesting.parent_count(tier) - effects - slopes
+}
