@@ -95,3 +95,9 @@ pub fn Nesting.is_even(self, tier: Size) -> Bool {
   (fewest, most) = @spread(tier)
   fewest == most
 }
+
+// The number that people know a unit by. Things are numbered through the whole study, and repeats
+// start again for each thing, whose first repeats all come before any of their second.
+pub fn Nesting.number(self, tier: Size, unit: Size) -> Size {
+  if @tiers[tier].kind == :things { unit + 1 } else { unit / @parent_count(tier) + 1 }
+}
