@@ -40,6 +40,51 @@ h2, h3 { font-family: var(--font-heading) }
 .sheet { padding: clamp(1rem, 2.5vw, 1.5rem); border: 1px solid var(--border); border-radius: 14px; background: var(--card) }
 .results h2 { margin-top: -0.7rem; font-size: clamp(1.45rem, 3vw, 2rem); line-height: 1.15 }
 
+/* On a wide screen the questions scroll by themselves, so the drawing stays beside them. */
+@media screen and (min-width: 60rem) {
+  .workbench { grid-template-columns: 26.5rem minmax(0, 1fr) }
+  .questions { position: sticky; top: 1rem; max-height: calc(100dvh - 2rem); overflow-y: auto; scrollbar-width: thin }
+}
+
+.results:focus, .step:focus { outline: none }
+.unfinished h2 { font-size: 1.4rem }
+.blank-bench { padding: 5rem 1rem; border: 2px dashed var(--border); border-radius: 10px; color: var(--muted-foreground); text-align: center }
+
+/* The questions are spread over several files, which share these rules. */
+.questions { border: 1px solid var(--border); border-radius: 14px; background: var(--card) }
+.step { display: grid; grid-template-columns: minmax(0, 1fr); gap: 0.75rem; padding: 1.1rem 1.1rem 1.25rem }
+.step + .step { border-top: 1px solid var(--border) }
+.step h2 { display: flex; gap: 0.6rem; align-items: center; font-size: 1.25rem }
+.step-number { display: grid; flex: none; place-items: center; width: 1.6rem; height: 1.6rem; border-radius: 50%; background: var(--selected); color: var(--primary-text); font: 700 0.8rem var(--font-sans) }
+.is-open .step-number, .request { background: var(--warning-soft); color: var(--warning) }
+.request { padding: 0.55rem 0.75rem; border-radius: 8px; font-weight: 550 }
+.hint { color: var(--muted-foreground); font-size: 0.82rem }
+
+.step fieldset { min-width: 0; margin: 0; padding: 0; border: 0 }
+.step legend { margin-bottom: 0.45rem; padding: 0; font-size: 0.875rem; font-weight: 550 }
+.choices { display: grid; gap: 0.35rem }
+.choices.two { grid-template-columns: repeat(2, minmax(0, 1fr)) }
+.choice { display: flex; gap: 0.5rem; align-items: start; width: auto; margin: 0; padding: 0.45rem 0.55rem; border: 1px solid var(--border); border-radius: 8px; cursor: pointer; line-height: 1.3 }
+.choice:hover { border-color: var(--input) }
+.choice:has(:checked) { border-color: var(--ring); background: var(--selected) }
+.choice input { flex: none; margin: 0.1rem 0 0 }
+.choice small { display: block; color: var(--muted-foreground); font-size: 0.75rem }
+.outside { display: flex; flex-flow: row wrap; gap: 0.5rem; align-items: center }
+.add { justify-self: start; color: var(--primary-text) }
+
+.line { display: flex; gap: 0.3rem; align-items: center }
+.line > input { flex: 1; min-width: 0 }
+.line > .total { flex: 0 0 4.8rem }
+.line > button { flex: none }
+
+.levels { display: grid; grid-template-columns: minmax(0, 1fr); gap: 0.5rem; margin: 0; padding: 0; list-style: none }
+.levels > li { margin-block: 0; padding-left: 0.55rem; border-left: 3px solid var(--border) }
+.levels > li:first-child { border-color: var(--ring) }
+.fine { display: flex; flex-wrap: wrap; gap: 0.25rem 0.75rem; align-items: center; margin-top: 0.25rem }
+.fine label { display: flex; gap: 0.35rem; align-items: center; color: var(--muted-foreground); font-size: 0.78rem; font-weight: 400 }
+.fine label:first-child input { width: 6.5rem; min-height: 0; height: 1.5rem; padding: 0 0.15rem; border-width: 0 0 1px; border-style: dashed; border-radius: 0; background: none; box-shadow: none; font-size: inherit }
+.fine .spread { display: grid; flex-basis: 100%; color: var(--foreground) }
+
 .eyebrow { color: var(--primary-text); font: 600 0.72rem var(--font-sans); letter-spacing: 0.09em; text-transform: uppercase }
 
 .dot {

@@ -2,11 +2,17 @@
 import site
 import widgets/tooltips
 import ./rules/examples { Example }
-import ./views/results { Results }
+import ./rules/counts { Gap }
+import ./rules/reconstruct
+import ./views/questions { Questions }
+import ./views/results { Results, Unfinished }
 
 const config = site.Config { base: "./" }
 
 var answers = Example.leaves.answers()
+
+live progress = reconstruct.progress(@answers)
+live gap: Gap? = if @progress is :unfinished(open) { open } else { none }
 
 view Page() {
   <div class="page">
@@ -20,7 +26,13 @@ view Page() {
       <Examples/>
     </header>
     <main class="workbench">
-      <Results answers={@answers}/>
+      <Questions answers={edit @answers} gap={@gap}/>
+      <div class="results" id="results" tabindex="-1">
+        match @progress {
+          :complete(design) => <Results design={design}/>
+          :unfinished(open) => <Unfinished answers={@answers} gap={open}/>
+        }
+      </div>
     </main>
     <tooltips.Tooltips/>
   </div>

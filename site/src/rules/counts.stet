@@ -77,6 +77,13 @@ pub fn spread(answers: Answers, level: Size) -> List<Size> {
   held
 }
 
+// Whether the totals rule out an equal number of this level's things in each parent.
+pub fn must_vary(answers: Answers, level: Size) -> Bool {
+  count = total(answers, level) catch _ { return false }
+  parents = total(answers, level - 1) catch _ { return false }
+  count > parents and count % parents != 0
+}
+
 fn nesting_gap(request: Str) -> Gap { Gap { question: :nesting, request } }
 
 pub fn treatment_gap(request: Str) -> Gap { Gap { question: :treatments, request } }

@@ -1,6 +1,6 @@
 // Builds the design that the answers describe, or fails with the first Gap in them.
 import unicode
-import ./answers { Answers, name_or }
+import ./answers { Answers, Repeats, name_or }
 import ./counts { Gap, treatment_gap }
 import ./dealing { deal }
 import ./design { Design, Factor, FactorKind, Outcome, combination_count }
@@ -26,6 +26,26 @@ pub fn reconstruct(answers: Answers) -> Design {
     factors: draft.factors,
     complications: answers.complications,
   }
+}
+
+pub type Progress = complete(Design) | unfinished(Gap)
+
+pub fn progress(answers: Answers) -> Progress {
+  :complete(reconstruct(answers) catch gap { return :unfinished(gap) })
+}
+
+// Just the things and how they nest, which can be drawn before the other questions are answered.
+pub fn sketch(answers: Answers) -> Design? {
+  bare = Answers {
+    outcome: answers.outcome,
+    scale: :amount,
+    levels: answers.levels,
+    has_nothing_outside: true,
+    repeats: Repeats { kind: :once },
+    treatments: [],
+  }
+
+  reconstruct(bare) catch _ { return none }
 }
 
 fn check_nesting(answers: Answers) {

@@ -7,7 +7,7 @@ pub view Drawing(design: Design) {
   live figures = picture(design)
 
   <figure class="drawing">
-    <div class="bench" role="img" aria-label="A drawing of {summary.headline(design)}">
+    <div class="bench" role="img" aria-label="A drawing of {summary.inside_out(design.nesting)}">
       <Figures figures={@figures}/>
     </div>
     <figcaption>

@@ -26,6 +26,11 @@ pub fn units_counted(nesting: Nesting, tier: Size) -> Text {
   unit_noun(nesting, tier).counted(nesting.size_of(tier))
 }
 
+// Gives "40 leaves in 8 plants in 4 trays".
+pub fn inside_out(nesting: Nesting) -> Text {
+  List.filled_by(nesting.tiers.size, tier => units_counted(nesting, tier)).reversed().join(" in ")
+}
+
 // Gives "5 leaves" or "15 to 27 pupils", for what one parent holds.
 pub fn held_by_each(nesting: Nesting, tier: Size) -> Text {
   (fewest, most) = nesting.spread(tier)

@@ -1,0 +1,68 @@
+import test_tabs { css, open_tab }
+import ./app
+
+with test_tabs
+
+test "more leaves, or more readings of them, don't raise the sample size" {
+  tab = open_tab("/")
+  tab.type("Number at level 3", "400")
+  tab.click("To be accurate")
+  tab.type("How many times?", "3")
+  expect tab.texts(css(".verdict h2")) == ["1,200 measurements, but only 4 independent trays"]
+  expect tab.texts(css(".sizes dd")) == ["n = 2 trays", "n = 2 trays"]
+}
+
+test "a count that's half typed leaves no stale result" {
+  tab = open_tab("/")
+  tab.type("Number at level 2", "")
+  expect tab.texts(css(".request"))
+    == ["Say how many plants there were, as a whole number from 1 up."]
+  expect tab.count(css(".sizes")) == 0
+  tab.click("Go to question 2")
+  expect tab.is_focused(css("#question-nesting"))
+  tab.type("Number at level 2", "20")
+  expect tab.is_visible("2 leaves per plant") and tab.count(css(".request")) == 0
+}
+
+test "leaves that don't divide evenly are asked about" {
+  tab = open_tab("/")
+  tab.type("Number at level 3", "38")
+  expect tab.is_checked("Varies by plant")
+  tab.type("How many leaves did each plant have?", "5 5 5 5 5 5 5 5")
+  expect tab.texts(css(".request")) == ["The list adds up to 40 leaves, but the total is 38."]
+  tab.type("How many leaves did each plant have?", "5, 3, 5, 5, 5, 5, 5, 5")
+  expect tab.is_visible("3 to 5 leaves per plant") and tab.count(css(".bench .dot")) == 38
+  tab.type("Number at level 3", "40")
+  tab.click("Varies by plant")
+  expect tab.is_visible("5 leaves per plant")
+}
+
+test "going back to the same leaves differs from picking new ones" {
+  tab = open_tab("/")
+  tab.click("Over time")
+  tab.type("How many times?", "2")
+  expect tab.texts(css(".request")) == ["Say which things were the same each time."]
+  expect tab.count(css(".unfinished .dot")) == 40
+  tab.click("The same leaves")
+  expect tab.texts(css(".ladder strong")) == ["4 trays", "8 plants", "40 leaves", "80 leaf-visits"]
+  tab.click("The same plants")
+  expect tab.texts(css(".ladder strong")) == ["4 trays", "8 plants", "16 plant-visits", "80 leaves"]
+}
+
+test "a singular can be corrected, and goes when the thing is renamed" {
+  tab = open_tab("/")
+  tab.type("Things at level 1", "aquaria")
+  tab.type("Singular at level 1", "aquarium")
+  expect tab.is_visible("2 plants per aquarium")
+  tab.type("Things at level 1", "boxes")
+  expect tab.is_visible("2 plants per box")
+}
+
+test "levels can be added and removed" {
+  tab = open_tab("/")
+  tab.click("Remove the leaves")
+  tab.click("Remove the plants")
+  expect tab.texts(css(".verdict h2")) == ["4 measurements, from 4 independent trays"]
+  tab.click("Add something inside the trays")
+  expect tab.is_focused("Number at level 2") and tab.value("Things at level 1") == "trays"
+}

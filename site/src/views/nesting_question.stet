@@ -1,0 +1,109 @@
+// Asks for the kinds of things in a study, from the outermost to the one that was measured.
+import icons { Icon }
+import ../rules/answers { Answers, max_levels }
+import ../rules/counts
+import ./fields { AddButton, RemoveButton }
+
+pub view NestingQuestion(edit answers: Answers) {
+  fn insert(position: Size) {
+    @answers.insert_level(position)
+    Window.focus("total-{position}")
+  }
+
+  <p class="hint">
+    "Give the totals for the whole study, ending with the things that you measured."
+  </p>
+  <ol class="levels">
+    for level in 0..@answers.levels.size {
+      <LevelRow answers={edit @answers} level={level} on.insert={insert(level + 1)}/>
+    }
+  </ol>
+  <fieldset class="outside">
+    <legend>
+      "Were the {@answers.noun(0).many} grouped or paired in anything bigger, such as a cage, a site, a family or a batch?"
+    </legend>
+    <label class="choice">
+      <input type="checkbox" checked={edit @answers.has_nothing_outside}/>"No, nothing"
+    </label>
+    if @answers.levels.size < max_levels {
+      <AddButton label="Yes, add it" on.click={insert(0)}/>
+    }
+  </fieldset>
+}
+
+view LevelRow(edit answers: Answers, level: Size, on.insert) {
+  noun = @answers.noun(level)
+
+  <li style.margin-left="{level * 10}px">
+    <div class="line">
+      <input
+        id="total-{level}"
+        class="total"
+        inputmode="numeric"
+        aria-label="Number at level {level + 1}"
+        placeholder="number"
+        value={edit @answers.levels[level].total}
+      />
+      <input
+        aria-label="Things at level {level + 1}"
+        placeholder="of what? Such as plants"
+        maxlength="30"
+        value={edit @answers.levels[level].many}
+        on.input={@answers.levels[level].one = ""}
+      />
+      if @answers.levels.size < max_levels {
+        label = "Add something inside the {noun.many}"
+        <button
+          type="button"
+          class="ghost icon small"
+          aria-label={label}
+          data-tip={label}
+          on.click={on.insert()}
+        >
+          <Icon name={icons.plus}/>
+        </button>
+      }
+      if @answers.levels.size > 1 {
+        <RemoveButton label="Remove the {noun.many}" on.click={@answers.remove_level(level)}/>
+      }
+    </div>
+    <div class="fine">
+      <label>
+        "One is a"
+        <input
+          aria-label="Singular at level {level + 1}"
+          placeholder={noun.one}
+          maxlength="30"
+          value={edit @answers.levels[level].one}
+        />
+      </label>
+      if level > 0 { <Spread answers={edit @answers} level={level}/> }
+    </div>
+  </li>
+}
+
+view Spread(edit answers: Answers, level: Size) {
+  (inner, outer) = (@answers.noun(level), @answers.noun(level - 1))
+  typed = @answers.levels[level].spread
+  must_vary = counts.must_vary(@answers, level)
+
+  <label>
+    <input
+      type="checkbox"
+      checked={must_vary or typed is not none}
+      disabled={must_vary}
+      on.change={@answers.levels[level].spread = if checked { "" } else { none }}
+    />
+    "Varies by {outer.one}"
+  </label>
+  if must_vary or typed is not none {
+    <label class="spread">
+      "How many {inner.many} did each {outer.one} have?"
+      <input
+        placeholder="such as 5, 4, 6"
+        value={typed else ""}
+        on.input={@answers.levels[level].spread = value}
+      />
+    </label>
+  }
+}
