@@ -66,3 +66,60 @@ test "levels can be added and removed" {
   tab.click("Add something inside the trays")
   expect tab.is_focused("Number at level 2") and tab.value("Things at level 1") == "trays"
 }
+
+test "the sample size follows where the treatment was applied" {
+  tab = open_tab("/")
+  tab.click("Each plant")
+  expect tab.texts(css(".sizes dd")) == ["n = 4 plants", "n = 4 plants"]
+  expect tab.texts(css(".unit .unit .tag")).join("") == "coolwarm".repeat(4)
+  tab.click("Each leaf")
+  expect tab.count(css(".sizes")) == 0
+  tab.type("cool: how many leaves", "3")
+  tab.type("warm: how many leaves", "2")
+  expect tab.texts(css(".sizes dd")) == ["n = 24 leaves", "n = 16 leaves"]
+  expect tab.texts(css(".bench .dot")).join("") == "AAABB".repeat(8)
+}
+
+test "a removed group doesn't hand its size to another" {
+  tab = open_tab("/")
+  tab.click("Add a group")
+  tab.type("Group 3 of treatment 1", "hot")
+  tab.type("cool: how many trays", "1")
+  tab.type("warm: how many trays", "3")
+  tab.type("hot: how many trays", "0")
+  expect tab.texts(css(".sizes dd")) == ["n = 1 tray", "n = 3 trays", "n = 0 trays"]
+  tab.click("Remove group 1 of treatment 1")
+  expect tab.texts(css(".request")) == ["Say how many trays were in “warm”."]
+}
+
+test "a second treatment has to be placed, and can be a number" {
+  tab = open_tab("/")
+  tab.click("Add a treatment or trait")
+  tab.type("Name of treatment 2", "height")
+  tab.type("Kind of treatment 2", "number")
+  expect tab.texts(css(".request")) == ["Say which things height applies to."]
+  tab.click(css("[name=level-1][aria-label='Each plant']"))
+  expect tab.texts(css(".sizes dd")) == ["n = 2 trays", "n = 2 trays", "n = 8 plants"]
+  tab.click("Remove temperature")
+  expect tab.texts(css(".sizes dd")) == ["n = 8 plants"] and tab.is_checked("Each plant")
+}
+
+test "removing the treated things reopens the question" {
+  tab = open_tab("/")
+  tab.click("Remove the trays")
+  tab.click("No, nothing")
+  expect tab.texts(css(".request")) == ["Say which things temperature applies to."]
+}
+
+test "a crossover needs a treatment that changes" {
+  tab = open_tab("/")
+  tab.click("Coffee crossover")
+  tab.click("One throughout")
+  expect tab.texts(css(".request")) == ["Say which treatment was taken in turn."]
+}
+
+test "with a complication, even the trays aren't called independent" {
+  tab = open_tab("/")
+  tab.click("Some are closer to each other than others")
+  expect tab.texts(css(".verdict h2")) == ["40 measurements, from at most 4 independent trays"]
+}

@@ -4,7 +4,7 @@ import ./answers { Answers }
 // The page lays out every measurement, and has to do that between two keystrokes.
 pub const max_measurements = 50_000
 
-pub type Question = outcome | nesting | repeats | treatments
+pub type Question = outcome | nesting | repeats | treatments | complications
 
 // Something that has to be answered or corrected before the design is known.
 pub data Gap { question: Question, request: Text }
@@ -147,6 +147,13 @@ pub fn shares(answers: Answers, level: Size) -> List<List<Size>> {
   }
 
   held.map(count => List.filled(kinds.size, count / kinds.size))
+}
+
+// Whether the counts rule out equal groups among this level's things.
+pub fn must_be_unequal(answers: Answers, level: Size) -> Bool {
+  held = spread(answers, level) catch _ { return false }
+  kinds = combinations(answers, level).size
+  held.any(count => count % kinds != 0)
 }
 
 fn typed_shares(

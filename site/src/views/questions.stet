@@ -1,9 +1,11 @@
 // The questionnaire. Its two long questions have files of their own.
 import ../rules/answers { Answers, RepeatKind }
 import ../rules/counts { Gap }
-import ../rules/design { Scale }
+import ../rules/design { Complication, Scale }
+import ../words/complications
 import ./fields { Choice, Step }
 import ./nesting_question { NestingQuestion }
+import ./treatments_question { TreatmentsQuestion }
 
 pub view Questions(edit answers: Answers, gap: Gap?) {
   <div class="questions" id="questions">
@@ -15,6 +17,12 @@ pub view Questions(edit answers: Answers, gap: Gap?) {
     </Step>
     <Step question={:repeats} title="Was anything measured again?" gap={gap}>
       <RepeatsQuestion answers={edit @answers}/>
+    </Step>
+    <Step question={:treatments} title="Where did each treatment go?" gap={gap}>
+      <TreatmentsQuestion answers={edit @answers}/>
+    </Step>
+    <Step question={:complications} title="Is any of this true?" gap={gap}>
+      <ComplicationsQuestion answers={edit @answers}/>
     </Step>
   </div>
 }
@@ -109,4 +117,21 @@ view FollowedQuestion(edit answers: Answers) {
 fn fresh_hint(answers: Answers, followed: Size) -> Text {
   if followed + 1 == answers.levels.size { return "" }
   "with new {answers.noun(followed + 1).many}, so their number above is for one time"
+}
+
+view ComplicationsQuestion(edit answers: Answers) {
+  <div class="choices">
+    for complication in Complication.all {
+      label = complications.statement(complication)
+      <label class="choice">
+        <input
+          type="checkbox"
+          aria-label={label}
+          checked={@answers.complications.has(complication)}
+          on.change={@answers.set_complication(complication, checked)}
+        />
+        <span>{label} <small>{complications.example(complication)}</small></span>
+      </label>
+    }
+  </div>
 }
