@@ -46,6 +46,14 @@ h2, h3 { font-family: var(--font-heading) }
   .questions { position: sticky; top: 1rem; max-height: calc(100dvh - 2rem); overflow-y: auto; scrollbar-width: thin }
 }
 
+.results h3 { font-size: 1.15rem }
+.advice { border-top: 4px solid var(--primary) }
+.halves { display: grid; grid-template-columns: repeat(auto-fit, minmax(min(17rem, 100%), 1fr)); gap: 1rem 2rem }
+.points { margin: 0.4rem 0 0; padding-left: 1.1rem; line-height: 1.5 }
+.points li + li { margin-top: 0.4rem }
+.reasons li::marker { color: var(--success-mark) }
+.cautions li::marker { color: var(--warning-mark) }
+
 .results:focus, .step:focus { outline: none }
 .unfinished h2 { font-size: 1.4rem }
 .blank-bench { padding: 5rem 1rem; border: 2px dashed var(--border); border-radius: 10px; color: var(--muted-foreground); text-align: center }
@@ -71,6 +79,10 @@ h2, h3 { font-family: var(--font-heading) }
 .choice small { display: block; color: var(--muted-foreground); font-size: 0.75rem }
 .outside { display: flex; flex-flow: row wrap; gap: 0.5rem; align-items: center }
 .add { justify-self: start; color: var(--primary-text) }
+
+.treatment { display: grid; grid-template-columns: minmax(0, 1fr); gap: 0.55rem; padding-left: 0.65rem; border-left: 3px solid var(--ring) }
+.treatment select { width: 100% }
+.treatment > .line > input { font-weight: 650 }
 
 .line { display: flex; gap: 0.3rem; align-items: center }
 .line > input { flex: 1; min-width: 0 }

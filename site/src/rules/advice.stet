@@ -14,6 +14,15 @@ pub const max_occasions = 12
 // that unit. `groupings` are the tiers that it's told tie those values together.
 pub data Plan { method: Method, tier: Size, groupings: List<Size> }
 
+pub fn Plan.averages(self, design: Design) -> Bool {
+  design.nesting.size_of(@tier) < design.nesting.measurements()
+}
+
+// The scale of the values that the method is given. A mean of counts or ratings is an amount.
+pub fn Plan.scale(self, design: Design) -> Scale {
+  if @averages(design) { :amount } else { design.outcome.scale }
+}
+
 pub type Obstacle =
   | complication(Complication)
   | single_unit
@@ -128,8 +137,7 @@ pub fn is_even_inside(design: Design, tier: Size) -> Bool {
 }
 
 fn lacks_clusters(design: Design, plan: Plan) -> Bool {
-  is_approximate = plan.method.assumes == :grouped and plan.method != :linear_mixed
-  is_approximate and design.nesting.size_of(0) < min_clusters
+  plan.method.needs_many_clusters() and design.nesting.size_of(0) < min_clusters
 }
 
 fn obstacles(design: Design) -> List<Obstacle> {

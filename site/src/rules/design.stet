@@ -84,6 +84,10 @@ pub fn Design.sample_size(self, factor: Factor, group: Size) -> Size {
   has_received.count(it => it)
 }
 
+pub fn Design.sample_sizes(self, factor: Factor) -> List<Size> {
+  List.filled_by(factor.groups.size, group => @sample_size(factor, group))
+}
+
 // The factors with groups that differ among the units of this tier.
 pub fn Design.grouped_at(self, tier: Size) -> List<Factor> {
   @factors.filter(factor => factor.tier == tier and factor.has_groups())

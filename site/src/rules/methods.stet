@@ -40,6 +40,9 @@ pub table Method         | title: Str                          | assumes: Assump
   ordinal_mixed          | "ordinal mixed model"               | :grouped
 }
 
+// Only the linear mixed model has a standard correction for small samples.
+pub fn Method.needs_many_clusters(self) -> Bool { @assumes == :grouped and self != :linear_mixed }
+
 // What the factors of a study ask. `factorial` is several factors with groups, `slope` is one
 // number, and `adjusted` is a number along with anything else.
 pub type Comparison = nothing | two_groups | several_groups | factorial | slope | adjusted

@@ -33,7 +33,9 @@ figcaption { margin-top: 0.5rem; color: var(--muted-foreground); font-size: 0.8r
 
 /* The independent units have the heavy outline, and stack what's in them. */
 .bench > .figures > .unit { flex: 0 1 auto; border: 2px solid var(--hue); border-radius: 12px }
-.bench > .figures > .unit:has(.unit) { flex: 1 1 9rem; max-width: 22rem }
+.bench > .figures:has(.unit .unit) { display: grid; grid-template-columns: repeat(auto-fit, minmax(8.5rem, 1fr)) }
+/* Six of them look better as two rows of three than as five and one. */
+.bench > .figures:has(.unit .unit):has(> :nth-child(6):last-child) { grid-template-columns: repeat(auto-fit, minmax(max(8.5rem, 30%), 1fr)) }
 .bench > .figures > .unit > .unit-label { color: var(--foreground); font-size: 0.8rem; font-weight: 650 }
 
 .unit-label { display: flex; flex-wrap: wrap; gap: 0.2rem 0.4rem; align-items: center; color: var(--muted-foreground); font-size: 0.72rem }

@@ -1,13 +1,18 @@
 // Everything that the page works out from the answers.
+import ../rules/advice { advise }
 import ../rules/answers { Answers }
 import ../rules/counts { Gap }
 import ../rules/design { Design }
 import ../rules/reconstruct { sketch }
+import ./analysis { Analysis }
 import ./drawing { Drawing }
 import ./verdict { Verdict }
 
 pub view Results(design: Design) {
+  live advice = advise(design)
+
   <Verdict design={design}/>
+  if @advice is :analysis(plan) { <Analysis design={design} plan={plan}/> }
 }
 
 // While a question is open, there's no sample size or method, since its answer could change both.
