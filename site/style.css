@@ -48,6 +48,9 @@ h2, h3 { font-family: var(--font-heading) }
 
 .results h3 { font-size: 1.15rem }
 .advice { border-top: 4px solid var(--primary) }
+.referral { border-top-color: var(--warning-mark) }
+.referral .eyebrow { color: var(--warning) }
+.description { display: grid; gap: 0.7rem; margin: 0; padding: 1rem 1.25rem; border: 0; border-radius: 10px; background: var(--paper); color: var(--foreground); font: 1.08rem/1.5 var(--font-heading) }
 .halves { display: grid; grid-template-columns: repeat(auto-fit, minmax(min(17rem, 100%), 1fr)); gap: 1rem 2rem }
 .points { margin: 0.4rem 0 0; padding-left: 1.1rem; line-height: 1.5 }
 .points li + li { margin-top: 0.4rem }

@@ -1,5 +1,6 @@
 // A method chooser that reconstructs a study's design from plain questions.
 import site
+import widgets/toasts
 import widgets/tooltips
 import ./rules/examples { Example }
 import ./rules/counts { Gap }
@@ -34,6 +35,7 @@ view Page() {
         }
       </div>
     </main>
+    <toasts.ToastList/>
     <tooltips.Tooltips/>
   </div>
 }

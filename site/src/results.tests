@@ -24,3 +24,26 @@ test "a trait isn't taken for a cause" {
   tab.type("Kind of treatment 1", "observed")
   expect tab.has_text(css(".cautions"), "a link but not a cause")
 }
+
+test "one tank for each treatment is referred, with a description to send" {
+  tab = open_tab("/")
+  tab.click("Only two tanks")
+  expect tab.texts(css(".advice h2")) == ["Take this one to a statistician"]
+  expect tab.has_text(css(".cautions"), "A group of water has fewer than two tanks")
+  paragraphs = tab.texts(css(".description p"))
+  expect paragraphs[0]
+    == "The outcome is growth, which is a continuous amount. The study has 2 tanks. Each tank has 25 fish (50 in all). That makes 50 measurements, but only 2 independent tanks."
+  expect paragraphs[1]
+    == "Water is applied to tanks: normal (n = 1 tank) and acidified (n = 1 tank)."
+  expect paragraphs[2].starts_with("I’d like advice on the analysis. A group of water")
+  tab.click("Copy the description")
+  expect tab.copied() == paragraphs.join("\n\n")
+}
+
+test "a complication is referred for as long as it's ticked" {
+  tab = open_tab("/")
+  tab.click("Another grouping cuts across these")
+  expect tab.has_text(css(".referral .description"), "crossed random effects")
+  tab.click("Another grouping cuts across these")
+  expect tab.texts(css(".advice h2")) == ["Welch’s t test on the 4 tray means"]
+}

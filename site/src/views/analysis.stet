@@ -1,7 +1,10 @@
 // The advised analysis, or the referral that takes its place.
-import ../rules/advice { Plan }
+import icons { Icon }
+import ../rules/advice { Advice, Obstacle, Plan }
 import ../rules/design { Design }
 import ../words/guidance
+import ../words/referral
+import ./copying
 
 pub view Analysis(design: Design, plan: Plan) {
   <section class="sheet advice" aria-label="Your analysis">
@@ -12,6 +15,33 @@ pub view Analysis(design: Design, plan: Plan) {
       <Points title="Watch out for" points={guidance.cautions(design, plan)} class="cautions"/>
     </div>
   </section>
+}
+
+pub view Referral(design: Design, obstacles: List<Obstacle>) {
+  <section class="sheet advice referral" aria-label="Your analysis">
+    <p class="eyebrow">"Your analysis"</p>
+    <h2>"Take this one to a statistician"</h2>
+    <Points
+      title="Why"
+      points={obstacles.map(it => referral.explain(design, it))}
+      class="cautions"
+    />
+    <h3>"What to send them"</h3>
+    <Description design={design} advice={:referral(obstacles)}/>
+  </section>
+}
+
+pub view Description(design: Design, advice: Advice) {
+  live paragraphs = referral.description(design, advice)
+
+  <blockquote class="description">
+    for position, paragraph in @paragraphs key position { <p>{paragraph}</p> }
+  </blockquote>
+  <div>
+    <button on.click={copying.copy_text(@paragraphs.join("\n\n"), "The description is copied.")}>
+      <Icon name={icons.clipboard}/>"Copy the description"
+    </button>
+  </div>
 }
 
 view Points(title: Str, points: [Text], ...div) {

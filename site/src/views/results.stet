@@ -4,7 +4,7 @@ import ../rules/answers { Answers }
 import ../rules/counts { Gap }
 import ../rules/design { Design }
 import ../rules/reconstruct { sketch }
-import ./analysis { Analysis }
+import ./analysis { Analysis, Referral }
 import ./drawing { Drawing }
 import ./verdict { Verdict }
 
@@ -12,7 +12,10 @@ pub view Results(design: Design) {
   live advice = advise(design)
 
   <Verdict design={design}/>
-  if @advice is :analysis(plan) { <Analysis design={design} plan={plan}/> }
+  match @advice {
+    :analysis(plan) => <Analysis design={design} plan={plan}/>
+    :referral(obstacles) => <Referral design={design} obstacles={obstacles}/>
+  }
 }
 
 // While a question is open, there's no sample size or method, since its answer could change both.

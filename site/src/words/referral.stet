@@ -1,0 +1,106 @@
+// Says why a design needs a statistician, and describes it for them.
+import ../rules/advice { Advice, Obstacle, max_occasions, min_clusters }
+import ../rules/design { Design, Factor, Scale }
+import ../rules/nesting { Nesting }
+import ../rules/nouns { capitalized, listed }
+import ./complications
+import ./guidance
+import ./summary { held_by_each, unit_noun }
+
+pub fn explain(design: Design, obstacle: Obstacle) -> Text {
+  nesting = design.nesting
+  outermost = nesting.noun(0)
+  match obstacle {
+    :complication(kind) => "{complications.statement(kind)}. {complications.consequence(kind)}"
+    :single_unit => "Everything comes from one {outermost.one}, so nothing shows whether another {outermost.one} would give the same result."
+    :unreplicated => unreplicated(design)
+    :incomplete(tier) => "Not every {unit_noun(nesting, tier - 1).one} has {nesting.noun(tier).many} from every group, so differences between the groups are tangled with differences between {unit_noun(nesting, tier - 1).many}."
+    :too_few_for_numbers(tier) => "With {nesting.counted(tier)}, a model would fit them perfectly, and leave nothing to measure chance by."
+    :switched_together(tier) => "Whole {nesting.noun(tier).many} switched treatment while things inside them were followed. That’s a cluster crossover, whose model has to allow for both."
+    :long_series => "More than {max_occasions} repeats make a time series, in which each value is most like its neighbors. The methods here don’t allow for that."
+    :too_few_clusters => "This kind of value needs a generalized mixed model, which is unreliable with fewer than about {min_clusters} {outermost.many}. The study has {nesting.size_of(0)}."
+    :no_standard_method => "Each measurement is {scale_name(design.outcome.scale)}, and several come from the same {outermost.one}. The standard methods for such values assume that they’re independent."
+  }
+}
+
+fn unreplicated(design: Design) -> Text {
+  lone = design.factors.first_where(
+    factor => factor.has_named_groups() and design.sample_sizes(factor).any(size => size < 2)
+  )
+  noun = design.nesting.noun(lone?.given_to else 0)
+  subject = if lone is some(factor) {
+    "A group of {factor.name}"
+  } else {
+    "A combination of groups"
+  }
+
+  "{subject} has fewer than two {noun.many}, so its effect can’t be told from the quirks of one {noun.one}. More {noun.many} would mend that, and more measurements of the same ones wouldn’t."
+}
+
+// A description that can stand by itself in an email or a lab book.
+pub fn description(design: Design, advice: Advice) -> List<Text> {
+  nesting = design.nesting
+  var layout: List<Text> = [
+    "The outcome is {design.outcome.name}, which is {scale_name(design.outcome.scale)}.",
+  ]
+  for tier in 0..nesting.tiers.size { layout.push(tier_sentence(nesting, tier)) }
+  layout.push("That makes {summary.headline(design)}.")
+
+  factors = design.factors
+    .filter(factor => factor.kind != :time)
+    .map(factor => factor_sentence(design, factor))
+  treatments = if factors.is_empty() { "There is no treatment." } else { factors.join(" ") }
+  [layout.join(" "), treatments, conclusion(design, advice)]
+}
+
+table scale_name(scale: Scale) -> Str {
+  :amount        => "a continuous amount"
+  :count         => "a count"
+  :yes_no        => "a yes or no"
+  :rating        => "an ordered rating"
+  :category      => "an unordered category"
+  :time_to_event => "a time to an event"
+}
+
+fn tier_sentence(nesting: Nesting, tier: Size) -> Text {
+  if tier == 0 { return "The study has {nesting.counted(0)}." }
+  (parent, held) = (unit_noun(nesting, tier - 1).one, held_by_each(nesting, tier))
+  match nesting.tiers[tier].kind {
+    :things if nesting.tiers[tier - 1].kind != :things =>
+      "Each {parent} has {held}, new each time ({nesting.size_of(tier).with_commas()} in all)."
+    :things => "Each {parent} has {held} ({nesting.size_of(tier).with_commas()} in all)."
+    :occasions => "Each {parent} is followed over {held}."
+    :turns => "Each {parent} takes {held}, one for each treatment."
+    :readings => "Each {parent} has {held} taken in a row."
+  }
+}
+
+fn factor_sentence(design: Design, factor: Factor) -> Text {
+  noun = design.nesting.noun(factor.given_to)
+  sizes = design.sample_sizes(factor)
+  groups =
+    List.filled_by(sizes.size, group => "{factor.groups[group]} (n = {noun.counted(sizes[group])})")
+  start = "{capitalized(factor.name)} is {summary.placement(design, factor)}"
+  if factor.has_groups() {
+    "{start}: {listed(groups)}."
+  } else {
+    "{start} (n = {design.nesting.counted(factor.given_to)})."
+  }
+}
+
+fn conclusion(design: Design, advice: Advice) -> Text {
+  match advice {
+    :analysis(plan) => {
+      groupings = listed(plan.groupings.map(tier => unit_noun(design.nesting, tier).one))
+      detail = match plan.method.assumes {
+        :independent => ""
+        :matched => ", matched by {groupings}"
+        :grouped => ", with random effects for {groupings}"
+      }
+
+      "Planned analysis: {guidance.title(design, plan)}{detail}."
+    }
+    :referral(obstacles) =>
+      "I’d like advice on the analysis. {obstacles.map(it => explain(design, it)).join(" ")}"
+  }
+}
