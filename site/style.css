@@ -51,6 +51,11 @@ h2, h3 { font-family: var(--font-heading) }
 .referral { border-top-color: var(--warning-mark) }
 .referral .eyebrow { color: var(--warning) }
 .description { display: grid; gap: 0.7rem; margin: 0; padding: 1rem 1.25rem; border: 0; border-radius: 10px; background: var(--paper); color: var(--foreground); font: 1.08rem/1.5 var(--font-heading) }
+.neighbors { display: block; margin: -0.5rem 0 -0.6rem }
+.neighbors > div { display: grid; grid-template-columns: repeat(auto-fit, minmax(min(17rem, 100%), 1fr)); gap: 0.25rem 2rem; padding: 0.6rem 0; border-top: 1px solid var(--border) }
+.neighbors dt { display: flex; gap: 0.6rem; align-items: baseline; color: var(--foreground) }
+.neighbors .badge { flex: 0 0 5.8rem; justify-content: center }
+.neighbors dd { margin: 0; color: var(--muted-foreground) }
 .halves { display: grid; grid-template-columns: repeat(auto-fit, minmax(min(17rem, 100%), 1fr)); gap: 1rem 2rem }
 .points { margin: 0.4rem 0 0; padding-left: 1.1rem; line-height: 1.5 }
 .points li + li { margin-top: 0.4rem }

@@ -47,3 +47,20 @@ test "a complication is referred for as long as it's ticked" {
   tab.click("Another grouping cuts across these")
   expect tab.texts(css(".advice h2")) == ["Welch’s t test on the 4 tray means"]
 }
+
+test "each neighbor is rejected for its own reason" {
+  tab = open_tab("/")
+  expect tab.texts(css(".neighbors strong")) == [
+    "Welch’s t test on all 40 measurements",
+    "Welch’s t test on the 8 plant means",
+    "Paired t test",
+    "Linear mixed model",
+    "Welch’s one-way ANOVA on the 4 tray means",
+    "Mann–Whitney U test on the 4 tray means",
+  ]
+  expect tab.texts(css(".neighbors .badge"))[..4]
+    == ["Invalid", "Invalid", "Doesn’t fit", "Second best"]
+  expect tab.has_text(css(".neighbors"), "It counts 40 independent values where there are 4 trays.")
+  tab.click("Coffee crossover")
+  expect tab.has_text(css(".neighbors"), "It forgets which values come from the same person")
+}

@@ -3,6 +3,7 @@ import icons { Icon }
 import ../rules/advice { Advice, Obstacle, Plan }
 import ../rules/design { Design }
 import ../words/guidance
+import ../words/neighbors { neighbors }
 import ../words/referral
 import ./copying
 
@@ -14,7 +15,29 @@ pub view Analysis(design: Design, plan: Plan) {
       <Points title="Why it fits" points={guidance.reasons(design, plan)} class="reasons"/>
       <Points title="Watch out for" points={guidance.cautions(design, plan)} class="cautions"/>
     </div>
+    <Neighbors design={design} plan={plan}/>
   </section>
+}
+
+view Neighbors(design: Design, plan: Plan) {
+  <h3>"Why not something else?"</h3>
+  <dl class="neighbors">
+    for position, neighbor in neighbors(design, plan) key position {
+      <div>
+        <dt>
+          <span
+            class="badge"
+            class.danger={neighbor.standing == :invalid}
+            class.warning={neighbor.standing == :misfit}
+          >
+            {neighbor.standing.label}
+          </span>
+          <strong>{neighbor.title()}</strong>
+        </dt>
+        <dd>{neighbor.reason}</dd>
+      </div>
+    }
+  </dl>
 }
 
 pub view Referral(design: Design, obstacles: List<Obstacle>) {
