@@ -62,6 +62,10 @@ h2, h3 { font-family: var(--font-heading) }
 .reasons li::marker { color: var(--success-mark) }
 .cautions li::marker { color: var(--warning-mark) }
 
+.panel { display: grid; gap: 0.8rem; grid-template-columns: minmax(0, 1fr); padding: 0 }
+.blank-table { border: 1px solid var(--border); border-radius: 8px }
+.blank-table td.to-fill { border-left: 1px solid var(--border); background: var(--warning-soft) }
+
 .results:focus, .step:focus { outline: none }
 .unfinished h2 { font-size: 1.4rem }
 .blank-bench { padding: 5rem 1rem; border: 2px dashed var(--border); border-radius: 10px; color: var(--muted-foreground); text-align: center }

@@ -1,3 +1,4 @@
+import csv
 import test_tabs { css, open_tab }
 import ./app
 
@@ -63,4 +64,25 @@ test "each neighbor is rejected for its own reason" {
   expect tab.has_text(css(".neighbors"), "It counts 40 independent values where there are 4 trays.")
   tab.click("Coffee crossover")
   expect tab.has_text(css(".neighbors"), "It forgets which values come from the same person")
+}
+
+test "the blank table is shaped for the study, and follows it" {
+  tab = open_tab("/")
+  expect tab.is_visible("40 rows, one for each measurement.")
+  expect tab.texts(css("th")) == ["tray", "plant", "leaf", "temperature", "leaf_area"]
+  tab.type("Number at level 2", "4")
+  tab.type("Number at level 3", "8")
+  expect tab.texts(css("td")).filter(it => it != "").join(" ")
+    == "1 1 1 cool 1 1 2 cool 2 2 3 cool 2 2 4 cool 3 3 5 warm 3 3 6 warm 4 4 7 warm 4 4 8 warm"
+  tab.click("Coffee crossover")
+  expect tab.texts(css("th")) == ["person", "order", "drink", "reaction_time"]
+}
+
+test "the download has every row" {
+  tab = open_tab("/")
+  tab.click("Download study.csv")
+  [file] = tab.downloads() else panic("one file is downloaded")
+  rows = csv.rows(file.text(), ',')
+  expect file.name == "study.csv" and rows.size == 41
+  expect rows[26] == ["3", "6", "26", "warm", ""]
 }

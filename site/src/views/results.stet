@@ -1,10 +1,12 @@
 // Everything that the page works out from the answers.
-import ../rules/advice { advise }
+import widgets/tabs
+import ../rules/advice { Advice, advise }
 import ../rules/answers { Answers }
 import ../rules/counts { Gap }
 import ../rules/design { Design }
 import ../rules/reconstruct { sketch }
-import ./analysis { Analysis, Referral }
+import ./analysis { Analysis, Description, Referral }
+import ./blank_table { BlankTable }
 import ./drawing { Drawing }
 import ./verdict { Verdict }
 
@@ -16,6 +18,39 @@ pub view Results(design: Design) {
     :analysis(plan) => <Analysis design={design} plan={plan}/>
     :referral(obstacles) => <Referral design={design} obstacles={obstacles}/>
   }
+  <Takeaways design={design} advice={@advice}/>
+}
+
+table Takeaway | label: Str {
+  data_table   | "Data table"
+  description  | "Description"
+}
+
+view Takeaways(design: Design, advice: Advice) {
+  var chosen = Takeaway.data_table
+
+  <section class="sheet takeaways" aria-label="To take with you">
+    <p class="eyebrow">"To take with you"</p>
+    if advice is :analysis(_) {
+      <tabs.Tabs
+        id="takeaways"
+        aria-label="To take with you"
+        items={Takeaway.all}
+        selected={@chosen}
+        on.select={@chosen = value}
+      >
+        view label(tab) { {tab.label} }
+      </tabs.Tabs>
+      <tabs.Panel id="takeaways" class="panel">
+        match @chosen {
+          :data_table => <BlankTable design={design}/>
+          :description => <Description design={design} advice={advice}/>
+        }
+      </tabs.Panel>
+    } else {
+      <BlankTable design={design}/>
+    }
+  </section>
 }
 
 // While a question is open, there's no sample size or method, since its answer could change both.

@@ -1,0 +1,42 @@
+import ../rules/answers { Answers, Repeats }
+import ../rules/reconstruct { reconstruct }
+import ../rules/studies { Study, simple }
+
+fn lines(answers: Answers) -> List<Text> {
+  csv.rows(to_csv(reconstruct(answers)), ',').map(row => row.join("|"))
+}
+
+test "a plant keeps its number from week to week, and a new one gets a new number" {
+  var answers = simple(:amount, [2, 2], 0)
+  answers.repeats = Repeats { kind: :over_time, times: "2", occasions: "weeks", level: 1 }
+  expect lines(answers) == [
+    "tray|plant|week|heat|outcome", "1|1|1|group 1|", "2|2|1|group 2|", "1|1|2|group 1|",
+    "2|2|2|group 2|",
+  ]
+  answers.repeats.level = 0
+  expect lines(answers) == [
+    "tray|week|plant|heat|outcome", "1|1|1|group 1|", "2|1|2|group 2|", "1|2|3|group 1|",
+    "2|2|4|group 2|",
+  ]
+}
+
+test "awkward names make distinct, safe columns" {
+  var answers = Answers { ..simple(:time_to_event, [2], 0), outcome: "Event" }
+  answers.levels[0].many = "repeats"
+  answers.treatments[0].name = "2,4-D (Größe)"
+  answers.treatments[0].groups = ["=1+1", "a, \"b\""]
+  expect lines(answers) == ["repeat_2|x2_4_d_größe|event|event_2", "1|'=1+1||", "2|a, \"b\"||"]
+}
+
+test "counting the different units in the table gives the sample size" (study: Study) {
+  design = reconstruct(study.answers())
+  for index, factor in design.factors {
+    var units = Map<Text, Set<Text>>()
+    for row in 0..design.nesting.measurements() {
+      units.get_or_insert(cell(design, row, :factor(index)), Set())
+        .add(cell(design, row, :tier(factor.given_to)))
+    }
+
+    expect factor.groups.map(group => units[group].size) == design.sample_sizes(factor)
+  }
+}
