@@ -63,7 +63,8 @@ h2, h3 { font-family: var(--font-heading) }
 .cautions li::marker { color: var(--warning-mark) }
 
 .panel { display: grid; gap: 0.8rem; grid-template-columns: minmax(0, 1fr); padding: 0 }
-.blank-table { border: 1px solid var(--border); border-radius: 8px }
+.blank-table { --background: var(--card); margin: 0; border: 1px solid var(--border); border-radius: 8px }
+.blank-table td { height: auto; padding-block: 0.3rem }
 .blank-table td.to-fill { border-left: 1px solid var(--border); background: var(--warning-soft) }
 
 .results:focus, .step:focus { outline: none }

@@ -86,3 +86,17 @@ test "the download has every row" {
   expect file.name == "study.csv" and rows.size == 41
   expect rows[26] == ["3", "6", "26", "warm", ""]
 }
+
+test "the script and the description follow the design, and a referral has no script" {
+  tab = open_tab("/")
+  tab.click("Description")
+  tab.click("Mice over time")
+  expect tab.texts(css(".description p"))[1..] == [
+    "Diet is applied to cages: standard (n = 3 cages) and high fat (n = 3 cages).",
+    "Planned analysis: Linear mixed model, with random effects for cage and mouse.",
+  ]
+  tab.click("R script")
+  expect tab.has_text(css(".takeaways"), "(1 | cage)")
+  tab.click("Things moved from one group to another")
+  expect not tab.has_text(css(".takeaways"), "(1 | cage)") and tab.is_visible("Download study.csv")
+}

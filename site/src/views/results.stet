@@ -1,5 +1,7 @@
 // Everything that the page works out from the answers.
+import extra/code_view
 import widgets/tabs
+import ../outputs/r_script { r_script }
 import ../rules/advice { Advice, advise }
 import ../rules/answers { Answers }
 import ../rules/counts { Gap }
@@ -23,6 +25,7 @@ pub view Results(design: Design) {
 
 table Takeaway | label: Str {
   data_table   | "Data table"
+  script       | "R script"
   description  | "Description"
 }
 
@@ -31,7 +34,7 @@ view Takeaways(design: Design, advice: Advice) {
 
   <section class="sheet takeaways" aria-label="To take with you">
     <p class="eyebrow">"To take with you"</p>
-    if advice is :analysis(_) {
+    if advice is :analysis(plan) {
       <tabs.Tabs
         id="takeaways"
         aria-label="To take with you"
@@ -44,6 +47,7 @@ view Takeaways(design: Design, advice: Advice) {
       <tabs.Panel id="takeaways" class="panel">
         match @chosen {
           :data_table => <BlankTable design={design}/>
+          :script => <code_view.Code text={r_script(design, plan)} title="analysis.R" wrap={true}/>
           :description => <Description design={design} advice={advice}/>
         }
       </tabs.Panel>

@@ -1,0 +1,78 @@
+// The parts of a model's formula in R, in terms of the data table's columns.
+import ../rules/advice { Plan }
+import ../rules/design { Design, combination_count }
+import ./data_sheet { Source }
+
+pub fn column(design: Design, source: Source) -> Text {
+  found = data_sheet.columns(design).first_where(it => it.source == source)
+  found?.name else panic("the table has no such column")
+}
+
+pub fn factor_column(design: Design, index: Size) -> Text {
+  factor = design.factors[index]
+  column(design, if factor.kind == :time { :tier(factor.tier) } else { :factor(index) })
+}
+
+pub fn factor_indexes(design: Design) -> List<Size> {
+  List.filled_by(design.factors.size, index => index)
+}
+
+// The columns that together pick out one unit of a tier.
+pub fn unit_columns(design: Design, tier: Size) -> List<Text> {
+  match design.nesting.tiers[tier].kind {
+    :things => [column(design, :tier(tier))]
+    :occasions | :readings => [column(design, :tier(tier - 1)), column(design, :tier(tier))]
+    :turns => {
+      taken = factor_indexes(design).filter(index => design.factors[index].tier == tier)
+      unit_columns(design, tier - 1) + taken.map(index => factor_column(design, index))
+    }
+  }
+}
+
+// Factors with groups are crossed with each other, and numbers are added.
+pub fn fixed_effects(design: Design) -> Text {
+  var crossed = List<Text>(), terms = List<Text>()
+  for index, factor in design.factors {
+    edit side = if factor.has_groups() { crossed } else { terms }
+    side.push(factor_column(design, index))
+  }
+
+  if not crossed.is_empty() { terms.push(crossed.join(" * ")) }
+  if terms.is_empty() { "1" } else { terms.join(" + ") }
+}
+
+pub fn random_effects(design: Design, plan: Plan) -> List<Text> {
+  var terms = List<Text>()
+  for grouping in plan.groupings {
+    for indexes in subsets_inside(design, grouping) {
+      if not holds_several(design, grouping, indexes) { continue }
+      names = unit_columns(design, grouping) + indexes.map(index => factor_column(design, index))
+      terms.push("(1 | {names.join(":")})")
+    }
+  }
+
+  terms
+}
+
+// Every set of the factors whose groups differ inside one unit of a tier, from the empty set on.
+fn subsets_inside(design: Design, tier: Size) -> List<List<Size>> {
+  var subsets: List<List<Size>> = [[]]
+  for index, factor in design.factors {
+    if factor.tier > tier and factor.has_groups() {
+      subsets.append(subsets.map(subset => subset + [index]))
+    }
+  }
+
+  subsets
+}
+
+// Whether a grouping that's split by these factors still holds several of their units, as a cage in
+// one week holds several mice. Those share whatever happened there, so they need a random effect of
+// their own, or the factors would be tested as though each were a replicate.
+fn holds_several(design: Design, grouping: Size, indexes: [Size]) -> Bool {
+  factors = indexes.map(index => design.factors[index])
+  factors.all(factor => {
+    parts = combination_count(factors.filter(other => other.tier <= factor.tier))
+    design.nesting.size_of(grouping) * parts < design.nesting.size_of(factor.tier)
+  })
+}

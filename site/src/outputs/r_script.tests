@@ -1,0 +1,44 @@
+import ../rules/advice { advise }
+import ../rules/answers { Answers, Treatment }
+import ../rules/examples { Example }
+import ../rules/reconstruct { reconstruct }
+import ../rules/studies { Study }
+
+fn script_for(answers: Answers) -> Text {
+  design = reconstruct(answers)
+  :analysis(plan) = advise(design) else panic("it's supported")
+  r_script(design, plan)
+}
+
+test "leaves are averaged by tray before they're tested" {
+  expect script_for(Example.leaves.answers()).ends_with(
+    "aggregate(leaf_area ~ tray + temperature, data = study, FUN = mean)\n\nt.test(leaf_area ~ temperature, data = study)"
+  )
+}
+
+test "a crossover is paired by person" {
+  script = script_for(Example.coffee.answers())
+  expect script.contains("tapply(reaction_time, list(person, drink), mean)")
+  expect script.ends_with("paired = TRUE)")
+}
+
+test "a mixed model has a term for everything that's shared" {
+  expect script_for(Example.diets.answers())
+    .contains("(body_mass ~ diet * week + (1 | cage) + (1 | cage:week) + (1 | mouse),")
+  expect script_for(Example.field.answers())
+    .contains("(yield ~ watering * variety + (1 | field) + (1 | field:variety) + (1 | strip),")
+
+  var answers = Example.coffee.answers()
+  answers.treatments.push(Treatment { name: "sleep" })
+  answers.treatments.push(Treatment { name: "age", origin: :number })
+  expect script_for(answers)
+    .contains("~ age + drink * sleep + (1 | person) + (1 | person:drink) + (1 | person:sleep),")
+}
+
+test "related measurements are always averaged, matched or modeled" (study: Study) {
+  design = reconstruct(study.answers())
+  :analysis(plan) = advise(design) else return
+  script = r_script(design, plan)
+  allows_for_them = ["aggregate(", "tapply(", "aov(", "(1 | "].any(call => script.contains(call))
+  expect allows_for_them == (design.nesting.size_of(0) < design.nesting.measurements())
+}
