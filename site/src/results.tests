@@ -100,3 +100,25 @@ test "the script and the description follow the design, and a referral has no sc
   tab.click("Things moved from one group to another")
   expect not tab.has_text(css(".takeaways"), "(1 | cage)") and tab.is_visible("Download study.csv")
 }
+
+test "the false alarms that are counted are the ones that are drawn" {
+  tab = open_tab("/")
+  by_leaf = tab.count(css(".tally:first-child .alarm"))
+  by_tray = tab.count(css(".tally:last-child .alarm"))
+  expect tab.texts(css(".tally h3")) == ["Counting 40 measurements", "Counting 4 trays"]
+  expect tab.texts(css(".tally strong")) == ["{by_leaf} of 200", "{by_tray} of 200"]
+  expect 80 <= by_leaf <= 110 and 4 <= by_tray <= 16
+  expect tab.count(css(".experiment [data-hue='1'] circle")) == 20
+
+  tab.type("Variation between trays", "0")
+  expect 4 <= tab.count(css(".tally:first-child .alarm")) <= 16
+  first_run = tab.attribute(css(".experiment g:first-child rect"), "y")
+  tab.click("Next run")
+  expect tab.is_visible("Run 2. Each column is one tray.")
+  expect tab.attribute(css(".experiment g:first-child rect"), "y") != first_run
+
+  tab.click("Only two tanks")
+  expect tab.is_visible("No test is possible, with only one in each group.")
+  tab.click("Simple trial")
+  expect tab.count(css(".experiment")) == 0
+}

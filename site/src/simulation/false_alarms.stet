@@ -6,6 +6,10 @@ import ./anova { mean, p_value }
 
 pub const runs = 200
 
+// Everyone sees the same runs, so they should be typical ones. With this seed the leaf study raises
+// false alarms at close to its long-run rate, which seed 1 would overstate by a fifth.
+const seed = 2
+
 // Larger studies can't be plotted legibly, or rerun while a slider moves.
 const max_units = 40
 const max_values = 600
@@ -40,7 +44,7 @@ pub fn layout(design: Design) -> Layout? {
 // `likeness`.
 pub fn invent(layout: Layout, likeness: Likeness, run: Size) -> List<List<F64>> {
   share = F64(likeness) / 100.0
-  var generator = random.stream(1, run), invented = List<List<F64>>()
+  var generator = random.stream(seed, run), invented = List<List<F64>>()
   for cluster in layout.clusters {
     shared = share.sqrt() * generator.normal()
     invented.push(

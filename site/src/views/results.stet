@@ -7,13 +7,16 @@ import ../rules/answers { Answers }
 import ../rules/counts { Gap }
 import ../rules/design { Design }
 import ../rules/reconstruct { sketch }
+import ../simulation/false_alarms
 import ./analysis { Analysis, Description, Referral }
 import ./blank_table { BlankTable }
 import ./drawing { Drawing }
+import ./experiment { Experiment }
 import ./verdict { Verdict }
 
 pub view Results(design: Design) {
   live advice = advise(design)
+  live layout = false_alarms.layout(design)
 
   <Verdict design={design}/>
   match @advice {
@@ -21,6 +24,7 @@ pub view Results(design: Design) {
     :referral(obstacles) => <Referral design={design} obstacles={obstacles}/>
   }
   <Takeaways design={design} advice={@advice}/>
+  if @layout is some(layout) { <Experiment design={design} layout={layout}/> }
 }
 
 table Takeaway | label: Str {
