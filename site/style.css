@@ -40,10 +40,15 @@ h2, h3 { font-family: var(--font-heading) }
 .sheet { padding: clamp(1rem, 2.5vw, 1.5rem); border: 1px solid var(--border); border-radius: 14px; background: var(--card) }
 .results h2 { margin-top: -0.7rem; font-size: clamp(1.45rem, 3vw, 2rem); line-height: 1.15 }
 
+/* On a phone the results are below the questions, so this keeps their gist in view. */
+.peek { position: sticky; bottom: 0.6rem; width: 100%; height: auto; margin-top: 0.6rem; padding: 0.7rem; box-shadow: 0 4px 16px #0004; white-space: normal }
+
 /* On a wide screen the questions scroll by themselves, so the drawing stays beside them. */
 @media screen and (min-width: 60rem) {
   .workbench { grid-template-columns: 26.5rem minmax(0, 1fr) }
-  .questions { position: sticky; top: 1rem; max-height: calc(100dvh - 2rem); overflow-y: auto; scrollbar-width: thin }
+  .asking { position: sticky; top: 1rem }
+  .peek { display: none }
+  .questions { max-height: calc(100dvh - 2rem); overflow-y: auto; scrollbar-width: thin }
 }
 
 .results h3 { font-size: 1.15rem }
@@ -67,7 +72,7 @@ h2, h3 { font-family: var(--font-heading) }
 .blank-table td { height: auto; padding-block: 0.3rem }
 .blank-table td.to-fill { border-left: 1px solid var(--border); background: var(--warning-soft) }
 
-.results:focus, .step:focus { outline: none }
+.step:focus { outline: none }
 .unfinished h2 { font-size: 1.4rem }
 .blank-bench { padding: 5rem 1rem; border: 2px dashed var(--border); border-radius: 10px; color: var(--muted-foreground); text-align: center }
 
@@ -129,3 +134,9 @@ h2, h3 { font-family: var(--font-heading) }
   print-color-adjust: exact;
 }
 .dot:empty { min-width: 0.8rem; height: 0.8rem }
+
+/* A printout is a report to take to a supervisor or a statistician. */
+@media print {
+  .asking, .actions, .examples, .experiment, .results button { display: none }
+  .sheet { break-inside: avoid }
+}

@@ -1,56 +1,89 @@
 // A method chooser that reconstructs a study's design from plain questions.
+import router
 import site
+import storage
 import widgets/toasts
 import widgets/tooltips
-import ./rules/examples { Example }
+import ./rules/answers { Answers }
 import ./rules/counts { Gap }
+import ./rules/examples { Example }
+import ./rules/notebook { Notebook }
 import ./rules/reconstruct
+import ./views/masthead { Masthead }
 import ./views/questions { Questions }
 import ./views/results { Results, Unfinished }
+import ./words/summary
 
 const config = site.Config { base: "./" }
 
-var answers = Example.leaves.answers()
+live saved = storage.slot(
+  "notebook",
+  Notebook { current: Example.leaves.answers() },
+  on.outside_change: load(),
+)
+
+// The fields are tied to this, and everything else on the page is worked out from it.
+var answers: Answers = @saved.value.current
 
 live progress = reconstruct.progress(@answers)
 live gap: Gap? = if @progress is :unfinished(open) { open } else { none }
 
+fn load() { @answers = @saved.value.current }
+
+task save {
+  restart on @answers
+
+  latest = @answers
+  if latest != @saved.value.current { @saved.change(it => it.current = copy latest) }
+}
+
+fn open_study(study: Answers) {
+  latest = @answers
+  @saved.change(it => {
+    it.current = copy latest
+    it.open(study)
+  })
+
+  @answers = study
+}
+
+task open_shared_link {
+  restart on router.fragment()
+
+  fragment = router.fragment()
+  if not notebook.is_study_fragment(fragment) { return }
+
+  // The study leaves the address, or a reload would undo any changes to it.
+  router.replace("#")
+  match notebook.from_fragment(fragment) {
+    some(study) => open_study(study)
+    none => toasts.show("That link is damaged, so its study couldn’t be opened.", kind: :error)
+  }
+}
+
 view Page() {
   <div class="page">
-    <header class="masthead">
-      <hgroup>
-        <h1>"Which statistical test?"</h1>
-        <p>
-          "Forty leaves aren’t always a sample of forty. Say how your study was laid out, and find out what counts."
-        </p>
-      </hgroup>
-      <Examples/>
-    </header>
+    <Masthead answers={@answers} earlier={@saved.value.earlier} on.open={open_study(value)}/>
     <main class="workbench">
-      <Questions answers={edit @answers} gap={@gap}/>
-      <div class="results" id="results" tabindex="-1">
+      <div class="asking">
+        <Questions answers={edit @answers} gap={@gap}/>
+        if @progress is :complete(design) {
+          <button class="primary peek" on.click={Window.scroll_to("results")}>
+            "{summary.headline(design)} ↓"
+          </button>
+        }
+      </div>
+      <div class="results" id="results">
         match @progress {
           :complete(design) => <Results design={design}/>
           :unfinished(open) => <Unfinished answers={@answers} gap={open}/>
         }
+        <p class="hint">
+          "This page sees your design and not your data, so its advice is only as good as your answers. Nothing that you type is sent anywhere."
+        </p>
       </div>
     </main>
     <toasts.ToastList/>
     <tooltips.Tooltips/>
-  </div>
-}
-
-view Examples() {
-  <div class="examples" role="group" aria-label="Examples">
-    <span class="eyebrow">"Examples"</span>
-    for example in Example.all {
-      <button
-        class="small"
-        aria-pressed={@answers == example.answers()}
-        on.click={@answers = example.answers()}
-      >
-        {example.title}
-      </button>
-    }
   </div>
 }

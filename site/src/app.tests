@@ -41,3 +41,18 @@ test "uneven classes are drawn at their own sizes" {
   expect List.filled_by(6, at => tab.count(css(".unit:nth-child({at + 1}) .dot")))
     == [24, 18, 22, 27, 15, 25]
 }
+
+test "every example fits a phone" {
+  set_time_limit(120s)
+  tab = open_tab("/")
+  tab.resize(360, 740)
+  for example in Example.all {
+    tab.click(example.title)
+    expect not tab.overflows_horizontally(css("html"))
+  }
+}
+
+test "random use never breaks the page" {
+  set_time_limit(180s)
+  open_tab("/").run_random_steps(150)
+}

@@ -1,0 +1,81 @@
+import test_tabs { css, open_tab }
+import ./app
+
+with test_tabs
+
+test "a student who starts from her forty leaves is led to her four trays" {
+  tab = open_tab("/")
+  tab.click("Describe a new study")
+  expect tab.is_focused("What you measured")
+  tab.type("What you measured", "leaf length")
+  tab.click("An amount")
+  tab.type("Number at level 1", "40")
+  tab.type("Things at level 1", "leaves")
+  tab.click("No, just once")
+  expect tab.texts(css(".request"))
+    == ["Say whether the leaves were grouped or paired in anything bigger."]
+  expect tab.count(css(".advice")) == 0
+
+  for (total, things) in [("8", "plants"), ("4", "trays")] {
+    tab.click("Yes, add it")
+    tab.type("Number at level 1", total)
+    tab.type("Things at level 1", things)
+  }
+
+  tab.click("No, nothing")
+  expect tab.count(css(".advice")) == 0
+  tab.click("Each tray")
+  expect tab.texts(css(".sizes dd")) == ["n = 2 trays", "n = 2 trays"]
+  expect tab.texts(css(".advice h2")) == ["Welch’s t test on the 4 tray means"]
+}
+
+test "a study outlasts a reload, and a look at the examples" {
+  tab = open_tab("/")
+  tab.type("What you measured", "leaf length")
+  tab.reload()
+  expect tab.value("What you measured") == "leaf length"
+  tab.click("Simple trial")
+  tab.click("Describe a new study")
+  tab.reload()
+  tab.click("Earlier studies")
+  tab.click("leaf length (4 trays)")
+  expect tab.value("What you measured") == "leaf length" and tab.is_checked("Each tray")
+}
+
+test "a second tab follows the first" {
+  (first, second) = (open_tab("/"), open_tab("/"))
+  first.type("Number at level 3", "80")
+  second.type("What you measured", "leaf length")
+  expect second.value("Number at level 3") == "80"
+    and first.value("What you measured") == "leaf length"
+}
+
+test "the page still works if it can't save" {
+  tab = open_tab("/")
+  tab.set_storage_full(true)
+  tab.click("Simple trial")
+  tab.type("Number at level 1", "80")
+  expect tab.texts(css(".sizes dd")) == ["n = 40 patients", "n = 40 patients"]
+}
+
+test "a link opens its study for someone else, who keeps their own and can change it" {
+  sender = open_tab("/")
+  sender.click("Mice over time")
+  sender.click("Copy link")
+  fragment = sender.copied()?.cut('#').1 else panic("the link has a fragment")
+
+  reader = open_tab("/", browser: "supervisor")
+  reader.type("What you measured", "leaf length")
+  reader.visit("/#{fragment}")
+  expect reader.texts(css(".sizes dd")) == ["n = 3 cages", "n = 3 cages"]
+  expect reader.is_visible("Earlier studies")
+  reader.type("How many times?", "5")
+  reader.reload()
+  expect reader.value("How many times?") == "5"
+}
+
+test "a damaged link says so" {
+  tab = open_tab("/#study=eyJvdXRj")
+  expect tab.is_visible("That link is damaged, so its study couldn’t be opened.")
+  expect tab.value("What you measured") == "leaf area"
+}
