@@ -110,11 +110,15 @@ test "the false alarms that are counted are the ones that are drawn" {
   expect 80 <= by_leaf <= 110 and 4 <= by_tray <= 16
   expect tab.count(css(".experiment [data-hue='1'] circle")) == 20
 
+  expect tab.has_text(css(".tally:first-child small"), "a false alarm")
+  run = tab.count(css(".tally:first-child .runs span:has(~ .shown)")) + 1
+
   tab.type("Variation between trays", "0")
+  expect tab.is_visible("Run {run}. Each column is one tray.")
   expect 4 <= tab.count(css(".tally:first-child .alarm")) <= 16
   first_run = tab.attribute(css(".experiment g:first-child rect"), "y")
   tab.click("Next run")
-  expect tab.is_visible("Run 2. Each column is one tray.")
+  expect tab.is_visible("Run {run + 1}. Each column is one tray.")
   expect tab.attribute(css(".experiment g:first-child rect"), "y") != first_run
 
   tab.click("Only two tanks")

@@ -7,6 +7,9 @@ input { width: 100%; max-width: none }
   circle, rect { transition: cy 0.35s, y 0.35s }
 }
 
+.stack { --gap: 0.6rem }
+.dot { vertical-align: -0.1rem }
+.tally + .tally { margin-top: 0.8rem }
 .tally { display: grid; gap: 0.3rem }
 .tally strong { font: 600 1.3rem var(--font-heading) }
 .tally small, .caption { color: var(--muted-foreground) }

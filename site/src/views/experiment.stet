@@ -6,9 +6,18 @@ import ../simulation/false_alarms { Layout, Likeness, is_alarm, runs }
 
 pub view Experiment(design: Design, layout: Layout) {
   var likeness: Likeness = 50
-  var run: Size = 0
+  var chosen_run: Size? = none
   live tested = false_alarms.run_all(layout, @likeness)
+
+  // The first false alarm is shown to begin with, since that's what there is to learn from.
+  live run: Size = @chosen_run else @tested.find_where(it => is_alarm(it.by_measurement)) else 0
   live invented = false_alarms.invent(layout, @likeness, @run)
+
+  // The same run stays in the plot, so that its dots can be seen to drift apart.
+  fn set_likeness(percent: Likeness) {
+    @chosen_run = @run
+    @likeness = percent
+  }
 
   noun = design.nesting.noun(0)
 
@@ -16,14 +25,15 @@ pub view Experiment(design: Design, layout: Layout) {
     <p class="eyebrow">"Why it matters"</p>
     <h2>"What if {design.factors[layout.factor].name} did nothing at all?"</h2>
     <p>
-      "Here is your study, run {runs} times with made-up amounts and no real effect. Every “significant” result is a false alarm, and an honest test raises about 1 in 20."
+      "Here is your study, run {runs} times with made-up amounts and no real effect, and given a plain {if layout.groups == 2 { "t test" } else { "ANOVA" }} in two ways. Every “significant” result is a false alarm, and an honest test raises about 1 in 20."
     </p>
     <div class="halves">
       <div class="stack">
+        <Legend design={design} layout={layout}/>
         <Plot design={design} layout={layout} invented={@invented}/>
         <div class="row">
           <small class="caption">"Run {@run + 1}. Each column is one {noun.one}."</small>
-          <button class="small end" on.click={@run = (@run + 1) % runs}>"Next run"</button>
+          <button class="small end" on.click={@chosen_run = (@run + 1) % runs}>"Next run"</button>
         </div>
       </div>
       <div class="stack">
@@ -51,10 +61,20 @@ pub view Experiment(design: Design, layout: Layout) {
         min="0"
         max="90"
         step="5"
-        value={edit @likeness}
+        value={@likeness}
+        on.input={set_likeness(value)}
       />
     </label>
   </section>
+}
+
+view Legend(design: Design, layout: Layout) {
+  <div class="row">
+    for group in 0..layout.groups {
+      shown = mark(design, layout.factor, group)
+      <small data-hue={shown.hue}><span class="dot"></span>" {shown.name}"</small>
+    }
+  </div>
 }
 
 view Tally(title: Str, p_values: [F64?], run: Size) {
