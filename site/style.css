@@ -68,7 +68,7 @@ h2, h3 { font-family: var(--font-heading) }
 .cautions li::marker { color: var(--warning-mark) }
 
 .panel { display: grid; gap: 0.8rem; grid-template-columns: minmax(0, 1fr); padding: 0 }
-.blank-table { --background: var(--card); margin: 0; border: 1px solid var(--border); border-radius: 8px }
+.blank-table { margin: 0; border: 1px solid var(--border); border-radius: 8px }
 .blank-table td { height: auto; padding-block: 0.3rem }
 .blank-table td.to-fill { border-left: 1px solid var(--border); background: var(--warning-soft) }
 
@@ -107,12 +107,13 @@ h2, h3 { font-family: var(--font-heading) }
 .line > .total { flex: 0 0 4.8rem }
 .line > button { flex: none }
 
-.levels { display: grid; grid-template-columns: minmax(0, 1fr); gap: 0.5rem; margin: 0; padding: 0; list-style: none }
+.levels { display: grid; grid-template-columns: minmax(0, 1fr); gap: 0.7rem; margin: 0; padding: 0; list-style: none }
 .levels > li { margin-block: 0; padding-left: 0.55rem; border-left: 3px solid var(--border) }
 .levels > li:first-child { border-color: var(--ring) }
 .fine { display: flex; flex-wrap: wrap; gap: 0.25rem 0.75rem; align-items: center; margin-top: 0.25rem }
 .fine label { display: flex; gap: 0.35rem; align-items: center; color: var(--muted-foreground); font-size: 0.78rem; font-weight: 400 }
 .fine label:first-child input { width: 6.5rem; min-height: 0; height: 1.5rem; padding: 0 0.15rem; border-width: 0 0 1px; border-style: dashed; border-radius: 0; background: none; box-shadow: none; font-size: inherit }
+.fine input[type="checkbox"] { margin-block: 0 }
 .fine .spread { display: grid; flex-basis: 100%; color: var(--foreground) }
 
 .eyebrow { color: var(--primary-text); font: 600 0.72rem var(--font-sans); letter-spacing: 0.09em; text-transform: uppercase }

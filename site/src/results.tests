@@ -14,6 +14,8 @@ test "the method follows the design" {
   expect tab.has_text(css(".reasons"), "Each tray gives one value for every temperature")
   tab.click("Yes or no")
   expect tab.texts(css(".advice h2")) == ["Paired t test on the 8 plant proportions"]
+  tab.click("A rating")
+  expect tab.has_text(css(".cautions"), "Averaging ratings")
   tab.click("Mice over time")
   expect tab.texts(css(".advice h2")) == ["Linear mixed model"]
   expect tab.has_text(css(".reasons"), "gives each cage and each mouse a random effect")
@@ -30,13 +32,13 @@ test "one tank for each treatment is referred, with a description to send" {
   tab = open_tab("/")
   tab.click("Only two tanks")
   expect tab.texts(css(".advice h2")) == ["Take this one to a statistician"]
-  expect tab.has_text(css(".cautions"), "A group of water has fewer than two tanks")
+  expect tab.has_text(css(".cautions"), "The “normal” group has fewer than two tanks")
   paragraphs = tab.texts(css(".description p"))
   expect paragraphs[0]
     == "The outcome is growth, which is a continuous amount. The study has 2 tanks. Each tank has 25 fish (50 in all). That makes 50 measurements, but only 2 independent tanks."
   expect paragraphs[1]
     == "Water is applied to tanks: normal (n = 1 tank) and acidified (n = 1 tank)."
-  expect paragraphs[2].starts_with("I’d like advice on the analysis. A group of water")
+  expect paragraphs[2].starts_with("I’d like advice on the analysis. The “normal” group")
   tab.click("Copy the description")
   expect tab.copied() == paragraphs.join("\n\n")
 }

@@ -69,7 +69,7 @@ view LevelRow(edit answers: Answers, level: Size, on.insert) {
     </div>
     <div class="fine">
       <label>
-        "One is a"
+        "Singular:"
         <input
           aria-label="Singular at level {level + 1}"
           placeholder={noun.one}
@@ -100,10 +100,14 @@ view Spread(edit answers: Answers, level: Size) {
     <label class="spread">
       "How many {inner.many} did each {outer.one} have?"
       <input
+        aria-label="How many {inner.many} did each {outer.one} have?"
         placeholder="such as 5, 4, 6"
         value={typed else ""}
         on.input={@answers.levels[level].spread = value}
       />
+      <small>
+        "Go in the order of the drawing, which has the first group’s {outer.many} first."
+      </small>
     </label>
   }
 }

@@ -33,7 +33,7 @@ table scale_wording(scale: Scale) -> (Str, Str) {
   :yes_no        => ("Yes or no", "sprouted, passed")
   :rating        => ("A rating", "1 to 5, mild to severe")
   :category      => ("A category", "red, pink or white")
-  :time_to_event => ("A wait", "for what may not come")
+  :time_to_event => ("Time to an event", "death, relapse, failure")
 }
 
 view OutcomeQuestion(edit answers: Answers) {

@@ -1,7 +1,6 @@
 // What counts as independent, and the sample size of each treatment.
 import ../outputs/picture { mark }
 import ../rules/design { Design, Factor }
-import ../rules/nouns { capitalized }
 import ../words/summary
 import ./drawing { Drawing }
 
@@ -28,7 +27,7 @@ view SampleSizes(design: Design, index: Size, factor: Factor) {
   noun = design.nesting.noun(factor.given_to)
 
   <div class="sizes">
-    <h3>{capitalized(factor.name)} <small>{summary.placement(design, factor)}</small></h3>
+    <h3>"Sample size " <small>"for {factor.name}, {summary.placement(design, factor)}"</small></h3>
     <dl>
       if factor.kind == :number {
         <div>

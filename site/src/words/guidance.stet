@@ -30,7 +30,14 @@ pub fn reasons(design: Design, plan: Plan) -> List<Text> {
   }
 
   found.push(structure_reason(design, plan))
-  found.push("{scale_reason(plan.scale(design))} {comparison_reason(design)}")
+  is_converted = plan.scale(design) != design.outcome.scale
+  scale = if is_converted {
+    "Averages can be treated as amounts, which is the safer course with so few {design.nesting.noun(0).many}."
+  } else {
+    Text(scale_reason(design.outcome.scale))
+  }
+
+  found.push("{scale} {comparison_reason(design)}")
   found
 }
 
@@ -39,7 +46,7 @@ fn structure_reason(design: Design, plan: Plan) -> Text {
   each = listed(plan.groupings.map(tier => "each {unit_noun(design.nesting, tier).one}"))
   match plan.method.assumes {
     :independent => "The method gets one value from each {outermost.one}, and nothing ties the {outermost.many} together, so those values are independent."
-    :matched => "{capitalized(each)} gives one value for every {design.factors[0].name}, and so is compared with itself. Differences between {outermost.many} cancel out."
+    :matched => "{capitalized(each)} gives one value for every {design.factors[0].name}, so those values are compared with each other, and differences between {outermost.many} cancel out."
     :grouped => "The model gives {each} a random effect, which allows for measurements being alike when they have one in common."
   }
 }
@@ -50,7 +57,7 @@ table scale_reason(scale: Scale) -> Str {
   :yes_no        => "Each value is a yes or a no, so the method works with proportions."
   :rating        => "Ratings have an order but no even steps, and this method uses only the order."
   :category      => "Categories have no order, so the method works with how often each occurs."
-  :time_to_event => "Some waits may be unfinished when the study ends, and this method still uses them."
+  :time_to_event => "Some events may not have come when the study ends, and this method still uses those cases."
 }
 
 fn comparison_reason(design: Design) -> Text {
@@ -75,16 +82,20 @@ pub fn cautions(design: Design, plan: Plan) -> List<Text> {
     )
   }
 
+  if design.outcome.scale == :rating and plan.averages(design) {
+    found.push("Averaging ratings takes the steps of the scale to be about the same size.")
+  }
+
   found.push(method_caution(plan.method))
   found
 }
 
 fn sample_caution(design: Design, factor: Factor) -> Text? {
-  if not factor.has_named_groups() { return none }
-  smallest = try design.sample_sizes(factor).min()
+  smallest = design.sample_sizes(factor).min() else design.nesting.size_of(factor.given_to)
   if smallest >= small_sample { return none }
   noun = design.nesting.noun(factor.given_to)
-  "With only {noun.counted(smallest)} in a group, you’ll miss all but a very large effect of {factor.name}. More {noun.many} would help most."
+  place = if factor.has_named_groups() { " in a group" } else { "" }
+  "With only {noun.counted(smallest)}{place}, you’ll miss all but a very large effect of {factor.name}. More {noun.many} would help most."
 }
 
 fn factor_caution(design: Design, factor: Factor) -> Text? {

@@ -2,7 +2,7 @@
 import ../rules/advice { Advice, Obstacle, max_occasions, min_clusters }
 import ../rules/design { Design, Factor, Scale }
 import ../rules/nesting { Nesting }
-import ../rules/nouns { capitalized, listed }
+import ../rules/nouns { Noun, capitalized, listed }
 import ./complications
 import ./guidance
 import ./summary { held_by_each, unit_noun }
@@ -24,16 +24,15 @@ pub fn explain(design: Design, obstacle: Obstacle) -> Text {
 }
 
 fn unreplicated(design: Design) -> Text {
-  lone = design.factors.first_where(
-    factor => factor.has_named_groups() and design.sample_sizes(factor).any(size => size < 2)
-  )
-  noun = design.nesting.noun(lone?.given_to else 0)
-  subject = if lone is some(factor) {
-    "A group of {factor.name}"
-  } else {
-    "A combination of groups"
+  for factor in design.factors.filter(it => it.has_named_groups()) {
+    group = design.sample_sizes(factor).find_where(size => size < 2) else continue
+    return too_few("The “{factor.groups[group]}” group", design.nesting.noun(factor.given_to))
   }
 
+  too_few("One combination of groups", design.nesting.noun(0))
+}
+
+fn too_few(subject: Str, noun: Noun) -> Text {
   "{subject} has fewer than two {noun.many}, so its effect can’t be told from the quirks of one {noun.one}. More {noun.many} would mend that, and more measurements of the same ones wouldn’t."
 }
 
