@@ -11,7 +11,7 @@ import ./rules/notebook { Notebook }
 import ./rules/reconstruct
 import ./views/masthead { Masthead }
 import ./views/questions { Questions }
-import ./views/results { Results, Unfinished }
+import ./views/results { Results, TooLarge, Unfinished }
 import ./words/summary
 
 const config = site.Config { base: "./" }
@@ -76,6 +76,7 @@ view Page() {
       <div class="results" id="results">
         match @progress {
           :complete(design) => <Results design={design}/>
+          :unfinished(open) if open.is_too_large => <TooLarge answers={@answers} gap={open}/>
           :unfinished(open) => <Unfinished answers={@answers} gap={open}/>
         }
         <p class="hint">

@@ -128,3 +128,14 @@ test "the false alarms that are counted are the ones that are drawn" {
   tab.click("Simple trial")
   expect tab.count(css(".experiment")) == 0
 }
+
+test "the largest study is laid out, and a larger one is referred with a description" {
+  tab = open_tab("/")
+  tab.type("Number at level 3", "50,000")
+  expect tab.is_visible("50,000 rows, one for each measurement.")
+  expect tab.count(css(".bench .dot")) == 400
+    and tab.texts(css(".bench .more")).join("") == "+6,200".repeat(8)
+  tab.type("Number at level 3", "80,000")
+  expect tab.texts(css(".referral .description p"))[0]
+    == "The outcome is leaf area, which is a continuous amount. The study has 80,000 leaves in 8 plants in 4 trays. Each is measured once. Temperature is applied to trays: cool and warm."
+}

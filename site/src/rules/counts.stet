@@ -7,7 +7,7 @@ pub const max_measurements = 50_000
 pub type Question = outcome | nesting | repeats | treatments | complications
 
 // Something that has to be answered or corrected before the design is known.
-pub data Gap { question: Question, request: Text }
+pub data Gap { question: Question, request: Text, is_too_large: Bool = false }
 
 pub fn parse_count(text: Str) -> Size? { Size.of(try text.trim().parse_digits(10)) }
 
@@ -33,7 +33,8 @@ fn per_parent(text: Str, parents: Size) -> List<Size>? {
 pub fn too_large(question: Question) -> Gap {
   Gap {
     question,
-    request: "This page can lay out {max_measurements.with_commas()} measurements at most. Describe a part of the study, or ask a statistician.",
+    request: "This page can lay out {max_measurements.with_commas()} measurements at most. Take a larger study to a statistician.",
+    is_too_large: true,
   }
 }
 

@@ -75,10 +75,15 @@ test "an open question is asked, and not guessed" {
 test "sample sizes match arithmetic on the answers" (study: Study) {
   answers = study.answers()
   design = reconstruct(answers)
+  var times = if study.repeat == :over_time { 3 } else { 1 }
+  for treatment in answers.treatments {
+    if answers.is_in_turn(treatment) { times *= treatment.groups.size }
+  }
+
   for treatment in answers.treatments {
     level = treatment.level else panic("it was placed")
     total = answers.levels[level].total.to_int() else panic("it's a number")
-    things = if answers.is_fresh(level) { design.nesting.size_of(level + 1) } else { total }
+    things = if answers.is_fresh(level) { total * times } else { total }
     expected = if answers.is_in_turn(treatment) { things } else { things / treatment.groups.size }
     factor = design.factors.first_where(it => it.name == treatment.name) else panic("it's kept")
     for group in 0..factor.groups.size { expect design.sample_size(factor, group) == expected }

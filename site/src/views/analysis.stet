@@ -1,6 +1,6 @@
 // The advised analysis, or the referral that takes its place.
 import icons { Icon }
-import ../rules/advice { Advice, Obstacle, Plan }
+import ../rules/advice { Obstacle, Plan }
 import ../rules/design { Design }
 import ../words/guidance
 import ../words/neighbors { neighbors }
@@ -50,18 +50,16 @@ pub view Referral(design: Design, obstacles: List<Obstacle>) {
       class="cautions"
     />
     <h3>"What to send them"</h3>
-    <Description design={design} advice={:referral(obstacles)}/>
+    <Description paragraphs={referral.description(design, :referral(obstacles))}/>
   </section>
 }
 
-pub view Description(design: Design, advice: Advice) {
-  live paragraphs = referral.description(design, advice)
-
+pub view Description(paragraphs: [Text]) {
   <blockquote class="description">
-    for position, paragraph in @paragraphs key position { <p>{paragraph}</p> }
+    for position, paragraph in paragraphs key position { <p>{paragraph}</p> }
   </blockquote>
   <div>
-    <button on.click={copying.copy_text(@paragraphs.join("\n\n"), "The description is copied.")}>
+    <button on.click={copying.copy_text(paragraphs.join("\n\n"), "The description is copied.")}>
       <Icon name={icons.clipboard}/>"Copy the description"
     </button>
   </div>

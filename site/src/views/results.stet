@@ -8,6 +8,8 @@ import ../rules/counts { Gap }
 import ../rules/design { Design }
 import ../rules/reconstruct { sketch }
 import ../simulation/false_alarms
+import ../words/oversize
+import ../words/referral
 import ./analysis { Analysis, Description, Referral }
 import ./blank_table { BlankTable }
 import ./drawing { Drawing }
@@ -52,12 +54,21 @@ view Takeaways(design: Design, advice: Advice) {
         match @chosen {
           :data_table => <BlankTable design={design}/>
           :script => <code_view.Code text={r_script(design, plan)} title="analysis.R" wrap={true}/>
-          :description => <Description design={design} advice={advice}/>
+          :description => <Description paragraphs={referral.description(design, advice)}/>
         }
       </tabs.Panel>
     } else {
       <BlankTable design={design}/>
     }
+  </section>
+}
+
+pub view TooLarge(answers: Answers, gap: Gap) {
+  <section class="sheet advice referral" aria-label="Your analysis">
+    <p class="eyebrow">"Your analysis"</p>
+    <h2>"This study is too large for the page"</h2>
+    <p>{gap.request}</p>
+    <Description paragraphs={oversize.description(answers)}/>
   </section>
 }
 

@@ -52,7 +52,7 @@ pub fn description(design: Design, advice: Advice) -> List<Text> {
   [layout.join(" "), treatments, conclusion(design, advice)]
 }
 
-table scale_name(scale: Scale) -> Str {
+pub table scale_name(scale: Scale) -> Str {
   :amount        => "a continuous amount"
   :count         => "a count"
   :yes_no        => "a yes or no"

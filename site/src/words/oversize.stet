@@ -1,0 +1,53 @@
+// Describes a study that's too large to lay out, straight from its answers.
+import ../rules/answers { Answers, name_or }
+import ../rules/nouns { capitalized, listed }
+import ./complications
+import ./referral { scale_name }
+
+pub fn description(answers: Answers) -> List<Text> {
+  scale = if answers.scale is some(known) { ", which is {scale_name(known)}" } else { "" }
+  things = List.filled_by(
+    answers.levels.size,
+    level => "{name_or(answers.levels[level].total, "some")} {answers.noun(level).many}",
+  )
+  var sentences: List<Text> = [
+    "The outcome is {name_or(answers.outcome, "outcome")}{scale}.",
+    "The study has {things.reversed().join(" in ")}.",
+  ]
+
+  if repeats_sentence(answers) is some(sentence) { sentences.push(sentence) }
+  for index in 0..answers.treatments.size { sentences.push(treatment_sentence(answers, index)) }
+  for complication in answers.complications {
+    sentences.push("{complications.statement(complication)}.")
+  }
+
+  [sentences.join(" "), "I’d like advice on the analysis."]
+}
+
+fn repeats_sentence(answers: Answers) -> Text? {
+  times = name_or(answers.repeats.times, "several")
+  followed = things_at(answers, answers.repeats.level)
+  match try answers.repeats.kind {
+    :once => "Each is measured once."
+    :readings => "Each has {times} readings taken in a row."
+    :over_time => "The same {followed} are measured on {times} occasions."
+    :in_turn => "The same {followed} are measured with each treatment."
+  }
+}
+
+fn treatment_sentence(answers: Answers, index: Size) -> Text {
+  treatment = answers.treatments[index]
+  (things, groups) = (things_at(answers, treatment.level), listed(treatment.group_names()))
+  name = capitalized(answers.treatment_name(index))
+  match treatment.origin {
+    :assigned if answers.is_in_turn(treatment) => "{name} is given to {things} in turn: {groups}."
+    :assigned => "{name} is applied to {things}: {groups}."
+    :observed => "{name} is a trait of {things}: {groups}."
+    :number => "{name} is a number that describes {things}."
+  }
+}
+
+fn things_at(answers: Answers, choice: Size?) -> Text {
+  level = answers.chosen_level(choice) else return "units"
+  answers.noun(level).many
+}
