@@ -3,6 +3,7 @@ import ../rules/design { Design, Factor, combination_count, combination_of }
 import ../rules/nouns { capitalized }
 
 const max_dots = 400
+const max_boxes = 24
 const max_boxes_in_parent = 12
 const max_dots_in_run = 60
 const hues = 8
@@ -84,7 +85,7 @@ fn marks_of(design: Design, tier: Size, unit: Size) -> List<Mark> {
   marks
 }
 
-// For each tier, how many of a run's units are drawn. The longest runs are thinned first.
+// For each tier, how many of a run's units are drawn.
 fn quotas(design: Design) -> List<Size> {
   nesting = design.nesting
   kinds = List.filled_by(nesting.tiers.size, tier => combination_count(marked_at(design, tier)))
@@ -100,11 +101,17 @@ fn quotas(design: Design) -> List<Size> {
     quota.push(min(limit, longest))
   }
 
-  while product(kinds) * product(quota) > max_dots and quota.max() is some(most) and most > 1 {
+  boxed = nesting.innermost()
+  thin(edit quota[..boxed], max_boxes / product(kinds[..boxed]))
+  thin(edit quota, max_dots / product(kinds))
+  quota
+}
+
+// Lowers the largest quotas until their product is within the limit, or they're all 1.
+fn thin(edit quota: [Size], limit: Int) {
+  while product(quota) > limit and quota.max() is some(most) and most > 1 {
     quota[quota.find(most) else break] -= 1
   }
-
-  quota
 }
 
 fn product(numbers: [Size]) -> Int {

@@ -27,3 +27,14 @@ test "a thinned drawing still shows each group" {
   expect drawn[5..8].map(it => "{it.label}: {it.marks[0].letter}")
     == ["Tray 6: A", "44 trays more: A", "Tray 51: B"]
 }
+
+test "a study with many boxes gets a drawing with few" {
+  drawn = picture(reconstruct(simple(:amount, [100, 25_000, 50_000], 0)))
+  expect drawn.sum(tray => if tray.shape is :box(plants) {
+    plants.count(it => it.shape is :box(_))
+  } else {
+    0
+  }) == 24
+
+  expect stood_for(drawn) == 50_000
+}

@@ -42,4 +42,4 @@ figcaption { margin-top: 0.5rem; color: var(--muted-foreground); font-size: 0.8r
 .unit-label > :first-child { margin-right: auto }
 
 .tag { padding: 0.05rem 0.5rem; border-radius: 0.7rem; background: var(--hue); color: var(--on-hue); font-size: 0.7rem; font-weight: 600; print-color-adjust: exact }
-.more { align-self: center; padding: 0.1rem 0.45rem; border: 1px dashed; border-radius: 1rem; color: var(--hue); font-size: 0.75rem; font-weight: 650; white-space: nowrap }
+.more { place-self: center; padding: 0.1rem 0.45rem; border: 1px dashed; border-radius: 1rem; color: var(--hue); font-size: 0.75rem; font-weight: 650; white-space: nowrap }
