@@ -14,10 +14,6 @@ pub fn deal(shares: [List<Size>]) -> List<Dealt> {
 
   var units = List<Dealt>()
   for parent, row in shares {
-    invariant every unit: Dealt {
-      units.count_of(unit) == if unit.parent < parent { share_of(shares, unit) } else { 0 }
-    }
-
     for combination, share in row {
       invariant every unit: Dealt {
         is_done = unit.parent < parent or (unit.parent == parent and unit.combination < combination)

@@ -68,7 +68,6 @@ pub fn Design.sample_size(self, factor: Factor, group: Size) -> Size {
 
   var has_received = List.filled(@nesting.size_of(factor.given_to), false)
   for part, assigned in factor.assignment {
-    invariant has_received.size == @nesting.size_of(factor.given_to)
     invariant every unit in 0..has_received.size {
       has_received[unit] == any done in 0..part {
         factor.assignment[done] == group

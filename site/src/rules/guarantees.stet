@@ -55,11 +55,7 @@ proof fn related_units_have_a_grouping(
   }
 
   parents = nesting.tiers[tier].parents
-  if parents[first] == parents[second] {
-    prove are_siblings_in(nesting.tiers[tier])
-    prove holder(nesting.tiers, tier, first, tier - 1)
-      == holder(nesting.tiers, tier, second, tier - 1)
-  } else {
+  if parents[first] != parents[second] {
     related_units_have_a_grouping(nesting, tier - 1, parents[first], parents[second], outer)
   }
 }

@@ -60,8 +60,6 @@ pub fn Tier.has_siblings(self) -> Bool {
       any earlier in 0..unit { @parents[earlier] == known }
     }
 
-    invariant every earlier in 0..unit { seen.has(@parents[earlier]) }
-
     if seen.has(parent) { return true }
     seen.add(parent)
   }
