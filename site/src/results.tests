@@ -139,3 +139,28 @@ test "the largest study is laid out, and a larger one is referred with a descrip
   expect tab.texts(css(".referral .description p"))[0]
     == "The outcome is leaf area, which is a continuous amount. The study has 80,000 leaves in 8 plants in 4 trays. Each is measured once. Temperature is applied to trays: cool and warm."
 }
+
+test "the line in a tray's column is at the mean of its dots" {
+  tab = open_tab("/")
+  column = ".experiment g:nth-of-type(3)"
+  var total = 0.0
+  for dot in 1..=10 {
+    total += tab.attribute(css("{column} circle:nth-of-type({dot})"), "cy")?.to_float()
+      else panic("a dot has a height")
+  }
+
+  top = tab.attribute(css("{column} rect"), "y")?.to_float() else panic("a line has a height")
+  expect (top + 1.5 - total / 10.0).abs() < 0.01
+}
+
+test "the description has each group's own size" {
+  tab = open_tab("/")
+  tab.click("Simple trial")
+  tab.click("The groups had unequal numbers of patients")
+  tab.type("placebo: how many patients", "21")
+  tab.type("drug: how many patients", "39")
+  tab.click("Description")
+  expect tab.is_visible(
+    "Medicine is applied to patients: placebo (n = 21 patients) and drug (n = 39 patients)."
+  )
+}

@@ -109,3 +109,12 @@ test "a method for independent values gets one for each outermost unit" (study: 
     expect (plan.method.assumes == :independent) == is_one_each
   }
 }
+
+test "independent things with two factors" {
+  var answers = simple(:amount, [12], 0)
+  answers.treatments.push(Treatment {})
+  expect by_scale(answers)
+    == "factorial_anova count_regression logistic_regression ordinal_regression multinomial_regression cox_regression"
+  answers.treatments[1].origin = :number
+  expect method_name(answers) == "multiple_regression"
+}

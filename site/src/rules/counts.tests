@@ -44,3 +44,10 @@ test "treating the only pup of each litter is treating the litters" {
   expect home_level(pups("3", none, treated: 1), 0) == 0
   expect home_level(pups("6", none, treated: 1), 0) == 1
 }
+
+test "a pup that's new each week isn't the only pup of its litter" {
+  var answers = pups("3", none, treated: 1)
+  answers.repeats.kind = :over_time
+  answers.repeats.level = 0
+  expect home_level(answers, 0) == 1
+}
