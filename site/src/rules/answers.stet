@@ -92,6 +92,11 @@ pub fn Answers.is_in_turn(self, treatment: Treatment) -> Bool {
 
 // A new level may be the one that was really treated, or followed, so those are asked again.
 pub fn Answers.insert_level(edit self, position: Size) {
+  // Every number that varied still does.
+  claim every at, level in old @levels {
+    (@levels[if at < position { at } else { at + 1 }].spread is none) == (level.spread is none)
+  }
+
   @levels.insert(position, Level {})
   @forget_counts_within_parent(position + 1)
   if position == 0 { @has_nothing_outside = false }
@@ -100,6 +105,12 @@ pub fn Answers.insert_level(edit self, position: Size) {
 }
 
 pub fn Answers.remove_level(edit self, position: Size) {
+  // Things that are still inside something vary just if they did, so the removed list is gone.
+  claim every at in 1..@levels.size {
+    before = (old @levels)[if at < position { at } else { at + 1 }]
+    (@levels[at].spread is none) == (before.spread is none)
+  }
+
   _ = @levels.remove(position)
   @forget_counts_within_parent(position)
   if position == 0 { @has_nothing_outside = false }

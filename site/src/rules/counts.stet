@@ -132,6 +132,15 @@ fn Combination.with_group(self, treatment: Size, group: Size, name: Str) -> Comb
   longer
 }
 
+// Whether the groups of this level's things were said to be unequal.
+pub fn is_unequal(answers: Answers, level: Size) -> Bool {
+  answers.levels[level].shares is not none
+}
+
+pub fn set_unequal(edit answers: Answers, level: Size, applies: Bool) {
+  answers.levels[level].shares = if applies { Map<Text, Text>() } else { none }
+}
+
 // For each thing of the level above, how many of its things have each combination.
 pub fn shares(answers: Answers, level: Size) -> List<List<Size>> {
   held = spread(answers, level)

@@ -143,17 +143,18 @@ view GroupSizes(edit answers: Answers, level: Size) {
   things = @answers.noun(level).many
   shares = @answers.levels[level].shares
   must_differ = counts.must_be_unequal(@answers, level)
+  is_ticked = must_differ or counts.is_unequal(@answers, level)
 
   <label>
     <input
       type="checkbox"
-      checked={must_differ or shares is not none}
+      checked={is_ticked}
       disabled={must_differ}
-      on.change={@answers.levels[level].shares = if checked { Map<Text, Text>() } else { none }}
+      on.change={counts.set_unequal(edit @answers, level, checked)}
     />
     "The groups had unequal numbers of {things}"
   </label>
-  if must_differ or shares is not none {
+  if is_ticked {
     <fieldset class="choices two">
       <legend>
         if level == 0 {
