@@ -123,10 +123,13 @@ fn after_removal(choice: Size?, removed: Size) -> Size? {
   if level == removed { none } else if level > removed { level - 1 } else { level }
 }
 
+// These things have a new parent, so their numbers are asked for again. The outermost things have
+// nothing to vary by.
 fn Answers.forget_counts_within_parent(edit self, position: Size) {
   if position >= @levels.size { return }
-  @levels[position].spread = none
-  @levels[position].shares = none
+  edit level = @levels[position]
+  level.spread = if position > 0 and level.spread is not none { "" } else { none }
+  level.shares = none
 }
 
 pub fn Answers.remove_treatment(edit self, index: Size) {

@@ -10,7 +10,15 @@ test "removing a level keeps the other treatments where they were" {
   var answers = three_levels()
   answers.remove_level(1)
   expect answers.treatments.map(it => it.level) == [some(0), none, some(1)]
-  expect answers.levels[1].spread is none
+  expect answers.levels[1].spread == ""
+}
+
+test "a removed level takes its own list with it, and leaves the lists that still fit" {
+  var answers = three_levels()
+  answers.levels[1].spread = "1, 1"
+  answers.insert_level(3)
+  answers.remove_level(2)
+  expect answers.levels.map(it => it.spread) == [none, some("1, 1"), none]
 }
 
 test "a new outer level reopens the questions that it could change" {
