@@ -24,6 +24,8 @@ The answers are turned into a *design*, which lists every tray, plant, leaf and 
 
 **The sample size for a treatment is the exact count of the units it was assigned to.** This is proved (`rules/design.stet`). A person who takes each treatment in turn counts once for each.
 
+**What you said was unequal is never taken as equal,** until you untick its box or remove what it was about. Unequal groups go with their treatment to whichever level it's counted at. Things that get a new parent have their list and group sizes emptied, and there's no result until you give them again or untick the box. A removed level takes its own list with it, and things that become the outermost have nothing to vary by. One box covers all the treatments that divide a level, and typing a size counts as ticking it. It's proved that adding or removing a level changes neither which treatments are marked unequal nor which of the other inner levels vary (`rules/answers.stet`). The other edits, and that the page then asks, are only tested.
+
 **Paired or nested measurements never lead to a method that assumes they are independent.** It's proved that if any two values given to the advised method come from the same tray, plant or person, then that method isn't one for independent values, and the plan names a grouping that the two share (`rules/guarantees.stet`). It's also proved that the plan never averages across the things that a treatment divides. The page may advise a t test *on the tray means*, which gets one value from each tray. What each method assumes is written by hand in `rules/methods.stet`, and the proof trusts that table.
 
 **Unsupported designs are referred to a statistician with a description.** It's proved that no method is advised if a complication is ticked, or if any group has fewer than two units, and that a referral always has a reason (`rules/advice.stet`). The description is only tested, and so are the other grounds:

@@ -1,4 +1,5 @@
-import test_tabs { css, open_tab }
+import codec
+import test_tabs { BrowserTab, css, open_blank_tab, open_tab }
 import ./app
 
 with test_tabs
@@ -78,4 +79,25 @@ test "a damaged link says so" {
   tab = open_tab("/#study=eyJvdXRj")
   expect tab.is_visible("That link is damaged, so its study couldn’t be opened.")
   expect tab.value("What you measured") == "leaf area"
+}
+
+fn open_old_study(saved: Str, is_link: Bool) -> BrowserTab {
+  if is_link { return open_tab("/#study={codec.base64_url(saved)}") }
+  tab = open_blank_tab()
+  tab.store(:local, "notebook", "\{\"current\":{saved}}")
+  tab.visit("/")
+  tab
+}
+
+// This is as the page saved it when a level, and not a treatment, was said to be unequal.
+const old_mice = `{"scale":"amount","levels":[{"many":"mice","total":"24","shares":{"0:0;":"10","0:1;":"14"}}],"has_nothing_outside":true,"repeats":{"kind":"once"},"treatments":[{"name":"diet","groups":["plain","rich"]}]}`
+
+test "an old study keeps its unequal groups, through an edit and a reload" {
+  tab = open_old_study(old_mice, is_link: each(true, false))
+  expect tab.texts(css(".sizes dd")) == ["n = 10 mice", "n = 14 mice"]
+  tab.click("Yes, add it")
+  tab.reload()
+  tab.click("Remove the groups")
+  tab.click("No, nothing")
+  expect tab.texts(css(".request")) == ["Say how many mice were in “plain”."]
 }

@@ -1,7 +1,7 @@
 import ./answers { Answers, Repeats, Treatment }
 import ./examples { Example }
 import ./reconstruct { reconstruct }
-import ./studies { Study, design_of, simple, two_shares }
+import ./studies { Study, design_of, simple, type_shares }
 
 fn advice_for(answers: Answers) -> Advice { advise(reconstruct(answers)) }
 
@@ -93,7 +93,7 @@ test "two treatments on four trays leave one tray to each combination" {
 
 test "plants that were said to be treated singly, but tray by tray, aren't taken as replicates" {
   var answers = simple(:amount, [2, 8], 1)
-  answers.levels[1].shares = two_shares("4, 0", "0, 4")
+  type_shares(edit answers, 1, "4, 0", "0, 4")
   expect advice_for(answers) == :referral([:incomplete(1)])
 }
 

@@ -2,21 +2,24 @@
 // question that hasn't been answered is none, so that the page never has to guess.
 import json { Json }
 import unicode
+import ./counts
 import ./design { Complication, Scale }
 import ./nouns { Noun, singular }
+import ./older { AnswersV1 }
 
 pub const max_levels = 4
 pub const max_factors = 3
 pub const max_groups = 6
 
 // One kind of thing, such as the plants. `spread` lists how many are in each thing of the level
-// above, and `shares` how many of those got each treatment. Each is none if they're all equal.
+// above, and is none if they're all equal. `shares` has how many of those got each treatment, and
+// is read only if the groups are unequal.
 pub data Level is Json {
   many: Text = "",
   one: Text = "",
   total: Text = "",
   spread: Text? = none,
-  shares: Map<Text, Text>? = none,
+  shares: Map<Text, Text> = Map(),
 }
 
 pub type RepeatKind = once | readings | over_time | in_turn
@@ -34,16 +37,18 @@ pub type Origin = assigned | observed | number
 pub Origin is Json
 
 // `is_kept` says that, where other treatments were taken in turn, this one never changed.
+// `is_unequal` is kept here, and not with a level, since many edits change where it's counted.
 pub data Treatment is Json {
   name: Text = "",
   origin: Origin = :assigned,
   groups: List<Text> = ["", ""],
   level: Size? = none,
   is_kept: Bool = false,
+  is_unequal: Bool = false,
 } where 2 <= groups.size <= max_groups
 
 // The levels run from the outermost to the one that was measured.
-pub data Answers is Json {
+pub data Answers {
   outcome: Text = "",
   scale: Scale? = none,
   levels: List<Level> = [Level {}],
@@ -52,6 +57,13 @@ pub data Answers is Json {
   treatments: List<Treatment> = [Treatment {}],
   complications: List<Complication> = [],
 } where 1 <= levels.size <= max_levels and treatments.size <= max_factors
+
+// Answers are saved in links, as well as in the notebook.
+pub Answers is Json {
+  is_saved = true
+  version = 2
+  fn upgrade(take old: AnswersV1) -> Answers { older.upgraded(old) }
+}
 
 // A name that's left blank gets a stand-in, since names don't affect the analysis.
 pub fn name_or(typed: Str, stand_in: Str) -> Text {
@@ -97,6 +109,8 @@ pub fn Answers.insert_level(edit self, position: Size) {
     (@levels[if at < position { at } else { at + 1 }].spread is none) == (level.spread is none)
   }
 
+  claim @treatments.map(it => it.is_unequal) == (old @treatments).map(it => it.is_unequal)
+
   @levels.insert(position, Level {})
   @forget_counts_within_parent(position + 1)
   if position == 0 { @has_nothing_outside = false }
@@ -110,6 +124,8 @@ pub fn Answers.remove_level(edit self, position: Size) {
     before = (old @levels)[if at < position { at } else { at + 1 }]
     (@levels[at].spread is none) == (before.spread is none)
   }
+
+  claim @treatments.map(it => it.is_unequal) == (old @treatments).map(it => it.is_unequal)
 
   _ = @levels.remove(position)
   @forget_counts_within_parent(position)
@@ -129,10 +145,15 @@ fn Answers.forget_counts_within_parent(edit self, position: Size) {
   if position >= @levels.size { return }
   edit level = @levels[position]
   level.spread = if position > 0 and level.spread is not none { "" } else { none }
-  level.shares = none
+  level.shares = Map()
 }
 
 pub fn Answers.remove_treatment(edit self, index: Size) {
+  // One box speaks for all the treatments that divide a level, so it stays ticked for the others.
+  if @treatments[index].is_unequal and counts.divided_level(self, index) is some(level) {
+    counts.set_unequal(edit self, level, true)
+  }
+
   _ = @treatments.remove(index)
   @clear_shares()
 }
@@ -143,11 +164,9 @@ pub fn Answers.remove_group(edit self, index: Size, group: Size) {
 }
 
 // Shares are filed by the positions of treatments and groups, so a removal would hand them to the
-// wrong ones. They're emptied and not set to none, which would mean that the groups are equal.
+// wrong ones.
 fn Answers.clear_shares(edit self) {
-  for edit level in @levels {
-    if level.shares is not none { level.shares = Map() }
-  }
+  for edit level in @levels { level.shares = Map() }
 }
 
 pub fn Answers.set_complication(edit self, complication: Complication, applies: Bool) {

@@ -12,7 +12,7 @@ pub data Gap { question: Question, request: Text, is_too_large: Bool = false }
 pub fn parse_count(text: Str) -> Size? { Size.of(try text.trim().parse_digits(10)) }
 
 // A total may be written as 1,200, but "5,4" isn't one.
-fn parse_total(text: Str) -> Size? {
+pub fn parse_total(text: Str) -> Size? {
   count = try parse_count(text.replace(",", ""))
   if text.has(',') and text.trim() != count.with_commas() { none } else { count }
 }
@@ -106,6 +106,11 @@ fn is_alone_in_parent(answers: Answers, level: Size) -> Bool {
     and parse_total(answers.levels[level - 1].total) == count
 }
 
+// A number has a home level too, but divides it into no groups.
+pub fn divided_level(answers: Answers, index: Size) -> Size? {
+  if answers.treatments[index].origin == :number { none } else { home_level(answers, index) }
+}
+
 // One group from each treatment that divides a level. `groups` maps each treatment to its group,
 // and `key` is what the combination's share is filed under.
 pub data Combination { key: Text = "", names: List<Text> = [], groups: Map<Size, Size> = Map() }
@@ -115,7 +120,7 @@ pub fn Combination.label(self) -> Text { @names.join(" + ") }
 pub fn combinations(answers: Answers, level: Size) -> List<Combination> {
   var found: List<Combination> = [Combination {}]
   for index, treatment in answers.treatments {
-    if treatment.origin == :number or home_level(answers, index) != level { continue }
+    if divided_level(answers, index) != level { continue }
     names = treatment.group_names()
     found = found.flat_map(
       start => List.filled_by(names.size, group => start.with_group(index, group, names[group]))
@@ -134,21 +139,33 @@ fn Combination.with_group(self, treatment: Size, group: Size, name: Str) -> Comb
 
 // Whether the groups of this level's things were said to be unequal.
 pub fn is_unequal(answers: Answers, level: Size) -> Bool {
-  answers.levels[level].shares is not none
+  for index, treatment in answers.treatments {
+    if treatment.is_unequal and divided_level(answers, index) == level { return true }
+  }
+
+  false
 }
 
 pub fn set_unequal(edit answers: Answers, level: Size, applies: Bool) {
-  answers.levels[level].shares = if applies { Map<Text, Text>() } else { none }
+  for index in 0..answers.treatments.size {
+    if divided_level(answers, index) == level { answers.treatments[index].is_unequal = applies }
+  }
+
+  if not applies { answers.levels[level].shares = Map() }
+}
+
+// To give a group's size is to say that the groups are unequal, even if the page ticked the box.
+pub fn set_share(edit answers: Answers, level: Size, key: Str, typed: Str) {
+  set_unequal(edit answers, level, true)
+  answers.levels[level].shares[key] = typed
 }
 
 // For each thing of the level above, how many of its things have each combination.
 pub fn shares(answers: Answers, level: Size) -> List<List<Size>> {
   held = spread(answers, level)
-  kinds = combinations(answers, level)
-  if answers.levels[level].shares is some(typed) and kinds.size > 1 {
-    return typed_shares(answers, level, typed, held)
-  }
+  if is_unequal(answers, level) { return typed_shares(answers, level, held) }
 
+  kinds = combinations(answers, level)
   if held.first_where(count => count % kinds.size != 0) is some(odd) {
     place = if level == 0 { "" } else { " in one {answers.noun(level - 1).one}" }
     fail treatment_gap(
@@ -166,13 +183,8 @@ pub fn must_be_unequal(answers: Answers, level: Size) -> Bool {
   held.any(count => count % kinds != 0)
 }
 
-fn typed_shares(
-  answers: Answers,
-  level: Size,
-  typed: Map<Text, Text>,
-  held: [Size],
-) -> List<List<Size>> {
-  things = answers.noun(level)
+fn typed_shares(answers: Answers, level: Size, held: [Size]) -> List<List<Size>> {
+  (things, typed) = (answers.noun(level), answers.levels[level].shares)
   var rows = List.filled(held.size, List<Size>())
   for kind in combinations(answers, level) {
     place = if level == 0 { "" } else { " in each {answers.noun(level - 1).one}" }

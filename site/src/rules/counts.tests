@@ -1,4 +1,5 @@
 import ./answers { Level, Treatment }
+import ./studies { type_shares }
 
 fn pups(total: Str, list: Text?, treated: Size = 0) -> Answers {
   Answers {
@@ -32,11 +33,9 @@ test "counts that can't be right are asked for again" {
 test "unequal groups have to be given, and to add up" {
   var answers = pups("12", none)
   expect request_for(answers, 0).starts_with("3 litters can’t make 2 equal groups.")
-  answers.levels[0].shares =
-    Map.of([("0:0;", "2"), ("0:1;", "2")], ((key, n)) => (Text(key), Text(n)))
+  type_shares(edit answers, 0, "2", "2")
   expect request_for(answers, 0) == "The groups add up to 4 litters, but the study has 3."
-  answers.levels[0].shares =
-    Map.of([("0:0;", "2"), ("0:1;", "1")], ((key, n)) => (Text(key), Text(n)))
+  type_shares(edit answers, 0, "2", "1")
   expect shares(answers, 0) == [[2, 1]]
 }
 
@@ -50,4 +49,25 @@ test "a pup that's new each week isn't the only pup of its litter" {
   answers.repeats.kind = :over_time
   answers.repeats.level = 0
   expect home_level(answers, 0) == 1
+}
+
+test "a total that's half typed doesn't make another treatment unequal" {
+  var answers = pups("12", none, treated: 1)
+  answers.treatments.push(Treatment { groups: ["low", "mid", "high"], level: 0 })
+  type_shares(edit answers, 1, "4", "6")
+  answers.levels[1].total = "3"
+  expect is_unequal(answers, 0)
+  answers.levels[1].total = "30"
+  expect shares(answers, 0) == [[1, 1, 1]] and shares(answers, 1) == [[4, 6], [4, 6], [4, 6]]
+}
+
+test "the box stays ticked until the last of its treatments is removed" {
+  var answers = pups("12", none, treated: 1)
+  set_unequal(edit answers, 1, true)
+  answers.treatments.push(Treatment { level: 1 })
+  answers.remove_treatment(each(0, 1))
+  expect is_unequal(answers, 1)
+  answers.remove_treatment(0)
+  answers.treatments.push(Treatment { level: 1 })
+  expect not is_unequal(answers, 1)
 }

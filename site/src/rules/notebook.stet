@@ -7,7 +7,8 @@ import ./examples { Example }
 const max_earlier = 12
 
 // `earlier` has the studies that were set aside to open another, newest first.
-pub data Notebook is Json { current: Answers, earlier: List<Answers> = [] }
+pub data Notebook { current: Answers, earlier: List<Answers> = [] }
+pub Notebook is Json { is_saved = true }
 
 // Opens a study. The one that was open is set aside if it has any of the person's own work.
 pub fn Notebook.open(edit self, study: Answers) {

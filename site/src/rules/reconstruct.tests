@@ -1,6 +1,6 @@
 import ./answers { Repeats, Treatment }
 import ./examples { Example }
-import ./studies { Study, design_of, simple, two_shares }
+import ./studies { Study, design_of, simple, type_shares }
 
 fn sizes(design: Design) -> List<Size> { design.nesting.tiers.map(tier => tier.parents.size) }
 
@@ -18,7 +18,7 @@ test "forty leaves on eight plants in four trays" {
   expect sample_sizes(reconstruct(answers)) == [[4, 4]]
   answers.treatments[0].level = 2
   expect reconstruct(answers) fails Gap { question: :treatments, .. }  // Five leaves don't halve.
-  answers.levels[2].shares = two_shares("3", "2")
+  type_shares(edit answers, 2, "3", "2")
   expect sample_sizes(reconstruct(answers)) == [[24, 16]]
 }
 

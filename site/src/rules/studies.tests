@@ -71,10 +71,8 @@ pub fn simple(scale: Scale, totals: [Int], treated: Size, groups: Size = 2) -> A
   }
 }
 
-// What's typed for the two groups of the first treatment.
-pub fn two_shares(first: Str, second: Str) -> Map<Text, Text> {
-  var shares = Map<Text, Text>()
-  shares["0:0;"] = first
-  shares["0:1;"] = second
-  shares
+// Types the sizes of the two groups of the first treatment.
+pub fn type_shares(edit answers: Answers, treated: Size, first: Str, second: Str) {
+  counts.set_share(edit answers, treated, "0:0;", first)
+  counts.set_share(edit answers, treated, "0:1;", second)
 }

@@ -134,12 +134,6 @@ fn placement_hint(answers: Answers, level: Size) -> Text {
 }
 
 view GroupSizes(edit answers: Answers, level: Size) {
-  fn set_share(key: Str, typed: Str) {
-    var shares = @answers.levels[level].shares else Map<Text, Text>()
-    shares[key] = typed
-    @answers.levels[level].shares = shares
-  }
-
   things = @answers.noun(level).many
   shares = @answers.levels[level].shares
   must_differ = counts.must_be_unequal(@answers, level)
@@ -169,8 +163,8 @@ view GroupSizes(edit answers: Answers, level: Size) {
           {combination.label()}
           <input
             aria-label="{combination.label()}: how many {things}"
-            value={shares?.get(combination.key) else ""}
-            on.input={set_share(combination.key, value)}
+            value={shares.get(combination.key) else ""}
+            on.input={counts.set_share(edit @answers, level, combination.key, value)}
           />
         </label>
       }
