@@ -1,15 +1,9 @@
 // What was said to be unequal stays so, whatever is edited afterwards.
 import test_tabs { BrowserTab, css, open_tab }
 import ./app
+import ./reading { expect_only_request, sizes }
 
 with test_tabs
-
-fn sizes(tab: BrowserTab) -> List<Text> { tab.texts(css(".sizes dd")) }
-
-fn expect_only_request(tab: BrowserTab, request: Str) {
-  expect tab.texts(css(".request")) == [request]
-  expect tab.count(css(".sizes, .advice, .takeaways")) == 0
-}
 
 fn ten_and_fourteen_mice() -> BrowserTab {
   tab = open_tab("/")
