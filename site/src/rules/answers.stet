@@ -25,12 +25,17 @@ pub data Level is Json {
 pub type RepeatKind = once | readings | over_time | in_turn
 pub RepeatKind is Json
 
-// `level` is the innermost one whose things were the same each time.
+pub type Scope = whole_study | one_time
+pub Scope is Json
+
+// `level` is the innermost one whose things were the same each time. Any inside it were new each
+// time, and `scope` is what their totals are for.
 pub data Repeats is Json {
   kind: RepeatKind? = none,
   times: Text = "",
   occasions: Text = "",
   level: Size? = none,
+  scope: Scope? = none,
 }
 
 pub type Origin = assigned | observed | number

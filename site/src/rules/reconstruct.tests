@@ -1,4 +1,4 @@
-import ./answers { Repeats, Treatment }
+import ./answers { Repeats, Scope, Treatment }
 import ./examples { Example }
 import ./studies { Study, design_of, simple, type_shares }
 
@@ -72,14 +72,20 @@ test "an open question is asked, and not guessed" {
   expect reconstruct(Answers { ..full, repeats }) fails Gap { question: :repeats, .. }
 }
 
-test "sample sizes match arithmetic on the answers" (study: Study) {
-  answers = study.answers()
-  design = reconstruct(answers)
-  var times = if study.repeat == :over_time { 3 } else { 1 }
+// How many occasions or turns a generated study has.
+fn times_in(answers: Answers) -> Int {
+  var times = if answers.repeats.kind == :over_time { 3 } else { 1 }
   for treatment in answers.treatments {
     if answers.is_in_turn(treatment) { times *= treatment.groups.size }
   }
 
+  times
+}
+
+test "sample sizes match arithmetic on the answers" (study: Study) {
+  answers = study.answers()
+  design = reconstruct(answers)
+  times = times_in(answers)
   for treatment in answers.treatments {
     level = treatment.level else panic("it was placed")
     total = answers.levels[level].total.to_int() else panic("it's a number")
@@ -87,6 +93,33 @@ test "sample sizes match arithmetic on the answers" (study: Study) {
     expected = if answers.is_in_turn(treatment) { things } else { things / treatment.groups.size }
     factor = design.factors.first_where(it => it.name == treatment.name) else panic("it's kept")
     for group in 0..factor.groups.size { expect design.sample_size(factor, group) == expected }
+  }
+}
+
+test "the sample sizes of a treatment given once add up to the things in the whole study" (
+  study: Study,
+  scope: Scope?,
+) {
+  var answers = study.answers(), in_all = List<Int>()
+  answers.repeats.scope = scope
+  for level in 0..answers.levels.size {
+    once = answers.levels[level].total.to_int() else panic("it's a number")
+    in_all.push(if answers.is_fresh(level) { once * times_in(answers) } else { once })
+    if scope != :one_time { answers.levels[level].total = "{in_all[level]}" }
+  }
+
+  if scope is none and answers.is_fresh(answers.levels.size - 1) {
+    expect reconstruct(answers) fails Gap { question: :repeats, .. }
+    return
+  }
+
+  design = reconstruct(answers)
+  expect design.nesting.tiers.filter(it => it.kind == :things).map(it => Int(it.parents.size))
+    == in_all
+  for treatment in answers.treatments {
+    if treatment.origin == :number or answers.is_in_turn(treatment) { continue }
+    factor = design.factors.first_where(it => it.name == treatment.name) else panic("it's kept")
+    expect design.sample_sizes(factor).sum() == in_all[treatment.level else panic("it was placed")]
   }
 }
 
