@@ -61,3 +61,23 @@ test "trials for the whole study are divided among the turns" {
   expect tab.texts(css(".verdict h2")) == ["480 measurements, but only 12 independent people"]
   expect sizes(tab) == ["n = 12 people", "n = 12 people"]
 }
+
+test "one answer covers all of the new things, and is asked again if others become new" {
+  tab = open_tab("/")
+  tab.click("Over time")
+  tab.type("How many times?", "2")
+  tab.click("The same leaves")
+  expect not tab.is_visible("For one time")
+  tab.click("The same plants")
+  tab.click("For one time")
+  tab.click("The same trays")
+  expect_only_request(
+    tab,
+    "Say whether you counted 8 plants and 40 leaves for the whole study or for one time.",
+  )
+  expect not tab.is_checked("For one time")
+  tab.click("For the whole study")
+  expect tab.texts(css(".ladder strong")) == ["4 trays", "8 tray-visits", "8 plants", "40 leaves"]
+  tab.click("No, just once")
+  expect tab.texts(css(".ladder strong")) == ["4 trays", "8 plants", "40 leaves"]
+}

@@ -46,6 +46,7 @@ test "going back to the same leaves differs from picking new ones" {
   tab.click("The same leaves")
   expect tab.texts(css(".ladder strong")) == ["4 trays", "8 plants", "40 leaves", "80 leaf-visits"]
   tab.click("The same plants")
+  tab.click("For one time")
   expect tab.texts(css(".ladder strong")) == ["4 trays", "8 plants", "16 plant-visits", "80 leaves"]
 }
 

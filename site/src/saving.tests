@@ -101,3 +101,13 @@ test "an old study keeps its unequal groups, through an edit and a reload" {
   tab.click("No, nothing")
   expect tab.texts(css(".request")) == ["Say how many mice were in “plain”."]
 }
+
+const old_harvests = `{"scale":"amount","levels":[{"many":"trays","total":"8"},{"many":"plants","total":"48"}],"has_nothing_outside":true,"repeats":{"kind":"over_time","times":"3","level":0},"treatments":[{"level":1}]}`
+
+test "an old study with new things each time is asked what their number is for, once" {
+  tab = open_old_study(old_harvests, is_link: each(true, false))
+  expect tab.count(css(".sizes")) == 0
+  tab.click("For the whole study")
+  tab.reload()
+  expect tab.texts(css(".sizes dd")) == ["n = 24 plants", "n = 24 plants"]
+}

@@ -14,6 +14,7 @@ test "a plant keeps its number from week to week, and a new one gets a new numbe
     "2|2|2|group 2|",
   ]
   answers.repeats.level = 0
+  answers.repeats.scope = :one_time
   expect lines(answers) == [
     "tray|week|plant|heat|outcome", "1|1|1|group 1|", "2|1|2|group 2|", "1|2|3|group 1|",
     "2|2|4|group 2|",

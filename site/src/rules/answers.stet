@@ -82,6 +82,11 @@ pub fn Answers.noun(self, level: Size) -> Noun {
   Noun { one: name_or(@levels[level].one, singular(many)), many }
 }
 
+// Gives "48 plants", or "some plants" while the total is blank.
+pub fn Answers.as_typed(self, level: Size) -> Text {
+  "{name_or(@levels[level].total, "some")} {@noun(level).many}"
+}
+
 pub fn Answers.treatment_name(self, index: Size) -> Text {
   name_or(@treatments[index].name, "treatment {index + 1}")
 }
@@ -101,6 +106,16 @@ pub fn Answers.chosen_level(self, choice: Size?) -> Size? {
 pub fn Answers.is_fresh(self, level: Size) -> Bool {
   if @repeats.kind is not some(:over_time | :in_turn) { return false }
   @chosen_level(@repeats.level) is some(followed) and level > followed
+}
+
+pub fn Answers.fresh_levels(self) -> List<Size> {
+  List.filled_by(@levels.size, level => Size(level)).filter(level => @is_fresh(level))
+}
+
+// Other things are now the new ones, so what their totals are for is asked again.
+pub fn Answers.follow(edit self, level: Size) {
+  @repeats.level = level
+  @repeats.scope = none
 }
 
 pub fn Answers.is_in_turn(self, treatment: Treatment) -> Bool {

@@ -1,5 +1,6 @@
 // Reads the numbers in the answers. Where they don't settle a count exactly, it asks for more.
-import ./answers { Answers }
+import ./answers { Answers, name_or }
+import ./nouns { Noun, listed }
 
 // The page lays out every measurement, and has to do that between two keystrokes.
 pub const max_measurements = 50_000
@@ -38,12 +39,61 @@ pub fn too_large(question: Question) -> Gap {
   }
 }
 
+// How many things of this level there were at one time.
 pub fn total(answers: Answers, level: Size) -> Size {
   request = "Say how many {answers.noun(level).many} there were, as a whole number from 1 up."
   count = parse_total(answers.levels[level].total) else fail Gap { question: :nesting, request }
   if count == 0 { fail Gap { question: :nesting, request } }
+  if answers.is_fresh(level) and answers.repeats.scope is none { fail scope_gap(answers) }
   if count > max_measurements { fail too_large(:nesting) }
-  count
+  if not is_divided(answers, level) { return count }
+
+  (times, noun) = if answers.repeats.kind == :in_turn { turns(answers) } else { occasions(answers) }
+  if count % times != 0 {
+    fail repeat_gap(
+      "{answers.noun(level).counted(count)} don’t divide among {noun.counted(times)}. This page needs the same number each time."
+    )
+  }
+
+  count / times
+}
+
+// Whether the total that was typed for this level is divided among the times.
+pub fn is_divided(answers: Answers, level: Size) -> Bool {
+  answers.is_fresh(level) and answers.repeats.scope == :whole_study
+}
+
+// Gives, for example, "48 plants and 96 leaves", as they were typed.
+pub fn fresh_totals(answers: Answers) -> Text {
+  listed(answers.fresh_levels().map(level => answers.as_typed(level)))
+}
+
+fn scope_gap(answers: Answers) -> Gap {
+  repeat_gap("Say whether you counted {fresh_totals(answers)} for the whole study or for one time.")
+}
+
+pub fn times_measured(answers: Answers) -> Size {
+  gap = repeat_gap("Say how many times each was measured, as a whole number from 2 up.")
+  times = parse_count(answers.repeats.times) else fail gap
+  if times < 2 { fail gap }
+  if times > max_measurements { fail too_large(:repeats) }
+  times
+}
+
+// How many occasions there were, and what they're called.
+pub fn occasions(answers: Answers) -> (Size, Noun) {
+  (times_measured(answers), Noun.from_plural(name_or(answers.repeats.occasions, "visits")))
+}
+
+// There's a turn for each combination of the treatments that were taken in turn.
+pub fn turns(answers: Answers) -> (Size, Noun) {
+  var count: Size = 1
+  for treatment in answers.treatments {
+    if answers.is_in_turn(treatment) { count *= treatment.groups.size }
+  }
+
+  if count == 1 { fail treatment_gap("Say which treatment was taken in turn.") }
+  (count, Noun.from_plural("turns"))
 }
 
 // How many things of this level each thing of the level above holds.
@@ -86,6 +136,8 @@ pub fn must_vary(answers: Answers, level: Size) -> Bool {
 }
 
 fn nesting_gap(request: Str) -> Gap { Gap { question: :nesting, request } }
+
+pub fn repeat_gap(request: Str) -> Gap { Gap { question: :repeats, request } }
 
 pub fn treatment_gap(request: Str) -> Gap { Gap { question: :treatments, request } }
 

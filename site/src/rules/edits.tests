@@ -1,5 +1,7 @@
 // Makes any run of the edits that the page offers, and keeps its own note of what was said.
-import ./answers { Answers, Origin, RepeatKind, Treatment, max_factors, max_groups, max_levels }
+import ./answers {
+  Answers, Origin, RepeatKind, Scope, Treatment, max_factors, max_groups, max_levels,
+}
 import ./counts { Gap }
 import ./reconstruct { reconstruct }
 import ./studies { Study }
@@ -23,6 +25,7 @@ type Action =
   | click_kept
   | repeat(RepeatKind)
   | follow
+  | choose_scope(Scope)
 
 data Step { action: Action, level: Pick, treatment: Pick }
 
@@ -69,7 +72,8 @@ fn Session.take_step(edit self, step: Step) {
       @unequal.push(false)
     }
     :repeat(kind) => @answers.repeats.kind = kind
-    :follow => @answers.repeats.level = level
+    :follow => @answers.follow(level)
+    :choose_scope(scope) => @answers.repeats.scope = scope
     else => if @unequal.size > 0 {
       @edit_treatment(step.action, step.treatment % @unequal.size, level)
     }

@@ -1,9 +1,9 @@
 // Builds the design that the answers describe, or fails with the first Gap in them.
 import unicode
 import ./answers { Answers, Repeats, name_or }
-import ./counts { Gap, treatment_gap }
+import ./counts { Gap, repeat_gap, treatment_gap }
 import ./dealing { deal }
-import ./design { Design, Factor, FactorKind, Outcome, combination_count }
+import ./design { Design, Factor, FactorKind, Outcome }
 import ./nesting { Nesting, Tier, TierKind }
 import ./nouns { Noun }
 
@@ -108,7 +108,7 @@ fn read_repeat(answers: Answers) -> Repeat? {
       kind: :readings,
       noun: Noun.from_plural("readings"),
       level: answers.levels.size - 1,
-      times: times_measured(answers),
+      times: counts.times_measured(answers),
     }
     :over_time => repeat_over_time(answers)
     :in_turn => repeat_in_turn(answers)
@@ -116,8 +116,8 @@ fn read_repeat(answers: Answers) -> Repeat? {
 }
 
 fn repeat_over_time(answers: Answers) -> Repeat {
-  (times, level) = (times_measured(answers), followed_level(answers))
-  noun = Noun.from_plural(name_or(answers.repeats.occasions, "visits"))
+  (times, noun) = counts.occasions(answers)
+  level = followed_level(answers)
   groups = List.filled_by(times, time => "{time + 1}")
   factor = Factor { name: noun.one, kind: :time, groups, tier: level + 1, given_to: level }
   Repeat { kind: :occasions, noun, level, times, factors: [factor] }
@@ -138,30 +138,14 @@ fn repeat_in_turn(answers: Answers) -> Repeat {
     factors.push(factor_for(answers, index, level + 1, given_to))
   }
 
-  if factors.is_empty() { fail treatment_gap("Say which treatment was taken in turn.") }
-  Repeat {
-    kind: :turns,
-    noun: Noun.from_plural("turns"),
-    level,
-    times: combination_count(factors),
-    factors,
-  }
-}
-
-fn times_measured(answers: Answers) -> Size {
-  gap = repeat_gap("Say how many times each was measured, as a whole number from 2 up.")
-  times = counts.parse_count(answers.repeats.times) else fail gap
-  if times < 2 { fail gap }
-  if times > counts.max_measurements { fail counts.too_large(:repeats) }
-  times
+  (times, noun) = counts.turns(answers)
+  Repeat { kind: :turns, noun, level, times, factors }
 }
 
 fn followed_level(answers: Answers) -> Size {
   answers.chosen_level(answers.repeats.level)
     else fail repeat_gap("Say which things were the same each time.")
 }
-
-fn repeat_gap(request: Str) -> Gap { Gap { question: :repeats, request } }
 
 // Puts a tier of repeats inside the followed things, and copies all that they hold for each repeat.
 // Every unit of the first repeat comes before any of the second, which is the order of measuring.

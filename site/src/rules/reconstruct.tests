@@ -27,7 +27,7 @@ test "each treatment of a split plot has its own sample size" {
 }
 
 test "leaves that are new each week sit inside that plant's week" {
-  weekly = Repeats { kind: :over_time, times: "2", level: 1 }
+  weekly = Repeats { kind: :over_time, times: "2", level: 1, scope: :one_time }
   design = reconstruct(Answers { ..simple(:amount, [2, 2, 4], 2), repeats: weekly })
   expect design.nesting.tiers.map(tier => tier.kind) == [:things, :things, :occasions, :things]
   expect design.nesting.tiers[2].parents == [0, 1, 0, 1]

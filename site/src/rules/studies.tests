@@ -25,7 +25,13 @@ pub fn Study.answers(self) -> Answers {
     scale: @scale,
     levels: List.filled_by(@depth, at => level(at + 1, ["trays", "plants", "leaves"][at])),
     has_nothing_outside: true,
-    repeats: Repeats { kind: @repeat, times: "3", occasions: "weeks", level: @followed % @depth },
+    repeats: Repeats {
+      kind: @repeat,
+      times: "3",
+      occasions: "weeks",
+      level: @followed % @depth,
+      scope: :one_time,
+    },
     treatments: [],
   }
 

@@ -1,5 +1,5 @@
 // The questionnaire. Its two long questions have files of their own.
-import ../rules/answers { Answers, RepeatKind }
+import ../rules/answers { Answers, RepeatKind, Scope }
 import ../rules/counts { Gap }
 import ../rules/design { Complication, Scale }
 import ../words/complications
@@ -97,6 +97,7 @@ view RepeatsQuestion(edit answers: Answers) {
   if picked is some(:over_time | :in_turn) and @answers.levels.size > 1 {
     <FollowedQuestion answers={edit @answers}/>
   }
+  if not @answers.fresh_levels().is_empty() { <ScopeQuestion answers={edit @answers}/> }
 }
 
 view FollowedQuestion(edit answers: Answers) {
@@ -108,7 +109,7 @@ view FollowedQuestion(edit answers: Answers) {
         label="The same {@answers.noun(level).many}"
         hint={fresh_hint(@answers, level)}
         is_picked={@answers.repeats.level == level}
-        on.pick={@answers.repeats.level = level}
+        on.pick={@answers.follow(level)}
       />
     }
   </fieldset>
@@ -116,7 +117,30 @@ view FollowedQuestion(edit answers: Answers) {
 
 fn fresh_hint(answers: Answers, followed: Size) -> Text {
   if followed + 1 == answers.levels.size { return "" }
-  "with new {answers.noun(followed + 1).many}, so their number above is for one time"
+  "with new {answers.noun(followed + 1).many}"
+}
+
+table scope_wording(scope: Scope) -> (Str, Str) {
+  :whole_study => ("For the whole study", "divided equally among the times")
+  :one_time    => ("For one time", "with that many new ones each time")
+}
+
+view ScopeQuestion(edit answers: Answers) {
+  <fieldset class="choices two">
+    <legend>
+      "Did you count {counts.fresh_totals(@answers)} for the whole study or for one time?"
+    </legend>
+    for scope in Scope.all {
+      (label, hint) = scope_wording(scope)
+      <Choice
+        name="scope"
+        label={label}
+        hint={hint}
+        is_picked={@answers.repeats.scope == scope}
+        on.pick={@answers.repeats.scope = scope}
+      />
+    }
+  </fieldset>
 }
 
 view ComplicationsQuestion(edit answers: Answers) {

@@ -6,10 +6,7 @@ import ./referral { scale_name }
 
 pub fn description(answers: Answers) -> List<Text> {
   scale = if answers.scale is some(known) { ", which is {scale_name(known)}" } else { "" }
-  things = List.filled_by(
-    answers.levels.size,
-    level => "{name_or(answers.levels[level].total, "some")} {answers.noun(level).many}",
-  )
+  things = List.filled_by(answers.levels.size, level => answers.as_typed(level))
   var sentences: List<Text> = [
     "The outcome is {name_or(answers.outcome, "outcome")}{scale}.",
     "The study has {things.reversed().join(" in ")}.",
