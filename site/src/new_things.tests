@@ -81,3 +81,50 @@ test "one answer covers all of the new things, and is asked again if others beco
   tab.click("No, just once")
   expect tab.texts(css(".ladder strong")) == ["4 trays", "8 plants", "40 leaves"]
 }
+
+test "question 2 agrees with the choice" {
+  tab = three_harvests_of("48")
+  hint = css("#question-nesting .hint")
+  expect tab.has_text(hint, "Question 3 asks how you counted the plants.")
+  tab.click("For one time")
+  expect tab.has_text(hint, "Count the plants for one time.")
+  expect not tab.has_text(css("#question-nesting"), "whole study")
+  tab.click("For the whole study")
+  expect tab.has_text(hint, "Give the totals for the whole study")
+  expect not tab.has_text(css("#question-nesting"), "one time")
+  tab.type("Number at level 2", "12")
+  expect_only_request(
+    tab,
+    "12 plants in the whole study make 4 each time, which is too few for 8 trays.",
+  )
+}
+
+test "lists and group sizes for new things are for one time, and say so" {
+  (total, scope) = each(("72", "For the whole study"), ("24", "For one time"))
+  tab = three_harvests_of(total)
+  tab.click(scope)
+  tab.click("Varies by tray")
+  list = "How many plants did each tray have (for one time)?"
+  tab.type(list, "6 12 9 9 9 9 9 9")
+  expect_only_request(tab, "The list adds up to 72 plants, but the total (for one time) is 24.")
+  tab.type(list, "2 4 3 3 3 3 3 3")
+  expect tab.count(css(".unfinished .dot")) == 24
+  expect tab.has_text(css("#question-treatments"), "per tray were in each group (for one time)?")
+  tab.type("cool: how many plants (for one time)", "1")
+  tab.type("warm: how many plants (for one time)", "1 3 2 2 2 2 2 2")
+  expect sizes(tab) == ["n = 24 plants", "n = 48 plants"]
+}
+
+test "the limit is on the whole study, and a description says what its numbers are for" {
+  tab = three_harvests_of("50,000")
+  tab.type("How many times?", "5")
+  tab.click("For the whole study")
+  expect tab.is_visible("50,000 rows, one for each measurement.")
+  expect sizes(tab) == ["n = 25,000 plants", "n = 25,000 plants"]
+  tab.click("For one time")
+  expect tab.is_visible("This study is too large for the page")
+  expect tab.has_text(css(".description"), "are counted here for one time.")
+  tab.click("For the whole study")
+  tab.type("Number at level 2", "80,000")
+  expect tab.has_text(css(".description"), "are counted here for the whole study.")
+}

@@ -68,6 +68,12 @@ pub fn fresh_totals(answers: Answers) -> Text {
   listed(answers.fresh_levels().map(level => answers.as_typed(level)))
 }
 
+// Lists and group sizes for new things are for one time, whatever their totals are for. These
+// words are added wherever the page asks for one.
+pub fn for_one_time(answers: Answers, level: Size) -> Text {
+  if answers.is_fresh(level) { " (for one time)" } else { "" }
+}
+
 fn scope_gap(answers: Answers) -> Gap {
   repeat_gap("Say whether you counted {fresh_totals(answers)} for the whole study or for one time.")
 }
@@ -103,25 +109,32 @@ pub fn spread(answers: Answers, level: Size) -> List<Size> {
 
   parents = total(answers, level - 1)
   (inner, outer) = (answers.noun(level), answers.noun(level - 1))
+  when = for_one_time(answers, level)
+  if count < parents and is_divided(answers, level) {
+    fail nesting_gap(
+      "{answers.as_typed(level)} in the whole study make {count.with_commas()} each time, which is too few for {outer.counted(parents)}{for_one_time(answers, level - 1)}."
+    )
+  }
+
   if count < parents {
     fail nesting_gap(
-      "There are fewer {inner.many} than {outer.many}. Give the number of {inner.many} in all of the {outer.many} together."
+      "There are fewer {inner.many} than {outer.many}. Give the number of {inner.many} in all of the {outer.many} together{when}."
     )
   }
 
   typed = answers.levels[level].spread else {
     if count % parents == 0 { return List.filled(parents, count / parents) }
     fail nesting_gap(
-      "{inner.counted(count)} don’t divide evenly among {outer.counted(parents)}. List how many each {outer.one} had."
+      "{inner.counted(count)}{when} don’t divide evenly among {outer.counted(parents)}. List how many each {outer.one} had."
     )
   }
 
-  request = "List how many {inner.many} each {outer.one} had: {parents.with_noun("number", "numbers")}, from 1 up."
+  request = "List how many {inner.many} each {outer.one} had{when}: {parents.with_noun("number", "numbers")}, from 1 up."
   held = per_parent(typed, parents) else fail nesting_gap(request)
   if held.has(0) { fail nesting_gap(request) }
   if held.sum() != count {
     fail nesting_gap(
-      "The list adds up to {inner.counted(held.sum())}, but the total is {count.with_commas()}."
+      "The list adds up to {inner.counted(held.sum())}, but the total{when} is {count.with_commas()}."
     )
   }
 
@@ -221,7 +234,7 @@ pub fn shares(answers: Answers, level: Size) -> List<List<Size>> {
   if held.first_where(count => count % kinds.size != 0) is some(odd) {
     place = if level == 0 { "" } else { " in one {answers.noun(level - 1).one}" }
     fail treatment_gap(
-      "{answers.noun(level).counted(odd)}{place} can’t make {kinds.size} equal groups. Say how many were in each."
+      "{answers.noun(level).counted(odd)}{place}{for_one_time(answers, level)} can’t make {kinds.size} equal groups. Say how many were in each."
     )
   }
 
@@ -237,11 +250,12 @@ pub fn must_be_unequal(answers: Answers, level: Size) -> Bool {
 
 fn typed_shares(answers: Answers, level: Size, held: [Size]) -> List<List<Size>> {
   (things, typed) = (answers.noun(level), answers.levels[level].shares)
+  when = for_one_time(answers, level)
   var rows = List.filled(held.size, List<Size>())
   for kind in combinations(answers, level) {
     place = if level == 0 { "" } else { " in each {answers.noun(level - 1).one}" }
     counts = per_parent(typed.get(kind.key) else "", held.size)
-      else fail treatment_gap("Say how many {things.many}{place} were in “{kind.label()}”.")
+      else fail treatment_gap("Say how many {things.many}{place} were in “{kind.label()}”{when}.")
     for parent, count in counts { rows[parent].push(count) }
   }
 
@@ -249,7 +263,7 @@ fn typed_shares(answers: Answers, level: Size, held: [Size]) -> List<List<Size>>
     if row.sum() == held[parent] { continue }
     holder = if level == 0 { "the study" } else { "{answers.noun(level - 1).one} {parent + 1}" }
     fail treatment_gap(
-      "The groups add up to {things.counted(row.sum())}, but {holder} has {held[parent].with_commas()}."
+      "The groups add up to {things.counted(row.sum())}, but {holder} has {held[parent].with_commas()}{when}."
     )
   }
 

@@ -36,13 +36,22 @@ pub fn progress(answers: Answers) -> Progress {
 
 // Just the things and how they nest, which can be drawn before the other questions are answered.
 pub fn sketch(answers: Answers) -> Design? {
-  bare = Answers {
+  var bare = Answers {
     outcome: answers.outcome,
     scale: :amount,
     levels: answers.levels,
     has_nothing_outside: true,
     repeats: Repeats { kind: :once },
     treatments: [],
+  }
+
+  // A list for new things is for one time, so a study that has one is drawn at one time.
+  fresh = answers.fresh_levels()
+  if fresh.any(level => answers.levels[level].spread is not none) {
+    for level in fresh {
+      once = counts.total(answers, level) catch _ { break }
+      bare.levels[level].total = "{once}"
+    }
   }
 
   reconstruct(bare) catch _ { return none }

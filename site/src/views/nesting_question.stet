@@ -2,6 +2,7 @@
 import icons { Icon }
 import ../rules/answers { Answers, max_levels }
 import ../rules/counts
+import ../rules/nouns { listed }
 import ./fields { AddButton, RemoveButton }
 
 pub view NestingQuestion(edit answers: Answers) {
@@ -10,9 +11,7 @@ pub view NestingQuestion(edit answers: Answers) {
     Window.focus("total-{position}")
   }
 
-  <p class="hint">
-    "Give the totals for the whole study, ending with the things that you measured."
-  </p>
+  <p class="hint">{totals_hint(@answers)}</p>
   <ol class="levels">
     for level in 0..@answers.levels.size {
       <LevelRow answers={edit @answers} level={level} on.insert={insert(level + 1)}/>
@@ -29,6 +28,18 @@ pub view NestingQuestion(edit answers: Answers) {
       <AddButton label="Yes, add it" on.click={insert(0)}/>
     }
   </fieldset>
+}
+
+fn totals_hint(answers: Answers) -> Text {
+  fresh = listed(answers.fresh_levels().map(level => answers.noun(level).many))
+  order = "ending with the things that you measured"
+  if fresh.is_empty() or answers.repeats.scope == :whole_study {
+    "Give the totals for the whole study, {order}."
+  } else if answers.repeats.scope == :one_time {
+    "Give the totals, {order}. Count the {fresh} for one time."
+  } else {
+    "Give the totals, {order}. Question 3 asks how you counted the {fresh}."
+  }
 }
 
 view LevelRow(edit answers: Answers, level: Size, on.insert) {
@@ -86,6 +97,8 @@ view Spread(edit answers: Answers, level: Size) {
   (inner, outer) = (@answers.noun(level), @answers.noun(level - 1))
   typed = @answers.levels[level].spread
   must_vary = counts.must_vary(@answers, level)
+  when = counts.for_one_time(@answers, level)
+  question = "How many {inner.many} did each {outer.one} have{when}?"
 
   <label>
     <input
@@ -98,9 +111,9 @@ view Spread(edit answers: Answers, level: Size) {
   </label>
   if must_vary or typed is not none {
     <label class="spread">
-      "How many {inner.many} did each {outer.one} have?"
+      {question}
       <input
-        aria-label="How many {inner.many} did each {outer.one} have?"
+        aria-label={question}
         placeholder="such as 5, 4, 6"
         value={typed else ""}
         on.input={@answers.levels[level].spread = value}

@@ -135,6 +135,7 @@ fn placement_hint(answers: Answers, level: Size) -> Text {
 
 view GroupSizes(edit answers: Answers, level: Size) {
   things = @answers.noun(level).many
+  when = counts.for_one_time(@answers, level)
   shares = @answers.levels[level].shares
   must_differ = counts.must_be_unequal(@answers, level)
   is_ticked = must_differ or counts.is_unequal(@answers, level)
@@ -155,14 +156,14 @@ view GroupSizes(edit answers: Answers, level: Size) {
           "How many {things} were in each group?"
         } else {
           parent = @answers.noun(level - 1).one
-          "How many {things} per {parent} were in each group? If that varied, list a number for each {parent}."
+          "How many {things} per {parent} were in each group{when}? If that varied, list a number for each {parent}."
         }
       </legend>
       for combination in counts.combinations(@answers, level) key combination.key {
         <label>
           {combination.label()}
           <input
-            aria-label="{combination.label()}: how many {things}"
+            aria-label="{combination.label()}: how many {things}{when}"
             value={shares.get(combination.key) else ""}
             on.input={counts.set_share(edit @answers, level, combination.key, value)}
           />

@@ -13,6 +13,7 @@ pub fn description(answers: Answers) -> List<Text> {
   ]
 
   if repeats_sentence(answers) is some(sentence) { sentences.push(sentence) }
+  if fresh_sentence(answers) is some(sentence) { sentences.push(sentence) }
   for index in 0..answers.treatments.size { sentences.push(treatment_sentence(answers, index)) }
   for complication in answers.complications {
     sentences.push("{complications.statement(complication)}.")
@@ -29,6 +30,16 @@ fn repeats_sentence(answers: Answers) -> Text? {
     :readings => "Each has {times} readings taken in a row."
     :over_time => "The same {followed} are measured on {times} occasions."
     :in_turn => "The same {followed} are measured with each treatment."
+  }
+}
+
+fn fresh_sentence(answers: Answers) -> Text? {
+  fresh = listed(answers.fresh_levels().map(level => answers.noun(level).many))
+  if fresh.is_empty() { return none }
+  match answers.repeats.scope {
+    some(:whole_study) => "The {fresh} are new each time, and are counted here for the whole study."
+    some(:one_time) => "The {fresh} are new each time, and are counted here for one time."
+    none => "The {fresh} are new each time."
   }
 }
 
