@@ -97,3 +97,15 @@ test "leaves still vary by plant after a level is added and removed" {
   tab.type("How many leaves did each plant have?", "2 8 5 5 3 7 5 5")
   expect tab.texts(css(".advice h2")) == ["Linear mixed model"]
 }
+
+test "unticking the box leaves no sizes that would be shown and not used" {
+  tab = open_tab("/")
+  tab.click("Each leaf")
+  tab.type("cool: how many leaves", "3")
+  tab.type("warm: how many leaves", "2")
+  tab.click("Each tray")
+  expect_only_request(tab, "Say how many trays were in “cool”.")
+  tab.click("The groups had unequal numbers of trays")
+  tab.click("Each leaf")
+  expect tab.count(css(".sizes")) == 0 and tab.value("cool: how many leaves") == ""
+}

@@ -202,6 +202,9 @@ fn Combination.with_group(self, treatment: Size, group: Size, name: Str) -> Comb
   longer
 }
 
+// Whether a combination with this key has a group of this treatment.
+pub fn is_key_for(key: Str, treatment: Size) -> Bool { ";{key}".contains(";{treatment}:") }
+
 // Whether the groups of this level's things were said to be unequal.
 pub fn is_unequal(answers: Answers, level: Size) -> Bool {
   for index, treatment in answers.treatments {
@@ -213,10 +216,13 @@ pub fn is_unequal(answers: Answers, level: Size) -> Bool {
 
 pub fn set_unequal(edit answers: Answers, level: Size, applies: Bool) {
   for index in 0..answers.treatments.size {
-    if divided_level(answers, index) == level { answers.treatments[index].is_unequal = applies }
-  }
+    if divided_level(answers, index) != level { continue }
+    answers.treatments[index].is_unequal = applies
+    if applies { continue }
 
-  if not applies { answers.levels[level].shares = Map() }
+    // Its sizes go too, at every level where it has been counted.
+    for edit other in answers.levels { other.shares.retain((key, _) => not is_key_for(key, index)) }
+  }
 }
 
 // To give a group's size is to say that the groups are unequal, even if the page ticked the box.
