@@ -13,7 +13,7 @@ pub data Gap { question: Question, request: Text, is_too_large: Bool = false }
 pub fn parse_count(text: Str) -> Size? { Size.of(try text.trim().parse_digits(10)) }
 
 // A total may be written as 1,200, but "5,4" isn't one.
-pub fn parse_total(text: Str) -> Size? {
+fn parse_total(text: Str) -> Size? {
   count = try parse_count(text.replace(",", ""))
   if text.has(',') and text.trim() != count.with_commas() { none } else { count }
 }

@@ -1,7 +1,7 @@
 // Reads the studies and links in which "the groups were unequal" was said of a level.
 import json { Json }
 import ./answers { Answers, Level, Repeats, Treatment, max_factors, max_levels }
-import ./counts { parse_total }
+import ./counts
 import ./design { Complication, Scale }
 
 // `shares` is none if the groups were equal.
@@ -24,7 +24,7 @@ pub data AnswersV1 is Json {
 } where 1 <= levels.size <= max_levels and treatments.size <= max_factors
 
 pub fn upgraded(study: AnswersV1) -> Answers {
-  Answers {
+  var answers = Answers {
     outcome: study.outcome,
     scale: study.scale,
     levels: study.levels.map(it => Level {
@@ -36,24 +36,29 @@ pub fn upgraded(study: AnswersV1) -> Answers {
     }),
     has_nothing_outside: study.has_nothing_outside,
     repeats: study.repeats,
-    treatments: List.filled_by(study.treatments.size, index => Treatment {
-      ..study.treatments[index],
-      is_unequal: was_unequal(study, index),
-    }),
+    treatments: study.treatments,
     complications: study.complications,
   }
+
+  for index in 0..answers.treatments.size {
+    answers.treatments[index].is_unequal = was_unequal(study, answers, index)
+  }
+
+  answers
 }
 
-// A ticked box is about the treatments whose sizes were typed under it, and those that are counted
-// there, which takes as many things as they were applied to. With no sizes, it may also be about a
-// treatment that's waiting to be placed.
-fn was_unequal(study: AnswersV1, index: Size) -> Bool {
-  place = if study.levels.size == 1 { some(Size(0)) } else { study.treatments[index].level }
-  study.levels.any(level => {
-    typed = level.shares else return false
-    if typed.any((key, _) => ";{key}".contains(";{index}:")) { return true }
-    placed = place else return typed.is_empty()
-    study.levels.get(placed) is some(treated)
-      and parse_total(treated.total) == parse_total(level.total)
-  })
+// A ticked box is about the treatments whose sizes were typed under it, and those that are placed
+// or counted there. With no sizes, it may also be about a treatment that's waiting to be placed.
+fn was_unequal(study: AnswersV1, answers: Answers, index: Size) -> Bool {
+  for level, saved in study.levels {
+    typed = saved.shares else continue
+    is_here = match answers.chosen_level(answers.treatments[index].level) {
+      some(placed) => (counts.home_level(answers, index) else placed) <= level <= placed
+      none => typed.is_empty()
+    }
+
+    if is_here or typed.any((key, _) => counts.is_key_for(key, index)) { return true }
+  }
+
+  false
 }

@@ -16,3 +16,13 @@ test unequal_in {
   `"total":"4","shares":{}`, "", `{"level":0},{"level":1}`              => [true, false]
   `"total":"24","shares":{}`, "", `{"level":1}`                         => [true]
 }
+
+test "one new plant to a tray doesn't make the trays' groups unequal" {
+  study = AnswersV1 {
+    levels: [LevelV1 { total: "8" }, LevelV1 { total: "8", shares: Map<Text, Text>() }],
+    repeats: Repeats { kind: :over_time, level: 0 },
+    treatments: [Treatment { level: 0 }, Treatment { level: 1 }],
+  }
+
+  expect upgraded(study).treatments.map(it => it.is_unequal) == [false, true]
+}
