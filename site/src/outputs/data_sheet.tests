@@ -1,4 +1,5 @@
 import ../rules/answers { Answers, Repeats }
+import ../rules/fieldwork { Row, fieldwork, seeds }
 import ../rules/reconstruct { reconstruct }
 import ../rules/studies { Study, simple }
 
@@ -40,4 +41,22 @@ test "counting the different units in the table gives the sample size" (study: S
 
     expect factor.groups.map(group => units[group].size) == design.sample_sizes(factor)
   }
+}
+
+// What a row should have under a heading. The columns that are left to fill in have nothing.
+fn expected_cell(answers: Answers, row: Row, heading: Str) -> Text {
+  if ["tray", "pot", "plant", "leaf"].find(heading) is some(level) { return "{row.things[level]}" }
+  if heading is "week" | "reading" { return "{row.time + 1}" }
+  index = answers.treatments.find_where(it => it.name == heading) else return ""
+  row.groups.get(index) else ""
+}
+
+test "the table of an uneven study has the rows that were measured" {
+  study = fieldwork(each(0..seeds))
+  found = lines(study.answers)
+  headings = found[0].split('|').list()
+  others = 1 + Int(study.answers.repeats.kind != :once) + Int(study.answers.scale == :time_to_event)
+  expect headings.size == study.answers.levels.size + study.answers.treatments.size + others
+  expect found[1..]
+    == study.rows.map(row => headings.map(it => expected_cell(study.answers, row, it)).join("|"))
 }

@@ -1,5 +1,6 @@
 import ./answers { Repeats, Scope, Treatment }
 import ./examples { Example }
+import ./fieldwork { fieldwork, seeds }
 import ./studies { Study, design_of, simple, type_shares }
 
 fn sizes(design: Design) -> List<Size> { design.nesting.tiers.map(tier => tier.parents.size) }
@@ -125,4 +126,20 @@ test "the sample sizes of a treatment given once add up to the things in the who
 
 test "any answers give a design or a request" (answers: Answers) {
   _ = reconstruct(answers) catch gap { expect not gap.request.is_empty() }
+}
+
+test "an uneven study has the things and the sample sizes that its rows do" {
+  study = fieldwork(each(0..seeds))
+  design = reconstruct(study.answers)
+  expect design.nesting.measurements() == study.rows.size
+  expect design.nesting.tiers.filter(it => it.kind == :things).map(it => it.parents.size)
+    == List.filled_by(study.answers.levels.size, level => study.things_at(level))
+  for index, treatment in study.answers.treatments {
+    level = treatment.level else panic("it was placed")
+    factor = design.factors.first_where(it => it.name == treatment.name) else panic("it's kept")
+    expect design.nesting.size_of(factor.given_to) == study.things_at(level)
+    if treatment.origin == :number { continue }
+    expect design.sample_sizes(factor)
+      == treatment.groups.map(group => study.things_in(level, index, group))
+  }
 }
