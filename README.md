@@ -26,7 +26,7 @@ The answers are turned into a *design*, which lists every tray, plant, leaf and 
 
 **A treatment that each thing got just once has sample sizes that add up to the number of those things in the whole study.** This is only tested, on generated studies. If things were new each time, the page asks whether their totals are for the whole study or for one time, and gives no result until you choose. It asks again if you change which things you went back to, and it asks of a saved study or link that has no answer. A total for the whole study is divided equally among the times. **If it doesn't divide, there's no result:** the page can't describe a study that took different numbers at different times. Lists and group sizes for new things are always for one time.
 
-**What you said was unequal is never taken as equal,** until you untick its box or remove what it was about. Unequal groups go with their treatment to whichever level it's counted at. Things that get a new parent have their list and group sizes emptied, and there's no result until you give them again or untick the box. A removed level takes its own list with it, and things that become the outermost have nothing to vary by. One box covers all the treatments that divide a level, and typing a size counts as ticking it. A treatment has no box while it's a number or is taken in turn, and is still unequal if you change it back. It's proved that adding or removing a level changes neither which treatments are marked unequal nor which of the other inner levels vary (`rules/answers.stet`). The other edits, and that the page then asks, are only tested.
+**What you said was unequal is never taken as equal,** until you untick its box or remove what it was about. Unequal groups go with their treatment to whichever level it's counted at. Things that get a new parent have their list and group sizes emptied, and there's no result until you give them again or untick the box. A removed level takes its own list with it, and things that become the outermost have nothing to vary by. One box covers all the treatments that divide a level, and typing a size counts as ticking it. That also drops any sizes that those treatments had at another level, or with other treatments, so sizes that you've replaced never come back. A treatment has no box while it's a number or is taken in turn, and is still unequal if you change it back. It's proved that adding or removing a level changes neither which treatments are marked unequal nor which of the other inner levels vary (`rules/answers.stet`). The other edits, and that the page then asks, are only tested.
 
 **Paired or nested measurements never lead to a method that assumes they are independent.** It's proved that if any two values given to the advised method come from the same tray, plant or person, then that method isn't one for independent values, and the plan names a grouping that the two share (`rules/guarantees.stet`). It's also proved that the plan never averages across the things that a treatment divides. The page may advise a t test *on the tray means*, which gets one value from each tray. What each method assumes is written by hand in `rules/methods.stet`, and the proof trusts that table.
 

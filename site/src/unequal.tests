@@ -50,6 +50,9 @@ test "with a cage for each mouse, the groups of cages are unequal" {
   expect sizes(tab) == ["n = 10 cages", "n = 14 cages"]
   tab.type("Number at level 1", "4")
   expect_only_request(tab, "Say how many mice in each cage were in “plain”.")
+  tab.type("plain: how many mice", "2")
+  tab.type("Number at level 1", "24")
+  expect_only_request(tab, "Say how many cages were in “plain”.")
 }
 
 test "a level that's added and removed leaves the groups unequal" {
@@ -108,4 +111,16 @@ test "unticking the box leaves no sizes that would be shown and not used" {
   tab.click("The groups had unequal numbers of trays")
   tab.click("Each leaf")
   expect tab.count(css(".sizes")) == 0 and tab.value("cool: how many leaves") == ""
+}
+
+test "sizes that were typed over don't come back" {
+  tab = ten_and_fourteen_mice()
+  tab.click("Add a treatment or trait")
+  tab.type("plain + group 1: how many mice", "5")
+  tab.type("plain + group 2: how many mice", "6")
+  tab.type("rich + group 1: how many mice", "6")
+  tab.type("rich + group 2: how many mice", "7")
+  expect sizes(tab)[..2] == ["n = 11 mice", "n = 13 mice"]
+  tab.type("Kind of treatment 2", "number")
+  expect_only_request(tab, "Say how many mice were in “plain”.")
 }

@@ -227,8 +227,16 @@ pub fn set_unequal(edit answers: Answers, level: Size, applies: Bool) {
 
 // To give a group's size is to say that the groups are unequal, even if the page ticked the box.
 pub fn set_share(edit answers: Answers, level: Size, key: Str, typed: Str) {
+  fields = combinations(answers, level)
+  var kept = copy answers.levels[level].shares
+  kept.retain((other, _) => fields.any(field => field.key == other))
+  kept[key] = typed
+
+  // Sizes that these treatments had at another level, or with other treatments, are now out of
+  // date. Unticking drops them, so that they can't come back.
+  set_unequal(edit answers, level, false)
   set_unequal(edit answers, level, true)
-  answers.levels[level].shares[key] = typed
+  answers.levels[level].shares = kept
 }
 
 // For each thing of the level above, how many of its things have each combination.
