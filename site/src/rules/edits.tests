@@ -1,126 +1,173 @@
-// Makes any run of the edits that the page offers, and keeps its own note of what was said.
-import ./answers {
-  Answers, Origin, RepeatKind, Scope, Treatment, max_factors, max_groups, max_levels,
-}
+// Makes any run of the page's edits, and keeps its own notes of what was said.
 import ./counts { Gap }
+import ./design { Design }
+import ./fieldwork { seeds }
 import ./reconstruct { reconstruct }
+import ./steps { Step, edits_for, long_run }
 import ./studies { Study }
 
-type Pick = Int where 0 <= it <= 3
+// A size that was typed, with a number for each parent. The notes know a group by an id that's
+// never used again, where the answers know it by its position.
+data Said { treatments: List<Int>, groups: List<Int>, typed: Text }
+data LevelNote { list: Text? = none, sizes: List<Said> = [] }
+data TreatmentNote { id: Int, groups: List<Int> = [], is_unequal: Bool = false }
 
-type Action =
-  | click_unequal
-  | click_varies
-  | add_outside
-  | add_inside
-  | remove_level
-  | type_total(Pick)
-  | put_one_in_each
-  | place
-  | add_treatment
-  | remove_treatment
-  | add_group
-  | remove_group
-  | choose_origin(Origin)
-  | click_kept
-  | repeat(RepeatKind)
-  | follow
-  | choose_scope(Scope)
-
-data Step { action: Action, level: Pick, treatment: Pick }
-
-// `unequal` has an entry for each treatment, and `varies` one for each level.
-data Session { answers: Answers, unequal: List<Bool>, varies: List<Bool> }
-
-fn Session.divides(self, index: Size, level: Size) -> Bool {
-  @answers.treatments[index].origin != :number and counts.home_level(@answers, index) == level
+data Session {
+  answers: Answers,
+  levels: List<LevelNote>,
+  treatments: List<TreatmentNote> = [],
+  last_id: Int = 0,
 }
 
-fn Session.click_unequal(edit self, level: Size) {
-  if counts.combinations(@answers, level).size == 1 { return }
-  is_ticked = not counts.is_unequal(@answers, level)
-  counts.set_unequal(edit @answers, level, is_ticked)
-  for index in 0..@unequal.size {
-    if @divides(index, level) { @unequal[index] = is_ticked }
+fn Session.new(answers: Answers) -> Session {
+  var session = Session { answers, levels: answers.levels.map(_ => LevelNote {}) }
+  for treatment in answers.treatments { session.note_treatment(treatment.groups.size) }
+  session
+}
+
+fn Session.note_treatment(edit self, groups: Size) {
+  @last_id += 1
+  @treatments.push(TreatmentNote { id: @last_id })
+  for _ in 0..groups { @note_group(@treatments.size - 1) }
+}
+
+fn Session.note_group(edit self, index: Size) {
+  @last_id += 1
+  @treatments[index].groups.push(@last_id)
+}
+
+fn Session.dividing(self, level: Size) -> List<Size> {
+  List.filled_by(@treatments.size, index => Size(index)).filter(index => {
+    @answers.treatments[index].origin != :number and counts.home_level(@answers, index) == level
+  })
+}
+
+fn Session.ids(self, field: counts.Combination) -> List<Int> {
+  field.groups.map((index, group) => @treatments[index].groups[group])
+}
+
+fn Session.forget_sizes(edit self, is_void: fn(Size, Said) -> Bool) {
+  for level in 0..@levels.size {
+    @levels[level].sizes.retain(said => not is_void(level, said))
   }
 }
 
-fn Session.take_step(edit self, step: Step) {
-  level = Size(step.level % @answers.levels.size)
-  match step.action {
-    :click_unequal => @click_unequal(level)
-    :click_varies => if level > 0 {
-      @varies[level] = not @varies[level]
-      @answers.levels[level].spread = if @varies[level] { "" } else { none }
-    }
-    :add_outside | :add_inside => if @varies.size < max_levels {
-      position = if step.action is :add_outside { 0 } else { level + 1 }
-      @answers.insert_level(position)
-      @varies.insert(position, false)
-    }
-    :remove_level => if @varies.size > 1 {
-      @answers.remove_level(level)
-      _ = @varies.remove(level)
-      @varies[0] = false  // The outermost things have nothing to vary by.
-    }
-    :type_total(pick) => @answers.levels[level].total = ["6", "12", "36", "72"][pick]
-    :put_one_in_each => if level > 0 {
-      @answers.levels[level - 1].total = @answers.levels[level].total
-    }
-    :add_treatment => if @unequal.size < max_factors {
-      @answers.treatments.push(Treatment {})
-      @unequal.push(false)
-    }
-    :repeat(kind) => @answers.repeats.kind = kind
-    :follow => @answers.follow(level)
-    :choose_scope(scope) => @answers.repeats.scope = scope
-    else => if @unequal.size > 0 {
-      @edit_treatment(step.action, step.treatment % @unequal.size, level)
-    }
-  }
+fn Session.note_new_parent(edit self, level: Size) {
+  if level == @levels.size { return }
+  varies = level > 0 and @levels[level].list is not none
+  @levels[level] = LevelNote { list: if varies { "" } else { none } }
 }
 
-fn Session.edit_treatment(edit self, action: Action, index: Size, level: Size) {
-  groups = @answers.treatments[index].groups.size
-  match action {
-    :place => @answers.treatments[index].level = level
-    :remove_treatment => {
-      @answers.remove_treatment(index)
-      _ = @unequal.remove(index)
+fn Session.note_size(edit self, level: Size, key: Str, typed: Str) {
+  field =
+    counts.combinations(@answers, level).first_where(it => it.key == key) else panic("it shows")
+  (treatments, groups) = (@dividing(level).map(index => @treatments[index].id), @ids(field))
+  @forget_sizes((at, said) => {
+    is_beside = at == level and said.treatments == treatments and said.groups != groups
+    not is_beside and (at == level or said.treatments.any(id => treatments.has(id)))
+  })
+
+  @levels[level].sizes.push(Said { treatments, groups, typed })
+  for index in @dividing(level) { @treatments[index].is_unequal = true }
+}
+
+fn Session.note(edit self, change: Edit) {
+  match change {
+    :add_level(position) => {
+      @levels.insert(position, LevelNote {})
+      @note_new_parent(position + 1)
     }
-    :add_group if groups < max_groups => @answers.treatments[index].groups.push("")
-    :remove_group if groups > 2 => @answers.remove_group(index, 0)
-    :choose_origin(origin) => @answers.treatments[index].origin = origin
-    :click_kept => @answers.treatments[index].is_kept = not @answers.treatments[index].is_kept
+    :remove_level(level) => {
+      _ = @levels.remove(level)
+      @note_new_parent(level)
+    }
+    :tick_varies(level, is_ticked) => @levels[level].list = if is_ticked { "" } else { none }
+    :type_list(level, typed) => @levels[level].list = typed
+    :add_treatment => @note_treatment(2)
+    :remove_treatment(index) => {
+      _ = @treatments.remove(index)
+      @forget_sizes((_, _) => true)
+    }
+    :add_group(index) => @note_group(index)
+    :remove_group(index, group) => {
+      _ = @treatments[index].groups.remove(group)
+      @forget_sizes((_, _) => true)
+    }
+    :tick_unequal(level, is_ticked) => for index in @dividing(level) {
+      id = @treatments[index].id
+      @treatments[index].is_unequal = is_ticked
+      if not is_ticked { @forget_sizes((_, said) => said.treatments.has(id)) }
+    }
+    :type_size(level, key, typed) => @note_size(level, key, typed)
     else => {}
   }
 }
 
-// No step gives a list or a group's size, so any that the page came up with would be a guess.
-fn Session.expect_no_guess(self) {
-  for level, varies in @varies {
-    expect (@answers.levels[level].spread is not none) == varies
-    if varies { expect reconstruct(@answers) fails Gap { .. } }
-    for index, is_unequal in @unequal {
-      if not (is_unequal and @divides(index, level)) { continue }
-      expect counts.is_unequal(@answers, level)
-      expect counts.shares(@answers, level) fails Gap { .. }
-      expect reconstruct(@answers) fails Gap { .. }
+fn Session.said(self, level: Size, field: counts.Combination) -> Text? {
+  @levels[level].sizes.first_where(it => it.groups == @ids(field))?.typed
+}
+
+// Each box and field has what was last said of those things and groups. If one that's needed is
+// empty, any result would be a guess.
+fn Session.expect_fields(self, level: Size) {
+  (list, fields) = (@levels[level].list, counts.combinations(@answers, level))
+  expect @answers.levels[level].spread == list
+  if list == "" { expect reconstruct(@answers) fails Gap { .. } }
+  for field in fields {
+    expect @answers.levels[level].shares.get(field.key) == @said(level, field)
+  }
+
+  if not @dividing(level).any(index => @treatments[index].is_unequal) { return }
+
+  expect counts.is_unequal(@answers, level)
+  if fields.any(field => @said(level, field) is none) {
+    expect counts.shares(@answers, level) fails Gap { .. }
+    expect reconstruct(@answers) fails Gap { .. }
+  }
+}
+
+fn numbers(typed: Str) -> List<Int> {
+  typed.words().list().map(word => word.to_int() else panic("it's a number"))
+}
+
+fn Session.expect_result(self, design: Design, level: Size) {
+  parents = design.nesting.tiers.filter(it => it.kind == :things)[level].parents
+  if @levels[level].list is some(list) {
+    for parent, held in numbers(list) { expect parents.count(it => it == parent) == held }
+  }
+
+  said = counts.combinations(@answers, level)
+    .filter_map(field => @said(level, field).map(typed => (field.groups, numbers(typed).sum())))
+  if said.is_empty() { return }
+  times = parents.size / said.sum(it => it.1)
+  for index in @dividing(level) {
+    name = @answers.treatment_name(index)
+    factor = design.factors.first_where(it => it.name == name) else panic("it's kept")
+    for group, size in design.sample_sizes(factor) {
+      expect size == times * said.filter(it => it.0[index] == group).sum(it => it.1)
     }
   }
 }
 
-test "no edit makes equal what was said to be unequal" (study: Study, steps: List<Step>) {
-  start = study.answers()
-  var session = Session {
-    unequal: start.treatments.map(_ => false),
-    varies: start.levels.map(_ => false),
-    answers: start,
+fn Session.take_step(edit self, step: Step) {
+  for change in edits_for(@answers, step) {
+    @note(change)
+    apply(edit @answers, change)
   }
 
-  for level in 0..study.depth { session.click_unequal(level) }
-  for step in steps {
-    session.take_step(step)
-    session.expect_no_guess()
-  }
+  for level in 0..@levels.size { @expect_fields(level) }
+  design = reconstruct(@answers) catch _ { return }
+  for level in 0..@levels.size { @expect_result(design, level) }
+}
+
+test "no edit makes equal what was said to be unequal" (study: Study, run: List<Step>) {
+  var session = Session(study.answers())
+  for level in 0..study.depth { session.take_step(Step { action: :click_unequal, level }) }
+  for step in run { session.take_step(step) }
+}
+
+test "a list or a size is used only for the things and groups that it was typed for" {
+  (start, run) = long_run(each(0..seeds))
+  var session = Session(start)
+  for step in run { session.take_step(step) }
 }

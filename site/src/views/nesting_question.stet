@@ -2,12 +2,13 @@
 import icons { Icon }
 import ../rules/answers { Answers, max_levels }
 import ../rules/counts
+import ../rules/edits { apply }
 import ../rules/nouns { listed }
 import ./fields { AddButton, RemoveButton }
 
 pub view NestingQuestion(edit answers: Answers) {
   fn insert(position: Size) {
-    @answers.insert_level(position)
+    apply(edit @answers, :add_level(position))
     Window.focus("total-{position}")
   }
 
@@ -22,7 +23,12 @@ pub view NestingQuestion(edit answers: Answers) {
       "Were the {@answers.noun(0).many} grouped or paired in anything bigger, such as a cage, a site, a family or a batch?"
     </legend>
     <label class="choice">
-      <input type="checkbox" checked={edit @answers.has_nothing_outside}/>"No, nothing"
+      <input
+        type="checkbox"
+        checked={@answers.has_nothing_outside}
+        on.change={apply(edit @answers, :tick_nothing_outside(checked))}
+      />
+      "No, nothing"
     </label>
     if @answers.levels.size < max_levels {
       <AddButton label="Yes, add it" on.click={insert(0)}/>
@@ -53,7 +59,8 @@ view LevelRow(edit answers: Answers, level: Size, on.insert) {
         inputmode="numeric"
         aria-label="Number at level {level + 1}"
         placeholder="number"
-        value={edit @answers.levels[level].total}
+        value={@answers.levels[level].total}
+        on.input={apply(edit @answers, :type_total(level, value))}
       />
       <input
         aria-label="Things at level {level + 1}"
@@ -75,7 +82,10 @@ view LevelRow(edit answers: Answers, level: Size, on.insert) {
         </button>
       }
       if @answers.levels.size > 1 {
-        <RemoveButton label="Remove the {noun.many}" on.click={@answers.remove_level(level)}/>
+        <RemoveButton
+          label="Remove the {noun.many}"
+          on.click={apply(edit @answers, :remove_level(level))}
+        />
       }
     </div>
     <div class="fine">
@@ -105,7 +115,7 @@ view Spread(edit answers: Answers, level: Size) {
       type="checkbox"
       checked={must_vary or typed is not none}
       disabled={must_vary}
-      on.change={@answers.levels[level].spread = if checked { "" } else { none }}
+      on.change={apply(edit @answers, :tick_varies(level, checked))}
     />
     "Varies by {outer.one}"
   </label>
@@ -116,7 +126,7 @@ view Spread(edit answers: Answers, level: Size) {
         aria-label={question}
         placeholder="such as 5, 4, 6"
         value={typed else ""}
-        on.input={@answers.levels[level].spread = value}
+        on.input={apply(edit @answers, :type_list(level, value))}
       />
       <small>
         "Go in the order of the drawing, which has the first group’s {outer.many} first."

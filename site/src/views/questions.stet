@@ -2,6 +2,7 @@
 import ../rules/answers { Answers, RepeatKind, Scope }
 import ../rules/counts { Gap }
 import ../rules/design { Complication, Scale }
+import ../rules/edits { apply }
 import ../words/complications
 import ./fields { Choice, Step }
 import ./nesting_question { NestingQuestion }
@@ -77,7 +78,7 @@ view RepeatsQuestion(edit answers: Answers) {
         label={label}
         hint={hint}
         is_picked={picked == kind}
-        on.pick={@answers.repeats.kind = kind}
+        on.pick={apply(edit @answers, :repeat(kind))}
       />
     }
   </fieldset>
@@ -109,7 +110,7 @@ view FollowedQuestion(edit answers: Answers) {
         label="The same {@answers.noun(level).many}"
         hint={fresh_hint(@answers, level)}
         is_picked={@answers.repeats.level == level}
-        on.pick={@answers.follow(level)}
+        on.pick={apply(edit @answers, :follow(level))}
       />
     }
   </fieldset>
@@ -137,7 +138,7 @@ view ScopeQuestion(edit answers: Answers) {
         label={label}
         hint={hint}
         is_picked={@answers.repeats.scope == scope}
-        on.pick={@answers.repeats.scope = scope}
+        on.pick={apply(edit @answers, :choose_scope(scope))}
       />
     }
   </fieldset>

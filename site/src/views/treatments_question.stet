@@ -1,11 +1,12 @@
 // Asks what's being compared, where each treatment was applied, and how large its groups were.
-import ../rules/answers { Answers, Origin, Treatment, max_factors, max_groups }
+import ../rules/answers { Answers, Origin, max_factors, max_groups }
 import ../rules/counts
+import ../rules/edits { apply }
 import ./fields { AddButton, Choice, RemoveButton }
 
 pub view TreatmentsQuestion(edit answers: Answers) {
   fn add() {
-    @answers.treatments.push(Treatment {})
+    apply(edit @answers, :add_treatment)
     Window.focus("treatment-{@answers.treatments.size - 1}")
   }
 
@@ -42,11 +43,15 @@ view TreatmentCard(edit answers: Answers, index: Size) {
         maxlength="30"
         value={edit @answers.treatments[index].name}
       />
-      <RemoveButton label="Remove {name}" on.click={@answers.remove_treatment(index)}/>
+      <RemoveButton
+        label="Remove {name}"
+        on.click={apply(edit @answers, :remove_treatment(index))}
+      />
     </div>
     <select
       aria-label="Kind of treatment {index + 1}"
-      value={edit @answers.treatments[index].origin}
+      value={treatment.origin}
+      on.change={apply(edit @answers, :choose_origin(index, value))}
     >
       for origin in Origin.all {
         <option value={origin.name}>{origin_wording(origin)}</option>
@@ -59,13 +64,13 @@ view TreatmentCard(edit answers: Answers, index: Size) {
           name="kept-{index}"
           label="Each in turn"
           is_picked={not treatment.is_kept}
-          on.pick={@answers.treatments[index].is_kept = false}
+          on.pick={apply(edit @answers, :keep(index, false))}
         />
         <Choice
           name="kept-{index}"
           label="One throughout"
           is_picked={treatment.is_kept}
-          on.pick={@answers.treatments[index].is_kept = true}
+          on.pick={apply(edit @answers, :keep(index, true))}
         />
       </fieldset>
     }
@@ -75,7 +80,7 @@ view TreatmentCard(edit answers: Answers, index: Size) {
 
 view GroupNames(edit answers: Answers, index: Size) {
   fn add() {
-    @answers.treatments[index].groups.push("")
+    apply(edit @answers, :add_group(index))
     Window.focus("group-{index}-{@answers.treatments[index].groups.size - 1}")
   }
 
@@ -95,7 +100,7 @@ view GroupNames(edit answers: Answers, index: Size) {
         if count > 2 {
           <RemoveButton
             label="Remove group {place}"
-            on.click={@answers.remove_group(index, group)}
+            on.click={apply(edit @answers, :remove_group(index, group))}
           />
         }
       </div>
@@ -121,7 +126,7 @@ view Placement(edit answers: Answers, index: Size) {
         label="Each {@answers.noun(level).one}"
         hint={placement_hint(@answers, level)}
         is_picked={treatment.level == level}
-        on.pick={@answers.treatments[index].level = level}
+        on.pick={apply(edit @answers, :place(index, level))}
       />
     }
   </fieldset>
@@ -145,7 +150,7 @@ view GroupSizes(edit answers: Answers, level: Size) {
       type="checkbox"
       checked={is_ticked}
       disabled={must_differ}
-      on.change={counts.set_unequal(edit @answers, level, checked)}
+      on.change={apply(edit @answers, :tick_unequal(level, checked))}
     />
     "The groups had unequal numbers of {things}"
   </label>
@@ -165,7 +170,7 @@ view GroupSizes(edit answers: Answers, level: Size) {
           <input
             aria-label="{combination.label()}: how many {things}{when}"
             value={shares.get(combination.key) else ""}
-            on.input={counts.set_share(edit @answers, level, combination.key, value)}
+            on.input={apply(edit @answers, :type_size(level, combination.key, value))}
           />
         </label>
       }
