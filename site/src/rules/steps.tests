@@ -1,7 +1,9 @@
 // Runs of edits for other tests to share. A step is what someone sets out to do, and is turned into
 // the edits that suit her answers so far.
 import random
-import ./answers { Answers, Origin, RepeatKind, Scope, max_factors, max_groups, max_levels }
+import ./answers {
+  Answers, Origin, RepeatKind, Repeats, Scope, max_factors, max_groups, max_levels,
+}
 import ./counts
 import ./edits { Edit, apply }
 import ./reconstruct { progress }
@@ -36,8 +38,8 @@ pub data Step { action: Action, level: Pick, treatment: Pick = 0, choice: Pick =
 
 // Random steps soon leave a question open, so these often stop to answer, and get results.
 pub fn long_run(seed: Int) -> (Answers, List<Step>) {
-  var dice = random.new(seed), start = simple(:amount, [6, 36], seed % 2)
-  start.repeats.times = "2"
+  var dice = random.new(seed), start = simple(:amount, [6, 36], dice.below(2), groups: 3)
+  start.repeats = Repeats { kind: RepeatKind.all[seed % 4], times: "2", level: 0, scope: :one_time }
   actions = Action.all + List.filled(6, Action.fill_blanks) + List.filled(6, Action.type_sizes)
   run = List.filled_by(40, _ => Step {
     action: actions[dice.below(actions.size)],
@@ -99,6 +101,11 @@ fn blanks_filled(answers: Answers, level: Size) -> List<Edit> {
 
   for index, treatment in answers.treatments {
     if treatment.level is none { edits.push(:place(index, level)) }
+    if answers.is_fresh(treatment.level else level) { edits.push(:keep(index, true)) }
+  }
+
+  if answers.repeats.kind == :in_turn and not answers.treatments.any(it => answers.is_in_turn(it)) {
+    edits.push(:repeat(:over_time))
   }
 
   if answers.repeats.level is none { edits.push(:follow(level)) }
