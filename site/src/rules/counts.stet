@@ -1,5 +1,5 @@
 // Reads the numbers in the answers. Where they don't settle a count exactly, it asks for more.
-import ./answers { Answers, name_or }
+import ./answers { Answers, Treatment, name_or }
 import ./nouns { Noun, listed }
 
 // The page lays out every measurement, and has to do that between two keystrokes.
@@ -214,29 +214,63 @@ pub fn is_unequal(answers: Answers, level: Size) -> Bool {
   false
 }
 
-pub fn set_unequal(edit answers: Answers, level: Size, applies: Bool) {
-  for index in 0..answers.treatments.size {
-    if divided_level(answers, index) != level { continue }
-    answers.treatments[index].is_unequal = applies
-    if applies { continue }
-
-    // Its sizes go too, at every level where it has been counted.
-    for edit other in answers.levels { other.shares.retain((key, _) => not is_key_for(key, index)) }
+// The treatments that a level's one box speaks for.
+fn dividing(answers: Answers, level: Size) -> List<Size> {
+  claim every index: Size {
+    result.has(index)
+      == (index < answers.treatments.size and divided_level(answers, index) == level)
   }
+
+  var found = List<Size>()
+  for index in 0..answers.treatments.size {
+    if divided_level(answers, index) == level { found.push(index) }
+  }
+
+  found
+}
+
+pub fn set_unequal(edit answers: Answers, level: Size, applies: Bool) {
+  treatments = dividing(answers, level)
+  mark(edit answers, treatments, applies)
+  if not applies { drop_shares(edit answers, treatments) }
 }
 
 // To give a group's size is to say that the groups are unequal, even if the page ticked the box.
 pub fn set_share(edit answers: Answers, level: Size, key: Str, typed: Str) {
-  fields = combinations(answers, level)
+  (treatments, fields) = (dividing(answers, level), combinations(answers, level))
   var kept = copy answers.levels[level].shares
   kept.retain((other, _) => fields.any(field => field.key == other))
   kept[key] = typed
+  mark(edit answers, treatments, true)
 
-  // Sizes that these treatments had at another level, or with other treatments, are now out of
-  // date. Unticking drops them, so that they can't come back.
-  set_unequal(edit answers, level, false)
-  set_unequal(edit answers, level, true)
+  // Sizes that they had at another level, or with other treatments, are now out of date.
+  drop_shares(edit answers, treatments)
   answers.levels[level].shares = kept
+}
+
+fn mark(edit answers: Answers, treatments: [Size], applies: Bool) {
+  claim identical(answers.levels, (old answers).levels)
+  claim answers.treatments.size == (old answers).treatments.size
+  claim every index, before in (old answers).treatments {
+    is_unequal = if treatments.has(index) { applies } else { before.is_unequal }
+    answers.treatments[index] == Treatment { ..before, is_unequal }
+  }
+
+  for index in treatments { answers.treatments[index].is_unequal = applies }
+}
+
+// Drops these treatments' sizes, at every level where they've been counted.
+fn drop_shares(edit answers: Answers, treatments: [Size]) {
+  claim identical(answers.treatments, (old answers).treatments)
+  claim answers.levels.size == (old answers).levels.size
+  claim every level, before in (old answers).levels {
+    answers.levels[level].spread == before.spread
+      and every key, typed in answers.levels[level].shares { before.shares.get(key) == typed }
+  }
+
+  for edit level in answers.levels {
+    level.shares.retain((key, _) => not treatments.any(index => is_key_for(key, index)))
+  }
 }
 
 // For each thing of the level above, how many of its things have each combination.

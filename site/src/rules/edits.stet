@@ -24,7 +24,87 @@ pub type Edit =
   | tick_unequal(level: Size, is_ticked: Bool)
   | type_size(level: Size, key: Text, typed: Text)
 
+// Where a level is after an edit, or none if it was removed.
+spec fn level_after(change: Edit, level: Int) -> Int? {
+  match change {
+    :add_level(position) if position <= level => level + 1
+    :remove_level(removed) if removed == level => none
+    :remove_level(removed) if removed < level => level - 1
+    else => level
+  }
+}
+
+spec fn treatment_after(change: Edit, index: Int) -> Int? {
+  match change {
+    :remove_treatment(removed) if removed == index => none
+    :remove_treatment(removed) if removed < index => index - 1
+    else => index
+  }
+}
+
+spec fn gets_new_parent(change: Edit, level: Int) -> Bool {
+  match change {
+    :add_level(position) => position == level
+    :remove_level(removed) => removed + 1 == level
+    else => false
+  }
+}
+
 pub fn apply(edit answers: Answers, change: Edit) {
+  // A treatment stays unequal until it's removed, or the box of the level that it divides is
+  // unticked.
+  claim every index, treatment in (old answers).treatments {
+    if treatment.is_unequal and treatment_after(change, index) is some(now) {
+      answers.treatments[now].is_unequal
+        or (change is :tick_unequal(level, false)
+          and counts.divided_level(old answers, index) == level)
+    }
+  }
+
+  // A list stays with its things until its own box or field is changed. If they get a new parent
+  // it's emptied, and they still vary unless they're now the outermost.
+  claim every level, things in (old answers).levels {
+    is_its_own = change is :tick_varies(edited, _) | :type_list(edited, _) and edited == level
+    if not is_its_own and level_after(change, level) is some(now) {
+      list = answers.levels[now].spread
+      if not gets_new_parent(change, level) {
+        list == things.spread
+      } else if now > 0 and things.spread is not none {
+        list == ""
+      } else {
+        list is none
+      }
+    }
+  }
+
+  // No size is handed to other things or other groups. Each was just typed, or else was there
+  // before, and its things, their parent and its groups are what they were.
+  claim every level, things in (old answers).levels {
+    if level_after(change, level) is some(now) {
+      every key, typed in answers.levels[now].shares {
+        change == :type_size(level, key, typed)
+          or (things.shares.get(key) == typed
+            and not gets_new_parent(change, level)
+            and change is not :remove_treatment(_) | :remove_group(_, _))
+      }
+    }
+  }
+
+  // Only a removal changes which group is at a position.
+  claim if change is not :remove_treatment(_) | :remove_group(_, _) {
+    every index, before in (old answers).treatments {
+      now = answers.treatments[index]
+      now.name == before.name and before.groups.is_prefix_of(now.groups)
+    }
+  }
+
+  // To tick a level's box, or type a size under it, marks each treatment that divides that level.
+  claim if change is :tick_unequal(level, true) | :type_size(level, _, _) {
+    every index in 0..(old answers).treatments.size {
+      if counts.divided_level(old answers, index) == level { answers.treatments[index].is_unequal }
+    }
+  }
+
   match change {
     :add_level(position) => answers.insert_level(position)
     :remove_level(level) => answers.remove_level(level)
