@@ -18,8 +18,12 @@ fn parse_total(text: Str) -> Size? {
   if text.has(',') and text.trim() != count.with_commas() { none } else { count }
 }
 
-// Reads either one count for all of the parents, or a list with a count for each.
-fn per_parent(text: Str, parents: Size) -> List<Size>? {
+fn parse_list(text: Str) -> List<Size>? {
+  spec words = text.replace(",", " ").word_list()
+  claim if result is some(counts) {
+    counts.size == words.size and every at, word in words { parse_count(word) == counts[at] }
+  }
+
   var counts = List<Size>()
   for word in text.replace(",", " ").words() {
     count = try parse_count(word)
@@ -27,6 +31,22 @@ fn per_parent(text: Str, parents: Size) -> List<Size>? {
     counts.push(count)
   }
 
+  counts
+}
+
+// Whether a field gives this count for this parent, as its only number or as the one in that place.
+spec fn says(typed: Str, parent: Int, count: Int) -> Bool {
+  parse_list(typed) is some(numbers)
+    and numbers.get(if numbers.size == 1 { 0 } else { parent }) == count
+}
+
+// Reads either one count for all of the parents, or a list with a count for each.
+fn per_parent(text: Str, parents: Size) -> List<Size>? {
+  claim if result is some(counts) {
+    counts.size == parents and every parent, count in counts { says(text, parent, count) }
+  }
+
+  counts = try parse_list(text)
   if counts.size == 1 { return List.filled(parents, counts[0]) }
   if counts.size == parents { counts } else { none }
 }
@@ -39,8 +59,31 @@ pub fn too_large(question: Question) -> Gap {
   }
 }
 
+// How many times things of this level were taken: once, unless they were new each time.
+pub spec fn batches(answers: Answers, level: Size) -> Int {
+  if not answers.is_fresh(level) { return 1 }
+  if answers.repeats.kind == :in_turn {
+    if turns(answers) returns (count, _) { count } else { 0 }
+  } else {
+    parse_count(answers.repeats.times) else 0
+  }
+}
+
+// How many things of this level the answers say that there were in all.
+pub spec fn in_whole_study(answers: Answers, level: Size) -> Int {
+  typed = parse_total(answers.levels[level].total) else 0
+  if answers.repeats.scope == :one_time { typed * batches(answers, level) } else { typed }
+}
+
 // How many things of this level there were at one time.
 pub fn total(answers: Answers, level: Size) -> Size {
+  // Nothing is lost in dividing a total, and it's never guessed what a total of new things is for.
+  claim if succeeds {
+    result > 0 and result * batches(answers, level) == in_whole_study(answers, level)
+  }
+
+  claim if answers.is_fresh(level) and answers.repeats.scope is none { fails }
+
   request = "Say how many {answers.noun(level).many} there were, as a whole number from 1 up."
   count = parse_total(answers.levels[level].total) else fail Gap { question: :nesting, request }
   if count == 0 { fail Gap { question: :nesting, request } }
@@ -104,6 +147,23 @@ pub fn turns(answers: Answers) -> (Size, Noun) {
 
 // How many things of this level each thing of the level above holds.
 pub fn spread(answers: Answers, level: Size) -> List<Size> {
+  claim if succeeds {
+    result.size == (if level == 0 { 1 } else { total(answers, level - 1) })
+      and result.sum() == total(answers, level)
+      and not result.has(0)
+  }
+
+  // If they were said to vary, the numbers are the typed ones. Otherwise they're equal.
+  claim if succeeds and level > 0 {
+    every parent, count in result {
+      if answers.levels[level].spread is some(list) {
+        says(list, parent, count)
+      } else {
+        count == result[0]
+      }
+    }
+  }
+
   count = total(answers, level)
   if level == 0 { return [count] }
 
@@ -207,6 +267,10 @@ pub fn is_key_for(key: Str, treatment: Size) -> Bool { ";{key}".contains(";{trea
 
 // Whether the groups of this level's things were said to be unequal.
 pub fn is_unequal(answers: Answers, level: Size) -> Bool {
+  claim result == any index, treatment in answers.treatments {
+    treatment.is_unequal and divided_level(answers, index) == level
+  }
+
   for index, treatment in answers.treatments {
     if treatment.is_unequal and divided_level(answers, index) == level { return true }
   }
@@ -273,8 +337,36 @@ fn drop_shares(edit answers: Answers, treatments: [Size]) {
   }
 }
 
+// Each parent's things are all shared out, among all of the combinations.
+pub spec fn are_shares_of(rows: [List<Size>], held: [Size], kinds: [Combination]) -> Bool {
+  rows.size == held.size
+    and every parent, row in rows { row.size == kinds.size and row.sum() == held[parent] }
+}
+
+spec fn are_as_typed(rows: [List<Size>], fields: Map<Text, Text>, kinds: [Combination]) -> Bool {
+  every parent, row in rows {
+    row.size == kinds.size
+      and every at, kind in kinds { says(fields.get(kind.key) else "", parent, row[at]) }
+  }
+}
+
 // For each thing of the level above, how many of its things have each combination.
 pub fn shares(answers: Answers, level: Size) -> List<List<Size>> {
+  claim if succeeds {
+    are_shares_of(result, spread(answers, level), combinations(answers, level))
+  }
+
+  // If the groups were said to be unequal, their sizes are the typed ones. Otherwise they're equal.
+  claim if succeeds and is_unequal(answers, level) {
+    are_as_typed(result, answers.levels[level].shares, combinations(answers, level))
+  }
+
+  claim if succeeds and not is_unequal(answers, level) {
+    every row in result {
+      every share in row { share == row[0] }
+    }
+  }
+
   held = spread(answers, level)
   if is_unequal(answers, level) { return typed_shares(answers, level, held) }
 
@@ -297,6 +389,11 @@ pub fn must_be_unequal(answers: Answers, level: Size) -> Bool {
 }
 
 fn typed_shares(answers: Answers, level: Size, held: [Size]) -> List<List<Size>> {
+  claim if succeeds { are_shares_of(result, held, combinations(answers, level)) }
+  claim if succeeds {
+    are_as_typed(result, answers.levels[level].shares, combinations(answers, level))
+  }
+
   (things, typed) = (answers.noun(level), answers.levels[level].shares)
   when = for_one_time(answers, level)
   var rows = List.filled(held.size, List<Size>())
@@ -317,6 +414,14 @@ fn typed_shares(answers: Answers, level: Size, held: [Size]) -> List<List<Size>>
 
   rows
 }
+
+// A number is read as it was written.
+pub proof fn numbers_read_back(count: Size) {
+  claim parse_count("{count}") == count
+  claim parse_total("{count}") == count
+}
+
+test "a total may have commas" (count: Size) { expect parse_total(count.with_commas()) == count }
 
 expect parse_total(" 1,200 ") == 1200 and parse_total("5,4") is none and parse_total("-3") is none
 
