@@ -1,6 +1,7 @@
 // Reads the numbers in the answers. Where they don't settle a count exactly, it asks for more.
 import ./answers { Answers, Treatment, name_or }
 import ./nouns { Noun, listed }
+import ./said
 
 // The page lays out every measurement, and has to do that between two keystrokes.
 pub const max_measurements = 50_000
@@ -19,10 +20,7 @@ fn parse_total(text: Str) -> Size? {
 }
 
 fn parse_list(text: Str) -> List<Size>? {
-  spec words = text.replace(",", " ").word_list()
-  claim if result is some(counts) {
-    counts.size == words.size and every at, word in words { parse_count(word) == counts[at] }
-  }
+  claim if result is some(counts) { counts == said.numbers(text) }
 
   var counts = List<Size>()
   for word in text.replace(",", " ").words() {
@@ -34,16 +32,11 @@ fn parse_list(text: Str) -> List<Size>? {
   counts
 }
 
-// Whether a field gives this count for this parent, as its only number or as the one in that place.
-spec fn says(typed: Str, parent: Int, count: Int) -> Bool {
-  parse_list(typed) is some(numbers)
-    and numbers.get(if numbers.size == 1 { 0 } else { parent }) == count
-}
-
 // Reads either one count for all of the parents, or a list with a count for each.
 fn per_parent(text: Str, parents: Size) -> List<Size>? {
   claim if result is some(counts) {
-    counts.size == parents and every parent, count in counts { says(text, parent, count) }
+    counts.size == parents
+      and every parent, count in counts { count == said.for_parent(text, parent) }
   }
 
   counts = try parse_list(text)
@@ -59,27 +52,13 @@ pub fn too_large(question: Question) -> Gap {
   }
 }
 
-// How many times things of this level were taken: once, unless they were new each time.
-pub spec fn batches(answers: Answers, level: Size) -> Int {
-  if not answers.is_fresh(level) { return 1 }
-  if answers.repeats.kind == :in_turn {
-    if turns(answers) returns (count, _) { count } else { 0 }
-  } else {
-    parse_count(answers.repeats.times) else 0
-  }
-}
-
-// How many things of this level the answers say that there were in all.
-pub spec fn in_whole_study(answers: Answers, level: Size) -> Int {
-  typed = parse_total(answers.levels[level].total) else 0
-  if answers.repeats.scope == :one_time { typed * batches(answers, level) } else { typed }
-}
-
 // How many things of this level there were at one time.
 pub fn total(answers: Answers, level: Size) -> Size {
+  claim if succeeds { result > 0 and result == said.at_one_time(answers, level) }
+
   // Nothing is lost in dividing a total, and it's never guessed what a total of new things is for.
   claim if succeeds {
-    result > 0 and result * batches(answers, level) == in_whole_study(answers, level)
+    said.batches(answers, level) * result == said.in_whole_study(answers, level)
   }
 
   claim if answers.is_fresh(level) and answers.repeats.scope is none { fails }
@@ -145,23 +124,19 @@ pub fn turns(answers: Answers) -> (Size, Noun) {
   (count, Noun.from_plural("turns"))
 }
 
+// No parent is empty, and what the parents hold adds up to the total.
+pub spec fn adds_up(answers: Answers, level: Size) -> Bool {
+  (held, total) = (said.held(answers, level), said.at_one_time(answers, level))
+  held.sum() == total
+    and said.parents(answers, level) > 0
+    and said.batches(answers, level) * total == said.in_whole_study(answers, level)
+    and every count in held { count > 0 }
+}
+
 // How many things of this level each thing of the level above holds.
 pub fn spread(answers: Answers, level: Size) -> List<Size> {
   claim if succeeds {
-    result.size == (if level == 0 { 1 } else { total(answers, level - 1) })
-      and result.sum() == total(answers, level)
-      and not result.has(0)
-  }
-
-  // If they were said to vary, the numbers are the typed ones. Otherwise they're equal.
-  claim if succeeds and level > 0 {
-    every parent, count in result {
-      if answers.levels[level].spread is some(list) {
-        says(list, parent, count)
-      } else {
-        count == result[0]
-      }
-    }
+    result == said.held(answers, level) and adds_up(answers, level)
   }
 
   count = total(answers, level)
@@ -338,33 +313,17 @@ fn drop_shares(edit answers: Answers, treatments: [Size]) {
 }
 
 // Each parent's things are all shared out, among all of the combinations.
-pub spec fn are_shares_of(rows: [List<Size>], held: [Size], kinds: [Combination]) -> Bool {
+pub spec fn are_shares_of(rows: [List<Size>], held: [Int], kinds: Int) -> Bool {
   rows.size == held.size
-    and every parent, row in rows { row.size == kinds.size and row.sum() == held[parent] }
-}
-
-spec fn are_as_typed(rows: [List<Size>], fields: Map<Text, Text>, kinds: [Combination]) -> Bool {
-  every parent, row in rows {
-    row.size == kinds.size
-      and every at, kind in kinds { says(fields.get(kind.key) else "", parent, row[at]) }
-  }
+    and every parent, row in rows { row.size == kinds and row.sum() == held[parent] }
 }
 
 // For each thing of the level above, how many of its things have each combination.
 pub fn shares(answers: Answers, level: Size) -> List<List<Size>> {
+  claim if succeeds { result == said.shares(answers, level) }
   claim if succeeds {
-    are_shares_of(result, spread(answers, level), combinations(answers, level))
-  }
-
-  // If the groups were said to be unequal, their sizes are the typed ones. Otherwise they're equal.
-  claim if succeeds and is_unequal(answers, level) {
-    are_as_typed(result, answers.levels[level].shares, combinations(answers, level))
-  }
-
-  claim if succeeds and not is_unequal(answers, level) {
-    every row in result {
-      every share in row { share == row[0] }
-    }
+    adds_up(answers, level)
+      and are_shares_of(result, said.held(answers, level), combinations(answers, level).size)
   }
 
   held = spread(answers, level)
@@ -389,21 +348,36 @@ pub fn must_be_unequal(answers: Answers, level: Size) -> Bool {
 }
 
 fn typed_shares(answers: Answers, level: Size, held: [Size]) -> List<List<Size>> {
-  claim if succeeds { are_shares_of(result, held, combinations(answers, level)) }
   claim if succeeds {
-    are_as_typed(result, answers.levels[level].shares, combinations(answers, level))
+    are_shares_of(result, held, combinations(answers, level).size)
+  }
+
+  claim if succeeds {
+    every parent, row in result {
+      every at, kind in combinations(answers, level) {
+        row[at] == said.for_parent(answers.levels[level].shares.get(kind.key) else "", parent)
+      }
+    }
   }
 
   (things, typed) = (answers.noun(level), answers.levels[level].shares)
   when = for_one_time(answers, level)
-  var rows = List.filled(held.size, List<Size>())
-  for kind in combinations(answers, level) {
+  var columns = List<List<Size>>()
+  kinds = combinations(answers, level)
+  for at, kind in kinds {
+    invariant columns.size == at and every done, column in columns {
+      column.size == held.size and every parent, count in column {
+        count == said.for_parent(typed.get(kinds[done].key) else "", parent)
+      }
+    }
+
     place = if level == 0 { "" } else { " in each {answers.noun(level - 1).one}" }
     counts = per_parent(typed.get(kind.key) else "", held.size)
       else fail treatment_gap("Say how many {things.many}{place} were in “{kind.label()}”{when}.")
-    for parent, count in counts { rows[parent].push(count) }
+    columns.push(counts)
   }
 
+  rows = List.filled_by(held.size, parent => columns.map(column => column[parent]))
   for parent, row in rows {
     if row.sum() == held[parent] { continue }
     holder = if level == 0 { "the study" } else { "{answers.noun(level - 1).one} {parent + 1}" }

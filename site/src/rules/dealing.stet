@@ -11,6 +11,12 @@ spec fn share_of(shares: [List<Size>], unit: Dealt) -> Int {
 pub fn deal(shares: [List<Size>]) -> List<Dealt> {
   // No unit is lost, invented or put in another group.
   claim every unit: Dealt { result.count_of(unit) == share_of(shares, unit) }
+  claim every unit in result {
+    unit.parent < shares.size and unit.combination < shares[unit.parent].size
+  }
+
+  claim result.size == shares.sum(row => row.sum())
+  claim every parent, row in shares { result.count(unit => unit.parent == parent) == row.sum() }
 
   var units = List<Dealt>()
   for parent, row in shares {

@@ -4,12 +4,19 @@ import ./answers { Answers, Repeats, name_or }
 import ./counts { Gap, repeat_gap, treatment_gap }
 import ./dealing { deal }
 import ./design { Design, Factor, FactorKind, Outcome }
+import ./faithful { is_tier_for, stacked, tier_of }
 import ./nesting { Nesting, Tier, TierKind }
 import ./nouns { Noun }
+import ./said
 
 type Draft { tiers: List<Tier> = [], factors: List<Factor> = [] }
 
 pub fn reconstruct(answers: Answers) -> Design {
+  claim if succeeds { faithful.has_levels(answers, result.nesting.tiers) }
+  claim if succeeds {
+    result.outcome.scale == answers.scale and result.complications == answers.complications
+  }
+
   scale = answers.scale
     else fail Gap { question: :outcome, request: "Say what kind of value each measurement is." }
   check_nesting(answers)
@@ -17,8 +24,28 @@ pub fn reconstruct(answers: Answers) -> Design {
   check_treatments(answers)
 
   var draft = Draft {}
-  for level in 0..answers.levels.size { draft.add_level(answers, level) }
+  for level in 0..answers.levels.size {
+    invariant draft.tiers.size == level
+    invariant every done in 0..level { is_tier_for(answers, done, draft.tiers[done], 1) }
+
+    draft.add_level(answers, level)
+  }
+
+  spec once = draft.tiers
   if repeat is some(found) { draft.add_repeat(found) }
+  prove every level in 0..answers.levels.size {
+    draft.tiers.get(tier_of(answers, level)) is some(tier)
+      and tier.parents.size == said.in_whole_study(answers, level)
+      and is_tier_for(answers, level, tier, said.batches(answers, level))
+  } by {
+    prove is_tier_for(answers, level, once[level], 1)
+    prove if level > 0 { is_tier_for(answers, level - 1, once[level - 1], 1) }
+    faithful.stacking_repeats_the_list(
+      once[level].parents,
+      said.held(answers, level),
+      said.batches(answers, level),
+    )
+  }
 
   Design {
     outcome: Outcome { name: name_or(answers.outcome, "outcome"), scale },
@@ -94,6 +121,12 @@ fn factor_for(answers: Answers, index: Size, tier: Size, given_to: Size) -> Fact
 }
 
 fn Draft.add_level(edit self, answers: Answers, level: Size) {
+  claim if succeeds {
+    @tiers.size == (old @tiers).size + 1
+      and (old @tiers).is_prefix_of(@tiers)
+      and is_tier_for(answers, level, @tiers[@tiers.size - 1], 1)
+  }
+
   units = deal(counts.shares(answers, level))
   @tiers.push(Tier { noun: answers.noun(level), parents: units.map(unit => unit.parent) })
 
@@ -109,6 +142,18 @@ fn Draft.add_level(edit self, answers: Answers, level: Size) {
 type Repeat { kind: TierKind, noun: Noun, level: Size, times: Size, factors: List<Factor> = [] }
 
 fn read_repeat(answers: Answers) -> Repeat? {
+  claim if succeeds {
+    every level in 0..answers.levels.size {
+      if result is some(repeat) and level > repeat.level {
+        answers.is_fresh(level) and said.batches(answers, level) == repeat.times
+      } else {
+        not answers.is_fresh(level)
+      }
+    }
+  }
+
+  claim if succeeds and result is some(repeat) { repeat.level < answers.levels.size }
+
   kind =
     answers.repeats.kind else fail repeat_gap("Say whether anything was measured more than once.")
   match kind {
@@ -159,16 +204,27 @@ fn followed_level(answers: Answers) -> Size {
 // Puts a tier of repeats inside the followed things, and copies all that they hold for each repeat.
 // Every unit of the first repeat comes before any of the second, which is the order of measuring.
 fn Draft.add_repeat(edit self, repeat: Repeat) {
+  require repeat.level < @tiers.size
+  claim if succeeds { @tiers.size == (old @tiers).size + 1 }
+  claim if succeeds {
+    every at, once in old @tiers {
+      if at <= repeat.level {
+        @tiers[at] == once
+      } else {
+        now = @tiers[at + 1]
+        now.kind == once.kind
+          and now.noun == once.noun
+          and now.parents == stacked(once.parents, repeat.times, (old @tiers)[at - 1].parents.size)
+      }
+    }
+  }
+
   (level, times) = (repeat.level, repeat.times)
   sizes = @tiers.map(tier => tier.parents.size)
   if sizes[sizes.size - 1] * times > counts.max_measurements { fail counts.too_large(:repeats) }
 
   for inner in level + 1..sizes.size {
-    once = @tiers[inner].parents
-    @tiers[inner].parents = List.filled_by(
-      times * once.size,
-      unit => unit / once.size * sizes[inner - 1] + once[unit % once.size],
-    )
+    @tiers[inner].parents = renewed(@tiers[inner].parents, times, sizes[inner - 1])
   }
 
   for edit factor in @factors {
@@ -186,6 +242,17 @@ fn Draft.add_repeat(edit self, repeat: Repeat) {
     assignment = List.filled_by(times * followed, unit => Size(unit / stride % factor.groups.size))
     @factors.push(Factor { ..factor, assignment })
   }
+}
+
+fn renewed(once: [Size], times: Size, parent_count: Size) -> List<Size> {
+  claim result == stacked(once, times, parent_count)
+
+  var parents = List<Size>()
+  for time in 0..times {
+    parents.append(once.map(parent => Size(time * parent_count + parent)))
+  }
+
+  parents
 }
 
 // A factor of things that were new each time, which are now a tier further in.

@@ -1,0 +1,65 @@
+// The numbers that the answers give, for claims to hold the code to. These never ask or refuse, so
+// they mean something only where the code accepts the answers.
+import ./answers { Answers }
+import ./counts { Combination }
+
+spec fn number(typed: [u8]) -> Int { typed.trim().parse_digits(10) else 0 }
+
+pub spec fn numbers(typed: Str) -> [Int] {
+  typed.replace(",", " ").word_list().map(word => number(word))
+}
+
+// A field has one number for all of the parents, or one for each.
+pub spec fn for_parent(typed: Str, parent: Int) -> Int {
+  numbers(typed).get(if numbers(typed).size == 1 { 0 } else { parent }) else 0
+}
+
+spec fn total(answers: Answers, level: Size) -> Int {
+  number(answers.levels.get(level)?.total.replace(",", "") else "")
+}
+
+// How many times things of this level were taken: once, unless they were new each time.
+pub spec fn batches(answers: Answers, level: Size) -> Int {
+  if not answers.is_fresh(level) { return 1 }
+  if answers.repeats.kind != :in_turn { return number(answers.repeats.times) }
+  if counts.turns(answers) returns (count, _) { count } else { 0 }
+}
+
+pub spec fn in_whole_study(answers: Answers, level: Size) -> Int {
+  total(answers, level)
+    * if answers.repeats.scope == :one_time { batches(answers, level) } else { 1 }
+}
+
+pub spec fn at_one_time(answers: Answers, level: Size) -> Int {
+  if answers.repeats.scope == :one_time { return total(answers, level) }
+  total(answers, level) / max(batches(answers, level), 1)
+}
+
+pub spec fn parents(answers: Answers, level: Size) -> Int {
+  if level == 0 { 1 } else { at_one_time(answers, level - 1) }
+}
+
+// How many things a parent holds: what the list says if they vary, and otherwise an equal part.
+pub spec fn held_by(answers: Answers, level: Size, parent: Int) -> Int {
+  if level > 0 and answers.levels.get(level)?.spread is some(list) {
+    return for_parent(list, parent)
+  }
+
+  at_one_time(answers, level) / max(parents(answers, level), 1)
+}
+
+pub spec fn held(answers: Answers, level: Size) -> [Int] {
+  range_list(0, parents(answers, level)).map(parent => held_by(answers, level, parent))
+}
+
+// How many of each parent's things have each combination of groups: what its field says if the
+// groups are unequal, and otherwise an equal part.
+pub spec fn shares(answers: Answers, level: Size) -> [[Int]] {
+  things = answers.levels.get(level) else return []
+  (kinds, is_unequal) = (counts.combinations(answers, level), counts.is_unequal(answers, level))
+  range_list(0, parents(answers, level)).map(parent => kinds.map(kind => if is_unequal {
+    for_parent(things.shares.get(kind.key) else "", parent)
+  } else {
+    held_by(answers, level, parent) / max(kinds.size, 1)
+  }))
+}
