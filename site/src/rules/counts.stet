@@ -115,8 +115,14 @@ pub fn occasions(answers: Answers) -> (Size, Noun) {
 
 // There's a turn for each combination of the treatments that were taken in turn.
 pub fn turns(answers: Answers) -> (Size, Noun) {
+  claim if succeeds {
+    result.0 == said.turns(answers, answers.treatments.size) and result.0 >= 2
+  }
+
   var count: Size = 1
-  for treatment in answers.treatments {
+  for index, treatment in answers.treatments {
+    invariant count == said.turns(answers, index) and count >= 1
+
     if answers.is_in_turn(treatment) { count *= treatment.groups.size }
   }
 
@@ -192,6 +198,16 @@ pub fn treatment_gap(request: Str) -> Gap { Gap { question: :treatments, request
 // The level whose things a treatment divides into groups, or none if it isn't placed or was taken
 // in turn. To treat the only plant in a pot is to treat the pot, so such a treatment moves outward.
 pub fn home_level(answers: Answers, index: Size) -> Size? {
+  spec placed = answers.chosen_level(answers.treatments[index].level)
+  claim (result is none) == (placed is none or answers.is_in_turn(answers.treatments[index]))
+
+  // It only ever moves to things that there are just as many of.
+  claim if result is some(home) {
+    placed is some(named)
+      and home <= named
+      and said.in_whole_study(answers, home) == said.in_whole_study(answers, named)
+  }
+
   treatment = answers.treatments[index]
   if answers.is_in_turn(treatment) { return none }
 
@@ -218,6 +234,12 @@ pub data Combination { key: Text = "", names: List<Text> = [], groups: Map<Size,
 pub fn Combination.label(self) -> Text { @names.join(" + ") }
 
 pub fn combinations(answers: Answers, level: Size) -> List<Combination> {
+  claim every kind in result {
+    every index, group in kind.groups {
+      index < answers.treatments.size and group < answers.treatments[index].groups.size
+    }
+  }
+
   var found: List<Combination> = [Combination {}]
   for index, treatment in answers.treatments {
     if divided_level(answers, index) != level { continue }
@@ -228,6 +250,13 @@ pub fn combinations(answers: Answers, level: Size) -> List<Combination> {
   }
 
   found
+}
+
+// Which group of this treatment each of a level's combinations has.
+pub fn groups_by_combination(answers: Answers, level: Size, treatment: Size) -> List<Size> {
+  claim every group in result { group < answers.treatments[treatment].groups.size }
+
+  combinations(answers, level).map(kind => kind.groups[treatment])
 }
 
 fn Combination.with_group(self, treatment: Size, group: Size, name: Str) -> Combination {

@@ -8,6 +8,15 @@ spec fn share_of(shares: [List<Size>], unit: Dealt) -> Int {
   row.get(unit.combination) else 0
 }
 
+// How many of one parent's units are in a group, where `groups` has each combination's group.
+pub spec fn share_for(row: [Int], groups: [Size], group: Int) -> Int {
+  range_list(0, row.size).sum(at => if groups.get(at) == group { row[at] } else { 0 })
+}
+
+pub spec fn in_group(units: [Dealt], groups: [Size], group: Int) -> Int {
+  units.count(unit => groups.get(unit.combination) == group)
+}
+
 pub fn deal(shares: [List<Size>]) -> List<Dealt> {
   // No unit is lost, invented or put in another group.
   claim every unit: Dealt { result.count_of(unit) == share_of(shares, unit) }
@@ -17,13 +26,35 @@ pub fn deal(shares: [List<Size>]) -> List<Dealt> {
 
   claim result.size == shares.sum(row => row.sum())
   claim every parent, row in shares { result.count(unit => unit.parent == parent) == row.sum() }
+  claim every groups: List<Size> {
+    every group: Size {
+      in_group(result, groups, group) == shares.sum(row => share_for(row, groups, group))
+    }
+  }
 
   var units = List<Dealt>()
   for parent, row in shares {
+    invariant every groups: List<Size> {
+      every group: Size {
+        in_group(units, groups, group)
+          == shares[..parent].sum(done => share_for(done, groups, group))
+      }
+    }
+
+    spec earlier = units
     for combination, share in row {
       invariant every unit: Dealt {
         is_done = unit.parent < parent or (unit.parent == parent and unit.combination < combination)
         units.count_of(unit) == if is_done { share_of(shares, unit) } else { 0 }
+      }
+
+      invariant every groups: List<Size> {
+        every group: Size {
+          in_group(units, groups, group)
+            == in_group(earlier, groups, group)
+              + range_list(0, combination)
+                .sum(at => if groups.get(at) == group { row[at] } else { 0 })
+        }
       }
 
       units.append(List.filled(share, Dealt { parent, combination }))

@@ -13,6 +13,7 @@ pub type FactorKind = treatment | observed | number | time
 
 // `assignment` has the group of each unit in `tier`, and is empty for a number. `given_to` is the
 // tier whose units received the factor. It's the same tier, unless they got each group in turn.
+// `treatment` is its position among the answers' treatments, which time isn't one of.
 pub data Factor {
   name: Text,
   kind: FactorKind,
@@ -20,6 +21,7 @@ pub data Factor {
   tier: Size,
   given_to: Size,
   assignment: List<Size> = [],
+  treatment: Size? = none,
 } where given_to <= tier
 
 pub fn Factor.has_groups(self) -> Bool { @kind != :number }
@@ -32,6 +34,14 @@ pub fn Factor.is_in_turn(self) -> Bool { @kind == :treatment and @given_to != @t
 // Something about a study that its tiers and factors can't express.
 pub type Complication = crossed | moved | neighbors | dropouts | other
 pub Complication is Json
+
+// Unless it's a number, the factor puts each of this many units in one of its groups.
+pub spec fn assigns_all(factor: Factor, units: Int) -> Bool {
+  if factor.has_groups() {
+    factor.assignment.size == units
+      and every group in factor.assignment { group < factor.groups.size }
+  }
+}
 
 pub data Design {
   outcome: Outcome,

@@ -1,6 +1,7 @@
 // What it means for a design to have what the answers say. reconstruct.stet claims that it does.
 import ./answers { Answers }
 import ./counts
+import ./design { Factor, assigns_all }
 import ./nesting { Tier }
 import ./said
 
@@ -10,6 +11,7 @@ pub spec fn tier_of(answers: Answers, level: Size) -> Int { level + Int(answers.
 // A list for one time, over and over.
 pub spec fn each_time(once: [Int], times: Int) -> [Int] {
   claim result.size == max(times, 0) * once.size and result.sum() == max(times, 0) * once.sum()
+  claim every item in result { once.has(item) }
 
   if times <= 0 { [] } else { each_time(once, times - 1) + once }
 }
@@ -35,6 +37,42 @@ pub spec fn has_levels(answers: Answers, tiers: [Tier]) -> Bool {
       and tier.parents.size == said.in_whole_study(answers, level)
       and is_tier_for(answers, level, tier, said.batches(answers, level))
   }
+}
+
+pub spec fn is_named_for(answers: Answers, index: Size, factor: Factor) -> Bool {
+  treatment = answers.treatments.get(index) else return false
+  factor.treatment == index
+    and factor.name == answers.treatment_name(index)
+    and match treatment.origin {
+      :assigned => factor.kind == :treatment and factor.groups == treatment.group_names()
+      :observed => factor.kind == :observed and factor.groups == treatment.group_names()
+      :number => factor.kind == :number and factor.groups.is_empty()
+    }
+}
+
+// Whether the factor divides this many batches of a level's things into the groups that were said.
+pub spec fn has_sizes(
+  answers: Answers,
+  index: Size,
+  level: Size,
+  factor: Factor,
+  batches: Int,
+) -> Bool {
+  assigns_all(factor, batches * said.at_one_time(answers, level))
+    and every group in 0..factor.groups.size {
+      factor.assignment.count(it => it == group)
+        == batches * said.in_group(answers, level, index, group)
+    }
+}
+
+// Whether it's the factor for a treatment that each thing got just once.
+pub spec fn is_given_once(answers: Answers, index: Size, factor: Factor) -> Bool {
+  is_named_for(answers, index, factor)
+    and counts.home_level(answers, index) is some(level)
+    and level < answers.levels.size
+    and factor.tier == tier_of(answers, level)
+    and factor.given_to == factor.tier
+    and has_sizes(answers, index, level, factor, said.batches(answers, level))
 }
 
 // The parents of things that were new each time. Each time has `parent_count` parents of its own.

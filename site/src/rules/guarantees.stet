@@ -1,8 +1,61 @@
-// The page's promise about independence, stated about single units and not about how the advice is
-// worked out.
+// The page's promises, stated about the answers and single units, and not about how the design or
+// the advice is worked out.
 import ./advice { advise }
-import ./design { Design }
+import ./answers { Answers }
+import ./counts
+import ./design { Design, Factor, assigns_all, recipients }
+import ./faithful { is_given_once, is_named_for }
 import ./nesting { Nesting, are_siblings_in, holder }
+import ./reconstruct { reconstruct }
+import ./said
+
+// Take a treatment that each thing got just once. Its sample sizes are the ones that were said, and
+// they add up to the number of those things in the whole study.
+pub proof fn sample_sizes_are_as_said(answers: Answers, factor: Factor, index: Size, placed: Size) {
+  require factor.treatment == index and factor.given_to == factor.tier
+  require index < answers.treatments.size and factor.has_groups()
+  require answers.chosen_level(answers.treatments[index].level) == placed
+  claim if reconstruct(answers) returns design {
+    if design.factors.has(factor) {
+      counts.home_level(answers, index) is some(level) and every group in 0..factor.groups.size {
+        recipients(design.nesting, factor, group)
+          == said.batches(answers, level) * said.in_group(answers, level, index, group)
+      }
+    }
+  }
+
+  claim if reconstruct(answers) returns design {
+    if design.factors.has(factor) {
+      range_list(0, factor.groups.size).sum(group => recipients(design.nesting, factor, group))
+        == said.in_whole_study(answers, placed)
+    }
+  }
+
+  if reconstruct(answers) returns design {
+    if design.factors.has(factor) {
+      prove is_given_once(answers, index, factor)
+      each_unit_counts_once(design.nesting, factor, factor.groups.size)
+    }
+  }
+}
+
+proof fn each_unit_counts_once(nesting: Nesting, factor: Factor, groups: Int) {
+  require factor.given_to == factor.tier and factor.tier < nesting.tiers.size and groups >= 0
+  require factor.assignment.size == nesting.size_of(factor.tier)
+  claim every group in 0..groups {
+    recipients(nesting, factor, group) == factor.assignment.count(it => it == group)
+  }
+
+  claim range_list(0, groups).sum(group => recipients(nesting, factor, group))
+    == factor.assignment.count(it => it < groups)
+
+  if groups > 0 {
+    each_unit_counts_once(nesting, factor, groups - 1)
+    prove recipients(nesting, factor, groups - 1)
+      == range_list(0, factor.assignment.size).count(unit => factor.assignment[unit] == groups - 1)
+    prove recipients(nesting, factor, groups - 1) == factor.assignment.count(it => it == groups - 1)
+  }
+}
 
 // Take any two of the values that the advised method is given. If they come from the same tray,
 // plant or person, then the method doesn't assume independence, and it's told of something that the

@@ -2,17 +2,43 @@
 import unicode
 import ./answers { Answers, Repeats, name_or }
 import ./counts { Gap, repeat_gap, treatment_gap }
-import ./dealing { deal }
+import ./dealing { Dealt, deal }
 import ./design { Design, Factor, FactorKind, Outcome }
-import ./faithful { is_tier_for, stacked, tier_of }
+import ./faithful { has_sizes, is_given_once, is_named_for, is_tier_for, stacked, tier_of }
 import ./nesting { Nesting, Tier, TierKind }
 import ./nouns { Noun }
 import ./said
 
 type Draft { tiers: List<Tier> = [], factors: List<Factor> = [] }
 
+// Whether it's the factor for a treatment that was given once, as it is before repeats are added.
+spec fn is_drafted(answers: Answers, factor: Factor) -> Bool {
+  index = factor.treatment else return false
+  is_named_for(answers, index, factor)
+    and counts.home_level(answers, index) == factor.tier
+    and factor.tier < answers.levels.size
+    and factor.given_to == factor.tier
+    and has_sizes(answers, index, factor.tier, factor, 1)
+}
+
 pub fn reconstruct(answers: Answers) -> Design {
   claim if succeeds { faithful.has_levels(answers, result.nesting.tiers) }
+  claim if succeeds {
+    every factor in result.factors {
+      if factor.given_to == factor.tier {
+        factor.treatment is some(index) and is_given_once(answers, index, factor)
+      }
+    }
+  }
+
+  claim if succeeds {
+    every index, treatment in answers.treatments {
+      answers.is_in_turn(treatment) or any factor in result.factors {
+        factor.treatment == index and factor.given_to == factor.tier
+      }
+    }
+  }
+
   claim if succeeds {
     result.outcome.scale == answers.scale and result.complications == answers.complications
   }
@@ -21,17 +47,10 @@ pub fn reconstruct(answers: Answers) -> Design {
     else fail Gap { question: :outcome, request: "Say what kind of value each measurement is." }
   check_nesting(answers)
   repeat = read_repeat(answers)
-  check_treatments(answers)
-
-  var draft = Draft {}
-  for level in 0..answers.levels.size {
-    invariant draft.tiers.size == level
-    invariant every done in 0..level { is_tier_for(answers, done, draft.tiers[done], 1) }
-
-    draft.add_level(answers, level)
-  }
+  var draft = draft_levels(answers)
 
   spec once = draft.tiers
+  spec drafted = draft.factors
   if repeat is some(found) { draft.add_repeat(found) }
   prove every level in 0..answers.levels.size {
     draft.tiers.get(tier_of(answers, level)) is some(tier)
@@ -45,6 +64,16 @@ pub fn reconstruct(answers: Answers) -> Design {
       said.held(answers, level),
       said.batches(answers, level),
     )
+  }
+
+  prove every at, before in drafted {
+    before.treatment is some(index) and is_given_once(answers, index, draft.factors[at])
+  }
+
+  prove every at in drafted.size..draft.factors.size {
+    repeat is some(found)
+      and draft.factors[at]
+        == Factor { ..found.factors[at - drafted.size], assignment: draft.factors[at].assignment }
   }
 
   Design {
@@ -92,14 +121,29 @@ fn check_nesting(answers: Answers) {
   }
 }
 
-fn check_treatments(answers: Answers) {
+// The level that each treatment is counted at. One that was taken in turn has none.
+fn read_homes(answers: Answers) -> List<Size?> {
+  claim if succeeds {
+    result.size == answers.treatments.size and every index, home in result {
+      home == counts.home_level(answers, index) and match home {
+        some(level) => level < answers.levels.size
+        none => answers.is_in_turn(answers.treatments[index])
+      }
+    }
+  }
+
+  var homes = List<Size?>()
   for index, treatment in answers.treatments {
     _ = placed_level(answers, index)
     keys = treatment.group_names().map(name => unicode.lower(name))
     if treatment.origin != :number and Set.of(keys).size < keys.size {
       fail treatment_gap("Give each group of {answers.treatment_name(index)} a different name.")
     }
+
+    homes.push(counts.home_level(answers, index))
   }
+
+  homes
 }
 
 fn placed_level(answers: Answers, index: Size) -> Size {
@@ -109,6 +153,8 @@ fn placed_level(answers: Answers, index: Size) -> Size {
 
 // The factor for a treatment, with nothing assigned yet.
 fn factor_for(answers: Answers, index: Size, tier: Size, given_to: Size) -> Factor {
+  claim is_named_for(answers, index, result) and result.tier == tier and result.given_to == given_to
+
   treatment = answers.treatments[index]
   kind: FactorKind = match treatment.origin {
     :assigned => :treatment
@@ -117,25 +163,110 @@ fn factor_for(answers: Answers, index: Size, tier: Size, given_to: Size) -> Fact
   }
 
   groups = if kind == :number { List<Text>() } else { treatment.group_names() }
-  Factor { name: answers.treatment_name(index), kind, groups, tier, given_to }
+  Factor { name: answers.treatment_name(index), kind, groups, tier, given_to, treatment: index }
 }
 
-fn Draft.add_level(edit self, answers: Answers, level: Size) {
+// The study as it was at one time.
+fn draft_levels(answers: Answers) -> Draft {
+  claim if succeeds {
+    result.tiers.size == answers.levels.size
+      and every level, tier in result.tiers { is_tier_for(answers, level, tier, 1) }
+  }
+
+  claim if succeeds {
+    every factor in result.factors { is_drafted(answers, factor) }
+  }
+
+  claim if succeeds {
+    every index, treatment in answers.treatments {
+      answers.is_in_turn(treatment) or any factor in result.factors { factor.treatment == index }
+    }
+  }
+
+  homes = read_homes(answers)
+  var draft = Draft {}
+  for level in 0..answers.levels.size {
+    invariant draft.tiers.size == level
+    invariant every done in 0..level { is_tier_for(answers, done, draft.tiers[done], 1) }
+    invariant every factor in draft.factors { is_drafted(answers, factor) }
+    invariant every index, home in homes {
+      if home is some(done) and done < level {
+        any factor in draft.factors { factor.treatment == index }
+      }
+    }
+
+    draft.add_level(answers, level, homes)
+  }
+
+  draft
+}
+
+fn Draft.add_level(edit self, answers: Answers, level: Size, homes: [Size?]) {
+  proved require every index, home in homes { home == counts.home_level(answers, index) }
   claim if succeeds {
     @tiers.size == (old @tiers).size + 1
       and (old @tiers).is_prefix_of(@tiers)
       and is_tier_for(answers, level, @tiers[@tiers.size - 1], 1)
   }
 
-  units = deal(counts.shares(answers, level))
-  @tiers.push(Tier { noun: answers.noun(level), parents: units.map(unit => unit.parent) })
-
-  combinations = counts.combinations(answers, level)
-  for index in 0..answers.treatments.size {
-    if counts.home_level(answers, index) != level { continue }
-    assignment = units.filter_map(unit => combinations[unit.combination].groups.get(index))
-    @factors.push(Factor { ..factor_for(answers, index, level, level), assignment })
+  claim if succeeds { (old @factors).is_prefix_of(@factors) }
+  claim if succeeds {
+    every at in (old @factors).size..@factors.size { is_drafted(answers, @factors[at]) }
   }
+
+  claim if succeeds {
+    every index, home in homes {
+      if home == level {
+        any factor in @factors { factor.treatment == index }
+      }
+    }
+  }
+
+  units = deal_level(answers, level)
+  @tiers.push(Tier { noun: answers.noun(level), parents: units.map(unit => unit.parent) })
+  for index, home in homes {
+    if home == level { @factors.push(assigned(answers, index, level, units)) }
+  }
+}
+
+spec fn are_in_groups(answers: Answers, level: Size, units: [Dealt]) -> Bool {
+  units.size == said.at_one_time(answers, level) and every groups: List<Size> {
+    every group: Size {
+      dealing.in_group(units, groups, group)
+        == said.shares(answers, level).sum(row => dealing.share_for(row, groups, group))
+    }
+  }
+}
+
+fn deal_level(answers: Answers, level: Size) -> List<Dealt> {
+  claim if succeeds {
+    counts.adds_up(answers, level) and are_in_groups(answers, level, result)
+  }
+
+  claim if succeeds {
+    faithful.holds(result.map(unit => unit.parent), said.held(answers, level))
+  }
+
+  shares = counts.shares(answers, level)
+  prove shares.map(row => row.sum()) == said.held(answers, level)
+  deal(shares)
+}
+
+fn assigned(answers: Answers, index: Size, level: Size, units: [Dealt]) -> Factor {
+  proved require are_in_groups(answers, level, units)
+  claim is_named_for(answers, index, result) and result.tier == level and result.given_to == level
+  claim has_sizes(answers, index, level, result, 1)
+
+  var factor = factor_for(answers, index, level, level)
+  if factor.has_groups() {
+    groups = counts.groups_by_combination(answers, level, index)
+    factor.assignment = units.map(unit => groups[unit.combination])
+    prove every group in 0..factor.groups.size {
+      factor.assignment.count(it => it == group) == dealing.in_group(units, groups, group)
+    }
+  }
+
+  factor
 }
 
 // Each thing of `level` was gone back to `times` times, and `factors` tell those times apart.
@@ -153,6 +284,9 @@ fn read_repeat(answers: Answers) -> Repeat? {
   }
 
   claim if succeeds and result is some(repeat) { repeat.level < answers.levels.size }
+  claim if succeeds and result is some(repeat) {
+    every factor in repeat.factors { factor.given_to != factor.tier }
+  }
 
   kind =
     answers.repeats.kind else fail repeat_gap("Say whether anything was measured more than once.")
@@ -219,6 +353,25 @@ fn Draft.add_repeat(edit self, repeat: Repeat) {
     }
   }
 
+  claim if succeeds {
+    every at, once in old @factors {
+      @factors.get(at) is some(now)
+        and if once.tier > repeat.level {
+          is_repeated(now, once, repeat.times)
+        } else {
+          now == once
+        }
+    }
+  }
+
+  claim if succeeds {
+    @factors.size == (old @factors).size + repeat.factors.size
+      and every at, bare in repeat.factors {
+        now = @factors[(old @factors).size + at]
+        now == Factor { ..bare, assignment: now.assignment }
+      }
+  }
+
   (level, times) = (repeat.level, repeat.times)
   sizes = @tiers.map(tier => tier.parents.size)
   if sizes[sizes.size - 1] * times > counts.max_measurements { fail counts.too_large(:repeats) }
@@ -255,9 +408,32 @@ fn renewed(once: [Size], times: Size, parent_count: Size) -> List<Size> {
   parents
 }
 
+spec fn is_repeated(now: Factor, once: Factor, times: Int) -> Bool {
+  (now.treatment, now.name, now.kind, now.groups)
+      == (once.treatment, once.name, once.kind, once.groups)
+    and now.tier == once.tier + 1
+    and now.given_to == now.tier
+    and now.assignment == faithful.each_time(once.assignment, times)
+    and every group in 0..once.groups.size {
+      now.assignment.count(it => it == group) == times * once.assignment.count(it => it == group)
+    }
+}
+
 // A factor of things that were new each time, which are now a tier further in.
 fn repeated(take factor: Factor, times: Size) -> Factor {
-  once = factor.assignment
-  assignment = List.filled_by(times * once.size, unit => once[unit % once.size])
+  claim is_repeated(result, old factor, times)
+
+  assignment = over_and_over(factor.assignment, times)
   Factor { ..factor, tier: factor.tier + 1, given_to: factor.tier + 1, assignment }
+}
+
+fn over_and_over(once: [Size], times: Size) -> List<Size> {
+  claim result == faithful.each_time(once, times)
+  claim every item: Size {
+    result.count(it => it == item) == times * once.count(it => it == item)
+  }
+
+  var all = List<Size>()
+  for _ in 0..times { all.extend(once) }
+  all
 }

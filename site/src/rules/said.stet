@@ -1,7 +1,8 @@
 // The numbers that the answers give, for claims to hold the code to. These never ask or refuse, so
 // they mean something only where the code accepts the answers.
 import ./answers { Answers }
-import ./counts { Combination }
+import ./counts
+import ./dealing { share_for }
 
 spec fn number(typed: [u8]) -> Int { typed.trim().parse_digits(10) else 0 }
 
@@ -18,11 +19,23 @@ spec fn total(answers: Answers, level: Size) -> Int {
   number(answers.levels.get(level)?.total.replace(",", "") else "")
 }
 
+// How many ways there are to pick a group from each of the first treatments that were taken in
+// turn.
+pub spec fn turns(answers: Answers, first: Int) -> Int {
+  last = answers.treatments.get(first - 1) else return 1
+  turns(answers, first - 1) * if answers.is_in_turn(last) { last.groups.size } else { 1 }
+}
+
+// How many times things were measured, if they were measured again.
+pub spec fn times(answers: Answers) -> Int {
+  if answers.repeats.kind == :in_turn { return turns(answers, answers.treatments.size) }
+  number(answers.repeats.times)
+}
+
 // How many times things of this level were taken: once, unless they were new each time.
 pub spec fn batches(answers: Answers, level: Size) -> Int {
   if not answers.is_fresh(level) { return 1 }
-  if answers.repeats.kind != :in_turn { return number(answers.repeats.times) }
-  if counts.turns(answers) returns (count, _) { count } else { 0 }
+  times(answers)
 }
 
 pub spec fn in_whole_study(answers: Answers, level: Size) -> Int {
@@ -55,6 +68,7 @@ pub spec fn held(answers: Answers, level: Size) -> [Int] {
 // How many of each parent's things have each combination of groups: what its field says if the
 // groups are unequal, and otherwise an equal part.
 pub spec fn shares(answers: Answers, level: Size) -> [[Int]] {
+  opaque
   things = answers.levels.get(level) else return []
   (kinds, is_unequal) = (counts.combinations(answers, level), counts.is_unequal(answers, level))
   range_list(0, parents(answers, level)).map(parent => kinds.map(kind => if is_unequal {
@@ -62,4 +76,11 @@ pub spec fn shares(answers: Answers, level: Size) -> [[Int]] {
   } else {
     held_by(answers, level, parent) / max(kinds.size, 1)
   }))
+}
+
+// How many things of this level had this group of a treatment at one time, in all of the parents.
+pub spec fn in_group(answers: Answers, level: Size, treatment: Size, group: Int) -> Int {
+  opaque
+  groups = counts.groups_by_combination(answers, level, treatment)
+  shares(answers, level).sum(row => share_for(row, groups, group))
 }
