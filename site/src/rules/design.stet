@@ -1,6 +1,6 @@
 // A study, written out unit by unit. Every figure, drawing and table on the page is read from this.
 import json { Json }
-import ./nesting { Nesting, holder }
+import ./nesting { Nesting, has_no_empty_unit, holder }
 
 pub type Scale = amount | count | yes_no | rating | category | time_to_event
 pub Scale is Json
@@ -43,18 +43,34 @@ pub spec fn assigns_all(factor: Factor, units: Int) -> Bool {
   }
 }
 
-pub data Design {
-  outcome: Outcome,
-  nesting: Nesting,
-  factors: List<Factor>,
-  complications: List<Complication> = [],
+pub type Design {
+  pub readonly outcome: Outcome,
+  pub readonly nesting: Nesting,
+  pub readonly factors: List<Factor>,
+  pub readonly complications: List<Complication> = [],
 }
   where every factor in factors {
     factor.tier < nesting.tiers.size and factor.assignment.size <= nesting.size_of(factor.tier)
   }
+  claim has_no_empty_unit(@nesting.tiers)
+  claim every factor in @factors { assigns_all(factor, @nesting.size_of(factor.tier)) }
+
+pub fn Design.new(
+  take outcome: Outcome,
+  take nesting: Nesting,
+  take factors: List<Factor>,
+  take complications: List<Complication>,
+) -> Design {
+  proved require has_no_empty_unit(nesting.tiers)
+  proved require every factor in factors {
+    factor.tier < nesting.tiers.size and assigns_all(factor, nesting.size_of(factor.tier))
+  }
+
+  Design { outcome, nesting, factors, complications }
+}
 
 // Whether this unit of the tier `given_to` received the group, for good or for a turn.
-spec fn received(nesting: Nesting, factor: Factor, unit: Int, group: Int) -> Bool {
+pub spec fn received(nesting: Nesting, factor: Factor, unit: Int, group: Int) -> Bool {
   any part in 0..factor.assignment.size {
     factor.assignment[part] == group
       and holder(nesting.tiers, factor.tier, part, factor.given_to) == unit

@@ -12,6 +12,9 @@ pub spec fn tier_of(answers: Answers, level: Size) -> Int { level + Int(answers.
 pub spec fn each_time(once: [Int], times: Int) -> [Int] {
   claim result.size == max(times, 0) * once.size and result.sum() == max(times, 0) * once.sum()
   claim every item in result { once.has(item) }
+  claim if times > 0 {
+    every item in once { result.has(item) }
+  }
 
   if times <= 0 { [] } else { each_time(once, times - 1) + once }
 }
@@ -37,6 +40,17 @@ pub spec fn has_levels(answers: Answers, tiers: [Tier]) -> Bool {
       and tier.parents.size == said.in_whole_study(answers, level)
       and is_tier_for(answers, level, tier, said.batches(answers, level))
   }
+}
+
+// If things were measured again there's one more tier, with a unit for each of them each time.
+pub spec fn has_repeats(answers: Answers, tiers: [Tier]) -> Bool {
+  if answers.repeats.kind == :once { return tiers.size == answers.levels.size }
+  tiers.size == answers.levels.size + 1
+    and said.times(answers) >= 2
+    and said.followed(answers) is some(level)
+    and tiers[level + 1].kind != :things
+    and tiers[level + 1].parents
+      == each_time(range_list(0, tiers[level].parents.size), said.times(answers))
 }
 
 pub spec fn is_named_for(answers: Answers, index: Size, factor: Factor) -> Bool {
@@ -75,23 +89,44 @@ pub spec fn is_given_once(answers: Answers, index: Size, factor: Factor) -> Bool
     and has_sizes(answers, index, level, factor, said.batches(answers, level))
 }
 
-// The parents of things that were new each time. Each time has `parent_count` parents of its own.
-pub spec fn stacked(once: [Size], times: Int, parent_count: Int) -> [Int] {
-  if times <= 0 { return [] }
-  stacked(once, times - 1, parent_count) + once.map(parent => (times - 1) * parent_count + parent)
+// Whether each of the followed things has a repeat in this group.
+pub spec fn reaches_all(assignment: [Size], parents: [Int], followed: Int, group: Int) -> Bool {
+  every unit in 0..followed {
+    any part in 0..assignment.size { assignment[part] == group and parents.get(part) == unit }
+  }
 }
 
-pub proof fn stacking_repeats_the_list(once: [Size], held: [Int], times: Int) {
-  require holds(once, held)
-  claim holds(stacked(once, times, held.size), each_time(held, times))
-
-  if times > 0 {
-    stacking_repeats_the_list(once, held, times - 1)
-    start = (times - 1) * held.size
-    last = once.map(parent => start + parent)
-    prove every parent in 0..start { last.count(it => it == parent) == 0 }
-    prove every parent in start..start + held.size {
-      last.count(it => it == parent) == held[parent - start]
+// Whether it's the factor for time, or for a treatment that was taken in turn.
+pub spec fn tells_repeats_apart(answers: Answers, factor: Factor) -> Bool {
+  said.followed(answers) == factor.tier - 1
+    and factor.given_to < factor.tier
+    and match factor.treatment {
+      some(index) => is_named_for(answers, index, factor)
+        and answers.is_in_turn(answers.treatments[index])
+        and answers.chosen_level(answers.treatments[index].level) == factor.given_to
+      none => factor.kind == :time and factor.groups.size == said.times(answers)
     }
+}
+
+pub spec fn goes_round(factor: Factor, parents: [Int], followed: Int) -> Bool {
+  assigns_all(factor, parents.size) and every group in 0..factor.groups.size {
+    reaches_all(factor.assignment, parents, followed, group)
   }
+}
+
+pub spec fn is_as_said(answers: Answers, tiers: [Tier], factor: Factor) -> Bool {
+  if factor.given_to == factor.tier {
+    return factor.treatment is some(index) and is_given_once(answers, index, factor)
+  }
+
+  tells_repeats_apart(answers, factor)
+    and factor.tier < tiers.size
+    and goes_round(factor, tiers[factor.tier].parents, tiers[factor.tier - 1].parents.size)
+}
+
+// Each treatment has a factor, and so does time.
+pub spec fn has_every_factor(answers: Answers, factors: [Factor]) -> Bool {
+  (every index in 0..answers.treatments.size {
+    any factor in factors { factor.treatment == index }
+  }) and (answers.repeats.kind != :over_time or any factor in factors { factor.kind == :time })
 }

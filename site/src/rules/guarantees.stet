@@ -3,17 +3,17 @@
 import ./advice { advise }
 import ./answers { Answers }
 import ./counts
-import ./design { Design, Factor, assigns_all, recipients }
-import ./faithful { is_given_once, is_named_for }
-import ./nesting { Nesting, are_siblings_in, holder }
+import ./design { Design, Factor, received, recipients }
+import ./faithful { is_given_once }
+import ./nesting { Nesting, are_siblings_in, has_no_empty_unit, holder }
 import ./reconstruct { reconstruct }
 import ./said
 
 // Take a treatment that each thing got just once. Its sample sizes are the ones that were said, and
 // they add up to the number of those things in the whole study.
 pub proof fn sample_sizes_are_as_said(answers: Answers, factor: Factor, index: Size, placed: Size) {
-  require factor.treatment == index and factor.given_to == factor.tier
-  require index < answers.treatments.size and factor.has_groups()
+  require factor.treatment == index and factor.has_groups()
+  require index < answers.treatments.size and not answers.is_in_turn(answers.treatments[index])
   require answers.chosen_level(answers.treatments[index].level) == placed
   claim if reconstruct(answers) returns design {
     if design.factors.has(factor) {
@@ -54,6 +54,64 @@ proof fn each_unit_counts_once(nesting: Nesting, factor: Factor, groups: Int) {
     prove recipients(nesting, factor, groups - 1)
       == range_list(0, factor.assignment.size).count(unit => factor.assignment[unit] == groups - 1)
     prove recipients(nesting, factor, groups - 1) == factor.assignment.count(it => it == groups - 1)
+  }
+}
+
+// A person who takes each treatment in turn counts once for each.
+pub proof fn everyone_counts_in_every_turn(
+  answers: Answers,
+  factor: Factor,
+  index: Size,
+  group: Size,
+) {
+  require factor.treatment == index and group < factor.groups.size
+  require index < answers.treatments.size and answers.is_in_turn(answers.treatments[index])
+  claim if reconstruct(answers) returns design {
+    if design.factors.has(factor) {
+      answers.chosen_level(answers.treatments[index].level) is some(placed)
+        and recipients(design.nesting, factor, group) == said.in_whole_study(answers, placed)
+    }
+  }
+
+  if reconstruct(answers) returns design {
+    if design.factors.has(factor) {
+      (nesting, followed) = (design.nesting, factor.tier - 1)
+      prove faithful.is_as_said(answers, nesting.tiers, factor)
+      prove faithful.tells_repeats_apart(answers, factor)
+      prove faithful.tier_of(answers, factor.given_to) == factor.given_to
+      all_receive(nesting, factor, group)
+    }
+  }
+}
+
+proof fn all_receive(nesting: Nesting, factor: Factor, group: Size) {
+  require has_no_empty_unit(nesting.tiers) and factor.given_to < factor.tier < nesting.tiers.size
+  require faithful.reaches_all(
+    factor.assignment,
+    nesting.tiers[factor.tier].parents,
+    nesting.tiers[factor.tier - 1].parents.size,
+    group,
+  )
+  claim recipients(nesting, factor, group) == nesting.size_of(factor.given_to)
+
+  prove every unit in 0..nesting.size_of(factor.given_to) {
+    received(nesting, factor, unit, group)
+  } by {
+    holds_some_unit(nesting, factor.given_to, unit, factor.tier - 1)
+  }
+}
+
+proof fn holds_some_unit(nesting: Nesting, outer: Int, unit: Int, tier: Int) {
+  require has_no_empty_unit(nesting.tiers) and 0 <= outer <= tier < nesting.tiers.size
+  require 0 <= unit < nesting.tiers[outer].parents.size
+  claim any inner in 0..nesting.tiers[tier].parents.size {
+    holder(nesting.tiers, tier, inner, outer) == unit
+  }
+
+  if tier > outer {
+    holds_some_unit(nesting, outer, unit, tier - 1)
+  } else {
+    prove holder(nesting.tiers, tier, unit, outer) == unit
   }
 }
 

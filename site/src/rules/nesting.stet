@@ -31,6 +31,18 @@ pub fn Nesting.parent_count(self, tier: Size) -> Size {
   if tier == 0 { 1 } else { @size_of(tier - 1) }
 }
 
+// Whether these units' parents are the first `count`, each of which has at least one.
+pub spec fn fills(parents: [Int], count: Int) -> Bool {
+  (every parent in parents { parent < count }) and (every unit in 0..count { parents.has(unit) })
+}
+
+// Whether every unit has a measurement somewhere inside it.
+pub spec fn has_no_empty_unit(tiers: [Tier]) -> Bool {
+  every at, tier in tiers {
+    fills(tier.parents, if at == 0 { 1 } else { tiers[at - 1].parents.size })
+  }
+}
+
 // The unit of the tier `outer` that holds this unit of `tier`.
 pub spec fn holder(tiers: [Tier], tier: Int, unit: Int, outer: Int) -> Int {
   if not (0 <= outer < tier < tiers.size) { return unit }

@@ -3,42 +3,27 @@ import unicode
 import ./answers { Answers, Repeats, name_or }
 import ./counts { Gap, repeat_gap, treatment_gap }
 import ./dealing { Dealt, deal }
-import ./design { Design, Factor, FactorKind, Outcome }
-import ./faithful { has_sizes, is_given_once, is_named_for, is_tier_for, stacked, tier_of }
-import ./nesting { Nesting, Tier, TierKind }
+import ./design { Design, Factor, FactorKind, Outcome, assigns_all }
+import ./faithful {
+  each_time, has_every_factor, has_levels, has_repeats, has_sizes, holds, is_as_said, is_named_for,
+  is_tier_for, tier_of,
+}
+import ./nesting { Nesting, Tier, TierKind, fills, has_no_empty_unit }
 import ./nouns { Noun }
 import ./said
 
+part proofs/reconstruct
+
 type Draft { tiers: List<Tier> = [], factors: List<Factor> = [] }
 
-// Whether it's the factor for a treatment that was given once, as it is before repeats are added.
-spec fn is_drafted(answers: Answers, factor: Factor) -> Bool {
-  index = factor.treatment else return false
-  is_named_for(answers, index, factor)
-    and counts.home_level(answers, index) == factor.tier
-    and factor.tier < answers.levels.size
-    and factor.given_to == factor.tier
-    and has_sizes(answers, index, factor.tier, factor, 1)
-}
-
 pub fn reconstruct(answers: Answers) -> Design {
-  claim if succeeds { faithful.has_levels(answers, result.nesting.tiers) }
+  claim if succeeds { has_levels(answers, result.nesting.tiers) }
+  claim if succeeds { has_repeats(answers, result.nesting.tiers) }
   claim if succeeds {
-    every factor in result.factors {
-      if factor.given_to == factor.tier {
-        factor.treatment is some(index) and is_given_once(answers, index, factor)
-      }
-    }
+    every factor in result.factors { is_as_said(answers, result.nesting.tiers, factor) }
   }
 
-  claim if succeeds {
-    every index, treatment in answers.treatments {
-      answers.is_in_turn(treatment) or any factor in result.factors {
-        factor.treatment == index and factor.given_to == factor.tier
-      }
-    }
-  }
-
+  claim if succeeds { has_every_factor(answers, result.factors) }
   claim if succeeds {
     result.outcome.scale == answers.scale and result.complications == answers.complications
   }
@@ -49,39 +34,12 @@ pub fn reconstruct(answers: Answers) -> Design {
   repeat = read_repeat(answers)
   var draft = draft_levels(answers)
 
-  spec once = draft.tiers
-  spec drafted = draft.factors
+  spec once = draft
   if repeat is some(found) { draft.add_repeat(found) }
-  prove every level in 0..answers.levels.size {
-    draft.tiers.get(tier_of(answers, level)) is some(tier)
-      and tier.parents.size == said.in_whole_study(answers, level)
-      and is_tier_for(answers, level, tier, said.batches(answers, level))
-  } by {
-    prove is_tier_for(answers, level, once[level], 1)
-    prove if level > 0 { is_tier_for(answers, level - 1, once[level - 1], 1) }
-    faithful.stacking_repeats_the_list(
-      once[level].parents,
-      said.held(answers, level),
-      said.batches(answers, level),
-    )
-  }
+  proof is_faithful(answers, once, repeat, draft)
 
-  prove every at, before in drafted {
-    before.treatment is some(index) and is_given_once(answers, index, draft.factors[at])
-  }
-
-  prove every at in drafted.size..draft.factors.size {
-    repeat is some(found)
-      and draft.factors[at]
-        == Factor { ..found.factors[at - drafted.size], assignment: draft.factors[at].assignment }
-  }
-
-  Design {
-    outcome: Outcome { name: name_or(answers.outcome, "outcome"), scale },
-    nesting: Nesting { tiers: draft.tiers },
-    factors: draft.factors,
-    complications: answers.complications,
-  }
+  outcome = Outcome { name: name_or(answers.outcome, "outcome"), scale }
+  Design(outcome, Nesting { tiers: draft.tiers }, draft.factors, answers.complications)
 }
 
 pub type Progress = complete(Design) | unfinished(Gap)
@@ -168,20 +126,7 @@ fn factor_for(answers: Answers, index: Size, tier: Size, given_to: Size) -> Fact
 
 // The study as it was at one time.
 fn draft_levels(answers: Answers) -> Draft {
-  claim if succeeds {
-    result.tiers.size == answers.levels.size
-      and every level, tier in result.tiers { is_tier_for(answers, level, tier, 1) }
-  }
-
-  claim if succeeds {
-    every factor in result.factors { is_drafted(answers, factor) }
-  }
-
-  claim if succeeds {
-    every index, treatment in answers.treatments {
-      answers.is_in_turn(treatment) or any factor in result.factors { factor.treatment == index }
-    }
-  }
+  claim if succeeds { is_one_time(answers, result) }
 
   homes = read_homes(answers)
   var draft = Draft {}
@@ -229,22 +174,13 @@ fn Draft.add_level(edit self, answers: Answers, level: Size, homes: [Size?]) {
   }
 }
 
-spec fn are_in_groups(answers: Answers, level: Size, units: [Dealt]) -> Bool {
-  units.size == said.at_one_time(answers, level) and every groups: List<Size> {
-    every group: Size {
-      dealing.in_group(units, groups, group)
-        == said.shares(answers, level).sum(row => dealing.share_for(row, groups, group))
-    }
-  }
-}
-
 fn deal_level(answers: Answers, level: Size) -> List<Dealt> {
   claim if succeeds {
     counts.adds_up(answers, level) and are_in_groups(answers, level, result)
   }
 
   claim if succeeds {
-    faithful.holds(result.map(unit => unit.parent), said.held(answers, level))
+    holds(result.map(unit => unit.parent), said.held(answers, level))
   }
 
   shares = counts.shares(answers, level)
@@ -274,18 +210,11 @@ type Repeat { kind: TierKind, noun: Noun, level: Size, times: Size, factors: Lis
 
 fn read_repeat(answers: Answers) -> Repeat? {
   claim if succeeds {
-    every level in 0..answers.levels.size {
-      if result is some(repeat) and level > repeat.level {
-        answers.is_fresh(level) and said.batches(answers, level) == repeat.times
-      } else {
-        not answers.is_fresh(level)
-      }
+    if result is some(repeat) {
+      is_repeat_for(answers, repeat)
+    } else {
+      answers.repeats.kind == :once
     }
-  }
-
-  claim if succeeds and result is some(repeat) { repeat.level < answers.levels.size }
-  claim if succeeds and result is some(repeat) {
-    every factor in repeat.factors { factor.given_to != factor.tier }
   }
 
   kind =
@@ -312,6 +241,9 @@ fn repeat_over_time(answers: Answers) -> Repeat {
 }
 
 fn repeat_in_turn(answers: Answers) -> Repeat {
+  require answers.repeats.kind == :in_turn
+  claim if succeeds { is_repeat_for(answers, result) }
+
   level = followed_level(answers)
   var factors = List<Factor>()
   for index, treatment in answers.treatments {
@@ -339,37 +271,9 @@ fn followed_level(answers: Answers) -> Size {
 // Every unit of the first repeat comes before any of the second, which is the order of measuring.
 fn Draft.add_repeat(edit self, repeat: Repeat) {
   require repeat.level < @tiers.size
-  claim if succeeds { @tiers.size == (old @tiers).size + 1 }
+  claim if succeeds { are_tiers_repeated(@tiers, old @tiers, repeat) }
   claim if succeeds {
-    every at, once in old @tiers {
-      if at <= repeat.level {
-        @tiers[at] == once
-      } else {
-        now = @tiers[at + 1]
-        now.kind == once.kind
-          and now.noun == once.noun
-          and now.parents == stacked(once.parents, repeat.times, (old @tiers)[at - 1].parents.size)
-      }
-    }
-  }
-
-  claim if succeeds {
-    every at, once in old @factors {
-      @factors.get(at) is some(now)
-        and if once.tier > repeat.level {
-          is_repeated(now, once, repeat.times)
-        } else {
-          now == once
-        }
-    }
-  }
-
-  claim if succeeds {
-    @factors.size == (old @factors).size + repeat.factors.size
-      and every at, bare in repeat.factors {
-        now = @factors[(old @factors).size + at]
-        now == Factor { ..bare, assignment: now.assignment }
-      }
+    are_factors_repeated(@factors, old @factors, repeat, (old @tiers)[repeat.level].parents.size)
   }
 
   (level, times) = (repeat.level, repeat.times)
@@ -377,6 +281,16 @@ fn Draft.add_repeat(edit self, repeat: Repeat) {
   if sizes[sizes.size - 1] * times > counts.max_measurements { fail counts.too_large(:repeats) }
 
   for inner in level + 1..sizes.size {
+    invariant @tiers.size == sizes.size and every at, once in old @tiers {
+      if level < at < inner {
+        @tiers[at].kind == once.kind
+          and @tiers[at].noun == once.noun
+          and @tiers[at].parents == stacked(once.parents, times, sizes[at - 1])
+      } else {
+        @tiers[at] == once
+      }
+    }
+
     @tiers[inner].parents = renewed(@tiers[inner].parents, times, sizes[inner - 1])
   }
 
@@ -384,17 +298,69 @@ fn Draft.add_repeat(edit self, repeat: Repeat) {
     if factor.tier > level { factor = repeated(factor, times) }
   }
 
-  followed = sizes[level]
-  parents = List.filled_by(times * followed, unit => Size(unit % followed))
-  @tiers.insert(level + 1, Tier { kind: repeat.kind, noun: repeat.noun, parents })
+  followed = List.filled_by(sizes[level], unit => Size(unit))
+  prove followed == range_list(0, sizes[level])
+  @tiers.insert(level + 1, Tier {
+    kind: repeat.kind,
+    noun: repeat.noun,
+    parents: over_and_over(followed, times),
+  })
 
-  // The number of a repeat is written with a digit for each factor, which is that factor's group.
-  var stride = times * followed
-  for factor in repeat.factors {
+  @factors.append(repeat.dealt_in_turn(followed.size))
+}
+
+// The number of a repeat is written with a digit for each factor, which is that factor's group.
+fn Repeat.dealt_in_turn(self, followed: Size) -> List<Factor> {
+  claim result.size == @factors.size
+  claim every at, bare in @factors { is_dealt_in_turn(result[at], bare, @times, followed) }
+
+  var dealt = List<Factor>(), stride = @times
+  for at, factor in @factors {
+    invariant stride <= @times and dealt.size == at
+    invariant every done in 0..at {
+      is_dealt_in_turn(dealt[done], @factors[done], @times, followed)
+    }
+
     stride /= factor.groups.size
-    assignment = List.filled_by(times * followed, unit => Size(unit / stride % factor.groups.size))
-    @factors.push(Factor { ..factor, assignment })
+    groups = digits(@times, stride, factor.groups.size)
+    dealt.push(Factor { ..factor, assignment: for_all_followed(groups, followed) })
   }
+
+  dealt
+}
+
+fn digits(times: Size, stride: Size, base: Size) -> List<Size> {
+  require stride > 0 and base > 0 and stride * base <= times
+  claim result.size == times and every digit in result { digit < base }
+  claim every digit in 0..base { result.has(digit) }
+
+  found = List.filled_by(times, time => Size(time / stride % base))
+  prove every digit in 0..base { digit * stride < times and found[digit * stride] == digit }
+  found
+}
+
+// Gives each time's group to all of the followed things.
+fn for_all_followed(groups: [Size], followed: Size) -> List<Size> {
+  claim result.size == groups.size * followed and every group in result { groups.has(group) }
+  claim every group in groups {
+    faithful.reaches_all(result, each_time(range_list(0, followed), groups.size), followed, group)
+  }
+
+  var assignment = List<Size>()
+  for time, group in groups {
+    invariant assignment.size == time * followed and every given in assignment { groups.has(given) }
+    invariant every done in groups[..time] {
+      faithful.reaches_all(assignment, each_time(range_list(0, followed), time), followed, done)
+    }
+
+    assignment.append(List.filled(followed, group))
+    prove every unit in 0..followed {
+      assignment[time * followed + unit] == group
+        and each_time(range_list(0, followed), time + 1)[time * followed + unit] == unit
+    }
+  }
+
+  assignment
 }
 
 fn renewed(once: [Size], times: Size, parent_count: Size) -> List<Size> {
@@ -408,17 +374,6 @@ fn renewed(once: [Size], times: Size, parent_count: Size) -> List<Size> {
   parents
 }
 
-spec fn is_repeated(now: Factor, once: Factor, times: Int) -> Bool {
-  (now.treatment, now.name, now.kind, now.groups)
-      == (once.treatment, once.name, once.kind, once.groups)
-    and now.tier == once.tier + 1
-    and now.given_to == now.tier
-    and now.assignment == faithful.each_time(once.assignment, times)
-    and every group in 0..once.groups.size {
-      now.assignment.count(it => it == group) == times * once.assignment.count(it => it == group)
-    }
-}
-
 // A factor of things that were new each time, which are now a tier further in.
 fn repeated(take factor: Factor, times: Size) -> Factor {
   claim is_repeated(result, old factor, times)
@@ -428,7 +383,7 @@ fn repeated(take factor: Factor, times: Size) -> Factor {
 }
 
 fn over_and_over(once: [Size], times: Size) -> List<Size> {
-  claim result == faithful.each_time(once, times)
+  claim result == each_time(once, times)
   claim every item: Size {
     result.count(it => it == item) == times * once.count(it => it == item)
   }

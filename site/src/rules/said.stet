@@ -32,6 +32,15 @@ pub spec fn times(answers: Answers) -> Int {
   number(answers.repeats.times)
 }
 
+// The innermost level whose things were gone back to, or none if nothing was measured again.
+pub spec fn followed(answers: Answers) -> Size? {
+  match try answers.repeats.kind {
+    :once => none
+    :readings => Size(answers.levels.size - 1)
+    :over_time | :in_turn => answers.chosen_level(answers.repeats.level)
+  }
+}
+
 // How many times things of this level were taken: once, unless they were new each time.
 pub spec fn batches(answers: Answers, level: Size) -> Int {
   if not answers.is_fresh(level) { return 1 }
