@@ -1,5 +1,7 @@
 // Chooses an analysis for a design, or says why it needs a statistician.
-import ./design { Complication, Design, Scale, combination_count, recipients }
+import ./design {
+  Complication, Design, Scale, combination_count, has_at_least, has_at_most, recipients,
+}
 import ./nesting { are_siblings_in }
 import ./methods { Assumption, Comparison, Method, method_for }
 
@@ -45,8 +47,19 @@ pub spec fn is_sound(design: Design, plan: Plan) -> Bool {
       plan.groupings.has(outer) == are_siblings_in(tiers[outer + 1])
     })
     and (plan.method.assumes != :independent or plan.groupings.is_empty())
-    and (plan.method.assumes != :matched or plan.groupings.size == 1)
+    and (plan.method.assumes != :matched
+      or (plan.groupings.size == 1 and are_sets(design, plan.groupings[0])))
+    and (every grouping in plan.groupings { grouping < plan.tier })
     and (every factor in design.factors { factor.tier <= plan.tier })
+}
+
+// Whether each unit of this tier holds exactly one unit from each group of the only factor.
+pub spec fn are_sets(design: Design, tier: Int) -> Bool {
+  design.factors.size == 1
+    and design.factors[0].has_groups()
+    and design.factors[0].tier == tier + 1
+    and has_at_least(design, tier + 1, 1)
+    and has_at_most(design, tier + 1, 1)
 }
 
 spec fn is_replicated(design: Design) -> Bool {
@@ -59,6 +72,12 @@ spec fn is_replicated(design: Design) -> Bool {
 
 pub fn advise(design: Design) -> Advice {
   claim if result is :analysis(plan) { is_sound(design, plan) }
+
+  // A test of pairs would leave out a third group.
+  claim if result is :analysis(plan)
+      and plan.method is :paired_t | :signed_rank | :paired_sign | :mcnemar {
+    design.factors.size == 1 and design.factors[0].groups.size == 2
+  }
 
   // A study is referred if it has anything that the page can't express, or a group of one unit.
   claim if result is :analysis(_) { design.complications.is_empty() and is_replicated(design) }
@@ -105,8 +124,9 @@ fn plan_at(design: Design, tier: Size, scale: Scale) -> Plan? {
   Plan { method: try method_for(values, scale, comparison(design)), tier, groupings }
 }
 
-// Whether each unit of this tier holds exactly one unit from each group of the only factor.
 fn is_matched(design: Design, tier: Size) -> Bool {
+  claim if result { are_sets(design, tier) }
+
   [factor] = design.factors[..] else return false
   factor.has_groups() and factor.tier == tier + 1 and design.replication(factor.tier) == (1, 1)
 }

@@ -1,6 +1,6 @@
 // A study, written out unit by unit. Every figure, drawing and table on the page is read from this.
 import json { Json }
-import ./nesting { Nesting, has_no_empty_unit, holder }
+import ./nesting { Nesting, has_no_empty_unit, holder, units_above }
 
 pub type Scale = amount | count | yes_no | rating | category | time_to_event
 pub Scale is Json
@@ -119,7 +119,16 @@ pub fn Design.grouped_at(self, tier: Size) -> List<Factor> {
 }
 
 // How many ways there are to pick one group from each of these factors.
+pub spec fn ways(factors: [Factor]) -> Int {
+  claim result >= 0
+
+  last = factors.last() else return 1
+  ways(factors[..factors.size - 1]) * if last.has_groups() { last.groups.size } else { 1 }
+}
+
 pub fn combination_count(factors: [Factor]) -> Size {
+  claim result == ways(factors)
+
   var count: Size = 1
   for factor in factors {
     if factor.has_groups() { count *= factor.groups.size }
@@ -128,20 +137,82 @@ pub fn combination_count(factors: [Factor]) -> Size {
   count
 }
 
+pub spec fn dividers(design: Design, tier: Int) -> [Factor] {
+  design.factors.filter(factor => factor.tier == tier and factor.has_groups())
+}
+
+// How many units of a tier have this parent, and the combination of groups with this number.
+pub spec fn replicates(design: Design, tier: Int, parent: Int, combination: Int) -> Int {
+  parents = design.nesting.tiers.get(tier)?.parents else return 0
+  range_list(0, parents.size).count(
+    unit => parents[unit] == parent and numbered(dividers(design, tier), unit) == combination
+  )
+}
+
+pub spec fn has_at_least(design: Design, tier: Int, fewest: Int) -> Bool {
+  every combination in 0..ways(dividers(design, tier)) {
+    every parent in 0..units_above(design.nesting.tiers, tier) {
+      replicates(design, tier, parent, combination) >= fewest
+    }
+  }
+}
+
+pub spec fn has_at_most(design: Design, tier: Int, most: Int) -> Bool {
+  every combination in 0..ways(dividers(design, tier)) {
+    every parent in 0..units_above(design.nesting.tiers, tier) {
+      replicates(design, tier, parent, combination) <= most
+    }
+  }
+}
+
 // The fewest and the most units that any parent has in any combination of this tier's groups.
 pub fn Design.replication(self, tier: Size) -> (Int, Int) {
-  factors = @grouped_at(tier)
-  var counts = Map<(Size, Size), Int>()
-  for unit, parent in @nesting.tiers[tier].parents {
-    counts.get_or_insert((parent, combination_of(factors, unit)), 0) += 1
+  require tier < @nesting.tiers.size
+  claim has_at_least(self, tier, result.0) and not has_at_least(self, tier, result.0 + 1)
+  claim has_at_most(self, tier, result.1)
+
+  counts = @replicate_counts(tier)
+  var fewest = counts[0][0], most = fewest
+  for row in counts {
+    for count in row { (fewest, most) = (min(fewest, count), max(most, count)) }
   }
 
-  has_gap = counts.size < @nesting.parent_count(tier) * combination_count(factors)
-  (if has_gap { 0 } else { counts.values().min() else 0 }, counts.values().max() else 0)
+  (fewest, most)
+}
+
+fn Design.replicate_counts(self, tier: Size) -> List<List<Int>> {
+  require tier < @nesting.tiers.size
+  claim result.size == ways(dividers(self, tier)) and every combination, row in result {
+    row.size == units_above(@nesting.tiers, tier)
+      and every parent, count in row { count == replicates(self, tier, parent, combination) }
+  }
+
+  (factors, parents) = (@grouped_at(tier), @nesting.tiers[tier].parents[..])
+  var counts = List.filled(combination_count(factors), List.filled(@nesting.parent_count(tier), 0))
+  for unit, parent in parents {
+    invariant counts.size == ways(factors) and every combination, row in counts {
+      row.size == units_above(@nesting.tiers, tier) and every above, count in row {
+        count == range_list(0, unit)
+          .count(done => parents[done] == above and numbered(factors, done) == combination)
+      }
+    }
+
+    counts[combination_of(factors, unit)][parent] += 1
+  }
+
+  counts
 }
 
 // Numbers a unit's combination of groups, with the last factor changing fastest.
+pub spec fn numbered(factors: [Factor], unit: Int) -> Int {
+  last = factors.last() else return 0
+  numbered(factors[..factors.size - 1], unit) * last.groups.size
+    + (last.assignment.get(unit) else 0)
+}
+
 pub fn combination_of(factors: [Factor], unit: Size) -> Size {
+  claim result == numbered(factors, unit)
+
   var combination: Size = 0
   for factor in factors {
     combination = combination * factor.groups.size + factor.assignment[unit]

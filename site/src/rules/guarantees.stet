@@ -1,11 +1,11 @@
 // The page's promises, stated about the answers and single units, and not about how the design or
 // the advice is worked out.
-import ./advice { advise }
+import ./advice { Plan, advise, are_sets, is_sound }
 import ./answers { Answers }
 import ./counts
-import ./design { Design, Factor, received, recipients }
+import ./design { Design, Factor, dividers, numbered, received, recipients, replicates, ways }
 import ./faithful { is_given_once }
-import ./nesting { Nesting, are_siblings_in, has_no_empty_unit, holder }
+import ./nesting { Nesting, are_siblings_in, has_no_empty_unit, holder, units_in }
 import ./reconstruct { reconstruct }
 import ./said
 
@@ -137,6 +137,97 @@ pub proof fn related_values_are_never_taken_as_independent(
     if are_related(design.nesting, plan.tier, first, second, outer) {
       related_units_have_a_grouping(design.nesting, plan.tier, first, second, outer)
     }
+  }
+}
+
+// A matched method gets exactly one value for each group from each set.
+pub proof fn each_set_has_one_value_for_each_group(design: Design, set: Size, group: Size) {
+  claim if advise(design) returns :analysis(plan) {
+    if plan.method.assumes == :matched {
+      plan.groupings.size == 1
+        and design.factors.size == 1
+        and if is_cell(design, plan, set, group) { has_one_value(design, plan, set, group) }
+    }
+  }
+
+  if advise(design) returns :analysis(plan) {
+    if plan.method.assumes == :matched and is_cell(design, plan, set, group) {
+      one_unit_all_the_way_in(design, plan.groupings[0], set, group, plan.tier)
+    }
+  }
+}
+
+spec fn is_cell(design: Design, plan: Plan, set: Int, group: Int) -> Bool {
+  plan.groupings.first() is some(sets)
+    and set < units_in(design.nesting.tiers, sets)
+    and design.factors.first() is some(factor)
+    and group < factor.groups.size
+}
+
+spec fn has_one_value(design: Design, plan: Plan, set: Int, group: Int) -> Bool {
+  plan.groupings.first() is some(sets) and has_one_unit(design, sets, set, group, plan.tier)
+}
+
+// Whether just one unit of `tier` is inside this unit of the tier `sets`, and in this group.
+spec fn has_one_unit(design: Design, sets: Int, set: Int, group: Int, tier: Int) -> Bool {
+  units = units_in(design.nesting.tiers, tier)
+  any only in 0..units {
+    is_in(design, sets, set, group, tier, only) and every other in 0..units {
+      other == only or not is_in(design, sets, set, group, tier, other)
+    }
+  }
+}
+
+spec fn is_in(design: Design, sets: Int, set: Int, group: Int, tier: Int, unit: Int) -> Bool {
+  tiers = design.nesting.tiers
+  holder(tiers, tier, unit, sets) == set
+    and design.factors.first() is some(factor)
+    and factor.assignment.get(holder(tiers, tier, unit, factor.tier)) == group
+}
+
+// A set has one unit in each group, and from there inward each unit holds exactly one.
+proof fn one_unit_all_the_way_in(design: Design, sets: Size, set: Size, group: Size, tier: Size) {
+  spec tiers = design.nesting.tiers
+
+  require are_sets(design, sets) and sets < tier < tiers.size
+  require set < units_in(tiers, sets) and group < design.factors[0].groups.size
+  require every inner in sets + 2..tier + 1 { not are_siblings_in(tiers[inner]) }
+
+  claim has_one_unit(design, sets, set, group, tier)
+
+  (factor, parents) = (design.factors[0], tiers[tier].parents)
+  if tier == sets + 1 {
+    prove dividers(design, tier) == [factor]
+    prove ways([factor]) == factor.groups.size
+    prove every unit in 0..parents.size {
+      is_in(design, sets, set, group, tier, unit)
+        == (parents[unit] == set and numbered([factor], unit) == group)
+    }
+
+    prove replicates(design, tier, set, group) == 1
+    a_count_of_one(parents.size, unit => is_in(design, sets, set, group, tier, unit))
+  } else {
+    one_unit_all_the_way_in(design, sets, set, group, tier - 1)
+    prove every unit in 0..parents.size {
+      is_in(design, sets, set, group, tier, unit)
+        == is_in(design, sets, set, group, tier - 1, parents[unit])
+    }
+
+    prove nesting.fills(parents, units_in(tiers, tier - 1)) and not are_siblings_in(tiers[tier])
+  }
+}
+
+proof fn a_count_of_one(size: Int, passes: fn(Int) -> Bool) {
+  require range_list(0, size).count(passes) == 1
+  claim any only in 0..size {
+    passes(only) and every other in 0..size { other == only or not passes(other) }
+  }
+
+  if not passes(size - 1) {
+    a_count_of_one(size - 1, passes)
+  } else {
+    prove range_list(0, size - 1).count(passes) == 0
+    prove every other in 0..size - 1 { not passes(range_list(0, size - 1)[other]) }
   }
 }
 

@@ -31,6 +31,12 @@ pub fn Nesting.parent_count(self, tier: Size) -> Size {
   if tier == 0 { 1 } else { @size_of(tier - 1) }
 }
 
+pub spec fn units_in(tiers: [Tier], tier: Int) -> Int { tiers.get(tier)?.parents.size else 0 }
+
+pub spec fn units_above(tiers: [Tier], tier: Int) -> Int {
+  if tier == 0 { 1 } else { units_in(tiers, tier - 1) }
+}
+
 // Whether these units' parents are the first `count`, each of which has at least one.
 pub spec fn fills(parents: [Int], count: Int) -> Bool {
   (every parent in parents { parent < count }) and (every unit in 0..count { parents.has(unit) })
@@ -38,9 +44,7 @@ pub spec fn fills(parents: [Int], count: Int) -> Bool {
 
 // Whether every unit has a measurement somewhere inside it.
 pub spec fn has_no_empty_unit(tiers: [Tier]) -> Bool {
-  every at, tier in tiers {
-    fills(tier.parents, if at == 0 { 1 } else { tiers[at - 1].parents.size })
-  }
+  every at, tier in tiers { fills(tier.parents, units_above(tiers, at)) }
 }
 
 // The unit of the tier `outer` that holds this unit of `tier`.
