@@ -2,7 +2,8 @@
 import ./design {
   Complication, Design, Scale, combination_count, has_at_least, has_at_most, recipients,
 }
-import ./nesting { are_siblings_in }
+import ./grounds { applies, is_replicated }
+import ./nesting { are_siblings_in, units_above, units_in }
 import ./methods { Assumption, Comparison, Method, method_for }
 
 // With fewer outermost units, a mixed model for anything but an amount gives p values that are far
@@ -62,14 +63,6 @@ pub spec fn are_sets(design: Design, tier: Int) -> Bool {
     and has_at_most(design, tier + 1, 1)
 }
 
-spec fn is_replicated(design: Design) -> Bool {
-  every factor in design.factors {
-    if factor.has_named_groups() {
-      every group in 0..factor.groups.size { recipients(design.nesting, factor, group) >= 2 }
-    }
-  }
-}
-
 pub fn advise(design: Design) -> Advice {
   claim if result is :analysis(plan) { is_sound(design, plan) }
 
@@ -82,6 +75,21 @@ pub fn advise(design: Design) -> Advice {
   // A study is referred if it has anything that the page can't express, or a group of one unit.
   claim if result is :analysis(_) { design.complications.is_empty() and is_replicated(design) }
   claim if result is :referral(reasons) { not reasons.is_empty() }
+
+  // So it is on each of the other grounds, and every reason that's given is true.
+  claim if result is :analysis(_) {
+    every obstacle: Obstacle {
+      obstacle == :too_few_clusters or not applies(design, obstacle)
+    }
+  }
+
+  claim if result is :analysis(plan) and plan.method.assumes == :grouped {
+    design.outcome.scale == :amount or design.nesting.size_of(0) >= 10
+  }
+
+  claim if result is :referral(reasons) {
+    every reason in reasons { applies(design, reason) }
+  }
 
   // Nor is it referred for no reason. Amounts always get a method if nothing's in their way.
   claim if design.outcome.scale == :amount and obstacles(design).is_empty() {
@@ -99,6 +107,7 @@ pub fn advise(design: Design) -> Advice {
 // A classical test of means is preferred to a mixed model when averaging loses nothing, and when
 // there are too few clusters for the mixed model to be trusted.
 fn best_plan(design: Design) -> Plan? {
+  proof nesting.siblings_add_units(design.nesting.tiers, 0, design.nesting.tiers.size - 1)
   whole = try plan_at(design, design.nesting.innermost(), design.outcome.scale)
   tier = deepest_factor_tier(design)
   if design.nesting.size_of(tier) == design.nesting.measurements() { return whole }
@@ -144,6 +153,7 @@ pub fn comparison(design: Design) -> Comparison {
 pub fn deepest_factor_tier(design: Design) -> Size {
   claim result < design.nesting.tiers.size
   claim every factor in design.factors { factor.tier <= result }
+  claim result == 0 or any factor in design.factors { factor.tier == result }
 
   design.factors.map(factor => factor.tier).max() else 0
 }
@@ -162,6 +172,12 @@ fn lacks_clusters(design: Design, plan: Plan) -> Bool {
 
 fn obstacles(design: Design) -> List<Obstacle> {
   claim if result.is_empty() { design.complications.is_empty() and is_replicated(design) }
+  claim every obstacle in result { applies(design, obstacle) }
+  claim if result.is_empty() {
+    every obstacle: Obstacle {
+      obstacle is :too_few_clusters | :no_standard_method or not applies(design, obstacle)
+    }
+  }
 
   var found = design.complications.map(it => Obstacle.complication(it))
   if design.nesting.size_of(0) < 2 {
@@ -171,6 +187,10 @@ fn obstacles(design: Design) -> List<Obstacle> {
   }
 
   for tier in 0..design.nesting.tiers.size {
+    invariant if found.is_empty() {
+      every done in 0..tier { is_clear(design, done) }
+    }
+
     if obstacle_at(design, tier) is some(obstacle) { found.push(obstacle) }
   }
 
@@ -190,7 +210,23 @@ fn has_lone_group(design: Design) -> Bool {
   false
 }
 
+spec fn is_clear(design: Design, tier: Size) -> Bool {
+  not applies(design, :incomplete(tier))
+    and not applies(design, :too_few_for_numbers(tier))
+    and every factor in design.factors {
+      if factor.tier == tier {
+        (factor.kind != :time or factor.groups.size <= max_occasions)
+          and (not factor.is_in_turn()
+            or units_in(design.nesting.tiers, factor.given_to)
+              >= units_above(design.nesting.tiers, tier))
+      }
+    }
+}
+
 fn obstacle_at(design: Design, tier: Size) -> Obstacle? {
+  require tier < design.nesting.tiers.size
+  claim if result is some(obstacle) { applies(design, obstacle) } else { is_clear(design, tier) }
+
   nesting = design.nesting
   for factor in design.factors {
     if factor.tier != tier { continue }
@@ -210,6 +246,8 @@ fn obstacle_at(design: Design, tier: Size) -> Obstacle? {
 // The residual degrees of freedom in a tier: its units, less one for each parent and one for each
 // effect that's estimated there.
 pub fn spare_units(design: Design, tier: Size) -> Int {
+  claim result == grounds.spare_units(design, tier)
+
   here = design.factors.filter(factor => factor.tier == tier)
   outside = design.factors.filter(factor => factor.tier < tier)
   effects = (combination_count(here) - 1) * combination_count(outside)

@@ -54,7 +54,9 @@ pub fn too_large(question: Question) -> Gap {
 
 // How many things of this level there were at one time.
 pub fn total(answers: Answers, level: Size) -> Size {
-  claim if succeeds { result > 0 and result == said.at_one_time(answers, level) }
+  claim if succeeds {
+    0 < result <= 50_000 and result == said.at_one_time(answers, level)
+  }
 
   // Nothing is lost in dividing a total, and it's never guessed what a total of new things is for.
   claim if succeeds {
@@ -130,10 +132,11 @@ pub fn turns(answers: Answers) -> (Size, Noun) {
   (count, Noun.from_plural("turns"))
 }
 
-// No parent is empty, and what the parents hold adds up to the total.
+// No parent is empty, and what the parents hold adds up to the total, which isn't too large.
 pub spec fn adds_up(answers: Answers, level: Size) -> Bool {
   (held, total) = (said.held(answers, level), said.at_one_time(answers, level))
   held.sum() == total
+    and total <= 50_000
     and said.parents(answers, level) > 0
     and said.batches(answers, level) * total == said.in_whole_study(answers, level)
     and every count in held { count > 0 }

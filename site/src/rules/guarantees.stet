@@ -3,9 +3,12 @@
 import ./advice { Plan, advise, are_sets, is_sound }
 import ./answers { Answers }
 import ./counts
-import ./design { Design, Factor, dividers, numbered, received, recipients, replicates, ways }
+import ./design {
+  Design, Factor, assigns_all, dividers, numbered, received, recipients, replicates, ways,
+}
 import ./faithful { is_given_once }
-import ./nesting { Nesting, are_siblings_in, has_no_empty_unit, holder, units_in }
+import ./grounds { applies }
+import ./nesting { Nesting, are_siblings_in, has_no_empty_unit, holder, units_above, units_in }
 import ./reconstruct { reconstruct }
 import ./said
 
@@ -259,5 +262,60 @@ proof fn related_units_have_a_grouping(
   parents = nesting.tiers[tier].parents
   if parents[first] != parents[second] {
     related_units_have_a_grouping(nesting, tier - 1, parents[first], parents[second], outer)
+  }
+}
+
+// Pick a group from each factor that divides a tier. If a method is advised, every block has a unit
+// with those groups, and among the outermost units there are two.
+pub proof fn no_combination_is_missing(
+  design: Design,
+  tier: Size,
+  parent: Size,
+  groups: List<Size>,
+) {
+  spec factors = dividers(design, tier)
+
+  require tier < design.nesting.tiers.size and parent < units_above(design.nesting.tiers, tier)
+  require is_pick(factors, groups)
+
+  spec parents = design.nesting.tiers[tier].parents
+  claim if advise(design) returns :analysis(_) {
+    range_list(0, parents.size)
+        .count(unit => parents[unit] == parent and has_groups(factors, unit, groups))
+      >= if tier == 0 { 2 } else { 1 }
+  }
+
+  if advise(design) returns :analysis(_) {
+    prove not applies(design, :unreplicated) and not applies(design, :incomplete(tier))
+    numbers_tell_picks_apart(factors, groups, parents.size)
+    prove replicates(design, tier, parent, number_of(factors, groups))
+      >= if tier == 0 { 2 } else { 1 }
+  }
+}
+
+spec fn is_pick(factors: [Factor], groups: [Size]) -> Bool {
+  every at, factor in factors { groups.get(at) is some(group) and group < factor.groups.size }
+}
+
+spec fn has_groups(factors: [Factor], unit: Int, groups: [Size]) -> Bool {
+  every at, factor in factors { factor.assignment.get(unit) == groups.get(at) }
+}
+
+spec fn number_of(factors: [Factor], groups: [Size]) -> Int {
+  last = factors.last() else return 0
+  number_of(factors[..factors.size - 1], groups) * last.groups.size
+    + (groups.get(factors.size - 1) else 0)
+}
+
+proof fn numbers_tell_picks_apart(factors: [Factor], groups: [Size], units: Int) {
+  require is_pick(factors, groups)
+  require every factor in factors { factor.has_groups() and assigns_all(factor, units) }
+  claim 0 <= number_of(factors, groups) < ways(factors)
+  claim every unit in 0..units {
+    (numbered(factors, unit) == number_of(factors, groups)) == has_groups(factors, unit, groups)
+  }
+
+  if factors.size > 0 {
+    numbers_tell_picks_apart(factors[..factors.size - 1], groups, units)
   }
 }

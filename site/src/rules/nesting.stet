@@ -115,3 +115,18 @@ pub fn Nesting.is_even(self, tier: Size) -> Bool {
 pub fn Nesting.number(self, tier: Size, unit: Size) -> Size {
   if @tiers[tier].kind == :things { unit + 1 } else { unit / @parent_count(tier) + 1 }
 }
+
+// If no unit is empty, a tier has more units than one outside it wherever there are siblings
+// between.
+pub proof fn siblings_add_units(tiers: [Tier], outer: Int, inner: Int) {
+  require has_no_empty_unit(tiers) and 0 <= outer <= inner < tiers.size
+  claim units_in(tiers, outer) <= units_in(tiers, inner)
+  claim every at in outer..inner {
+    if are_siblings_in(tiers[at + 1]) { units_in(tiers, outer) < units_in(tiers, inner) }
+  }
+
+  if outer < inner {
+    siblings_add_units(tiers, outer, inner - 1)
+    pigeonhole(range_list(0, units_in(tiers, inner - 1)), unit => unit, tiers[inner].parents)
+  }
+}

@@ -24,6 +24,7 @@ pub fn reconstruct(answers: Answers) -> Design {
   }
 
   claim if succeeds { has_every_factor(answers, result.factors) }
+  claim if succeeds { result.nesting.measurements() <= 50_000 }
   claim if succeeds {
     result.outcome.scale == answers.scale and result.complications == answers.complications
   }
@@ -272,6 +273,10 @@ fn followed_level(answers: Answers) -> Size {
 fn Draft.add_repeat(edit self, repeat: Repeat) {
   require repeat.level < @tiers.size
   claim if succeeds { are_tiers_repeated(@tiers, old @tiers, repeat) }
+  claim if succeeds {
+    @tiers[@tiers.size - 1].parents.size <= counts.max_measurements
+  }
+
   claim if succeeds {
     are_factors_repeated(@factors, old @factors, repeat, (old @tiers)[repeat.level].parents.size)
   }

@@ -47,6 +47,8 @@ spec fn is_repeat_for(answers: Answers, repeat: Repeat) -> Bool {
 
 // The parents of things that were new each time. Each time has `parent_count` parents of its own.
 spec fn stacked(once: [Size], times: Int, parent_count: Int) -> [Int] {
+  claim result.size == max(times, 0) * once.size
+
   if times <= 0 { return [] }
   stacked(once, times - 1, parent_count) + once.map(parent => (times - 1) * parent_count + parent)
 }
