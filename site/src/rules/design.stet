@@ -110,6 +110,9 @@ pub fn Design.sample_size(self, factor: Factor, group: Size) -> Size {
 }
 
 pub fn Design.sample_sizes(self, factor: Factor) -> List<Size> {
+  claim result.size == factor.groups.size
+  claim every group, size in result { size == recipients(@nesting, factor, group) }
+
   List.filled_by(factor.groups.size, group => @sample_size(factor, group))
 }
 

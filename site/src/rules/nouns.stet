@@ -1,4 +1,5 @@
 // The page talks about a study in its owner's words, so it needs both forms of each noun.
+import ./joining { joining_keeps_each_part }
 
 pub data Noun { one: Text, many: Text }
 
@@ -50,9 +51,19 @@ table irregular(word: Str) -> Str? {
 
 // Gives "a", "a and b" or "a, b and c".
 pub fn listed(items: [Text]) -> Text {
+  claim every item in items { result.contains(item) }
+
   last = items.last() else return ""
   if items.size == 1 { return last }
+  proof joining_keeps_each_part(items[..items.size - 1], ", ")
   "{items[..items.size - 1].join(", ")} and {last}"
+}
+
+pub fn paragraph(sentences: [Text]) -> Text {
+  claim every sentence in sentences { result.contains(sentence) }
+
+  proof joining_keeps_each_part(sentences, " ")
+  sentences.join(" ")
 }
 
 pub fn capitalized(text: Str) -> Text {

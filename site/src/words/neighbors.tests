@@ -1,11 +1,9 @@
 import ../rules/advice { advise }
+import ../rules/fieldwork { fieldwork, seeds }
 import ../rules/reconstruct { reconstruct }
 import ../rules/studies { Study }
 
-test "related measurements are warned about, and no fallback takes them as independent" (
-  study: Study,
-) {
-  design = reconstruct(study.answers())
+fn expect_sound_neighbors(design: Design) {
   :analysis(plan) = advise(design) else return
   found = neighbors(design, plan)
   are_related = design.nesting.size_of(0) < design.nesting.measurements()
@@ -15,4 +13,14 @@ test "related measurements are warned about, and no fallback takes them as indep
   if not plan.groupings.is_empty() {
     expect found.all(it => it.method.assumes != :independent or it.standing == :invalid)
   }
+}
+
+test "related measurements are warned about, and no fallback takes them as independent" (
+  study: Study,
+) {
+  expect_sound_neighbors(reconstruct(study.answers()))
+}
+
+test "the same is true of uneven studies" {
+  expect_sound_neighbors(reconstruct(fieldwork(each(0..seeds)).answers))
 }

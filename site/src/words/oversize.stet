@@ -1,10 +1,20 @@
 // Describes a study that's too large to lay out, straight from its answers.
 import ../rules/answers { Answers, name_or }
-import ../rules/nouns { capitalized, listed }
+import ../rules/nouns { capitalized, listed, paragraph }
 import ./complications
 import ./referral { scale_name }
 
 pub fn description(answers: Answers) -> List<Text> {
+  // It has a sentence for each treatment and each complication.
+  claim result.size == 2
+  claim every index in 0..answers.treatments.size {
+    result[0].contains(treatment_sentence(answers, index))
+  }
+
+  claim every kind in answers.complications {
+    result[0].contains("{complications.statement(kind)}.")
+  }
+
   scale = if answers.scale is some(known) { ", which is {scale_name(known)}" } else { "" }
   things = List.filled_by(answers.levels.size, level => answers.as_typed(level))
   var sentences: List<Text> = [
@@ -14,12 +24,13 @@ pub fn description(answers: Answers) -> List<Text> {
 
   if repeats_sentence(answers) is some(sentence) { sentences.push(sentence) }
   if fresh_sentence(answers) is some(sentence) { sentences.push(sentence) }
-  for index in 0..answers.treatments.size { sentences.push(treatment_sentence(answers, index)) }
-  for complication in answers.complications {
-    sentences.push("{complications.statement(complication)}.")
-  }
-
-  [sentences.join(" "), "I’d like advice on the analysis."]
+  treatments = List.filled_by(answers.treatments.size, index => treatment_sentence(answers, index))
+  ticked = answers.complications.map(kind => "{complications.statement(kind)}.")
+  sentences.extend(treatments)
+  sentences.extend(ticked)
+  prove every sentence in treatments { sentences.has(sentence) }
+  prove every sentence in ticked { sentences.has(sentence) }
+  [paragraph(sentences), "I’d like advice on the analysis."]
 }
 
 fn repeats_sentence(answers: Answers) -> Text? {

@@ -2,7 +2,7 @@
 import ../rules/advice { Advice, Obstacle, max_occasions, min_clusters }
 import ../rules/design { Design, Factor, Scale }
 import ../rules/nesting { Nesting }
-import ../rules/nouns { Noun, capitalized, listed }
+import ../rules/nouns { Noun, capitalized, listed, paragraph }
 import ./complications
 import ./guidance
 import ./summary { held_by_each, unit_noun }
@@ -38,6 +38,20 @@ fn too_few(subject: Str, noun: Noun) -> Text {
 
 // A description that can stand by itself in an email or a lab book.
 pub fn description(design: Design, advice: Advice) -> List<Text> {
+  // It has a sentence for each tier and each treatment, and each reason for a referral.
+  claim result.size == 3
+  claim every tier in 0..design.nesting.tiers.size {
+    result[0].contains(tier_sentence(design.nesting, tier))
+  }
+
+  claim every factor in design.factors {
+    factor.kind == :time or result[1].contains(factor_sentence(design, factor))
+  }
+
+  claim if advice is :referral(reasons) {
+    every reason in reasons { result[2].contains(explain(design, reason)) }
+  }
+
   nesting = design.nesting
   var layout: List<Text> = [
     "The outcome is {design.outcome.name}, which is {scale_name(design.outcome.scale)}.",
@@ -48,8 +62,8 @@ pub fn description(design: Design, advice: Advice) -> List<Text> {
   factors = design.factors
     .filter(factor => factor.kind != :time)
     .map(factor => factor_sentence(design, factor))
-  treatments = if factors.is_empty() { "There is no treatment." } else { factors.join(" ") }
-  [layout.join(" "), treatments, conclusion(design, advice)]
+  treatments = if factors.is_empty() { "There is no treatment." } else { paragraph(factors) }
+  [paragraph(layout), treatments, conclusion(design, advice)]
 }
 
 pub table scale_name(scale: Scale) -> Str {
@@ -62,6 +76,11 @@ pub table scale_name(scale: Scale) -> Str {
 }
 
 fn tier_sentence(nesting: Nesting, tier: Size) -> Text {
+  require tier < nesting.tiers.size
+  claim if nesting.tiers[tier].kind == :things {
+    result.contains(nesting.size_of(tier).with_commas())
+  }
+
   if tier == 0 { return "The study has {nesting.counted(0)}." }
   (parent, held) = (unit_noun(nesting, tier - 1).one, held_by_each(nesting, tier))
   match nesting.tiers[tier].kind {
@@ -75,6 +94,14 @@ fn tier_sentence(nesting: Nesting, tier: Size) -> Text {
 }
 
 fn factor_sentence(design: Design, factor: Factor) -> Text {
+  claim if factor.has_groups() {
+    every group, name in factor.groups {
+      result.contains(
+        "{name} (n = {design.nesting.noun(factor.given_to).counted(design.sample_size(factor, group))})"
+      )
+    }
+  }
+
   noun = design.nesting.noun(factor.given_to)
   sizes = design.sample_sizes(factor)
   groups =
@@ -88,6 +115,10 @@ fn factor_sentence(design: Design, factor: Factor) -> Text {
 }
 
 fn conclusion(design: Design, advice: Advice) -> Text {
+  claim if advice is :referral(reasons) {
+    every reason in reasons { result.contains(explain(design, reason)) }
+  }
+
   match advice {
     :analysis(plan) => {
       groupings = listed(plan.groupings.map(tier => unit_noun(design.nesting, tier).one))
@@ -100,6 +131,6 @@ fn conclusion(design: Design, advice: Advice) -> Text {
       "Planned analysis: {guidance.title(design, plan)}{detail}."
     }
     :referral(obstacles) =>
-      "I’d like advice on the analysis. {obstacles.map(it => explain(design, it)).join(" ")}"
+      "I’d like advice on the analysis. {paragraph(obstacles.map(it => explain(design, it)))}"
   }
 }
