@@ -8,7 +8,16 @@ pub type Source = tier(Size) | factor(Size) | order | outcome | event
 // `instruction` says what to write in the column, and is none if it comes filled in.
 pub data Column { name: Text, source: Source, instruction: Text? = none }
 
+pub spec fn have_different_names(found: [Column]) -> Bool {
+  every later in 0..found.size {
+    every earlier in 0..later { found[earlier].name != found[later].name }
+  }
+}
+
 pub fn columns(design: Design) -> List<Column> {
+  // So a name in the R script can only mean one of them.
+  claim have_different_names(result)
+
   var found = List<Column>()
   for index, tier in design.nesting.tiers {
     // A turn is known by its treatment, and the page can't know what order those came in.
@@ -64,10 +73,15 @@ table outcome_instruction(scale: Scale) -> Str {
 }
 
 fn with_safe_names(take found: List<Column>) -> List<Column> {
+  claim have_different_names(result)
+
   // R's keywords are taken from the start.
   var taken =
     Set.of("break else for function if in next repeat while".words().list().map(it => Text(it)))
-  for edit column in found {
+  for at, edit column in found {
+    invariant have_different_names(found[..at])
+      and every done in 0..at { taken.has(found[done].name) }
+
     base = identifier(column.name)
     var name = base, copies = 1
     while taken.has(name) {

@@ -13,12 +13,14 @@ pub fn factor_column(design: Design, index: Size) -> Text {
   column(design, if factor.kind == :time { :tier(factor.tier) } else { :factor(index) })
 }
 
-pub fn factor_indexes(design: Design) -> List<Size> {
+fn factor_indexes(design: Design) -> List<Size> {
   List.filled_by(design.factors.size, index => index)
 }
 
 // The columns that together pick out one unit of a tier.
 pub fn unit_columns(design: Design, tier: Size) -> List<Text> {
+  claim if design.nesting.tiers[tier].kind == :things { result == [column(design, :tier(tier))] }
+
   match design.nesting.tiers[tier].kind {
     :things => [column(design, :tier(tier))]
     :occasions | :readings => [column(design, :tier(tier - 1)), column(design, :tier(tier))]
@@ -42,13 +44,24 @@ pub fn fixed_effects(design: Design) -> Text {
 }
 
 pub fn random_effects(design: Design, plan: Plan) -> List<Text> {
+  claim every grouping in plan.groupings {
+    result.has("(1 | {unit_columns(design, grouping).join(":")})")
+  }
+
   var terms = List<Text>()
-  for grouping in plan.groupings {
-    for indexes in subsets_inside(design, grouping) {
-      if not holds_several(design, grouping, indexes) { continue }
-      names = unit_columns(design, grouping) + indexes.map(index => factor_column(design, index))
-      terms.push("(1 | {names.join(":")})")
-    }
+  for grouping in plan.groupings { terms.append(effects_of(design, grouping)) }
+  terms
+}
+
+fn effects_of(design: Design, grouping: Size) -> List<Text> {
+  claim result.has("(1 | {unit_columns(design, grouping).join(":")})")
+
+  unit = unit_columns(design, grouping)
+  var terms: List<Text> = ["(1 | {unit.join(":")})"]
+  for indexes in subsets_inside(design, grouping) {
+    if indexes.is_empty() or not holds_several(design, grouping, indexes) { continue }
+    names = copy unit + indexes.map(index => factor_column(design, index))
+    terms.push("(1 | {names.join(":")})")
   }
 
   terms

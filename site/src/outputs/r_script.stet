@@ -1,10 +1,45 @@
 // An R script that runs the advised analysis on the data table, once that's filled in.
 import ../rules/advice { Plan }
 import ../rules/design { Design }
+import ../rules/joining { joining_keeps_each_part }
+import ../rules/nesting { are_siblings_in, siblings_add_units }
 import ./data_sheet
-import ./formula { column, factor_column, factor_indexes, unit_columns }
+import ./formula { column, factor_column, unit_columns }
+
+// Whether a mixed model has a random effect for each of the plan's groupings.
+pub spec fn models_groupings(code: Str, design: Design, plan: Plan) -> Bool {
+  every grouping in plan.groupings {
+    code.contains(" + (1 | {unit_columns(design, grouping).join(":")})")
+  }
+}
+
+// Whether a matched method takes its sets from the plan's grouping, and its groups from the factor.
+pub spec fn matches_sets(code: Str, design: Design, plan: Plan) -> Bool {
+  grouping = plan.groupings.first() else return false
+  set = column(design, :tier(grouping))
+  if plan.method == :blocked_anova {
+    code.contains(" ~ {set} + {formula.fixed_effects(design)}, ")
+  } else {
+    code.contains("list({set}, {factor_column(design, 0)})")
+  }
+}
 
 pub fn r_script(design: Design, plan: Plan) -> Text {
+  claim if plan.method.assumes == :grouped { models_groupings(result, design, plan) }
+  claim if plan.method.assumes == :matched { matches_sets(result, design, plan) }
+
+  // If any unit that the plan takes one value from has several rows, they're averaged as soon as
+  // the table is read.
+  claim every tier in plan.tier..design.nesting.innermost() {
+    if are_siblings_in(design.nesting.tiers[tier + 1]) {
+      result.starts_with("{reading(design)}\n\n{averaging(design, plan)}\n\n")
+    }
+  }
+
+  proof if plan.tier < design.nesting.tiers.size {
+    siblings_add_units(design.nesting.tiers, plan.tier, design.nesting.innermost())
+  }
+
   var steps: List<Text> = [reading(design)]
   if plan.averages(design) { steps.push(averaging(design, plan)) }
   if plan.method.assumes == :matched and plan.method != :blocked_anova {
@@ -12,6 +47,7 @@ pub fn r_script(design: Design, plan: Plan) -> Text {
   }
 
   steps.push(analysis(design, plan))
+  proof joining_keeps_each_part(steps, "\n\n")
   steps.join("\n\n")
 }
 
@@ -26,12 +62,30 @@ fn reading(design: Design) -> Text {
     """
 }
 
-fn averaging(design: Design, plan: Plan) -> Text {
+// Rows are averaged together if they agree in these columns.
+fn averaging_keys(design: Design, plan: Plan) -> List<Text> {
+  // They're the columns of the plan's unit and of the factors, and no others.
+  claim every name: Text {
+    result.has(name)
+      == (unit_columns(design, plan.tier).has(name)
+        or any index in 0..design.factors.size { factor_column(design, index) == name })
+  }
+
   var keys = unit_columns(design, plan.tier)
-  for name in factor_indexes(design).map(index => factor_column(design, index)) {
+  for index in 0..design.factors.size {
+    name = factor_column(design, index)
     if not keys.has(name) { keys.push(name) }
   }
 
+  keys
+}
+
+fn averaging(design: Design, plan: Plan) -> Text {
+  claim result.ends_with(
+    "study <- aggregate({column(design, :outcome)} ~ {averaging_keys(design, plan).join(" + ")}, data = study, FUN = mean)"
+  )
+
+  keys = averaging_keys(design, plan)
   """
     # Average the measurements that aren't separate replicates.
     study <- aggregate({column(design, :outcome)} ~ {keys.join(" + ")}, data = study, FUN = mean)
@@ -39,6 +93,8 @@ fn averaging(design: Design, plan: Plan) -> Text {
 }
 
 fn matching(design: Design, plan: Plan) -> Text {
+  claim plan.method == :blocked_anova or matches_sets(result, design, plan)
+
   keys = "{column(design, :tier(plan.groupings[0]))}, {factor_column(design, 0)}"
   """
     # Put each matched set on a row, and keep the complete ones.
@@ -46,7 +102,9 @@ fn matching(design: Design, plan: Plan) -> Text {
     """
 }
 
-fn analysis(design: Design, plan: Plan) -> Text {
+fn model_arguments(design: Design, plan: Plan) -> Text {
+  claim models_groupings(result, design, plan)
+
   (y, x) = (column(design, :outcome), formula.fixed_effects(design))
   response = if design.outcome.scale == :time_to_event {
     "survival::Surv({y}, {column(design, :event)})"
@@ -56,8 +114,17 @@ fn analysis(design: Design, plan: Plan) -> Text {
     y
   }
 
-  random = formula.random_effects(design, plan).map(term => " + {term}").join("")
-  model = "{response} ~ {x}{random}, data = study"
+  random = formula.random_effects(design, plan).map(term => " + {term}")
+  proof joining_keeps_each_part(random, "")
+  "{response} ~ {x}{random.join("")}, data = study"
+}
+
+fn analysis(design: Design, plan: Plan) -> Text {
+  claim if plan.method.assumes == :grouped { models_groupings(result, design, plan) }
+  claim if plan.method == :blocked_anova { matches_sets(result, design, plan) }
+
+  (y, x) = (column(design, :outcome), formula.fixed_effects(design))
+  model = model_arguments(design, plan)
   report = if design.factors.is_empty() { "summary(fit)" } else { "summary(fit)\ncar::Anova(fit)" }
   ordinal_report = if design.factors.is_empty() {
     report
