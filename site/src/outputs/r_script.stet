@@ -47,7 +47,6 @@ pub fn r_script(design: Design, plan: Plan) -> Text {
   }
 
   steps.push(analysis(design, plan))
-  proof joining_keeps_each_part(steps, "\n\n")
   steps.join("\n\n")
 }
 

@@ -1,7 +1,5 @@
 // Chooses an analysis for a design, or says why it needs a statistician.
-import ./design {
-  Complication, Design, Scale, combination_count, has_at_least, has_at_most, recipients,
-}
+import ./design { Complication, Design, Scale, combination_count, has_at_least, has_at_most }
 import ./grounds { applies, is_replicated }
 import ./nesting { are_siblings_in, units_above, units_in }
 import ./methods { Assumption, Comparison, Method, method_for }
@@ -100,6 +98,12 @@ pub fn advise(design: Design) -> Advice {
   if not found.is_empty() { return :referral(found) }
 
   plan = best_plan(design) else return :referral([:no_standard_method])
+
+  // If only the outermost units were treated, their means would have served.
+  prove if lacks_clusters(design, plan) {
+    grounds.is_clustered(design) and deepest_factor_tier(design) > 0
+  }
+
   if lacks_clusters(design, plan) { return :referral([:too_few_clusters]) }
   :analysis(plan)
 }

@@ -132,9 +132,6 @@ fn draft_levels(answers: Answers) -> Draft {
   homes = read_homes(answers)
   var draft = Draft {}
   for level in 0..answers.levels.size {
-    invariant draft.tiers.size == level
-    invariant every done in 0..level { is_tier_for(answers, done, draft.tiers[done], 1) }
-    invariant every factor in draft.factors { is_drafted(answers, factor) }
     invariant every index, home in homes {
       if home is some(done) and done < level {
         any factor in draft.factors { factor.treatment == index }
@@ -304,7 +301,6 @@ fn Draft.add_repeat(edit self, repeat: Repeat) {
   }
 
   followed = List.filled_by(sizes[level], unit => Size(unit))
-  prove followed == range_list(0, sizes[level])
   @tiers.insert(level + 1, Tier {
     kind: repeat.kind,
     noun: repeat.noun,

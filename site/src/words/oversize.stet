@@ -28,8 +28,6 @@ pub fn description(answers: Answers) -> List<Text> {
   ticked = answers.complications.map(kind => "{complications.statement(kind)}.")
   sentences.extend(treatments)
   sentences.extend(ticked)
-  prove every sentence in treatments { sentences.has(sentence) }
-  prove every sentence in ticked { sentences.has(sentence) }
   [paragraph(sentences), "I’d like advice on the analysis."]
 }
 

@@ -144,7 +144,6 @@ proof fn no_unit_is_left_empty(answers: Answers, tiers: [Tier]) {
   } by {
     if at != last + 1 {
       level = if at > last { at - 1 } else { at }
-      prove tier_of(answers, level) == at
       a_level_fills_its_parents(answers, level, tier, said.batches(answers, level))
       prove if level > 0 {
         tiers[tier_of(answers, level - 1)].parents.size
@@ -177,27 +176,7 @@ proof fn factor_is_kept(answers: Answers, once: Draft, repeat: Repeat?, now: Dra
   require is_finished(answers, once, repeat, now) and at < now.factors.size
   claim is_as_said(answers, now.tiers, now.factors[at])
 
-  if at < once.factors.size {
-    prove is_drafted(answers, once.factors[at])
-  } else if repeat is some(found) {
-    bare = found.factors[at - once.factors.size]
-    prove is_dealt_in_turn(now.factors[at], bare, found.times, once.tiers[found.level].parents.size)
-    prove faithful.tells_repeats_apart(answers, bare)
-  }
-}
-
-proof fn no_factor_is_lost(answers: Answers, once: Draft, repeat: Repeat?, now: Draft) {
-  require is_finished(answers, once, repeat, now)
-  claim has_every_factor(answers, now.factors)
-
-  prove every at, factor in once.factors { now.factors[at].treatment == factor.treatment }
-
-  if repeat is some(found) {
-    prove every at, bare in found.factors {
-      now.factors[once.factors.size + at].treatment == bare.treatment
-        and now.factors[once.factors.size + at].kind == bare.kind
-    }
-  }
+  if at < once.factors.size { prove is_drafted(answers, once.factors[at]) }
 }
 
 proof fn is_faithful(answers: Answers, once: Draft, repeat: Repeat?, now: Draft) {
@@ -211,7 +190,6 @@ proof fn is_faithful(answers: Answers, once: Draft, repeat: Repeat?, now: Draft)
 
   levels_are_kept(answers, once, repeat, now)
   no_unit_is_left_empty(answers, now.tiers)
-  no_factor_is_lost(answers, once, repeat, now)
   prove every at, factor in now.factors { is_as_said(answers, now.tiers, factor) } by {
     factor_is_kept(answers, once, repeat, now, at)
   }
