@@ -73,6 +73,13 @@ test "the script averages each of the plan's units by itself, and never across g
   expect values == run.by_unit(run.plan.tier)
   for index in 0..run.design.factors.size { expect crossed(values, run.by_group(index)) == values }
   if run.plan.method.assumes == :independent { expect values == run.by_columns("tray", ":") }
+
+  // Amounts are averaged only if that loses nothing, so each mean is of the same number of rows.
+  if run.design.outcome.scale == :amount {
+    var rows = List.filled(piles(values), 0)
+    for value in values { rows[value] += 1 }
+    expect rows.min() == rows.max()
+  }
 }
 
 test "a matched script has one value for each tray in each group" {
@@ -100,9 +107,17 @@ test "a mixed model has one random effect for each thing that several values sha
   for tier in 0..run.plan.tier {
     units = run.by_unit(tier)
     expect units == run.values() or effects.has(units)
+
+    // So does each part of a unit with some groups in common, if it has several treated things.
+    var parts: List<(Gathering, Size)> = [(units, 0)]
     for index, factor in run.design.factors {
-      shared = crossed(units, run.by_group(index))
-      expect piles(shared) >= run.design.nesting.size_of(factor.tier) or effects.has(shared)
+      if not factor.has_groups() { continue }
+      groups = run.by_group(index)
+      parts.append(parts.map(((part, inner)) => (crossed(part, groups), max(inner, factor.tier))))
+    }
+
+    for (part, inner) in parts {
+      expect piles(part) >= run.design.nesting.size_of(inner) or effects.has(part)
     }
   }
 }

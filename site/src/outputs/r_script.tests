@@ -1,8 +1,9 @@
 import ../rules/advice { advise }
 import ../rules/answers { Answers, Treatment }
 import ../rules/examples { Example }
+import ../rules/methods { Method }
 import ../rules/reconstruct { reconstruct }
-import ../rules/studies { Study }
+import ../rules/studies { Study, simple }
 
 fn script_for(answers: Answers) -> Text {
   design = reconstruct(answers)
@@ -41,4 +42,27 @@ test "related measurements are always averaged, matched or modeled" (study: Stud
   script = r_script(design, plan)
   allows_for_them = ["aggregate(", "tapply(", "aov(", "(1 | "].any(call => script.contains(call))
   expect allows_for_them == (design.nesting.size_of(0) < design.nesting.measurements())
+}
+
+// The claims put the sets and the random effects in the script. These are the calls that use them.
+table allowance(method: Method) -> Str? {
+  :paired_t               => "t.test(sets[, 1], sets[, 2], paired = TRUE)"
+  :signed_rank            => "wilcox.test(sets[, 1], sets[, 2], paired = TRUE)"
+  :paired_sign            => "binom.test(sum(sets[, 1] > sets[, 2]), sum(sets[, 1] != sets[, 2]))"
+  :mcnemar                => "mcnemar.test(factor(sets[, 1], 0:1), factor(sets[, 2], 0:1))"
+  :friedman or :cochran_q => "friedman.test(sets)"
+  :blocked_anova          => "aov(outcome ~ tray + heat, data = study)"
+  :linear_mixed           => "lmerTest::lmer(outcome ~ heat + (1 | tray), data = study)"
+  :count_mixed            => "lme4::glmer.nb(outcome ~ heat + (1 | tray), data = study)"
+  :logistic_mixed         => "glmer(outcome ~ heat + (1 | tray), data = study, family = binomial)"
+  :ordinal_mixed          => "ordinal::clmm(ordered(outcome) ~ heat + (1 | tray), data = study)"
+  else                    => none
+}
+
+test "each method for related values makes a call that allows for them" {
+  design = reconstruct(simple(:amount, [10, 20], 1))
+  for method in Method.all.filter(it => it.assumes != :independent) {
+    call = allowance(method) else panic("{method.name} needs a row")
+    expect r_script(design, Plan { method, tier: 1, groupings: [0] }).contains(call)
+  }
 }
