@@ -20,36 +20,72 @@ It's written in Stet, whose pages are experimental. It has only been tried in Ch
 
 ## The rules
 
-The answers are turned into a *design*, which lists every tray, plant, leaf and repeat with its parent and its groups. The proofs are about any such design, and about calls that return. **Turning answers into a design is only tested,** apart from the proof that dealing counts out as units loses, invents and misplaces none.
+The answers are turned into a *design*, which lists every tray, plant, leaf and repeat with its parent and its groups. The proofs run from the answers to the design, the advice, the description and the R script. They're about calls that return, and stop before anything is drawn.
 
-**The sample size for a treatment is the exact count of the units it was assigned to.** This is proved (`rules/design.stet`). A person who takes each treatment in turn counts once for each.
+### Sample sizes
 
-**A treatment that each thing got just once has sample sizes that add up to the number of those things in the whole study.** This is only tested, on generated studies. If things were new each time, the page asks whether their totals are for the whole study or for one time, and gives no result until you choose. It asks again if you change which things you went back to, and it asks of a saved study or link that has no answer. A total for the whole study is divided equally among the times. **If it doesn't divide, there's no result:** the page can't describe a study that took different numbers at different times. Lists and group sizes for new things are always for one time.
+**The sample size for a treatment is the exact count of the units it was assigned to.** This is proved (`rules/design.stet`). So is the following, for any answers that get a result (`rules/reconstruct.stet`, `rules/guarantees.stet`):
 
-**What you said was unequal is never taken as equal,** until you untick its box or remove what it was about. Unequal groups go with their treatment to whichever level it's counted at. Things that get a new parent have their list and group sizes emptied, and there's no result until you give them again or untick the box. A removed level takes its own list with it, and things that become the outermost have nothing to vary by. One box covers all the treatments that divide a level, and typing a size counts as ticking it. That also drops any sizes that those treatments had at another level, or with other treatments, so sizes that you've replaced never come back. A treatment has no box while it's a number or is taken in turn, and is still unequal if you change it back. It's proved that adding or removing a level changes neither which treatments are marked unequal nor which of the other inner levels vary (`rules/answers.stet`). The other edits, and that the page then asks, are only tested.
+- The design has the totals, the lists and the number of repeats that were typed, and every treatment, with no others.
+- **A treatment that each thing got just once has sample sizes that add up to the number of those things in the whole study.** They're the typed sizes if the groups were said to be unequal, and equal parts otherwise.
+- A person who takes each treatment in turn counts once for each.
 
-**Paired or nested measurements never lead to a method that assumes they are independent.** It's proved that if any two values given to the advised method come from the same tray, plant or person, then that method isn't one for independent values, and the plan names a grouping that the two share (`rules/guarantees.stet`). It's also proved that the plan never averages across the things that a treatment divides. The page may advise a t test *on the tray means*, which gets one value from each tray. What each method assumes is written by hand in `rules/methods.stet`, and the proof trusts that table.
+`rules/said.stet` says what the typed numbers mean. It and the claims rely on the code for four things, which are only tested: which things were new each time, which treatments were taken in turn, which field belongs to which groups, and that treating the only plant in each pot counts as treating the pots. It's also only tested that complete answers get a result at all, and that with several treatments in turn, everyone gets each combination once.
 
-**Unsupported designs are referred to a statistician with a description.** It's proved that no method is advised if a complication is ticked, or if any group has fewer than two units, and that a referral always has a reason (`rules/advice.stet`). The description is only tested, and so are the other grounds:
+If things were new each time, the page asks whether their totals are for the whole study or for one time, and gives no result until you choose. It asks again if you change which things you went back to, and it asks of a saved study or link that has no answer. A total for the whole study is divided equally among the times. **If it doesn't divide, there's no result:** the page can't describe a study that took different numbers at different times. Lists and group sizes for new things are always for one time.
 
-- everything comes from one unit, or a combination of treatments has only one;
+### Edits
+
+**What you said was unequal is never taken as equal,** until you untick its box or remove what it was about. Unequal groups go with their treatment to whichever level it's counted at. Things that get a new parent have their list and group sizes emptied, and there's no result until you give them again or untick the box. A removed level takes its own list with it, and things that become the outermost have nothing to vary by. One box covers all the treatments that divide a level, and typing a size counts as ticking it. A treatment has no box while it's a number or is taken in turn, and is still unequal if you change it back.
+
+**A group's size is used only for the things and groups that it was typed for.** Removing a group or a treatment empties all of the sizes. Typing a size drops any that those treatments had at another level, or with other treatments, so sizes that you've replaced never come back. A list is different: it goes by the order of the drawing, and stays as typed when you change the treatments, even if that reorders the drawing.
+
+It's proved of every edit in `rules/edits.stet` that it loses neither mark, and hands no list to other things, and no size to other things or groups. It's only tested that each control makes the right edit, that replaced sizes are dropped, and that the page asks for an empty field.
+
+### Independence
+
+**Paired or nested measurements never lead to a method that assumes they are independent.** The page may advise a t test *on the tray means*, which gets one value from each tray. It's proved (`rules/guarantees.stet`, `rules/advice.stet`) that:
+
+- If any two values given to the advised method come from the same tray, plant or person, then that method isn't one for independent values, and the plan names a grouping that the two share.
+- A matched method gets exactly one value for each group from each set, and a test of pairs is only advised for two groups.
+- The plan never averages across the things that a treatment divides.
+
+What each method assumes is written by hand in `rules/methods.stet`, and the proofs trust that table.
+
+**The R script does what the plan says.** It's proved (`outputs/r_script.stet`) that a mixed model's text has a random effect for each of the plan's groupings, and that a matched method's names the plan's sets. Where one value stands for several rows, the script averages them first, by the columns of the plan's unit and of the factors, and no others. No two columns have the same name. It's only tested that those columns gather the right rows of the table, that terms such as `cage:week` are there and no wrong ones are, and that the R function which is called uses them.
+
+### Referrals
+
+**Unsupported designs are referred to a statistician with a description.** It's proved (`rules/advice.stet`, `rules/grounds.stet`) that no method is advised if:
+
+- a complication is ticked;
+- everything comes from one unit, or a group or a combination of the outermost units' groups has fewer than two;
 - a block lacks one of the groups, or there are too few units to fit a slope;
 - whole clusters switch treatment while things inside them are followed;
 - categories or times to an event are clustered;
-- there are over 12 occasions, or a mixed model for counts, ratings or yes and no would have under 10 clusters. Both numbers are rules of thumb;
-- there are over 50,000 measurements. Such a study gets a description, but no drawing or table.
+- there are over 12 occasions.
+
+Nor is a mixed model advised for counts, ratings or yes and no with under 10 clusters. Both numbers are rules of thumb. Whether such a study is referred, averaged or matched is only tested.
+
+It's also proved that a referral always has a reason, and that each reason is true of the design, so a design with none of these gets a method. Its description is proved to have each total of things, each group's sample size and each reason (`words/referral.stet`). The wording around those is only tested.
+
+A study with over 50,000 measurements is proved to get no design, and so no method, drawing or table. That it gets a description with its totals is only tested.
 
 ## What's only tested
 
-- That ordinary designs get a method, and that it's the usual one for their kind of value.
+Besides what's named above:
+
+- That the method is the usual one for its kind of value, and that amounts are averaged only if each mean is of the same number.
 - That the page asks, and doesn't guess, when counts don't divide evenly or a treatment isn't placed. Counts that do divide are taken to be equal unless you say otherwise.
 - The drawing, the table, the rejected neighbors, saving and links, mostly by reading them back from the page.
 - The simulation, against an F table and a separately computed rate. It uses normal values and a pooled t test or ANOVA, whatever method was advised, and is shown for up to 40 clusters and 600 measurements.
 - The text of some of the R scripts. **None has been run in R,** and no statistician has reviewed the advice.
 
+`rules/fieldwork.tests` makes up 1,000 studies row by row, with lists and unequal groups, up to four levels, three treatments and six groups, and up to 13 occasions. The sample sizes, the table and the description are compared with those rows, and each script's columns are tried on its table. `rules/edits.tests` makes 1,000 runs of 40 steps beside its own notes of what was said, and `controls.tests` makes eight of them on the page.
+
 ## The code
 
-In site/src, `rules/` has the answers, the design and the choice of method, and `rules/older.stet` reads old saves and links. `words/` phrases them, `outputs/` makes the picture, the table and the script, and `simulation/` counts false alarms. Only `views/` and `app.stet` have vars or views.
+In site/src, `rules/` has the answers, the design and the choice of method, and `rules/older.stet` reads old saves and links. A handler that can move a treatment, a list or a size goes through `rules/edits.stet`. `said`, `faithful`, `grounds`, `guarantees`, `joining` and `proofs/` in `rules/` are only for the prover. `words/` phrases the results, `outputs/` makes the picture, the table and the script, and `simulation/` counts false alarms. Only `views/` and `app.stet` have vars or views.
 
 The page uses Stet's look, data table, code view, tabs, menus, toasts, tooltips and icons. It leaves out these parts:
 
