@@ -90,6 +90,11 @@ pub fn apply(edit answers: Answers, change: Edit) {
     }
   }
 
+  // A new level takes nothing from its neighbors.
+  claim if change is :add_level(position) {
+    answers.levels[position].spread is none and answers.levels[position].shares.is_empty()
+  }
+
   // Only a removal changes which group is at a position.
   claim if change is not :remove_treatment(_) | :remove_group(_, _) {
     every index, before in (old answers).treatments {
