@@ -128,3 +128,20 @@ test "the limit is on the whole study, and a description says what its numbers a
   tab.type("Number at level 2", "80,000")
   expect tab.has_text(css(".description"), "are counted here for the whole study.")
 }
+
+test "a number that's recorded for each tray's one new plant gets a method" {
+  tab = three_harvests_of("24")
+  tab.click("For the whole study")
+  tab.type("Kind of treatment 1", "number")
+  expect sizes(tab) == ["n = 24 plants"]
+  expect not tab.has_text(css(".cautions"), "a model would fit them perfectly")
+  expect tab.texts(css(".advice h2")) == ["Linear mixed model"]
+  tab.click("R script")
+  expect tab.has_text(css(".takeaways"), "leaf_area ~ temperature + harvest + (1 | tray), data")
+
+  // Two trays, two harvests and a slope do use up four plants.
+  tab.type("Number at level 1", "2")
+  tab.type("Number at level 2", "4")
+  tab.type("How many times?", "2")
+  expect tab.has_text(css(".cautions"), "a model would fit them perfectly")
+}
