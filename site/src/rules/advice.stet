@@ -248,7 +248,8 @@ fn obstacle_at(design: Design, tier: Size) -> Obstacle? {
 }
 
 // The residual degrees of freedom in a tier: its units, less one for each parent and one for each
-// effect that's estimated there.
+// effect that's estimated there. A unit that's alone in its parent, as the only sample of a visit
+// is, can't be told from that parent, so the two tiers share theirs.
 pub fn spare_units(design: Design, tier: Size) -> Int {
   claim result == grounds.spare_units(design, tier)
 
@@ -256,5 +257,7 @@ pub fn spare_units(design: Design, tier: Size) -> Int {
   outside = design.factors.filter(factor => factor.tier < tier)
   effects = (combination_count(here) - 1) * combination_count(outside)
   slopes = here.count(factor => factor.kind == :number)
-  design.nesting.size_of(tier) - design.nesting.parent_count(tier) - effects - slopes
+  added = design.nesting.size_of(tier) - design.nesting.parent_count(tier)
+  available = if tier > 0 and added == 0 { spare_units(design, tier - 1) } else { added }
+  available - effects - slopes
 }

@@ -48,5 +48,6 @@ pub spec fn spare_units(design: Design, tier: Int) -> Int {
   here = design.factors.filter(factor => factor.tier == tier)
   outside = design.factors.filter(factor => factor.tier < tier)
   fitted = (ways(here) - 1) * ways(outside) + here.count(factor => factor.kind == :number)
-  units_in(design.nesting.tiers, tier) - units_above(design.nesting.tiers, tier) - fitted
+  added = units_in(design.nesting.tiers, tier) - units_above(design.nesting.tiers, tier)
+  if tier > 0 and added == 0 { spare_units(design, tier - 1) - fitted } else { added - fitted }
 }
