@@ -164,3 +164,13 @@ test "the description has each group's own size" {
     "Medicine is applied to patients: placebo (n = 21 patients) and drug (n = 39 patients)."
   )
 }
+
+test "the advice and the description name every random effect that the script has" {
+  tab = open_tab("/")
+  tab.click("Split-plot field")
+  tab.click("R script")
+  expect tab.has_text(css(".takeaways"), "(1 | field) + (1 | field:variety) + (1 | strip),")
+  expect tab.has_text(css(".reasons"), "field × variety")
+  tab.click("Description")
+  expect tab.has_text(css(".description"), "random effects for field, field × variety and strip.")
+}
