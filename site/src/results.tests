@@ -95,7 +95,7 @@ test "the script and the description follow the design, and a referral has no sc
   tab.click("Mice over time")
   expect tab.texts(css(".description p"))[1..] == [
     "Diet is applied to cages: standard (n = 3 cages) and high fat (n = 3 cages).",
-    "Planned analysis: Linear mixed model, with random effects for cage and mouse.",
+    "Planned analysis: Linear mixed model, with random effects for cage, cage × week and mouse.",
   ]
   tab.click("R script")
   expect tab.has_text(css(".takeaways"), "(1 | cage)")

@@ -1,6 +1,7 @@
 // The parts of a model's formula in R, in terms of the data table's columns.
 import ../rules/advice { Plan }
-import ../rules/design { Design, combination_count }
+import ../rules/design { Design }
+import ../rules/interactions { interactions }
 import ./data_sheet { Source }
 
 pub fn column(design: Design, source: Source) -> Text {
@@ -58,34 +59,10 @@ fn effects_of(design: Design, grouping: Size) -> List<Text> {
 
   unit = unit_columns(design, grouping)
   var terms: List<Text> = ["(1 | {unit.join(":")})"]
-  for indexes in subsets_inside(design, grouping) {
-    if indexes.is_empty() or not holds_several(design, grouping, indexes) { continue }
+  for indexes in interactions(design, grouping) {
     names = copy unit + indexes.map(index => factor_column(design, index))
     terms.push("(1 | {names.join(":")})")
   }
 
   terms
-}
-
-// Every set of the factors whose groups differ inside one unit of a tier, from the empty set on.
-fn subsets_inside(design: Design, tier: Size) -> List<List<Size>> {
-  var subsets: List<List<Size>> = [[]]
-  for index, factor in design.factors {
-    if factor.tier > tier and factor.has_groups() {
-      subsets.append(subsets.map(subset => subset + [index]))
-    }
-  }
-
-  subsets
-}
-
-// Whether a grouping that's split by these factors still holds several of their units, as a cage in
-// one week holds several mice. Those share whatever happened there, so they need a random effect of
-// their own, or the factors would be tested as though each were a replicate.
-fn holds_several(design: Design, grouping: Size, indexes: [Size]) -> Bool {
-  factors = indexes.map(index => design.factors[index])
-  factors.all(factor => {
-    parts = combination_count(factors.filter(other => other.tier <= factor.tier))
-    design.nesting.size_of(grouping) * parts < design.nesting.size_of(factor.tier)
-  })
 }

@@ -1,6 +1,7 @@
 // Names the advised analysis, and says why it fits and what to watch for.
 import ../rules/advice { Plan, comparison }
 import ../rules/design { Design, Factor, Scale }
+import ../rules/interactions { interactions }
 import ../rules/methods { Method }
 import ../rules/nouns { capitalized, listed }
 import ./summary { unit_noun }
@@ -30,6 +31,13 @@ pub fn reasons(design: Design, plan: Plan) -> List<Text> {
   }
 
   found.push(structure_reason(design, plan))
+  crossed = plan.groupings.flat_map(grouping => interaction_names(design, grouping))
+  if not crossed.is_empty() {
+    found.push(
+      "It has a random effect for {listed(crossed)} too, or things that have those in common would be counted as separate replicates."
+    )
+  }
+
   is_converted = plan.scale(design) != design.outcome.scale
   scale = if is_converted {
     "Averages can be treated as amounts, which is the safer course with so few {design.nesting.noun(0).many}."
@@ -39,6 +47,23 @@ pub fn reasons(design: Design, plan: Plan) -> List<Text> {
 
   found.push("{scale} {comparison_reason(design)}")
   found
+}
+
+// Gives, for example, "cage, cage × week and mouse".
+pub fn random_effects(design: Design, plan: Plan) -> Text {
+  var names = List<Text>()
+  for grouping in plan.groupings {
+    names.push(unit_noun(design.nesting, grouping).one)
+    names.append(interaction_names(design, grouping))
+  }
+
+  listed(names)
+}
+
+fn interaction_names(design: Design, grouping: Size) -> List<Text> {
+  unit = unit_noun(design.nesting, grouping).one
+  interactions(design, grouping)
+    .map(indexes => "{unit} × {indexes.map(index => design.factors[index].name).join(" × ")}")
 }
 
 fn structure_reason(design: Design, plan: Plan) -> Text {

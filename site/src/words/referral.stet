@@ -125,7 +125,7 @@ fn conclusion(design: Design, advice: Advice) -> Text {
       detail = match plan.method.assumes {
         :independent => ""
         :matched => ", matched by {groupings}"
-        :grouped => ", with random effects for {groupings}"
+        :grouped => ", with random effects for {guidance.random_effects(design, plan)}"
       }
 
       "Planned analysis: {guidance.title(design, plan)}{detail}."
