@@ -145,3 +145,15 @@ test "a number that's recorded for each tray's one new plant gets a method" {
   tab.type("How many times?", "2")
   expect tab.has_text(css(".cautions"), "a model would fit them perfectly")
 }
+
+test "a study that the page can't lay out can still be taken to a statistician" {
+  tab = three_harvests_of("32")
+  tab.click("For the whole study")
+  tab.click("The questions miss part of the design")
+  expect tab.texts(css(".advice h2")) == ["Take this one to a statistician"]
+  expect tab.has_text(css(".referral .description"), "The study has 32 plants in 8 trays.")
+  expect tab.count(css(".request")) == 1 and tab.count(css(".sizes, .takeaways")) == 0
+
+  tab.click("The questions miss part of the design")
+  expect tab.has_text(css(".unfinished"), "tick “The questions miss part of the design”")
+}
