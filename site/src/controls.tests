@@ -5,11 +5,13 @@ import ./app
 import ./reading { sizes }
 import ./rules/answers { Answers }
 import ./rules/counts
+import ./rules/design { Complication }
 import ./rules/edits { Edit, apply }
 import ./rules/examples { Example }
 import ./rules/notebook { Notebook }
 import ./rules/reconstruct { reconstruct }
 import ./rules/steps { edits_for, long_run }
+import ./words/complications
 
 with test_tabs
 
@@ -140,5 +142,21 @@ test "the page has the answers that a generated run of edits gives, and shows th
 
     expect saved(tab) == answers
     expect_shown(tab, answers)
+  }
+}
+
+test "a ticked complication is referred with a description, whatever else is edited or left open" {
+  set_time_limit(300s)
+  complication = each(Complication.dropouts, :other)
+  var (answers, run) = long_run(Int(complication))
+  answers.set_complication(complication, true)
+  tab = open_study(answers)
+  for step in run {
+    for change in edits_for(answers, step) {
+      if make(tab, gesture_for(answers, change)) { apply(edit answers, change) }
+    }
+
+    expect tab.count(css(".referral .description")) == 1
+    expect tab.has_text(css(".referral .description"), complications.statement(complication))
   }
 }
