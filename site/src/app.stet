@@ -11,7 +11,7 @@ import ./rules/notebook { Notebook }
 import ./rules/reconstruct
 import ./views/masthead { Masthead }
 import ./views/questions { Questions }
-import ./views/results { Results, TooLarge, Unfinished }
+import ./views/results { NoDesign, Results }
 import ./words/summary
 
 const config = site.Config { base: "./" }
@@ -76,8 +76,7 @@ view Page() {
       <div class="results" id="results">
         match @progress {
           :complete(design) => <Results design={design}/>
-          :unfinished(open) if open.is_too_large => <TooLarge answers={@answers} gap={open}/>
-          :unfinished(open) => <Unfinished answers={@answers} gap={open}/>
+          :unfinished(open) => <NoDesign answers={@answers} gap={open}/>
         }
         <p class="hint">
           "This page sees your design and not your data, so its advice is only as good as your answers. Nothing that you type is sent anywhere."

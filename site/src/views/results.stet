@@ -8,7 +8,8 @@ import ../rules/counts { Gap }
 import ../rules/design { Design }
 import ../rules/reconstruct { sketch }
 import ../simulation/false_alarms
-import ../words/oversize
+import ../words/complications
+import ../words/outline
 import ../words/referral
 import ./analysis { Analysis, Description, Referral }
 import ./blank_table { BlankTable }
@@ -63,17 +64,34 @@ view Takeaways(design: Design, advice: Advice) {
   </section>
 }
 
-pub view TooLarge(answers: Answers, gap: Gap) {
+// A study that needs a statistician may have no true answer to the open question, so its referral
+// doesn't wait for one.
+pub view NoDesign(answers: Answers, gap: Gap) {
+  if gap.is_too_large {
+    <Outline answers={answers} title="This study is too large for the page" reason={gap.request}/>
+  } else {
+    if not answers.complications.is_empty() {
+      <Outline
+        answers={answers}
+        title="Take this one to a statistician"
+        reason={answers.complications.map(it => complications.consequence(it)).join(" ")}
+      />
+    }
+    <Unfinished answers={answers} gap={gap}/>
+  }
+}
+
+view Outline(answers: Answers, title: Str, reason: Str) {
   <section class="sheet advice referral" aria-label="Your analysis">
     <p class="eyebrow">"Your analysis"</p>
-    <h2>"This study is too large for the page"</h2>
-    <p>{gap.request}</p>
-    <Description paragraphs={oversize.description(answers)}/>
+    <h2>{title}</h2>
+    <p>{reason}</p>
+    <Description paragraphs={outline.description(answers)}/>
   </section>
 }
 
 // While a question is open, there's no sample size or method, since its answer could change both.
-pub view Unfinished(answers: Answers, gap: Gap) {
+view Unfinished(answers: Answers, gap: Gap) {
   live so_far = sketch(answers)
 
   <section class="sheet unfinished" aria-label="Your design so far">
@@ -90,5 +108,10 @@ pub view Unfinished(answers: Answers, gap: Gap) {
         "Go to question {Int(gap.question) + 1}"
       </button>
     </p>
+    if answers.complications.is_empty() {
+      <p class="hint">
+        "If no answer fits your study, tick “{complications.statement(:other)}” in question 5, and you’ll get a description to take to a statistician."
+      </p>
+    }
   </section>
 }

@@ -1,4 +1,4 @@
-// Describes a study that's too large to lay out, straight from its answers.
+// Describes a study that can't be laid out, straight from its answers.
 import ../rules/answers { Answers, name_or }
 import ../rules/nouns { capitalized, listed, paragraph }
 import ./complications
