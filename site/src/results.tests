@@ -174,3 +174,17 @@ test "the advice and the description name every random effect that the script ha
   tab.click("Description")
   expect tab.has_text(css(".description"), "random effects for field, field × variety and strip.")
 }
+
+test "a study that's too large is described with its unequal groups" {
+  tab = open_tab("/")
+  tab.click("Simple trial")
+  tab.type("Number at level 1", "60,000")
+  tab.click("The groups had unequal numbers of patients")
+  tab.type("placebo: how many patients", "59990")
+  expect tab.has_text(css(".description"), "placebo (59990) and drug (not given)")
+  tab.type("drug: how many patients", "10")
+  expect tab.has_text(
+    css(".description"),
+    "The groups have unequal numbers of patients: placebo (59990) and drug (10).",
+  )
+}
