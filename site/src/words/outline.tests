@@ -31,3 +31,23 @@ test "each kind of treatment is described with its own things" {
   expect description(answers)[0]
     == "The outcome is outcome, which is a count. The study has 30000 leaves in 20 plants in 10 trays. The same leaves are measured with each treatment. Light is given to leaves in turn: dim and bright. Species is a trait of plants: oak and ash. Depth is a number that describes trays. Things moved from one group to another."
 }
+
+test "the description has every list and size that was typed" {
+  answers = fieldwork(each(0..seeds)).answers
+  text = description(answers)[0]
+  for level, things in answers.levels {
+    when = if answers.is_fresh(level) { " (for one time)" } else { "" }
+    if things.spread is some(list) {
+      expect text.contains(
+        "{things.many} in each {answers.noun(level - 1).one}{when} varies: {list}."
+      )
+    }
+
+    expect text.contains("unequal numbers of {things.many}") == not things.shares.is_empty()
+    for field in counts.combinations(answers, level) {
+      if things.shares.get(field.key) is some(size) {
+        expect text.contains("{field.label()} ({size})")
+      }
+    }
+  }
+}
