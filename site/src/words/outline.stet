@@ -1,5 +1,6 @@
 // Describes a study that can't be laid out, straight from its answers.
 import ../rules/answers { Answers, name_or }
+import ../rules/counts
 import ../rules/nouns { capitalized, listed, paragraph }
 import ./complications
 import ./referral { scale_name }
@@ -16,19 +17,42 @@ pub fn description(answers: Answers) -> List<Text> {
   }
 
   scale = if answers.scale is some(known) { ", which is {scale_name(known)}" } else { "" }
-  things = List.filled_by(answers.levels.size, level => answers.as_typed(level))
+  levels = List.filled_by(answers.levels.size, level => Size(level))
+  things = levels.map(level => answers.as_typed(level))
   var sentences: List<Text> = [
     "The outcome is {name_or(answers.outcome, "outcome")}{scale}.",
     "The study has {things.reversed().join(" in ")}.",
   ]
 
+  sentences.append(levels[1..].filter_map(level => list_sentence(answers, level)))
   if repeats_sentence(answers) is some(sentence) { sentences.push(sentence) }
   if fresh_sentence(answers) is some(sentence) { sentences.push(sentence) }
   treatments = List.filled_by(answers.treatments.size, index => treatment_sentence(answers, index))
   ticked = answers.complications.map(kind => "{complications.statement(kind)}.")
   sentences.extend(treatments)
+  sentences.append(levels.filter_map(level => sizes_sentence(answers, level)))
   sentences.extend(ticked)
   [paragraph(sentences), "I’d like advice on the analysis."]
+}
+
+fn list_sentence(answers: Answers, level: Size) -> Text? {
+  list = name_or(try answers.levels[level].spread, "not given")
+  "The number of {things_in_parent(answers, level)} varies: {list}."
+}
+
+fn sizes_sentence(answers: Answers, level: Size) -> Text? {
+  if not counts.is_unequal(answers, level) { return none }
+  sizes = counts.combinations(answers, level).map(field => {
+    typed = answers.levels[level].shares.get(field.key) else ""
+    "{field.label()} ({name_or(typed, "not given")})"
+  })
+
+  "The groups have unequal numbers of {things_in_parent(answers, level)}: {listed(sizes)}."
+}
+
+fn things_in_parent(answers: Answers, level: Size) -> Text {
+  place = if level == 0 { "" } else { " in each {answers.noun(level - 1).one}" }
+  "{answers.noun(level).many}{place}{counts.for_one_time(answers, level)}"
 }
 
 fn repeats_sentence(answers: Answers) -> Text? {
