@@ -124,3 +124,12 @@ test "with a complication, even the trays aren't called independent" {
   tab.click("Some are closer to each other than others")
   expect tab.texts(css(".verdict h2")) == ["40 measurements, from at most 4 independent trays"]
 }
+
+test "a group's size may have a comma, as a total may" {
+  tab = open_tab("/")
+  tab.click("Simple trial")
+  tab.type("Number at level 1", "2,251")
+  tab.type("placebo: how many patients", "1,200")
+  tab.type("drug: how many patients", "1,051")
+  expect tab.texts(css(".sizes dd")) == ["n = 1,200 patients", "n = 1,051 patients"]
+}
