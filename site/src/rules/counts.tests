@@ -71,3 +71,11 @@ test "the box stays ticked until the last of its treatments is removed" {
   answers.treatments.push(Treatment { level: 1 })
   expect not is_unequal(answers, 1)
 }
+
+type Held = Int where 0 <= it <= max_measurements
+
+test "any list is read back, with or without commas in its numbers" (held: List<Held>) {
+  (separator, has_commas) = each((",", false), (" ", false), (" ", true), (", ", true))
+  typed = held.map(it => if has_commas { it.with_commas() } else { "{it}" }).join(separator)
+  expect per_parent(typed, held.size) == held.map(it => Size(it))
+}
