@@ -19,11 +19,11 @@ fn parse_total(text: Str) -> Size? {
   if text.has(',') and text.trim() != count.with_commas() { none } else { count }
 }
 
-fn parse_list(text: Str) -> List<Size>? {
+fn parse_words(text: Str) -> List<Size>? {
   claim if result is some(counts) { counts == said.numbers(text) }
 
   var counts = List<Size>()
-  for word in text.replace(",", " ").words() {
+  for word in text.words() {
     count = try parse_count(word)
     if count > max_measurements { return none }
     counts.push(count)
@@ -32,14 +32,25 @@ fn parse_list(text: Str) -> List<Size>? {
   counts
 }
 
+fn are_totals(text: Str) -> Bool {
+  words = text.replace(", ", " ").split(' ').list().map(word => Text(word))
+  words.all(word => word.is_empty() or parse_total(word) is not none)
+}
+
 // Reads either one count for all of the parents, or a list with a count for each.
 fn per_parent(text: Str, parents: Size) -> List<Size>? {
   claim if result is some(counts) {
     counts.size == parents
-      and every parent, count in counts { count == said.for_parent(text, parent) }
+      and every parent, count in counts { count == said.for_parent(text, parents, parent) }
   }
 
-  counts = try parse_list(text)
+  // Commas separate the counts, unless that gives the wrong number of them, as "1,200" may.
+  var counts = try parse_words(text.replace(",", " "))
+  if counts.size != 1 and counts.size != parents {
+    if not are_totals(text) { return none }
+    counts = try parse_words(text.replace(",", ""))
+  }
+
   if counts.size == 1 { return List.filled(parents, counts[0]) }
   if counts.size == parents { counts } else { none }
 }
@@ -387,7 +398,8 @@ fn typed_shares(answers: Answers, level: Size, held: [Size]) -> List<List<Size>>
   claim if succeeds {
     every parent, row in result {
       every at, kind in combinations(answers, level) {
-        row[at] == said.for_parent(answers.levels[level].shares.get(kind.key) else "", parent)
+        row[at]
+          == said.for_parent(answers.levels[level].shares.get(kind.key) else "", held.size, parent)
       }
     }
   }
@@ -399,7 +411,7 @@ fn typed_shares(answers: Answers, level: Size, held: [Size]) -> List<List<Size>>
   for at, kind in kinds {
     invariant columns.size == at and every done, column in columns {
       column.size == held.size and every parent, count in column {
-        count == said.for_parent(typed.get(kinds[done].key) else "", parent)
+        count == said.for_parent(typed.get(kinds[done].key) else "", held.size, parent)
       }
     }
 
@@ -434,3 +446,7 @@ expect parse_total(" 1,200 ") == 1200 and parse_total("5,4") is none and parse_t
 expect per_parent("5", 2) == [5, 5]
   and per_parent("5, 4", 2) == [5, 4]
   and per_parent("5 4", 3) is none
+
+expect per_parent("1,200", 3) == [1200, 1200, 1200]
+  and per_parent("1,200", 2) == [1, 200]
+  and per_parent("5,4", 3) is none

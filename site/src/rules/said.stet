@@ -7,12 +7,16 @@ import ./dealing { share_for }
 spec fn number(typed: [u8]) -> Int { typed.trim().parse_digits(10) else 0 }
 
 pub spec fn numbers(typed: Str) -> [Int] {
-  typed.replace(",", " ").word_list().map(word => number(word))
+  typed.word_list().map(word => number(word))
 }
 
-// A field has one number for all of the parents, or one for each.
-pub spec fn for_parent(typed: Str, parent: Int) -> Int {
-  numbers(typed).get(if numbers(typed).size == 1 { 0 } else { parent }) else 0
+// A field has one number for all of the parents, or one for each. Its commas are between those
+// numbers if they can be, and otherwise inside them.
+pub spec fn for_parent(typed: Str, parent_count: Int, parent: Int) -> Int {
+  split = numbers(typed.replace(",", " "))
+  is_split = split.size == 1 or split.size == parent_count
+  found = if is_split { split } else { numbers(typed.replace(",", "")) }
+  found.get(if found.size == 1 { 0 } else { parent }) else 0
 }
 
 spec fn total(answers: Answers, level: Size) -> Int {
@@ -64,7 +68,7 @@ pub spec fn parents(answers: Answers, level: Size) -> Int {
 // How many things a parent holds: what the list says if they vary, and otherwise an equal part.
 pub spec fn held_by(answers: Answers, level: Size, parent: Int) -> Int {
   if level > 0 and answers.levels.get(level)?.spread is some(list) {
-    return for_parent(list, parent)
+    return for_parent(list, parents(answers, level), parent)
   }
 
   at_one_time(answers, level) / max(parents(answers, level), 1)
@@ -81,7 +85,7 @@ pub spec fn shares(answers: Answers, level: Size) -> [[Int]] {
   things = answers.levels.get(level) else return []
   (kinds, is_unequal) = (counts.combinations(answers, level), counts.is_unequal(answers, level))
   range_list(0, parents(answers, level)).map(parent => kinds.map(kind => if is_unequal {
-    for_parent(things.shares.get(kind.key) else "", parent)
+    for_parent(things.shares.get(kind.key) else "", parents(answers, level), parent)
   } else {
     held_by(answers, level, parent) / max(kinds.size, 1)
   }))
