@@ -43,6 +43,21 @@ test "a study outlasts a reload, and a look at the examples" {
   expect tab.value("What you measured") == "leaf length" and tab.is_checked("Each tray")
 }
 
+test "a study is still there after many others have been tried" {
+  set_time_limit(120s)
+  tab = open_tab("/")
+  tab.resize(360, 400)
+  tab.type("What you measured", "my thesis")
+  for attempt in 1..=15 {
+    tab.click("Describe a new study")
+    tab.type("What you measured", "attempt {attempt}")
+  }
+
+  tab.click("Earlier studies")
+  tab.click("my thesis (4 trays)")
+  expect tab.value("What you measured") == "my thesis"
+}
+
 test "a second tab follows the first" {
   (first, second) = (open_tab("/"), open_tab("/"))
   first.type("Number at level 3", "80")
