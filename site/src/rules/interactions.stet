@@ -2,7 +2,8 @@
 // these.
 import ./design { Design, combination_count }
 
-// Each is the positions of the factors that the grouping is crossed with, as a cage is with the week.
+// Each is the positions of the factors that the grouping is crossed with, as a cage is with the
+// week.
 pub fn interactions(design: Design, grouping: Size) -> List<List<Size>> {
   subsets_inside(design, grouping)
     .filter(indexes => not indexes.is_empty() and holds_several(design, grouping, indexes))

@@ -12,6 +12,14 @@ pub Notebook is Json { is_saved = true }
 
 // Opens a study. The one that was open is set aside if it has any of the person's own work.
 pub fn Notebook.open(edit self, study: Answers) {
+  // No study is lost, unless it's blank or an example.
+  claim @current == study
+  claim every kept in old @earlier { kept == study or @earlier.has(kept) }
+  claim old @current == study
+    or @earlier.has(old @current)
+    or old @current == Answers {}
+    or Example.all.any(example => example.answers() == old @current)
+
   is_own = @current != Answers {} and Example.all.all(example => example.answers() != @current)
   if is_own and not @earlier.has(@current) { @earlier.insert(0, @current) }
   @earlier.retain(other => other != study)

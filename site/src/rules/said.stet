@@ -6,9 +6,7 @@ import ./dealing { share_for }
 
 spec fn number(typed: [u8]) -> Int { typed.trim().parse_digits(10) else 0 }
 
-pub spec fn numbers(typed: Str) -> [Int] {
-  typed.word_list().map(word => number(word))
-}
+pub spec fn numbers(typed: Str) -> [Int] { typed.word_list().map(word => number(word)) }
 
 // A field has one number for all of the parents, or one for each. Its commas are between those
 // numbers if they can be, and otherwise inside them.
