@@ -9,7 +9,7 @@ Open an example or choose **Describe a new study**, and answer five questions: w
 - a blank data table to download, an R script that reads it, and a description to copy;
 - for a treatment of whole clusters, 200 simulated runs of your design with no real effect, which show how often counting every measurement raises a false alarm.
 
-There's no server. Your study is kept in the browser, along with the last twelve that you set aside, and **Copy link** puts a whole study in an address.
+There's no server. Your study is kept in the browser, along with each one that you set aside, and **Copy link** puts a whole study in an address.
 
     stet run --watch    # serves the page
     stet test           # the page tests need Chromium

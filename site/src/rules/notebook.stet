@@ -4,8 +4,6 @@ import json { Json }
 import ./answers { Answers, name_or }
 import ./examples { Example }
 
-const max_earlier = 12
-
 // `earlier` has the studies that were set aside to open another, newest first.
 pub data Notebook { current: Answers, earlier: List<Answers> = [] }
 pub Notebook is Json { is_saved = true }
@@ -21,9 +19,8 @@ pub fn Notebook.open(edit self, study: Answers) {
     or Example.all.any(example => example.answers() == old @current)
 
   is_own = @current != Answers {} and Example.all.all(example => example.answers() != @current)
-  if is_own and not @earlier.has(@current) { @earlier.insert(0, @current) }
   @earlier.retain(other => other != study)
-  if @earlier.size > max_earlier { @earlier.truncate(max_earlier) }
+  if is_own and @current != study and not @earlier.has(@current) { @earlier.insert(0, @current) }
   @current = study
 }
 
@@ -45,12 +42,13 @@ test "a link holds any answers" (study: Answers) {
   expect from_fragment(to_fragment(study)) == study
 }
 
-test "only a person's own work is set aside, and only the latest" {
+test "only a person's own work is set aside, newest first" {
   var notebook = Notebook { current: Example.leaves.answers() }
   notebook.open(Answers {})
   notebook.open(Answers { outcome: "0" })
   expect notebook.earlier.is_empty()
   for number in 1..=20 { notebook.open(Answers { outcome: "{number}" }) }
   notebook.open(Answers { outcome: "18" })
-  expect notebook.earlier.map(it => it.outcome).join(" ") == "20 19 17 16 15 14 13 12 11 10 9 8"
+  expect notebook.earlier.map(it => it.outcome).join(" ")
+    == "20 19 17 16 15 14 13 12 11 10 9 8 7 6 5 4 3 2 1 0"
 }
