@@ -157,3 +157,13 @@ test "a study that the page can't lay out can still be taken to a statistician" 
   tab.click("The questions miss part of the design")
   expect tab.has_text(css(".unfinished"), "tick “The questions miss part of the design”")
 }
+
+test "plants that were new each time aren't taken for the same ones once their trays are removed" {
+  tab = three_harvests_of("48")
+  tab.click("For one time")
+  expect sizes(tab) == ["n = 72 plants", "n = 72 plants"]
+  tab.click("Remove the trays")
+  tab.click("No, nothing")
+  expect sizes(tab).is_empty()
+  expect_only_request(tab, "Say whether anything was measured more than once.")
+}
