@@ -90,6 +90,16 @@ pub fn apply(edit answers: Answers, change: Edit) {
     }
   }
 
+  // Things that were new each time never become ones that were gone back to, unless that's what was
+  // just said. They stay new, or else it's asked again.
+  claim every level in 0..(old answers).levels.size {
+    if (old answers).is_fresh(level) and level_after(change, level) is some(now) {
+      change is :repeat(_) | :follow(_)
+        or answers.repeats.kind is none
+        or if answers.chosen_level(answers.repeats.level) is some(followed) { followed < now }
+    }
+  }
+
   // A new level takes nothing from its neighbors.
   claim if change is :add_level(position) {
     answers.levels[position].spread is none and answers.levels[position].shares.is_empty()
