@@ -162,6 +162,11 @@ test "plants that were new each time aren't taken for the same ones once their t
   tab = three_harvests_of("48")
   tab.click("For one time")
   expect sizes(tab) == ["n = 72 plants", "n = 72 plants"]
+  if each(false, true) {
+    tab.click("Yes, add it")
+    tab.click("Remove the clusters")
+  }
+
   tab.click("Remove the trays")
   tab.click("No, nothing")
   expect sizes(tab).is_empty()

@@ -147,11 +147,19 @@ pub fn Answers.remove_level(edit self, position: Size) {
 
   claim @treatments.map(it => it.is_unequal) == (old @treatments).map(it => it.is_unequal)
 
+  had_new_things = @is_fresh(@levels.size - 1)
+    or (@repeats.kind is some(:over_time | :in_turn) and @repeats.scope is not none)
   _ = @levels.remove(position)
   @forget_counts_within_parent(position)
   if position == 0 { @has_nothing_outside = false }
   @repeats.level = after_removal(@repeats.level, position)
   for edit treatment in @treatments { treatment.level = after_removal(treatment.level, position) }
+
+  // A lone level would be taken for the one that was gone back to.
+  if had_new_things and @levels.size == 1 and @repeats.level is none {
+    @repeats.kind = none
+    @repeats.scope = none
+  }
 }
 
 fn after_removal(choice: Size?, removed: Size) -> Size? {

@@ -108,6 +108,7 @@ fn blanks_filled(answers: Answers, level: Size) -> List<Edit> {
     edits.push(:repeat(:over_time))
   }
 
+  if answers.repeats.kind is none { edits.push(:repeat(:once)) }
   if answers.repeats.level is none { edits.push(:follow(level)) }
   edits + [Edit.choose_scope(answers.repeats.scope else :one_time)]
 }
