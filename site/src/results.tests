@@ -188,3 +188,15 @@ test "a study that's too large is described with its unequal groups" {
     "The groups have unequal numbers of patients: placebo (59990) and drug (10).",
   )
 }
+
+test "five people are told that a sign test may find nothing at all" {
+  tab = open_tab("/")
+  tab.click("Coffee crossover")
+  tab.click("A rating")
+  tab.type("Number at level 1", "5")
+  expect tab.texts(css(".advice h2")) == ["Paired sign test"]
+  expect tab.has_text(css(".cautions"), "however large the effect")
+  expect not tab.has_text(css(".cautions"), "all but a very large effect")
+  tab.type("Number at level 1", "6")
+  expect not tab.has_text(css(".cautions"), "however large the effect")
+}
