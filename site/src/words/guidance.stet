@@ -6,7 +6,6 @@ import ../rules/methods { Method }
 import ../rules/nouns { capitalized, listed }
 import ./summary { unit_noun }
 
-// With fewer pairs than this, a sign test can't reach p < 0.05 whatever the data.
 const small_sample = 6
 const comfortable_clusters = 30
 
@@ -98,7 +97,12 @@ fn comparison_reason(design: Design) -> Text {
 }
 
 pub fn cautions(design: Design, plan: Plan) -> List<Text> {
-  var found = design.factors.filter_map(factor => sample_caution(design, factor))
+  var found: List<Text> = if significance_caution(design, plan.method) is some(caution) {
+    [caution]
+  } else {
+    design.factors.filter_map(factor => sample_caution(design, factor))
+  }
+
   found.append(design.factors.filter_map(factor => factor_caution(design, factor)))
 
   if plan.method.needs_many_clusters() and design.nesting.size_of(0) < comfortable_clusters {
@@ -113,6 +117,24 @@ pub fn cautions(design: Design, plan: Plan) -> List<Text> {
 
   found.push(method_caution(plan.method))
   found
+}
+
+// A test of signs, ranks or tallies has only so many results. With a smaller group than this, even
+// the most extreme of them may be too likely to count.
+table fewest_for_significance(method: Method) -> Size? {
+  :one_sample_sign or :binomial_test       => 6
+  :paired_sign or :signed_rank or :mcnemar => 6
+  :mann_whitney or :kruskal_wallis or :fisher_exact => 4
+  :chi_squared or :friedman or :cochran_q  => 4
+  else                                     => none
+}
+
+fn significance_caution(design: Design, method: Method) -> Text? {
+  fewest = try fewest_for_significance(method)
+  sizes = design.factors.flat_map(factor => design.sample_sizes(factor))
+  if (sizes.min() else design.nesting.size_of(0)) >= fewest { return none }
+  noun = design.nesting.noun(0)
+  "With so few {noun.many}, this test may be unable to reach p < 0.05, however large the effect. Aim for a sample size of at least {fewest}."
 }
 
 fn sample_caution(design: Design, factor: Factor) -> Text? {
