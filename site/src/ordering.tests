@@ -1,0 +1,39 @@
+// A list goes by the order of the drawing, which other answers can change.
+import test_tabs { BrowserTab, css, open_tab }
+import ./app
+import ./reading { expect_only_request, sizes }
+
+with test_tabs
+
+fn pupils_with_lectures(tab: BrowserTab) -> Size { tab.count(css(".unit[data-hue='0'] .dot")) }
+
+test "classes that are put in schools don't hand their pupils to the other group" {
+  tab = open_tab("/")
+  tab.click("Uneven classes")
+  expect pupils_with_lectures(tab) == 64
+  tab.click("Yes, add it")
+  tab.type("Number at level 1", "3")
+  tab.type("Things at level 1", "schools")
+  tab.click("No, nothing")
+  tab.click("Each class")
+  tab.reload()
+  expect_only_request(
+    tab,
+    "The classes are now sorted by school, then by teaching. Check that each list of pupils goes in that order.",
+  )
+
+  list = "How many pupils did each class have?"
+  expect tab.value(list) == "24, 18, 22, 27, 15, 25"
+  tab.type(list, "24, 27, 18, 15, 22, 25")
+  tab.click("I’ve checked the order")
+  expect pupils_with_lectures(tab) == 64
+}
+
+test "a list isn't asked about if its order is the same again" {
+  tab = open_tab("/")
+  tab.click("Uneven classes")
+  for detour in ["Each pupil", "Yes, add it", "Remove the clusters"] { tab.click(detour) }
+  tab.click("No, nothing")
+  tab.click("Each class")
+  expect sizes(tab) == ["n = 3 classes", "n = 3 classes"] and pupils_with_lectures(tab) == 64
+}
