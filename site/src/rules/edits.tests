@@ -1,4 +1,5 @@
 // Makes any run of the page's edits, and keeps its own notes of what was said.
+import ./answers { max_levels }
 import ./counts { Gap }
 import ./design { Design }
 import ./fieldwork { seeds }
@@ -170,4 +171,64 @@ test "a list or a size is used only for the things and groups that it was typed 
   (start, run) = long_run(each(0..seeds))
   var session = Session(start)
   for step in run { session.take_step(step) }
+}
+
+// Ways to change a study that say nothing new about the treatment `kept`, or about the things that
+// are already there.
+fn detours(answers: Answers, kept: Size) -> List<List<Edit>> {
+  var found = List<List<Edit>>()
+  for other in 0..answers.treatments.size {
+    if other == kept { continue }
+    found.push([:remove_treatment(other)])
+    found.push([:choose_origin(other, :number)])
+    for level in 0..answers.levels.size {
+      found.push([:place(other, level)])
+      found.push([
+        :choose_origin(kept, :number),
+        :place(other, level),
+        :choose_origin(kept, answers.treatments[kept].origin),
+      ])
+    }
+  }
+
+  if answers.treatments[kept].level != 0 {
+    found.push([:remove_level(0), :tick_nothing_outside(true)])
+  }
+
+  if answers.levels.size < max_levels {
+    var outside: List<Edit> = [:add_level(0), :type_total(0, "2"), :tick_nothing_outside(true)]
+    for index, treatment in answers.treatments {
+      outside.push(:place(index, 1 + (treatment.level else panic("it was placed"))))
+    }
+
+    found.push(outside)
+  }
+
+  found
+}
+
+// The share of all the measurements that's in each group of the treatment with this name.
+fn shares_of_rows(design: Design, name: Str) -> List<F64> {
+  factor = design.factors.first_where(it => it.name == name) else panic("it's kept")
+  nesting = design.nesting
+  var rows = List.filled(factor.groups.size, 0)
+  for row in 0..nesting.measurements() {
+    rows[factor.assignment[nesting.ancestor(nesting.innermost(), row, factor.tier)]] += 1
+  }
+
+  rows.map(count => F64(count) / F64(nesting.measurements()))
+}
+
+test "no change to something else moves rows from one group to another, unless the page asks" {
+  start = fieldwork.fieldwork(each(0..seeds)).answers
+  for kept, treatment in start.treatments {
+    if treatment.origin == :number { continue }
+    before = shares_of_rows(reconstruct(start), treatment.name)
+    for detour in detours(start, kept) {
+      var answers = copy start
+      for change in detour { apply(edit answers, change) }
+      design = reconstruct(answers) catch _ { continue }
+      expect shares_of_rows(design, treatment.name) == before
+    }
+  }
 }
