@@ -42,6 +42,7 @@ fn gesture_for(answers: Answers, change: Edit) -> Gesture {
     :type_total(level, typed) => :fill("Number at level {level + 1}", typed)
     :tick_varies(level, is_ticked) => :tick(varies_box(answers, level), is_ticked)
     :type_list(level, typed) => :fill(list_field(level), typed)
+    :confirm_order(_) => :click("I’ve checked the order")
     :repeat(kind) => choice(
       "repeats",
       ["No, just once", "To be accurate", "Over time", "With each treatment"][Int(kind)],

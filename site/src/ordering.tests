@@ -24,9 +24,14 @@ test "classes that are put in schools don't hand their pupils to the other group
 
   list = "How many pupils did each class have?"
   expect tab.value(list) == "24, 18, 22, 27, 15, 25"
-  tab.type(list, "24, 27, 18, 15, 22, 25")
-  tab.click("I’ve checked the order")
-  expect pupils_with_lectures(tab) == 64
+  expect tab.has_text(css(".spread"), "which sorts the classes by school, then by teaching.")
+  if each(true, false) {
+    tab.type(list, "24, 27, 18, 15, 22, 25")
+    expect pupils_with_lectures(tab) == 64
+  } else {
+    tab.click("I’ve checked the order")
+    expect pupils_with_lectures(tab) == 24 + 22 + 15
+  }
 }
 
 test "a list isn't asked about if its order is the same again" {
@@ -36,4 +41,19 @@ test "a list isn't asked about if its order is the same again" {
   tab.click("No, nothing")
   tab.click("Each class")
   expect sizes(tab) == ["n = 3 classes", "n = 3 classes"] and pupils_with_lectures(tab) == 64
+}
+
+test "a list that's typed before its treatment isn't asked about, until another replaces that" {
+  tab = open_tab("/")
+  tab.click("Remove temperature")
+  tab.click("Varies by tray")
+  tab.type("How many plants did each tray have?", "1 3 2 2")
+  tab.click("Add a treatment or trait")
+  tab.click("Each tray")
+  expect sizes(tab) == ["n = 2 trays", "n = 2 trays"]
+  for control in ["Remove treatment 1", "Add a treatment or trait", "Each tray"] {
+    tab.click(control)
+  }
+
+  expect tab.is_visible("I’ve checked the order") and sizes(tab).is_empty()
 }

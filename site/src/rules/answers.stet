@@ -6,6 +6,7 @@ import ./counts
 import ./design { Complication, Scale }
 import ./nouns { Noun, singular }
 import ./older { AnswersV1 }
+import ./ordering { Sorter }
 
 pub const max_levels = 4
 pub const max_factors = 3
@@ -13,13 +14,14 @@ pub const max_groups = 6
 
 // One kind of thing, such as the plants. `spread` lists how many are in each thing of the level
 // above, and is none if they're all equal. `shares` has how many of those got each treatment, and
-// is read only if the groups are unequal.
+// is read only if the groups are unequal. `order` is how the lists in both were last read.
 pub data Level is Json {
   many: Text = "",
   one: Text = "",
   total: Text = "",
   spread: Text? = none,
   shares: Map<Text, Text> = Map(),
+  order: List<Sorter> = [],
 }
 
 pub type RepeatKind = once | readings | over_time | in_turn
@@ -147,6 +149,25 @@ pub fn Answers.remove_level(edit self, position: Size) {
 
   claim @treatments.map(it => it.is_unequal) == (old @treatments).map(it => it.is_unequal)
 
+  // Only the things that get a new parent are changed.
+  claim @levels.size == (old @levels).size - 1
+  claim every at, before in old @levels {
+    if at < position {
+      identical(@levels[at], before)
+    } else if at == position + 1 {
+      list = @levels[position].spread
+      @levels[position].shares.is_empty() and (list is none or (position > 0 and list == ""))
+    } else if at > position {
+      identical(@levels[at - 1], before)
+    }
+  }
+
+  // The same things are followed, or else that's asked again.
+  claim @repeats.level == after_removal(old @repeats.level, position)
+  claim if (old self).is_fresh(@levels.size) and @levels.size == 1 and @repeats.level is none {
+    @repeats.kind is none
+  }
+
   had_new_things = @is_fresh(@levels.size - 1)
     or (@repeats.kind is some(:over_time | :in_turn) and @repeats.scope is not none)
   _ = @levels.remove(position)
@@ -162,7 +183,7 @@ pub fn Answers.remove_level(edit self, position: Size) {
   }
 }
 
-fn after_removal(choice: Size?, removed: Size) -> Size? {
+pub fn after_removal(choice: Size?, removed: Size) -> Size? {
   level = try choice
   if level == removed { none } else if level > removed { level - 1 } else { level }
 }

@@ -8,8 +8,14 @@ pub const max_measurements = 50_000
 
 pub type Question = outcome | nesting | repeats | treatments | complications
 
-// Something that has to be answered or corrected before the design is known.
-pub data Gap { question: Question, request: Text, is_too_large: Bool = false }
+// Something that has to be answered or corrected before the design is known. `reordered` is a level
+// whose lists only have to be checked.
+pub data Gap {
+  question: Question,
+  request: Text,
+  is_too_large: Bool = false,
+  reordered: Size? = none,
+}
 
 pub fn parse_count(text: Str) -> Size? { Size.of(try text.trim().parse_digits(10)) }
 
@@ -297,7 +303,7 @@ pub fn is_unequal(answers: Answers, level: Size) -> Bool {
 }
 
 // The treatments that a level's one box speaks for.
-fn dividing(answers: Answers, level: Size) -> List<Size> {
+pub fn dividing(answers: Answers, level: Size) -> List<Size> {
   claim every index: Size {
     result.has(index)
       == (index < answers.treatments.size and divided_level(answers, index) == level)

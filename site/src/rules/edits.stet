@@ -1,8 +1,9 @@
 // Each change to the answers that can move a treatment, a list or a group's size. The page's
 // handlers only say which one was made, so the claims and the tests are about the code that it
 // runs.
-import ./answers { Answers, Origin, RepeatKind, Scope, Treatment }
+import ./answers { Answers, Origin, RepeatKind, Scope, Treatment, after_removal }
 import ./counts
+import ./ordering { Sorter }
 
 pub type Edit =
   | add_level(position: Size)
@@ -11,6 +12,7 @@ pub type Edit =
   | type_total(level: Size, typed: Text)
   | tick_varies(level: Size, is_ticked: Bool)
   | type_list(level: Size, typed: Text)
+  | confirm_order(level: Size)
   | repeat(RepeatKind)
   | follow(level: Size)
   | choose_scope(Scope)
@@ -120,6 +122,7 @@ pub fn apply(edit answers: Answers, change: Edit) {
     }
   }
 
+  orders = List.filled_by(answers.levels.size, level => ordering.listed_order(answers, level))
   match change {
     :add_level(position) => answers.insert_level(position)
     :remove_level(level) => answers.remove_level(level)
@@ -131,6 +134,7 @@ pub fn apply(edit answers: Answers, change: Edit) {
       none
     }
     :type_list(level, typed) => answers.levels[level].spread = typed
+    :confirm_order(_) => {}
     :repeat(kind) => answers.repeats.kind = kind
     :follow(level) => answers.follow(level)
     :choose_scope(scope) => answers.repeats.scope = scope
@@ -144,4 +148,29 @@ pub fn apply(edit answers: Answers, change: Edit) {
     :tick_unequal(level, is_ticked) => counts.set_unequal(edit answers, level, is_ticked)
     :type_size(level, key, typed) => counts.set_share(edit answers, level, key, typed)
   }
+
+  keep_orders(edit answers, orders, change)
+}
+
+// Has each level remember the order that its lists were in before the change.
+fn keep_orders(edit answers: Answers, take orders: List<List<Sorter>>, change: Edit) {
+  claim identical(answers.treatments, (old answers).treatments)
+  claim answers.repeats == (old answers).repeats
+  claim answers.levels.size == (old answers).levels.size
+  claim every level, before in (old answers).levels {
+    now = answers.levels[level]
+    now.spread == before.spread and identical(now.shares, before.shares)
+  }
+
+  match change {
+    :add_level(position) => orders.insert(position, [])
+    :remove_level(level) => _ = orders.remove(level)
+    :remove_treatment(index) => for edit order in orders {
+      for edit sorter in order { sorter.treatment = after_removal(sorter.treatment, index) }
+    }
+    :confirm_order(level) => orders[level] = ordering.order(answers, level)
+    else => {}
+  }
+
+  for level, order in orders { answers.levels[level].order = order }
 }

@@ -10,6 +10,7 @@ import ./faithful {
 }
 import ./nesting { Nesting, Tier, TierKind, fills, has_no_empty_unit }
 import ./nouns { Noun }
+import ./ordering
 import ./said
 
 part proofs/reconstruct
@@ -34,6 +35,7 @@ pub fn reconstruct(answers: Answers) -> Design {
   check_nesting(answers)
   repeat = read_repeat(answers)
   var draft = draft_levels(answers)
+  for level in 1..answers.levels.size { ordering.check_order(answers, level) }
 
   spec once = draft
   if repeat is some(found) { draft.add_repeat(found) }

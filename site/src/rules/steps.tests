@@ -70,6 +70,9 @@ pub fn edits_for(answers: Answers, step: Step) -> List<Edit> {
     :repeat => [:repeat(RepeatKind.all[step.choice % 4])]
     :follow => [:follow(level)]
     :choose_scope => [:choose_scope(Scope.all[step.choice % 2])]
+    :fill_blanks if progress(answers) is :unfinished(gap) and gap.reordered is some(listed) => [
+      :confirm_order(listed),
+    ]
     :fill_blanks => blanks_filled(answers, level)
     else => if treatments > 0 { treatment_edits(answers, step, level) } else { [] }
   }

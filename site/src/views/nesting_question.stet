@@ -4,6 +4,7 @@ import ../rules/answers { Answers, max_levels }
 import ../rules/counts
 import ../rules/edits { apply }
 import ../rules/nouns { listed }
+import ../rules/ordering
 import ./fields { AddButton, RemoveButton }
 
 pub view NestingQuestion(edit answers: Answers) {
@@ -129,7 +130,11 @@ view Spread(edit answers: Answers, level: Size) {
         on.input={apply(edit @answers, :type_list(level, value))}
       />
       <small>
-        "Go in the order of the drawing, which has the first group’s {outer.many} first."
+        if ordering.in_words(@answers, level) is some(sorting) {
+          "Go in the order of the drawing, which sorts the {outer.many} {sorting}."
+        } else {
+          "Go in the order of the drawing, which has the first group’s {outer.many} first."
+        }
       </small>
     </label>
   }

@@ -15,6 +15,11 @@ pub view Questions(edit answers: Answers, gap: Gap?) {
     </Step>
     <Step question={:nesting} title="What sits inside what?" gap={gap}>
       <NestingQuestion answers={edit @answers}/>
+      if gap?.reordered is some(level) {
+        <button type="button" on.click={apply(edit @answers, :confirm_order(level))}>
+          "I’ve checked the order"
+        </button>
+      }
     </Step>
     <Step question={:repeats} title="Was anything measured again?" gap={gap}>
       <RepeatsQuestion answers={edit @answers}/>
