@@ -24,9 +24,9 @@ pub fn description(answers: Answers) -> List<Text> {
     "The study has {things.reversed().join(" in ")}.",
   ]
 
-  sentences.append(levels[1..].filter_map(level => list_sentence(answers, level)))
   if repeats_sentence(answers) is some(sentence) { sentences.push(sentence) }
   if fresh_sentence(answers) is some(sentence) { sentences.push(sentence) }
+  sentences.append(levels[1..].filter_map(level => list_sentence(answers, level)))
   treatments = List.filled_by(answers.treatments.size, index => treatment_sentence(answers, index))
   ticked = answers.complications.map(kind => "{complications.statement(kind)}.")
   sentences.extend(treatments)
