@@ -32,13 +32,17 @@ The answers are turned into a *design*, which lists every tray, plant, leaf and 
 
 `rules/said.stet` says what the typed numbers mean. It and the claims rely on the code for four things, which are only tested: which things were new each time, which treatments were taken in turn, which field belongs to which groups, and that treating the only plant in each pot counts as treating the pots. It's also only tested that complete answers get a result at all, and that with several treatments in turn, everyone gets each combination once.
 
-If things were new each time, the page asks whether their totals are for the whole study or for one time, and gives no result until you choose. It asks again if you change which things you went back to, and it asks of a saved study or link that has no answer. A total for the whole study is divided equally among the times. **If it doesn't divide, there's no result:** the page can't describe a study that took different numbers at different times. Lists and group sizes for new things are always for one time.
+If things were new each time, the page asks whether their totals are for the whole study or for one time, and gives no result until you choose. It asks again if you change which things you went back to, and it asks of a saved study or link that has no answer. A total for the whole study is divided equally among the times. **If it doesn't divide, there's no result:** the page can't lay out a study that took different numbers at different times, though you can still get a referral for it. Lists and group sizes for new things are always for one time. If you remove the things that you went back to, the page asks about the repeats again. It's proved that no single edit but an answer about the repeats turns new things into the same ones.
+
+In a list or a group's size, commas separate the numbers if that gives the right number of them, and otherwise mark thousands. So with just two sites, "1,200" is 1 and 200, and has to be typed as 1200.
 
 ### Edits
 
 **What you said was unequal is never taken as equal,** until you untick its box or remove what it was about. Unequal groups go with their treatment to whichever level it's counted at. Things that get a new parent have their list and group sizes emptied, and there's no result until you give them again or untick the box. A removed level takes its own list with it, and things that become the outermost have nothing to vary by. One box covers all the treatments that divide a level, and typing a size counts as ticking it. A treatment has no box while it's a number or is taken in turn, and is still unequal if you change it back.
 
-**A group's size is used only for the things and groups that it was typed for.** Removing a group or a treatment empties all of the sizes. Typing a size drops any that those treatments had at another level, or with other treatments, so sizes that you've replaced never come back. A list is different: it goes by the order of the drawing, and stays as typed when you change the treatments, even if that reorders the drawing.
+**A group's size is used only for the things and groups that it was typed for.** Removing a group or a treatment empties all of the sizes. Typing a size drops any that those treatments had at another level, or with other treatments, so sizes that you've replaced never come back.
+
+**A list goes by the order of the drawing,** and so do sizes that are listed for each parent. If its parents were sorted by a treatment and are now sorted another way, as when classes are put in schools, the list is kept, and there's no result until you type it afresh, say that you've checked it, or undo the change (`rules/ordering.stet`). This is only tested. The page doesn't ask when a treatment first sorts them, or only sorts them further, or when you change a total, a size or the groups, though those can put a number under another group too.
 
 It's proved of every edit in `rules/edits.stet` that it loses neither mark, and hands no list to other things, and no size to other things or groups. It's only tested that each control makes the right edit, that replaced sizes are dropped, and that the page asks for an empty field.
 
@@ -52,7 +56,7 @@ It's proved of every edit in `rules/edits.stet` that it loses neither mark, and 
 
 What each method assumes is written by hand in `rules/methods.stet`, and the proofs trust that table.
 
-**The R script does what the plan says.** It's proved (`outputs/r_script.stet`) that a mixed model's text has a random effect for each of the plan's groupings, and that a matched method's names the plan's sets. Where one value stands for several rows, the script averages them first, by the columns of the plan's unit and of the factors, and no others. No two columns have the same name. It's only tested that those columns gather the right rows of the table, that terms such as `cage:week` are there and no wrong ones are, and that the R function which is called uses them.
+**The R script does what the plan says.** It's proved (`outputs/r_script.stet`) that a mixed model's text has a random effect for each of the plan's groupings, and that a matched method's names the plan's sets. Where one value stands for several rows, the script averages them first, by the columns of the plan's unit and of the factors, and no others. No two columns have the same name. It's only tested that those columns gather the right rows of the table, that terms such as `cage:week` are there and no wrong ones are, that the advice and the description name the same terms, and that the R function which is called uses them.
 
 ### Referrals
 
@@ -67,9 +71,9 @@ What each method assumes is written by hand in `rules/methods.stet`, and the pro
 
 Nor is a mixed model advised for counts, ratings or yes and no with under 10 clusters. Both numbers are rules of thumb. Whether such a study is referred, averaged or matched is only tested.
 
-It's also proved that a referral always has a reason, and that each reason is true of the design, so a design with none of these gets a method. Its description is proved to have each total of things, each group's sample size and each reason (`words/referral.stet`). The wording around those is only tested.
+It's also proved that a referral always has a reason, and that each reason is true of the design, so a design with none of these gets a method. The claim counts the units that a slope needs much as the code does, and it's only tested, for studies with every combination of groups, that a model then really fits perfectly. A referral's description is proved to have each total of things, each group's sample size and each reason (`words/referral.stet`). The wording around those is only tested.
 
-A study with over 50,000 measurements is proved to get no design, and so no method, drawing or table. That it gets a description with its totals is only tested.
+A study with over 50,000 measurements is proved to get no design, and so no method, drawing or table. It's described straight from its answers, and so is a study that has a complication ticked while a question is still open (`words/outline.stet`). It's only tested that those two get a description, and that it has their totals, lists and sizes.
 
 ## What's only tested
 
@@ -77,7 +81,8 @@ Besides what's named above:
 
 - That the method is the usual one for its kind of value, and that amounts are averaged only if each mean is of the same number.
 - That the page asks, and doesn't guess, when counts don't divide evenly or a treatment isn't placed. Counts that do divide are taken to be equal unless you say otherwise.
-- The drawing, the table, the rejected neighbors, saving and links, mostly by reading them back from the page.
+- That a study of ratings or of yes and no, with one treatment or none, is warned if it's too small for its test to reach p < 0.05.
+- The drawing, the table, the rejected neighbors, saving and links, mostly by reading them back from the page. It's proved that opening a study drops no other from the notebook, unless that's blank or an unchanged example.
 - The simulation, against an F table and a separately computed rate. It uses normal values and a pooled t test or ANOVA, whatever method was advised, and is shown for up to 40 clusters and 600 measurements.
 - The text of some of the R scripts. **None has been run in R,** and no statistician has reviewed the advice.
 
