@@ -5,7 +5,7 @@ import ./design { Design }
 import ./fieldwork { seeds }
 import ./reconstruct { reconstruct }
 import ./steps { Step, edits_for, long_run }
-import ./studies { Study }
+import ./studies { Study, simple }
 
 // A size that was typed, with a number for each parent. The notes know a group by an id that's
 // never used again, where the answers know it by its position.
@@ -137,9 +137,12 @@ fn Session.expect_result(self, design: Design, level: Size) {
     for parent, held in numbers(list) { expect parents.count(it => it == parent) == held }
   }
 
-  said = counts.combinations(@answers, level)
-    .filter_map(field => @said(level, field).map(typed => (field.groups, numbers(typed).sum())))
-  if said.is_empty() { return }
+  fields = counts.combinations(@answers, level)
+    .filter_map(field => @said(level, field).map(typed => (field.groups, numbers(typed))))
+
+  // A field with just one number gives it to each parent.
+  longest = fields.map(it => it.1.size).max() else return
+  said = fields.map(((groups, sizes)) => (groups, sizes.sum() * longest / sizes.size))
   times = parents.size / said.sum(it => it.1)
   for index in @dividing(level) {
     name = @answers.treatment_name(index)
@@ -165,6 +168,18 @@ test "no edit makes equal what was said to be unequal" (study: Study, run: List<
   var session = Session(study.answers())
   for level in 0..study.depth { session.take_step(Step { action: :click_unequal, level }) }
   for step in run { session.take_step(step) }
+}
+
+test "one group's size can be a single number, and another's a list" {
+  var session = Session(simple(:amount, [2, 12], 1))
+  for change in [Edit.type_size(1, "0:1;", "2"), :type_size(1, "0:0;", "4 4")] {
+    session.note(change)
+    apply(edit session.answers, change)
+  }
+
+  design = reconstruct(session.answers)
+  expect design.sample_sizes(design.factors[0]) == [8, 4]
+  session.expect_result(design, 1)
 }
 
 test "a list or a size is used only for the things and groups that it was typed for" {
