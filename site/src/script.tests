@@ -1,0 +1,34 @@
+// The R script and the table that it reads, as the page shows them.
+import csv
+import test_tabs { BrowserTab, css, open_tab }
+import ./app
+import ./reading { sizes }
+import ./rules/answers { Answers, Treatment }
+import ./rules/examples { Example, level }
+import ./rules/notebook
+
+with test_tabs
+
+fn open_study(study: Answers) -> BrowserTab { open_tab("/#{notebook.to_fragment(study)}") }
+
+fn expect_in_script(tab: BrowserTab, code: Str) {
+  tab.click("R script")
+  expect tab.has_text(css(".takeaways"), code)
+}
+
+test "lines 1.1, 1.10 and 1.2 are never read as numbers" {
+  tab = open_study(Answers {
+    ..Example.trial.answers(),
+    outcome: "height",
+    scale: :amount,
+    levels: [level(12, "pots")],
+    treatments: [Treatment { name: "line", groups: ["1.1", "1.10", "1.2"] }],
+  })
+
+  expect sizes(tab) == ["n = 4 pots", "n = 4 pots", "n = 4 pots"]
+  expect tab.texts(css(".advice h2")) == ["Welch’s one-way ANOVA"]
+  tab.click("Download study.csv")
+  expect csv.rows(tab.downloads()[0].text(), ',').map(row => row[1]).join(" ")
+    == "line 1.1 1.1 1.1 1.1 1.10 1.10 1.10 1.10 1.2 1.2 1.2 1.2"
+  expect_in_script(tab, `colClasses = "character"`)
+}
