@@ -1,0 +1,99 @@
+// R isn't run, so this follows its manual to work out what a script makes of a filled-in table.
+import csv
+import ../rules/advice { advise }
+import ../rules/answers { Answers, Repeats }
+import ../rules/reconstruct { reconstruct }
+import ../rules/studies { simple }
+import ./data_sheet
+import ./r_script { r_script }
+
+type Vector = text(List<Text>) | numbers(List<F64>) | factor(cells: List<Text>, levels: List<Text>)
+
+// Left to guess, R takes a column for numbers if every cell looks like one.
+fn guessed(cells: List<Text>) -> Vector {
+  values = cells.filter_map(cell => cell.to_float())
+  if values.size == cells.size { :numbers(values) } else { :text(cells) }
+}
+
+fn distinct(cells: [Text]) -> List<Text> { Map.of(cells, cell => (cell, true)).keys() }
+
+fn call(function: Str, column: Vector) -> Vector {
+  match (function, column) {
+    ("factor", :text(cells)) => :factor(cells, distinct(cells).sorted())
+    ("factor", :numbers(values)) =>
+      :factor(values.map(it => "{it}"), distinct(values.sorted().map(it => "{it}")))
+    else => panic("say here what R makes of this call")
+  }
+}
+
+// The function that a script applies to a column, if it has that in a list and applies one.
+fn function_for(script: Str, name: Str) -> Text? {
+  line = try script.lines().first_where(it => it.contains(" <- c(") and it.contains("\"{name}\""))
+  rest = try script.cut_text("[{line.cut(' ').0}], ").1
+  Text(rest.cut(')').0)
+}
+
+// The columns as the method gets them, once `written` has gone round the download's empty cells.
+fn read_in_r(answers: Answers, written: [Text]) -> Map<Text, Vector> {
+  design = reconstruct(answers)
+  :analysis(plan) = advise(design) else panic("it's supported")
+  script = r_script(design, plan)
+  sheet = csv.rows(data_sheet.to_csv(design), ',')
+  var study = Map<Text, Vector>()
+  for place, name in sheet[0] {
+    var cells = sheet[1..].map(row => row[place])
+    for row, edit cell in cells {
+      if cell.is_empty() { cell = written[row % written.size] }
+    }
+
+    column: Vector = if script.contains(`colClasses = "character"`) {
+      :text(cells)
+    } else {
+      guessed(cells)
+    }
+
+    study[name] = if function_for(script, name) is some(function) {
+      call(function, column)
+    } else {
+      column
+    }
+  }
+
+  study
+}
+
+fn levels_of(column: Vector) -> List<Text>? {
+  :factor(_, levels) = column else return none
+  levels.map(level => csv.unescape_formula(level))
+}
+
+// Names that R or the table's writer might take for each other, or for something else.
+const lookalikes: List<Text> = [
+  "1", "01", "1.0", "1.", "+1", "1e0", "1.1", "1.10", "10", "1e1", "0", "-0", ".5", "0.50",
+  "12345678901234567", "12345678901234568", "T", "TRUE", "NA", "=1", "'=1", "a, \"b\"", "a\\",
+]
+
+test "groups with different names are different groups in R, with their own rows" {
+  names: List<Text> = [lookalikes[each(0..lookalikes.size)], lookalikes[each(0..lookalikes.size)]]
+  if names[0] == names[1] { return }
+  var answers = simple(:amount, [4], 0)
+  answers.treatments[0].groups = names
+  :factor(cells, levels) = read_in_r(answers, ["1"])["heat"] else panic("it's a factor")
+  expect levels.size == 2
+  expect cells.map(it => csv.unescape_formula(it)) == [names[0], names[0], names[1], names[1]]
+}
+
+test "categories with different names are different categories in R" {
+  names: List<Text> = [lookalikes[each(0..lookalikes.size)], lookalikes[each(0..lookalikes.size)]]
+  study = read_in_r(simple(:category, [4], 0), names)
+  expect levels_of(study["outcome"])?.size == distinct(names).size
+}
+
+test "weeks and doses come in the order of their numbers" {
+  var answers = simple(:amount, [6], 0)
+  answers.repeats = Repeats { kind: :over_time, times: "12", occasions: "weeks" }
+  answers.treatments[0].groups = each("0 5 10", "10 0 5").words().list().map(it => Text(it))
+  study = read_in_r(answers, ["1"])
+  expect levels_of(study["week"])?.join(" ") == "1 2 3 4 5 6 7 8 9 10 11 12"
+  expect levels_of(study["heat"])?.join(" ") == "0 5 10"
+}
