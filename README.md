@@ -58,6 +58,12 @@ What each method assumes is written by hand in `rules/methods.stet`, and the pro
 
 **The R script does what the plan says.** It's proved (`outputs/r_script.stet`) that a mixed model's text has a random effect for each of the plan's groupings, and that a matched method's names the plan's sets. Where one value stands for several rows, the script averages them first, by the columns of the plan's unit and of the factors, and no others. No two columns have the same name. It's only tested that those columns gather the right rows of the table, that terms such as `cage:week` are there and no wrong ones are, that the advice and the description name the same terms, and that the R function which is called uses them.
 
+### The table and the script
+
+**Groups with different names stay different groups in R,** and so do an outcome's categories, since the script reads them as text. Names that are numbers come in order of size, as weeks 1 to 12 and doses 0, 5 and 10 do, and any others follow alphabetically. The script stops if a column of numbers has a word in it.
+
+**A spreadsheet may itself change such names** when it opens the table: 1.10 can become 1.1, 01 can become 1, and 3-4 a date. The script can't tell, and would merge two groups that now have one name. Import those columns as text, or use names such as "line 1.10".
+
 ### Referrals
 
 **Unsupported designs are referred to a statistician with a description.** It's proved (`rules/advice.stet`, `rules/grounds.stet`) that no method is advised if:

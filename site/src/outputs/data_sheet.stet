@@ -63,6 +63,17 @@ pub fn columns(design: Design) -> List<Column> {
   with_safe_names(found)
 }
 
+// Whether a column's values only name things, even if they look like numbers. The others hold
+// numbers.
+pub fn holds_labels(design: Design, source: Source) -> Bool {
+  match source {
+    :tier(_) => true
+    :factor(index) => design.factors[index].has_groups()
+    :outcome => design.outcome.scale == :category
+    :order | :event => false
+  }
+}
+
 table outcome_instruction(scale: Scale) -> Str {
   :amount        => "a number, without its unit"
   :count         => "a whole number, with 0 for none"

@@ -17,11 +17,25 @@ fn guessed(cells: List<Text>) -> Vector {
 
 fn distinct(cells: [Text]) -> List<Text> { Map.of(cells, cell => (cell, true)).keys() }
 
+// The script's own functions. `call` says what they do, so change the two together.
+const definitions = """
+  as_label <- function(x) factor(x, levels = unique(x[order(suppressWarnings(as.numeric(x)), x)]))
+  as_number <- function(x) \{
+    x <- type.convert(x, as.is = TRUE)
+    if (is.character(x)) stop("Write only numbers under: ", toString(numbers))
+    as.numeric(x)
+  }
+  """
+
 fn call(function: Str, column: Vector) -> Vector {
   match (function, column) {
-    ("factor", :text(cells)) => :factor(cells, distinct(cells).sorted())
-    ("factor", :numbers(values)) =>
-      :factor(values.map(it => "{it}"), distinct(values.sorted().map(it => "{it}")))
+    ("as_label", :text(cells)) => {
+      names = distinct(cells).sorted()
+      var numerals = names.filter_map(name => (try name.to_float(), name))
+      numerals.sort_with((first, second) => first.0 < second.0)
+      :factor(cells, numerals.map(it => it.1) + names.filter(name => name.to_float() is none))
+    }
+    ("as_number", :text(cells)) => guessed(cells)
     else => panic("say here what R makes of this call")
   }
 }
@@ -38,6 +52,7 @@ fn read_in_r(answers: Answers, written: [Text]) -> Map<Text, Vector> {
   design = reconstruct(answers)
   :analysis(plan) = advise(design) else panic("it's supported")
   script = r_script(design, plan)
+  expect script.contains(definitions)
   sheet = csv.rows(data_sheet.to_csv(design), ',')
   var study = Map<Text, Vector>()
   for place, name in sheet[0] {

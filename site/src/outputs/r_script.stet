@@ -50,13 +50,30 @@ pub fn r_script(design: Design, plan: Plan) -> Text {
   steps.join("\n\n")
 }
 
+// The numbers are read as text too, since read.csv refuses a "numeric" cell that's in quotes, as
+// each one is in a row for a group such as +N. `study` is only made once every column has been
+// converted, so there's nothing to fit if R is told to go on after an error.
 fn reading(design: Design) -> Text {
-  labels =
-    data_sheet.columns(design).filter(it => it.instruction is none).map(it => "\"{it.name}\"")
+  var labels = List<Text>(), numbers = List<Text>()
+  for found in data_sheet.columns(design) {
+    edit names = if data_sheet.holds_labels(design, found.source) { labels } else { numbers }
+    names.push("\"{found.name}\"")
+  }
+
   """
-    study <- read.csv("study.csv", fileEncoding = "UTF-8-BOM", na.strings = "")
+    # Read the table as text, so that names such as 1.1 and 1.10 stay different.
+    typed <- read.csv("study.csv", fileEncoding = "UTF-8-BOM", na.strings = "", colClasses = "character")
     labels <- c({labels.join(", ")})
-    study[labels] <- lapply(study[labels], factor)
+    numbers <- c({numbers.join(", ")})
+
+    # Each name is a level of its own. Those that are numbers go by size, so 5 comes before 10.
+    as_label <- function(x) factor(x, levels = unique(x[order(suppressWarnings(as.numeric(x)), x)]))
+    as_number <- function(x) \{
+      x <- type.convert(x, as.is = TRUE)
+      if (is.character(x)) stop("Write only numbers under: ", toString(numbers))
+      as.numeric(x)
+    }
+    study <- data.frame(lapply(typed[labels], as_label), lapply(typed[numbers], as_number))
     study <- study[!is.na(study${column(design, :outcome)}), ]
     """
 }
