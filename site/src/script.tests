@@ -32,3 +32,34 @@ test "lines 1.1, 1.10 and 1.2 are never read as numbers" {
     == "line 1.1 1.1 1.1 1.1 1.10 1.10 1.10 1.10 1.2 1.2 1.2 1.2"
   expect_in_script(tab, `colClasses = "character"`)
 }
+
+test "blocks and varieties are made factors before they're fitted, and yield stays a number" {
+  tab = open_study(Answers {
+    ..Example.field.answers(),
+    levels: [level(6, "blocks"), level(18, "plots")],
+    treatments: [Treatment { name: "variety", groups: ["early", "mid", "late"], level: 1 }],
+  })
+
+  expect sizes(tab) == ["n = 6 plots", "n = 6 plots", "n = 6 plots"]
+  expect tab.texts(css(".advice h2")) == ["Blocked (repeated-measures) ANOVA"]
+  expect_in_script(tab, `labels <- c("block", "plot", "variety")`)
+  expect_in_script(tab, `numbers <- c("yield")`)
+  expect_in_script(tab, "aov(yield ~ block + variety, data = study)")
+}
+
+test "a drug is a factor, an age stays a number, and recovery gets a binomial fit" {
+  tab = open_study(Answers {
+    ..Example.trial.answers(),
+    outcome: "recovered",
+    treatments: [
+      Treatment { name: "drug", groups: ["placebo", "drug"] },
+      Treatment { name: "age", origin: :number },
+    ],
+  })
+
+  expect sizes(tab) == ["n = 30 patients", "n = 30 patients", "n = 60 patients"]
+  expect tab.texts(css(".advice h2")) == ["Logistic regression"]
+  expect_in_script(tab, `labels <- c("patient", "drug")`)
+  expect_in_script(tab, `numbers <- c("age", "recovered")`)
+  expect_in_script(tab, "glm(recovered ~ age + drug, data = study, family = binomial)")
+}

@@ -2,58 +2,55 @@
 import csv
 import ../rules/advice { advise }
 import ../rules/answers { Answers, Repeats }
+import ../rules/fieldwork { fieldwork, seeds }
 import ../rules/reconstruct { reconstruct }
 import ../rules/studies { simple }
 import ./data_sheet
 import ./r_script { r_script }
 
-type Vector = text(List<Text>) | numbers(List<F64>) | factor(cells: List<Text>, levels: List<Text>)
+type Vector = numbers(List<F64>) | factor(cells: List<Text>, levels: List<Text>)
 
-// Left to guess, R takes a column for numbers if every cell looks like one.
-fn guessed(cells: List<Text>) -> Vector {
-  values = cells.filter_map(cell => cell.to_float())
-  if values.size == cells.size { :numbers(values) } else { :text(cells) }
-}
-
-fn distinct(cells: [Text]) -> List<Text> { Map.of(cells, cell => (cell, true)).keys() }
-
-// The script's own functions. `call` says what they do, so change the two together.
-const definitions = """
+// How every script has to begin, apart from its comments and its two lists. `as_label` and
+// `read_in_r` say what these lines do, so change them together.
+const opening = """
+  typed <- read.csv("study.csv", fileEncoding = "UTF-8-BOM", na.strings = "", colClasses = "character")
+  labels <- c(LABELS)
+  numbers <- c(NUMBERS)
   as_label <- function(x) factor(x, levels = unique(x[order(suppressWarnings(as.numeric(x)), x)]))
   as_number <- function(x) \{
     x <- type.convert(x, as.is = TRUE)
     if (is.character(x)) stop("Write only numbers under: ", toString(numbers))
     as.numeric(x)
   }
+  study <- data.frame(c(lapply(typed[labels], as_label), lapply(typed[numbers], as_number)))
+  study <- study[!is.na(study$outcome), ]
   """
 
-fn call(function: Str, column: Vector) -> Vector {
-  match (function, column) {
-    ("as_label", :text(cells)) => {
-      names = distinct(cells).sorted()
-      var numerals = names.filter_map(name => (try name.to_float(), name))
-      numerals.sort_with((first, second) => first.0 < second.0)
-      :factor(cells, numerals.map(it => it.1) + names.filter(name => name.to_float() is none))
-    }
-    ("as_number", :text(cells)) => guessed(cells)
-    else => panic("say here what R makes of this call")
-  }
+fn distinct(cells: [Text]) -> List<Text> { Map.of(cells, cell => (cell, true)).keys() }
+
+fn as_label(cells: List<Text>) -> Vector {
+  names = distinct(cells).sorted()
+  var numerals = names.filter_map(name => (try name.to_float(), name))
+  numerals.sort_with((first, second) => first.0 < second.0)
+  :factor(cells, numerals.map(it => it.1) + names.filter(name => name.to_float() is none))
 }
 
-// The function that a script applies to a column, if it has that in a list and applies one.
-fn function_for(script: Str, name: Str) -> Text? {
-  line = try script.lines().first_where(it => it.contains(" <- c(") and it.contains("\"{name}\""))
-  rest = try script.cut_text("[{line.cut(' ').0}], ").1
-  Text(rest.cut(')').0)
+fn list_in(script: Str, name: Str) -> Text {
+  rest = script.cut_text("{name} <- c(").1 else panic("the script has this list")
+  rest.cut(')').0
 }
 
 // The columns as the method gets them, once `written` has gone round the download's empty cells.
 fn read_in_r(answers: Answers, written: [Text]) -> Map<Text, Vector> {
   design = reconstruct(answers)
   :analysis(plan) = advise(design) else panic("it's supported")
-  script = r_script(design, plan)
-  expect script.contains(definitions)
+  script =
+    r_script(design, plan).lines().filter(it => not it.is_empty() and it[0] != '#').join("\n")
+  (labels, numbers) = (list_in(script, "labels"), list_in(script, "numbers"))
+  expect script.starts_with(opening.replace("LABELS", labels).replace("NUMBERS", numbers) + "\n")
+
   sheet = csv.rows(data_sheet.to_csv(design), ',')
+  expect "{labels} {numbers}".words().list().size == sheet[0].size
   var study = Map<Text, Vector>()
   for place, name in sheet[0] {
     var cells = sheet[1..].map(row => row[place])
@@ -61,16 +58,11 @@ fn read_in_r(answers: Answers, written: [Text]) -> Map<Text, Vector> {
       if cell.is_empty() { cell = written[row % written.size] }
     }
 
-    column: Vector = if script.contains(`colClasses = "character"`) {
-      :text(cells)
+    study[name] = if labels.contains("\"{name}\"") {
+      as_label(cells)
     } else {
-      guessed(cells)
-    }
-
-    study[name] = if function_for(script, name) is some(function) {
-      call(function, column)
-    } else {
-      column
+      expect numbers.contains("\"{name}\"")
+      :numbers(cells.map(cell => cell.to_float() else panic("the script would stop")))
     }
   }
 
@@ -111,4 +103,23 @@ test "weeks and doses come in the order of their numbers" {
   study = read_in_r(answers, ["1"])
   expect levels_of(study["week"])?.join(" ") == "1 2 3 4 5 6 7 8 9 10 11 12"
   expect levels_of(study["heat"])?.join(" ") == "0 5 10"
+}
+
+// This goes by the answers, and not by the table's own account of its columns.
+fn is_number(answers: Answers, heading: Str) -> Bool {
+  heading is "order" | "event"
+    or (heading == "outcome" and answers.scale != :category)
+    or answers.treatments.any(it => it.name == heading and it.origin == :number)
+}
+
+test "in any study, labels are factors in R, and numbers stay numbers" {
+  answers = fieldwork(each(0..seeds)).answers
+  if advise(reconstruct(answers)) is :referral(_) { return }
+  for heading, column in read_in_r(answers, ["1", "0"]) {
+    if is_number(answers, heading) {
+      expect column is :numbers(values) and values[..2] == [1.0, 0.0]
+    } else {
+      expect column is :factor(_, _)
+    }
+  }
 }

@@ -73,7 +73,7 @@ fn reading(design: Design) -> Text {
       if (is.character(x)) stop("Write only numbers under: ", toString(numbers))
       as.numeric(x)
     }
-    study <- data.frame(lapply(typed[labels], as_label), lapply(typed[numbers], as_number))
+    study <- data.frame(c(lapply(typed[labels], as_label), lapply(typed[numbers], as_number)))
     study <- study[!is.na(study${column(design, :outcome)}), ]
     """
 }
