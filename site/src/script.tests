@@ -63,3 +63,9 @@ test "a drug is a factor, an age stays a number, and recovery gets a binomial fi
   expect_in_script(tab, `numbers <- c("age", "recovered")`)
   expect_in_script(tab, "glm(recovered ~ age + drug, data = study, family = binomial)")
 }
+
+test "days to an event are tested along with whether it came" {
+  tab = open_study(Answers { ..Example.trial.answers(), outcome: "days", scale: :time_to_event })
+  expect tab.texts(css(".advice h2")) == ["Log-rank test"]
+  expect_in_script(tab, "survdiff(survival::Surv(days, event) ~ medicine, data = study)")
+}
