@@ -67,5 +67,10 @@ test "a drug is a factor, an age stays a number, and recovery gets a binomial fi
 test "days to an event are tested along with whether it came" {
   tab = open_study(Answers { ..Example.trial.answers(), outcome: "days", scale: :time_to_event })
   expect tab.texts(css(".advice h2")) == ["Log-rank test"]
+  expect tab.texts(css(".instructions li")) == [
+    "Under days, write the time until the event, or until you stopped watching.",
+    "Under event, write 1 if the event came, and 0 if it hadn’t yet.",
+    "Label your things to match these numbers, and leave a cell empty if its value is missing.",
+  ]
   expect_in_script(tab, "survdiff(survival::Surv(days, event) ~ medicine, data = study)")
 }

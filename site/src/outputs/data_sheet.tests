@@ -1,4 +1,5 @@
 import ../rules/answers { Answers, Repeats }
+import ../rules/counts
 import ../rules/fieldwork { Row, fieldwork, seeds }
 import ../rules/reconstruct { reconstruct }
 import ../rules/studies { Study, simple }
@@ -59,4 +60,32 @@ test "the table of an uneven study has the rows that were measured" {
   expect headings.size == study.answers.levels.size + study.answers.treatments.size + others
   expect found[1..]
     == study.rows.map(row => headings.map(it => expected_cell(study.answers, row, it)).join("|"))
+}
+
+// The form in which the script needs each column that's left to fill in. It takes 1 for a yes, and
+// Surv takes 1 for an event. It compares ratings by size, and categories by their spelling.
+table needed(heading: Str, scale: Scale) -> Str? {
+  "outcome" | :amount        => "a number, without its unit"
+  "outcome" | :count         => "a whole number, with 0 for none"
+  "outcome" | :yes_no        => "1 for yes, and 0 for no"
+  "outcome" | :rating        => "the step of the scale, as a number"
+  "outcome" | :category      => "the category, always spelled the same way"
+  "outcome" | :time_to_event => "the time until the event, or until you stopped watching"
+  "event"   | _              => "1 if the event came, and 0 if it hadn’t yet"
+  "order"   | _              => "1 if this turn came first, 2 if second, and so on"
+  _         | _              => none
+}
+
+test "in any study, the table asks for each value in the form that the script reads" {
+  answers = fieldwork(each(0..seeds)).answers
+  for column in columns(reconstruct(answers)) {
+    number = answers.treatments.find_where(it => it.name == column.name and it.origin == :number)
+    if number is some(index) {
+      level = counts.home_level(answers, index) else panic("it was placed")
+      expect column.instruction
+        == "a number, the same in every row of one {answers.noun(level).one}"
+    } else {
+      expect column.instruction == needed(column.name, answers.scale else panic("it was chosen"))
+    }
+  }
 }
