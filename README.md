@@ -79,6 +79,8 @@ Nor is a mixed model advised for counts, ratings or yes and no with under 10 clu
 
 It's also proved that a referral always has a reason, and that each reason is true of the design, so a design with none of these gets a method. The claim counts the units that a slope needs much as the code does, and it's only tested, for studies with every combination of groups, that a model then really fits perfectly. A referral's description is proved to have each total of things, each group's sample size and each reason (`words/referral.stet`). The wording around those is only tested.
 
+**A study inside one site is referred,** since the page can't tell one hospital from one mouse. If the outermost level is one thing with others inside it, any referral adds that you can remove it if it's only where the study took place, and report your result as being for that place alone. That sentence is left out if a treatment, trait or number is counted at that thing, or if it's what was gone back to each time, and also while an open question could make either so. It's no part of the description. For a study with a design, it's proved that the rule never picks a thing that's one of several, or was treated or gone back to (`rules/guarantees.stet`). That the sentence shows when it should is only tested.
+
 A study with over 50,000 measurements is proved to get no design, and so no method, drawing or table. It's described straight from its answers, and so is a study that has a complication ticked while a question is still open (`words/outline.stet`). It's only tested that those two get a description, and that it has their totals, lists and sizes.
 
 ## What's only tested

@@ -75,7 +75,7 @@ view Page() {
       </div>
       <div class="results" id="results">
         match @progress {
-          :complete(design) => <Results design={design}/>
+          :complete(design) => <Results answers={@answers} design={design}/>
           :unfinished(open) => <NoDesign answers={@answers} gap={open}/>
         }
         <p class="hint">

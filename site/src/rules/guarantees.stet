@@ -11,6 +11,7 @@ import ./grounds { applies }
 import ./nesting { Nesting, are_siblings_in, has_no_empty_unit, holder, units_above, units_in }
 import ./reconstruct { reconstruct }
 import ./said
+import ./setting { may_be_only_the_setting }
 
 part proofs/guarantees
 
@@ -183,4 +184,15 @@ spec fn is_pick(factors: [Factor], groups: [Size]) -> Bool {
 
 spec fn has_groups(factors: [Factor], unit: Int, groups: [Size]) -> Bool {
   every at, factor in factors { factor.assignment.get(unit) == groups.get(at) }
+}
+
+// Nobody is told to remove a thing that's one of several, or that was treated or gone back to.
+pub proof fn a_setting_has_no_part(answers: Answers) {
+  claim if reconstruct(answers) returns design {
+    if may_be_only_the_setting(answers) {
+      units_in(design.nesting.tiers, 0) == 1
+        and design.nesting.tiers[1].kind == :things
+        and every factor in design.factors { factor.kind == :time or factor.given_to > 0 }
+    }
+  }
 }

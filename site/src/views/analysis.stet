@@ -1,6 +1,7 @@
 // The advised analysis, or the referral that takes its place.
 import icons { Icon }
 import ../rules/advice { Obstacle, Plan }
+import ../rules/answers { Answers }
 import ../rules/design { Design }
 import ../words/guidance
 import ../words/neighbors { neighbors }
@@ -40,7 +41,7 @@ view Neighbors(design: Design, plan: Plan) {
   </dl>
 }
 
-pub view Referral(design: Design, obstacles: List<Obstacle>) {
+pub view Referral(design: Design, obstacles: List<Obstacle>, answers: Answers) {
   <section class="sheet advice referral" aria-label="Your analysis">
     <p class="eyebrow">"Your analysis"</p>
     <h2>"Take this one to a statistician"</h2>
@@ -49,9 +50,14 @@ pub view Referral(design: Design, obstacles: List<Obstacle>) {
       points={obstacles.map(it => referral.explain(design, it))}
       class="cautions"
     />
+    <WayOut answers={answers}/>
     <h3>"What to send them"</h3>
     <Description paragraphs={referral.description(design, :referral(obstacles))}/>
   </section>
+}
+
+pub view WayOut(answers: Answers) {
+  if referral.way_out(answers) is some(sentence) { <p class="way-out">{sentence}</p> }
 }
 
 pub view Description(paragraphs: [Text]) {

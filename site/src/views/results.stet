@@ -11,20 +11,20 @@ import ../simulation/false_alarms
 import ../words/complications
 import ../words/outline
 import ../words/referral
-import ./analysis { Analysis, Description, Referral }
+import ./analysis { Analysis, Description, Referral, WayOut }
 import ./blank_table { BlankTable }
 import ./drawing { Drawing }
 import ./experiment { Experiment }
 import ./verdict { Verdict }
 
-pub view Results(design: Design) {
+pub view Results(answers: Answers, design: Design) {
   live advice = advise(design)
   live layout = false_alarms.layout(design)
 
   <Verdict design={design}/>
   match @advice {
     :analysis(plan) => <Analysis design={design} plan={plan}/>
-    :referral(obstacles) => <Referral design={design} obstacles={obstacles}/>
+    :referral(obstacles) => <Referral design={design} obstacles={obstacles} answers={answers}/>
   }
   <Takeaways design={design} advice={@advice}/>
   if @layout is some(layout) { <Experiment design={design} layout={layout}/> }
@@ -86,6 +86,7 @@ view Outline(answers: Answers, title: Str, reason: Str) {
     <p class="eyebrow">"Your analysis"</p>
     <h2>{title}</h2>
     <p>{reason}</p>
+    <WayOut answers={answers}/>
     <Description paragraphs={outline.description(answers)}/>
   </section>
 }

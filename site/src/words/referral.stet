@@ -1,8 +1,10 @@
 // Says why a design needs a statistician, and describes it for them.
 import ../rules/advice { Advice, Obstacle, max_occasions, min_clusters }
+import ../rules/answers { Answers }
 import ../rules/design { Design, Factor, Scale }
 import ../rules/nesting { Nesting }
 import ../rules/nouns { Noun, capitalized, listed, paragraph }
+import ../rules/setting { may_be_only_the_setting }
 import ./complications
 import ./guidance
 import ./summary { held_by_each, unit_noun }
@@ -34,6 +36,13 @@ fn unreplicated(design: Design) -> Text {
 
 fn too_few(subject: Str, noun: Noun) -> Text {
   "{subject} has fewer than two {noun.many}, so its effect can’t be told from the quirks of one {noun.one}. More {noun.many} would mend that, and more measurements of the same ones wouldn’t."
+}
+
+// This is for the study's owner, so it's no part of the description that she sends.
+pub fn way_out(answers: Answers) -> Text? {
+  if not may_be_only_the_setting(answers) { return none }
+  place = answers.noun(0).one
+  "If the {place} is only where the study took place, remove it in question 2, and report your result as being for that {place} alone."
 }
 
 // A description that can stand by itself in an email or a lab book.
