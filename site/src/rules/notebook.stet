@@ -24,6 +24,51 @@ pub fn Notebook.open(edit self, study: Answers) {
   @current = study
 }
 
+// What's needed to undo a deletion. `older` has the studies that came after this one, including any
+// that had been deleted and might still come back.
+pub data Deletion { study: Answers, older: List<Answers> }
+
+// Deletes an earlier study, or returns none if it's no longer among them. `undoable` has the
+// deletions that can still be undone, in the order that they were made.
+pub fn Notebook.delete(edit self, study: Answers, undoable: [Deletion]) -> Deletion? {
+  // Only that study goes, and the others keep their order.
+  claim identical(@current, old @current)
+  claim match (old @earlier).find(study) {
+    some(at) =>
+      @earlier == (old @earlier)[..at] + (old @earlier)[at + 1..] and result?.study == study
+    none => @earlier == old @earlier and result is none
+  }
+
+  position = try @earlier.find(study)
+  var whole = copy self
+  for deletion in reverse undoable { whole.restore(deletion) }
+  place = whole.earlier.find(study) else panic("restoring loses no study")
+  _ = @earlier.remove(position)
+  Deletion { study, older: whole.earlier[place + 1..] }
+}
+
+pub fn Notebook.restore(edit self, deletion: Deletion) {
+  // The study is back, and nothing else changes.
+  claim identical(@current, old @current)
+  claim if (old @earlier).has(deletion.study) {
+    @earlier == old @earlier
+  } else {
+    any at in 0..=(old @earlier).size {
+      @earlier == (old @earlier)[..at] + [deletion.study] + (old @earlier)[at..]
+    }
+  }
+
+  if @earlier.has(deletion.study) { return }
+
+  // Studies are only set aside at the front, so the older ones that haven't moved are at the end.
+  var place = @earlier.size
+  for other in reverse deletion.older {
+    if place > 0 and @earlier[place - 1] == other { place -= 1 }
+  }
+
+  @earlier.insert(place, deletion.study)
+}
+
 pub fn short_title(study: Answers) -> Text {
   things = "{study.levels[0].total} {study.noun(0).many}"
   "{name_or(study.outcome, "untitled")} ({things.trim()})"
