@@ -83,6 +83,17 @@ It's also proved that a referral always has a reason, and that each reason is tr
 
 A study with over 50,000 measurements is proved to get no design, and so no method, drawing or table. It's described straight from its answers, and so is a study that has a complication ticked while a question is still open (`words/outline.stet`). It's only tested that those two get a description, and that it has their totals, lists and sizes.
 
+### Earlier studies
+
+**A study of yours is lost only when you delete that very study.** Each one in **Earlier studies** has a button that deletes it, which the arrow keys reach too. The page names what it deleted, and offers Undo for 30 seconds, or until a reload. F8 goes to the newest Undo. Each deletion has its own, and they put the studies back in their places in whatever order they're pressed.
+
+It's proved (`rules/notebook.stet`) that:
+
+- Opening a study drops no other, unless that's blank or an unchanged example.
+- Deleting removes just the chosen study, and Undo adds just that one. Neither changes the open study or the order of the others.
+
+It's only tested that a study goes back to its own place, that each button is for the study beside it, and that a deletion is saved.
+
 ## What's only tested
 
 Besides what's named above:
@@ -90,7 +101,7 @@ Besides what's named above:
 - That the method is the usual one for its kind of value, and that amounts are averaged only if each mean is of the same number.
 - That the page asks, and doesn't guess, when counts don't divide evenly or a treatment isn't placed. Counts that do divide are taken to be equal unless you say otherwise.
 - That a study of ratings or of yes and no, with one treatment or none, is warned if it's too small for its test to reach p < 0.05.
-- The drawing, the table, the rejected neighbors, saving and links, mostly by reading them back from the page. It's proved that opening a study drops no other from the notebook, unless that's blank or an unchanged example.
+- The drawing, the table, the rejected neighbors, saving and links, mostly by reading them back from the page.
 - The simulation, against an F table and a separately computed rate. It uses normal values and a pooled t test or ANOVA, whatever method was advised, and is shown for up to 40 clusters and 600 measurements.
 - The text of some of the R scripts. **None has been run in R,** and no statistician has reviewed the advice.
 

@@ -28,6 +28,8 @@ h2, h3 { font-family: var(--font-heading) }
 .masthead { display: flex; flex-wrap: wrap; gap: 1rem; align-items: start; justify-content: space-between; padding: 1.75rem 0 1.25rem }
 .masthead h1 { font-size: clamp(1.9rem, 5vw, 2.6rem); line-height: 1.1; letter-spacing: -0.015em }
 .masthead hgroup p { margin-top: 0.4rem; font-size: 1rem }
+.earlier-study { display: grid; grid-template-columns: minmax(0, 1fr) auto }
+.earlier-study button { white-space: normal }
 
 .examples { display: flex; flex: 1 0 100%; min-width: 0; gap: 0.4rem; align-items: center; overflow-x: auto; padding: 3px 0; white-space: nowrap }
 .examples > * { flex: none }

@@ -7,7 +7,7 @@ import widgets/tooltips
 import ./rules/answers { Answers }
 import ./rules/counts { Gap }
 import ./rules/examples { Example }
-import ./rules/notebook { Notebook }
+import ./rules/notebook { Deletion, Notebook }
 import ./rules/reconstruct
 import ./views/masthead { Masthead }
 import ./views/questions { Questions }
@@ -47,6 +47,23 @@ fn open_study(study: Answers) {
   @answers = study
 }
 
+// The deletions whose Undo is still on offer, in the order that they were made.
+var undoable: List<Deletion> = []
+
+action delete_study(study: Answers) {
+  overlap if running
+
+  others = @undoable
+  deletion = @saved.change(it => it.delete(study, others)) else return
+  @undoable.push(deletion)
+  notice = "Deleted “{notebook.short_title(study)}”."
+  if await toasts.show_with_button(notice, "Undo", duration: 30s) {
+    @saved.change(it => it.restore(deletion))
+  }
+
+  @undoable.retain(other => other != deletion)
+}
+
 task open_shared_link {
   restart on router.fragment()
 
@@ -63,7 +80,7 @@ task open_shared_link {
 
 view Page() {
   <div class="page">
-    <Masthead answers={@answers} earlier={@saved.value.earlier} on.open={open_study(value)}/>
+    <Masthead answers={@answers} earlier={@saved.value.earlier} on.open={open_study(value)} on.delete={delete_study(value)}/>
     <main class="workbench">
       <div class="asking">
         <Questions answers={edit @answers} gap={@gap}/>

@@ -7,7 +7,7 @@ import ../rules/examples { Example }
 import ../rules/notebook
 import ./copying
 
-pub view Masthead(answers: Answers, earlier: [Answers], on.open: Answers) {
+pub view Masthead(answers: Answers, earlier: [Answers], on.open: Answers, on.delete: Answers) {
   fn copy_link() {
     page = "{window.origin}{window.location.pathname}"
     copying.copy_text("{page}#{notebook.to_fragment(answers)}", "A link to this study is copied.")
@@ -16,6 +16,12 @@ pub view Masthead(answers: Answers, earlier: [Answers], on.open: Answers) {
   fn start() {
     on.open(Answers {})
     Window.focus("outcome")
+  }
+
+  fn delete(study: Answers) {
+    // The menu's button goes with the last study, so it can't have the focus back.
+    if earlier.size == 1 { Window.focus("copy-link") }
+    on.delete(study)
   }
 
   <header class="masthead">
@@ -29,12 +35,18 @@ pub view Masthead(answers: Answers, earlier: [Answers], on.open: Answers) {
       <button class="primary" on.click={start()}>
         <Icon name={icons.pencil}/>"Describe a new study"
       </button>
-      <button class="ghost" on.click={copy_link()}><Icon name={icons.link}/>"Copy link"</button>
+      <button id="copy-link" class="ghost" on.click={copy_link()}><Icon name={icons.link}/>"Copy link"</button>
       if not earlier.is_empty() {
         <menus.Menu class="ghost">
           view label() { <Icon name={icons.history}/>"Earlier studies" }
           for position, study in earlier key position {
-            <menus.MenuItem on.click={on.open(study)}>{notebook.short_title(study)}</menus.MenuItem>
+            title = notebook.short_title(study)
+            <div class="earlier-study" role="none">
+              <menus.MenuItem on.click={on.open(study)}>{title}</menus.MenuItem>
+              <menus.MenuItem aria-label="Delete {title}" on.click={delete(study)}>
+                <Icon name={icons.trash}/>
+              </menus.MenuItem>
+            </div>
           }
         </menus.Menu>
       }
