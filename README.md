@@ -60,6 +60,8 @@ What each method assumes is written by hand in `rules/methods.stet`, and the pro
 
 ### The table and the script
 
+**The script reads each column as what the table says it is, and runs the method that the page names.** Things, times, groups and categories are factors, and the other columns are numbers. All of this section is only tested, and without R: `outputs/r_reading.tests` works out what the script's opening lines make of a filled-in table, `outputs/r_methods.tests` has the calls for each of the 32 methods, and `outputs/data_sheet.tests` has the form in which each value has to be asked for.
+
 **Groups with different names stay different groups in R,** and so do an outcome's categories, since the script reads them as text. Names that are numbers come in order of size, as weeks 1 to 12 and doses 0, 5 and 10 do, and any others follow alphabetically. The script stops if a column of numbers has a word in it.
 
 **A spreadsheet may itself change such names** when it opens the table: 1.10 can become 1.1, 01 can become 1, and 3-4 a date. The script can't tell, and would merge two groups that now have one name. Import those columns as text, or use names such as "line 1.10".
@@ -103,7 +105,7 @@ Besides what's named above:
 - That a study of ratings or of yes and no, with one treatment or none, is warned if it's too small for its test to reach p < 0.05.
 - The drawing, the table, the rejected neighbors, saving and links, mostly by reading them back from the page.
 - The simulation, against an F table and a separately computed rate. It uses normal values and a pooled t test or ANOVA, whatever method was advised, and is shown for up to 40 clusters and 600 measurements.
-- The text of some of the R scripts. **None has been run in R,** and no statistician has reviewed the advice.
+- The R scripts, by their text. **None has been run in R,** and no statistician has reviewed the advice.
 
 `rules/fieldwork.tests` makes up 1,000 studies row by row, with lists and unequal groups, up to four levels, three treatments and six groups, and up to 13 occasions. The sample sizes, the table and the description are compared with those rows, and each script's columns are tried on its table. `rules/edits.tests` makes 1,000 runs of 40 steps beside its own notes of what was said, and `controls.tests` makes eight of them on the page.
 

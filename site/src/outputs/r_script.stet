@@ -52,7 +52,7 @@ pub fn r_script(design: Design, plan: Plan) -> Text {
 
 // The numbers are read as text too, since read.csv refuses a "numeric" cell that's in quotes, as
 // each one is in a row for a group such as +N. `study` is only made once every column has been
-// converted, so there's nothing to fit if R is told to go on after an error.
+// converted, so text is never fitted, even if R is told to go on after an error.
 fn reading(design: Design) -> Text {
   var labels = List<Text>(), numbers = List<Text>()
   for found in data_sheet.columns(design) {
