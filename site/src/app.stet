@@ -80,7 +80,12 @@ task open_shared_link {
 
 view Page() {
   <div class="page">
-    <Masthead answers={@answers} earlier={@saved.value.earlier} on.open={open_study(value)} on.delete={delete_study(value)}/>
+    <Masthead
+      answers={@answers}
+      earlier={@saved.value.earlier}
+      on.open={open_study(value)}
+      on.delete={delete_study(value)}
+    />
     <main class="workbench">
       <div class="asking">
         <Questions answers={edit @answers} gap={@gap}/>

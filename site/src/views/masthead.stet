@@ -35,7 +35,9 @@ pub view Masthead(answers: Answers, earlier: [Answers], on.open: Answers, on.del
       <button class="primary" on.click={start()}>
         <Icon name={icons.pencil}/>"Describe a new study"
       </button>
-      <button id="copy-link" class="ghost" on.click={copy_link()}><Icon name={icons.link}/>"Copy link"</button>
+      <button id="copy-link" class="ghost" on.click={copy_link()}>
+        <Icon name={icons.link}/>"Copy link"
+      </button>
       if not earlier.is_empty() {
         <menus.Menu class="ghost">
           view label() { <Icon name={icons.history}/>"Earlier studies" }
