@@ -66,6 +66,30 @@ What each method assumes is written by hand in `rules/methods.stet`, and the pro
 
 **A spreadsheet may itself change such names** when it opens the table: 1.10 can become 1.1, 01 can become 1, and 3-4 a date. The script can't tell, and would merge two groups that now have one name. Import those columns as text, or use names such as "line 1.10".
 
+### The filled-in table
+
+Any study that has a table can take it back, as a UTF-8 file or pasted text, with commas or tabs. Columns go by their exact names, and rows may come in any order. Other columns, empty lines and spaces around a cell are ignored.
+
+**A result comes only from a table that fits the study as it's now described, whatever the order of its rows.** A table that lacks or repeats one of the study's columns is refused, and so is one with a wrong line. The page counts the wrong lines, explains the first ten, and repairs nothing. Lines are numbered as a spreadsheet's rows are, with the header as line 1, so an empty line counts and a line break inside a cell doesn't. A line is wrong if:
+
+- its ready-filled cells match no row of the blank table, or an earlier line was for the same row;
+- a value isn't what its instruction asks for. A count or a time can't be negative, and "NA" isn't a number. A number such as age has to agree with its unit's earlier lines. An order is from 1 to the number of turns, is the same throughout a turn, and differs between one person's turns. Any text is a category, since "Aa" and "aa" may be two;
+- it has more cells than the header, and a comma may have split one of its numbers, as in 12,5.
+
+**Data never change an assigned sample size.** A measurement is missing if its row is left out, or its outcome, its event or a number such as age is empty. The page counts them, and puts the number of units with data beside each sample size and in the description. If a group has fewer than two units with data, or a paired t test has fewer than two pairs, the study is referred. Times count as groups only if they're all that is compared.
+
+**Her data are never saved, or put in a link.** They go when she removes them, reloads or opens another study, in this tab or another. When an answer changes, they're checked again.
+
+### The result
+
+The page works out Welch's t test, the paired t test, Welch's one-way ANOVA, the blocked ANOVA, and Fisher's exact test of two groups. Any other method is left to the script, and so is a blocked ANOVA with a partly filled block. **No simpler test stands in, and a referred study never gets a p value.**
+
+**A tray or person counts once at most in each group, however many rows it has.** Its value is the mean of the measurements that are there, and the page warns if such means rest on unequal numbers. A paired t test uses the complete pairs, and names the others. A block with no data at all is left out and named too.
+
+A difference is the second group minus the first, in the page's order. R takes the first minus the second, in its own order, so the script's sign may differ.
+
+There's no p value if too little varies: neither group of Welch's t test, any one group of Welch's ANOVA, the differences within pairs or blocks, or the answers in Fisher's test. Variation as small as the computer's rounding counts as none.
+
 ### Referrals
 
 **Unsupported designs are referred to a statistician with a description.** It's proved (`rules/advice.stet`, `rules/grounds.stet`) that no method is advised if:
