@@ -1,0 +1,76 @@
+// Splits a filled-in table into lines, and picks the study's columns out of each.
+import csv
+import unicode
+import ../outputs/data_sheet { Column }
+
+// `cells` has one for each of the study's columns, in the blank table's order. `is_split` says that
+// the line has too many cells, and a comma in a number may be why.
+pub data Line { number: Int, cells: List<Text>, is_split: Bool = false }
+
+pub type Unreadable =
+  | columns(lacking: List<Text>, repeated: List<Text>)
+  | syntax(line: Int, kind: csv.ErrorKind)
+
+// A table as it was typed. `rows` starts at the header, and keeps the empty ones after it, which
+// count in the numbering. `error` is why the row after the last one couldn't be read.
+type Sheet { separator: csv.Separator, rows: List<List<Text>> = [], error: csv.ErrorKind? = none }
+
+pub fn read_lines(text: Str, columns: [Column]) -> List<Line> {
+  names = columns.map(column => column.name)
+  sheet = sheet_for(text.strip_prefix("\u{feff}") else text, names)
+  if sheet.error is some(kind) { fail Unreadable.syntax(sheet.rows.size + 1, kind) }
+
+  lacking = names.filter(name => sheet.times_named(name) == 0)
+  repeated = names.filter(name => sheet.times_named(name) > 1)
+  if not lacking.is_empty() or not repeated.is_empty() {
+    fail Unreadable.columns(lacking, repeated)
+  }
+
+  header = sheet.rows[0]
+  places = names.filter_map(name => header.find(name))
+  to_fill = columns.filter(it => it.instruction is not none).filter_map(it => header.find(it.name))
+  var lines = List<Line>()
+  for at in 1..sheet.rows.size {
+    row = sheet.rows[at]
+    cells: List<Text> = places.map(place => if place < row.size { row[place] } else { "" })
+    if are_empty(cells) { continue }
+    is_split = sheet.separator == ','
+      and row.size > header.size
+      and to_fill.any(place => row[place..place + 2].all(cell => cell.to_float() is not none))
+    lines.push(Line { number: at + 1, cells, is_split })
+  }
+
+  lines
+}
+
+fn are_empty(cells: [Text]) -> Bool { cells.all(cell => cell.is_empty()) }
+
+fn Sheet.times_named(self, name: Str) -> Size {
+  header = @rows.first() else return 0
+  header.count(heading => heading == name)
+}
+
+fn Sheet.found(self, names: [Text]) -> Size { names.count(name => @times_named(name) > 0) }
+
+// Splits at commas or at tabs, whichever finds more of the columns.
+fn sheet_for(text: Str, names: [Text]) -> Sheet {
+  by_commas = split(text, ',', :allow_stray)
+  if by_commas.found(names) == names.size { return by_commas }
+
+  // A spreadsheet copies a note's ditto mark as it is, which would seem to quote the next lines.
+  var by_tabs = split(text, '\t', :allow_stray)
+  has_swallowed_lines = by_tabs.rows.any(row => row.any(cell => cell.has('\t') and cell.has('\n')))
+  if has_swallowed_lines or by_tabs.error is not none { by_tabs = split(text, '\t', :off) }
+  if by_tabs.found(names) > by_commas.found(names) { by_tabs } else { by_commas }
+}
+
+fn split(text: Str, separator: csv.Separator, quotes: csv.QuoteMode) -> Sheet {
+  strict = csv.repair(text, separator, csv.Leniency { quotes, trim_around_quotes: true })
+  var reader = csv.reader_with_blank_lines(strict, separator), sheet = Sheet { separator }
+  loop {
+    has_row = reader.next() catch error { return Sheet { ..sheet, error: error.kind } }
+    if not has_row { return sheet }
+    cells = reader.row.map(cell => Text(unicode.trim(cell)))
+    if not (sheet.rows.is_empty() and are_empty(cells)) { sheet.rows.push(cells) }
+  }
+}
