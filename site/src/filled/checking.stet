@@ -1,0 +1,155 @@
+// Checks a filled-in table against the study's blank one, and puts its values in that order.
+import csv
+import ../outputs/data_sheet { Column, Source }
+import ../rules/design { Design, Scale }
+import ./lines { Line }
+
+pub type Value = missing | category | number(F64)
+
+// A `column` is a position in the blank table, and `earlier` is the number of another line.
+pub type Fault =
+  | no_such_row
+  | repeated_row(earlier: Int)
+  | split_number
+  | bad_value(column: Size)
+  | disagrees(column: Size, earlier: Int)
+  | shared_order(earlier: Int)
+
+pub data WrongLine { line: Line, fault: Fault }
+
+// An accepted table has a value for each row of the blank one.
+pub type Checked = accepted(List<Value>) | refused(List<WrongLine>)
+
+pub fn check(design: Design, lines: [Line]) -> Checked {
+  columns = data_sheet.columns(design)
+  rows = rows_by_labels(design, columns)
+  var values = List.filled(design.nesting.measurements(), Value.missing)
+  var line_for = Map<Size, Int>(), stated = Stated {}, wrong = List<WrongLine>()
+  for line in lines {
+    row = rows.get(labels(columns, line)) else {
+      wrong.push(WrongLine { line, fault: :no_such_row })
+      continue
+    }
+
+    if line_for.get(row) is some(earlier) {
+      wrong.push(WrongLine { line, fault: :repeated_row(earlier) })
+      continue
+    }
+
+    line_for[row] = line.number
+    values[row] = value_of(design, columns, line)
+    if (fault_in(design, columns, line) else stated.add(design, columns, line, row))
+        is some(fault) {
+      wrong.push(WrongLine { line, fault })
+    }
+  }
+
+  if wrong.is_empty() { :accepted(values) } else { :refused(wrong) }
+}
+
+fn rows_by_labels(design: Design, columns: [Column]) -> Map<List<Text>, Size> {
+  var rows = Map<List<Text>, Size>()
+  for row in 0..design.nesting.measurements() { rows[blank_labels(design, columns, row)] = row }
+  rows
+}
+
+// The blank table's row, which is empty under the columns that are left to fill in.
+fn blank_labels(design: Design, columns: [Column], row: Size) -> List<Text> {
+  columns.map(column => data_sheet.cell(design, row, column.source))
+}
+
+// The download puts a ' before a name such as +N, which some spreadsheets keep and others drop.
+fn labels(columns: [Column], line: Line) -> List<Text> {
+  List.filled_by(columns.size, at => {
+    if columns[at].instruction is none { csv.unescape_formula(line.cells[at]) } else { "" }
+  })
+}
+
+fn value_of(design: Design, columns: [Column], line: Line) -> Value {
+  var value = Value.missing
+  for at, column in columns {
+    if column.instruction is none or column.source == :order { continue }
+    if line.cells[at].is_empty() { return :missing }
+    if column.source != :outcome { continue }
+    if design.outcome.scale == :category {
+      value = :category
+    } else if line.cells[at].to_float() is some(number) {
+      value = :number(number)
+    }
+  }
+
+  value
+}
+
+fn fault_in(design: Design, columns: [Column], line: Line) -> Fault? {
+  if line.is_split { return :split_number }
+  for at, column in columns {
+    if not is_as_asked(design, column.source, line.cells[at]) { return :bad_value(at) }
+  }
+
+  none
+}
+
+fn is_as_asked(design: Design, source: Source, cell: Str) -> Bool {
+  if cell.is_empty() or data_sheet.holds_labels(design, source) { return true }
+  number = cell.to_float() else return false
+  match source {
+    :outcome => is_on_scale(design.outcome.scale, number)
+    :event => is_on_scale(:yes_no, number)
+    :order => number == number.floor() and 1.0 <= number <= F64(turn_count(design))
+    :tier(_) | :factor(_) => true
+  }
+}
+
+fn is_on_scale(scale: Scale, number: F64) -> Bool {
+  match scale {
+    :count => number >= 0.0 and number == number.floor()
+    :yes_no => number == 0.0 or number == 1.0
+    :time_to_event => number >= 0.0
+    :amount | :rating | :category => true
+  }
+}
+
+pub fn turn_tier(design: Design) -> Size {
+  design.nesting.tiers.find_where(tier => tier.kind == :turns)
+    else panic("only a study with turns has an order")
+}
+
+pub fn turn_count(design: Design) -> Size {
+  tier = turn_tier(design)
+  design.nesting.size_of(tier) / design.nesting.parent_count(tier)
+}
+
+// What the lines so far have said of whole units, and the first line to say it. `numbers` goes by
+// column and unit, and `turns` has the turn that each person took at each place in the order.
+type Stated {
+  numbers: Map<(Size, Size), (F64, Int)> = Map(),
+  turns: Map<(Size, u64), (Size, Int)> = Map(),
+}
+
+fn Stated.add(edit self, design: Design, columns: [Column], line: Line, row: Size) -> Fault? {
+  nesting = design.nesting
+  for at, column in columns {
+    tier = shared_within(design, column.source) else continue
+    number = line.cells[at].to_float() else continue
+    unit = nesting.ancestor(nesting.innermost(), row, tier)
+    (first, earlier) = @numbers.get_or_insert((at, unit), (number, line.number))
+    if first != number { return :disagrees(at, earlier) }
+    if column.source == :order {
+      place = (nesting.tiers[tier].parents[unit], number.bits())
+      (turn, taken_on) = @turns.get_or_insert(place, (unit, line.number))
+      if turn != unit { return :shared_order(taken_on) }
+    }
+  }
+
+  none
+}
+
+// The tier whose units each have one number under this column, if there's such a tier.
+pub fn shared_within(design: Design, source: Source) -> Size? {
+  match source {
+    :order => turn_tier(design)
+    :factor(index) if not design.factors[index].has_groups() => design.factors[index].tier
+    else => none
+  }
+}

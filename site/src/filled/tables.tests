@@ -1,0 +1,76 @@
+// Studies and filled-in tables for other tests to share.
+import csv
+import ../outputs/data_sheet
+import ../rules/answers { Answers, Treatment }
+import ../rules/examples { Example, level }
+import ../rules/reconstruct { reconstruct }
+
+// A table's rows, the first of which is its header.
+pub data Table { rows: List<List<Text>> }
+
+// The study's download, with these outcomes going down it. A "-" leaves one empty.
+pub fn filled(study: Answers, outcomes: Str) -> Table {
+  design = reconstruct(study)
+  var table = Table { rows: csv.rows(data_sheet.to_csv(design), ',') }
+  columns = data_sheet.columns(design)
+  outcome = columns.first_where(it => it.source == :outcome) else panic("every table has one")
+  table.fill(outcome.name, outcomes)
+  table
+}
+
+pub fn Table.fill(edit self, heading: Str, values: Str) {
+  for at, value in values.words().list() {
+    @set(at + 2, heading, if value == "-" { "" } else { value })
+  }
+}
+
+pub fn Table.set(edit self, line: Int, heading: Str, value: Str) {
+  column = @rows[0].find(heading) else panic("the table has no such column")
+  @rows[line - 1][column] = value
+}
+
+pub fn Table.text(self, separator: csv.Separator = ',') -> Text {
+  var writer = csv.Writer.for_programs(separator)
+  for row in @rows { writer.write_row(row) }
+  writer.take_text()
+}
+
+pub fn numbers_up_to(last: Int) -> Text { List.filled_by(last, at => "{at + 1}").join(" ") }
+
+// Each plant's five leaves are spread evenly about its mean.
+pub fn leaves() -> Table {
+  areas = [19, 21, 23, 25, 26, 28, 32, 34].flat_map(mean => List.filled_by(5, at => mean + at - 2))
+  filled(Example.leaves.answers(), areas.map(area => "{area}").join(" "))
+}
+
+pub fn coffee() -> Table {
+  decaf = "310 295 342 288 305 330 299 315 360 280 325 400"
+  filled(Example.coffee.answers(), "{decaf} 298 290 325 291 290 322 301 300 341 275 318 -")
+}
+
+pub fn trial() -> Table {
+  filled(Example.trial.answers(), "1 ".repeat(12) + "0 ".repeat(18) + "1 ".repeat(21) + "0 ".repeat(9))
+}
+
+pub fn pots_study() -> Answers {
+  Answers {
+    ..Example.field.answers(),
+    outcome: "height",
+    levels: [level(12, "pots")],
+    treatments: [Treatment { name: "line", groups: ["1.1", "1.10", "1.2"] }],
+  }
+}
+
+pub fn pots() -> Table { filled(pots_study(), "10 12 11 13 14 17 15 18 11 15 12 16") }
+
+pub fn blocks_study() -> Answers {
+  Answers {
+    ..Example.field.answers(),
+    levels: [level(6, "blocks"), level(18, "plots")],
+    treatments: [Treatment { name: "variety", groups: ["a", "b", "c"], level: 1 }],
+  }
+}
+
+pub fn blocks() -> Table {
+  filled(blocks_study(), "20 22 21  24 25 27  18 21 19  27 27 30  22 25 22  21 24 25")
+}
