@@ -74,7 +74,7 @@ h2, h3 { font-family: var(--font-heading) }
 .blank-table td { height: auto; padding-block: 0.3rem }
 .blank-table td.to-fill { border-left: 1px solid var(--border); background: var(--warning-soft) }
 
-.step:focus { outline: none }
+.your-data:focus, .step:focus { outline: none }
 .unfinished h2 { font-size: 1.4rem }
 .blank-bench { padding: 5rem 1rem; border: 2px dashed var(--border); border-radius: 10px; color: var(--muted-foreground); text-align: center }
 
@@ -140,6 +140,6 @@ h2, h3 { font-family: var(--font-heading) }
 
 /* A printout is a report to take to a supervisor or a statistician. */
 @media print {
-  .asking, .actions, .examples, .experiment, .results button { display: none }
+  .asking, .actions, .examples, .experiment, .loader, .results button { display: none }
   .sheet { break-inside: avoid }
 }

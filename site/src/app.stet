@@ -9,6 +9,7 @@ import ./rules/counts { Gap }
 import ./rules/examples { Example }
 import ./rules/notebook { Deletion, Notebook }
 import ./rules/reconstruct
+import ./views/loading
 import ./views/masthead { Masthead }
 import ./views/questions { Questions }
 import ./views/results { NoDesign, Results }
@@ -39,6 +40,7 @@ task save {
 
 fn open_study(study: Answers) {
   latest = @answers
+  if study != latest { loading.forget() }
   @saved.change(it => {
     it.current = copy latest
     it.open(study)
@@ -101,7 +103,7 @@ view Page() {
           :unfinished(open) => <NoDesign answers={@answers} gap={open}/>
         }
         <p class="hint">
-          "This page sees your design and not your data, so its advice is only as good as your answers. Nothing that you type is sent anywhere."
+          "This page’s advice comes from your design and not your data, so it’s only as good as your answers. Nothing that you type or load is sent anywhere."
         </p>
       </div>
     </main>

@@ -1,5 +1,19 @@
 // Ways to read the page, for other tests to share.
-import test_tabs { BrowserTab, css }
+import test_tabs { BrowserTab, css, open_tab }
+import ./rules/answers { Answers }
+import ./rules/notebook
+
+pub fn open_study(study: Answers) -> BrowserTab { open_tab("/#{notebook.to_fragment(study)}") }
+
+pub fn paste_table(tab: BrowserTab, text: Str) {
+  tab.paste("Paste your table", text)
+  tab.click("Load what’s pasted")
+}
+
+pub fn choose_table(tab: BrowserTab, contents: [u8]) {
+  tab.add_file("study.csv", "text/csv", contents)
+  tab.type("Choose a file", "study.csv")
+}
 
 pub fn sizes(tab: BrowserTab) -> List<Text> { tab.texts(css(".sizes dd")) }
 

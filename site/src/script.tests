@@ -1,15 +1,12 @@
 // The R script and the table that it reads, as the page shows them.
 import csv
-import test_tabs { BrowserTab, css, open_tab }
+import test_tabs { BrowserTab, css }
 import ./app
-import ./reading { sizes }
+import ./reading { open_study, sizes }
 import ./rules/answers { Answers, Treatment }
 import ./rules/examples { Example, level }
-import ./rules/notebook
 
 with test_tabs
-
-fn open_study(study: Answers) -> BrowserTab { open_tab("/#{notebook.to_fragment(study)}") }
 
 fn expect_in_script(tab: BrowserTab, code: Str) {
   tab.click("R script")

@@ -2,7 +2,7 @@
 import csv
 import ../outputs/data_sheet { Column, Source }
 import ../rules/design { Design, Scale }
-import ./lines { Line }
+import ./lines { Line, Unreadable, read_lines }
 
 pub type Value = missing | category | number(F64)
 
@@ -18,9 +18,14 @@ pub type Fault =
 pub data WrongLine { line: Line, fault: Fault }
 
 // An accepted table has a value for each row of the blank one.
-pub type Checked = accepted(List<Value>) | refused(List<WrongLine>)
+pub type Checked = accepted(List<Value>) | refused(List<WrongLine>) | unreadable(Unreadable)
 
-pub fn check(design: Design, lines: [Line]) -> Checked {
+pub fn check_table(design: Design, text: Str) -> Checked {
+  found = read_lines(text, data_sheet.columns(design)) catch why { return :unreadable(why) }
+  check_lines(design, found)
+}
+
+fn check_lines(design: Design, lines: [Line]) -> Checked {
   columns = data_sheet.columns(design)
   rows = rows_by_labels(design, columns)
   var values = List.filled(design.nesting.measurements(), Value.missing)

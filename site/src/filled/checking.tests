@@ -7,13 +7,15 @@ import ../rules/studies { simple }
 import ./tables { Table, filled, numbers_up_to }
 
 fn checked(study: Answers, table: Table) -> Checked {
-  design = reconstruct(study)
-  check(design, lines.read_lines(table.text(), data_sheet.columns(design)))
+  check_table(reconstruct(study), table.text())
 }
 
 fn faults(study: Answers, table: Table) -> List<(Int, Fault)> {
-  :refused(wrong) = checked(study, table) else return []
-  wrong.map(it => (it.line.number, it.fault))
+  match checked(study, table) {
+    :accepted(_) => []
+    :refused(wrong) => wrong.map(it => (it.line.number, it.fault))
+    :unreadable(_) => panic("these tables have their columns")
+  }
 }
 
 test "a mistyped group or a second line for a row is wrong, even if the first was too" {

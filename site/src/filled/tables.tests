@@ -49,7 +49,10 @@ pub fn coffee() -> Table {
 }
 
 pub fn trial() -> Table {
-  filled(Example.trial.answers(), "1 ".repeat(12) + "0 ".repeat(18) + "1 ".repeat(21) + "0 ".repeat(9))
+  filled(
+    Example.trial.answers(),
+    "1 ".repeat(12) + "0 ".repeat(18) + "1 ".repeat(21) + "0 ".repeat(9),
+  )
 }
 
 pub fn pots_study() -> Answers {

@@ -1,6 +1,7 @@
 // Everything that the page works out from the answers.
 import extra/code_view
 import widgets/tabs
+import ../filled/checking { Checked, Value, check_table }
 import ../outputs/r_script { r_script }
 import ../rules/advice { Advice, advise }
 import ../rules/answers { Answers }
@@ -15,18 +16,23 @@ import ./analysis { Analysis, Description, Referral, WayOut }
 import ./blank_table { BlankTable }
 import ./drawing { Drawing }
 import ./experiment { Experiment }
+import ./loading
 import ./verdict { Verdict }
+import ./your_data { YourData }
 
 pub view Results(answers: Answers, design: Design) {
   live advice = advise(design)
   live layout = false_alarms.layout(design)
+  live checked: Checked? = loading.loaded?.text.map(text => check_table(design, text))
+  live values: List<Value>? = if @checked is some(:accepted(found)) { found } else { none }
 
-  <Verdict design={design}/>
+  <Verdict design={design} values={@values}/>
   match @advice {
     :analysis(plan) => <Analysis design={design} plan={plan}/>
     :referral(obstacles) => <Referral design={design} obstacles={obstacles} answers={answers}/>
   }
   <Takeaways design={design} advice={@advice}/>
+  <YourData design={design} checked={@checked}/>
   if @layout is some(layout) { <Experiment design={design} layout={layout}/> }
 }
 
@@ -78,6 +84,12 @@ pub view NoDesign(answers: Answers, gap: Gap) {
       />
     }
     <Unfinished answers={answers} gap={gap}/>
+  }
+  if loading.loaded is not none {
+    <div class="row waiting-data">
+      <p class="muted">"Your data will be checked again once the study has a table."</p>
+      <button class="end" on.click={loading.forget()}>"Remove the data"</button>
+    </div>
   }
 }
 

@@ -11,6 +11,7 @@ dl { display: flex; flex: 1 1 16rem; flex-wrap: wrap; gap: 0.6rem 2rem; margin: 
 dl > div { display: block }
 dt { display: flex; gap: 0.4rem; align-items: center; color: var(--foreground) }
 dd { margin: 0; color: var(--hue); font: 600 1.5rem var(--font-heading) }
+.with-data { color: var(--foreground); font: 0.9rem var(--font-sans) }
 
 @media (max-width: 30rem) {
   .ladder { column-gap: 0.9rem }
