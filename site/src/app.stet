@@ -29,7 +29,14 @@ var answers: Answers = @saved.value.current
 live progress = reconstruct.progress(@answers)
 live gap: Gap? = if @progress is :unfinished(open) { open } else { none }
 
-fn load() { @answers = @saved.value.current }
+// A filled-in table is for the study that was open after this many switches.
+var switches = @saved.value.switches
+
+fn load() {
+  @answers = @saved.value.current
+  if @switches != @saved.value.switches { loading.forget() }
+  @switches = @saved.value.switches
+}
 
 task save {
   restart on @answers
@@ -47,6 +54,7 @@ fn open_study(study: Answers) {
   })
 
   @answers = study
+  @switches = @saved.value.switches
 }
 
 // The deletions whose Undo is still on offer, in the order that they were made.

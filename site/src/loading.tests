@@ -129,3 +129,36 @@ test "the data and anything half pasted go when another study is opened, even on
   tab.click("Leaves in trays")
   expect summary(tab).is_empty() and tab.value("Paste your table") == ""
 }
+
+test "an answer that's changed in a second tab keeps the data, and a study that's opened there doesn't" {
+  (first, second) = (open_tab("/"), open_tab("/"))
+  first.click("Simple trial")
+  paste_table(first, tables.trial().text())
+  expect summary(second).is_empty()
+  second.type("Number at level 1", "62")
+  expect summary(first) == ["It has 1 wrong line. The header is line 1."]
+  second.click("Simple trial")
+  expect first.value("Number at level 1") == "60" and summary(first).is_empty()
+}
+
+fn everything_kept(tab: BrowserTab) -> List<Text> {
+  tab.click("Copy link")
+  var kept: List<Text> = [tab.address(), tab.copied() else panic("it was copied")]
+  for area in [test_tabs.TabStorageArea.local, :session] {
+    for key in tab.stored_keys(area) { kept.push("{key}: {tab.stored(area, key) else ""}") }
+  }
+
+  kept
+}
+
+test "the data are in no link and no storage, and go on a reload" {
+  tab = open_tab("/")
+  tab.type("What you measured", "Leaf area")
+  before = everything_kept(tab)
+  paste_table(tab, tables.leaves().text())
+  tab.type("Paste your table", "tray,plant")
+  expect summary(tab).size == 1 and everything_kept(tab) == before
+  tab.reload()
+  expect tab.value("What you measured") == "Leaf area" and everything_kept(tab) == before
+  expect summary(tab).is_empty() and tab.value("Paste your table") == ""
+}

@@ -4,8 +4,9 @@ import json { Json }
 import ./answers { Answers, name_or }
 import ./examples { Example }
 
-// `earlier` has the studies that were set aside to open another, newest first.
-pub data Notebook { current: Answers, earlier: List<Answers> = [] }
+// `earlier` has the studies that were set aside to open another, newest first. `switches` counts
+// the times that another was opened, by which a second tab tells that from a changed answer.
+pub data Notebook { current: Answers, earlier: List<Answers> = [], switches: Int = 0 }
 pub Notebook is Json { is_saved = true }
 
 // Opens a study. The one that was open is set aside if it has any of the person's own work.
@@ -18,6 +19,9 @@ pub fn Notebook.open(edit self, study: Answers) {
     or old @current == Answers {}
     or Example.all.any(example => example.answers() == old @current)
 
+  claim (@switches == old @switches) == (study == old @current)
+
+  if study != @current { @switches += 1 }
   is_own = @current != Answers {} and Example.all.all(example => example.answers() != @current)
   @earlier.retain(other => other != study)
   if is_own and @current != study and not @earlier.has(@current) { @earlier.insert(0, @current) }
