@@ -21,3 +21,8 @@ pub fn expect_only_request(tab: BrowserTab, request: Str) {
   expect tab.texts(css(".request")) == [request]
   expect tab.count(css(".sizes, .advice, .takeaways")) == 0
 }
+
+pub fn expect_no_p_value(tab: BrowserTab) {
+  shown = tab.texts(css(".your-data, .findings")).join(" ")
+  expect not shown.contains("p =") and not shown.contains("p <")
+}

@@ -70,3 +70,16 @@ fn is_thin(design: Design, values: [Value], factor: Factor) -> Bool {
 
   false
 }
+
+// How many measurements each unit of a tier has, leaving out those that have none.
+pub fn measurements_in_each(design: Design, values: [Value], tier: Size) -> List<Int> {
+  nesting = design.nesting
+  var counts = List.filled(nesting.size_of(tier), 0)
+  for row, value in values {
+    if value != :missing {
+      counts[nesting.ancestor(nesting.innermost(), row, tier)] += 1
+    }
+  }
+
+  counts.filter(count => count > 0)
+}

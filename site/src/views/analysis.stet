@@ -41,7 +41,12 @@ view Neighbors(design: Design, plan: Plan) {
   </dl>
 }
 
-pub view Referral(design: Design, obstacles: List<Obstacle>, answers: Answers) {
+pub view Referral(
+  design: Design,
+  obstacles: List<Obstacle>,
+  answers: Answers,
+  description: [Text],
+) {
   <section class="sheet advice referral" aria-label="Your analysis">
     <p class="eyebrow">"Your analysis"</p>
     <h2>"Take this one to a statistician"</h2>
@@ -52,7 +57,7 @@ pub view Referral(design: Design, obstacles: List<Obstacle>, answers: Answers) {
     />
     <WayOut answers={answers}/>
     <h3>"What to send them"</h3>
-    <Description paragraphs={referral.description(design, :referral(obstacles))}/>
+    <Description paragraphs={description}/>
   </section>
 }
 

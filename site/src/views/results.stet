@@ -2,6 +2,7 @@
 import extra/code_view
 import widgets/tabs
 import ../filled/checking { Checked, Value, check_table }
+import ../filled/conclusion { Conclusion, conclude }
 import ../outputs/r_script { r_script }
 import ../rules/advice { Advice, advise }
 import ../rules/answers { Answers }
@@ -12,10 +13,12 @@ import ../simulation/false_alarms
 import ../words/complications
 import ../words/outline
 import ../words/referral
+import ../words/shortfalls
 import ./analysis { Analysis, Description, Referral, WayOut }
 import ./blank_table { BlankTable }
 import ./drawing { Drawing }
 import ./experiment { Experiment }
+import ./findings { Findings }
 import ./loading
 import ./verdict { Verdict }
 import ./your_data { YourData }
@@ -25,14 +28,28 @@ pub view Results(answers: Answers, design: Design) {
   live layout = false_alarms.layout(design)
   live checked: Checked? = loading.loaded?.text.map(text => check_table(design, text))
   live values: List<Value>? = if @checked is some(:accepted(found)) { found } else { none }
+  live conclusion: Conclusion? = if @values is some(found) { conclude(design, found) } else { none }
+  live description = if @values is some(found) and @conclusion is some(reached) {
+    shortfalls.description(design, @advice, found, reached)
+  } else {
+    referral.description(design, @advice)
+  }
 
   <Verdict design={design} values={@values}/>
   match @advice {
     :analysis(plan) => <Analysis design={design} plan={plan}/>
-    :referral(obstacles) => <Referral design={design} obstacles={obstacles} answers={answers}/>
+    :referral(obstacles) => <Referral
+      design={design}
+      obstacles={obstacles}
+      answers={answers}
+      description={@description}
+    />
   }
-  <Takeaways design={design} advice={@advice}/>
+  <Takeaways design={design} advice={@advice} description={@description}/>
   <YourData design={design} checked={@checked}/>
+  if @values is some(found) and @conclusion is some(reached) {
+    <Findings design={design} values={found} conclusion={reached} description={@description}/>
+  }
   if @layout is some(layout) { <Experiment design={design} layout={layout}/> }
 }
 
@@ -42,7 +59,7 @@ table Takeaway | label: Str {
   description  | "Description"
 }
 
-view Takeaways(design: Design, advice: Advice) {
+view Takeaways(design: Design, advice: Advice, description: [Text]) {
   var chosen = Takeaway.data_table
 
   <section class="sheet takeaways" aria-label="To take with you">
@@ -61,7 +78,7 @@ view Takeaways(design: Design, advice: Advice) {
         match @chosen {
           :data_table => <BlankTable design={design}/>
           :script => <code_view.Code text={r_script(design, plan)} title="analysis.R" wrap={true}/>
-          :description => <Description paragraphs={referral.description(design, advice)}/>
+          :description => <Description paragraphs={description}/>
         }
       </tabs.Panel>
     } else {

@@ -1,0 +1,149 @@
+// Says what the missing measurements mean for the analysis, and why there may be no result.
+import ../filled/checking { Value }
+import ../filled/conclusion { Conclusion }
+import ../filled/coverage { is_compared, measurements_in_each, units_with_data }
+import ../rules/advice { Advice, Plan }
+import ../rules/design { Design, Factor }
+import ../rules/nouns { capitalized, listed, paragraph }
+import ./checks
+import ./referral
+import ./summary { unit_noun }
+
+// A name that's only a number needs its factor's, as in "week 2".
+pub fn group_name(factor: Factor, group: Size) -> Text {
+  name = factor.groups[group]
+  if name.to_float() is none { name } else { "{factor.name} {name}" }
+}
+
+// The study's description, and then how much of it has data.
+pub fn description(
+  design: Design,
+  advice: Advice,
+  values: [Value],
+  conclusion: Conclusion,
+) -> List<Text> {
+  var counts: List<Text> = [checks.missing(values)]
+  for factor in design.factors {
+    // A referred study may have thousands of occasions.
+    if factor.kind != :time or (advice is :analysis(_) and is_compared(design, factor)) {
+      counts.push(both_counts(design, values, factor))
+    }
+  }
+
+  var paragraphs = referral.description(design, advice)
+  paragraphs.push(paragraph(counts))
+  if conclusion is :thin_group | :too_few_pairs(_) {
+    paragraphs.push(
+      "I’d like advice on the analysis. {paragraph(notes(design, values, conclusion))}"
+    )
+  }
+
+  paragraphs
+}
+
+fn both_counts(design: Design, values: [Value], factor: Factor) -> Text {
+  noun = design.nesting.noun(factor.given_to)
+  if not factor.has_groups() {
+    with_data = units_with_data(design, values, factor, 0).with_commas()
+    return "For {factor.name}, n = {design.nesting.counted(factor.given_to)} ({with_data} with data)."
+  }
+
+  groups = List.filled_by(factor.groups.size, group => {
+    with_data = units_with_data(design, values, factor, group).with_commas()
+    "{group_name(factor, group)} has n = {noun.counted(design.sample_size(factor, group))} ({with_data} with data)"
+  })
+
+  "For {factor.name}, {listed(groups)}."
+}
+
+pub fn headline(conclusion: Conclusion) -> Str {
+  match conclusion {
+    :still_referred => "This study still needs a statistician"
+    :thin_group | :too_few_pairs(_) => "Take this one to a statistician"
+    :left_to_script(_) | :partly_filled(_, _) => "This result is left to the R script"
+    :worked(_) => "Too little varies for a test"
+  }
+}
+
+// Why there's no result, or else which pairs or blocks it leaves out.
+pub fn notes(design: Design, values: [Value], conclusion: Conclusion) -> List<Text> {
+  outermost = design.nesting.noun(0)
+  script = "Save your table as study.csv, with commas and no spaces around its cells, and run the R script above."
+  match conclusion {
+    :still_referred => [
+      "Data can’t mend the design, so there’s no p value. The description above now says how much has data.",
+    ]
+    :thin_group => thin_groups(design, values)
+    :too_few_pairs(pairs) => [
+      "A paired t test needs two {outermost.many} with data in both groups, and there’s {if pairs == 0 { "none" } else { "only one" }}.",
+    ]
+    :left_to_script(plan) => [
+      "Your method is {method_name(plan)}{if plan.method == :fisher_exact { " of more than two groups" } else { "" }}, which the page doesn’t work out, and no simpler test can stand in for it. {script}",
+    ]
+    :partly_filled(_, blocks) => [
+      "{units_are(design, blocks)} only partly filled. The page works out a blocked ANOVA only from complete {outermost.many}, and no simpler test can stand in for it. {script}",
+    ]
+    :worked(found) if found.left_out.is_empty() => []
+    :worked(found) => [
+      "{units_are(design, found.left_out)} left out, since the test needs a value for each {design.factors[0].name}.",
+    ]
+  }
+}
+
+// Gives "Welch’s t test" or "the paired t test".
+pub fn method_name(plan: Plan) -> Text {
+  title = plan.method.title
+  if title.contains("’s ") { title } else { "the {title}" }
+}
+
+fn thin_groups(design: Design, values: [Value]) -> List<Text> {
+  var found = List<Text>()
+  for factor in design.factors {
+    if not is_compared(design, factor) { continue }
+    noun = design.nesting.noun(factor.given_to)
+    for group in 0..factor.groups.size {
+      if units_with_data(design, values, factor, group) >= 2 { continue }
+      found.push(
+        "The “{group_name(factor, group)}” group has fewer than two {noun.many} with data, so its effect can’t be told from the quirks of one {noun.one}."
+      )
+    }
+  }
+
+  found
+}
+
+// Gives "Person 12 is" or "People 1, 2 and 5 to 9 are", for outermost units that are in order.
+fn units_are(design: Design, units: [Size]) -> Text {
+  noun = design.nesting.noun(0)
+  if units.size == 1 { return "{capitalized(noun.one)} {units[0] + 1} is" }
+
+  var runs = List<Text>(), start = 0
+  for at, unit in units {
+    if units.get(at + 1) == unit + 1 { continue }
+    if at - start >= 2 {
+      runs.push("{units[start] + 1} to {unit + 1}")
+    } else {
+      runs.append(units[start..=at].map(it => "{it + 1}"))
+    }
+
+    start = at + 1
+  }
+
+  "{capitalized(noun.many)} {listed(runs)} are"
+}
+
+pub fn unequal_means(design: Design, values: [Value], conclusion: Conclusion) -> Text? {
+  (tier, counts) = match conclusion {
+    :left_to_script(plan) | :partly_filled(plan, _) =>
+      (plan.tier, measurements_in_each(design, values, plan.tier))
+    :worked(found) => (
+      found.plan.tier,
+      found.groups.flat_map(group => group.map(cell => Int(cell.measurements.size))),
+    )
+    :still_referred | :thin_group | :too_few_pairs(_) => return none
+  }
+
+  (fewest, most) = (try counts.min(), try counts.max())
+  if fewest == most { return none }
+  "The {unit_noun(design.nesting, tier).one} means rest on unequal numbers of measurements, from {fewest.with_commas()} to {most.with_commas()}. Each is the mean of those that are there, and counts once."
+}
