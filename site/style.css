@@ -70,8 +70,8 @@ h2, h3 { font-family: var(--font-heading) }
 .cautions li::marker { color: var(--warning-mark) }
 
 .panel { display: grid; gap: 0.8rem; grid-template-columns: minmax(0, 1fr); padding: 0 }
-.blank-table { margin: 0; border: 1px solid var(--border); border-radius: 8px }
-.blank-table td { height: auto; padding-block: 0.3rem }
+.blank-table, .tested-values { margin: 0; border: 1px solid var(--border); border-radius: 8px }
+.blank-table td, .tested-values td { height: auto; padding-block: 0.3rem }
 .blank-table td.to-fill { border-left: 1px solid var(--border); background: var(--warning-soft) }
 
 .your-data:focus, .step:focus { outline: none }

@@ -2,8 +2,10 @@
 import ../filled/checking { Value }
 import ../filled/conclusion { Conclusion }
 import ../rules/design { Design }
+import ../words/report
 import ../words/shortfalls
 import ./analysis { Description }
+import ./worked { WorkedOut }
 
 pub view Findings(design: Design, values: [Value], conclusion: Conclusion, description: [Text]) {
   is_too_few = conclusion is :thin_group | :too_few_pairs(_)
@@ -14,13 +16,14 @@ pub view Findings(design: Design, values: [Value], conclusion: Conclusion, descr
     aria-label="Your result"
   >
     <p class="eyebrow">"Your result"</p>
-    <h2>{shortfalls.headline(conclusion)}</h2>
+    <h2>{report.headline(design, conclusion)}</h2>
     for position, note in shortfalls.notes(design, values, conclusion) key position {
       <p class="note">{note}</p>
     }
     if shortfalls.unequal_means(design, values, conclusion) is some(warning) {
       <p class="alert warning">{warning}</p>
     }
+    if conclusion is :worked(worked) { <WorkedOut design={design} worked={worked}/> }
     if is_too_few {
       <h3>"What to send them"</h3>
       <Description paragraphs={description}/>

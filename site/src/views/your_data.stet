@@ -17,7 +17,7 @@ pub view YourData(design: Design, checked: Checked?) {
     match checked {
       some(found) => <Problems design={design} checked={found}/>
       none if loading.loaded is none => <p>
-        "Paste it or choose its file, with commas or tabs. The page checks it against your study, and counts what’s missing."
+        "Paste it or choose its file, with commas or tabs. The page checks it against your study, counts what’s missing, and works out the result of the commonest tests."
       </p>
       none => <p>"Save it as “CSV UTF-8” and choose it again, or paste its cells."</p>
     }

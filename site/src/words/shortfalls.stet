@@ -56,15 +56,6 @@ fn both_counts(design: Design, values: [Value], factor: Factor) -> Text {
   "For {factor.name}, {listed(groups)}."
 }
 
-pub fn headline(conclusion: Conclusion) -> Str {
-  match conclusion {
-    :still_referred => "This study still needs a statistician"
-    :thin_group | :too_few_pairs(_) => "Take this one to a statistician"
-    :left_to_script(_) | :partly_filled(_, _) => "This result is left to the R script"
-    :worked(_) => "Too little varies for a test"
-  }
-}
-
 // Why there's no result, or else which pairs or blocks it leaves out.
 pub fn notes(design: Design, values: [Value], conclusion: Conclusion) -> List<Text> {
   outermost = design.nesting.noun(0)
