@@ -128,3 +128,43 @@ test "the difference goes by the page's order, and not the alphabet's" {
   expect sentence(tab).contains("cool minus warm was −100.0 (")
     and sentence(tab).contains("p < 0.001")
 }
+
+// How many dots or lines each of these paths has.
+fn strokes(tab: BrowserTab, layer: Str) -> Size {
+  path = tab.attribute(css(".result-plot {layer}"), "d") else panic("it's a path")
+  path.bytes.count(it => it == 'M')
+}
+
+test "the plot has bold means, faint leaves, joined pairs, or bars" {
+  tab = loaded(Example.leaves.answers(), tables.leaves())
+  expect tab.texts(css(".result-plot .names span")) == ["cool", "warm"]
+  expect tab.texts(css(".result-plot .ticks span"))
+    == ["40.0", "35.0", "30.0", "25.0", "20.0", "15.0"]
+  expect [
+    strokes(tab, "g:last-child .bold"),
+    strokes(tab, "g:last-child .faint"),
+    strokes(tab, ".joins"),
+  ] == [2, 20, 0]
+
+  tab.click("Coffee crossover")
+  paste_table(tab, tables.coffee().text())
+  expect [
+    strokes(tab, "g:last-child .bold"),
+    strokes(tab, "g:last-child .faint"),
+    strokes(tab, ".joins"),
+  ] == [11, 0, 11]
+
+  tab.click("Simple trial")
+  paste_table(tab, tables.trial().text())
+  expect tab.texts(css(".bars :is(strong, span)"))
+    == ["placebo", "12 yes", "18 no", "drug", "21 yes", "9 no"]
+  widths = tab.bounding_boxes(css(".bar")).map(it => it.width)
+  expect widths.map(it => (it / (widths[0] + widths[1])).to_fixed(2))
+    == ["0.40", "0.60", "0.70", "0.30"]
+}
+
+test "a result fits a phone" {
+  tab = loaded(Example.leaves.answers(), tables.leaves())
+  tab.resize(360, 740)
+  expect sentence(tab) == leaves_sentence and not tab.overflows_horizontally(css("html"))
+}

@@ -9,10 +9,12 @@ import ../words/figures { figure, span_of }
 import ../words/report { Entry }
 import ../words/shortfalls { group_name }
 import ./copying
+import ./result_plot { ResultPlot }
 
 pub view WorkedOut(design: Design, worked: Worked) {
   <h3>{capitalized(report.measure(design, worked))}</h3>
   <Entries entries={report.group_entries(design, worked)} class="stats group-figures"/>
+  <ResultPlot design={design} worked={worked}/>
   if worked.significance is some(found) {
     sentence = report.sentence(design, worked, found)
     <Entries entries={report.test_entries(design, found)} class="stats test-figures"/>

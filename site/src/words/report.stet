@@ -120,3 +120,15 @@ pub fn why_undefined(design: Design, worked: Worked) -> Text {
 
   "{values} don’t vary {place}, so {method_name(worked.plan)} is undefined, and there’s no p value."
 }
+
+pub fn caption(design: Design, worked: Worked) -> Text {
+  unit = unit_noun(design.nesting, worked.plan.tier).one
+  dots = if worked.plan.averages(design) {
+    "Each bold dot is one {unit}’s {kind_of_mean(design)}, which the test gets. The faint ones are the measurements behind it."
+  } else {
+    "Each dot is one measurement of {design.outcome.name}, which the test gets."
+  }
+
+  if worked.plan.method.assumes != :matched { return dots }
+  "{dots} A line joins the values from one {design.nesting.noun(0).one}."
+}
