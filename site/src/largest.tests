@@ -1,0 +1,32 @@
+// Tables of 50,000 rows, which is the most that a study can have.
+import test_tabs { css }
+import ./app
+import ./filled/tables { filled }
+import ./reading { choose_table, open_study, paste_table }
+import ./rules/studies { simple }
+
+with test_tabs
+
+// The differences are 3 and -1 by turns, so t is half of the square root of 24,999.
+test "a file of 25,000 pairs gets its result, and is checked again" {
+  set_time_limit(120s)
+  study = simple(:amount, [25_000, 50_000], 1)
+  pairs = List.filled_by(25_000, at => "{at % 10} {at % 10 + if at % 2 == 0 { 3 } else { -1 }}")
+  tab = open_study(study)
+  choose_table(tab, filled(study, pairs.join(" ")).text())
+  expect tab.texts(css(".sentence")) == [
+    "The mean outcome was 4.50 for group 1 (25,000 plants) and 5.50 for group 2 (25,000 plants), and group 2 minus group 1 was 1.000 (95% confidence interval 0.975 to 1.025); the paired t test, matched within 25,000 trays, gave t = 79.1 on 24999 degrees of freedom, and p < 0.001 (two-sided).",
+  ]
+  tab.click("Each tray")
+  expect tab.has_text(css(".your-data .summary"), "It has 25,000 wrong lines.")
+  expect tab.count(css(".wrong-lines li")) == 10
+}
+
+test "50,000 pasted leaves are still four trays" {
+  set_time_limit(120s)
+  study = simple(:amount, [4, 8, 50_000], 0)
+  areas = List.filled_by(50_000, at => "{[20, 24, 27, 33][at / 12_500] + at % 5 - 2}")
+  tab = open_study(study)
+  paste_table(tab, filled(study, areas.join(" ")).text(separator: '\t'))
+  expect tab.has_text(css(".sentence"), "t = 2.22 on 1.74 degrees of freedom, and p = 0.175")
+}
