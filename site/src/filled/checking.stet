@@ -25,12 +25,58 @@ pub fn check_table(design: Design, text: Str) -> Checked {
   check_lines(design, found)
 }
 
+// Whether the line's ready-filled cells are those of this row of the blank table.
+spec fn is_for(design: Design, columns: [Column], line: Line, row: Size) -> Bool {
+  labels(columns, line) == blank_labels(design, columns, row)
+}
+
+spec fn are_apart(columns: [Column], lines: [Line]) -> Bool {
+  every later in 0..lines.size {
+    every earlier in 0..later {
+      labels(columns, lines[earlier]) != labels(columns, lines[later])
+    }
+  }
+}
+
+// Each line is sound, and gives its value to a row of its own. The other rows are missing. None of
+// this depends on where in the table a line is.
+spec fn fit(design: Design, columns: [Column], lines: [Line], values: [Value]) -> Bool {
+  values.size == design.nesting.measurements()
+    and (every line in lines {
+      fault_in(design, columns, line) is none and any row in 0..values.size {
+        is_for(design, columns, line, row)
+          and identical(values[row], value_of(design, columns, line))
+      }
+    })
+    and are_apart(columns, lines)
+    and every row, value in values {
+      value is :missing or any line in lines { is_for(design, columns, line, row) }
+    }
+}
+
 fn check_lines(design: Design, lines: [Line]) -> Checked {
+  claim if result is :accepted(values) { fit(design, data_sheet.columns(design), lines, values) }
+
   columns = data_sheet.columns(design)
   rows = rows_by_labels(design, columns)
   var values = List.filled(design.nesting.measurements(), Value.missing)
   var line_for = Map<Size, Int>(), stated = Stated {}, wrong = List<WrongLine>()
-  for line in lines {
+  for at, line in lines {
+    invariant values.size == design.nesting.measurements()
+    invariant if wrong.is_empty() {
+      every done in lines[..at] {
+        fault_in(design, columns, done) is none
+          and rows.get(labels(columns, done)) is some(own)
+          and line_for.has(own)
+          and identical(values[own], value_of(design, columns, done))
+      }
+    }
+
+    invariant if wrong.is_empty() { are_apart(columns, lines[..at]) }
+    invariant every other, value in values {
+      value is :missing or any done in lines[..at] { is_for(design, columns, done, other) }
+    }
+
     row = rows.get(labels(columns, line)) else {
       wrong.push(WrongLine { line, fault: :no_such_row })
       continue
@@ -53,6 +99,10 @@ fn check_lines(design: Design, lines: [Line]) -> Checked {
 }
 
 fn rows_by_labels(design: Design, columns: [Column]) -> Map<List<Text>, Size> {
+  claim every key, row in result {
+    row < design.nesting.measurements() and key == blank_labels(design, columns, row)
+  }
+
   var rows = Map<List<Text>, Size>()
   for row in 0..design.nesting.measurements() { rows[blank_labels(design, columns, row)] = row }
   rows

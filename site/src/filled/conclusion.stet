@@ -2,9 +2,10 @@
 import ../rules/advice { Plan, advise }
 import ../rules/design { Design }
 import ../rules/methods { Method }
+import ../rules/nesting { holder, units_in }
 import ../statistics/significance { Significance, Test, mean, significance }
 import ./checking { Value }
-import ./coverage { group_of, has_thin_group }
+import ./coverage { counted, group_of, has_thin_group }
 
 // What one of the outermost units has in one group. The test gets their mean.
 pub data Cell { unit: Size, measurements: List<F64> }
@@ -37,7 +38,68 @@ table test_for(method: Method, groups: Size) -> Test? {
   _              | _ => none
 }
 
+spec fn are_in_order(used: [Cell]) -> Bool {
+  every later in 0..used.size {
+    every earlier in 0..later { used[earlier].unit < used[later].unit }
+  }
+}
+
+// The numbers in the rows that are inside this outermost unit, and in this group of the factor.
+spec fn measured(design: Design, values: [Value], group: Int, unit: Int) -> [F64] {
+  last = values.last() else return []
+  (tiers, row) = (design.nesting.tiers, values.size - 1)
+  before = measured(design, values[..row], group, unit)
+  :number(number) = last else return before
+  factor = design.factors.first() else return before
+  is_here = holder(tiers, tiers.size - 1, row, 0) == unit
+    and factor.assignment.get(holder(tiers, tiers.size - 1, row, factor.tier)) == group
+  if is_here { before + [number] } else { before }
+}
+
 pub fn conclude(design: Design, values: [Value]) -> Conclusion {
+  // A referred study stays referred, and data never send one to the script with another method.
+  claim (result is :still_referred) == (advise(design) is :referral(_))
+  claim if result is :left_to_script(plan) | :partly_filled(plan, _) {
+    advise(design) == :analysis(plan)
+  }
+
+  // The page works out only the advised method, and only if it's one of its five.
+  claim if result is :worked(found) {
+    advise(design) == :analysis(found.plan)
+      and design.factors.size == 1
+      and found.groups.size == design.factors[0].groups.size
+      and (found.plan.method is :welch_t | :paired_t | :one_way_anova | :blocked_anova
+        or (found.plan.method == :fisher_exact and found.groups.size == 2))
+  }
+
+  // Nothing goes ahead with a group that has fewer than two units with data.
+  claim if result is :worked(_) | :left_to_script(_) | :partly_filled(_, _) {
+    every factor in design.factors {
+      if factor.has_named_groups() {
+        every group in 0..factor.groups.size { counted(design, values, factor, group) >= 2 }
+      }
+    }
+  }
+
+  // A tray or a person counts once at most in each group, for the measurements that it has there.
+  claim if result is :worked(found) {
+    every group, used in found.groups {
+      are_in_order(used) and every cell in used {
+        not cell.measurements.is_empty()
+          and identical(cell.measurements, measured(design, values, group, cell.unit))
+      }
+    }
+  }
+
+  // A matched test gets the same units in every group, and in the same order.
+  claim if result is :worked(found) and found.plan.method.assumes == :matched {
+    every one in found.groups {
+      every other in found.groups {
+        one.map(cell => Int(cell.unit)) == other.map(cell => Int(cell.unit))
+      }
+    }
+  }
+
   :analysis(plan) = advise(design) else return :still_referred
   if has_thin_group(design, values) { return :thin_group }
   [factor] = design.factors[..] else return :left_to_script(plan)
@@ -70,9 +132,13 @@ pub fn conclude(design: Design, values: [Value]) -> Conclusion {
 // are only advised if such a unit has just one of the plan's units in a group, so these are the
 // rows that the script averages.
 fn gather(design: Design, values: [Value]) -> List<List<List<F64>>> {
+  claim result.size == design.factors[0].groups.size and is_gathered(design, values, result)
+
   (nesting, factor) = (design.nesting, design.factors[0])
   var grid = List.filled(factor.groups.size, List.filled(nesting.size_of(0), List<F64>()))
   for row, value in values {
+    invariant grid.size == factor.groups.size and is_gathered(design, values[..row], grid)
+
     if value is :number(number) {
       grid[group_of(design, factor, row)][nesting.ancestor(nesting.innermost(), row, 0)].push(
         number
@@ -83,13 +149,48 @@ fn gather(design: Design, values: [Value]) -> List<List<List<F64>>> {
   grid
 }
 
+spec fn is_gathered(design: Design, values: [Value], grid: [List<List<F64>>]) -> Bool {
+  every group, units in grid {
+    units.size == units_in(design.nesting.tiers, 0) and every unit, numbers in units {
+      identical(numbers[..], measured(design, values, group, unit))
+    }
+  }
+}
+
+spec fn has_all(grid: [List<List<F64>>], unit: Int) -> Bool {
+  every units in grid { units.get(unit) is some(numbers) and numbers.size > 0 }
+}
+
 fn is_complete(grid: [List<List<F64>>], unit: Size) -> Bool {
+  claim result == has_all(grid, unit)
+
   grid.all(group => not group[unit].is_empty())
 }
 
 fn cells(grid: [List<List<F64>>], group: Size, is_matched: Bool) -> List<Cell> {
+  claim are_in_order(result) and every cell in result {
+    cell.unit < grid[group].size
+      and not cell.measurements.is_empty()
+      and identical(cell.measurements, grid[group][cell.unit])
+  }
+
+  claim if is_matched {
+    result.map(cell => Int(cell.unit))
+      == range_list(0, grid[group].size).filter(unit => has_all(grid, unit))
+  }
+
   var found = List<Cell>()
   for unit, measurements in grid[group] {
+    invariant are_in_order(found) and every cell in found {
+      cell.unit < unit
+        and not cell.measurements.is_empty()
+        and identical(cell.measurements, grid[group][cell.unit])
+    }
+
+    invariant if is_matched {
+      found.map(cell => Int(cell.unit)) == range_list(0, unit).filter(done => has_all(grid, done))
+    }
+
     if not measurements.is_empty() and (not is_matched or is_complete(grid, unit)) {
       found.push(Cell { unit, measurements })
     }

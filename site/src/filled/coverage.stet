@@ -1,6 +1,6 @@
 // How much of a study has data.
-import ../rules/design { Design, Factor }
-import ../rules/nesting { holder }
+import ../rules/design { Design, Factor, received, recipients }
+import ../rules/nesting { Tier, holder, units_in }
 import ./checking { Value }
 
 pub fn missing_count(values: [Value]) -> Size { values.count(value => value == :missing) }
@@ -32,15 +32,24 @@ spec fn is_data_for(
       or factor.assignment.get(holder(tiers, innermost, row, factor.tier)) == group)
 }
 
+pub spec fn counted(design: Design, values: [Value], factor: Factor, group: Int) -> Int {
+  range_list(0, units_in(design.nesting.tiers, factor.given_to))
+    .count(unit => has_data(design, values, factor, group, unit))
+}
+
 pub fn units_with_data(design: Design, values: [Value], factor: Factor, group: Size) -> Size {
   // A tray or a person counts once, however many rows it has.
-  claim result == range_list(0, design.nesting.size_of(factor.given_to))
-    .count(unit => has_data(design, values, factor, group, unit))
+  claim result == counted(design, values, factor, group)
 
   nesting = design.nesting
   var is_counted = List.filled(nesting.size_of(factor.given_to), false)
   for row, value in values {
-    if value == :missing or (factor.has_groups() and group_of(design, factor, row) != group) {
+    invariant every unit in 0..is_counted.size {
+      is_counted[unit]
+        == any done in 0..row { is_data_for(design, values, factor, group, unit, done) }
+    }
+
+    if value is :missing or (factor.has_groups() and group_of(design, factor, row) != group) {
       continue
     }
 
@@ -48,6 +57,40 @@ pub fn units_with_data(design: Design, values: [Value], factor: Factor, group: S
   }
 
   is_counted.count(it => it)
+}
+
+// A group never has more units with data than its sample size.
+pub proof fn data_add_no_units(design: Design, values: [Value], factor: Factor, group: Size) {
+  require design.factors.has(factor) and factor.has_groups()
+  claim counted(design, values, factor, group) <= recipients(design.nesting, factor, group)
+
+  spec tiers = design.nesting.tiers
+  prove every row in 0..values.size {
+    holder(tiers, tiers.size - 1, row, factor.given_to) == holder(
+      tiers,
+      factor.tier,
+      holder(tiers, tiers.size - 1, row, factor.tier),
+      factor.given_to,
+    )
+  } by {
+    holders_nest(tiers, tiers.size - 1, row, factor.tier, factor.given_to)
+  }
+
+  prove every unit in 0..units_in(tiers, factor.given_to) {
+    if has_data(design, values, factor, group, unit) {
+      received(design.nesting, factor, unit, group)
+    }
+  }
+}
+
+proof fn holders_nest(tiers: [Tier], tier: Int, unit: Int, middle: Int, outer: Int) {
+  require 0 <= outer <= middle <= tier < tiers.size
+  claim holder(tiers, tier, unit, outer)
+    == holder(tiers, middle, holder(tiers, tier, unit, middle), outer)
+
+  if middle < tier {
+    holders_nest(tiers, tier - 1, tiers[tier].parents.get(unit) else 0, middle, outer)
+  }
 }
 
 pub fn group_of(design: Design, factor: Factor, row: Size) -> Size {
@@ -60,12 +103,16 @@ pub fn is_compared(design: Design, factor: Factor) -> Bool {
 }
 
 pub fn has_thin_group(design: Design, values: [Value]) -> Bool {
-  design.factors.any(factor => is_compared(design, factor) and is_thin(design, values, factor))
-}
+  claim result == any factor in design.factors {
+    is_compared(design, factor)
+      and any group in 0..factor.groups.size { counted(design, values, factor, group) < 2 }
+  }
 
-fn is_thin(design: Design, values: [Value], factor: Factor) -> Bool {
-  for group in 0..factor.groups.size {
-    if units_with_data(design, values, factor, group) < 2 { return true }
+  for factor in design.factors {
+    if not is_compared(design, factor) { continue }
+    for group in 0..factor.groups.size {
+      if units_with_data(design, values, factor, group) < 2 { return true }
+    }
   }
 
   false
