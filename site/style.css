@@ -140,6 +140,6 @@ h2, h3 { font-family: var(--font-heading) }
 
 /* A printout is a report to take to a supervisor or a statistician. */
 @media print {
-  .asking, .actions, .examples, .experiment, .loader, .results button { display: none }
+  .asking, .actions, .examples, .experiment, .loader, .no-data, .results button { display: none }
   .sheet { break-inside: avoid }
 }

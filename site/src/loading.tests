@@ -162,3 +162,22 @@ test "the data are in no link and no storage, and go on a reload" {
   expect tab.value("What you measured") == "Leaf area" and everything_kept(tab) == before
   expect summary(tab).is_empty() and tab.value("Paste your table") == ""
 }
+
+test "a file that has been mended can be chosen again" {
+  tab = open_study(tables.pots_study())
+  choose_table(tab, tables.pots().text().replace("1.10", "1.1"))
+  expect wrong_lines(tab).size == 4
+  choose_table(tab, tables.pots().text())
+  expect summary(tab) == ["None of the 12 measurements is missing."]
+}
+
+test "a printout has the checks of her data, and no invitation to load them" {
+  tab = open_tab("/")
+  expect tab.is_visible("Filled in the table? Bring it back")
+  tab.set_printing(true)
+  expect not tab.is_visible("Filled in the table? Bring it back")
+  tab.set_printing(false)
+  paste_table(tab, tables.leaves().text())
+  tab.set_printing(true)
+  expect summary(tab).size == 1 and not tab.is_visible("Choose a file")
+}
