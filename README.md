@@ -9,7 +9,9 @@ Open an example or choose **Describe a new study**, and answer five questions: w
 - a blank data table to download, an R script that reads it, and a description to copy;
 - for a treatment of whole clusters, 200 simulated runs of your design with no real effect, which show how often counting every measurement raises a false alarm.
 
-There's no server. Your study is kept in the browser, along with each one that you set aside, and **Copy link** puts a whole study in an address.
+Bring the table back once it's filled in, and the page checks it against your study and counts what's missing. For five of the methods it also gives the result, with a plot and a sentence to copy.
+
+There's no server. Your study is kept in the browser, along with each one that you set aside, and **Copy link** puts a whole study in an address. Your data go in neither.
 
     stet run --watch    # serves the page
     stet test           # the page tests need Chromium
@@ -20,7 +22,7 @@ It's written in Stet, whose pages are experimental. It has only been tried in Ch
 
 ## The rules
 
-The answers are turned into a *design*, which lists every tray, plant, leaf and repeat with its parent and its groups. The proofs run from the answers to the design, the advice, the description and the R script. They're about calls that return, and stop before anything is drawn.
+The answers are turned into a *design*, which lists every tray, plant, leaf and repeat with its parent and its groups. The proofs run from the answers to the design, the advice, the description and the R script, and from a table's lines to the values that a test gets. They're about calls that return, and stop before anything is drawn.
 
 ### Sample sizes
 
@@ -64,31 +66,45 @@ What each method assumes is written by hand in `rules/methods.stet`, and the pro
 
 **Groups with different names stay different groups in R,** and so do an outcome's categories, since the script reads them as text. Names that are numbers come in order of size, as weeks 1 to 12 and doses 0, 5 and 10 do, and any others follow alphabetically. The script stops if a column of numbers has a word in it.
 
-**A spreadsheet may itself change such names** when it opens the table: 1.10 can become 1.1, 01 can become 1, and 3-4 a date. The script can't tell, and would merge two groups that now have one name. Import those columns as text, or use names such as "line 1.10".
+**A spreadsheet may itself change such names** when it opens the table: 1.10 can become 1.1, 01 can become 1, and 3-4 a date. The script can't tell, and would merge two groups that now have one name. The page refuses such a table, so load it there first. Import those columns as text, or use names such as "line 1.10".
 
 ### The filled-in table
 
 Any study that has a table can take it back, as a UTF-8 file or pasted text, with commas or tabs. Columns go by their exact names, and rows may come in any order. Other columns, empty lines and spaces around a cell are ignored.
 
-**A result comes only from a table that fits the study as it's now described, whatever the order of its rows.** A table that lacks or repeats one of the study's columns is refused, and so is one with a wrong line. The page counts the wrong lines, explains the first ten, and repairs nothing. Lines are numbered as a spreadsheet's rows are, with the header as line 1, so an empty line counts and a line break inside a cell doesn't. A line is wrong if:
+**A result comes only from a table that fits the study as it's now described, whatever the order of its rows.** A table that lacks or repeats one of the study's columns is refused, and so is one that can't be split into cells, as when a quote is never closed, or that has a wrong line. The page counts the wrong lines, explains the first ten, and repairs nothing. Lines are numbered as a spreadsheet's rows are, with the header as line 1, so an empty line counts and a line break inside a cell doesn't. A line is wrong if:
 
 - its ready-filled cells match no row of the blank table, or an earlier line was for the same row;
 - a value isn't what its instruction asks for. A count or a time can't be negative, and "NA" isn't a number. A number such as age has to agree with its unit's earlier lines. An order is from 1 to the number of turns, is the same throughout a turn, and differs between one person's turns. Any text is a category, since "Aa" and "aa" may be two;
 - it has more cells than the header, and a comma may have split one of its numbers, as in 12,5.
 
+It's proved (`filled/checking.stet`) that each line of an accepted table has the ready-filled cells of a row that no other line is for, that this row gets that line's value, and that all other rows are missing. The rest is only tested: splitting the text into lines, what each instruction allows, which lines count as empty or missing, that ages and orders agree, that a table which fits is accepted in any order, and that the page checks against the current answers.
+
 **Data never change an assigned sample size.** A measurement is missing if its row is left out, or its outcome, its event or a number such as age is empty. The page counts them, and puts the number of units with data beside each sample size and in the description. If a group has fewer than two units with data, or a paired t test has fewer than two pairs, the study is referred. Times count as groups only if they're all that is compared.
 
-**Her data are never saved, or put in a link.** They go when she removes them, reloads or opens another study, in this tab or another. When an answer changes, they're checked again.
+A sample size is worked out from the design alone. It's proved (`filled/coverage.stet`) that the number with data is the exact count of the units that have a measurement in the group, and is never more than the sample size. It's also proved that a study gets no result, and isn't sent to the script for one, if a named group has fewer than two (`filled/conclusion.stet`). The rules for pairs and for times are only tested.
+
+**Her data are never saved, or put in a link.** They go when she removes them, reloads or opens another study, in this tab or another. When an answer changes, they're checked again. This is only tested, by reading the link and the browser's storage.
 
 ### The result
 
-The page works out Welch's t test, the paired t test, Welch's one-way ANOVA, the blocked ANOVA, and Fisher's exact test of two groups. Any other method is left to the script, and so is a blocked ANOVA with a partly filled block. **No simpler test stands in, and a referred study never gets a p value.**
+The page works out Welch's t test, the paired t test, Welch's one-way ANOVA, the blocked ANOVA, and Fisher's exact test of two groups. Any other method is left to the script, and so is a blocked ANOVA with a partly filled block. **No simpler test stands in, and a referred study never gets a p value.** The p values under "Why it matters" are of made-up data, and stay.
 
 **A tray or person counts once at most in each group, however many rows it has.** Its value is the mean of the measurements that are there, and the page warns if such means rest on unequal numbers. A paired t test uses the complete pairs, and names the others. A block with no data at all is left out and named too.
 
 A difference is the second group minus the first, in the page's order. R takes the first minus the second, in its own order, so the script's sign may differ.
 
 There's no p value if too little varies: neither group of Welch's t test, any one group of Welch's ANOVA, the differences within pairs or blocks, or the answers in Fisher's test. Variation as small as the computer's rounding counts as none.
+
+It's proved (`filled/conclusion.stet`) that a result is only given for the advised method, if that's one of the five, and never for a referred design. It's also proved that no outermost unit is in a group twice, that each comes with just the measurements that it has in that group, and that a matched test gets the same units in every group. These are only tested:
+
+- That a study gets its result when it should, from all of the units that the script would use. `filled/conclusion.tests` compares them with a model of the script, on the made-up studies that have one of these methods.
+- That each method runs its own test, and the arithmetic, against the published figures for Student's sleep data, exact counts, and separate workings in Python. **No result has been compared with a run of its script.**
+- The figures, the plot and the sentence, by reading them back from the page.
+
+A table of 50,000 rows takes two or three seconds to load as a file, and about six if it's pasted. Each change of an answer then takes about half a second more.
+
+The script is stricter than the page. It needs commas, and takes spaces around a name to be part of it.
 
 ### Referrals
 
@@ -135,10 +151,11 @@ Besides what's named above:
 
 ## The code
 
-In site/src, `rules/` has the answers, the design and the choice of method, and `rules/older.stet` reads old saves and links. A handler that can move a treatment, a list or a size goes through `rules/edits.stet`. `said`, `faithful`, `grounds`, `guarantees`, `joining` and `proofs/` in `rules/` are only for the prover. `words/` phrases the results, `outputs/` makes the picture, the table and the script, and `simulation/` counts false alarms. Only `views/` and `app.stet` have vars or views.
+In site/src, `rules/` has the answers, the design and the choice of method, and `rules/older.stet` reads old saves and links. A handler that can move a treatment, a list or a size goes through `rules/edits.stet`. `said`, `faithful`, `grounds`, `guarantees`, `joining` and `proofs/` in `rules/` are only for the prover. `filled/` reads and checks a filled-in table and decides what it gets, `statistics/` has the five tests, and `views/loading.stet` holds her data. `words/` phrases the results, `outputs/` makes the picture, the table, the script and the plot, and `simulation/` counts false alarms. Only `views/` and `app.stet` have vars or views.
 
-The page uses Stet's look, data table, code view, tabs, menus, toasts, tooltips and icons. It leaves out these parts:
+The page uses Stet's look, data table, code view, tabs, menus, toasts, tooltips, file button and icons. It leaves out these parts:
 
 - **tree_view and zoomable,** since the drawing has to show all of the nesting at a glance, and it wraps and thins itself to fit.
 - **panes,** since the two columns have to become one on a phone, and the results scroll with the page.
 - **MultiSelect,** since a group is renamed in place and keeps the size that was typed for it.
+- **The uploads' queue and drop zone,** since a table is read in the page and never sent, and is either chosen or pasted.
