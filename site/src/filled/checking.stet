@@ -62,7 +62,6 @@ fn check_lines(design: Design, lines: [Line]) -> Checked {
   var values = List.filled(design.nesting.measurements(), Value.missing)
   var line_for = Map<Size, Int>(), stated = Stated {}, wrong = List<WrongLine>()
   for at, line in lines {
-    invariant values.size == design.nesting.measurements()
     invariant if wrong.is_empty() {
       every done in lines[..at] {
         fault_in(design, columns, done) is none

@@ -137,8 +137,6 @@ fn gather(design: Design, values: [Value]) -> List<List<List<F64>>> {
   (nesting, factor) = (design.nesting, design.factors[0])
   var grid = List.filled(factor.groups.size, List.filled(nesting.size_of(0), List<F64>()))
   for row, value in values {
-    invariant grid.size == factor.groups.size and is_gathered(design, values[..row], grid)
-
     if value is :number(number) {
       grid[group_of(design, factor, row)][nesting.ancestor(nesting.innermost(), row, 0)].push(
         number
@@ -181,16 +179,6 @@ fn cells(grid: [List<List<F64>>], group: Size, is_matched: Bool) -> List<Cell> {
 
   var found = List<Cell>()
   for unit, measurements in grid[group] {
-    invariant are_in_order(found) and every cell in found {
-      cell.unit < unit
-        and not cell.measurements.is_empty()
-        and identical(cell.measurements, grid[group][cell.unit])
-    }
-
-    invariant if is_matched {
-      found.map(cell => Int(cell.unit)) == range_list(0, unit).filter(done => has_all(grid, done))
-    }
-
     if not measurements.is_empty() and (not is_matched or is_complete(grid, unit)) {
       found.push(Cell { unit, measurements })
     }

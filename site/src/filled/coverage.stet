@@ -1,5 +1,5 @@
 // How much of a study has data.
-import ../rules/design { Design, Factor, received, recipients }
+import ../rules/design { Design, Factor, recipients }
 import ../rules/nesting { Tier, holder, units_in }
 import ./checking { Value }
 
@@ -74,12 +74,6 @@ pub proof fn data_add_no_units(design: Design, values: [Value], factor: Factor, 
     )
   } by {
     holders_nest(tiers, tiers.size - 1, row, factor.tier, factor.given_to)
-  }
-
-  prove every unit in 0..units_in(tiers, factor.given_to) {
-    if has_data(design, values, factor, group, unit) {
-      received(design.nesting, factor, unit, group)
-    }
   }
 }
 

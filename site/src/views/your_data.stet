@@ -5,7 +5,13 @@ import ../words/checks
 import ./loading { Loader }
 
 pub view YourData(design: Design, checked: Checked?) {
-  <section class="sheet your-data" class.no-data={loading.loaded is none} id="your-data" aria-label="Your data" tabindex="-1">
+  <section
+    class="sheet your-data"
+    class.no-data={loading.loaded is none}
+    id="your-data"
+    aria-label="Your data"
+    tabindex="-1"
+  >
     <p class="eyebrow">"Your data"</p>
     <h2 aria-live="polite">
       if loading.loaded is some(loaded) {
