@@ -66,7 +66,7 @@ What each method assumes is written by hand in `rules/methods.stet`, and the pro
 
 **Groups with different names stay different groups in R,** and so do an outcome's categories, since the script reads them as text. Names that are numbers come in order of size, as weeks 1 to 12 and doses 0, 5 and 10 do, and any others follow alphabetically. The script stops if a column of numbers has a word in it.
 
-**A spreadsheet may itself change such names** when it opens the table: 1.10 can become 1.1, 01 can become 1, and 3-4 a date. The script can't tell, and would merge two groups that now have one name. The page refuses such a table, so load it there first. Import those columns as text, or use names such as "line 1.10".
+**A spreadsheet may itself change such names** when it opens the table: 1.10 can become 1.1, 01 can become 1, and 3-4 a date. The script can't tell, and would merge two groups that now have one name. The page refuses a table whose groups have been changed, so load it there first. Import those columns as text, or use names such as "line 1.10".
 
 ### The filled-in table
 
