@@ -9,7 +9,7 @@ Open an example or choose **Describe a new study**, and answer five questions: w
 - a blank data table to download, an R script that reads it, and a description to copy;
 - for a treatment of whole clusters, 200 simulated runs of your design with no real effect, which show how often counting every measurement raises a false alarm.
 
-Bring the table back once it's filled in, and the page checks it against your study and counts what's missing. For five of the methods it also gives the result, with a plot and a sentence to copy.
+Bring the table back once it's filled in, with your own groups typed over its ones if you drew lots, and the page checks it against your study and counts what's missing. For five of the methods it also gives the result, with a plot and a sentence to copy.
 
 There's no server. Your study is kept in the browser, along with each one that you set aside, and **Copy link** puts a whole study in an address. Your data go in neither.
 
@@ -74,11 +74,16 @@ Any study that has a table can take it back, as a UTF-8 file or pasted text, wit
 
 **A result comes only from a table that fits the study as it's now described, whatever the order of its rows.** A table that lacks or repeats one of the study's columns is refused, and so is one that can't be split into cells, as when a quote is never closed, or that has a wrong line. The page counts the wrong lines, explains the first ten, and repairs nothing. Lines are numbered as a spreadsheet's rows are, with the header as line 1, so an empty line counts and a line break inside a cell doesn't. A line is wrong if:
 
-- its ready-filled cells match no row of the blank table, or an earlier line was for the same row;
+- its things, its time and its treatments that were taken in turn match no row of the blank table, or an earlier line was for the same row;
+- one of its other groups is empty, isn't spelled as one of the study's, or isn't the one that an earlier line gave the same thing;
 - a value isn't what its instruction asks for. A count or a time can't be negative, and "NA" isn't a number. A number such as age has to agree with its unit's earlier lines. An order is from 1 to the number of turns, is the same throughout a turn, and differs between one person's turns. Any text is a category, since "Aa" and "aa" may be two;
 - it has more cells than the header, and a comma may have split one of its numbers, as in 12,5.
 
 It's proved (`filled/checking.stet`) that each line of an accepted table has the ready-filled cells of a row that no other line is for, that this row gets that line's value, and that all other rows are missing. The rest is only tested: splitting the text into lines, what each instruction allows, which lines count as empty or missing, that ages and orders agree, that a table which fits is accepted in any order, and that the page checks against the current answers.
+
+**A measurement counts for the group that its own line names.** She may type over the groups of any treatment or trait that a thing had just once, at any level. Things keep their numbers, and sit inside what they did. The counts with data, the result, the plot and the sentence go by her groups, and one sentence says so if any line's differ from the blank table's. The drawing, the blank table and the link don't change.
+
+**Her table says which things were in a group, and her answers say how many.** So it's refused if it puts more things in a group, or in a combination of groups, than the study has there, either in all or inside any one parent: 31 patients on the drug where 30 were described, or both of a patient's eyes. No one line is to blame, so this is checked once no line is wrong. The page counts such groups, explains the first ten, and points to the sizes in question 4. A line counts even if its measurement is empty, and a thing with no line takes a place that's left over.
 
 **Data never change an assigned sample size.** A measurement is missing if its row is left out, or its outcome, its event or a number such as age is empty. The page counts them, and puts the number of units with data beside each sample size and in the description. If a group has fewer than two units with data, or a paired t test has fewer than two pairs, the study is referred. Times count as groups only if they're all that is compared.
 
@@ -104,7 +109,7 @@ It's proved (`filled/conclusion.stet`) that a result is only given for the advis
 
 A table of 50,000 rows takes two or three seconds to load as a file, and about six if it's pasted. Each change of an answer then takes about half a second more.
 
-The script is stricter than the page. It needs commas, and takes spaces around a name to be part of it.
+The script ignores spaces around a cell, as the page does, but it needs commas.
 
 ### Referrals
 
