@@ -20,7 +20,7 @@ fn findings(tab: BrowserTab) -> List<Text> {
   tab.texts(css(".your-data .summary, .findings h2, .findings .note, .findings .alert"))
 }
 
-const script = "no simpler test can stand in for it. Save your table as study.csv, with commas and no spaces around its cells, and run the R script above."
+const script = "no simpler test can stand in for it. Save your table as study.csv, with commas, and run the R script above."
 
 test "a dead tray leaves its group too small, and the statistician gets both counts" {
   tab = loaded(Example.leaves.answers(), Table { rows: tables.leaves().rows[..31] })

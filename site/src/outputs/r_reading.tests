@@ -1,19 +1,26 @@
 // R isn't run, so this follows its manual to work out what a script makes of a filled-in table.
 import csv
+import unicode
+import ../filled/tables { Table }
 import ../rules/advice { advise }
 import ../rules/answers { Answers, Repeats }
+import ../rules/examples { Example }
 import ../rules/fieldwork { fieldwork, seeds }
 import ../rules/reconstruct { reconstruct }
 import ../rules/studies { simple }
-import ./data_sheet
+import ./formula
 import ./r_script { r_script }
 
 type Vector = numbers(List<F64>) | factor(cells: List<Text>, levels: List<Text>)
 
 // How every script has to begin, apart from its comments and its two lists. `as_label` and
-// `read_in_r` say what these lines do, so change them together.
+// `read_table` say what these lines do, so change them together.
 const opening = """
-  typed <- read.csv("study.csv", fileEncoding = "UTF-8-BOM", na.strings = "", colClasses = "character")
+  typed <- read.csv("study.csv", fileEncoding = "UTF-8-BOM", na.strings = "", colClasses = "character",
+                    strip.white = TRUE, check.names = FALSE)
+  trim <- function(x) trimws(x, whitespace = "[\\\\h\\\\v\\ufeff]")
+  names(typed) <- trim(names(typed))
+  typed[] <- lapply(typed, function(x) replace(trim(x), trim(x) %in% "", NA))
   labels <- c(LABELS)
   numbers <- c(NUMBERS)
   as_label <- function(x) factor(x, levels = unique(x[order(suppressWarnings(as.numeric(x)), x)]))
@@ -23,7 +30,7 @@ const opening = """
     as.numeric(x)
   }
   study <- data.frame(c(lapply(typed[labels], as_label), lapply(typed[numbers], as_number)))
-  study <- study[!is.na(study$outcome), ]
+  study <- study[!is.na(study$OUTCOME), ]
   """
 
 fn distinct(cells: [Text]) -> List<Text> { Map.of(cells, cell => (cell, true)).keys() }
@@ -42,22 +49,33 @@ fn list_in(script: Str, name: Str) -> Text {
 
 // The columns as the method gets them, once `written` has gone round the download's empty cells.
 fn read_in_r(answers: Answers, written: [Text]) -> Map<Text, Vector> {
+  var table = tables.filled(answers, "")
+  for row, edit cells in table.rows[1..] {
+    for edit cell in cells {
+      if cell.is_empty() { cell = written[row % written.size] }
+    }
+  }
+
+  read_table(answers, table)
+}
+
+fn read_table(answers: Answers, table: Table) -> Map<Text, Vector> {
   design = reconstruct(answers)
   :analysis(plan) = advise(design) else panic("it's supported")
   script =
     r_script(design, plan).lines().filter(it => not it.is_empty() and it[0] != '#').join("\n")
   (labels, numbers) = (list_in(script, "labels"), list_in(script, "numbers"))
-  expect script.starts_with(opening.replace("LABELS", labels).replace("NUMBERS", numbers) + "\n")
+  start = opening
+    .replace("LABELS", labels)
+    .replace("NUMBERS", numbers)
+    .replace("OUTCOME", formula.column(design, :outcome))
+  expect script.starts_with("{start}\n")
 
-  sheet = csv.rows(data_sheet.to_csv(design), ',')
+  sheet = table.rows.map(row => row.map(cell => Text(unicode.trim(cell))))
   expect "{labels} {numbers}".words().list().size == sheet[0].size
   var study = Map<Text, Vector>()
   for place, name in sheet[0] {
-    var cells = sheet[1..].map(row => row[place])
-    for row, edit cell in cells {
-      if cell.is_empty() { cell = written[row % written.size] }
-    }
-
+    cells = sheet[1..].map(row => row[place])
     study[name] = if labels.contains("\"{name}\"") {
       as_label(cells)
     } else {
@@ -94,6 +112,17 @@ test "categories with different names are different categories in R" {
   names: List<Text> = [lookalikes[each(0..lookalikes.size)], lookalikes[each(0..lookalikes.size)]]
   study = read_in_r(simple(:category, [4], 0), names)
   expect levels_of(study["outcome"])?.size == distinct(names).size
+}
+
+test "spaces around a cell make no other group, thing or column" {
+  study = Example.field.answers()
+  plain = tables.filled(study, tables.numbers_up_to(18))
+  var table = copy plain
+  table.set(11, "watering", each("dry ", " dry", "dry\u{a0}"))
+  table.set(3, "strip", " 1")
+  table.set(1, "variety", " variety ")
+  expect read_table(study, table) == read_table(study, plain)
+  expect levels_of(read_table(study, table)["watering"])?.join(" ") == "dry irrigated"
 }
 
 test "weeks and doses come in the order of their numbers" {

@@ -62,7 +62,14 @@ fn reading(design: Design) -> Text {
 
   """
     # Read the table as text, so that names such as 1.1 and 1.10 stay different.
-    typed <- read.csv("study.csv", fileEncoding = "UTF-8-BOM", na.strings = "", colClasses = "character")
+    typed <- read.csv("study.csv", fileEncoding = "UTF-8-BOM", na.strings = "", colClasses = "character",
+                      strip.white = TRUE, check.names = FALSE)
+
+    # Spaces around a cell are no part of it, even no-break ones or those inside its quotes.
+    trim <- function(x) trimws(x, whitespace = "[\\\\h\\\\v\\ufeff]")
+    names(typed) <- trim(names(typed))
+    typed[] <- lapply(typed, function(x) replace(trim(x), trim(x) %in% "", NA))
+
     labels <- c({labels.join(", ")})
     numbers <- c({numbers.join(", ")})
 

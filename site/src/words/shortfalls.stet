@@ -59,7 +59,7 @@ fn both_counts(design: Design, values: [Value], factor: Factor) -> Text {
 // Why there's no result, or else which pairs or blocks it leaves out.
 pub fn notes(design: Design, values: [Value], conclusion: Conclusion) -> List<Text> {
   outermost = design.nesting.noun(0)
-  script = "Save your table as study.csv, with commas and no spaces around its cells, and run the R script above."
+  script = "Save your table as study.csv, with commas, and run the R script above."
   match conclusion {
     :still_referred => [
       "Data can’t mend the design, so there’s no p value. The description above now says how much has data.",
