@@ -31,6 +31,12 @@ pub fn Factor.has_named_groups(self) -> Bool { @kind is :treatment | :observed }
 
 pub fn Factor.is_in_turn(self) -> Bool { @kind == :treatment and @given_to != @tier }
 
+// Whether each thing of this tier is in one of its named groups for good. A filled-in table says
+// which.
+pub fn Factor.sorts(self, tier: Size) -> Bool {
+  @has_named_groups() and @tier == tier and @given_to == tier
+}
+
 // Something about a study that its tiers and factors can't express.
 pub type Complication = crossed | moved | neighbors | dropouts | other
 pub Complication is Json
