@@ -28,13 +28,14 @@ test "the download itself is accepted, with everything missing" {
   expect summary(tab).is_empty() and sizes(tab) == ["n = 2 trays", "n = 2 trays"]
 }
 
-test "a group that a spreadsheet has changed is refused, line by line" {
+test "a group that a spreadsheet has changed into another is refused" {
   tab = open_study(tables.pots_study())
   paste_table(tab, tables.pots().text().replace("1.10", "1.1"))
   expect tab.texts(css(".your-data h2")) == ["The page can’t accept the pasted table"]
-  expect summary(tab) == ["It has 4 wrong lines. The header is line 1."]
-  expect wrong_numbers(tab) == "Line 6, Line 7, Line 8, Line 9"
-  expect wrong_lines(tab)[0] == "Line 6: No row of the blank table has pot “5” and line “1.1”."
+  expect summary(tab) == [
+    "It has 1 group that’s larger than you described. Check the table’s groups, or give their real sizes in question 4.",
+  ]
+  expect wrong_lines(tab) == ["It has 8 pots with line “1.1”, where you described 4."]
   expect sizes(tab) == ["n = 4 pots", "n = 4 pots", "n = 4 pots"]
 }
 
@@ -46,7 +47,19 @@ test "a unit in a cell and a row that comes twice are refused" {
   choose_table(tab, table.text())
   expect wrong_lines(tab) == [
     "Line 3: It has “12 cm” under height. Write a number, without its unit.",
-    "Line 14: Line 2 was already for pot “1” and line “1.1”.",
+    "Line 14: Line 2 was already for pot “1”.",
+  ]
+}
+
+test "a leaf that's on another plant is refused, and so is a tray with two groups" {
+  tab = open_tab("/")
+  var table = tables.leaves()
+  table.set(2, "plant", "2")
+  table.set(15, "temperature", "warm")
+  paste_table(tab, table.text())
+  expect wrong_lines(tab) == [
+    "Line 2: No row of the blank table has tray “1”, plant “2” and leaf “1”.",
+    "Line 15: It has “warm” under temperature, but line 12 has another group for the same tray.",
   ]
 }
 
@@ -136,7 +149,7 @@ test "an answer that's changed in a second tab keeps the data, and a study that'
   paste_table(first, tables.trial().text())
   expect summary(second).is_empty()
   second.type("Number at level 1", "62")
-  expect summary(first) == ["It has 1 wrong line. The header is line 1."]
+  expect summary(first) == ["2 of the 62 measurements are missing."]
   second.click("Simple trial")
   expect first.value("Number at level 1") == "60" and summary(first).is_empty()
 }
@@ -166,7 +179,7 @@ test "the data are in no link and no storage, and go on a reload" {
 test "a file that has been mended can be chosen again" {
   tab = open_study(tables.pots_study())
   choose_table(tab, tables.pots().text().replace("1.10", "1.1"))
-  expect wrong_lines(tab).size == 4
+  expect wrong_lines(tab).size == 1
   choose_table(tab, tables.pots().text())
   expect summary(tab) == ["None of the 12 measurements is missing."]
 }

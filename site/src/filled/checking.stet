@@ -1,7 +1,9 @@
-// Checks a filled-in table against the study's blank one, and puts its values in that order.
+// Checks a filled-in table against the study's blank one, puts its values in that order, and takes
+// each thing's groups from it.
 import csv
 import ../outputs/data_sheet { Column, Source }
 import ../rules/design { Design, Scale }
+import ./grouping { Crowd, Named, regroup }
 import ./lines { Line, Unreadable, read_lines }
 
 pub type Value = missing | category | number(F64)
@@ -12,28 +14,37 @@ pub type Fault =
   | repeated_row(earlier: Int)
   | split_number
   | bad_value(column: Size)
+  | no_such_group(column: Size)
+  | second_group(column: Size, earlier: Int)
   | disagrees(column: Size, earlier: Int)
   | shared_order(earlier: Int)
 
 pub data WrongLine { line: Line, fault: Fault }
 
-// An accepted table has a value for each row of the blank one.
-pub type Checked = accepted(List<Value>) | refused(List<WrongLine>) | unreadable(Unreadable)
+// An accepted table has a value for each row of the blank one. `design` is the study's, but with
+// each thing in the groups that the table gave it.
+pub data Filled { design: Design, values: List<Value> }
+
+pub type Checked =
+  | accepted(Filled)
+  | refused(List<WrongLine>)
+  | crowded(List<Crowd>)
+  | unreadable(Unreadable)
 
 pub fn check_table(design: Design, text: Str) -> Checked {
   found = read_lines(text, data_sheet.columns(design)) catch why { return :unreadable(why) }
   check_lines(design, found)
 }
 
-// Whether the line's ready-filled cells are those of this row of the blank table.
+// Whether the line's things, time and turn are those of this row of the blank table.
 spec fn is_for(design: Design, columns: [Column], line: Line, row: Size) -> Bool {
-  labels(columns, line) == blank_labels(design, columns, row)
+  labels(design, columns, line) == blank_labels(design, columns, row)
 }
 
-spec fn are_apart(columns: [Column], lines: [Line]) -> Bool {
+spec fn are_apart(design: Design, columns: [Column], lines: [Line]) -> Bool {
   every later in 0..lines.size {
     every earlier in 0..later {
-      labels(columns, lines[earlier]) != labels(columns, lines[later])
+      labels(design, columns, lines[earlier]) != labels(design, columns, lines[later])
     }
   }
 }
@@ -48,35 +59,38 @@ spec fn fit(design: Design, columns: [Column], lines: [Line], values: [Value]) -
           and identical(values[row], value_of(design, columns, line))
       }
     })
-    and are_apart(columns, lines)
+    and are_apart(design, columns, lines)
     and every row, value in values {
       value is :missing or any line in lines { is_for(design, columns, line, row) }
     }
 }
 
 fn check_lines(design: Design, lines: [Line]) -> Checked {
-  claim if result is :accepted(values) { fit(design, data_sheet.columns(design), lines, values) }
+  claim if result is :accepted(filled) {
+    fit(design, data_sheet.columns(design), lines, filled.values)
+  }
 
   columns = data_sheet.columns(design)
   rows = rows_by_labels(design, columns)
   var values = List.filled(design.nesting.measurements(), Value.missing)
   var line_for = Map<Size, Int>(), stated = Stated {}, wrong = List<WrongLine>()
+  var named = Map<(Size, Size), Named>()
   for at, line in lines {
     invariant if wrong.is_empty() {
       every done in lines[..at] {
         fault_in(design, columns, done) is none
-          and rows.get(labels(columns, done)) is some(own)
+          and rows.get(labels(design, columns, done)) is some(own)
           and line_for.has(own)
           and identical(values[own], value_of(design, columns, done))
       }
     }
 
-    invariant if wrong.is_empty() { are_apart(columns, lines[..at]) }
+    invariant if wrong.is_empty() { are_apart(design, columns, lines[..at]) }
     invariant every other, value in values {
       value is :missing or any done in lines[..at] { is_for(design, columns, done, other) }
     }
 
-    row = rows.get(labels(columns, line)) else {
+    row = rows.get(labels(design, columns, line)) else {
       wrong.push(WrongLine { line, fault: :no_such_row })
       continue
     }
@@ -88,13 +102,17 @@ fn check_lines(design: Design, lines: [Line]) -> Checked {
 
     line_for[row] = line.number
     values[row] = value_of(design, columns, line)
-    if (fault_in(design, columns, line) else stated.add(design, columns, line, row))
-        is some(fault) {
-      wrong.push(WrongLine { line, fault })
-    }
+    found = fault_in(design, columns, line)
+      else stated.add(design, columns, line, row)
+      else name_groups(edit named, design, columns, line, row)
+    if found is some(fault) { wrong.push(WrongLine { line, fault }) }
   }
 
-  if wrong.is_empty() { :accepted(values) } else { :refused(wrong) }
+  if not wrong.is_empty() { return :refused(wrong) }
+  match regroup(design, named) {
+    :regrouped(hers) => :accepted(Filled { design: hers, values })
+    :crowded(crowds) => :crowded(crowds)
+  }
 }
 
 fn rows_by_labels(design: Design, columns: [Column]) -> Map<List<Text>, Size> {
@@ -107,15 +125,56 @@ fn rows_by_labels(design: Design, columns: [Column]) -> Map<List<Text>, Size> {
   rows
 }
 
-// The blank table's row, which is empty under the columns that are left to fill in.
+// The cells that the blank table's row is known by.
 fn blank_labels(design: Design, columns: [Column], row: Size) -> List<Text> {
-  columns.map(column => data_sheet.cell(design, row, column.source))
+  columns.map(column => {
+    if data_sheet.identifies(design, column) {
+      data_sheet.cell(design, row, column.source)
+    } else {
+      ""
+    }
+  })
+}
+
+fn labels(design: Design, columns: [Column], line: Line) -> List<Text> {
+  List.filled_by(columns.size, at => {
+    if data_sheet.identifies(design, columns[at]) { label(line, at) } else { "" }
+  })
 }
 
 // The download puts a ' before a name such as +N, which some spreadsheets keep and others drop.
-fn labels(columns: [Column], line: Line) -> List<Text> {
-  List.filled_by(columns.size, at => {
-    if columns[at].instruction is none { csv.unescape_formula(line.cells[at]) } else { "" }
+fn label(line: Line, at: Size) -> Text { csv.unescape_formula(line.cells[at]) }
+
+fn column_of(columns: [Column], factor: Size) -> Size {
+  columns.find_where(column => column.source == :factor(factor)) else panic("it has a column")
+}
+
+// Notes the groups that a sound line gives its things, unless an earlier line gave one others.
+fn name_groups(
+  edit named: Map<(Size, Size), Named>,
+  design: Design,
+  columns: [Column],
+  line: Line,
+  row: Size,
+) -> Fault? {
+  for index, factor in design.factors {
+    if not factor.sorts(factor.tier) { continue }
+    unit = design.nesting.ancestor(design.nesting.innermost(), row, factor.tier)
+    groups = groups_in(design, columns, line, factor.tier)
+    first = named.get_or_insert((factor.tier, unit), Named { groups, line: line.number })
+    if first.groups[index] != groups[index] {
+      return :second_group(column_of(columns, index), first.line)
+    }
+  }
+
+  none
+}
+
+fn groups_in(design: Design, columns: [Column], line: Line, tier: Size) -> List<Size> {
+  List.filled_by(design.factors.size, index => {
+    if not design.factors[index].sorts(tier) { return 0 }
+    design.factors[index].groups.find(label(line, column_of(columns, index)))
+      else panic("a sound line has the study's groups")
   })
 }
 
@@ -139,6 +198,8 @@ fn fault_in(design: Design, columns: [Column], line: Line) -> Fault? {
   if line.is_split { return :split_number }
   for at, column in columns {
     if not is_as_asked(design, column.source, line.cells[at]) { return :bad_value(at) }
+    index = data_sheet.changeable_factor(design, column.source) else continue
+    if not design.factors[index].groups.has(label(line, at)) { return :no_such_group(at) }
   }
 
   none

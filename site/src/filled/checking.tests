@@ -4,28 +4,32 @@ import ../rules/examples { Example }
 import ../rules/fieldwork { fieldwork, seeds }
 import ../rules/reconstruct { reconstruct }
 import ../rules/studies { simple }
-import ./tables { Table, filled, numbers_up_to }
+import ./tables { Sorting, Table, filled, numbers_up_to, picked }
 
 fn checked(study: Answers, table: Table) -> Checked {
   check_table(reconstruct(study), table.text())
+}
+
+fn accepted(study: Answers, values: List<Value>) -> Checked {
+  :accepted(Filled { design: reconstruct(study), values })
 }
 
 fn faults(study: Answers, table: Table) -> List<(Int, Fault)> {
   match checked(study, table) {
     :accepted(_) => []
     :refused(wrong) => wrong.map(it => (it.line.number, it.fault))
-    :unreadable(_) => panic("these tables have their columns")
+    :crowded(_) | :unreadable(_) => panic("these tables have their columns and sizes")
   }
 }
 
 test "a mistyped group or a second line for a row is wrong, even if the first was too" {
   var table = tables.pots()
-  table.set(6, "line", "1.1")
+  table.set(6, "line", "1.100")
   table.set(7, "pot", "06")
   table.set(3, "height", "12 cm")
   table.rows.append([table.rows[1], tables.pots().rows[2]])
   expect faults(tables.pots_study(), table) == [
-    (3, :bad_value(2)), (6, :no_such_row), (7, :no_such_row), (14, :repeated_row(2)),
+    (3, :bad_value(2)), (6, :no_such_group(1)), (7, :no_such_row), (14, :repeated_row(2)),
     (15, :repeated_row(3)),
   ]
 }
@@ -55,7 +59,7 @@ test "a time is missing without its event, which is 0 or 1" {
   study = simple(:time_to_event, [4], 0)
   var table = filled(study, "5 6 - 8")
   table.fill("event", "1 - 1 0")
-  expect checked(study, table) == :accepted([:number(5.0), :missing, :missing, :number(8.0)])
+  expect checked(study, table) == accepted(study, [:number(5.0), :missing, :missing, :number(8.0)])
   table.fill("event", "2 1 no")
   expect faults(study, table) == [(2, :bad_value(3)), (4, :bad_value(3))]
 }
@@ -69,7 +73,7 @@ test "a tray has one age, and a row without it is missing" {
   var table = filled(study, numbers_up_to(6))
   table.fill("age", "30 30.0 - 31 - -")
   expect checked(study, table)
-    == :accepted([:number(1.0), :number(2.0), :missing, :number(4.0), :missing, :missing])
+    == accepted(study, [:number(1.0), :number(2.0), :missing, :number(4.0), :missing, :missing])
   table.fill("age", "30 31 old 31 32 32")
   expect faults(study, table) == [(3, :disagrees(2, 2)), (4, :bad_value(2))]
 }
@@ -124,7 +128,107 @@ test "in any study, each value reaches its own row, in whatever order the lines 
 
   dice.shuffle(edit lines)
   lines.insert(0, table.rows[0])
-  expect checked(study, Table { rows: lines }) == :accepted(expected)
+  expect checked(study, Table { rows: lines }) == accepted(study, expected)
+}
+
+test "a tray has one group, and a line that fits no row has no say in it" {
+  var table = tables.leaves()
+  table.set(2, "tray", "3")
+  table.set(15, "temperature", "warm")
+  table.set(41, "temperature", "")
+  expect faults(Example.leaves.answers(), table)
+    == [(2, :no_such_row), (15, :second_group(3, 12)), (41, :no_such_group(3))]
+}
+
+test "a second line for a thing is wrong, even with another group" {
+  var table = tables.pots()
+  table.set(6, "pot", "1")
+  expect faults(tables.pots_study(), table) == [(6, :repeated_row(2))]
+}
+
+test "a turn is known by its treatment, while a trait beside it may be typed over" {
+  var study = simple(:amount, [4], 0)
+  study.repeats = Repeats { kind: :in_turn }
+  study.treatments.push(Treatment { name: "sex", origin: :observed, groups: ["f", "m"] })
+  var table = filled(study, numbers_up_to(8))
+  expect table.rows[0] == ["tray", "order", "sex", "heat", "outcome"]
+  table.fill("sex", "m f m f  m f m f")
+  expect faults(study, table).is_empty()
+  table.set(2, "heat", "group 2")
+  table.set(3, "heat", "Group 1")
+  table.set(9, "sex", "m")
+  expect faults(study, table)
+    == [(3, :no_such_row), (6, :repeated_row(2)), (9, :second_group(2, 5))]
+}
+
+// The things that the table has under each parent and combination of groups.
+fn things_by_place(table: Table, sorting: Sorting) -> Map<List<Text>, Set<Text>> {
+  var things = Map<List<Text>, Set<Text>>()
+  for row in table.rows[1..] {
+    place = picked(row, sorting.parent) + picked(row, sorting.groups)
+    things.get_or_insert(place, Set()).add(row[sorting.thing])
+  }
+
+  things
+}
+
+// Goes by the text of the two tables alone.
+fn verdict_on(design: Design, blank: Table, table: Table) -> Str {
+  var verdict: Str = "accepted"
+  for sorting in blank.sortings(design) {
+    (room, found) = (things_by_place(blank, sorting), things_by_place(table, sorting))
+    things = Set.of(table.rows[1..].map(row => row[sorting.thing]))
+    if found.values().sum(it => it.size) > things.size { return "refused" }
+    if found.any((place, it) => it.size > (room.get(place)?.size else 0)) { verdict = "crowded" }
+  }
+
+  verdict
+}
+
+// Gives one line, or all the lines of its thing, one of another line's groups.
+fn Table.slip(edit self, edit dice: random.Rng, sorting: Sorting) {
+  (line, column) = (1 + dice.below(@rows.size - 1), sorting.groups[dice.below(sorting.groups.size)])
+  thing = copy @rows[line][sorting.thing]
+  group = copy @rows[1 + dice.below(@rows.size - 1)][column]
+  is_throughout = dice.below(2) == 0
+  for at, edit row in @rows {
+    if at == line or (is_throughout and row[sorting.thing] == thing) { row[column] = group }
+  }
+}
+
+test "in any study, her groups are taken just if they fit, and each row gets its own line's" {
+  set_time_limit(120s)
+  var verdicts = Set<Text>()
+  for seed in 0..seeds {
+    study = Answers { ..fieldwork(seed).answers, scale: :amount }
+    design = reconstruct(study)
+    blank = filled(study, numbers_up_to(design.nesting.measurements()))
+    var dice = random.new(seed), table = copy blank
+    table.draw_lots(edit dice, design)
+    for sorting in blank.sortings(design) {
+      if dice.below(2) == 0 { table.slip(edit dice, sorting) }
+    }
+
+    dice.shuffle(edit table.rows[1..])
+    if dice.below(2) == 0 { table.rows.truncate(1 + dice.below(table.rows.size)) }
+    verdict = verdict_on(design, blank, table)
+    verdicts.add(verdict)
+    match checked(study, table) {
+      :accepted(found) => {
+        expect verdict == "accepted"
+        hers = csv.rows(data_sheet.to_csv(found.design), ',')
+        for line in table.rows[1..] {
+          row = line[line.size - 1].to_int() else panic("its outcome is its row's number")
+          expect hers[row][..line.size - 1] == line[..line.size - 1]
+        }
+      }
+      :refused(_) => expect verdict == "refused"
+      :crowded(_) => expect verdict == "crowded"
+      :unreadable(_) => panic("it has its columns")
+    }
+  }
+
+  expect verdicts.size == 3
 }
 
 test "orders and ages are accepted just if every two lines agree, in whatever order they come" {

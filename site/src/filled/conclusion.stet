@@ -4,7 +4,7 @@ import ../rules/design { Design }
 import ../rules/methods { Method }
 import ../rules/nesting { holder, units_in }
 import ../statistics/significance { Significance, Test, mean, significance }
-import ./checking { Value }
+import ./checking { Filled, Value }
 import ./coverage { counted, group_of, has_thin_group }
 
 // What one of the outermost units has in one group. The test gets their mean.
@@ -56,27 +56,30 @@ spec fn measured(design: Design, values: [Value], group: Int, unit: Int) -> [F64
   if is_here { before + [number] } else { before }
 }
 
-pub fn conclude(design: Design, values: [Value]) -> Conclusion {
+// The advice comes from the study as it was described, and the groups from the table.
+pub fn conclude(described: Design, filled: Filled) -> Conclusion {
+  spec hers = filled.design
+
   // A referred study stays referred, and data never send one to the script with another method.
-  claim (result is :still_referred) == (advise(design) is :referral(_))
+  claim (result is :still_referred) == (advise(described) is :referral(_))
   claim if result is :left_to_script(plan) | :partly_filled(plan, _) {
-    advise(design) == :analysis(plan)
+    advise(described) == :analysis(plan)
   }
 
   // The page works out only the advised method, and only if it's one of its five.
   claim if result is :worked(found) {
-    advise(design) == :analysis(found.plan)
-      and design.factors.size == 1
-      and found.groups.size == design.factors[0].groups.size
+    advise(described) == :analysis(found.plan)
+      and hers.factors.size == 1
+      and found.groups.size == hers.factors[0].groups.size
       and (found.plan.method is :welch_t | :paired_t | :one_way_anova | :blocked_anova
         or (found.plan.method == :fisher_exact and found.groups.size == 2))
   }
 
   // Nothing goes ahead with a group that has fewer than two units with data.
   claim if result is :worked(_) | :left_to_script(_) | :partly_filled(_, _) {
-    every factor in design.factors {
+    every factor in hers.factors {
       if factor.has_named_groups() {
-        every group in 0..factor.groups.size { counted(design, values, factor, group) >= 2 }
+        every group in 0..factor.groups.size { counted(hers, filled.values, factor, group) >= 2 }
       }
     }
   }
@@ -86,7 +89,7 @@ pub fn conclude(design: Design, values: [Value]) -> Conclusion {
     every group, used in found.groups {
       are_in_order(used) and every cell in used {
         not cell.measurements.is_empty()
-          and identical(cell.measurements, measured(design, values, group, cell.unit))
+          and identical(cell.measurements, measured(hers, filled.values, group, cell.unit))
       }
     }
   }
@@ -100,7 +103,9 @@ pub fn conclude(design: Design, values: [Value]) -> Conclusion {
     }
   }
 
-  :analysis(plan) = advise(design) else return :still_referred
+  :analysis(plan) = advise(described) else return :still_referred
+  design = filled.design
+  values = filled.values
   if has_thin_group(design, values) { return :thin_group }
   [factor] = design.factors[..] else return :left_to_script(plan)
   test = test_for(plan.method, factor.groups.size) else return :left_to_script(plan)

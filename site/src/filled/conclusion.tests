@@ -9,8 +9,8 @@ import ./tables { Table, filled, numbers_up_to }
 
 fn concluded(study: Answers, table: Table) -> Conclusion {
   design = reconstruct(study)
-  :accepted(values) = checking.check_table(design, table.text()) else panic("the table fits")
-  conclude(design, values)
+  :accepted(found) = checking.check_table(design, table.text()) else panic("the table fits")
+  conclude(design, found)
 }
 
 fn worked(study: Answers, table: Table) -> Worked {
@@ -85,7 +85,7 @@ fn by_the_script(design: Design, plan: Plan, table: Table) -> List<List<F64>> {
   groups.map(group => group.sorted_by(it => it.0).map(it => it.1))
 }
 
-fn made_up(seed: Int) -> (Answers, Table) {
+fn made_up(seed: Int, are_lots_drawn: Bool) -> (Answers, Table) {
   study = Answers {
     ..fieldwork(seed).answers,
     scale: if seed % 4 == 0 { :yes_no } else { :amount },
@@ -98,14 +98,17 @@ fn made_up(seed: Int) -> (Answers, Table) {
     outcomes.add(if dice.below(20) < empty_in_twenty { "- " } else { "{value} " })
   }
 
-  (study, filled(study, outcomes))
+  var table = filled(study, outcomes)
+  if are_lots_drawn { table.draw_lots(edit dice, reconstruct(study)) }
+  (study, table)
 }
 
 test "in any study, the test gets the values that the script would, and each unit once" {
   set_time_limit(120s)
+  are_lots_drawn = each(false, true)
   var methods = Set<(Method, Bool)>()
   for seed in 0..seeds {
-    (study, table) = made_up(seed)
+    (study, table) = made_up(seed, are_lots_drawn)
     :worked(found) = concluded(study, table) else continue
     design = reconstruct(study)
     methods.add((found.plan.method, found.plan.averages(design)))

@@ -1,7 +1,10 @@
 // Studies and filled-in tables for other tests to share.
 import csv
+import random
 import ../outputs/data_sheet
+import ../outputs/formula
 import ../rules/answers { Answers, Treatment }
+import ../rules/design { Design }
 import ../rules/examples { Example, level }
 import ../rules/reconstruct { reconstruct }
 
@@ -33,6 +36,44 @@ pub fn Table.text(self, separator: csv.Separator = ',') -> Text {
   var writer = csv.Writer.for_programs(separator)
   for row in @rows { writer.write_row(row) }
   writer.take_text()
+}
+
+// The positions of the columns that have a tier's things, their parents and their own groups.
+pub data Sorting { thing: Int, parent: List<Int>, groups: List<Int> }
+
+pub fn Table.sortings(self, design: Design) -> List<Sorting> {
+  var found = List<Sorting>()
+  for at, tier in design.nesting.tiers {
+    groups = design.grouped_at(at).filter_map(factor => @rows[0].find(factor.name))
+    if tier.kind != :things or groups.is_empty() { continue }
+    parent = if at == 0 { List<Text>() } else { formula.unit_columns(design, at - 1) }
+    found.push(Sorting { thing: at, parent: parent.filter_map(name => @rows[0].find(name)), groups })
+  }
+
+  found
+}
+
+pub fn picked(row: [Text], columns: [Int]) -> List<Text> { columns.map(at => row[at]) }
+
+// Shuffles the groups among the things of each parent.
+pub fn Table.draw_lots(edit self, edit dice: random.Rng, design: Design) {
+  for sorting in @sortings(design) {
+    var parents = Map<List<Text>, Map<Text, List<Text>>>(), drawn = Map<Text, List<Text>>()
+    for row in @rows[1..] {
+      edit things = parents.get_or_insert(picked(row, sorting.parent), Map())
+      things[row[sorting.thing]] = picked(row, sorting.groups)
+    }
+
+    for _, things in parents {
+      var lots = things.values()
+      dice.shuffle(edit lots)
+      for at, thing in things.keys() { drawn[thing] = lots[at] }
+    }
+
+    for edit row in @rows[1..] {
+      for at, column in sorting.groups { row[column] = drawn[row[sorting.thing]][at] }
+    }
+  }
 }
 
 pub fn numbers_up_to(last: Int) -> Text { List.filled_by(last, at => "{at + 1}").join(" ") }

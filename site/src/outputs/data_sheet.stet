@@ -74,6 +74,17 @@ pub fn holds_labels(design: Design, source: Source) -> Bool {
   }
 }
 
+// The factor under a column whose groups may be typed over. Times and turns are known by theirs.
+pub fn changeable_factor(design: Design, source: Source) -> Size? {
+  :factor(index) = source else return none
+  if design.factors[index].sorts(design.factors[index].tier) { index } else { none }
+}
+
+// Whether a column helps to say which row a line is for.
+pub fn identifies(design: Design, column: Column) -> Bool {
+  column.instruction is none and changeable_factor(design, column.source) is none
+}
+
 table outcome_instruction(scale: Scale) -> Str {
   :amount        => "a number, without its unit"
   :count         => "a whole number, with 0 for none"

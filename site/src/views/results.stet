@@ -1,7 +1,7 @@
 // Everything that the page works out from the answers.
 import extra/code_view
 import widgets/tabs
-import ../filled/checking { Checked, Value, check_table }
+import ../filled/checking { Checked, Filled, check_table }
 import ../filled/conclusion { Conclusion, conclude }
 import ../outputs/r_script { r_script }
 import ../rules/advice { Advice, advise }
@@ -27,15 +27,15 @@ pub view Results(answers: Answers, design: Design) {
   live advice = advise(design)
   live layout = false_alarms.layout(design)
   live checked: Checked? = loading.loaded?.text.map(text => check_table(design, text))
-  live values: List<Value>? = if @checked is some(:accepted(found)) { found } else { none }
-  live conclusion: Conclusion? = if @values is some(found) { conclude(design, found) } else { none }
-  live description = if @values is some(found) and @conclusion is some(reached) {
-    shortfalls.description(design, @advice, found, reached)
+  live filled: Filled? = if @checked is some(:accepted(found)) { found } else { none }
+  live conclusion: Conclusion? = if @filled is some(found) { conclude(design, found) } else { none }
+  live description = if @filled is some(found) and @conclusion is some(reached) {
+    shortfalls.description(found.design, @advice, found.values, reached)
   } else {
     referral.description(design, @advice)
   }
 
-  <Verdict design={design} values={@values}/>
+  <Verdict design={design} filled={@filled}/>
   match @advice {
     :analysis(plan) => <Analysis design={design} plan={plan}/>
     :referral(obstacles) => <Referral
@@ -47,8 +47,13 @@ pub view Results(answers: Answers, design: Design) {
   }
   <Takeaways design={design} advice={@advice} description={@description}/>
   <YourData design={design} checked={@checked}/>
-  if @values is some(found) and @conclusion is some(reached) {
-    <Findings design={design} values={found} conclusion={reached} description={@description}/>
+  if @filled is some(found) and @conclusion is some(reached) {
+    <Findings
+      design={found.design}
+      values={found.values}
+      conclusion={reached}
+      description={@description}
+    />
   }
   if @layout is some(layout) { <Experiment design={design} layout={layout}/> }
 }

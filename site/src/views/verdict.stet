@@ -1,12 +1,12 @@
 // What counts as independent, and the sample size of each treatment.
-import ../filled/checking { Value }
+import ../filled/checking { Filled }
 import ../filled/coverage { units_with_data }
 import ../outputs/picture { mark }
 import ../rules/design { Design, Factor }
 import ../words/summary
 import ./drawing { Drawing }
 
-pub view Verdict(design: Design, values: List<Value>?) {
+pub view Verdict(design: Design, filled: Filled?) {
   <section class="sheet verdict" aria-label="Your design">
     <p class="eyebrow">"Your design"</p>
     <h2 aria-live="polite">{summary.headline(design)}</h2>
@@ -20,12 +20,12 @@ pub view Verdict(design: Design, values: List<Value>?) {
     </ol>
     <Drawing design={design}/>
     for index, factor in design.factors if factor.kind != :time key index {
-      <SampleSizes design={design} index={index} factor={factor} values={values}/>
+      <SampleSizes design={design} index={index} factor={factor} filled={filled}/>
     }
   </section>
 }
 
-view SampleSizes(design: Design, index: Size, factor: Factor, values: List<Value>?) {
+view SampleSizes(design: Design, index: Size, factor: Factor, filled: Filled?) {
   noun = design.nesting.noun(factor.given_to)
 
   <div class="sizes">
@@ -34,7 +34,7 @@ view SampleSizes(design: Design, index: Size, factor: Factor, values: List<Value
       if factor.kind == :number {
         <div>
           <dt>"in all"</dt><dd><i>"n"</i>" = {design.nesting.counted(factor.given_to)}"</dd>
-          <WithData design={design} values={values} factor={factor} group={0}/>
+          <WithData filled={filled} index={index} group={0}/>
         </div>
       }
       for group in 0..factor.groups.size {
@@ -45,17 +45,17 @@ view SampleSizes(design: Design, index: Size, factor: Factor, values: List<Value
             <span class="name">{shown.name}</span>
           </dt>
           <dd><i>"n"</i>" = {noun.counted(design.sample_size(factor, group))}"</dd>
-          <WithData design={design} values={values} factor={factor} group={group}/>
+          <WithData filled={filled} index={index} group={group}/>
         </div>
       }
     </dl>
   </div>
 }
 
-view WithData(design: Design, values: List<Value>?, factor: Factor, group: Size) {
-  if values is some(found) {
+view WithData(filled: Filled?, index: Size, group: Size) {
+  if filled is some(found) {
     <dd class="with-data">
-      "{units_with_data(design, found, factor, group).with_commas()} with data"
+      "{units_with_data(found.design, found.values, found.design.factors[index], group).with_commas()} with data"
     </dd>
   }
 }

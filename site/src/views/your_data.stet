@@ -33,9 +33,9 @@ pub view YourData(design: Design, checked: Checked?) {
 
 view Problems(design: Design, checked: Checked) {
   <p class="summary">{checks.summary(checked)}</p>
-  if checked is :refused(wrong) {
+  if checked is :refused(_) | :crowded(_) {
     <ul class="points cautions wrong-lines">
-      for position, sentence in checks.first_explanations(design, wrong) key position {
+      for position, sentence in checks.first_explanations(design, checked) key position {
         <li>{sentence}</li>
       }
     </ul>
