@@ -2,7 +2,7 @@
 import test_tabs { BrowserTab, css, open_tab }
 import ./app
 import ./filled/tables { filled, numbers_up_to }
-import ./reading { choose_table, open_study, paste_table, sizes }
+import ./reading { choose_table, open_study, paste_table, sizes, wrong_lines }
 import ./rules/answers { Answers, Repeats, Treatment }
 import ./rules/examples { Example }
 import ./rules/studies { simple }
@@ -10,8 +10,6 @@ import ./rules/studies { simple }
 with test_tabs
 
 fn summary(tab: BrowserTab) -> List<Text> { tab.texts(css(".your-data .summary")) }
-
-fn wrong_lines(tab: BrowserTab) -> List<Text> { tab.texts(css(".wrong-lines li")) }
 
 fn wrong_numbers(tab: BrowserTab) -> Text {
   wrong_lines(tab).map(it => Text(it.cut(':').0)).join(", ")

@@ -17,6 +17,14 @@ pub fn choose_table(tab: BrowserTab, contents: [u8]) {
 
 pub fn sizes(tab: BrowserTab) -> List<Text> { tab.texts(css(".sizes dd")) }
 
+pub fn wrong_lines(tab: BrowserTab) -> List<Text> { tab.texts(css(".wrong-lines li")) }
+
+pub fn sentence(tab: BrowserTab) -> Text { tab.texts(css(".sentence")).join("") }
+
+pub fn tested_values(tab: BrowserTab) -> Text {
+  tab.texts(css(".tested-values tbody td")).join(" ").trim()
+}
+
 pub fn expect_only_request(tab: BrowserTab, request: Str) {
   expect tab.texts(css(".request")) == [request]
   expect tab.count(css(".sizes, .advice, .takeaways")) == 0

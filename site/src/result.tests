@@ -2,7 +2,7 @@
 import test_tabs { BrowserTab, css }
 import ./app
 import ./filled/tables { Table, filled }
-import ./reading { choose_table, expect_no_p_value, open_study, paste_table, sizes }
+import ./reading { choose_table, expect_no_p_value, open_study, paste_table, sentence, sizes, tested_values }
 import ./rules/answers { Answers }
 import ./rules/examples { Example }
 import ./rules/studies { simple }
@@ -17,13 +17,7 @@ fn loaded(study: Answers, table: Table) -> BrowserTab {
 
 fn figures(tab: BrowserTab) -> Text { tab.texts(css(".findings .stats :is(dt, dd)")).join(" | ") }
 
-fn sentence(tab: BrowserTab) -> Text { tab.texts(css(".sentence")).join("") }
-
 fn remarks(tab: BrowserTab) -> List<Text> { tab.texts(css(".findings :is(.note, .alert)")) }
-
-fn tested_values(tab: BrowserTab) -> Text {
-  tab.texts(css(".tested-values tbody td")).join(" ").trim()
-}
 
 const leaves_sentence = "The mean leaf area was 22.0 for cool (2 trays) and 30.0 for warm (2 trays), and warm minus cool was 8.00 (95% confidence interval −9.93 to 25.9); Welch’s t test on the 4 tray means gave t = 2.22 on 1.74 degrees of freedom, and p = 0.175 (two-sided)."
 

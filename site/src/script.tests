@@ -65,6 +65,7 @@ test "days to an event are tested along with whether it came" {
   tab = open_study(Answers { ..Example.trial.answers(), outcome: "days", scale: :time_to_event })
   expect tab.texts(css(".advice h2")) == ["Log-rank test"]
   expect tab.texts(css(".instructions li")) == [
+    "Under medicine, you may change each patient’s group to the one that it really had. Keep the groups’ spelling and sizes.",
     "Under days, write the time until the event, or until you stopped watching.",
     "Under event, write 1 if the event came, and 0 if it hadn’t yet.",
     "Label your things to match these numbers, and leave a cell empty if its value is missing.",

@@ -118,3 +118,14 @@ pub fn blocks_study() -> Answers {
 pub fn blocks() -> Table {
   filled(blocks_study(), "20 22 21  24 25 27  18 21 19  27 27 30  22 25 22  21 24 25")
 }
+
+// Field 2 has its strips the other way round, and no plot has the variety that it was drawn with.
+pub fn split_plot() -> Table {
+  var table = filled(Example.field.answers(), numbers_up_to(18))
+  for plot in 7..=12 {
+    table.set(plot + 1, "watering", if plot <= 9 { "dry" } else { "irrigated" })
+  }
+
+  table.fill("variety", "late early mid ".repeat(6))
+  table
+}

@@ -116,9 +116,9 @@ test "categories with different names are different categories in R" {
 
 test "spaces around a cell make no other group, thing or column" {
   study = Example.field.answers()
-  plain = tables.filled(study, tables.numbers_up_to(18))
+  plain = tables.split_plot()
   var table = copy plain
-  table.set(11, "watering", each("dry ", " dry", "dry\u{a0}"))
+  table.set(8, "watering", each("dry ", " dry", "dry\u{a0}"))
   table.set(3, "strip", " 1")
   table.set(1, "variety", " variety ")
   expect read_table(study, table) == read_table(study, plain)

@@ -47,6 +47,12 @@ pub view BlankTable(design: Design) {
     for column in @columns key column.name {
       if column.instruction is some(instruction) {
         <li>"Under " <code>{column.name}</code> ", write {instruction}."</li>
+      } else if data_sheet.changeable_factor(design, column.source) is some(index) {
+        thing = design.nesting.noun(design.factors[index].tier).one
+        <li>
+          "Under " <code>{column.name}</code>
+          ", you may change each {thing}’s group to the one that it really had. Keep the groups’ spelling and sizes."
+        </li>
       }
     }
     <li>

@@ -33,6 +33,9 @@ pub view YourData(design: Design, checked: Checked?) {
 
 view Problems(design: Design, checked: Checked) {
   <p class="summary">{checks.summary(checked)}</p>
+  if checked is :accepted(filled) and filled.design.factors != design.factors {
+    <p class="own-groups">"The page has used the groups in your table, and not the drawing’s."</p>
+  }
   if checked is :refused(_) | :crowded(_) {
     <ul class="points cautions wrong-lines">
       for position, sentence in checks.first_explanations(design, checked) key position {
