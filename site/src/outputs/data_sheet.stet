@@ -142,6 +142,13 @@ pub fn cell(design: Design, row: Size, source: Source) -> Text {
   }
 }
 
+// Whether the download adds a ' to this name, so that a spreadsheet doesn't run it as a formula.
+pub fn is_marked(name: Str) -> Bool {
+  var writer = csv.Writer.for_people(',')
+  writer.write_row([name])
+  writer.take_text().bytes.count(it => it == '\'') > name.bytes.count(it => it == '\'')
+}
+
 pub fn to_csv(design: Design) -> Text {
   header = columns(design)
   var writer = csv.Writer.for_people(',')

@@ -33,6 +33,9 @@ const opening = """
   study <- study[!is.na(study$OUTCOME), ]
   """
 
+// A script may have this line too, which does what `csv.unescape_formula` does to '+N or '=1.
+const unmarks = `typed$COLUMN <- gsub("(^|[,;])'(?='*[-+=@])", "\\1", typed$COLUMN, perl = TRUE)`
+
 fn distinct(cells: [Text]) -> List<Text> { Map.of(cells, cell => (cell, true)).keys() }
 
 fn as_label(cells: List<Text>) -> Vector {
@@ -62,8 +65,8 @@ fn read_in_r(answers: Answers, written: [Text]) -> Map<Text, Vector> {
 fn read_table(answers: Answers, table: Table) -> Map<Text, Vector> {
   design = reconstruct(answers)
   :analysis(plan) = advise(design) else panic("it's supported")
-  script =
-    r_script(design, plan).lines().filter(it => not it.is_empty() and it[0] != '#').join("\n")
+  lines = r_script(design, plan).lines().filter(it => not it.is_empty() and it[0] != '#')
+  script = lines.filter(it => not it.starts_with("typed$")).join("\n")
   (labels, numbers) = (list_in(script, "labels"), list_in(script, "numbers"))
   start = opening
     .replace("LABELS", labels)
@@ -75,7 +78,9 @@ fn read_table(answers: Answers, table: Table) -> Map<Text, Vector> {
   expect "{labels} {numbers}".words().list().size == sheet[0].size
   var study = Map<Text, Vector>()
   for place, name in sheet[0] {
-    cells = sheet[1..].map(row => row[place])
+    is_unmarked = lines.any(it => it.starts_with(unmarks.replace("COLUMN", name)))
+    cells =
+      sheet[1..].map(row => if is_unmarked { csv.unescape_formula(row[place]) } else { row[place] })
     study[name] = if labels.contains("\"{name}\"") {
       as_label(cells)
     } else {
@@ -89,7 +94,7 @@ fn read_table(answers: Answers, table: Table) -> Map<Text, Vector> {
 
 fn levels_of(column: Vector) -> List<Text>? {
   :factor(_, levels) = column else return none
-  levels.map(level => csv.unescape_formula(level))
+  levels
 }
 
 // Names that R or the table's writer might take for each other, or for something else.
@@ -105,7 +110,7 @@ test "groups with different names are different groups in R, with their own rows
   answers.treatments[0].groups = names
   :factor(cells, levels) = read_in_r(answers, ["1"])["heat"] else panic("it's a factor")
   expect levels.size == 2
-  expect cells.map(it => csv.unescape_formula(it)) == [names[0], names[0], names[1], names[1]]
+  expect cells == [names[0], names[0], names[1], names[1]]
 }
 
 test "categories with different names are different categories in R" {
@@ -123,6 +128,14 @@ test "spaces around a cell make no other group, thing or column" {
   table.set(1, "variety", " variety ")
   expect read_table(study, table) == read_table(study, plain)
   expect levels_of(read_table(study, table)["watering"])?.join(" ") == "dry irrigated"
+}
+
+test "a group that's typed without the download's mark is the same group" {
+  var study = simple(:amount, [4], 0)
+  study.treatments[0].groups = ["+N", "-N"]
+  var table = tables.filled(study, "1 2 3 4")
+  table.fill("heat", "'+N -N +N '-N")
+  expect read_table(study, table)["heat"] == :factor(["+N", "-N", "+N", "-N"], ["+N", "-N"])
 }
 
 test "weeks and doses come in the order of their numbers" {

@@ -68,7 +68,7 @@ fn reading(design: Design) -> Text {
     # Spaces around a cell are no part of it, even no-break ones or those inside its quotes.
     trim <- function(x) trimws(x, whitespace = "[\\\\h\\\\v\\ufeff]")
     names(typed) <- trim(names(typed))
-    typed[] <- lapply(typed, function(x) replace(trim(x), trim(x) %in% "", NA))
+    typed[] <- lapply(typed, function(x) replace(trim(x), trim(x) %in% "", NA)){unmarking(design)}
 
     labels <- c({labels.join(", ")})
     numbers <- c({numbers.join(", ")})
@@ -83,6 +83,20 @@ fn reading(design: Design) -> Text {
     study <- data.frame(c(lapply(typed[labels], as_label), lapply(typed[numbers], as_number)))
     study <- study[!is.na(study${column(design, :outcome)}), ]
     """
+}
+
+// The download has '+N for +N, and she may leave the ' off where she types over a group.
+fn unmarking(design: Design) -> Text {
+  var lines = ""
+  for found in data_sheet.columns(design) {
+    index = data_sheet.changeable_factor(design, found.source) else continue
+    if not design.factors[index].groups.any(name => data_sheet.is_marked(name)) { continue }
+    cells = "typed${found.name}"
+    lines.add("\n{cells} <- gsub(\"(^|[,;])'(?='*[-+=@])\", \"\\\\1\", {cells}, perl = TRUE)")
+    lines.add("  # '+N is the same group as +N.")
+  }
+
+  lines
 }
 
 // Rows are averaged together if they agree in these columns.
