@@ -22,6 +22,20 @@ test "a file of 25,000 pairs gets its result, and is checked again" {
   expect tab.count(css(".wrong-lines li")) == 10
 }
 
+// Each group has 0 to 4 equally often, and the second has 1 more, so t is the square root of
+// 6,249.75.
+test "50,000 things may each be given a group" {
+  set_time_limit(120s)
+  study = simple(:amount, [50_000], 0)
+  var table = filled(study, List.filled_by(50_000, at => "{at % 5 + (at + 1) % 2}").join(" "))
+  for at in 0..50_000 { table.set(at + 2, "heat", "group {2 - at % 2}") }
+  tab = open_study(study)
+  choose_table(tab, table.text())
+  expect tab.texts(css(".sentence")) == [
+    "The mean outcome was 2.00 for group 1 (25,000 trays) and 3.00 for group 2 (25,000 trays), and group 2 minus group 1 was 1.000 (95% confidence interval 0.975 to 1.025); Welch’s t test gave t = 79.1 on 49998 degrees of freedom, and p < 0.001 (two-sided).",
+  ]
+}
+
 test "50,000 pasted leaves are still four trays" {
   set_time_limit(120s)
   study = simple(:amount, [4, 8, 50_000], 0)
