@@ -2,7 +2,9 @@
 import test_tabs { BrowserTab, css }
 import ./app
 import ./filled/tables { Table, filled }
-import ./reading { choose_table, expect_no_p_value, open_study, paste_table, sentence, sizes, tested_values }
+import ./reading {
+  choose_table, expect_no_p_value, open_study, paste_table, sentence, sizes, tested_values,
+}
 import ./rules/answers { Answers }
 import ./rules/examples { Example }
 import ./rules/studies { simple }

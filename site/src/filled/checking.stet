@@ -3,8 +3,11 @@
 import csv
 import ../outputs/data_sheet { Column, Source }
 import ../rules/design { Design, Scale }
-import ./grouping { Crowd, Named, regroup }
+import ../rules/nesting { holder }
+import ./grouping { Crowd, Named, follows, is_regrouped, regroup }
 import ./lines { Line, Unreadable, read_lines }
+
+part proofs/checking
 
 pub type Value = missing | category | number(F64)
 
@@ -49,14 +52,27 @@ spec fn are_apart(design: Design, columns: [Column], lines: [Line]) -> Bool {
   }
 }
 
-// Each line is sound, and gives its value to a row of its own. The other rows are missing. None of
-// this depends on where in the table a line is.
-spec fn fit(design: Design, columns: [Column], lines: [Line], values: [Value]) -> Bool {
+// Whether this row's things are in the groups that the line names.
+spec fn has_groups_of(hers: Design, columns: [Column], line: Line, row: Size) -> Bool {
+  tiers = hers.nesting.tiers
+  every index, factor in hers.factors {
+    if factor.sorts(factor.tier) {
+      factor.assignment.get(holder(tiers, tiers.size - 1, row, factor.tier)) is some(group)
+        and factor.groups.get(group) == label(line, column_of(columns, index))
+    }
+  }
+}
+
+// Each line is sound, and gives its value and its groups to a row of its own. The other rows are
+// missing. None of this depends on where in the table a line is.
+spec fn fit(design: Design, columns: [Column], lines: [Line], filled: Filled) -> Bool {
+  values = filled.values
   values.size == design.nesting.measurements()
     and (every line in lines {
       fault_in(design, columns, line) is none and any row in 0..values.size {
         is_for(design, columns, line, row)
           and identical(values[row], value_of(design, columns, line))
+          and has_groups_of(filled.design, columns, line, row)
       }
     })
     and are_apart(design, columns, lines)
@@ -66,9 +82,9 @@ spec fn fit(design: Design, columns: [Column], lines: [Line], values: [Value]) -
 }
 
 fn check_lines(design: Design, lines: [Line]) -> Checked {
-  claim if result is :accepted(filled) {
-    fit(design, data_sheet.columns(design), lines, filled.values)
-  }
+  claim if result is :accepted(filled) { fit(design, data_sheet.columns(design), lines, filled) }
+
+  claim if result is :accepted(filled) { is_regrouped(design, filled.design) }
 
   columns = data_sheet.columns(design)
   rows = rows_by_labels(design, columns)
@@ -82,6 +98,7 @@ fn check_lines(design: Design, lines: [Line]) -> Checked {
           and rows.get(labels(design, columns, done)) is some(own)
           and line_for.has(own)
           and identical(values[own], value_of(design, columns, done))
+          and are_named(named, design, columns, done, own)
       }
     }
 
@@ -110,7 +127,18 @@ fn check_lines(design: Design, lines: [Line]) -> Checked {
 
   if not wrong.is_empty() { return :refused(wrong) }
   match regroup(design, named) {
-    :regrouped(hers) => :accepted(Filled { design: hers, values })
+    :regrouped(hers) => {
+      prove every line in lines {
+        rows.get(labels(design, columns, line)) is some(own)
+          and has_groups_of(hers, columns, line, own)
+      } by {
+        if rows.get(labels(design, columns, line)) is some(own) {
+          names_are_taken(named, design, hers, columns, line, own)
+        }
+      }
+
+      :accepted(Filled { design: hers, values })
+    }
     :crowded(crowds) => :crowded(crowds)
   }
 }
@@ -157,6 +185,9 @@ fn name_groups(
   line: Line,
   row: Size,
 ) -> Fault? {
+  claim if result is none { are_named(named, design, columns, line, row) }
+  claim every thing, given in old named { named.get(thing) == given }
+
   for index, factor in design.factors {
     if not factor.sorts(factor.tier) { continue }
     unit = design.nesting.ancestor(design.nesting.innermost(), row, factor.tier)

@@ -1,7 +1,8 @@
 // How much of a study has data.
 import ../rules/design { Design, Factor, recipients }
 import ../rules/nesting { Tier, holder, units_in }
-import ./checking { Value }
+import ./checking { Filled, Value }
+import ./grouping { is_regrouped }
 
 pub fn missing_count(values: [Value]) -> Size { values.count(value => value == :missing) }
 
@@ -75,6 +76,16 @@ pub proof fn data_add_no_units(design: Design, values: [Value], factor: Factor, 
   } by {
     holders_nest(tiers, tiers.size - 1, row, factor.tier, factor.given_to)
   }
+}
+
+// Nor does it when the groups are taken from her table, and the sample size from her answers.
+pub proof fn own_groups_add_no_units(design: Design, filled: Filled, index: Size, group: Size) {
+  require is_regrouped(design, filled.design)
+  require index < design.factors.size and design.factors[index].has_groups()
+  claim counted(filled.design, filled.values, filled.design.factors[index], group)
+    <= recipients(design.nesting, design.factors[index], group)
+
+  data_add_no_units(filled.design, filled.values, filled.design.factors[index], group)
 }
 
 proof fn holders_nest(tiers: [Tier], tier: Int, unit: Int, middle: Int, outer: Int) {

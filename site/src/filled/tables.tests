@@ -47,7 +47,11 @@ pub fn Table.sortings(self, design: Design) -> List<Sorting> {
     groups = design.grouped_at(at).filter_map(factor => @rows[0].find(factor.name))
     if tier.kind != :things or groups.is_empty() { continue }
     parent = if at == 0 { List<Text>() } else { formula.unit_columns(design, at - 1) }
-    found.push(Sorting { thing: at, parent: parent.filter_map(name => @rows[0].find(name)), groups })
+    found.push(Sorting {
+      thing: at,
+      parent: parent.filter_map(name => @rows[0].find(name)),
+      groups,
+    })
   }
 
   found
