@@ -106,10 +106,8 @@ fn as_dealt(design: Design, index: Size, drawn: [Place], dealt: [Place]) -> Fact
   claim every unit, group in result.assignment { dealt[unit].groups.get(index) == group }
 
   factor = Factor { ..design.factors[index], assignment: dealt.map(place => place.groups[index]) }
-  prove describe(dealt, design.nesting, factor, index)
   proof counts_go_by_places(drawn, design.nesting, before, index)
   proof counts_go_by_places(dealt, design.nesting, factor, index)
-  proof permutation_all(dealt, drawn, it => (it.groups.get(index) else 0) < before.groups.size)
   factor
 }
 

@@ -46,13 +46,7 @@ proof fn none_is_left(dealt: [Place], drawn: [Place]) {
   claim is_permutation(dealt, drawn)
 
   if dealt.last() is some(last) {
-    prove dealt.count_of(last) > 0 and drawn.has(last)
     if drawn.find(last) is some(at) {
-      prove every place: Place {
-        drawn.count_of(place)
-          == (drawn[..at] + drawn[at + 1..]).count_of(place) + Int(place == last)
-      }
-
       none_is_left(dealt[..dealt.size - 1], drawn[..at] + drawn[at + 1..])
     }
   }
