@@ -140,6 +140,15 @@ test "both of a patient's eyes can't have had the drug, though five eyes did in 
   expect tab.count(css(".findings")) == 0
 }
 
+test "only the first ten groups that are too large are explained" {
+  study = simple(:amount, [12, 24], 1)
+  tab = open_study(study)
+  choose_table(tab, filled(study, "").text().replace("group 2", "group 1"))
+  expect checks(tab)[0]
+    .starts_with("It has 12 groups that are larger than you described. Here are the first ten.")
+  expect wrong_lines(tab).size == 10 and wrong_lines(tab)[9].contains("in tray 10,")
+}
+
 test "a combination that's too large is named with its week or its turn" {
   (kind, place) = each((RepeatKind.over_time, "week 2"), (RepeatKind.in_turn, "the “wet” turn"))
   var study = simple(:amount, [2, 8], 1)
