@@ -9,7 +9,7 @@ Open an example or choose **Describe a new study**, and answer five questions: w
 - a blank data table to download, an R script that reads it, and a description to copy;
 - for a treatment of whole clusters, 200 simulated runs of your design with no real effect, which show how often counting every measurement raises a false alarm.
 
-Bring the table back once it's filled in, with your own groups typed over its ones if you drew lots, and the page checks it against your study and counts what's missing. For five of the methods it also gives the result, with a plot and a sentence to copy.
+Bring the table back once it's filled in, and the page checks it against your study and counts what's missing. If you drew lots, type each thing's real group over the table's. For five of the methods it also gives the result, with a plot and a sentence to copy.
 
 There's no server. Your study is kept in the browser, along with each one that you set aside, and **Copy link** puts a whole study in an address. Your data go in neither.
 
@@ -64,9 +64,9 @@ What each method assumes is written by hand in `rules/methods.stet`, and the pro
 
 **The script reads each column as what the table says it is, and runs the method that the page names.** Things, times, groups and categories are factors, and the other columns are numbers. All of this section is only tested, and without R: `outputs/r_reading.tests` works out what the script's opening lines make of a filled-in table, `outputs/r_methods.tests` has the calls for each of the 32 methods, and `outputs/data_sheet.tests` has the form in which each value has to be asked for.
 
-**Groups with different names stay different groups in R,** and so do an outcome's categories, since the script reads them as text. Names that are numbers come in order of size, as weeks 1 to 12 and doses 0, 5 and 10 do, and any others follow alphabetically. The script stops if a column of numbers has a word in it.
+**Groups with different names stay different groups in R,** and so do an outcome's categories, since the script reads them as text. Names that are numbers come in order of size, as weeks 1 to 12 and doses 0, 5 and 10 do, and any others follow alphabetically. The script stops if a column of numbers has a word in it. Like the page, it ignores spaces around a cell, and takes a typed +N for the same group as the download's '+N.
 
-**A spreadsheet may itself change such names** when it opens the table: 1.10 can become 1.1, 01 can become 1, and 3-4 a date. The script can't tell, and would merge two groups that now have one name. The page refuses a table whose groups have been changed, so load it there first. Import those columns as text, or use names such as "line 1.10".
+**A spreadsheet may itself change such names** when it opens the table: 1.10 can become 1.1, 01 can become 1, and 3-4 a date. The script can't tell, and would merge two groups that now have one name. The page refuses a name that isn't one of the study's, and a group that has grown too large, so load the table there first. It can't notice a merger if so many rows were deleted that the merged group still fits. Import those columns as text, or use names such as "line 1.10".
 
 ### The filled-in table
 
@@ -79,11 +79,13 @@ Any study that has a table can take it back, as a UTF-8 file or pasted text, wit
 - a value isn't what its instruction asks for. A count or a time can't be negative, and "NA" isn't a number. A number such as age has to agree with its unit's earlier lines. An order is from 1 to the number of turns, is the same throughout a turn, and differs between one person's turns. Any text is a category, since "Aa" and "aa" may be two;
 - it has more cells than the header, and a comma may have split one of its numbers, as in 12,5.
 
-It's proved (`filled/checking.stet`) that each line of an accepted table has the ready-filled cells of a row that no other line is for, that this row gets that line's value, and that all other rows are missing. The rest is only tested: splitting the text into lines, what each instruction allows, which lines count as empty or missing, that ages and orders agree, that a table which fits is accepted in any order, and that the page checks against the current answers.
+It's proved (`filled/checking.stet`) that each line of an accepted table has the things, time and turn of a row that no other line is for, that this row gets that line's value, and that all other rows are missing. The rest is only tested: splitting the text into lines, what each instruction allows, which lines count as empty or missing, that ages and orders agree, that a table which fits is accepted in any order, and that the page checks against the current answers.
 
-**A measurement counts for the group that its own line names.** She may type over the groups of any treatment or trait that a thing had just once, at any level. Things keep their numbers, and sit inside what they did. The counts with data, the result, the plot and the sentence go by her groups, and one sentence says so if any line's differ from the blank table's. The drawing, the blank table and the link don't change.
+**A measurement counts for the group that its own line names.** She may type over the groups of any treatment or trait that a thing had just once, at any level. Things keep their numbers, and sit inside what they did, so a list for each parent goes by those numbers. The counts with data, the result, the plot and the sentence go by her groups, and one sentence says so if any line's differ from the blank table's. The drawing, the blank table and the link don't change.
 
 **Her table says which things were in a group, and her answers say how many.** So it's refused if it puts more things in a group, or in a combination of groups, than the study has there, either in all or inside any one parent: 31 patients on the drug where 30 were described, or both of a patient's eyes. No one line is to blame, so this is checked once no line is wrong. The page counts such groups, explains the first ten, and points to the sizes in question 4. A line counts even if its measurement is empty, and a thing with no line takes a place that's left over.
+
+It's proved (`filled/checking.stet`, `filled/grouping.stet`) that in an accepted table, each row's things are in the groups that its line names, so no thing is in two groups of a treatment that it had once. It's also proved that her groups change no sample size, nor how many of a group's things any parent has, nor anything else in the design. These are only tested: finding a treatment's column, that combinations keep their sizes too, that every table which fits is accepted, that one with the blank table's groups is read as the drawing has it, and that the page shows her groups' figures. `filled/checking.tests` draws lots in the made-up studies, adds slips, and compares the verdict with one from the tables' text alone.
 
 **Data never change an assigned sample size.** A measurement is missing if its row is left out, or its outcome, its event or a number such as age is empty. The page counts them, and puts the number of units with data beside each sample size and in the description. If a group has fewer than two units with data, or a paired t test has fewer than two pairs, the study is referred. Times count as groups only if they're all that is compared.
 
@@ -103,13 +105,13 @@ There's no p value if too little varies: neither group of Welch's t test, any on
 
 It's proved (`filled/conclusion.stet`) that a result is only given for the advised method, if that's one of the five, and never for a referred design. It's also proved that no outermost unit is in a group twice, that each comes with just the measurements that it has in that group, and that a matched test gets the same units in every group. These are only tested:
 
-- That a study gets its result when it should, from all of the units that the script would use. `filled/conclusion.tests` compares them with a model of the script, on the made-up studies that have one of these methods.
+- That a study gets its result when it should, from all of the units that the script would use. `filled/conclusion.tests` compares them with a model of the script, on the made-up studies that have one of these methods, with and without lots.
 - That each method runs its own test, and the arithmetic, against the published figures for Student's sleep data, exact counts, and separate workings in Python. **No result has been compared with a run of its script.**
 - The figures, the plot and the sentence, by reading them back from the page.
 
-A table of 50,000 rows takes two or three seconds to load as a file, and about six if it's pasted. Each change of an answer then takes about half a second more.
+A table of 50,000 rows takes two or three seconds to load as a file, with or without her own groups, and about six if it's pasted. Each change of an answer then takes about half a second more.
 
-The script ignores spaces around a cell, as the page does, but it needs commas.
+The script is stricter than the page in one way: it needs commas.
 
 ### Referrals
 
@@ -156,7 +158,7 @@ Besides what's named above:
 
 ## The code
 
-In site/src, `rules/` has the answers, the design and the choice of method, and `rules/older.stet` reads old saves and links. A handler that can move a treatment, a list or a size goes through `rules/edits.stet`. `said`, `faithful`, `grounds`, `guarantees`, `joining` and `proofs/` in `rules/` are only for the prover. `filled/` reads and checks a filled-in table and decides what it gets, `statistics/` has the five tests, and `views/loading.stet` holds her data. `words/` phrases the results, `outputs/` makes the picture, the table, the script and the plot, and `simulation/` counts false alarms. Only `views/` and `app.stet` have vars or views.
+In site/src, `rules/` has the answers, the design and the choice of method, and `rules/older.stet` reads old saves and links. A handler that can move a treatment, a list or a size goes through `rules/edits.stet`. `said`, `faithful`, `grounds`, `guarantees` and `joining` in `rules/` are only for the prover, and so is each `proofs/`. `filled/` reads and checks a filled-in table, gives it a design with her groups, and decides what it gets, `statistics/` has the five tests, and `views/loading.stet` holds her data. `words/` phrases the results, `outputs/` makes the picture, the table, the script and the plot, and `simulation/` counts false alarms. Only `views/` and `app.stet` have vars or views.
 
 The page uses Stet's look, data table, code view, tabs, menus, toasts, tooltips, file button and icons. It leaves out these parts:
 
