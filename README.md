@@ -22,7 +22,7 @@ It's written in Stet, whose pages are experimental. It has only been tried in Ch
 
 ## The rules
 
-The answers are turned into a *design*, which lists every tray, plant, leaf and repeat with its parent and its groups. The proofs run from the answers to the design, the advice, the description and the R script, and from a table's lines to the values that a test gets. They're about calls that return, and stop before anything is drawn.
+The answers are turned into a *design*, which lists every tray, plant, leaf and repeat with its parent and its groups. The proofs run from the answers to the design, the advice, the description and the R script, and from a table's lines to the measurements that are gathered for a test. They don't rule out a crash, and don't cover what the page draws or what R does with a script.
 
 ### Sample sizes
 
@@ -32,7 +32,7 @@ The answers are turned into a *design*, which lists every tray, plant, leaf and 
 - **A treatment that each thing got just once has sample sizes that add up to the number of those things in the whole study.** They're the typed sizes if the groups were said to be unequal, and equal parts otherwise.
 - A person who takes each treatment in turn counts once for each.
 
-`rules/said.stet` says what the typed numbers mean. It and the claims rely on the code for four things, which are only tested: which things were new each time, which treatments were taken in turn, which field belongs to which groups, and that treating the only plant in each pot counts as treating the pots. It's also only tested that complete answers get a result at all, and that with several treatments in turn, everyone gets each combination once.
+These proofs take four things on trust from the code, and those are only tested: which things were new each time, which treatments were taken in turn, which field belongs to which groups, and that treating the only plant in each pot counts as treating the pots. It's also only tested that complete answers get a result at all, and that with several treatments in turn, everyone gets each combination once. What the typed numbers mean is set out in `rules/said.stet`.
 
 If things were new each time, the page asks whether their totals are for the whole study or for one time, and gives no result until you choose. It asks again if you change which things you went back to, and it asks of a saved study or link that has no answer. A total for the whole study is divided equally among the times. **If it doesn't divide, there's no result:** the page can't lay out a study that took different numbers at different times, though you can still get a referral for it. Lists and group sizes for new things are always for one time. If you remove the things that you went back to, the page asks about the repeats again. It's proved that no single edit but an answer about the repeats turns new things into the same ones.
 
@@ -46,19 +46,27 @@ In a list or a group's size, commas separate the numbers if that gives the right
 
 **A list goes by the order of the drawing,** and so do sizes that are listed for each parent. If its parents were sorted by a treatment and are now sorted another way, as when classes are put in schools, the list is kept, and there's no result until you type it afresh, say that you've checked it, or undo the change (`rules/ordering.stet`). This is only tested. The page doesn't ask when a treatment first sorts them, or only sorts them further, or when you change a total, a size or the groups, though those can put a number under another group too.
 
-It's proved of every edit in `rules/edits.stet` that it loses neither mark, and hands no list to other things, and no size to other things or groups. It's only tested that each control makes the right edit, that replaced sizes are dropped, and that the page asks for an empty field.
+It's proved (`rules/edits.stet`) that no edit forgets that groups are unequal or that numbers vary, except as above. Nor does one move a list to another level, or a size to other things or groups. The proof doesn't say which parent each number in a list goes to. It's only tested that each control makes the right edit, that replaced sizes are dropped, and that the page asks for an empty field.
 
 ### Independence
 
 **Paired or nested measurements never lead to a method that assumes they are independent.** The page may advise a t test *on the tray means*, which gets one value from each tray. It's proved (`rules/guarantees.stet`, `rules/advice.stet`) that:
 
 - If any two values given to the advised method come from the same tray, plant or person, then that method isn't one for independent values, and the plan names a grouping that the two share.
-- A matched method gets exactly one value for each group from each set, and a test of pairs is only advised for two groups.
+- If no data are missing, a matched method gets exactly one value for each group from each pair or block, and a test of pairs is only advised for two groups.
 - The plan never averages across the things that a treatment divides.
 
 What each method assumes is written by hand in `rules/methods.stet`, and the proofs trust that table.
 
-**The R script does what the plan says.** It's proved (`outputs/r_script.stet`) that a mixed model's text has a random effect for each of the plan's groupings, and that a matched method's names the plan's sets. Where one value stands for several rows, the script averages them first, by the columns of the plan's unit and of the factors, and no others. No two columns have the same name. It's only tested that those columns gather the right rows of the table, that terms such as `cage:week` are there and no wrong ones are, that the advice and the description name the same terms, and that the R function which is called uses them.
+**The R script does what the plan says.** Only parts of its text are proved (`outputs/r_script.stet`):
+
+- A mixed model has a random effect for each of the plan's groupings, and a matched method names its pairs or blocks.
+- Where one value stands for several rows, they're averaged first, by the columns of the plan's unit and of the factors, and no others.
+- No two columns have the same name.
+
+**It isn't proved that a script runs, and some can't.** For a paired t test or a blocked ANOVA on the means of things, such as plants in trays, averaging drops the column of pairs or blocks that the test then needs. REVIEWS.md has the cases.
+
+It's only tested that the averaging gathers the right rows of the table, that terms such as `cage:week` are there and no wrong ones are, that the advice and the description name the same terms, and that the R function which is called uses them.
 
 ### The table and the script
 
@@ -79,7 +87,7 @@ Any study that has a table can take it back, as a UTF-8 file or pasted text, wit
 - a value isn't what its instruction asks for. A count or a time can't be negative, and "NA" isn't a number. A number such as age has to agree with its unit's earlier lines. An order is from 1 to the number of turns, is the same throughout a turn, and differs between one person's turns. Any text is a category, since "Aa" and "aa" may be two;
 - it has more cells than the header, and a comma may have split one of its numbers, as in 12,5.
 
-It's proved (`filled/checking.stet`) that each line of an accepted table has the things, time and turn of a row that no other line is for, that this row gets that line's value, and that all other rows are missing. The rest is only tested: splitting the text into lines, what each instruction allows, which lines count as empty or missing, that ages and orders agree, that a table which fits is accepted in any order, and that the page checks against the current answers.
+It's proved (`filled/checking.stet`) that each line of an accepted table has the things, time and turn of a row that no other line is for, that this row gets that line's value, and that all other rows are missing. The rest is only tested: splitting the text into lines, finding each column, reading a value from its cell, what each instruction allows, which lines count as empty or missing, that ages and orders agree, that a table which fits is accepted in any order, and that the page checks against the current answers.
 
 **A measurement counts for the group that its own line names.** She may type over the groups of any treatment or trait that a thing had just once, at any level. Things keep their numbers, and sit inside what they did, so a list for each parent goes by those numbers. The counts with data, the result, the plot and the sentence go by her groups, and one sentence says so if any line's differ from the blank table's. The drawing, the blank table and the link don't change.
 
@@ -106,7 +114,7 @@ There's no p value if too little varies: neither group of Welch's t test, any on
 It's proved (`filled/conclusion.stet`) that a result is only given for the advised method, if that's one of the five, and never for a referred design. It's also proved that no outermost unit is in a group twice, that each comes with just the measurements that it has in that group, and that a matched test gets the same units in every group. These are only tested:
 
 - That a study gets its result when it should, from all of the units that the script would use. `filled/conclusion.tests` compares them with a model of the script, on the made-up studies that have one of these methods, with and without lots.
-- That each method runs its own test, and the arithmetic, against the published figures for Student's sleep data, exact counts, and separate workings in Python. **No result has been compared with a run of its script.**
+- That each unit's mean is taken and each method runs its own test. The arithmetic is checked against the published figures for Student's sleep data, exact counts, and separate workings in Python. **No result has been compared with a run of its script.**
 - The figures, the plot and the sentence, by reading them back from the page.
 
 A table of 50,000 rows takes two or three seconds to load as a file, with or without her own groups, and about six if it's pasted. Each change of an answer then takes about half a second more.
@@ -126,9 +134,11 @@ The script is stricter than the page in one way: it needs commas.
 
 Nor is a mixed model advised for counts, ratings or yes and no with under 10 clusters. Both numbers are rules of thumb. Whether such a study is referred, averaged or matched is only tested.
 
-It's also proved that a referral always has a reason, and that each reason is true of the design, so a design with none of these gets a method. The claim counts the units that a slope needs much as the code does, and it's only tested, for studies with every combination of groups, that a model then really fits perfectly. A referral's description is proved to have each total of things, each group's sample size and each reason (`words/referral.stet`). The wording around those is only tested.
+These grounds go by the study as it was described, and aren't checked again for missing data. So a study of 12 cages keeps its mixed model even if only four have data.
 
-**A study inside one site is referred,** since the page can't tell one hospital from one mouse. If the outermost level is one thing with others inside it, any referral adds that you can remove it if it's only where the study took place, and report your result as being for that place alone. That sentence is left out if a treatment, trait or number is counted at that thing, or if it's what was gone back to each time, and also while an open question could make either so. It's no part of the description. For a study with a design, it's proved that the rule never picks a thing that's one of several, or was treated or gone back to (`rules/guarantees.stet`). That the sentence shows when it should is only tested.
+It's also proved that a referral always has a reason, and that each reason is true of the design, so a design with none of these gets a method. The proof takes the code's word for how many units a slope needs. That number is only tested, on studies that have every combination of groups. A referral's description is proved to have each total of things, each group's sample size and each reason (`words/referral.stet`). The wording around those is only tested.
+
+**A study inside one site is referred,** since the page can't tell one hospital from one mouse. If the outermost level is one thing with others inside it, any referral adds that you can remove it if it's only where the study took place, and report your result as being for that place alone. That sentence is left out if a treatment, trait or number is counted at that thing, or if it's what was gone back to each time, and also while an open question could make either so. It's no part of the description. For a study with a design, it's proved that you're never told to remove a thing that's one of several, or was treated or gone back to (`rules/guarantees.stet`). That the sentence shows when it should is only tested.
 
 A study with over 50,000 measurements is proved to get no design, and so no method, drawing or table. It's described straight from its answers, and so is a study that has a complication ticked while a question is still open (`words/outline.stet`). It's only tested that those two get a description, and that it has their totals, lists and sizes.
 
