@@ -42,3 +42,36 @@ Each of these was seen, and none breaks a written rule.
 - 18 pairs of odd group names, a table given twice, one with only a header, other encodings, numbers near a float's limits, a file chosen again after a change, and groups renamed after loading.
 - Eight shapes of study at or near 50,000 rows, and a file with a million empty lines. Each loaded in under two seconds.
 - Two deletions undone while a second tab opened another study, going back to a cached page after another tab's work, a damaged link, and widths from 320 to 1,400.
+
+## 2027-01-08, at a91e879
+
+A second review of the same code, so the bug above is still open. It found one more, in printing, and no wrong sample size, method or figure. The page was built with `stet release` and driven in Chromium. There was again no R.
+
+### Bug: on paper, the blank table covers its own instructions
+
+**Input.** Describe the time to an event for 200 patients, measured once, with placebo and drug. Print the page to a PDF with Chromium's default settings.
+
+**Right answer.** The table's four instructions follow its last row, as they do on screen. The page has a layout for printing, and style.css calls a printout "a report to take to a supervisor or a statistician". The instructions are all that says how to fill the table in, as in "Under `event`, write 1 if the event came, and 0 if it hadn't yet".
+
+**What it did.** The rows for patients 194 to 198 are printed over all four instructions, and only their bullets show. Look at the last page, since the covered words are still in the PDF's text.
+
+The examples have it too. On Letter paper, "Leaves in trays" loses the instruction that she may change the groups. On A4, "Uneven classes" loses that and the one for `test_score`. With a table loaded for 6,000 pupils in 6 classes, the rows also cover "Your data", with its count of what's missing. Tables of 40 to 6,000 rows all covered something, on Letter or A4.
+
+### For the owner to decide
+
+Each of these was seen, and none breaks a written rule.
+
+- **A study over time with no treatment gets a p value that can be much too small, with no warning.** The mass of 12 mice over 12 weeks gets a blocked ANOVA, which takes any two weeks to be equally alike. "Mice over time" is warned of that, and this study isn't. In 200 tables where each mouse drifted at random from week to week, with no trend, the page gave p < 0.05 for 33, where about 10 are due.
+- **A large study's printout is slow, and partly empty.** With 12,000 rows it took nearly two minutes, and had 426 pages. The table stopped at row 10,017 with "[… +1983]", and the last 100 pages had its header and no rows.
+- **"Why it matters" can teach the opposite of its lesson.** Take 3 litters of one pup in one group, and 9 litters of eight in the other, with the slider at 0%. Counting pups raises 11 false alarms in 200, and counting litters raises 54. README.md says that it uses a pooled test, but the page says only "a plain t test".
+- **One referral's reason is untrue of nearly unnested studies.** For 61 children in 60 families, with each child's age, the page and the description say "With 61 children, a model would fit them perfectly". A line through 61 points wouldn't.
+- **A save that can't be read is replaced without a word.** With the stored text cut short by hand, or one study marked as a newer version, the page opens "Leaves in trays" with no earlier studies, and the next edit saves over them. A copy stays under `notebook.unread`, which the page never mentions.
+- **Column names lose their vowel signs in Hindi.** पौधे becomes `प_ध`, and तापमान becomes `त_पम_न`.
+
+### What was tried, and held
+
+- About 1,450 random edits with the questions' own controls, and 268 more with a table loaded. After each, the page matched a fresh one that was opened on the saved answers, and nothing panicked.
+- About 790 random designs, with lists, unequal groups, turns and new things. Each box, dot and "+N" of the drawing, and each sample size, agreed with the download.
+- Fast typing beside a slowed second tab, a tab that was frozen while another started a study, and full storage, which gets a notice.
+- Six extreme shapes of 30,000 to 50,000 rows, such as 216 turns and 25,000 occasions. Each opened, and took a keystroke, in under half a second.
+- Cells such as NaN, inf, 0x10 and 1e999, which are refused, and the descriptions of two studies that can't be laid out.
