@@ -63,6 +63,12 @@ test "a block with an empty plot leaves the ANOVA to the script" {
   ]
 }
 
+test "so does a plot whose plants are all empty" {
+  shown = findings(loaded(tables.plots_study(), tables.plots()))
+  expect shown[1] == "This result is left to the R script"
+  expect shown[2].starts_with("Block 1 is only partly filled.")
+}
+
 test "a mixed model is left to the script, with a class missing" {
   var table = filled(Example.classes.answers(), numbers_up_to(131))
   for line in 26..=43 { table.set(line, "test_score", "") }

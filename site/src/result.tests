@@ -89,6 +89,15 @@ test "a paired t test uses the complete pairs, and names the other" {
     == "The mean reaction time was 313.5 for decaf (11 people) and 304.6 for espresso (11 people), and espresso minus decaf was −8.91 (95% confidence interval −13.9 to −3.94); the paired t test, matched within 11 people, gave t = −4.00 on 10 degrees of freedom, and p = 0.00254 (two-sided)."
 }
 
+test "plants' means are paired by tray" {
+  tab = open_study(Example.leaves.answers())
+  tab.click("Each plant")
+  choose_table(tab, tables.plants().text())
+  expect sentence(tab).ends_with(
+    "warm minus cool was 2.50 (95% confidence interval 0.446 to 4.55); the paired t test on the 8 plant means, matched within 4 trays, gave t = 3.87 on 3 degrees of freedom, and p = 0.0305 (two-sided)."
+  )
+}
+
 test "lines 1.1, 1.10 and 1.2 are three groups in Welch's ANOVA" {
   expect sentence(loaded(tables.pots_study(), tables.pots()))
     == "The mean height was 11.5 for line 1.1 (4 pots), 16.0 for line 1.10 (4 pots) and 13.5 for line 1.2 (4 pots); Welch’s one-way ANOVA gave F = 7.31 on 2 and 5.65 degrees of freedom, and p = 0.0270."

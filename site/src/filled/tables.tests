@@ -32,6 +32,12 @@ pub fn Table.set(edit self, line: Int, heading: Str, value: Str) {
   @rows[line - 1][column] = value
 }
 
+// The cells under these headings, for each row but the header.
+pub fn Table.under(self, headings: [Text]) -> List<List<Text>> {
+  places = headings.map(it => @rows[0].find(it) else panic("the table has no such column"))
+  @rows[1..].map(row => picked(row, places))
+}
+
 pub fn Table.text(self, separator: csv.Separator = ',') -> Text {
   var writer = csv.Writer.for_programs(separator)
   for row in @rows { writer.write_row(row) }
@@ -83,9 +89,12 @@ pub fn Table.draw_lots(edit self, edit dice: random.Rng, design: Design) {
 pub fn numbers_up_to(last: Int) -> Text { List.filled_by(last, at => "{at + 1}").join(" ") }
 
 // Each plant's five leaves are spread evenly about its mean.
+fn leaves_around(means: [Int]) -> Text {
+  means.flat_map(mean => List.filled_by(5, at => "{mean + at - 2}")).join(" ")
+}
+
 pub fn leaves() -> Table {
-  areas = [19, 21, 23, 25, 26, 28, 32, 34].flat_map(mean => List.filled_by(5, at => mean + at - 2))
-  filled(Example.leaves.answers(), areas.map(area => "{area}").join(" "))
+  filled(Example.leaves.answers(), leaves_around([19, 21, 23, 25, 26, 28, 32, 34]))
 }
 
 pub fn coffee() -> Table {
@@ -121,6 +130,28 @@ pub fn blocks_study() -> Answers {
 
 pub fn blocks() -> Table {
   filled(blocks_study(), "20 22 21  24 25 27  18 21 19  27 27 30  22 25 22  21 24 25")
+}
+
+// "Leaves in trays", with each plant given its own temperature.
+pub fn plants_study() -> Answers {
+  var study = Example.leaves.answers()
+  study.treatments[0].level = 1
+  study
+}
+
+pub fn plants() -> Table {
+  filled(plants_study(), leaves_around([19, 22, 23, 25, 26, 30, 32, 33]))
+}
+
+pub fn plots_study() -> Answers {
+  Answers { ..blocks_study(), levels: blocks_study().levels + [level(36, "plants")] }
+}
+
+// Plot 1 has no yields, plot 2 has 3 and 4, and so on.
+pub fn plots() -> Table {
+  var table = filled(plots_study(), numbers_up_to(36))
+  table.fill("yield", "- -")
+  table
 }
 
 // Field 2 has its strips the other way round, and no plot has the variety that it was drawn with.
