@@ -3,7 +3,10 @@
 import ../filled/tables { Table }
 import ../rules/advice { advise }
 import ../rules/answers { Answers }
+import ../rules/fieldwork { fieldwork, seeds }
+import ../rules/methods { Method }
 import ../rules/reconstruct { reconstruct }
+import ./data_sheet
 import ./r_script { r_script }
 
 // The lines from the one that drops the empty rows, without their comments.
@@ -57,4 +60,61 @@ test "the blocked ANOVA of plots' means gets each one's block and variety" {
       18,
       plot => "{2 * plot + 1}.5 {plot / 3 + 1} {["a", "b", "c"][plot % 3]}",
     )[1..]
+}
+
+// The names whose values a line needs. That leaves out functions, packages, arguments' labels,
+// numbers, strings and the name that it assigns to.
+fn names_used(line: Str) -> List<Text> {
+  var code = "", is_quoted = false
+  for letter in (line.cut_text(" <- ").1 else line).chars {
+    if letter == '"' { is_quoted = not is_quoted }
+    if is_quoted { continue }
+    code.push_char(if "\"$~+*|,:)[]!>".contains("{letter}") { ' ' } else { letter })
+    if letter == '(' { code.push(' ') }
+  }
+
+  words = code.words().list()
+  var names = List<Text>()
+  for at, word in words {
+    is_label = words.get(at + 1) == "="
+    is_package = line.contains("{word}::")
+    if not (word.ends_with("(") or word == "=" or is_label or is_package or word[0].is_digit()) {
+      names.push(word)
+    }
+  }
+
+  names
+}
+
+expect names_used(`fit <- lme4::glmer(y ~ a * b + (1 | c:d), data = study, test = "F")`).join(" ")
+  == "y a b c d study"
+
+expect names_used("binom.test(sum(study$y != middle), p = 0.5)").join(" ") == "study y middle"
+
+test "in any study, a script has every column that it uses, at the line where it uses it" {
+  set_time_limit(120s)
+  var averaged = Set<Method>()
+  for seed in 0..seeds {
+    study = fieldwork(seed).answers
+    design = reconstruct(study)
+    :analysis(plan) = advise(design) else continue
+    if plan.averages(design) { averaged.add(plan.method) }
+
+    // r_reading.tests shows that `study` starts with all of the table's columns.
+    var columns = data_sheet.columns(design).map(column => column.name)
+    var defined: List<Text> = ["study", "mean", "binomial", "TRUE", "FALSE"]
+    for line in steps(study) {
+      expect names_used(line).filter(name => not columns.has(name) and not defined.has(name)) == []
+      if line.cut_text(" <- ") is (name, some(value)) {
+        defined.push(name)
+        if value.starts_with("aggregate(") {
+          columns = names_in(line, "aggregate(", ", data")
+        } else if name == "study" {
+          expect value.starts_with("study[") and value.ends_with(", ]")  // This only drops rows.
+        }
+      }
+    }
+  }
+
+  expect averaged.has(:paired_t) and averaged.has(:blocked_anova)
 }
