@@ -61,10 +61,10 @@ What each method assumes is written by hand in `rules/methods.stet`, and the pro
 **The R script does what the plan says.** Only parts of its text are proved (`outputs/r_script.stet`):
 
 - A mixed model has a random effect for each of the plan's groupings, and a matched method names its pairs or blocks.
-- Where one value stands for several rows, they're averaged first, by the columns of the plan's unit and of the factors, and no others.
+- Where one value stands for several rows, they're averaged first, by the columns of the plan's unit, of a matched method's pairs or blocks and of the factors, and no others.
 - No two columns have the same name.
 
-**It isn't proved that a script runs, and some can't.** For a paired t test or a blocked ANOVA on the means of things, such as plants in trays, averaging drops the column of pairs or blocks that the test then needs. REVIEWS.md has the cases.
+**A script has every column that it uses, at the line where it uses it.** That's only tested, by following the made-up studies' scripts line by line (`outputs/r_running.tests`). It isn't proved that a script runs.
 
 It's only tested that the averaging gathers the right rows of the table, that terms such as `cage:week` are there and no wrong ones are, that the advice and the description name the same terms, and that the R function which is called uses them.
 

@@ -45,8 +45,8 @@ test "the paired t test of plants' means gets a pair from each tray" {
   means = aggregated(tables.plants(), averaging)
   expect keys == ["tray", "temperature"] and means.rows[0].has("tray")
   expect means.under(keys + ["leaf_area"]).map(row => row.join(" ")) == [
-    "1 cool 19.0", "1 warm 22.0", "2 cool 23.0", "2 warm 25.0", "3 cool 26.0", "3 warm 30.0",
-    "4 cool 32.0", "4 warm 33.0",
+    "1 cool 19", "1 warm 22", "2 cool 23", "2 warm 25", "3 cool 26", "3 warm 30",
+    "4 cool 32", "4 warm 33",
   ]
 }
 
@@ -66,7 +66,7 @@ test "the blocked ANOVA of plots' means gets each one's block and variety" {
 // numbers, strings and the name that it assigns to.
 fn names_used(line: Str) -> List<Text> {
   var code = "", is_quoted = false
-  for letter in (line.cut_text(" <- ").1 else line).chars {
+  for letter in (line.cut_text(" <- ").1 else line).replace("!=", "").chars {
     if letter == '"' { is_quoted = not is_quoted }
     if is_quoted { continue }
     code.push_char(if "\"$~+*|,:)[]!>".contains("{letter}") { ' ' } else { letter })

@@ -99,16 +99,25 @@ fn unmarking(design: Design) -> Text {
   lines
 }
 
-// Rows are averaged together if they agree in these columns.
+// The column of a matched method's pairs or blocks.
+fn set_column(design: Design, plan: Plan) -> Text { column(design, :tier(plan.groupings[0])) }
+
+// Rows are averaged together if they agree in these columns, and R drops all the others.
 fn averaging_keys(design: Design, plan: Plan) -> List<Text> {
-  // They're the columns of the plan's unit and of the factors, and no others.
+  // They're the columns of the plan's unit, of its pairs or blocks and of the factors, and no
+  // others.
   claim every name: Text {
     result.has(name)
       == (unit_columns(design, plan.tier).has(name)
+        or (plan.method.assumes == :matched and column(design, :tier(plan.groupings[0])) == name)
         or any index in 0..design.factors.size { factor_column(design, index) == name })
   }
 
   var keys = unit_columns(design, plan.tier)
+  if plan.method.assumes == :matched and not keys.has(set_column(design, plan)) {
+    keys = [set_column(design, plan)] + keys
+  }
+
   for index in 0..design.factors.size {
     name = factor_column(design, index)
     if not keys.has(name) { keys.push(name) }
@@ -132,7 +141,7 @@ fn averaging(design: Design, plan: Plan) -> Text {
 fn matching(design: Design, plan: Plan) -> Text {
   claim plan.method == :blocked_anova or matches_sets(result, design, plan)
 
-  keys = "{column(design, :tier(plan.groupings[0]))}, {factor_column(design, 0)}"
+  keys = "{set_column(design, plan)}, {factor_column(design, 0)}"
   """
     # Put each matched set on a row, and keep the complete ones.
     sets <- na.omit(with(study, tapply({column(design, :outcome)}, list({keys}), mean)))
@@ -194,8 +203,7 @@ fn analysis(design: Design, plan: Plan) -> Text {
     :log_rank => "survival::survdiff({model})"
     :cox_regression => "fit <- survival::coxph({model})\n{report}"
     :paired_t => "t.test(sets[, 1], sets[, 2], paired = TRUE)"
-    :blocked_anova =>
-      "summary(aov({y} ~ {column(design, :tier(plan.groupings[0]))} + {x}, data = study))"
+    :blocked_anova => "summary(aov({y} ~ {set_column(design, plan)} + {x}, data = study))"
     :signed_rank => "wilcox.test(sets[, 1], sets[, 2], paired = TRUE)"
     :paired_sign => "binom.test(sum(sets[, 1] > sets[, 2]), sum(sets[, 1] != sets[, 2]))"
     :friedman => "friedman.test(sets)"
