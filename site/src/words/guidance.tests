@@ -60,3 +60,16 @@ test "a study of ratings or of yes and no is told if no result could be signific
   if best_p_value(groups, size, is_matched) >= 0.05 { expect is_told }
   if size >= 6 { expect not is_told }
 }
+
+// This goes by the answers, and not by the design's factors.
+test "any study with a method is warned about its times just if it has three or more" {
+  answers = fieldwork(each(0..seeds)).answers
+  design = reconstruct(answers)
+  :analysis(plan) = advise(design) else return
+  is_over_time = answers.repeats.kind == :over_time
+  warnings = cautions(design, plan)
+  expect warnings.count(it => it.contains("any two weeks to be equally alike"))
+    == Int(is_over_time and answers.repeats.times != "2")
+  expect warnings.count(it => it.contains("no control group"))
+    == Int(is_over_time and answers.treatments.is_empty())
+}
