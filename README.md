@@ -107,6 +107,8 @@ The page works out Welch's t test, the paired t test, Welch's one-way ANOVA, the
 
 **A tray or person counts once at most in each group, however many rows it has.** Its value is the mean of the measurements that are there, and the page warns if such means rest on unequal numbers. A paired t test uses the complete pairs, and names the others. A block with no data at all is left out and named too.
 
+**Every study that has a method and three or more times is warned that the method takes any two of them to be equally alike.** Where the page works out such a study's p value, it repeats the warning beside it, and says that the p value may be too small. Turns, and readings in a row, aren't times. This is only tested.
+
 A difference is the second group minus the first, in the page's order. R takes the first minus the second, in its own order, so the script's sign may differ.
 
 There's no p value if too little varies: neither group of Welch's t test, any one group of Welch's ANOVA, the differences within pairs or blocks, or the answers in Fisher's test. Variation as small as the computer's rounding counts as none.

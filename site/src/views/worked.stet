@@ -6,6 +6,7 @@ import ../filled/conclusion { Worked }
 import ../rules/design { Design }
 import ../rules/nouns { capitalized }
 import ../words/figures { figure, span_of }
+import ../words/guidance
 import ../words/report { Entry }
 import ../words/shortfalls { group_name }
 import ./copying
@@ -18,6 +19,9 @@ pub view WorkedOut(design: Design, worked: Worked) {
   if worked.significance is some(found) {
     sentence = report.sentence(design, worked, found)
     <Entries entries={report.test_entries(design, found)} class="stats test-figures"/>
+    if guidance.times_caution(design) is some(caution) {
+      <p class="alert warning">"This p value may be too small. {caution}"</p>
+    }
     <blockquote class="description sentence">{sentence}</blockquote>
     <div>
       <button on.click={copying.copy_text(sentence, "The sentence is copied.")}>

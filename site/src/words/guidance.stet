@@ -104,6 +104,7 @@ pub fn cautions(design: Design, plan: Plan) -> List<Text> {
   }
 
   found.append(design.factors.filter_map(factor => factor_caution(design, factor)))
+  if times_caution(design) is some(caution) { found.push(caution) }
 
   if plan.method.needs_many_clusters() and design.nesting.size_of(0) < comfortable_clusters {
     found.push(
@@ -154,9 +155,14 @@ fn factor_caution(design: Design, factor: Factor) -> Text? {
       "You didn’t assign {factor.name}, so the result can show a link but not a cause."
     :time if design.factors.size == 1 =>
       "With no control group, a change over time could be due to anything that happened meanwhile."
-    :time if factor.groups.size > 2 => "The model takes any two {design.nesting.noun(factor.tier).many} to be equally alike. If near ones are much more alike than distant ones, ask about a model of that."
     :time => none
   }
+}
+
+// None of the methods lets near times be more alike than distant ones.
+pub fn times_caution(design: Design) -> Text? {
+  time = try design.factors.first_where(it => it.kind == :time and it.groups.size > 2)
+  "The model takes any two {design.nesting.noun(time.tier).many} to be equally alike. If near ones are much more alike than distant ones, ask about a model of that."
 }
 
 fn method_caution(method: Method) -> Str {
