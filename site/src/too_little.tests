@@ -1,0 +1,124 @@
+// Tables that have too little data to be sent to the script.
+import test_tabs { BrowserTab, css }
+import ./app
+import ./filled/tables { Table, filled }
+import ./reading { expect_no_p_value, open_study, paste_table, sizes }
+import ./rules/answers { Answers, Level, Treatment }
+import ./rules/examples { Example, level }
+
+with test_tabs
+
+fn expect_script(tab: BrowserTab, table: Table) {
+  paste_table(tab, table.text())
+  expect tab.texts(css(".findings h2")) == ["This result is left to the R script"]
+}
+
+fn expect_referral(tab: BrowserTab, table: Table, why: Str) {
+  paste_table(tab, table.text())
+  expect tab.texts(css(".findings :is(h2, .note, .alert)"))
+    == ["Take this one to a statistician", why]
+  expect tab.texts(css(".findings .description p")).last()
+    == "I’d like advice on the analysis. {why}"
+  expect_no_p_value(tab)
+}
+
+// The study's table, with no outcomes for these of its outermost things.
+fn without(study: Answers, things: [Int]) -> Table {
+  var table = filled(study, "")
+  for at, edit row in table.rows[1..] {
+    if not things.any(thing => row[0] == "{thing}") { row[row.size - 1] = "{at % 2}" }
+  }
+
+  table
+}
+
+fn yes_or_no(outer: Level, inner: Level, groups: List<Text>, treated: Size) -> Answers {
+  Answers {
+    ..Example.trial.answers(),
+    levels: [outer, inner],
+    treatments: [Treatment { name: "medicine", groups, level: treated }],
+  }
+}
+
+fn pots() -> Answers {
+  Answers {
+    ..tables.pots_study(),
+    treatments: [
+      Treatment { name: "heat", groups: ["cool", "warm"] },
+      Treatment { name: "water", groups: ["dry", "wet"] },
+    ],
+  }
+}
+
+test "a logistic mixed model needs ten cages with data" {
+  study = yes_or_no(level(12, "cages"), level(48, "mice"), ["placebo", "drug"], 0)
+  tab = open_study(study)
+  expect_script(tab, without(study, [1, 12]))
+  expect_referral(
+    tab,
+    without(study, [1, 2, 12]),
+    "This kind of value needs a generalized mixed model, which is unreliable with fewer than about 10 cages. Only 9 have data.",
+  )
+  expect sizes(tab) == ["n = 6 cages", "4 with data", "n = 6 cages", "5 with data"]
+}
+
+test "each combination of groups needs two pots with data" {
+  tab = open_study(pots())
+  expect_script(tab, without(pots(), [1, 4, 7, 10]))
+  expect_referral(
+    tab,
+    without(pots(), [1, 2]),
+    "The “cool + dry” combination has fewer than two pots with data, so its effect can’t be told from the quirks of one pot.",
+  )
+  expect_referral(
+    tab,
+    without(pots(), [4, 5, 6, 7, 8, 9]),
+    "The “cool + wet” and “warm + dry” combinations each have fewer than two pots with data, so their effects can’t be told from the quirks of single pots.",
+  )
+}
+
+test "the combinations go by her own groups" {
+  tab = open_study(pots())
+  var spread = without(pots(), [1, 2]), bunched = without(pots(), [1, 4])
+  spread.fill("water", "dry wet dry dry wet wet")
+  expect_script(tab, spread)
+  bunched.fill("water", "wet dry dry wet dry wet")
+  expect_referral(
+    tab,
+    bunched,
+    "The “cool + wet” combination has fewer than two pots with data, so its effect can’t be told from the quirks of one pot.",
+  )
+}
+
+test "a study with no treatments needs two pots with data" {
+  study = Answers { ..pots(), treatments: [] }
+  tab = open_study(study)
+  expect_referral(tab, filled(study, ""), "No pot has data, so there’s nothing to analyze.")
+  expect_referral(
+    tab,
+    filled(study, "5"),
+    "Only one pot has data, so nothing shows whether another pot would give the same result.",
+  )
+  expect_script(tab, filled(study, "5 6"))
+}
+
+test "McNemar's test needs two complete pairs" {
+  study = yes_or_no(level(6, "patients"), level(12, "eyes"), ["saline", "drug"], 1)
+  tab = open_study(study)
+  needs = "McNemar’s test needs two patients with data in both groups, and there’s"
+  expect_referral(tab, filled(study, "1 -  0 -  1 -  - 1  - 0  - 1"), "{needs} none.")
+  expect_referral(tab, filled(study, "1 0  0 -  1 -  - 1  - 0  - 1"), "{needs} only one.")
+  expect_script(tab, filled(study, "1 0  0 1  1 -  - 1  - 0  - 1"))
+  expect tab.has_text(css(".findings .note"), "Your method is McNemar’s test")
+}
+
+test "the Friedman test needs two complete blocks, and the blocked ANOVA doesn't" {
+  ratings = Answers { ..tables.blocks_study(), scale: :rating }
+  one_whole = "1 2 3  4 5 -  - - 2"
+  expect_referral(
+    open_study(ratings),
+    filled(ratings, one_whole),
+    "A Friedman test needs two blocks with data in every group, and there’s only one.",
+  )
+  expect_script(open_study(tables.blocks_study()), filled(tables.blocks_study(), one_whole))
+}
