@@ -1,11 +1,11 @@
 // Decides what an accepted table gets, and gathers the values for its test.
 import ../rules/advice { Plan, advise }
-import ../rules/design { Design }
+import ../rules/design { Design, dividers, ways }
 import ../rules/methods { Method }
 import ../rules/nesting { holder, units_in }
 import ../statistics/significance { Significance, Test, mean, significance }
 import ./checking { Filled, Value }
-import ./coverage { counted, group_of, has_thin_group }
+import ./coverage { combination_counted, counted, group_of, has_thin_group, outermost_counted }
 
 // What one of the outermost units has in one group. The test gets their mean.
 pub data Cell { unit: Size, measurements: List<F64> }
@@ -56,6 +56,29 @@ spec fn measured(design: Design, values: [Value], group: Int, unit: Int) -> [F64
   if is_here { before + [number] } else { before }
 }
 
+// How many outermost units have a measurement in every group of the only factor.
+spec fn complete_sets(design: Design, values: [Value]) -> Int {
+  factor = design.factors.first() else return 0
+  range_list(0, units_in(design.nesting.tiers, 0))
+    .count(unit => every group in 0..factor.groups.size {
+      measured(design, values, group, unit).size > 0
+    })
+}
+
+// What a method needs of a table, as README.md gives it. The limits are written out, so that a
+// change to one of the code's constants is noticed.
+spec fn is_enough(design: Design, values: [Value], method: Method) -> Bool {
+  outermost_counted(design, values) >= 2
+    and (every combination in 0..ways(dividers(design, 0)) {
+      combination_counted(design, values, combination) >= 2
+    })
+    and (method.assumes != :matched
+      or method == :blocked_anova
+      or complete_sets(design, values) >= 2)
+    and (method is not :count_mixed | :logistic_mixed | :ordinal_mixed
+      or outermost_counted(design, values) >= 10)
+}
+
 // The advice comes from the study as it was described, and the groups from the table.
 pub fn conclude(described: Design, filled: Filled) -> Conclusion {
   spec hers = filled.design
@@ -83,6 +106,13 @@ pub fn conclude(described: Design, filled: Filled) -> Conclusion {
       }
     }
   }
+
+  // Nor with too few outermost units, pairs or blocks, going by her own groups.
+  claim if result is :left_to_script(plan) | :partly_filled(plan, _) {
+    is_enough(hers, filled.values, plan.method)
+  }
+
+  claim if result is :worked(found) { is_enough(hers, filled.values, found.plan.method) }
 
   // A tray or a person counts once at most in each group, for the measurements that it has there.
   claim if result is :worked(found) {

@@ -1,4 +1,5 @@
 import random
+import ../outputs/data_sheet
 import ../outputs/formula
 import ../rules/answers { Answers }
 import ../rules/fieldwork { fieldwork, seeds }
@@ -120,6 +121,81 @@ test "in any study, the test gets the values that the script would, and each uni
 
   // Each of the five was reached, and all but Fisher's with and without averaging.
   expect methods.size == 9
+}
+
+// The first rule that a table breaks, going by its text alone. Every study here has trays
+// outermost.
+fn broken_rule(design: Design, plan: Plan, blank: Table, table: Table) -> Str? {
+  trays = Set.of(table.under(["tray"])).size
+  if trays < 2 { return "two trays" }
+
+  for index, factor in design.factors {
+    if not factor.has_groups() or (factor.kind == :time and design.factors.size > 1) { continue }
+    names: List<Text> = [
+      formula.factor_column(design, index),
+      formula.column(design, :tier(factor.given_to)),
+    ]
+    if fewest_things(blank, table, names) < 2 { return "groups" }
+  }
+
+  outermost = design.grouped_at(0).map(factor => factor.name)
+  if fewest_things(blank, table, outermost + ["tray"]) < 2 { return "combinations" }
+
+  if plan.method.assumes == :matched and plan.method != :blocked_anova {
+    set = formula.column(design, :tier(plan.groupings[0]))
+    var groups_in = Map<Text, Set<Text>>()
+    for row in table.under([set, formula.factor_column(design, 0)]) {
+      groups_in.get_or_insert(row[0], Set()).add(row[1])
+    }
+
+    if groups_in.count((_, it) => it.size == design.factors[0].groups.size) < 2 { return "sets" }
+  }
+
+  is_generalized = plan.method.assumes == :grouped and design.outcome.scale != :amount
+  if is_generalized and trays < 10 { "ten trays" } else { none }
+}
+
+// The last heading is of things, and the others are of groups. This is the fewest things that the
+// table has in any of the blank table's combinations of those groups.
+fn fewest_things(blank: Table, table: Table, headings: [Text]) -> Size {
+  last = headings.size - 1
+  var things = Map.of(blank.under(headings), row => (row[..last].join("|"), Set<Text>()))
+  for row in table.under(headings) { things[row[..last].join("|")].add(row[last]) }
+  things.values().map(it => it.size).min() else panic("a blank table has rows")
+}
+
+test "in any study, a table is referred just if it has too little data" {
+  set_time_limit(120s)
+  var broken = Set<Text>()
+  for seed in 0..seeds {
+    study = fieldwork(seed).answers
+    design = reconstruct(study)
+    :analysis(plan) = advise(design) else continue
+    var dice = random.new(seed), blank = filled(study, "")
+    for at, column in data_sheet.columns(design) {
+      if column.instruction is none or column.source == :order { continue }
+      for edit row in blank.rows[1..] { row[at] = "1" }
+    }
+
+    // Whole trays are lost, and then single rows.
+    for (lost_trays, lost_rows) in [(1, 0), (3, 0), (7, 0), (0, 6), (3, 8)] {
+      var table = copy blank
+      table.draw_lots(edit dice, design)
+      gone = List
+        .filled_by(design.nesting.size_of(0), tray => "{tray + 1}")
+        .filter(_ => dice.below(10) < lost_trays)
+      table.rows.retain(
+        row => row[0] == "tray" or not (gone.has(row[0]) or dice.below(10) < lost_rows)
+      )
+
+      rule = broken_rule(design, plan, blank, table)
+      if rule is some(name) { broken.add(name) }
+      goes_ahead = concluded(study, table) is :worked(_) | :left_to_script(_) | :partly_filled(_, _)
+      expect goes_ahead == (rule is none)
+    }
+  }
+
+  expect broken.size == 5
 }
 
 test "a referred study stays referred, whatever its data" {

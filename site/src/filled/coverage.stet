@@ -1,5 +1,5 @@
 // How much of a study has data.
-import ../rules/design { Design, Factor, recipients }
+import ../rules/design { Design, Factor, dividers, numbered, recipients }
 import ../rules/nesting { Tier, holder, units_in }
 import ./checking { Filled, Value }
 import ./grouping { is_regrouped }
@@ -121,6 +121,25 @@ pub fn has_thin_group(design: Design, values: [Value]) -> Bool {
   }
 
   false
+}
+
+// Whether this outermost unit has a measurement anywhere inside it.
+spec fn is_measured(design: Design, values: [Value], unit: Int) -> Bool {
+  tiers = design.nesting.tiers
+  any row in 0..values.size {
+    values[row] is not :missing and holder(tiers, tiers.size - 1, row, 0) == unit
+  }
+}
+
+pub spec fn outermost_counted(design: Design, values: [Value]) -> Int {
+  range_list(0, units_in(design.nesting.tiers, 0)).count(unit => is_measured(design, values, unit))
+}
+
+// How many outermost units have data, and the combination of groups with this number.
+pub spec fn combination_counted(design: Design, values: [Value], combination: Int) -> Int {
+  range_list(0, units_in(design.nesting.tiers, 0)).count(
+    unit => is_measured(design, values, unit) and numbered(dividers(design, 0), unit) == combination
+  )
 }
 
 // How many measurements each unit of a tier has, leaving out those that have none.
