@@ -95,9 +95,19 @@ It's proved (`filled/checking.stet`) that each line of an accepted table has the
 
 It's proved (`filled/checking.stet`, `filled/grouping.stet`) that in an accepted table, each row's things are in the groups that its line names, so no thing is in two groups of a treatment that it had once. It's also proved that her groups change no sample size, nor how many of a group's things any parent has, nor anything else in the design. These are only tested: finding a treatment's column, that combinations keep their sizes too, that every table which fits is accepted, that one with the blank table's groups is read as the drawing has it, and that the page shows her groups' figures. `filled/checking.tests` draws lots in the made-up studies, adds slips, and compares the verdict with one from the tables' text alone.
 
-**Data never change an assigned sample size.** A measurement is missing if its row is left out, or its outcome, its event or a number such as age is empty. The page counts them, and puts the number of units with data beside each sample size and in the description. If a group has fewer than two units with data, or a paired t test has fewer than two pairs, the study is referred. Times count as groups only if they're all that is compared.
+**Data never change an assigned sample size.** A measurement is missing if its row is left out, or its outcome, its event or a number such as age is empty. The page counts them, and puts the number of units with data beside each sample size and in the description.
 
-A sample size is worked out from the design alone. It's proved (`filled/coverage.stet`) that the number with data is the exact count of the units that have a measurement in the group, and is never more than the sample size. It's also proved that a study gets no result, and isn't sent to the script for one, if a named group has fewer than two (`filled/conclusion.stet`). The rules for pairs and for times are only tested.
+A sample size is worked out from the design alone. It's proved (`filled/coverage.stet`) that the number with data is the exact count of the units that have a measurement in the group, and is never more than the sample size.
+
+**She's never sent to the script with too little data.** Going by her own groups, the study is referred if:
+
+- a group has fewer than two units with data. Times count as groups only if they're all that is compared;
+- fewer than two of its outermost things have data;
+- a combination of the outermost things' groups has fewer than two with data;
+- its method is matched, other than the blocked ANOVA, and has fewer than two complete pairs or blocks;
+- its method is a mixed model for counts, ratings or yes and no, and fewer than 10 of its outermost things have data.
+
+The page and the description give the first of these that applies. The advice and its script still show, since they go by the answers. It's proved (`filled/conclusion.stet`) that such a table gets no result and isn't sent to the script for one, and that no other table is referred for its data. The proof takes the code's word for when times count as groups, and takes the pairs or blocks to be the outermost things. Those are only tested, as is the reason that's given.
 
 **Her data are never saved, or put in a link.** They go when she removes them, reloads or opens another study, in this tab or another. When an answer changes, they're checked again. This is only tested, by reading the link and the browser's storage.
 
@@ -136,7 +146,7 @@ The script is stricter than the page in one way: it needs commas.
 
 Nor is a mixed model advised for counts, ratings or yes and no with under 10 clusters. Both numbers are rules of thumb. Whether such a study is referred, averaged or matched is only tested.
 
-These grounds go by the study as it was described, and aren't checked again for missing data. So a study of 12 cages keeps its mixed model even if only four have data.
+These grounds go by the study as it was described. A filled-in table is checked again only for those under "The filled-in table", and not, say, for whether enough units are left to fit a slope.
 
 It's also proved that a referral always has a reason, and that each reason is true of the design, so a design with none of these gets a method. The proof takes the code's word for how many units a slope needs. That number is only tested, on studies that have every combination of groups. A referral's description is proved to have each total of things, each group's sample size and each reason (`words/referral.stet`). The wording around those is only tested.
 

@@ -1,11 +1,13 @@
 // Decides what an accepted table gets, and gathers the values for its test.
-import ../rules/advice { Plan, advise }
+import ../rules/advice { Plan, advise, min_clusters }
 import ../rules/design { Design, dividers, ways }
 import ../rules/methods { Method }
 import ../rules/nesting { holder, units_in }
 import ../statistics/significance { Significance, Test, mean, significance }
 import ./checking { Filled, Value }
-import ./coverage { combination_counted, counted, group_of, has_thin_group, outermost_counted }
+import ./coverage {
+  combination_counted, counted, group_of, has_thin_group, outermost_counted, outermost_with_data,
+}
 
 // What one of the outermost units has in one group. The test gets their mean.
 pub data Cell { unit: Size, measurements: List<F64> }
@@ -21,10 +23,18 @@ pub data Worked {
   significance: Significance?,
 }
 
+// Why a table has too little data. The counts are of the outermost units that have data, or that
+// are complete, and the combinations are those of the outermost units' groups.
+pub type Shortfall =
+  | thin_group
+  | too_few_units(Size)
+  | thin_combinations(List<Size>)
+  | too_few_sets(method: Method, complete: Size)
+  | too_few_clusters(Size)
+
 pub type Conclusion =
   | still_referred
-  | thin_group
-  | too_few_pairs(Size)
+  | too_little(Shortfall)
   | left_to_script(Plan)
   | partly_filled(plan: Plan, blocks: List<Size>)
   | worked(Worked)
@@ -114,6 +124,11 @@ pub fn conclude(described: Design, filled: Filled) -> Conclusion {
 
   claim if result is :worked(found) { is_enough(hers, filled.values, found.plan.method) }
 
+  // A table is referred for nothing else.
+  claim if result is :too_little(_) and advise(described) is :analysis(plan) {
+    has_thin_group(hers, filled.values) or not is_enough(hers, filled.values, plan.method)
+  }
+
   // A tray or a person counts once at most in each group, for the measurements that it has there.
   claim if result is :worked(found) {
     every group, used in found.groups {
@@ -136,7 +151,7 @@ pub fn conclude(described: Design, filled: Filled) -> Conclusion {
   :analysis(plan) = advise(described) else return :still_referred
   design = filled.design
   values = filled.values
-  if has_thin_group(design, values) { return :thin_group }
+  if shortfall_in(design, values, plan.method) is some(why) { return :too_little(why) }
   [factor] = design.factors[..] else return :left_to_script(plan)
   test = test_for(plan.method, factor.groups.size) else return :left_to_script(plan)
 
@@ -144,10 +159,6 @@ pub fn conclude(described: Design, filled: Filled) -> Conclusion {
   is_matched = plan.method.assumes == :matched
   units = List.filled_by(design.nesting.size_of(0), unit => Size(unit))
   left_out = units.filter(unit => is_matched and not is_complete(grid, unit))
-  if test == :paired_t and units.size - left_out.size < 2 {
-    return :too_few_pairs(units.size - left_out.size)
-  }
-
   if test == :blocked_anova {
     partial = left_out.filter(unit => grid.any(group => not group[unit].is_empty()))
     if not partial.is_empty() { return :partly_filled(plan, partial) }
@@ -161,6 +172,37 @@ pub fn conclude(described: Design, filled: Filled) -> Conclusion {
     left_out,
     significance: significance(test, tested, largest(groups)),
   })
+}
+
+fn shortfall_in(design: Design, values: [Value], method: Method) -> Shortfall? {
+  claim (result is none)
+    == (not has_thin_group(design, values) and is_enough(design, values, method))
+
+  if has_thin_group(design, values) { return :thin_group }
+  counts = outermost_with_data(design, values)
+  with_data = counts.sum()
+  if with_data < 2 { return :too_few_units(with_data) }
+  thin = List.filled_by(counts.size, at => Size(at)).filter(at => counts[at] < 2)
+  if not thin.is_empty() { return :thin_combinations(thin) }
+
+  // The script's blocked ANOVA can use a partly filled block, and the other matched tests can't.
+  if method.assumes == :matched and method != :blocked_anova {
+    complete = count_complete(design, values)
+    if complete < 2 { return :too_few_sets(method, complete) }
+  }
+
+  if method.needs_many_clusters() and with_data < min_clusters {
+    return :too_few_clusters(with_data)
+  }
+
+  none
+}
+
+fn count_complete(design: Design, values: [Value]) -> Size {
+  claim result == complete_sets(design, values)
+
+  grid = gather(design, values)
+  List.filled_by(design.nesting.size_of(0), unit => is_complete(grid, unit)).count(it => it)
 }
 
 // The measurements of the only factor's groups, by group and then by outermost unit. These methods

@@ -29,8 +29,9 @@ test "a tray's mean is of its leaves, and not of its plants' means" {
 
 test "a paired test needs two whole pairs, though each group may have more" {
   study = simple(:amount, [4, 8], 1)
-  expect concluded(study, filled(study, "1 2  3 -  - 6  - -")) == :too_few_pairs(1)
-  expect concluded(study, filled(study, "1 2  3 -  5 -  - -")) == :thin_group
+  expect concluded(study, filled(study, "1 2  3 -  - 6  - -"))
+    == :too_little(:too_few_sets(:paired_t, 1))
+  expect concluded(study, filled(study, "1 2  3 -  5 -  - -")) == :too_little(:thin_group)
   found = worked(study, filled(study, "1 2  3 -  - -  7 9"))
   expect found.values() == [[1.0, 7.0], [2.0, 9.0]] and found.left_out == [1, 2]
 }
@@ -190,8 +191,13 @@ test "in any study, a table is referred just if it has too little data" {
 
       rule = broken_rule(design, plan, blank, table)
       if rule is some(name) { broken.add(name) }
-      goes_ahead = concluded(study, table) is :worked(_) | :left_to_script(_) | :partly_filled(_, _)
-      expect goes_ahead == (rule is none)
+      conclusion = concluded(study, table)
+      expect (conclusion is :too_little(_)) == (rule is not none)
+
+      // A test that the page works out needs nothing but its groups and its pairs.
+      if conclusion is :too_little(why) and test_for(plan.method, 2) is not none {
+        expect why is :thin_group | :too_few_sets(:paired_t, _)
+      }
     }
   }
 

@@ -1,5 +1,7 @@
 // How much of a study has data.
-import ../rules/design { Design, Factor, dividers, numbered, recipients }
+import ../rules/design {
+  Design, Factor, combination_count, combination_of, dividers, numbered, recipients, ways,
+}
 import ../rules/nesting { Tier, holder, units_in }
 import ./checking { Filled, Value }
 import ./grouping { is_regrouped }
@@ -140,6 +142,43 @@ pub spec fn combination_counted(design: Design, values: [Value], combination: In
   range_list(0, units_in(design.nesting.tiers, 0)).count(
     unit => is_measured(design, values, unit) and numbered(dividers(design, 0), unit) == combination
   )
+}
+
+// How many outermost units have data, in each combination of their groups. With no such groups,
+// there's one combination.
+pub fn outermost_with_data(design: Design, values: [Value]) -> List<Size> {
+  claim result.size == ways(dividers(design, 0))
+  claim every combination, count in result {
+    count == combination_counted(design, values, combination)
+  }
+
+  claim result.sum() == outermost_counted(design, values)
+
+  factors = design.grouped_at(0)
+  var counts = List.filled(combination_count(factors), Size(0))
+  for unit, has_any in are_measured(design, values) {
+    invariant every combination, count in counts {
+      count == range_list(0, unit)
+        .count(done => is_measured(design, values, done) and numbered(factors, done) == combination)
+    }
+
+    if has_any { counts[combination_of(factors, unit)] += 1 }
+  }
+
+  counts
+}
+
+fn are_measured(design: Design, values: [Value]) -> List<Bool> {
+  claim result.size == units_in(design.nesting.tiers, 0)
+  claim every unit, has_any in result { has_any == is_measured(design, values, unit) }
+
+  nesting = design.nesting
+  var found = List.filled(nesting.size_of(0), false)
+  for row, value in values {
+    if value is not :missing { found[nesting.ancestor(nesting.innermost(), row, 0)] = true }
+  }
+
+  found
 }
 
 // How many measurements each unit of a tier has, leaving out those that have none.

@@ -8,7 +8,7 @@ import ./analysis { Description }
 import ./worked { WorkedOut }
 
 pub view Findings(design: Design, values: [Value], conclusion: Conclusion, description: [Text]) {
-  is_too_few = conclusion is :thin_group | :too_few_pairs(_)
+  is_too_few = conclusion is :too_little(_)
 
   <section
     class="sheet findings"

@@ -20,9 +20,13 @@ pub fn explain(design: Design, obstacle: Obstacle) -> Text {
     :too_few_for_numbers(tier) => "With {nesting.counted(tier)}, a model would fit them perfectly, and leave nothing to measure chance by."
     :switched_together(tier) => "Whole {nesting.noun(tier).many} switched treatment while things inside them were followed. That’s a cluster crossover, whose model has to allow for both."
     :long_series => "More than {max_occasions} repeats make a time series, in which each value is most like its neighbors. The methods here don’t allow for that."
-    :too_few_clusters => "This kind of value needs a generalized mixed model, which is unreliable with fewer than about {min_clusters} {outermost.many}. The study has {nesting.size_of(0)}."
+    :too_few_clusters => "{needs_clusters(design)} The study has {nesting.size_of(0)}."
     :no_standard_method => "Each measurement is {scale_name(design.outcome.scale)}, and several come from the same {outermost.one}. The standard methods for such values assume that they’re independent."
   }
+}
+
+pub fn needs_clusters(design: Design) -> Text {
+  "This kind of value needs a generalized mixed model, which is unreliable with fewer than about {min_clusters} {design.nesting.noun(0).many}."
 }
 
 fn unreplicated(design: Design) -> Text {

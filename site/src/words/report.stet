@@ -13,7 +13,7 @@ pub data Entry { label: Text, figure: Text, detail: Text }
 pub fn headline(design: Design, conclusion: Conclusion) -> Text {
   match conclusion {
     :still_referred => "This study still needs a statistician"
-    :thin_group | :too_few_pairs(_) => "Take this one to a statistician"
+    :too_little(_) => "Take this one to a statistician"
     :left_to_script(_) | :partly_filled(_, _) => "This result is left to the R script"
     :worked(worked) if worked.significance is none => "Too little varies for a test"
     :worked(worked) => "{capitalized(worked.plan.method.title)}{tested_on(design, worked)}"

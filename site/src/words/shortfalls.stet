@@ -1,9 +1,10 @@
 // Says what the missing measurements mean for the analysis, and why there may be no result.
 import ../filled/checking { Value }
-import ../filled/conclusion { Conclusion }
+import ../filled/conclusion { Conclusion, Shortfall }
 import ../filled/coverage { is_compared, measurements_in_each, units_with_data }
 import ../rules/advice { Advice, Plan }
 import ../rules/design { Design, Factor }
+import ../rules/methods { Method }
 import ../rules/nouns { capitalized, listed, paragraph }
 import ./checks
 import ./referral
@@ -32,7 +33,7 @@ pub fn description(
 
   var paragraphs = referral.description(design, advice)
   paragraphs.push(paragraph(counts))
-  if conclusion is :thin_group | :too_few_pairs(_) {
+  if conclusion is :too_little(_) {
     paragraphs.push(
       "I’d like advice on the analysis. {paragraph(notes(design, values, conclusion))}"
     )
@@ -64,10 +65,7 @@ pub fn notes(design: Design, values: [Value], conclusion: Conclusion) -> List<Te
     :still_referred => [
       "Data can’t mend the design, so there’s no p value. The description above now says how much has data.",
     ]
-    :thin_group => thin_groups(design, values)
-    :too_few_pairs(pairs) => [
-      "A paired t test needs two {outermost.many} with data in both groups, and there’s {if pairs == 0 { "none" } else { "only one" }}.",
-    ]
+    :too_little(shortfall) => explain(design, values, shortfall)
     :left_to_script(plan) => [
       "Your method is {method_name(plan)}{if plan.method == :fisher_exact { " of more than two groups" } else { "" }}, which the page doesn’t work out, and no simpler test can stand in for it. {script}",
     ]
@@ -84,7 +82,45 @@ pub fn notes(design: Design, values: [Value], conclusion: Conclusion) -> List<Te
 // Gives "Welch’s t test" or "the paired t test".
 pub fn method_name(plan: Plan) -> Text {
   title = plan.method.title
-  if title.contains("’s ") { title } else { "the {title}" }
+  if is_possessive(plan.method) { title } else { "the {title}" }
+}
+
+fn is_possessive(method: Method) -> Bool { method.title.contains("’s ") }
+
+fn explain(design: Design, values: [Value], shortfall: Shortfall) -> List<Text> {
+  noun = design.nesting.noun(0)
+  match shortfall {
+    :thin_group => thin_groups(design, values)
+    :too_few_units(0) => ["No {noun.one} has data, so there’s nothing to analyze."]
+    :too_few_units(_) => [
+      "Only one {noun.one} has data, so nothing shows whether another {noun.one} would give the same result.",
+    ]
+    :thin_combinations([only]) => [
+      "The {combination_name(design, only)} combination has fewer than two {noun.many} with data, so its effect can’t be told from the quirks of one {noun.one}.",
+    ]
+    :thin_combinations(several) => [
+      "The {listed(several.map(it => combination_name(design, it)))} combinations each have fewer than two {noun.many} with data, so their effects can’t be told from the quirks of single {noun.many}.",
+    ]
+    :too_few_sets(method, complete) => {
+      test = if is_possessive(method) { Text(method.title) } else { "A {method.title}" }
+      groups = if design.factors[0].groups.size == 2 { "both groups" } else { "every group" }
+      [
+        "{test} needs two {noun.many} with data in {groups}, and there’s {if complete == 0 { "none" } else { "only one" }}.",
+      ]
+    }
+    :too_few_clusters(count) => ["{referral.needs_clusters(design)} Only {count} have data."]
+  }
+}
+
+// Gives "“cool + dry”", for a combination of the outermost units' groups.
+fn combination_name(design: Design, combination: Size) -> Text {
+  var names = List<Text>(), rest = combination
+  for _, factor in reverse design.grouped_at(0) {
+    names.insert(0, group_name(factor, rest % factor.groups.size))
+    rest /= factor.groups.size
+  }
+
+  "“{names.join(" + ")}”"
 }
 
 fn thin_groups(design: Design, values: [Value]) -> List<Text> {
@@ -131,7 +167,7 @@ pub fn unequal_means(design: Design, values: [Value], conclusion: Conclusion) ->
       found.plan.tier,
       found.groups.flat_map(group => group.map(cell => Int(cell.measurements.size))),
     )
-    :still_referred | :thin_group | :too_few_pairs(_) => return none
+    :still_referred | :too_little(_) => return none
   }
 
   (fewest, most) = (try counts.min(), try counts.max())
