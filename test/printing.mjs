@@ -36,6 +36,28 @@ const patients = count => ({
   measured: at => [at % 7, at % 2],
 });
 
+// With data, it has a second table, of the trays' means.
+const trays = count => ({
+  name: `${count} trays`,
+  answers: {
+    outcome: "height",
+    scale: "amount",
+    levels: [{ many: "trays", total: `${count}` }, { many: "plants", total: `${2 * count}` }],
+  },
+  header: ["tray", "plant", "medicine", "height"],
+  rows: upTo(2 * count).map(plant => [Math.ceil(plant / 2), plant, plant <= count ? "placebo" : "drug"]),
+  measured: at => [10 + Math.floor(at / 2) % 7 * 5],
+  means: {
+    header: ["tray", "medicine", "mean", "measurements"],
+    rows: upTo(count).map(tray => [tray, tray <= count / 2 ? "placebo" : "drug", `${10 + (tray - 1) % 7 * 5}.0`, 2]),
+  },
+});
+
+// A referred study's table has no tabs around it.
+function referred(study) {
+  return { ...study, name: `${study.name}, referred`, answers: { ...study.answers, complications: ["moved"] } };
+}
+
 function link(answers) {
   const whole = {
     stet_version: 2,
@@ -103,6 +125,7 @@ async function check(open, study, isLoaded) {
     const lines = printedLines(await tab.print(size));
     try {
       expectTable(lines, study.header, study.rows, following);
+      if (isLoaded && study.means) expectTable(lines, study.means.header, study.means.rows, following.slice(-1));
     } catch (error) {
       console.error(`${study.name}${isLoaded ? ", with data" : ""}, on ${paper}: ${error.message}`);
       process.exitCode = 1;
@@ -116,4 +139,8 @@ await withChromium(process.env.SITE, async open => {
   for (const study of [leaves, classes, patients(200)]) {
     for (const isLoaded of [false, true]) await check(open, study, isLoaded);
   }
+
+  // A sheet has about 30 rows, so both tables end at the top, middle and foot of one, and after many.
+  for (const count of [4, 12, 14, 16, 24, 28, 30, 44, 58, 300]) await check(open, trays(count), true);
+  for (const count of [28, 200]) await check(open, referred(patients(count)), true);
 });
