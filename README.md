@@ -14,7 +14,7 @@ Bring the table back once it's filled in, and the page checks it against your st
 There's no server. Your study is kept in the browser, along with each one that you set aside, and **Copy link** puts a whole study in an address. Your data go in neither.
 
     stet run --watch    # serves the page
-    stet test           # the page tests need Chromium
+    stet test           # the page tests need Chromium, and --scripts also prints the page
     stet prove
     stet release        # writes the site to site/dist
 
@@ -75,6 +75,8 @@ It's only tested that the averaging gathers the right rows of the table, that te
 **Groups with different names stay different groups in R,** and so do an outcome's categories, since the script reads them as text. Names that are numbers come in order of size, as weeks 1 to 12 and doses 0, 5 and 10 do, and any others follow alphabetically. The script stops if a column of numbers has a word in it. Like the page, it ignores spaces around a cell, and takes a typed +N for the same group as the download's '+N.
 
 **A spreadsheet may itself change such names** when it opens the table: 1.10 can become 1.1, 01 can become 1, and 3-4 a date. The script can't tell, and would merge two groups that now have one name. The page refuses a name that isn't one of the study's, and a group that has grown too large, so load the table there first. It can't notice a merger if so many rows were deleted that the merged group still fits. Import those columns as text, or use names such as "line 1.10".
+
+**On paper, whatever follows a table comes after its last row,** however many sheets it takes. That's only tested: `test/printing.mjs` has Chromium print tables of up to 600 rows on Letter and A4, and reads where each line lands.
 
 ### The filled-in table
 

@@ -140,6 +140,13 @@ h2, h3 { font-family: var(--font-heading) }
 
 /* A printout is a report to take to a supervisor or a statistician. */
 @media print {
+  /* A table grows by a header on each sheet of paper, and a grid around it makes no room for those. */
+  .workbench, .results, .sheet, .panel { display: block }
+  :is(.results, .sheet, .panel) > :not(:last-child) { margin-bottom: 1rem }
+
+  /* A long list ends in an empty row, which could get a sheet and a header to itself. */
+  tbody > :last-child { break-before: avoid }
+
   .asking, .actions, .examples, .experiment, .loader, .no-data, .results button { display: none }
   .sheet { break-inside: avoid }
 }

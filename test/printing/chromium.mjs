@@ -79,9 +79,11 @@ export async function withChromium(site, use) {
   const server = await serve(site);
   const profile = mkdtempSync(join(tmpdir(), "printing-"));
 
-  // Chromium's own sandbox can't start as root.
-  const flags = ["--headless", "--remote-debugging-pipe", "--disable-background-networking", `--user-data-dir=${profile}`];
-  if (process.getuid?.() === 0) flags.push("--no-sandbox");
+  // Chromium's own sandbox often can't start in a container, and it opens nothing but this site.
+  const flags = [
+    "--headless", "--no-sandbox", "--remote-debugging-pipe", "--disable-background-networking",
+    `--user-data-dir=${profile}`,
+  ];
   const program = process.env.CHROME ?? process.env.CHROME_PATH ?? "chromium";
   const chromium = spawn(program, flags, { stdio: ["ignore", "ignore", "ignore", "pipe", "pipe"] });
   const exited = once(chromium, "exit"), send = connect(chromium);
