@@ -2,9 +2,9 @@
 import test_tabs { BrowserTab, css, open_tab }
 import ./app
 import ./filled/tables { filled, numbers_up_to }
-import ./reading { choose_table, open_study, paste_table, sizes, wrong_lines }
+import ./reading { choose_table, open_study, paste_table, sentence, sizes, wrong_lines }
 import ./rules/answers { Answers, Repeats, Treatment }
-import ./rules/examples { Example }
+import ./rules/examples { Example, level }
 import ./rules/studies { simple }
 
 with test_tabs
@@ -88,6 +88,47 @@ test "an order, an age and a split number are each explained" {
     "Line 6: It has more cells than the header, so a comma may have split a number. Write 12.5 and 1200, and not 12,5 and 1,200.",
     "Line 7: It has “33” under age, but line 4 has another number for the same tray.",
   ]
+}
+
+fn six_pots() -> Answers {
+  Answers {
+    ..tables.pots_study(),
+    outcome: "y",
+    levels: [level(6, "pots")],
+    treatments: [Treatment { name: "g", groups: ["a", "b"] }],
+  }
+}
+
+// The notes are those of pots 2, 3 and 4.
+fn with_notes(second: Str, third: Str, fourth: Str) -> Text {
+  "pot,g,y,note\n1,a,5,wilted\n2,a,6,{second}\n3,a,7,{third}\n4,b,10,{fourth}\n5,b,11,\n6,b,12,"
+}
+
+fn expect_all_six(tab: BrowserTab) {
+  expect summary(tab) == ["None of the 6 measurements is missing."]
+  expect sentence(tab).ends_with("p = 0.00360 (two-sided).")
+}
+
+test "with commas, the line whose ditto mark swallows the next ones is refused" {
+  tab = open_study(six_pots())
+  paste_table(tab, each(with_notes(`"`, "", `"`), with_notes(`"`, `"`, "")))
+  expect summary(tab) == ["It has 1 wrong line. The header is line 1."]
+  expect wrong_lines(tab) == [
+    "Line 3: A quote may have swallowed the next lines, since one of its cells holds a line break and a whole line’s commas. Remove any \" that’s a ditto mark, or else that line break.",
+  ]
+  expect tab.count(css(".findings")) == 0
+}
+
+test "with tabs, ditto marks lose no pots" {
+  tab = open_study(six_pots())
+  paste_table(tab, each(with_notes(`"`, "", `"`), with_notes(`"`, `"`, "")).replace(",", "\t"))
+  expect_all_six(tab)
+}
+
+test "a note in quotes may have a line break and fewer commas than a line" {
+  tab = open_study(six_pots())
+  paste_table(tab, with_notes("\"wilted, then\nrecovered\"", "", ""))
+  expect_all_six(tab)
 }
 
 test "a table that can't be read says why, and takes the place of the last one" {
