@@ -55,6 +55,45 @@ test "a number that a comma has split is wrong" {
   expect faults(tables.pots_study(), table) == [(5, :split_number)]
 }
 
+// The pots' table as it's typed by hand, with a column of notes anywhere. Its heading is drawn as a
+// note is, and some lines have nothing but a note.
+fn typed_with_notes(edit dice: random.Rng, separator: Str, notes: [Text]) -> Text {
+  var rows = tables.pots().rows
+  for _ in 0..dice.below(3) { rows.insert(1 + dice.below(rows.size), ["", "", ""]) }
+  place = dice.below(4)
+  for edit row in rows {
+    row.insert(place, if dice.below(5) == 0 { notes[dice.below(notes.size)] } else { "dry" })
+  }
+
+  rows.map(row => row.join(separator)).join(["\n", "\r\n", "\r"][dice.below(3)])
+}
+
+test "whatever quotes are in the notes, no typed line is ever counted as missing" {
+  separator = each(",", "\t")
+  whole = checked(tables.pots_study(), tables.pots())
+  design = reconstruct(tables.pots_study())
+  var dice = random.new(1), refusals = 0
+  for _ in 0..2000 {
+    text = typed_with_notes(edit dice, separator, [`"`, `"`, ` " `, `""`, `5" pot`, `pot 5"`, ""])
+    verdict = check_table(design, text)
+    if verdict is :accepted(_) { expect verdict == whole } else { refusals += 1 }
+  }
+
+  // Tabs leave no doubt about where a cell ends.
+  expect if separator == "," { 0 < refusals < 2000 } else { refusals == 0 }
+}
+
+test "a cell is wrong just if it has a line break and as many commas as part the header's names" {
+  (commas, line_break) = (each(0..=5), each("", "\n", "\r\n", "\r"))
+  note = ",".repeat(commas)
+  var table = tables.pots()
+  table.rows[0].push("notes, if any")
+  table.rows[2].append(each([], ["a note, and then a cell with no heading"]))
+  table.rows[2].push(each(line_break + note, note + line_break, "a{note}{line_break}b"))
+  expect faults(tables.pots_study(), table).map(it => it.0)
+    == if commas >= 3 and line_break != "" { [3] } else { List<Int>() }
+}
+
 test "a time is missing without its event, which is 0 or 1" {
   study = simple(:time_to_event, [4], 0)
   var table = filled(study, "5 6 - 8")
