@@ -87,7 +87,10 @@ Any study that has a table can take it back, as a UTF-8 file or pasted text, wit
 - its things, its time and its treatments that were taken in turn match no row of the blank table, or an earlier line was for the same row;
 - one of its other groups is empty, isn't spelled as one of the study's, or isn't the one that an earlier line gave the same thing;
 - a value isn't what its instruction asks for. A count or a time can't be negative, and "NA" isn't a number. A number such as age has to agree with its unit's earlier lines. An order is from 1 to the number of turns, is the same throughout a turn, and differs between one person's turns. Any text is a category, since "Aa" and "aa" may be two;
-- it has more cells than the header, and a comma may have split one of its numbers, as in 12,5.
+- it has more cells than the header, and a comma may have split one of its numbers, as in 12,5;
+- with commas, one of its cells, in any column, holds a line break and at least as many commas as separate the header's names. The page says that a quote may have swallowed the next lines, as two ditto marks do. This goes for the header too, and for a line with nothing but a note. A column with no name counts as one of the header's.
+
+**That last rule is a limit, since the text can't settle what she meant.** A real note with a line break and that many commas is refused. Ditto marks that enclose fewer commas, as they can in different columns or on lines that are cut short, still hide a line, which then counts as missing. With tabs, a quote is taken as plain text throughout if a cell would otherwise hold both a tab and a line break.
 
 It's proved (`filled/checking.stet`) that each line of an accepted table has the things, time and turn of a row that no other line is for, that this row gets that line's value, and that all other rows are missing. The rest is only tested: splitting the text into lines, finding each column, reading a value from its cell, what each instruction allows, which lines count as empty or missing, that ages and orders agree, that a table which fits is accepted in any order, and that the page checks against the current answers.
 

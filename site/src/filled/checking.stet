@@ -13,6 +13,7 @@ pub type Value = missing | category | number(F64)
 
 // A `column` is a position in the blank table, and `earlier` is the number of another line.
 pub type Fault =
+  | swallowed_lines
   | no_such_row
   | repeated_row(earlier: Int)
   | split_number
@@ -108,12 +109,12 @@ fn check_lines(design: Design, lines: [Line]) -> Checked {
     }
 
     row = rows.get(labels(design, columns, line)) else {
-      wrong.push(WrongLine { line, fault: :no_such_row })
+      wrong.push(blamed(line, :no_such_row))
       continue
     }
 
     if line_for.get(row) is some(earlier) {
-      wrong.push(WrongLine { line, fault: :repeated_row(earlier) })
+      wrong.push(blamed(line, :repeated_row(earlier)))
       continue
     }
 
@@ -122,7 +123,7 @@ fn check_lines(design: Design, lines: [Line]) -> Checked {
     found = fault_in(design, columns, line)
       else stated.add(design, columns, line, row)
       else name_groups(edit named, design, columns, line, row)
-    if found is some(fault) { wrong.push(WrongLine { line, fault }) }
+    if found is some(fault) { wrong.push(blamed(line, fault)) }
   }
 
   if not wrong.is_empty() { return :refused(wrong) }
@@ -141,6 +142,11 @@ fn check_lines(design: Design, lines: [Line]) -> Checked {
     }
     :crowded(crowds) => :crowded(crowds)
   }
+}
+
+// A quote may have run through the cells that say which row the line is for, so it's named first.
+fn blamed(line: Line, fault: Fault) -> WrongLine {
+  WrongLine { line, fault: if line.is_swallowing { :swallowed_lines } else { fault } }
 }
 
 fn rows_by_labels(design: Design, columns: [Column]) -> Map<List<Text>, Size> {
@@ -226,6 +232,7 @@ fn value_of(design: Design, columns: [Column], line: Line) -> Value {
 }
 
 fn fault_in(design: Design, columns: [Column], line: Line) -> Fault? {
+  if line.is_swallowing { return :swallowed_lines }
   if line.is_split { return :split_number }
   for at, column in columns {
     if not is_as_asked(design, column.source, line.cells[at]) { return :bad_value(at) }

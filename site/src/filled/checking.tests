@@ -83,7 +83,18 @@ test "whatever quotes are in the notes, no typed line is ever counted as missing
   expect if separator == "," { 0 < refusals < 2000 } else { refusals == 0 }
 }
 
-test "a cell is wrong just if it has a line break and as many commas as part the header's names" {
+test "a swallowing quote is named, in the header, beside no pot or in a pot's own cell" {
+  (text, line) = each(
+    ("pot,line,height,\"\n1,1.1,10,\"\n2,1.1,12,", 1),
+    ("pot,line,height,note\n,,,\"\n1,1.1,10,\"", 2),
+    ("pot,line,height\n1,1.1,10\n\",1.1,12\n\",1.1,11", 3),
+    ("pot,line,height,note\n1,1.1,10,\n1,1.1,12,\"\n3,1.1,11,\"", 3),
+  )
+  :refused([wrong]) = check_table(reconstruct(tables.pots_study()), text) else panic("it has one")
+  expect wrong.line.number == line and wrong.fault == :swallowed_lines
+}
+
+test "a line is wrong just if a cell has a line break and as many commas as the header" {
   (commas, line_break) = (each(0..=5), each("", "\n", "\r\n", "\r"))
   note = ",".repeat(commas)
   var table = tables.pots()

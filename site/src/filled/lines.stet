@@ -4,16 +4,25 @@ import unicode
 import ../outputs/data_sheet { Column }
 
 // `cells` has one for each of the study's columns, in the blank table's order. `is_split` says that
-// the line has too many cells, and a comma in a number may be why.
-pub data Line { number: Int, cells: List<Text>, is_split: Bool = false }
+// the line has too many cells, and a comma in a number may be why. `is_swallowing` says that one of
+// its cells may be the next lines, between two ditto marks.
+pub data Line {
+  number: Int,
+  cells: List<Text>,
+  is_split: Bool = false,
+  is_swallowing: Bool = false,
+}
 
 pub type Unreadable =
   | columns(lacking: List<Text>, repeated: List<Text>)
   | syntax(line: Int, kind: csv.ErrorKind)
 
+// `enclosed` is the most separators in any one of its cells that has a line break.
+type Row { cells: List<Text>, enclosed: Size }
+
 // A table as it was typed. `rows` starts at the header, and keeps the empty ones after it, which
 // count in the numbering. `error` is why the row after the last one couldn't be read.
-type Sheet { separator: csv.Separator, rows: List<List<Text>> = [], error: csv.ErrorKind? = none }
+type Sheet { separator: csv.Separator, rows: List<Row> = [], error: csv.ErrorKind? = none }
 
 pub fn read_lines(text: Str, columns: [Column]) -> List<Line> {
   names = columns.map(column => column.name)
@@ -26,18 +35,21 @@ pub fn read_lines(text: Str, columns: [Column]) -> List<Line> {
     fail Unreadable.columns(lacking, repeated)
   }
 
-  header = sheet.rows[0]
+  header = sheet.rows[0].cells
   places = names.filter_map(name => header.find(name))
   to_fill = columns.filter(it => it.instruction is not none).filter_map(it => header.find(it.name))
   var lines = List<Line>()
-  for at in 1..sheet.rows.size {
-    row = sheet.rows[at]
+  for at, typed in sheet.rows {
+    row = typed.cells
     cells: List<Text> = places.map(place => if place < row.size { row[place] } else { "" })
-    if are_empty(cells) { continue }
+    is_swallowing = sheet.separator == ',' and typed.enclosed >= header.size - 1
+
+    // The header, or a line with nothing but a note, matters only for the lines that it may hide.
+    if (at == 0 or are_empty(cells)) and not is_swallowing { continue }
     is_split = sheet.separator == ','
       and row.size > header.size
       and to_fill.any(place => row[place..place + 2].all(cell => cell.to_float() is not none))
-    lines.push(Line { number: at + 1, cells, is_split })
+    lines.push(Line { number: at + 1, cells, is_split, is_swallowing })
   }
 
   lines
@@ -47,7 +59,7 @@ fn are_empty(cells: [Text]) -> Bool { cells.all(cell => cell.is_empty()) }
 
 fn Sheet.times_named(self, name: Str) -> Size {
   header = @rows.first() else return 0
-  header.count(heading => heading == name)
+  header.cells.count(heading => heading == name)
 }
 
 fn Sheet.found(self, names: [Text]) -> Size { names.count(name => @times_named(name) > 0) }
@@ -59,7 +71,7 @@ fn sheet_for(text: Str, names: [Text]) -> Sheet {
 
   // A spreadsheet copies a note's ditto mark as it is, which would seem to quote the next lines.
   var by_tabs = split(text, '\t', :allow_stray)
-  has_swallowed_lines = by_tabs.rows.any(row => row.any(cell => cell.has('\t') and cell.has('\n')))
+  has_swallowed_lines = by_tabs.rows.any(row => row.enclosed > 0)
   if has_swallowed_lines or by_tabs.error is not none { by_tabs = split(text, '\t', :off) }
   if by_tabs.found(names) > by_commas.found(names) { by_tabs } else { by_commas }
 }
@@ -71,6 +83,19 @@ fn split(text: Str, separator: csv.Separator, quotes: csv.QuoteMode) -> Sheet {
     has_row = reader.next() catch error { return Sheet { ..sheet, error: error.kind } }
     if not has_row { return sheet }
     cells = reader.row.map(cell => Text(unicode.trim(cell)))
-    if not (sheet.rows.is_empty() and are_empty(cells)) { sheet.rows.push(cells) }
+    if sheet.rows.is_empty() and are_empty(cells) { continue }
+    sheet.rows.push(Row { cells, enclosed: most_enclosed(reader.row, separator) })
   }
+}
+
+// This needs the cells as they were typed, since trimming may take off the only line break.
+fn most_enclosed(cells: [Text], separator: csv.Separator) -> Size {
+  var most: Size = 0
+  for cell in cells {
+    if cell.has('\n') or cell.has('\r') {
+      most = max(most, cell.bytes.count(it => it == separator))
+    }
+  }
+
+  most
 }

@@ -59,6 +59,6 @@ test "any text is read or refused" (pieces: List<u8>) {
   start = each("", "pot,line,height\n", "pot\tline\theight\n")
   text = "{start}{pieces.map(piece => words[piece % words.size]).join("")}"
   for line in read_lines(text, pots) catch _ { return } {
-    expect line.number >= 2 and line.cells.size == 3
+    expect (line.number >= 2 or line.is_swallowing) and line.cells.size == 3
   }
 }

@@ -99,6 +99,7 @@ fn unit_name(design: Design, tier: Size, unit: Size) -> Text {
 fn explain(design: Design, wrong: WrongLine) -> Text {
   (columns, cells) = (data_sheet.columns(design), wrong.line.cells[..])
   match wrong.fault {
+    :swallowed_lines => "A quote may have swallowed the next lines, since one of its cells holds a line break and a whole line’s commas. Remove any \" that’s a ditto mark, or else that line break."
     :no_such_row => "No row of the blank table has {labels(design, columns, cells)}."
     :repeated_row(earlier) => "Line {earlier} was already for {labels(design, columns, cells)}."
     :split_number => "It has more cells than the header, so a comma may have split a number. Write 12.5 and 1200, and not 12,5 and 1,200."
