@@ -161,7 +161,7 @@ A study with over 50,000 measurements is proved to get no design, and so no meth
 
 ### Earlier studies
 
-**A study of yours is lost only when you delete that very study.** Each one in **Earlier studies** has a button that deletes it, which the arrow keys reach too. The page names what it deleted, and offers Undo for 30 seconds, or until a reload. F8 goes to the newest Undo. Each deletion has its own, and they put the studies back in their places in whatever order they're pressed.
+**A study of yours is lost only when you delete that very study,** so long as the browser's save can be read. Each one in **Earlier studies** has a button that deletes it, which the arrow keys reach too. The page names what it deleted, and offers Undo for 30 seconds, or until a reload. F8 goes to the newest Undo. Each deletion has its own, and they put the studies back in their places in whatever order they're pressed.
 
 It's proved (`rules/notebook.stet`) that:
 
@@ -169,6 +169,17 @@ It's proved (`rules/notebook.stet`) that:
 - Deleting removes just the chosen study, and Undo adds just that one. Neither changes the open study or the order of the others.
 
 It's only tested that a study goes back to its own place, that each button is for the study beside it, and that a deletion is saved.
+
+## Limits that could mislead
+
+- **A decimal comma just before a column of notes isn't noticed.** Under `pot,g,y,note`, the line `2,a,5,7` is 5 with the note "7", and not 5.7. Write decimals with a point.
+- **If you type over the groups, a list goes by your things' numbers.** Its hint says to go by the drawing, which sorts them by group. That's only the same until you draw lots.
+- **Names that a spreadsheet merged can get a misleading referral.** If 1.10 became 1.1, and the merged group still fits, the page says that 1.10 has too few things with data.
+- **"Why it matters" can show the opposite of its lesson** when the groups differ in both the number and the size of their clusters. With 3 litters of one pup against 9 of eight, its pooled t test raises more false alarms by litter than by pup.
+- **A referral for too few units to fit a slope can overstate its reason.** For 61 children in 60 families, with each child's age, it says that a model would fit them perfectly. It's only within the families that nothing is left over.
+- **A printout has only about the first 10,000 rows of a table,** and then sheets with just its header. Download a larger one.
+- **A save that can't be read is replaced without a word,** earlier studies and all. A copy stays in the browser's storage, under `notebook.unread`.
+- **Column names lose their vowel signs** in scripts such as Hindi's, so पौधे becomes `प_ध`. The table and the script use the same names.
 
 ## What's only tested
 
