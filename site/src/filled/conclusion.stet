@@ -117,16 +117,11 @@ pub fn conclude(described: Design, filled: Filled) -> Conclusion {
     }
   }
 
-  // Nor with too few outermost units, pairs or blocks, going by her own groups.
-  claim if result is :left_to_script(plan) | :partly_filled(plan, _) {
-    is_enough(hers, filled.values, plan.method)
-  }
-
-  claim if result is :worked(found) { is_enough(hers, filled.values, found.plan.method) }
-
-  // A table is referred for nothing else.
-  claim if result is :too_little(_) and advise(described) is :analysis(plan) {
-    has_thin_group(hers, filled.values) or not is_enough(hers, filled.values, plan.method)
+  // Going by her own groups, a table is referred just if it has too little data. So no such table
+  // gets a result, or is sent to the script.
+  claim if advise(described) is :analysis(plan) {
+    (result is :too_little(_))
+      == (has_thin_group(hers, filled.values) or not is_enough(hers, filled.values, plan.method))
   }
 
   // A tray or a person counts once at most in each group, for the measurements that it has there.
