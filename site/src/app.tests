@@ -1,4 +1,5 @@
 import test_tabs { css, open_tab }
+import ./page_helpers { sizes }
 
 with test_tabs
 
@@ -9,7 +10,7 @@ test "forty leaves on eight plants in four trays are a sample of two and two" {
   expect tab.texts(css(".ladder small"))
     == ["independent", "2 plants per tray", "5 leaves per plant"]
   expect tab.texts(css(".sizes .name")) == ["cool", "warm"]
-  expect tab.texts(css(".sizes dd")) == ["n = 2 trays", "n = 2 trays"]
+  expect sizes(tab) == ["n = 2 trays", "n = 2 trays"]
   expect tab.texts(css(".bench .tag")) == ["cool", "cool", "warm", "warm"]
   expect tab.count(css(".unit .unit")) == 8 and tab.count(css(".unit .unit .dot")) == 40
 }
@@ -17,7 +18,7 @@ test "forty leaves on eight plants in four trays are a sample of two and two" {
 test "a split plot shows each treatment on its own things" {
   tab = open_tab("/")
   tab.click("Split-plot field")
-  expect tab.texts(css(".sizes dd")).join(", ")
+  expect sizes(tab).join(", ")
     == "n = 3 strips, n = 3 strips, n = 6 plots, n = 6 plots, n = 6 plots"
   expect tab.texts(css(".sizes .dot")).join("") == "ABCDE"
   expect tab.texts(css(".bench .tag")).join("") == "irrigateddry".repeat(3)
@@ -28,10 +29,10 @@ test "repeats are strung together, and add nothing to the sample size" {
   tab = open_tab("/")
   tab.click("Mice over time")
   expect tab.texts(css(".ladder strong")) == ["6 cages", "18 mice", "72 mouse-weeks"]
-  expect tab.texts(css(".sizes dd")) == ["n = 3 cages", "n = 3 cages"]
+  expect sizes(tab) == ["n = 3 cages", "n = 3 cages"]
   expect tab.count(css(".repeats")) == 18 and tab.count(css(".repeats .dot")) == 72
   tab.click("Coffee crossover")
-  expect tab.texts(css(".sizes dd")) == ["n = 12 people", "n = 12 people"]
+  expect sizes(tab) == ["n = 12 people", "n = 12 people"]
 }
 
 test "uneven classes are drawn at their own sizes" {

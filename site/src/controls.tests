@@ -2,7 +2,7 @@
 import json
 import test_tabs { BrowserTab, css, open_tab }
 import ./app
-import ./reading { sizes }
+import ./page_helpers { open_study, sizes }
 import ./rules/answers { Answers }
 import ./rules/counts
 import ./rules/design { Complication }
@@ -102,8 +102,6 @@ fn expected_sizes(answers: Answers) -> List<Text> {
     counted.map(size => "n = {noun.counted(size)}")
   })
 }
-
-fn open_study(answers: Answers) -> BrowserTab { open_tab("/#{notebook.to_fragment(answers)}") }
 
 fn saved(tab: BrowserTab) -> Answers {
   json.decode<Notebook>(tab.stored(:local, "notebook") else "").current

@@ -2,7 +2,7 @@
 import test_tabs { css }
 import ./app
 import ./filled/tables { filled }
-import ./reading { choose_table, open_study, paste_table }
+import ./page_helpers { choose_table, open_study, paste_table }
 import ./rules/studies { simple }
 
 with test_tabs

@@ -2,7 +2,7 @@
 import test_tabs { BrowserTab, css, open_tab }
 import ./app
 import ./filled/tables { filled, numbers_up_to }
-import ./reading { choose_table, open_study, paste_table, sentence, sizes, wrong_lines }
+import ./page_helpers { choose_table, open_study, paste_table, sentence, sizes, wrong_lines }
 import ./rules/answers { Answers, Repeats, Treatment }
 import ./rules/examples { Example, level }
 import ./rules/studies { simple }

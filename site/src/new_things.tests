@@ -1,7 +1,7 @@
 // Studies in which some things were new each time.
 import test_tabs { BrowserTab, css, open_tab }
 import ./app
-import ./reading { expect_only_request, sizes }
+import ./page_helpers { expect_only_request, sizes }
 
 with test_tabs
 

@@ -1,7 +1,7 @@
 // Studies that are all inside one thing.
 import test_tabs { BrowserTab, css, open_tab }
 import ./app
-import ./reading { sizes }
+import ./page_helpers { sizes }
 
 with test_tabs
 

@@ -1,7 +1,7 @@
 // A list goes by the order of the drawing, which other answers can change.
 import test_tabs { BrowserTab, css, open_tab }
 import ./app
-import ./reading { expect_only_request, sizes }
+import ./page_helpers { expect_only_request, sizes }
 
 with test_tabs
 

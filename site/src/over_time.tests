@@ -2,7 +2,7 @@
 import test_tabs { BrowserTab, css }
 import ./app
 import ./filled/tables { filled }
-import ./reading { expect_no_p_value, open_study, paste_table, sentence }
+import ./page_helpers { expect_no_p_value, open_study, paste_table, sentence, sentence_rounded_up }
 import ./rules/answers { Answers, Repeats }
 import ./rules/design { Scale }
 import ./rules/examples { Example, level }
@@ -33,10 +33,7 @@ test "mice over three weeks are warned about the weeks, in the advice and beside
     tab,
     filled(mice(3), "20 24 18 27 22 21  22 25 21 27 25 24  21 27 19 30 22 25").text(),
   )
-
-  // The p value is 0.03125, so its last bit decides how it's rounded.
-  expect sentence(tab)
-    .replace("0.0312.", "0.0313.")
+  expect sentence_rounded_up(tab)
     .ends_with("gave F = 5.00 on 2 and 10 degrees of freedom, and p = 0.0313.")
   expect tab.texts(css(".test-figures + .alert"))
     == ["This p value may be too small. {about_weeks}"]

@@ -2,7 +2,10 @@
 import test_tabs { BrowserTab, css }
 import ./app
 import ./filled/tables { Table, filled, numbers_up_to }
-import ./reading { choose_table, open_study, sentence, sizes, tested_values, wrong_lines }
+import ./page_helpers {
+  choose_table, open_study, open_with_table, sentence, sentence_rounded_up, sizes, tested_values,
+  wrong_lines,
+}
 import ./rules/answers { Answers, RepeatKind, Repeats, Treatment }
 import ./rules/examples { Example, level }
 import ./rules/studies { simple, type_shares }
@@ -10,12 +13,6 @@ import ./rules/studies { simple, type_shares }
 with test_tabs
 
 const used_hers = "The page has used the groups in your table, and not the drawing’s."
-
-fn loaded(study: Answers, table: Table) -> BrowserTab {
-  tab = open_study(study)
-  choose_table(tab, table.text())
-  tab
-}
 
 fn checks(tab: BrowserTab) -> List<Text> { tab.texts(css(".your-data :is(.summary, .own-groups)")) }
 
@@ -29,7 +26,7 @@ fn trial() -> Table {
 
 test "the odd-numbered patients had the drug" {
   var table = trial()
-  tab = loaded(Example.trial.answers(), table)
+  tab = open_with_table(Example.trial.answers(), table)
   expect checks(tab) == ["None of the 60 measurements is missing.", used_hers]
   expect sentence(tab)
     == "The share of yes for recovery was 40.0% for placebo (12 of 30 patients) and 70.0% for drug (21 of 30 patients); Fisher’s exact test gave p = 0.0370 (two-sided)."
@@ -50,7 +47,7 @@ test "a group that's misspelled or empty is wrong, and the page names the right 
   var table = trial()
   table.set(2, "medicine", "Drug")
   table.set(61, "medicine", "")
-  tab = loaded(Example.trial.answers(), table)
+  tab = open_with_table(Example.trial.answers(), table)
   expect checks(tab) == ["It has 2 wrong lines. The header is line 1."]
   expect wrong_lines(tab) == [
     "Line 2: It has “Drug” under medicine. Write “placebo” or “drug”.",
@@ -61,7 +58,7 @@ test "a group that's misspelled or empty is wrong, and the page names the right 
 test "31 patients on the drug are refused, until the study says that there were 31" {
   var table = trial()
   table.set(61, "medicine", "drug")
-  tab = loaded(Example.trial.answers(), table)
+  tab = open_with_table(Example.trial.answers(), table)
   expect wrong_lines(tab) == ["It has 31 patients with medicine “drug”, where you described 30."]
   expect sizes(tab) == ["n = 30 patients", "n = 30 patients"] and tab.count(css(".findings")) == 0
   tab.click("The groups had unequal numbers of patients")
@@ -115,7 +112,7 @@ fn eyes() -> Table {
 
 test "either of a patient's eyes may have had the drug" {
   var table = eyes()
-  tab = loaded(eyes_study(), table)
+  tab = open_with_table(eyes_study(), table)
   expect sentence(tab)
     == "The mean pressure was 23.6 for saline (5 eyes) and 20.6 for drug (5 eyes), and drug minus saline was −3.00 (95% confidence interval −4.96 to −1.04); the paired t test, matched within 5 patients, gave t = −4.24 on 4 degrees of freedom, and p = 0.0132 (two-sided)."
 
@@ -131,7 +128,7 @@ test "either of a patient's eyes may have had the drug" {
 test "both of a patient's eyes can't have had the drug, though five eyes did in all" {
   var table = eyes()
   table.fill("drops", "drug drug  saline saline")
-  tab = loaded(eyes_study(), table)
+  tab = open_with_table(eyes_study(), table)
   expect checks(tab)[0].starts_with("It has 2 groups that are larger than you described. Check")
   expect wrong_lines(tab) == [
     "It has 2 eyes with drops “drug” in patient 1, where you described 1.",
@@ -161,17 +158,16 @@ test "a combination that's too large is named with its week or its turn" {
 
   var table = filled(study, numbers_up_to(16))
   table.set(11, "sex", "f")
-  expect wrong_lines(loaded(study, table)) == [
+  expect wrong_lines(open_with_table(study, table)) == [
     "It has 2 plants with heat “group 1” and sex “f” in {place} of tray 1, where you described 1.",
   ]
 }
 
-// The p value is 0.03125, so its last bit decides how it's rounded.
 test "each block had its varieties in an order of its own" {
   var table =
     filled(tables.blocks_study(), "20 22 21  27 24 25  21 19 18  27 30 27  22 25 22  24 21 25")
   table.fill("variety", "a b c  c a b  b c a  a c b  c b a  b a c")
-  expect sentence(loaded(tables.blocks_study(), table)).replace("0.0312.", "0.0313.")
+  expect sentence_rounded_up(open_with_table(tables.blocks_study(), table))
     == "The mean yield was 22.0 for a (6 plots), 24.0 for b (6 plots) and 24.0 for c (6 plots); the blocked (repeated-measures) ANOVA, matched within 6 blocks, gave F = 5.00 on 2 and 10 degrees of freedom, and p = 0.0313."
 }
 
@@ -186,14 +182,14 @@ test "mice 2, 5 and 7 are the three females" {
   type_shares(edit study, 0, "3", "5")
   var table = filled(study, "26 21 29 25 23 30 20 27")
   table.fill("sex", "male female male male female male female male")
-  expect sentence(loaded(study, table))
+  expect sentence(open_with_table(study, table))
     == "The mean mass was 21.3 for female (3 mice) and 27.4 for male (5 mice), and male minus female was 6.07 (95% confidence interval 2.87 to 9.27); Welch’s t test gave t = 4.74 on 5.50 degrees of freedom, and p = 0.00401 (two-sided)."
 }
 
 test "a split plot may be changed at both levels, and is left to the script" {
   var table = tables.split_plot()
   table.set(8, "watering", each("dry", "dry "))
-  tab = loaded(Example.field.answers(), table)
+  tab = open_with_table(Example.field.answers(), table)
   expect checks(tab) == ["None of the 18 measurements is missing.", used_hers]
   expect tab.texts(css(".with-data")).join(", ")
     == "3 with data, 3 with data, 6 with data, 6 with data, 6 with data"

@@ -1,5 +1,6 @@
 import test_tabs { css, open_tab }
 import ./app
+import ./page_helpers { sizes }
 
 with test_tabs
 
@@ -9,7 +10,7 @@ test "more leaves, or more readings of them, don't raise the sample size" {
   tab.click("To be accurate")
   tab.type("How many times?", "3")
   expect tab.texts(css(".verdict h2")) == ["1,200 measurements, but only 4 independent trays"]
-  expect tab.texts(css(".sizes dd")) == ["n = 2 trays", "n = 2 trays"]
+  expect sizes(tab) == ["n = 2 trays", "n = 2 trays"]
 }
 
 test "a count that's half typed leaves no stale result" {
@@ -71,13 +72,13 @@ test "levels can be added and removed" {
 test "the sample size follows where the treatment was applied" {
   tab = open_tab("/")
   tab.click("Each plant")
-  expect tab.texts(css(".sizes dd")) == ["n = 4 plants", "n = 4 plants"]
+  expect sizes(tab) == ["n = 4 plants", "n = 4 plants"]
   expect tab.texts(css(".unit .unit .tag")).join("") == "coolwarm".repeat(4)
   tab.click("Each leaf")
   expect tab.count(css(".sizes")) == 0
   tab.type("cool: how many leaves", "3")
   tab.type("warm: how many leaves", "2")
-  expect tab.texts(css(".sizes dd")) == ["n = 24 leaves", "n = 16 leaves"]
+  expect sizes(tab) == ["n = 24 leaves", "n = 16 leaves"]
   expect tab.texts(css(".bench .dot")).join("") == "AAABB".repeat(8)
 }
 
@@ -88,7 +89,7 @@ test "a removed group doesn't hand its size to another" {
   tab.type("cool: how many trays", "1")
   tab.type("warm: how many trays", "3")
   tab.type("hot: how many trays", "0")
-  expect tab.texts(css(".sizes dd")) == ["n = 1 tray", "n = 3 trays", "n = 0 trays"]
+  expect sizes(tab) == ["n = 1 tray", "n = 3 trays", "n = 0 trays"]
   tab.click("Remove group 1 of treatment 1")
   expect tab.texts(css(".request")) == ["Say how many trays were in “warm”."]
 }
@@ -100,9 +101,9 @@ test "a second treatment has to be placed, and can be a number" {
   tab.type("Kind of treatment 2", "number")
   expect tab.texts(css(".request")) == ["Say which things height applies to."]
   tab.click(css("[name=level-1][aria-label='Each plant']"))
-  expect tab.texts(css(".sizes dd")) == ["n = 2 trays", "n = 2 trays", "n = 8 plants"]
+  expect sizes(tab) == ["n = 2 trays", "n = 2 trays", "n = 8 plants"]
   tab.click("Remove temperature")
-  expect tab.texts(css(".sizes dd")) == ["n = 8 plants"] and tab.is_checked("Each plant")
+  expect sizes(tab) == ["n = 8 plants"] and tab.is_checked("Each plant")
 }
 
 test "removing the treated things reopens the question" {
@@ -131,5 +132,5 @@ test "a group's size may have a comma, as a total may" {
   tab.type("Number at level 1", "2,251")
   tab.type("placebo: how many patients", "1,200")
   tab.type("drug: how many patients", "1,051")
-  expect tab.texts(css(".sizes dd")) == ["n = 1,200 patients", "n = 1,051 patients"]
+  expect sizes(tab) == ["n = 1,200 patients", "n = 1,051 patients"]
 }

@@ -2,20 +2,15 @@
 import test_tabs { BrowserTab, css }
 import ./app
 import ./filled/tables { Table, filled }
-import ./reading {
-  choose_table, expect_no_p_value, open_study, paste_table, sentence, sizes, tested_values,
+import ./page_helpers {
+  choose_table, expect_no_p_value, open_study, open_with_table, paste_table, sentence,
+  sentence_rounded_up, sizes, tested_values,
 }
 import ./rules/answers { Answers }
 import ./rules/examples { Example }
 import ./rules/studies { simple }
 
 with test_tabs
-
-fn loaded(study: Answers, table: Table) -> BrowserTab {
-  tab = open_study(study)
-  choose_table(tab, table.text())
-  tab
-}
 
 fn figures(tab: BrowserTab) -> Text { tab.texts(css(".findings .stats :is(dt, dd)")).join(" | ") }
 
@@ -24,7 +19,7 @@ fn remarks(tab: BrowserTab) -> List<Text> { tab.texts(css(".findings :is(.note, 
 const leaves_sentence = "The mean leaf area was 22.0 for cool (2 trays) and 30.0 for warm (2 trays), and warm minus cool was 8.00 (95% confidence interval −9.93 to 25.9); Welch’s t test on the 4 tray means gave t = 2.22 on 1.74 degrees of freedom, and p = 0.175 (two-sided)."
 
 test "forty leaves are tested as four tray means" {
-  tab = loaded(Example.leaves.answers(), tables.leaves())
+  tab = open_with_table(Example.leaves.answers(), tables.leaves())
   expect tab.texts(css(".findings h2")) == ["Welch’s t test on the 4 tray means"]
   expect tested_values(tab) == "1 cool 20.0 10 2 cool 24.0 10 3 warm 27.0 10 4 warm 33.0 10"
   expect figures(tab)
@@ -47,7 +42,7 @@ test "it's the same when pasted with tabs, the rows reversed and a column of not
 }
 
 test "the result goes when the table no longer fits, and on a reload" {
-  tab = loaded(Example.leaves.answers(), tables.leaves())
+  tab = open_with_table(Example.leaves.answers(), tables.leaves())
   tab.type("Number at level 3", "80")
   expect tab.count(css(".findings")) == 0
   tab.type("Number at level 3", "40")
@@ -61,7 +56,10 @@ test "the result goes when the table no longer fits, and on a reload" {
 }
 
 test "values that don't vary get no p value" {
-  tab = loaded(Example.leaves.answers(), filled(Example.leaves.answers(), "20 ".repeat(40)))
+  tab = open_with_table(
+    Example.leaves.answers(),
+    filled(Example.leaves.answers(), "20 ".repeat(40)),
+  )
   expect remarks(tab) == [
     "Once averaged, the values don’t vary within either group, so Welch’s t test is undefined, and there’s no p value.",
   ]
@@ -71,7 +69,7 @@ test "values that don't vary get no p value" {
 test "with three leaves missing, a tray's mean is of the other seven" {
   var table = tables.leaves()
   table.fill("leaf_area", "- - -")
-  tab = loaded(Example.leaves.answers(), table)
+  tab = open_with_table(Example.leaves.answers(), table)
   expect tab.is_visible("3 of the 40 measurements are missing.")
   expect remarks(tab)[0]
     .starts_with("The tray means rest on unequal numbers of measurements, from 7 to 10.")
@@ -82,7 +80,7 @@ test "with three leaves missing, a tray's mean is of the other seven" {
 }
 
 test "a paired t test uses the complete pairs, and names the other" {
-  tab = loaded(Example.coffee.answers(), tables.coffee())
+  tab = open_with_table(Example.coffee.answers(), tables.coffee())
   expect sizes(tab) == ["n = 12 people", "12 with data", "n = 12 people", "11 with data"]
   expect remarks(tab) == ["Person 12 is left out, since the test needs a value for each drink."]
   expect sentence(tab)
@@ -99,18 +97,17 @@ test "plants' means are paired by tray" {
 }
 
 test "lines 1.1, 1.10 and 1.2 are three groups in Welch's ANOVA" {
-  expect sentence(loaded(tables.pots_study(), tables.pots()))
+  expect sentence(open_with_table(tables.pots_study(), tables.pots()))
     == "The mean height was 11.5 for line 1.1 (4 pots), 16.0 for line 1.10 (4 pots) and 13.5 for line 1.2 (4 pots); Welch’s one-way ANOVA gave F = 7.31 on 2 and 5.65 degrees of freedom, and p = 0.0270."
 }
 
-// The p value is 0.03125, so its last bit decides how it's rounded.
 test "varieties are compared within their blocks" {
-  expect sentence(loaded(tables.blocks_study(), tables.blocks())).replace("0.0312.", "0.0313.")
+  expect sentence_rounded_up(open_with_table(tables.blocks_study(), tables.blocks()))
     == "The mean yield was 22.0 for a (6 plots), 24.0 for b (6 plots) and 24.0 for c (6 plots); the blocked (repeated-measures) ANOVA, matched within 6 blocks, gave F = 5.00 on 2 and 10 degrees of freedom, and p = 0.0313."
 }
 
 test "a trial's shares get Fisher's exact test" {
-  tab = loaded(Example.trial.answers(), tables.trial())
+  tab = open_with_table(Example.trial.answers(), tables.trial())
   expect figures(tab)
     == "placebo | 40.0% | 12 of 30 patients | drug | 70.0% | 21 of 30 patients | p value | p = 0.0370 | two-sided"
   expect sentence(tab)
@@ -119,7 +116,10 @@ test "a trial's shares get Fisher's exact test" {
 
 test "yes and no in trays are tested as proportions, of just the trays that have data" {
   study = simple(:yes_no, [6, 24], 0)
-  tab = loaded(study, filled(study, "0 0 0 1  0 1 1 1  - - - -  1 1 1 1  1 1 1 0  0 1 1 0"))
+  tab = open_with_table(
+    study,
+    filled(study, "0 0 0 1  0 1 1 1  - - - -  1 1 1 1  1 1 1 0  0 1 1 0"),
+  )
   expect sentence(tab).starts_with(
     "The mean proportion of yes for outcome was 0.500 for group 1 (2 trays) and 0.750 for group 2 (3 trays), and group 2 minus group 1 was 0.250 "
   )
@@ -129,7 +129,7 @@ test "yes and no in trays are tested as proportions, of just the trays that have
 test "the difference goes by the page's order, and not the alphabet's" {
   var study = simple(:amount, [6], 0)
   study.treatments[0].groups = ["warm", "cool"]
-  tab = loaded(study, filled(study, "101 102 103 1 2 3"))
+  tab = open_with_table(study, filled(study, "101 102 103 1 2 3"))
   expect sentence(tab).contains("cool minus warm was −100.0 (")
     and sentence(tab).contains("p < 0.001")
 }
@@ -141,7 +141,7 @@ fn strokes(tab: BrowserTab, layer: Str) -> Size {
 }
 
 test "the plot has bold means, faint leaves, joined pairs, or bars" {
-  tab = loaded(Example.leaves.answers(), tables.leaves())
+  tab = open_with_table(Example.leaves.answers(), tables.leaves())
   expect tab.texts(css(".result-plot .names span")) == ["cool", "warm"]
   expect tab.texts(css(".result-plot .ticks span"))
     == ["40.0", "35.0", "30.0", "25.0", "20.0", "15.0"]
@@ -169,7 +169,7 @@ test "the plot has bold means, faint leaves, joined pairs, or bars" {
 }
 
 test "a result fits a phone" {
-  tab = loaded(Example.leaves.answers(), tables.leaves())
+  tab = open_with_table(Example.leaves.answers(), tables.leaves())
   tab.resize(360, 740)
   expect sentence(tab) == leaves_sentence and not tab.overflows_horizontally(css("html"))
 }

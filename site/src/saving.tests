@@ -1,6 +1,7 @@
 import codec
 import test_tabs { BrowserTab, css, open_blank_tab, open_tab }
 import ./app
+import ./page_helpers { sizes }
 
 with test_tabs
 
@@ -26,7 +27,7 @@ test "a student who starts from her forty leaves is led to her four trays" {
   tab.click("No, nothing")
   expect tab.count(css(".advice")) == 0
   tab.click("Each tray")
-  expect tab.texts(css(".sizes dd")) == ["n = 2 trays", "n = 2 trays"]
+  expect sizes(tab) == ["n = 2 trays", "n = 2 trays"]
   expect tab.texts(css(".advice h2")) == ["Welch’s t test on the 4 tray means"]
 }
 
@@ -71,7 +72,7 @@ test "the page still works if it can't save" {
   tab.set_storage_full(true)
   tab.click("Simple trial")
   tab.type("Number at level 1", "80")
-  expect tab.texts(css(".sizes dd")) == ["n = 40 patients", "n = 40 patients"]
+  expect sizes(tab) == ["n = 40 patients", "n = 40 patients"]
 }
 
 test "a link opens its study for someone else, who keeps their own and can change it" {
@@ -83,7 +84,7 @@ test "a link opens its study for someone else, who keeps their own and can chang
   reader = open_tab("/", browser: "supervisor")
   reader.type("What you measured", "leaf length")
   reader.visit("/#{fragment}")
-  expect reader.texts(css(".sizes dd")) == ["n = 3 cages", "n = 3 cages"]
+  expect sizes(reader) == ["n = 3 cages", "n = 3 cages"]
   expect reader.is_visible("Earlier studies")
   reader.type("How many times?", "5")
   reader.reload()
@@ -109,7 +110,7 @@ const old_mice = `{"scale":"amount","levels":[{"many":"mice","total":"24","share
 
 test "an old study keeps its unequal groups, through an edit and a reload" {
   tab = open_old_study(old_mice, is_link: each(true, false))
-  expect tab.texts(css(".sizes dd")) == ["n = 10 mice", "n = 14 mice"]
+  expect sizes(tab) == ["n = 10 mice", "n = 14 mice"]
   tab.click("Yes, add it")
   tab.reload()
   tab.click("Remove the groups")
@@ -124,5 +125,5 @@ test "an old study with new things each time is asked what their number is for, 
   expect tab.count(css(".sizes")) == 0
   tab.click("For the whole study")
   tab.reload()
-  expect tab.texts(css(".sizes dd")) == ["n = 24 plants", "n = 24 plants"]
+  expect sizes(tab) == ["n = 24 plants", "n = 24 plants"]
 }

@@ -2,7 +2,7 @@
 import csv
 import test_tabs { BrowserTab, css }
 import ./app
-import ./reading { open_study, sizes }
+import ./page_helpers { open_study, sizes }
 import ./rules/answers { Answers, Treatment }
 import ./rules/examples { Example, level }
 

@@ -2,7 +2,7 @@
 import test_tabs { BrowserTab, css }
 import ./app
 import ./filled/tables { Table, filled }
-import ./reading { expect_no_p_value, open_study, paste_table, sizes }
+import ./page_helpers { expect_no_p_value, open_study, paste_table, sizes }
 import ./rules/answers { Answers, Level, Treatment }
 import ./rules/examples { Example, level }
 

@@ -1,7 +1,7 @@
 // What was said to be unequal stays so, whatever is edited afterwards.
 import test_tabs { BrowserTab, css, open_tab }
 import ./app
-import ./reading { expect_only_request, sizes }
+import ./page_helpers { expect_only_request, sizes }
 
 with test_tabs
 

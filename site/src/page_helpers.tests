@@ -1,5 +1,6 @@
-// Ways to read the page, for other tests to share.
+// Ways to open, fill and read the page, for its tests to share.
 import test_tabs { BrowserTab, css, open_tab }
+import ./filled/tables { Table }
 import ./rules/answers { Answers }
 import ./rules/notebook
 
@@ -15,11 +16,20 @@ pub fn choose_table(tab: BrowserTab, contents: [u8]) {
   tab.type("Choose a file", "study.csv")
 }
 
+pub fn open_with_table(study: Answers, table: Table) -> BrowserTab {
+  tab = open_study(study)
+  choose_table(tab, table.text())
+  tab
+}
+
 pub fn sizes(tab: BrowserTab) -> List<Text> { tab.texts(css(".sizes dd")) }
 
 pub fn wrong_lines(tab: BrowserTab) -> List<Text> { tab.texts(css(".wrong-lines li")) }
 
 pub fn sentence(tab: BrowserTab) -> Text { tab.texts(css(".sentence")).join("") }
+
+// Some of the tables have a p value of just 0.03125, whose last bit decides how it's rounded.
+pub fn sentence_rounded_up(tab: BrowserTab) -> Text { sentence(tab).replace("0.0312.", "0.0313.") }
 
 pub fn tested_values(tab: BrowserTab) -> Text {
   tab.texts(css(".tested-values tbody td")).join(" ").trim()
