@@ -5,7 +5,7 @@ import ./filled/tables { filled, numbers_up_to }
 import ./page_helpers { choose_table, open_study, paste_table, sentence, sizes, wrong_lines }
 import ./rules/answers { Answers, Repeats, Treatment }
 import ./rules/examples { Example, level }
-import ./rules/studies { simple }
+import ./rules/studies { measuring, simple }
 
 with test_tabs
 
@@ -91,12 +91,7 @@ test "an order, an age and a split number are each explained" {
 }
 
 fn six_pots() -> Answers {
-  Answers {
-    ..tables.pots_study(),
-    outcome: "y",
-    levels: [level(6, "pots")],
-    treatments: [Treatment { name: "g", groups: ["a", "b"] }],
-  }
+  measuring("y", [level(6, "pots")], [Treatment { name: "g", groups: ["a", "b"] }])
 }
 
 // The notes are those of pots 2, 3 and 4.

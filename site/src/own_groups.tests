@@ -8,7 +8,7 @@ import ./page_helpers {
 }
 import ./rules/answers { Answers, RepeatKind, Repeats, Treatment }
 import ./rules/examples { Example, level }
-import ./rules/studies { simple, type_shares }
+import ./rules/studies { measuring, simple, type_shares }
 
 with test_tabs
 
@@ -96,12 +96,11 @@ test "trays 1 and 3 were cool, in whichever order the rows come" {
 }
 
 fn eyes_study() -> Answers {
-  Answers {
-    ..Example.field.answers(),
-    outcome: "pressure",
-    levels: [level(5, "patients"), level(10, "eyes")],
-    treatments: [Treatment { name: "drops", groups: ["saline", "drug"], level: 1 }],
-  }
+  measuring(
+    "pressure",
+    [level(5, "patients"), level(10, "eyes")],
+    [Treatment { name: "drops", groups: ["saline", "drug"], level: 1 }],
+  )
 }
 
 fn eyes() -> Table {
@@ -172,12 +171,11 @@ test "each block had its varieties in an order of its own" {
 }
 
 test "mice 2, 5 and 7 are the three females" {
-  var study = Answers {
-    ..Example.field.answers(),
-    outcome: "mass",
-    levels: [level(8, "mice")],
-    treatments: [Treatment { name: "sex", origin: :observed, groups: ["female", "male"] }],
-  }
+  var study = measuring(
+    "mass",
+    [level(8, "mice")],
+    [Treatment { name: "sex", origin: :observed, groups: ["female", "male"] }],
+  )
 
   type_shares(edit study, 0, "3", "5")
   var table = filled(study, "26 21 29 25 23 30 20 27")

@@ -2,9 +2,10 @@
 import csv
 import test_tabs { BrowserTab, css }
 import ./app
+import ./filled/tables
 import ./page_helpers { open_study, sizes }
 import ./rules/answers { Answers, Treatment }
-import ./rules/examples { Example, level }
+import ./rules/examples { Example }
 
 with test_tabs
 
@@ -14,14 +15,7 @@ fn expect_in_script(tab: BrowserTab, code: Str) {
 }
 
 test "lines 1.1, 1.10 and 1.2 are never read as numbers" {
-  tab = open_study(Answers {
-    ..Example.trial.answers(),
-    outcome: "height",
-    scale: :amount,
-    levels: [level(12, "pots")],
-    treatments: [Treatment { name: "line", groups: ["1.1", "1.10", "1.2"] }],
-  })
-
+  tab = open_study(tables.pots_study())
   expect sizes(tab) == ["n = 4 pots", "n = 4 pots", "n = 4 pots"]
   expect tab.texts(css(".advice h2")) == ["Welch’s one-way ANOVA"]
   tab.click("Download study.csv")
@@ -31,12 +25,7 @@ test "lines 1.1, 1.10 and 1.2 are never read as numbers" {
 }
 
 test "blocks and varieties are made factors before they're fitted, and yield stays a number" {
-  tab = open_study(Answers {
-    ..Example.field.answers(),
-    levels: [level(6, "blocks"), level(18, "plots")],
-    treatments: [Treatment { name: "variety", groups: ["early", "mid", "late"], level: 1 }],
-  })
-
+  tab = open_study(tables.blocks_study())
   expect sizes(tab) == ["n = 6 plots", "n = 6 plots", "n = 6 plots"]
   expect tab.texts(css(".advice h2")) == ["Blocked (repeated-measures) ANOVA"]
   expect_in_script(tab, `labels <- c("block", "plot", "variety")`)

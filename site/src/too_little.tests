@@ -4,7 +4,8 @@ import ./app
 import ./filled/tables { Table, filled }
 import ./page_helpers { expect_no_p_value, open_study, paste_table, sizes }
 import ./rules/answers { Answers, Level, Treatment }
-import ./rules/examples { Example, level }
+import ./rules/examples { level }
+import ./rules/studies { measuring }
 
 with test_tabs
 
@@ -33,21 +34,19 @@ fn without(study: Answers, things: [Int]) -> Table {
 }
 
 fn yes_or_no(outer: Level, inner: Level, groups: List<Text>, treated: Size) -> Answers {
-  Answers {
-    ..Example.trial.answers(),
-    levels: [outer, inner],
-    treatments: [Treatment { name: "medicine", groups, level: treated }],
-  }
+  medicine = Treatment { name: "medicine", groups, level: treated }
+  Answers { ..measuring("recovery", [outer, inner], [medicine]), scale: :yes_no }
 }
 
 fn pots() -> Answers {
-  Answers {
-    ..tables.pots_study(),
-    treatments: [
+  measuring(
+    "height",
+    [level(12, "pots")],
+    [
       Treatment { name: "heat", groups: ["cool", "warm"] },
       Treatment { name: "water", groups: ["dry", "wet"] },
     ],
-  }
+  )
 }
 
 test "a logistic mixed model needs ten cages with data" {

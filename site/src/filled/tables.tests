@@ -3,10 +3,11 @@ import csv
 import random
 import ../outputs/data_sheet
 import ../outputs/formula
-import ../rules/answers { Answers, Treatment }
+import ../rules/answers { Answers, Repeats, Treatment }
 import ../rules/design { Design }
 import ../rules/examples { Example, level }
 import ../rules/reconstruct { reconstruct }
+import ../rules/studies { measuring }
 
 // A table's rows, the first of which is its header.
 pub data Table { rows: List<List<Text>> }
@@ -110,26 +111,32 @@ pub fn trial() -> Table {
 }
 
 pub fn pots_study() -> Answers {
-  Answers {
-    ..Example.field.answers(),
-    outcome: "height",
-    levels: [level(12, "pots")],
-    treatments: [Treatment { name: "line", groups: ["1.1", "1.10", "1.2"] }],
-  }
+  measuring(
+    "height",
+    [level(12, "pots")],
+    [Treatment { name: "line", groups: ["1.1", "1.10", "1.2"] }],
+  )
 }
 
 pub fn pots() -> Table { filled(pots_study(), "10 12 11 13 14 17 15 18 11 15 12 16") }
 
 pub fn blocks_study() -> Answers {
-  Answers {
-    ..Example.field.answers(),
-    levels: [level(6, "blocks"), level(18, "plots")],
-    treatments: [Treatment { name: "variety", groups: ["a", "b", "c"], level: 1 }],
-  }
+  measuring(
+    "yield",
+    [level(6, "blocks"), level(18, "plots")],
+    [Treatment { name: "variety", groups: ["a", "b", "c"], level: 1 }],
+  )
 }
 
 pub fn blocks() -> Table {
   filled(blocks_study(), "20 22 21  24 25 27  18 21 19  27 27 30  22 25 22  21 24 25")
+}
+
+pub fn mice_over_weeks(weeks: Int) -> Answers {
+  Answers {
+    ..measuring("mass", [level(6, "mice")], []),
+    repeats: Repeats { kind: :over_time, times: "{weeks}", occasions: "weeks" },
+  }
 }
 
 // "Leaves in trays", with each plant given its own temperature.

@@ -1,5 +1,5 @@
 // Complete sets of answers for other tests to share, since random ones would nearly all have gaps.
-import ./answers { Answers, Origin, RepeatKind, Repeats, Treatment }
+import ./answers { Answers, Level, Origin, RepeatKind, Repeats, Treatment }
 import ./counts
 import ./design { Design, Scale }
 import ./examples { Example, level }
@@ -65,6 +65,18 @@ fn Sketch.treatment(self, index: Size, answers: Answers) -> Treatment {
 }
 
 pub fn design_of(example: Example) -> Design { reconstruct(example.answers()) }
+
+// A study of amounts, each of which was measured once.
+pub fn measuring(outcome: Str, levels: [Level], treatments: [Treatment]) -> Answers {
+  Answers {
+    outcome,
+    scale: :amount,
+    levels,
+    has_nothing_outside: true,
+    repeats: Repeats { kind: :once },
+    treatments,
+  }
+}
 
 // A study with one treatment, whose things were measured once.
 pub fn simple(scale: Scale, totals: [Int], treated: Size, groups: Size = 2) -> Answers {
