@@ -1,3 +1,4 @@
+// The page as a whole: how it draws the examples, and that it survives any use.
 import test_tabs { css, open_tab }
 import ./page_helpers { sizes }
 

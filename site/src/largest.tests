@@ -1,11 +1,22 @@
-// Tables of 50,000 rows, which is the most that a study can have.
-import test_tabs { css }
+// Studies and tables of 50,000 measurements, which is the most that the page lays out.
+import test_tabs { css, open_tab }
 import ./app
 import ./filled/tables { filled }
 import ./page_helpers { choose_table, open_study, paste_table }
 import ./rules/studies { simple }
 
 with test_tabs
+
+test "the largest study is laid out, and a larger one is referred with a description" {
+  tab = open_tab("/")
+  tab.type("Number at level 3", "50,000")
+  expect tab.is_visible("50,000 rows, one for each measurement.")
+  expect tab.count(css(".bench .dot")) == 400
+    and tab.texts(css(".bench .more")).join("") == "+6,200".repeat(8)
+  tab.type("Number at level 3", "80,000")
+  expect tab.texts(css(".referral .description p"))[0]
+    == "The outcome is leaf area, which is a continuous amount. The study has 80,000 leaves in 8 plants in 4 trays. Each is measured once. Temperature is applied to trays: cool and warm."
+}
 
 // The differences are 3 and -1 by turns, so t is half of the square root of 24,999.
 test "a file of 25,000 pairs gets its result, and is checked again" {

@@ -44,3 +44,9 @@ pub fn expect_no_p_value(tab: BrowserTab) {
   shown = tab.texts(css(".your-data, .findings")).join(" ")
   expect not shown.contains("p =") and not shown.contains("p <")
 }
+
+// What the page says of her table, which has to have no p value in it.
+pub fn findings_without_p(tab: BrowserTab) -> List<Text> {
+  expect_no_p_value(tab)
+  tab.texts(css(".your-data .summary, .findings h2, .findings .note, .findings .alert"))
+}

@@ -1,3 +1,4 @@
+// Answering the five questions, and what the page asks when an answer is missing.
 import test_tabs { css, open_tab }
 import ./app
 import ./page_helpers { sizes }

@@ -1,3 +1,4 @@
+// Keeping a study through reloads, other tabs and links, including old ones.
 import codec
 import test_tabs { BrowserTab, css, open_blank_tab, open_tab }
 import ./app

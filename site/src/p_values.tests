@@ -1,4 +1,4 @@
-// The results that the page works out, as it shows them.
+// The five tests that the page works out, with their figures, plots and sentences.
 import test_tabs { BrowserTab, css }
 import ./app
 import ./filled/tables { Table, filled }

@@ -1,11 +1,13 @@
-// Tables that have too little data to be sent to the script.
+// Studies that are referred to a statistician because their tables have too little data.
 import test_tabs { BrowserTab, css }
 import ./app
 import ./filled/tables { Table, filled }
-import ./page_helpers { expect_no_p_value, open_study, paste_table, sizes }
-import ./rules/answers { Answers, Level, Treatment }
-import ./rules/examples { level }
-import ./rules/studies { measuring }
+import ./page_helpers {
+  expect_no_p_value, findings_without_p, open_study, open_with_table, paste_table, sizes,
+}
+import ./rules/answers { Answers, Level, Repeats, Treatment }
+import ./rules/examples { Example, level }
+import ./rules/studies { measuring, simple }
 
 with test_tabs
 
@@ -47,6 +49,21 @@ fn pots() -> Answers {
       Treatment { name: "water", groups: ["dry", "wet"] },
     ],
   )
+}
+
+test "a dead tray leaves its group too small, and the statistician gets both counts" {
+  tab = open_with_table(Example.leaves.answers(), Table { rows: tables.leaves().rows[..31] })
+  why = "The “warm” group has fewer than two trays with data, so its effect can’t be told from the quirks of one tray."
+  expect findings_without_p(tab)
+    == ["10 of the 40 measurements are missing.", "Take this one to a statistician", why]
+  expect sizes(tab) == ["n = 2 trays", "2 with data", "n = 2 trays", "1 with data"]
+  paragraphs = tab.texts(css(".findings .description p"))
+  expect paragraphs[3..] == [
+    "10 of the 40 measurements are missing. For temperature, cool has n = 2 trays (2 with data) and warm has n = 2 trays (1 with data).",
+    "I’d like advice on the analysis. {why}",
+  ]
+  tab.click("Copy the description")
+  expect tab.copied() == paragraphs.join("\n\n")
 }
 
 test "a logistic mixed model needs ten cages with data" {
@@ -99,6 +116,21 @@ test "a study with no treatments needs two pots with data" {
     "Only one pot has data, so nothing shows whether another pot would give the same result.",
   )
   expect_script(tab, filled(study, "5 6"))
+}
+
+test "one pair of weeks is too few, though each week has two trays" {
+  study = Answers {
+    ..simple(:amount, [3], 0),
+    repeats: Repeats { kind: :over_time, times: "2", occasions: "weeks" },
+    treatments: [],
+  }
+
+  tab = open_with_table(study, filled(study, "1 2 -  4 - 6"))
+  expect_no_p_value(tab)
+  expect tab.texts(css(".findings .description p"))[3..] == [
+    "2 of the 6 measurements are missing. For week, week 1 has n = 3 trays (2 with data) and week 2 has n = 3 trays (2 with data).",
+    "I’d like advice on the analysis. A paired t test needs two trays with data in both groups, and there’s only one.",
+  ]
 }
 
 test "McNemar's test needs two complete pairs" {
