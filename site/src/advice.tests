@@ -1,6 +1,10 @@
 // The method that the page advises, with its reasons, its cautions and its rejected neighbors.
 import test_tabs { css, open_tab }
 import ./app
+import ./page_helpers { open_study }
+import ./rules/answers { Answers }
+import ./rules/examples { level }
+import ./rules/studies { measuring }
 
 with test_tabs
 
@@ -65,4 +69,27 @@ test "five people are told that a sign test may find nothing at all" {
   expect not tab.has_text(css(".cautions"), "all but a very large effect")
   tab.type("Number at level 1", "6")
   expect not tab.has_text(css(".cautions"), "however large the effect")
+}
+
+fn yes_or_no_in_cages(cages: Int) -> Answers {
+  levels = [level(cages, "cages"), level(4 * cages, "mice")]
+  Answers { ..measuring("recovery", levels, []), scale: :yes_no }
+}
+
+test "nine cages are averaged, since that's too few for a logistic mixed model" {
+  tab = open_study(yes_or_no_in_cages(9))
+  expect tab.texts(css(".advice h2")) == ["One-sample t test on the 9 cage proportions"]
+  expect tab.texts(css(".neighbors :is(.badge, strong, dd)")).chunks(3).any(neighbor => {
+    neighbor == [
+      "Doesn’t fit",
+      "Logistic mixed model",
+      "It has the right structure, but its p values can’t be trusted with only 9 cages.",
+    ]
+  })
+}
+
+test "ten cages get the logistic mixed model, with a warning" {
+  tab = open_study(yes_or_no_in_cages(10))
+  expect tab.texts(css(".advice h2")) == ["Logistic mixed model"]
+  expect tab.has_text(css(".cautions"), "With 10 cages, this model’s p values run a little small.")
 }

@@ -16,12 +16,15 @@ fn expect_script(tab: BrowserTab, table: Table) {
   expect tab.texts(css(".findings h2")) == ["This result is left to the R script"]
 }
 
-fn expect_referral(tab: BrowserTab, table: Table, why: Str) {
+fn expect_referral(tab: BrowserTab, table: Table, why: Str) { expect_notes(tab, table, [why]) }
+
+// "Your result" and the description both give these reasons, and no others.
+fn expect_notes(tab: BrowserTab, table: Table, notes: List<Text>) {
   paste_table(tab, table.text())
   expect tab.texts(css(".findings :is(h2, .note, .alert)"))
-    == ["Take this one to a statistician", why]
+    == ["Take this one to a statistician"] + notes
   expect tab.texts(css(".findings .description p")).last()
-    == "I’d like advice on the analysis. {why}"
+    == "I’d like advice on the analysis. {notes.join(" ")}"
   expect_no_p_value(tab)
 }
 
@@ -38,6 +41,10 @@ fn without(study: Answers, things: [Int]) -> Table {
 fn yes_or_no(outer: Level, inner: Level, groups: List<Text>, treated: Size) -> Answers {
   medicine = Treatment { name: "medicine", groups, level: treated }
   Answers { ..measuring("recovery", [outer, inner], [medicine]), scale: :yes_no }
+}
+
+fn mice_in_cages() -> Answers {
+  yes_or_no(level(12, "cages"), level(48, "mice"), ["placebo", "drug"], 0)
 }
 
 fn pots() -> Answers {
@@ -66,8 +73,45 @@ test "a dead tray leaves its group too small, and the statistician gets both cou
   expect tab.copied() == paragraphs.join("\n\n")
 }
 
+// Tray 2 is cool in the drawing, so going by that would name the other group.
+test "the group that's too small goes by her own groups" {
+  var table = tables.leaves()
+  table.fill("temperature", ("cool ".repeat(10) + "warm ".repeat(10)).repeat(2))
+  table.rows.retain(row => row[0] != "2")
+  tab = open_study(Example.leaves.answers())
+  expect_referral(
+    tab,
+    table,
+    "The “warm” group has fewer than two trays with data, so its effect can’t be told from the quirks of one tray.",
+  )
+  expect tab.has_text(
+    css(".findings .description"),
+    "cool has n = 2 trays (2 with data) and warm has n = 2 trays (1 with data)",
+  )
+}
+
+test "each group that's too small gets a note, and the need for ten cages isn't added" {
+  study = mice_in_cages()
+  tab = open_study(study)
+  is_thin = "group has fewer than two cages with data, so its effect can’t be told from the quirks of one cage."
+  expect_notes(tab, without(study, [2, 3, 4, 5, 6, 8, 9, 10, 11, 12]), [
+    "The “placebo” {is_thin}",
+    "The “drug” {is_thin}",
+  ])
+  expect_referral(tab, without(study, [2, 3, 4, 5, 6, 9, 10, 11, 12]), "The “placebo” {is_thin}")
+}
+
+test "a week is a group if the weeks are all that's compared" {
+  study = tables.mice_over_weeks(3)
+  expect_referral(
+    open_study(study),
+    filled(study, "20 24 18 27 22 21  22 25 21 27 25 24  21"),
+    "The “week 3” group has fewer than two mice with data, so its effect can’t be told from the quirks of one mouse.",
+  )
+}
+
 test "a logistic mixed model needs ten cages with data" {
-  study = yes_or_no(level(12, "cages"), level(48, "mice"), ["placebo", "drug"], 0)
+  study = mice_in_cages()
   tab = open_study(study)
   expect_script(tab, without(study, [1, 12]))
   expect_referral(
@@ -90,6 +134,22 @@ test "each combination of groups needs two pots with data" {
     tab,
     without(pots(), [4, 5, 6, 7, 8, 9]),
     "The “cool + wet” and “warm + dry” combinations each have fewer than two pots with data, so their effects can’t be told from the quirks of single pots.",
+  )
+}
+
+test "combinations of two heats and three doses are named in the table's order" {
+  var study = pots()
+  study.treatments[1] = Treatment { name: "dose", groups: ["0", "5", "10"] }
+  tab = open_study(study)
+  expect_referral(
+    tab,
+    without(study, [9]),
+    "The “warm + dose 5” combination has fewer than two pots with data, so its effect can’t be told from the quirks of one pot.",
+  )
+  expect_referral(
+    tab,
+    without(study, [5, 9]),
+    "The “cool + dose 10” and “warm + dose 5” combinations each have fewer than two pots with data, so their effects can’t be told from the quirks of single pots.",
   )
 }
 

@@ -1,11 +1,11 @@
 // Taking a filled-in table back: what's refused, what's missing, and how long it's held.
 import test_tabs { BrowserTab, css, open_tab }
 import ./app
-import ./filled/tables { filled, numbers_up_to }
+import ./filled/tables { filled, numbers_up_to, six_pots }
 import ./page_helpers { choose_table, open_study, paste_table, sentence, sizes, wrong_lines }
 import ./rules/answers { Answers, Repeats, Treatment }
-import ./rules/examples { Example, level }
-import ./rules/studies { measuring, simple }
+import ./rules/examples { Example }
+import ./rules/studies { simple }
 
 with test_tabs
 
@@ -90,8 +90,16 @@ test "an order, an age and a split number are each explained" {
   ]
 }
 
-fn six_pots() -> Answers {
-  measuring("y", [level(6, "pots")], [Treatment { name: "g", groups: ["a", "b"] }])
+test "a line that has two faults is told of just one" {
+  tab = open_study(six_pots(["a", "b"]))
+  paste_table(tab, "pot,g,y\n1,a,5\n9,a,6,5\n1,a,7,5\n4,c,10,5\n5,c,many\n6,b,12")
+  expect summary(tab) == ["It has 4 wrong lines. The header is line 1."]
+  expect wrong_lines(tab) == [
+    "Line 3: No row of the blank table has pot “9”.",
+    "Line 4: Line 2 was already for pot “1”.",
+    "Line 5: It has more cells than the header, so a comma may have split a number. Write 12.5 and 1200, and not 12,5 and 1,200.",
+    "Line 6: It has “c” under g. Write “a” or “b”.",
+  ]
 }
 
 // The notes are those of pots 2, 3 and 4.
@@ -105,7 +113,7 @@ fn expect_all_six(tab: BrowserTab) {
 }
 
 test "with commas, the line whose ditto mark swallows the next ones is refused" {
-  tab = open_study(six_pots())
+  tab = open_study(six_pots(["a", "b"]))
   paste_table(tab, each(with_notes(`"`, "", `"`), with_notes(`"`, `"`, "")))
   expect summary(tab) == ["It has 1 wrong line. The header is line 1."]
   expect wrong_lines(tab) == [
@@ -115,13 +123,13 @@ test "with commas, the line whose ditto mark swallows the next ones is refused" 
 }
 
 test "with tabs, ditto marks lose no pots" {
-  tab = open_study(six_pots())
+  tab = open_study(six_pots(["a", "b"]))
   paste_table(tab, each(with_notes(`"`, "", `"`), with_notes(`"`, `"`, "")).replace(",", "\t"))
   expect_all_six(tab)
 }
 
 test "a note in quotes may have a line break and fewer commas than a line" {
-  tab = open_study(six_pots())
+  tab = open_study(six_pots(["a", "b"]))
   paste_table(tab, with_notes("\"wilted, then\nrecovered\"", "", ""))
   expect_all_six(tab)
 }
@@ -164,6 +172,17 @@ test "the data are checked again when an answer changes, and outlast an open que
   expect summary(tab).is_empty() and tab.is_visible("Remove the data")
   tab.type("Number at level 3", "40")
   expect summary(tab) == ["None of the 40 measurements is missing."]
+}
+
+test "data that are removed while a question is open don't come back" {
+  tab = open_tab("/")
+  paste_table(tab, tables.leaves().text())
+  tab.type("Number at level 3", "")
+  expect tab.is_visible("Your data will be checked again once the study has a table.")
+  tab.click("Remove the data")
+  tab.type("Number at level 3", "40")
+  expect tab.is_visible("Filled in the table? Bring it back")
+  expect tab.count(css(".findings")) == 0 and sizes(tab) == ["n = 2 trays", "n = 2 trays"]
 }
 
 test "the data and anything half pasted go when another study is opened, even one that they fit" {

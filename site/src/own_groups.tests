@@ -43,6 +43,20 @@ test "the odd-numbered patients had the drug" {
   expect tab.has_text(css(".takeaways"), "placebo has n = 30 patients (29 with data)")
 }
 
+// Patient 1 is on placebo in the drawing, so going by that would put the 29 in the other group.
+test "a patient with no line is missing from the group that her table leaves for him" {
+  var table = trial()
+  _ = table.rows.remove(1)
+  tab = open_with_table(Example.trial.answers(), table)
+  expect sentence(tab)
+    == "The share of yes for recovery was 40.0% for placebo (12 of 30 patients) and 69.0% for drug (20 of 29 patients); Fisher’s exact test gave p = 0.0370 (two-sided)."
+  tab.click("Description")
+  expect tab.has_text(
+    css(".takeaways .description"),
+    "placebo has n = 30 patients (30 with data) and drug has n = 30 patients (29 with data)",
+  )
+}
+
 test "a group that's misspelled or empty is wrong, and the page names the right ones" {
   var table = trial()
   table.set(2, "medicine", "Drug")

@@ -7,7 +7,7 @@ import ./page_helpers {
   sentence_rounded_up, sizes, tested_values,
 }
 import ./rules/answers { Answers }
-import ./rules/examples { Example }
+import ./rules/examples { Example, level }
 import ./rules/studies { simple }
 
 with test_tabs
@@ -62,6 +62,24 @@ test "values that don't vary get no p value" {
   )
   expect remarks(tab) == [
     "Once averaged, the values don’t vary within either group, so Welch’s t test is undefined, and there’s no p value.",
+  ]
+  expect_no_p_value(tab)
+}
+
+test "nor do pairs that all differ by the same amount" {
+  study = Answers { ..Example.coffee.answers(), levels: [level(4, "people")] }
+  tab = open_with_table(study, filled(study, "310 320 330 340  305 315 325 335"))
+  expect remarks(tab) == [
+    "The values don’t vary in how they differ between the groups, from one person to the next, so the paired t test is undefined, and there’s no p value.",
+  ]
+  expect_no_p_value(tab)
+}
+
+test "nor do three groups, if one of them doesn't vary" {
+  study = tables.six_pots(["a", "b", "c"])
+  tab = open_with_table(study, filled(study, "5 6  8 8  10 13"))
+  expect remarks(tab) == [
+    "The values don’t vary within at least one of the groups, so Welch’s one-way ANOVA is undefined, and there’s no p value.",
   ]
   expect_no_p_value(tab)
 }

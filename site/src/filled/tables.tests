@@ -120,6 +120,10 @@ pub fn pots_study() -> Answers {
 
 pub fn pots() -> Table { filled(pots_study(), "10 12 11 13 14 17 15 18 11 15 12 16") }
 
+pub fn six_pots(groups: List<Text>) -> Answers {
+  measuring("y", [level(6, "pots")], [Treatment { name: "g", groups }])
+}
+
 pub fn blocks_study() -> Answers {
   measuring(
     "yield",
