@@ -57,7 +57,7 @@ spec fn are_apart(design: Design, columns: [Column], lines: [Line]) -> Bool {
 spec fn has_groups_of(hers: Design, columns: [Column], line: Line, row: Size) -> Bool {
   tiers = hers.nesting.tiers
   every index, factor in hers.factors {
-    if factor.sorts(factor.tier) {
+    if factor.is_had_once() {
       factor.assignment.get(holder(tiers, tiers.size - 1, row, factor.tier)) is some(group)
         and factor.groups.get(group) == label(line, column_of(columns, index))
     }
@@ -195,8 +195,8 @@ fn name_groups(
   claim every thing, given in old named { named.get(thing) == given }
 
   for index, factor in design.factors {
-    if not factor.sorts(factor.tier) { continue }
-    unit = design.nesting.ancestor(design.nesting.innermost(), row, factor.tier)
+    if not factor.is_had_once() { continue }
+    unit = design.nesting.unit_of(row, factor.tier)
     groups = groups_in(design, columns, line, factor.tier)
     first = named.get_or_insert((factor.tier, unit), Named { groups, line: line.number })
     if first.groups[index] != groups[index] {
@@ -285,7 +285,7 @@ fn Stated.add(edit self, design: Design, columns: [Column], line: Line, row: Siz
   for at, column in columns {
     tier = shared_within(design, column.source) else continue
     number = line.cells[at].to_float() else continue
-    unit = nesting.ancestor(nesting.innermost(), row, tier)
+    unit = nesting.unit_of(row, tier)
     (first, earlier) = @numbers.get_or_insert((at, unit), (number, line.number))
     if first != number { return :disagrees(at, earlier) }
     if column.source == :order {

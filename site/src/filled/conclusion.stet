@@ -6,7 +6,7 @@ import ../rules/nesting { holder, units_in }
 import ../statistics/significance { Significance, Test, mean, significance }
 import ./checking { Filled, Value }
 import ./coverage {
-  combination_counted, counted, group_of, has_thin_group, outermost_counted, outermost_with_data,
+  combination_counted, counted, has_thin_group, outermost_counted, outermost_with_data,
 }
 
 // What one of the outermost units has in one group. The test gets their mean.
@@ -210,9 +210,7 @@ fn gather(design: Design, values: [Value]) -> List<List<List<F64>>> {
   var grid = List.filled(factor.groups.size, List.filled(nesting.size_of(0), List<F64>()))
   for row, value in values {
     if value is :number(number) {
-      grid[group_of(design, factor, row)][nesting.ancestor(nesting.innermost(), row, 0)].push(
-        number
-      )
+      grid[design.group_of(factor, row)][nesting.unit_of(row, 0)].push(number)
     }
   }
 

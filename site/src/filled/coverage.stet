@@ -52,11 +52,11 @@ pub fn units_with_data(design: Design, values: [Value], factor: Factor, group: S
         == any done in 0..row { is_data_for(design, values, factor, group, unit, done) }
     }
 
-    if value is :missing or (factor.has_groups() and group_of(design, factor, row) != group) {
+    if value is :missing or (factor.has_groups() and design.group_of(factor, row) != group) {
       continue
     }
 
-    is_counted[nesting.ancestor(nesting.innermost(), row, factor.given_to)] = true
+    is_counted[nesting.unit_of(row, factor.given_to)] = true
   }
 
   is_counted.count(it => it)
@@ -98,10 +98,6 @@ proof fn holders_nest(tiers: [Tier], tier: Int, unit: Int, middle: Int, outer: I
   if middle < tier {
     holders_nest(tiers, tier - 1, tiers[tier].parents.get(unit) else 0, middle, outer)
   }
-}
-
-pub fn group_of(design: Design, factor: Factor, row: Size) -> Size {
-  factor.assignment[design.nesting.ancestor(design.nesting.innermost(), row, factor.tier)]
 }
 
 // Times are taken as groups only if there's nothing else to compare.
@@ -175,7 +171,7 @@ fn are_measured(design: Design, values: [Value]) -> List<Bool> {
   nesting = design.nesting
   var found = List.filled(nesting.size_of(0), false)
   for row, value in values {
-    if value is not :missing { found[nesting.ancestor(nesting.innermost(), row, 0)] = true }
+    if value is not :missing { found[nesting.unit_of(row, 0)] = true }
   }
 
   found
@@ -186,9 +182,7 @@ pub fn measurements_in_each(design: Design, values: [Value], tier: Size) -> List
   nesting = design.nesting
   var counts = List.filled(nesting.size_of(tier), 0)
   for row, value in values {
-    if value != :missing {
-      counts[nesting.ancestor(nesting.innermost(), row, tier)] += 1
-    }
+    if value != :missing { counts[nesting.unit_of(row, tier)] += 1 }
   }
 
   counts.filter(count => count > 0)

@@ -35,7 +35,7 @@ pub spec fn is_regrouped(design: Design, hers: Design) -> Bool {
 spec fn keeps_sizes(design: Design, drawn: Factor, factor: Factor) -> Bool {
   parents = design.nesting.tiers.get(drawn.tier)?.parents else return false
   Factor { ..factor, assignment: drawn.assignment } == drawn
-    and (drawn.sorts(drawn.tier) or factor.assignment == drawn.assignment)
+    and (drawn.is_had_once() or factor.assignment == drawn.assignment)
     and (every group: Size {
       recipients(design.nesting, factor, group) == recipients(design.nesting, drawn, group)
     })
@@ -54,7 +54,7 @@ pub spec fn follows(hers: Design, named: Map<(Size, Size), Named>) -> Bool {
 
 spec fn is_as_named(factor: Factor, index: Size, named: Map<(Size, Size), Named>) -> Bool {
   every unit, group in factor.assignment {
-    if factor.sorts(factor.tier) and named.get((factor.tier, unit)) is some(given) {
+    if factor.is_had_once() and named.get((factor.tier, unit)) is some(given) {
       given.groups.get(index) == group
     }
   }
@@ -98,7 +98,7 @@ pub fn regroup(design: Design, named: Map<(Size, Size), Named>) -> Regrouping {
 fn as_dealt(design: Design, index: Size, drawn: [Place], dealt: [Place]) -> Factor {
   require index < design.factors.size
   spec before = design.factors[index]
-  proved require before.sorts(before.tier) and describe(drawn, design.nesting, before, index)
+  proved require before.is_had_once() and describe(drawn, design.nesting, before, index)
   proved require is_permutation(dealt, drawn)
   proved require every unit, place in dealt { drawn.get(unit)?.parent == place.parent }
   claim keeps_sizes(design, before, result)

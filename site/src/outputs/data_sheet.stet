@@ -77,7 +77,7 @@ pub fn holds_labels(design: Design, source: Source) -> Bool {
 // The factor under a column whose groups may be typed over. Times and turns are known by theirs.
 pub fn changeable_factor(design: Design, source: Source) -> Size? {
   :factor(index) = source else return none
-  if design.factors[index].sorts(design.factors[index].tier) { index } else { none }
+  if design.factors[index].is_had_once() { index } else { none }
 }
 
 // Whether a column helps to say which row a line is for.
@@ -132,11 +132,11 @@ fn identifier(name: Str) -> Text {
 pub fn cell(design: Design, row: Size, source: Source) -> Text {
   nesting = design.nesting
   match source {
-    :tier(tier) => "{nesting.number(tier, nesting.ancestor(nesting.innermost(), row, tier))}"
+    :tier(tier) => "{nesting.number(tier, nesting.unit_of(row, tier))}"
     :factor(index) => {
       factor = design.factors[index]
       if not factor.has_groups() { return "" }
-      factor.groups[factor.assignment[nesting.ancestor(nesting.innermost(), row, factor.tier)]]
+      factor.groups[design.group_of(factor, row)]
     }
     :order | :outcome | :event => ""
   }

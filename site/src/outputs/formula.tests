@@ -43,12 +43,7 @@ fn Run.by_columns(self, names: Str, separator: Str) -> Gathering {
 
 fn Run.by_unit(self, tier: Size) -> Gathering {
   nesting = @design.nesting
-  gathered(
-    List.filled_by(
-      nesting.measurements(),
-      row => "{nesting.ancestor(nesting.innermost(), row, tier)}",
-    )
-  )
+  gathered(List.filled_by(nesting.measurements(), row => "{nesting.unit_of(row, tier)}"))
 }
 
 fn Run.by_group(self, index: Size) -> Gathering {

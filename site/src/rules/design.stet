@@ -31,11 +31,11 @@ pub fn Factor.has_named_groups(self) -> Bool { @kind is :treatment | :observed }
 
 pub fn Factor.is_in_turn(self) -> Bool { @kind == :treatment and @given_to != @tier }
 
-// Whether each thing of this tier is in one of its named groups for good. A filled-in table says
-// which.
-pub fn Factor.sorts(self, tier: Size) -> Bool {
-  @has_named_groups() and @tier == tier and @given_to == tier
-}
+// Whether each of its things is in one of its named groups for good, and not just for a turn. A
+// filled-in table says which.
+pub fn Factor.is_had_once(self) -> Bool { @has_named_groups() and @given_to == @tier }
+
+pub fn Factor.sorts(self, tier: Size) -> Bool { @is_had_once() and @tier == tier }
 
 // Something about a study that its tiers and factors can't express.
 pub type Complication = crossed | moved | neighbors | dropouts | other
@@ -120,6 +120,10 @@ pub fn Design.sample_sizes(self, factor: Factor) -> List<Size> {
   claim every group, size in result { size == recipients(@nesting, factor, group) }
 
   List.filled_by(factor.groups.size, group => @sample_size(factor, group))
+}
+
+pub fn Design.group_of(self, factor: Factor, row: Size) -> Size {
+  factor.assignment[@nesting.unit_of(row, factor.tier)]
 }
 
 // The factors with groups that differ among the units of this tier.

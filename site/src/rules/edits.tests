@@ -227,9 +227,7 @@ fn shares_of_rows(design: Design, name: Str) -> List<F64> {
   factor = design.factors.first_where(it => it.name == name) else panic("it's kept")
   nesting = design.nesting
   var rows = List.filled(factor.groups.size, 0)
-  for row in 0..nesting.measurements() {
-    rows[factor.assignment[nesting.ancestor(nesting.innermost(), row, factor.tier)]] += 1
-  }
+  for row in 0..nesting.measurements() { rows[design.group_of(factor, row)] += 1 }
 
   rows.map(count => F64(count) / F64(nesting.measurements()))
 }

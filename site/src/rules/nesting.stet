@@ -60,6 +60,9 @@ pub fn Nesting.ancestor(self, tier: Size, unit: Size, outer: Size) -> Size {
   if tier == outer { unit } else { @ancestor(tier - 1, @tiers[tier].parents[unit], outer) }
 }
 
+// The unit of this tier that a measurement is in. Measurements are the blank table's rows.
+pub fn Nesting.unit_of(self, row: Size, tier: Size) -> Size { @ancestor(@innermost(), row, tier) }
+
 // Whether two units of this tier have the same parent.
 pub spec fn are_siblings_in(tier: Tier) -> Bool {
   any later in 0..tier.parents.size {

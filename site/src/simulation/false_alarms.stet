@@ -33,9 +33,7 @@ pub fn layout(design: Design) -> Layout? {
   if design.sample_sizes(factor).has(0) { return none }
 
   var clusters = factor.assignment.map(group => Cluster { group, size: 0 })
-  for value in 0..values {
-    clusters[nesting.ancestor(nesting.innermost(), value, 0)].size += 1
-  }
+  for value in 0..values { clusters[nesting.unit_of(value, 0)].size += 1 }
 
   Layout { factor: index, groups: factor.groups.size, clusters }
 }

@@ -24,7 +24,7 @@ spec fn are_named(
   row: Size,
 ) -> Bool {
   every index, factor in design.factors {
-    if factor.sorts(factor.tier) {
+    if factor.is_had_once() {
       is_named(named, design, label(line, column_of(columns, index)), row, index)
     }
   }
@@ -44,6 +44,6 @@ proof fn names_are_taken(
 
   prove every factor in design.factors {
     holder(design.nesting.tiers, design.nesting.tiers.size - 1, row, factor.tier)
-      == design.nesting.ancestor(design.nesting.innermost(), row, factor.tier)
+      == design.nesting.unit_of(row, factor.tier)
   }
 }
