@@ -1,5 +1,5 @@
 // Decides what an accepted table gets, and gathers the values for its test.
-import ../rules/advice { Plan, advise, min_clusters }
+import ../rules/advice { Plan, advise, lacks_clusters }
 import ../rules/design { Design, dividers, ways }
 import ../rules/methods { Method }
 import ../rules/nesting { holder, units_in }
@@ -186,10 +186,7 @@ fn shortfall_in(design: Design, values: [Value], method: Method) -> Shortfall? {
     if complete < 2 { return :too_few_sets(method, complete) }
   }
 
-  if method.needs_many_clusters() and with_data < min_clusters {
-    return :too_few_clusters(with_data)
-  }
-
+  if lacks_clusters(method, with_data) { return :too_few_clusters(with_data) }
   none
 }
 

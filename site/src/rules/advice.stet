@@ -99,12 +99,12 @@ pub fn advise(design: Design) -> Advice {
 
   plan = best_plan(design) else return :referral([:no_standard_method])
 
-  // If only the outermost units were treated, their means would have served.
-  prove if lacks_clusters(design, plan) {
-    grounds.is_clustered(design) and deepest_factor_tier(design) > 0
+  if lacks_clusters(plan.method, design.nesting.size_of(0)) {
+    // If only the outermost units were treated, their means would have served.
+    prove grounds.is_clustered(design) and deepest_factor_tier(design) > 0
+    return :referral([:too_few_clusters])
   }
 
-  if lacks_clusters(design, plan) { return :referral([:too_few_clusters]) }
   :analysis(plan)
 }
 
@@ -119,7 +119,11 @@ fn best_plan(design: Design) -> Plan? {
   averaged = plan_at(design, tier, :amount) else return whole
   if averaged.method.assumes == :grouped { return whole }
   loses_nothing = design.outcome.scale == :amount and is_even_inside(design, tier)
-  if loses_nothing or lacks_clusters(design, whole) { averaged } else { whole }
+  if loses_nothing or lacks_clusters(whole.method, design.nesting.size_of(0)) {
+    averaged
+  } else {
+    whole
+  }
 }
 
 fn plan_at(design: Design, tier: Size, scale: Scale) -> Plan? {
@@ -170,8 +174,9 @@ pub fn is_even_inside(design: Design, tier: Size) -> Bool {
   true
 }
 
-fn lacks_clusters(design: Design, plan: Plan) -> Bool {
-  plan.method.needs_many_clusters() and design.nesting.size_of(0) < min_clusters
+// The clusters are the outermost units: those that were described, or those that have data.
+pub fn lacks_clusters(method: Method, clusters: Size) -> Bool {
+  method.needs_many_clusters() and clusters < min_clusters
 }
 
 fn obstacles(design: Design) -> List<Obstacle> {

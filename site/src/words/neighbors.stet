@@ -1,6 +1,6 @@
 // The methods that someone might have picked instead, and what's against each. A neighbor is one
 // step away in the table of methods: it differs in what it assumes, compares or measures.
-import ../rules/advice { Plan, comparison, deepest_factor_tier, min_clusters }
+import ../rules/advice { Plan, comparison, deepest_factor_tier, lacks_clusters }
 import ../rules/design { Design, Scale }
 import ../rules/methods { Comparison, Method, method_for }
 import ../rules/nouns { capitalized }
@@ -110,7 +110,7 @@ fn mixed(design: Design, plan: Plan) -> Neighbor? {
     }
   }
 
-  if method.needs_many_clusters() and nesting.size_of(0) < min_clusters {
+  if lacks_clusters(method, nesting.size_of(0)) {
     return Neighbor {
       method,
       standing: :misfit,
