@@ -100,27 +100,6 @@ proof fn holders_nest(tiers: [Tier], tier: Int, unit: Int, middle: Int, outer: I
   }
 }
 
-// Times are taken as groups only if there's nothing else to compare.
-pub fn is_compared(design: Design, factor: Factor) -> Bool {
-  factor.has_named_groups() or (factor.kind == :time and design.factors.size == 1)
-}
-
-pub fn has_thin_group(design: Design, values: [Value]) -> Bool {
-  claim result == any factor in design.factors {
-    is_compared(design, factor)
-      and any group in 0..factor.groups.size { counted(design, values, factor, group) < 2 }
-  }
-
-  for factor in design.factors {
-    if not is_compared(design, factor) { continue }
-    for group in 0..factor.groups.size {
-      if units_with_data(design, values, factor, group) < 2 { return true }
-    }
-  }
-
-  false
-}
-
 // Whether this outermost unit has a measurement anywhere inside it.
 spec fn is_measured(design: Design, values: [Value], unit: Int) -> Bool {
   tiers = design.nesting.tiers

@@ -1,7 +1,8 @@
 // Says what the missing measurements mean for the analysis, and why there may be no result.
 import ../filled/checking { Value }
-import ../filled/conclusion { Conclusion, Shortfall }
-import ../filled/coverage { is_compared, measurements_in_each, units_with_data }
+import ../filled/conclusion { Conclusion }
+import ../filled/coverage { measurements_in_each, units_with_data }
+import ../filled/shortfall { Shortfall, is_compared }
 import ../rules/advice { Advice, Plan }
 import ../rules/design { Design, Factor }
 import ../rules/methods { Method }
