@@ -6,6 +6,7 @@ import ../rules/fieldwork { fieldwork, seeds }
 import ../rules/examples { Example }
 import ../rules/reconstruct { reconstruct }
 import ../rules/studies { simple }
+import ./shortfall { Group }
 import ./tables { Table, filled, numbers_up_to }
 
 fn concluded(study: Answers, table: Table) -> Conclusion {
@@ -31,7 +32,8 @@ test "a paired test needs two whole pairs, though each group may have more" {
   study = simple(:amount, [4, 8], 1)
   expect concluded(study, filled(study, "1 2  3 -  - 6  - -"))
     == :too_little(:too_few_sets(:paired_t, 1))
-  expect concluded(study, filled(study, "1 2  3 -  5 -  - -")) == :too_little(:thin_group)
+  expect concluded(study, filled(study, "1 2  3 -  5 -  - -"))
+    == :too_little(:thin_groups([Group { factor: 0, group: 1 }]))
   found = worked(study, filled(study, "1 2  3 -  - -  7 9"))
   expect found.values() == [[1.0, 7.0], [2.0, 9.0]] and found.left_out == [1, 2]
 }
@@ -196,7 +198,7 @@ test "in any study, a table is referred just if it has too little data" {
 
       // A test that the page works out needs nothing but its groups and its pairs.
       if conclusion is :too_little(why) and test_for(plan.method, 2) is not none {
-        expect why is :thin_group | :too_few_sets(:paired_t, _)
+        expect why is :thin_groups(_) | :too_few_sets(:paired_t, _)
       }
     }
   }

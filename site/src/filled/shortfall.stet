@@ -1,6 +1,6 @@
 // Every ground on which a table has too little data, and which of them is given.
 import ../rules/advice { lacks_clusters }
-import ../rules/design { Design, Factor, dividers, ways }
+import ../rules/design { Design, Factor, dividers, groups_in_combination, ways }
 import ../rules/methods { Method }
 import ../rules/nesting { units_in }
 import ./checking { Value }
@@ -9,14 +9,24 @@ import ./coverage {
 }
 import ./gathering { gather, is_complete, measured }
 
+// These are positions among the design's factors, and among that factor's groups.
+pub data Group { factor: Size, group: Size }
+
 // Why a table has too little data. The counts are of the outermost units that have data, or that
-// are complete, and the combinations are those of the outermost units' groups.
+// are complete. A combination has a group for each of `design.grouped_at(0)`.
 pub type Shortfall =
-  | thin_group
+  | thin_groups(List<Group>)
   | too_few_units(Size)
-  | thin_combinations(List<Size>)
+  | thin_combinations(List<List<Size>>)
   | too_few_sets(method: Method, complete: Size)
   | too_few_clusters(Size)
+
+pub spec fn has_thin_group(design: Design, values: [Value]) -> Bool {
+  any factor in design.factors {
+    is_compared(design, factor)
+      and any group in 0..factor.groups.size { counted(design, values, factor, group) < 2 }
+  }
+}
 
 // How many outermost units have a measurement in every group of the only factor.
 spec fn complete_sets(design: Design, values: [Value]) -> Int {
@@ -41,16 +51,22 @@ pub spec fn is_enough(design: Design, values: [Value], method: Method) -> Bool {
       or outermost_counted(design, values) >= 10)
 }
 
+// Gives the first ground that applies.
 pub fn shortfall_in(design: Design, values: [Value], method: Method) -> Shortfall? {
   claim (result is none)
     == (not has_thin_group(design, values) and is_enough(design, values, method))
 
-  if has_thin_group(design, values) { return :thin_group }
+  groups = thin_groups(design, values)
+  if not groups.is_empty() { return :thin_groups(groups) }
+
   counts = outermost_with_data(design, values)
   with_data = counts.sum()
   if with_data < 2 { return :too_few_units(with_data) }
   thin = List.filled_by(counts.size, at => Size(at)).filter(at => counts[at] < 2)
-  if not thin.is_empty() { return :thin_combinations(thin) }
+  if not thin.is_empty() {
+    factors = design.grouped_at(0)
+    return :thin_combinations(thin.map(combination => groups_in_combination(factors, combination)))
+  }
 
   // The script's blocked ANOVA can use a partly filled block, and the other matched tests can't.
   if method.assumes == :matched and method != :blocked_anova {
@@ -67,20 +83,20 @@ pub fn is_compared(design: Design, factor: Factor) -> Bool {
   factor.has_named_groups() or (factor.kind == :time and design.factors.size == 1)
 }
 
-pub fn has_thin_group(design: Design, values: [Value]) -> Bool {
-  claim result == any factor in design.factors {
-    is_compared(design, factor)
-      and any group in 0..factor.groups.size { counted(design, values, factor, group) < 2 }
-  }
+fn thin_groups(design: Design, values: [Value]) -> List<Group> {
+  claim result.is_empty() == not has_thin_group(design, values)
 
-  for factor in design.factors {
+  var thin = List<Group>()
+  for index, factor in design.factors {
     if not is_compared(design, factor) { continue }
     for group in 0..factor.groups.size {
-      if units_with_data(design, values, factor, group) < 2 { return true }
+      if units_with_data(design, values, factor, group) < 2 {
+        thin.push(Group { factor: index, group })
+      }
     }
   }
 
-  false
+  thin
 }
 
 fn count_complete(design: Design, values: [Value]) -> Size {

@@ -10,14 +10,16 @@ fn values_of(pattern: Str) -> List<Value> {
 
 test "one leaf on each of two trays is enough for a group, and ten on one tray aren't" {
   design = design_of(:leaves)
-  expect not has_thin_group(design, values_of("x--------- ---------x xxxxxxxxxx x---------"))
-  expect has_thin_group(design, values_of("xxxxxxxxxx xxxxxxxxxx xxxxxxxxxx ----------"))
+  expect thin_groups(design, values_of("x--------- ---------x xxxxxxxxxx x---------")).is_empty()
+  expect thin_groups(design, values_of("xxxxxxxxxx xxxxxxxxxx xxxxxxxxxx ----------"))
+    == [Group { factor: 0, group: 1 }]
 }
 
 test "a week needs two units only if the weeks are all that's compared" {
   var study = simple(:amount, [4], 0)
   study.repeats = Repeats { kind: :over_time, times: "3", occasions: "weeks" }
   values = values_of("xxxx xxxx x---")
-  expect not has_thin_group(reconstruct(study), values)
-  expect has_thin_group(reconstruct(Answers { ..study, treatments: [] }), values)
+  expect thin_groups(reconstruct(study), values).is_empty()
+  expect thin_groups(reconstruct(Answers { ..study, treatments: [] }), values)
+    == [Group { factor: 0, group: 2 }]
 }

@@ -233,3 +233,22 @@ pub fn combination_of(factors: [Factor], unit: Size) -> Size {
 
   combination
 }
+
+// Each factor's group in the combination with this number.
+pub fn groups_in_combination(factors: [Factor], combination: Size) -> List<Size> {
+  // It gives back the groups of any unit that has this number.
+  claim result.size == factors.size
+  claim every unit: Size {
+    if is_in_groups(factors, unit) and numbered(factors, unit) == combination {
+      every at, factor in factors { factor.assignment.get(unit) == result[at] }
+    }
+  }
+
+  last = factors.last() else return []
+  groups_in_combination(factors[..factors.size - 1], combination / last.groups.size)
+    + [combination % last.groups.size]
+}
+
+spec fn is_in_groups(factors: [Factor], unit: Int) -> Bool {
+  every factor in factors { factor.assignment.get(unit) is some(group) and group < factor.groups.size }
+}

@@ -17,7 +17,7 @@ pub view Findings(design: Design, values: [Value], conclusion: Conclusion, descr
   >
     <p class="eyebrow">"Your result"</p>
     <h2>{report.headline(design, conclusion)}</h2>
-    for position, note in shortfalls.notes(design, values, conclusion) key position {
+    for position, note in shortfalls.notes(design, conclusion) key position {
       <p class="note">{note}</p>
     }
     if shortfalls.unequal_means(design, values, conclusion) is some(warning) {

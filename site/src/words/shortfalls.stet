@@ -2,7 +2,7 @@
 import ../filled/checking { Value }
 import ../filled/conclusion { Conclusion }
 import ../filled/coverage { measurements_in_each, units_with_data }
-import ../filled/shortfall { Shortfall, is_compared }
+import ../filled/shortfall { Group, Shortfall, is_compared }
 import ../rules/advice { Advice, Plan }
 import ../rules/design { Design, Factor }
 import ../rules/methods { Method }
@@ -36,7 +36,7 @@ pub fn description(
   paragraphs.push(paragraph(counts))
   if conclusion is :too_little(_) {
     paragraphs.push(
-      "I’d like advice on the analysis. {paragraph(notes(design, values, conclusion))}"
+      "I’d like advice on the analysis. {paragraph(notes(design, conclusion))}"
     )
   }
 
@@ -59,14 +59,14 @@ fn both_counts(design: Design, values: [Value], factor: Factor) -> Text {
 }
 
 // Why there's no result, or else which pairs or blocks it leaves out.
-pub fn notes(design: Design, values: [Value], conclusion: Conclusion) -> List<Text> {
+pub fn notes(design: Design, conclusion: Conclusion) -> List<Text> {
   outermost = design.nesting.noun(0)
   script = "Save your table as study.csv, with commas, and run the R script above."
   match conclusion {
     :still_referred => [
       "Data can’t mend the design, so there’s no p value. The description above now says how much has data.",
     ]
-    :too_little(shortfall) => explain(design, values, shortfall)
+    :too_little(shortfall) => explain(design, shortfall)
     :left_to_script(plan) => [
       "Your method is {method_name(plan)}{if plan.method == :fisher_exact { " of more than two groups" } else { "" }}, which the page doesn’t work out, and no simpler test can stand in for it. {script}",
     ]
@@ -88,10 +88,10 @@ pub fn method_name(plan: Plan) -> Text {
 
 fn is_possessive(method: Method) -> Bool { method.title.contains("’s ") }
 
-fn explain(design: Design, values: [Value], shortfall: Shortfall) -> List<Text> {
+fn explain(design: Design, shortfall: Shortfall) -> List<Text> {
   noun = design.nesting.noun(0)
   match shortfall {
-    :thin_group => thin_groups(design, values)
+    :thin_groups(groups) => groups.map(group => thin_group(design, group))
     :too_few_units(0) => ["No {noun.one} has data, so there’s nothing to analyze."]
     :too_few_units(_) => [
       "Only one {noun.one} has data, so nothing shows whether another {noun.one} would give the same result.",
@@ -113,31 +113,16 @@ fn explain(design: Design, values: [Value], shortfall: Shortfall) -> List<Text> 
   }
 }
 
-// Gives "“cool + dry”", for a combination of the outermost units' groups.
-fn combination_name(design: Design, combination: Size) -> Text {
-  var names = List<Text>(), rest = combination
-  for _, factor in reverse design.grouped_at(0) {
-    names.insert(0, group_name(factor, rest % factor.groups.size))
-    rest /= factor.groups.size
-  }
-
-  "“{names.join(" + ")}”"
+fn thin_group(design: Design, thin: Group) -> Text {
+  factor = design.factors[thin.factor]
+  noun = design.nesting.noun(factor.given_to)
+  "The “{group_name(factor, thin.group)}” group has fewer than two {noun.many} with data, so its effect can’t be told from the quirks of one {noun.one}."
 }
 
-fn thin_groups(design: Design, values: [Value]) -> List<Text> {
-  var found = List<Text>()
-  for factor in design.factors {
-    if not is_compared(design, factor) { continue }
-    noun = design.nesting.noun(factor.given_to)
-    for group in 0..factor.groups.size {
-      if units_with_data(design, values, factor, group) >= 2 { continue }
-      found.push(
-        "The “{group_name(factor, group)}” group has fewer than two {noun.many} with data, so its effect can’t be told from the quirks of one {noun.one}."
-      )
-    }
-  }
-
-  found
+// Gives "“cool + dry”", for a combination of the outermost units' groups.
+fn combination_name(design: Design, groups: [Size]) -> Text {
+  factors = design.grouped_at(0)
+  "“{List.filled_by(groups.size, at => group_name(factors[at], groups[at])).join(" + ")}”"
 }
 
 // Gives "Person 12 is" or "People 1, 2 and 5 to 9 are", for outermost units that are in order.
