@@ -64,13 +64,18 @@ spec fn has_groups_of(hers: Design, columns: [Column], line: Line, row: Size) ->
   }
 }
 
+// Whether there's nothing wrong with the line by itself.
+spec fn is_sound(design: Design, columns: [Column], line: Line) -> Bool {
+  line.doubt is none and fault_in_cells(design, columns, line) is none
+}
+
 // Each line is sound, and gives its value and its groups to a row of its own. The other rows are
 // missing. None of this depends on where in the table a line is.
 spec fn fit(design: Design, columns: [Column], lines: [Line], filled: Filled) -> Bool {
   values = filled.values
   values.size == design.nesting.measurements()
     and (every line in lines {
-      fault_in(design, columns, line) is none and any row in 0..values.size {
+      is_sound(design, columns, line) and any row in 0..values.size {
         is_for(design, columns, line, row)
           and identical(values[row], value_of(design, columns, line))
           and has_groups_of(filled.design, columns, line, row)
@@ -90,16 +95,15 @@ fn check_lines(design: Design, lines: [Line]) -> Checked {
   columns = data_sheet.columns(design)
   rows = rows_by_labels(design, columns)
   var values = List.filled(design.nesting.measurements(), Value.missing)
-  var line_for = Map<Size, Int>(), stated = Stated {}, wrong = List<WrongLine>()
-  var named = Map<(Size, Size), Named>()
+  var earlier = Earlier {}, wrong = List<WrongLine>()
   for at, line in lines {
     invariant if wrong.is_empty() {
       every done in lines[..at] {
-        fault_in(design, columns, done) is none
+        is_sound(design, columns, done)
           and rows.get(labels(design, columns, done)) is some(own)
-          and line_for.has(own)
+          and earlier.line_for.has(own)
           and identical(values[own], value_of(design, columns, done))
-          and are_named(named, design, columns, done, own)
+          and are_named(earlier.named, design, columns, done, own)
       }
     }
 
@@ -108,33 +112,27 @@ fn check_lines(design: Design, lines: [Line]) -> Checked {
       value is :missing or any done in lines[..at] { is_for(design, columns, done, other) }
     }
 
-    row = rows.get(labels(design, columns, line)) else {
-      wrong.push(blamed(line, :no_such_row))
-      continue
+    row = rows.get(labels(design, columns, line))
+    if first_fault(edit earlier, design, columns, line, row) is some(fault) {
+      wrong.push(WrongLine { line, fault })
     }
 
-    if line_for.get(row) is some(earlier) {
-      wrong.push(blamed(line, :repeated_row(earlier)))
-      continue
+    // Even a wrong line takes its row, so a second line for that row is wrong too.
+    if row is some(own) and not earlier.line_for.has(own) {
+      earlier.line_for[own] = line.number
+      values[own] = value_of(design, columns, line)
     }
-
-    line_for[row] = line.number
-    values[row] = value_of(design, columns, line)
-    found = fault_in(design, columns, line)
-      else stated.add(design, columns, line, row)
-      else name_groups(edit named, design, columns, line, row)
-    if found is some(fault) { wrong.push(blamed(line, fault)) }
   }
 
   if not wrong.is_empty() { return :refused(wrong) }
-  match regroup(design, named) {
+  match regroup(design, earlier.named) {
     :regrouped(hers) => {
       prove every line in lines {
         rows.get(labels(design, columns, line)) is some(own)
           and has_groups_of(hers, columns, line, own)
       } by {
         if rows.get(labels(design, columns, line)) is some(own) {
-          names_are_taken(named, design, hers, columns, line, own)
+          names_are_taken(earlier.named, design, hers, columns, line, own)
         }
       }
 
@@ -144,9 +142,30 @@ fn check_lines(design: Design, lines: [Line]) -> Checked {
   }
 }
 
-// A quote may have run through the cells that say which row the line is for, so it's named first.
-fn blamed(line: Line, fault: Fault) -> WrongLine {
-  WrongLine { line, fault: if line.is_swallowing { :swallowed_lines } else { fault } }
+// What a line has to agree with. `line_for` has the number of the line that took each row.
+type Earlier {
+  line_for: Map<Size, Int> = Map(),
+  stated: Stated = Stated {},
+  named: Map<(Size, Size), Named> = Map(),
+}
+
+// A line is told of just one fault, which is the first of these. `row` is the blank table's row
+// that its labels match. Its numbers and its groups are noted only if it gets as far as them.
+fn first_fault(
+  edit earlier: Earlier,
+  design: Design,
+  columns: [Column],
+  line: Line,
+  row: Size?,
+) -> Fault? {
+  // A quote may have run through the labels, so it comes before them.
+  if line.doubt == :swallowed_lines { return :swallowed_lines }
+  own = row else return :no_such_row
+  if earlier.line_for.get(own) is some(first) { return :repeated_row(first) }
+  if line.doubt == :split_number { return :split_number }
+  fault_in_cells(design, columns, line)
+    else earlier.stated.add(design, columns, line, own)
+    else name_groups(edit earlier.named, design, columns, line, own)
 }
 
 fn rows_by_labels(design: Design, columns: [Column]) -> Map<List<Text>, Size> {
@@ -231,9 +250,8 @@ fn value_of(design: Design, columns: [Column], line: Line) -> Value {
   value
 }
 
-fn fault_in(design: Design, columns: [Column], line: Line) -> Fault? {
-  if line.is_swallowing { return :swallowed_lines }
-  if line.is_split { return :split_number }
+// Gives the first wrong cell, in the blank table's order.
+fn fault_in_cells(design: Design, columns: [Column], line: Line) -> Fault? {
   for at, column in columns {
     if not is_as_asked(design, column.source, line.cells[at]) { return :bad_value(at) }
     index = data_sheet.changeable_factor(design, column.source) else continue

@@ -3,15 +3,12 @@ import csv
 import unicode
 import ../outputs/data_sheet { Column }
 
-// `cells` has one for each of the study's columns, in the blank table's order. `is_split` says that
-// the line has too many cells, and a comma in a number may be why. `is_swallowing` says that one of
-// its cells may be the next lines, between two ditto marks.
-pub data Line {
-  number: Int,
-  cells: List<Text>,
-  is_split: Bool = false,
-  is_swallowing: Bool = false,
-}
+// Why a line may not have been split as she meant. Either one of its cells may be the next lines,
+// between two ditto marks, or it has too many cells, and a comma in a number may be why.
+pub type Doubt = swallowed_lines | split_number
+
+// `cells` has one for each of the study's columns, in the blank table's order.
+pub data Line { number: Int, cells: List<Text>, doubt: Doubt? }
 
 pub type Unreadable =
   | columns(lacking: List<Text>, repeated: List<Text>)
@@ -39,21 +36,38 @@ pub fn read_lines(text: Str, columns: [Column]) -> List<Line> {
   places = names.filter_map(name => header.find(name))
   to_fill = columns.filter(it => it.instruction is not none).filter_map(it => header.find(it.name))
   var lines = List<Line>()
-  for at, typed in sheet.rows {
-    row = typed.cells
-    cells: List<Text> = places.map(place => if place < row.size { row[place] } else { "" })
-    is_swallowing = sheet.separator == ',' and typed.enclosed >= header.size - 1
+  for at, row in sheet.rows {
+    cells: List<Text> =
+      places.map(place => if place < row.cells.size { row.cells[place] } else { "" })
+    doubt = sheet.doubt_about(row, to_fill)
 
     // The header, or a line with nothing but a note, matters only for the lines that it may hide.
-    if (at == 0 or are_empty(cells)) and not is_swallowing { continue }
-    is_split = sheet.separator == ','
-      and row.size > header.size
-      and to_fill.any(place => row[place..place + 2].all(cell => cell.to_float() is not none))
-    lines.push(Line { number: at + 1, cells, is_split, is_swallowing })
+    if (at == 0 or are_empty(cells)) and doubt != :swallowed_lines { continue }
+    lines.push(Line { number: at + 1, cells, doubt })
   }
 
   lines
 }
+
+// `to_fill` has the places of the columns that she fills in. Tabs leave no doubt, since no number
+// has one, and `sheet_for` turns off any quotes that may have swallowed one.
+fn Sheet.doubt_about(self, row: Row, to_fill: [Int]) -> Doubt? {
+  if @separator != ',' { return none }
+  if @may_have_swallowed(row) { return :swallowed_lines }
+  is_split = row.cells.size > @width()
+    and to_fill.any(place => row.cells[place..place + 2].all(cell => cell.to_float() is not none))
+  if is_split { :split_number } else { none }
+}
+
+fn Sheet.may_have_swallowed(self, row: Row) -> Bool { row.enclosed >= @separators_to_doubt() }
+
+// How many separators, in a cell with a line break, suggest that it's really several lines. A real
+// note often has a few commas, so it takes a whole line's. It seldom has even one tab.
+fn Sheet.separators_to_doubt(self) -> Int {
+  if @separator == ',' { @width() - 1 } else { 1 }
+}
+
+fn Sheet.width(self) -> Size { @rows[0].cells.size }
 
 fn are_empty(cells: [Text]) -> Bool { cells.all(cell => cell.is_empty()) }
 
@@ -71,7 +85,7 @@ fn sheet_for(text: Str, names: [Text]) -> Sheet {
 
   // A spreadsheet copies a note's ditto mark as it is, which would seem to quote the next lines.
   var by_tabs = split(text, '\t', :allow_stray)
-  has_swallowed_lines = by_tabs.rows.any(row => row.enclosed > 0)
+  has_swallowed_lines = by_tabs.rows.any(row => by_tabs.may_have_swallowed(row))
   if has_swallowed_lines or by_tabs.error is not none { by_tabs = split(text, '\t', :off) }
   if by_tabs.found(names) > by_commas.found(names) { by_tabs } else { by_commas }
 }

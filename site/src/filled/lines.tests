@@ -51,7 +51,8 @@ test "a quote that isn't closed is refused at its line" {
 test "a comma in a number is noticed, and one in a note does no harm" {
   text =
     "pot,line,height,notes\n1,a,12,5,\n2,a,1,200.5,dry\n3,b,12,dry, wilted\n4,b,12,5\n5,b,12,,,"
-  expect read_lines(text, pots).map(line => line.is_split) == [true, true, false, false, false]
+  expect read_lines(text, pots).map(line => line.doubt)
+    == [some(Doubt.split_number), :split_number, none, none, none]
 }
 
 test "any text is read or refused" (pieces: List<u8>) {
@@ -59,6 +60,6 @@ test "any text is read or refused" (pieces: List<u8>) {
   start = each("", "pot,line,height\n", "pot\tline\theight\n")
   text = "{start}{pieces.map(piece => words[piece % words.size]).join("")}"
   for line in read_lines(text, pots) catch _ { return } {
-    expect (line.number >= 2 or line.is_swallowing) and line.cells.size == 3
+    expect (line.number >= 2 or line.doubt == :swallowed_lines) and line.cells.size == 3
   }
 }
