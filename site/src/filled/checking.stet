@@ -4,7 +4,7 @@ import csv
 import ../outputs/data_sheet { Column, Source }
 import ../rules/design { Design, Scale }
 import ../rules/nesting { holder }
-import ./grouping { Crowd, Named, follows, is_regrouped, regroup }
+import ./grouping { Crowd, Named, Thing, follows, is_regrouped, regroup }
 import ./lines { Line, Unreadable, read_lines }
 
 part proofs/checking
@@ -146,7 +146,7 @@ fn check_lines(design: Design, lines: [Line]) -> Checked {
 type Earlier {
   line_for: Map<Size, Int> = Map(),
   stated: Stated = Stated {},
-  named: Map<(Size, Size), Named> = Map(),
+  named: Map<Thing, Named> = Map(),
 }
 
 // A line is told of just one fault, which is the first of these. `row` is the blank table's row
@@ -204,7 +204,7 @@ fn column_of(columns: [Column], factor: Size) -> Size {
 
 // Notes the groups that a sound line gives its things, unless an earlier line gave one others.
 fn name_groups(
-  edit named: Map<(Size, Size), Named>,
+  edit named: Map<Thing, Named>,
   design: Design,
   columns: [Column],
   line: Line,
@@ -217,7 +217,8 @@ fn name_groups(
     if not factor.is_had_once() { continue }
     unit = design.nesting.unit_of(row, factor.tier)
     groups = groups_in(design, columns, line, factor.tier)
-    first = named.get_or_insert((factor.tier, unit), Named { groups, line: line.number })
+    first =
+      named.get_or_insert(Thing { tier: factor.tier, unit }, Named { groups, line: line.number })
     if first.groups[index] != groups[index] {
       return :second_group(column_of(columns, index), first.line)
     }
@@ -291,11 +292,18 @@ pub fn turn_count(design: Design) -> Size {
   design.nesting.size_of(tier) / design.nesting.parent_count(tier)
 }
 
-// What the lines so far have said of whole units, and the first line to say it. `numbers` goes by
-// column and unit, and `turns` has the turn that each person took at each place in the order.
+// The number that a unit has under a column, and the first line to give it.
+data UnitColumn { unit: Size, column: Size }
+data GivenNumber { number: F64, line: Int }
+
+// The turn that a person took at one place in the order, and the first line to put it there.
+data PlaceInOrder { person: Size, order_bits: u64 }
+data GivenTurn { turn: Size, line: Int }
+
+// The numbers that the lines so far have given to whole units.
 type Stated {
-  numbers: Map<(Size, Size), (F64, Int)> = Map(),
-  turns: Map<(Size, u64), (Size, Int)> = Map(),
+  numbers: Map<UnitColumn, GivenNumber> = Map(),
+  turns: Map<PlaceInOrder, GivenTurn> = Map(),
 }
 
 fn Stated.add(edit self, design: Design, columns: [Column], line: Line, row: Size) -> Fault? {
@@ -304,12 +312,13 @@ fn Stated.add(edit self, design: Design, columns: [Column], line: Line, row: Siz
     tier = shared_within(design, column.source) else continue
     number = line.cells[at].to_float() else continue
     unit = nesting.unit_of(row, tier)
-    (first, earlier) = @numbers.get_or_insert((at, unit), (number, line.number))
-    if first != number { return :disagrees(at, earlier) }
+    given = GivenNumber { number, line: line.number }
+    first = @numbers.get_or_insert(UnitColumn { unit, column: at }, given)
+    if first.number != number { return :disagrees(at, first.line) }
     if column.source == :order {
-      place = (nesting.tiers[tier].parents[unit], number.bits())
-      (turn, taken_on) = @turns.get_or_insert(place, (unit, line.number))
-      if turn != unit { return :shared_order(taken_on) }
+      place = PlaceInOrder { person: nesting.tiers[tier].parents[unit], order_bits: number.bits() }
+      taken = @turns.get_or_insert(place, GivenTurn { turn: unit, line: line.number })
+      if taken.turn != unit { return :shared_order(taken.line) }
     }
   }
 

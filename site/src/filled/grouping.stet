@@ -5,6 +5,8 @@ import ../rules/nesting { Nesting }
 
 part proofs/grouping
 
+pub data Thing { tier: Size, unit: Size }
+
 // A thing's parent, and its group for each factor. That's 0 for one that doesn't sort its tier.
 pub data Place { parent: Size, groups: List<Size> }
 
@@ -48,20 +50,20 @@ spec fn keeps_sizes(design: Design, drawn: Factor, factor: Factor) -> Bool {
 }
 
 // Each thing that has a line is in the groups that it was given.
-pub spec fn follows(hers: Design, named: Map<(Size, Size), Named>) -> Bool {
+pub spec fn follows(hers: Design, named: Map<Thing, Named>) -> Bool {
   every index, factor in hers.factors { is_as_named(factor, index, named) }
 }
 
-spec fn is_as_named(factor: Factor, index: Size, named: Map<(Size, Size), Named>) -> Bool {
+spec fn is_as_named(factor: Factor, index: Size, named: Map<Thing, Named>) -> Bool {
   every unit, group in factor.assignment {
-    if factor.is_had_once() and named.get((factor.tier, unit)) is some(given) {
+    if factor.is_had_once() and named.get(Thing { tier: factor.tier, unit }) is some(given) {
       given.groups.get(index) == group
     }
   }
 }
 
-// `named` goes by tier and unit, and lacks the things that have no line.
-pub fn regroup(design: Design, named: Map<(Size, Size), Named>) -> Regrouping {
+// `named` lacks the things that have no line.
+pub fn regroup(design: Design, named: Map<Thing, Named>) -> Regrouping {
   claim if result is :regrouped(hers) { is_regrouped(design, hers) and follows(hers, named) }
 
   var factors = copy design.factors, crowds = List<Crowd>()
@@ -75,7 +77,7 @@ pub fn regroup(design: Design, named: Map<(Size, Size), Named>) -> Regrouping {
     if not design.factors.any(factor => factor.sorts(tier)) { continue }
     drawn = places(design, tier)
     wanted = List.filled_by(drawn.size, unit => {
-      given = named.get((tier, unit)) else return none
+      given = named.get(Thing { tier, unit }) else return none
       Place { parent: drawn[unit].parent, groups: given.groups }
     })
 

@@ -6,10 +6,10 @@ import ../rules/studies { simple, type_shares }
 
 // Each digit is the group of the next thing in a study's one treatment, and a "-" has no line.
 fn regrouped(design: Design, digits: Str) -> Regrouping {
-  var named = Map<(Size, Size), Named>()
+  var named = Map<Thing, Named>()
   for unit, digit in digits.replace(" ", "").bytes {
     group = digit.to_digit(10) else continue
-    named[(design.factors[0].tier, unit)] = Named { groups: [group], line: unit + 2 }
+    named[Thing { tier: design.factors[0].tier, unit }] = Named { groups: [group], line: unit + 2 }
   }
 
   regroup(design, named)
@@ -46,8 +46,8 @@ test "each parent keeps its own sizes, though the totals are right" {
 }
 
 // Names nine things in ten. If lots are drawn, each gets the groups of another in the same parent.
-fn naming(edit dice: random.Rng, design: Design, are_lots_drawn: Bool) -> Map<(Size, Size), Named> {
-  var named = Map<(Size, Size), Named>()
+fn naming(edit dice: random.Rng, design: Design, are_lots_drawn: Bool) -> Map<Thing, Named> {
+  var named = Map<Thing, Named>()
   for tier in 0..design.nesting.tiers.size {
     var lots = Map<Size, List<List<Size>>>()
     drawn = places(design, tier)
@@ -55,7 +55,7 @@ fn naming(edit dice: random.Rng, design: Design, are_lots_drawn: Bool) -> Map<(S
     for unit, place in drawn {
       edit left = lots[place.parent]
       groups = left.remove(if are_lots_drawn { dice.below(left.size) } else { left.size - 1 })
-      if dice.below(10) > 0 { named[(tier, unit)] = Named { groups, line: 2 } }
+      if dice.below(10) > 0 { named[Thing { tier, unit }] = Named { groups, line: 2 } }
     }
   }
 

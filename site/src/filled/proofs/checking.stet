@@ -2,7 +2,7 @@
 part of checking
 
 spec fn is_named(
-  named: Map<(Size, Size), Named>,
+  named: Map<Thing, Named>,
   design: Design,
   name: Str,
   row: Size,
@@ -11,13 +11,13 @@ spec fn is_named(
   factor = design.factors.get(index) else return false
   tiers = design.nesting.tiers
   Size.of(holder(tiers, tiers.size - 1, row, factor.tier)) is some(unit)
-    and named.get((factor.tier, unit)) is some(given)
+    and named.get(Thing { tier: factor.tier, unit }) is some(given)
     and given.groups.get(index) is some(group)
     and factor.groups.get(group) == name
 }
 
 spec fn are_named(
-  named: Map<(Size, Size), Named>,
+  named: Map<Thing, Named>,
   design: Design,
   columns: [Column],
   line: Line,
@@ -31,7 +31,7 @@ spec fn are_named(
 }
 
 proof fn names_are_taken(
-  named: Map<(Size, Size), Named>,
+  named: Map<Thing, Named>,
   design: Design,
   hers: Design,
   columns: [Column],
