@@ -5,8 +5,8 @@ import storage
 import widgets/toasts
 import widgets/tooltips
 import ./rules/answers { Answers }
-import ./rules/counts { Gap }
 import ./rules/examples { Example }
+import ./rules/gaps { Gap }
 import ./rules/notebook { Deletion, Notebook }
 import ./rules/reconstruct
 import ./views/loading

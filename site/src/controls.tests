@@ -4,8 +4,8 @@ import test_tabs { BrowserTab, css, open_tab }
 import ./app
 import ./page_helpers { open_study, sizes }
 import ./rules/answers { Answers }
-import ./rules/counts
 import ./rules/design { Complication }
+import ./rules/division
 import ./rules/edits { Edit, apply }
 import ./rules/examples { Example }
 import ./rules/notebook { Notebook }
@@ -23,7 +23,7 @@ fn list_field(level: Size) -> Text { css(".levels li:nth-child({level + 1}) .spr
 
 fn size_field(answers: Answers, level: Size, key: Str) -> Text {
   field =
-    counts.combinations(answers, level).first_where(it => it.key == key) else panic("it shows")
+    division.combinations(answers, level).first_where(it => it.key == key) else panic("it shows")
   css("[aria-label^='{field.label()}: how many {answers.noun(level).many}']")
 }
 
@@ -83,9 +83,9 @@ fn expect_shown(tab: BrowserTab, answers: Answers) {
       expect tab.is_checked(varies_box(answers, level)) and tab.value(list_field(level)) == list
     }
 
-    if not counts.is_unequal(answers, level) { continue }
+    if not division.is_unequal(answers, level) { continue }
     expect tab.is_checked(unequal_box(answers, level))
-    for field in counts.combinations(answers, level) {
+    for field in division.combinations(answers, level) {
       expect tab.value(size_field(answers, level, field.key))
         == (things.shares.get(field.key) else "")
     }

@@ -1,7 +1,7 @@
 // The five tests that the page works out, with their figures, plots and sentences.
 import test_tabs { BrowserTab, css }
 import ./app
-import ./filled/tables { Table, filled }
+import ./filled/tables { filled }
 import ./page_helpers {
   choose_table, expect_no_p_value, open_study, open_with_table, paste_table, sentence,
   sentence_rounded_up, sizes, tested_values,

@@ -2,7 +2,7 @@
 import test_tabs { BrowserTab, css }
 import ./app
 import ./filled/tables { filled, mice_over_weeks }
-import ./page_helpers { expect_no_p_value, open_study, paste_table, sentence, sentence_rounded_up }
+import ./page_helpers { expect_no_p_value, open_study, paste_table, sentence_rounded_up }
 import ./rules/answers { Answers }
 import ./rules/design { Scale }
 import ./rules/examples { Example, level }

@@ -2,8 +2,8 @@ import random
 import ../outputs/data_sheet
 import ../outputs/formula
 import ../rules/answers { Answers }
-import ../rules/fieldwork { fieldwork, seeds }
 import ../rules/examples { Example }
+import ../rules/fieldwork { fieldwork, seeds }
 import ../rules/reconstruct { reconstruct }
 import ../rules/studies { simple }
 import ./shortfall { Group }

@@ -1,5 +1,5 @@
 import ../rules/answers { Answers, Repeats }
-import ../rules/counts
+import ../rules/division
 import ../rules/fieldwork { Row, fieldwork, seeds }
 import ../rules/reconstruct { reconstruct }
 import ../rules/studies { Study, simple }
@@ -81,7 +81,7 @@ test "in any study, the table asks for each value in the form that the script re
   for column in columns(reconstruct(answers)) {
     number = answers.treatments.find_where(it => it.name == column.name and it.origin == :number)
     if number is some(index) {
-      level = counts.home_level(answers, index) else panic("it was placed")
+      level = division.home_level(answers, index) else panic("it was placed")
       expect column.instruction
         == "a number, the same in every row of one {answers.noun(level).one}"
     } else {

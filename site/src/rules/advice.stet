@@ -1,8 +1,8 @@
 // Chooses an analysis for a design, or says why it needs a statistician.
 import ./design { Complication, Design, Scale, combination_count, has_at_least, has_at_most }
 import ./grounds { applies, is_replicated }
-import ./nesting { are_siblings_in, units_above, units_in }
 import ./methods { Assumption, Comparison, Method, method_for }
+import ./nesting { are_siblings_in, units_above, units_in }
 
 // With fewer outermost units, a mixed model for anything but an amount gives p values that are far
 // too small. This is a rule of thumb.

@@ -4,6 +4,7 @@ import json { Json }
 import unicode
 import ./counts
 import ./design { Complication, Scale }
+import ./division
 import ./nouns { Noun, singular }
 import ./older { AnswersV1 }
 import ./ordering { Sorter }
@@ -199,7 +200,7 @@ fn Answers.forget_counts_within_parent(edit self, position: Size) {
 
 pub fn Answers.remove_treatment(edit self, index: Size) {
   // One box speaks for all the treatments that divide a level, so it stays ticked for the others.
-  if @treatments[index].is_unequal and counts.divided_level(self, index) is some(level) {
+  if @treatments[index].is_unequal and division.divided_level(self, index) is some(level) {
     counts.set_unequal(edit self, level, true)
   }
 

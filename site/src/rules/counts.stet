@@ -1,29 +1,13 @@
 // Reads the numbers in the answers. Where they don't settle a count exactly, it asks for more.
 import ./answers { Answers, Treatment, name_or }
+import ./division { combinations, is_unequal }
+import ./gaps { Gap, Question, nesting_gap, repeat_gap, treatment_gap }
 import ./nouns { Noun, listed }
+import ./numerals { parse_count, parse_total }
 import ./said
 
 // The page lays out every measurement, and has to do that between two keystrokes.
 pub const max_measurements = 50_000
-
-pub type Question = outcome | nesting | repeats | treatments | complications
-
-// Something that has to be answered or corrected before the design is known. `reordered` is a level
-// whose lists only have to be checked.
-pub data Gap {
-  question: Question,
-  request: Text,
-  is_too_large: Bool = false,
-  reordered: Size? = none,
-}
-
-pub fn parse_count(text: Str) -> Size? { Size.of(try text.trim().parse_digits(10)) }
-
-// A total may be written as 1,200, but "5,4" isn't one.
-fn parse_total(text: Str) -> Size? {
-  count = try parse_count(text.replace(",", ""))
-  if text.has(',') and text.trim() != count.with_commas() { none } else { count }
-}
 
 fn parse_words(text: Str) -> List<Size>? {
   claim if result is some(counts) { counts == said.numbers(text) }
@@ -209,123 +193,15 @@ pub fn must_vary(answers: Answers, level: Size) -> Bool {
   count > parents and count % parents != 0
 }
 
-fn nesting_gap(request: Str) -> Gap { Gap { question: :nesting, request } }
-
-pub fn repeat_gap(request: Str) -> Gap { Gap { question: :repeats, request } }
-
-pub fn treatment_gap(request: Str) -> Gap { Gap { question: :treatments, request } }
-
-// The level whose things a treatment divides into groups, or none if it isn't placed or was taken
-// in turn. To treat the only plant in a pot is to treat the pot, so such a treatment moves outward.
-pub fn home_level(answers: Answers, index: Size) -> Size? {
-  spec placed = answers.chosen_level(answers.treatments[index].level)
-  claim (result is none) == (placed is none or answers.is_in_turn(answers.treatments[index]))
-
-  // It only ever moves to things that there are just as many of.
-  claim if result is some(home) {
-    placed is some(named)
-      and home <= named
-      and said.in_whole_study(answers, home) == said.in_whole_study(answers, named)
-  }
-
-  treatment = answers.treatments[index]
-  if answers.is_in_turn(treatment) { return none }
-
-  var level = try answers.chosen_level(treatment.level)
-  while level > 0 and is_alone_in_parent(answers, level) { level -= 1 }
-  level
-}
-
-fn is_alone_in_parent(answers: Answers, level: Size) -> Bool {
-  answers.is_fresh(level) == answers.is_fresh(level - 1)
-    and parse_total(answers.levels[level].total) is some(count)
-    and parse_total(answers.levels[level - 1].total) == count
-}
-
-// A number has a home level too, but divides it into no groups.
-pub fn divided_level(answers: Answers, index: Size) -> Size? {
-  if answers.treatments[index].origin == :number { none } else { home_level(answers, index) }
-}
-
-// One group from each treatment that divides a level. `groups` maps each treatment to its group,
-// and `key` is what the combination's share is filed under.
-pub data Combination { key: Text = "", names: List<Text> = [], groups: Map<Size, Size> = Map() }
-
-pub fn Combination.label(self) -> Text { @names.join(" + ") }
-
-pub fn combinations(answers: Answers, level: Size) -> List<Combination> {
-  claim every kind in result {
-    every index, group in kind.groups {
-      index < answers.treatments.size and group < answers.treatments[index].groups.size
-    }
-  }
-
-  var found: List<Combination> = [Combination {}]
-  for index, treatment in answers.treatments {
-    if divided_level(answers, index) != level { continue }
-    names = treatment.group_names()
-    found = found.flat_map(
-      start => List.filled_by(names.size, group => start.with_group(index, group, names[group]))
-    )
-  }
-
-  found
-}
-
-// Which group of this treatment each of a level's combinations has.
-pub fn groups_by_combination(answers: Answers, level: Size, treatment: Size) -> List<Size> {
-  claim every group in result { group < answers.treatments[treatment].groups.size }
-
-  combinations(answers, level).map(kind => kind.groups[treatment])
-}
-
-fn Combination.with_group(self, treatment: Size, group: Size, name: Str) -> Combination {
-  var longer = Combination { ..self, key: "{@key}{treatment}:{group};" }
-  longer.names.push(name)
-  longer.groups[treatment] = group
-  longer
-}
-
-// Whether a combination with this key has a group of this treatment.
-pub fn is_key_for(key: Str, treatment: Size) -> Bool { ";{key}".contains(";{treatment}:") }
-
-// Whether the groups of this level's things were said to be unequal.
-pub fn is_unequal(answers: Answers, level: Size) -> Bool {
-  claim result == any index, treatment in answers.treatments {
-    treatment.is_unequal and divided_level(answers, index) == level
-  }
-
-  for index, treatment in answers.treatments {
-    if treatment.is_unequal and divided_level(answers, index) == level { return true }
-  }
-
-  false
-}
-
-// The treatments that a level's one box speaks for.
-pub fn dividing(answers: Answers, level: Size) -> List<Size> {
-  claim every index: Size {
-    result.has(index)
-      == (index < answers.treatments.size and divided_level(answers, index) == level)
-  }
-
-  var found = List<Size>()
-  for index in 0..answers.treatments.size {
-    if divided_level(answers, index) == level { found.push(index) }
-  }
-
-  found
-}
-
 pub fn set_unequal(edit answers: Answers, level: Size, applies: Bool) {
-  treatments = dividing(answers, level)
+  treatments = division.dividing(answers, level)
   mark(edit answers, treatments, applies)
   if not applies { drop_shares(edit answers, treatments) }
 }
 
 // To give a group's size is to say that the groups are unequal, even if the page ticked the box.
 pub fn set_share(edit answers: Answers, level: Size, key: Str, typed: Str) {
-  (treatments, fields) = (dividing(answers, level), combinations(answers, level))
+  (treatments, fields) = (division.dividing(answers, level), combinations(answers, level))
   var kept = copy answers.levels[level].shares
   kept.retain((other, _) => fields.any(field => field.key == other))
   kept[key] = typed
@@ -357,7 +233,7 @@ fn drop_shares(edit answers: Answers, treatments: [Size]) {
   }
 
   for edit level in answers.levels {
-    level.shares.retain((key, _) => not treatments.any(index => is_key_for(key, index)))
+    level.shares.retain((key, _) => not treatments.any(index => division.is_key_for(key, index)))
   }
 }
 
@@ -438,16 +314,6 @@ fn typed_shares(answers: Answers, level: Size, held: [Size]) -> List<List<Size>>
 
   rows
 }
-
-// A number is read as it was written.
-pub proof fn numbers_read_back(count: Size) {
-  claim parse_count("{count}") == count
-  claim parse_total("{count}") == count
-}
-
-test "a total may have commas" (count: Size) { expect parse_total(count.with_commas()) == count }
-
-expect parse_total(" 1,200 ") == 1200 and parse_total("5,4") is none and parse_total("-3") is none
 
 expect per_parent("5", 2) == [5, 5]
   and per_parent("5, 4", 2) == [5, 4]

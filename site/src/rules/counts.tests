@@ -1,4 +1,5 @@
 import ./answers { Level, Treatment }
+import ./division { home_level }
 import ./studies { type_shares }
 
 fn pups(total: Str, list: Text?, treated: Size = 0) -> Answers {

@@ -250,5 +250,7 @@ pub fn groups_in_combination(factors: [Factor], combination: Size) -> List<Size>
 }
 
 spec fn is_in_groups(factors: [Factor], unit: Int) -> Bool {
-  every factor in factors { factor.assignment.get(unit) is some(group) and group < factor.groups.size }
+  every factor in factors {
+    factor.assignment.get(unit) is some(group) and group < factor.groups.size
+  }
 }

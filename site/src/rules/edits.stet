@@ -3,6 +3,7 @@
 // runs.
 import ./answers { Answers, Origin, RepeatKind, Scope, Treatment, after_removal }
 import ./counts
+import ./division
 import ./ordering { Sorter }
 
 pub type Edit =
@@ -59,7 +60,7 @@ pub fn apply(edit answers: Answers, change: Edit) {
     if treatment.is_unequal and treatment_after(change, index) is some(now) {
       answers.treatments[now].is_unequal
         or (change is :tick_unequal(level, false)
-          and counts.divided_level(old answers, index) == level)
+          and division.divided_level(old answers, index) == level)
     }
   }
 
@@ -118,7 +119,9 @@ pub fn apply(edit answers: Answers, change: Edit) {
   // To tick a level's box, or type a size under it, marks each treatment that divides that level.
   claim if change is :tick_unequal(level, true) | :type_size(level, _, _) {
     every index in 0..(old answers).treatments.size {
-      if counts.divided_level(old answers, index) == level { answers.treatments[index].is_unequal }
+      if division.divided_level(old answers, index) == level {
+        answers.treatments[index].is_unequal
+      }
     }
   }
 

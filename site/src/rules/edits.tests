@@ -1,8 +1,10 @@
 // Makes any run of the page's edits, and keeps its own notes of what was said.
 import ./answers { max_levels }
-import ./counts { Gap }
+import ./counts
 import ./design { Design }
+import ./division
 import ./fieldwork { seeds }
+import ./gaps { Gap }
 import ./reconstruct { reconstruct }
 import ./steps { Step, edits_for, long_run }
 import ./studies { Study, simple }
@@ -39,11 +41,11 @@ fn Session.note_group(edit self, index: Size) {
 
 fn Session.dividing(self, level: Size) -> List<Size> {
   List.filled_by(@treatments.size, index => Size(index)).filter(index => {
-    @answers.treatments[index].origin != :number and counts.home_level(@answers, index) == level
+    @answers.treatments[index].origin != :number and division.home_level(@answers, index) == level
   })
 }
 
-fn Session.ids(self, field: counts.Combination) -> List<Int> {
+fn Session.ids(self, field: division.Combination) -> List<Int> {
   field.groups.map((index, group) => @treatments[index].groups[group])
 }
 
@@ -61,7 +63,7 @@ fn Session.note_new_parent(edit self, level: Size) {
 
 fn Session.note_size(edit self, level: Size, key: Str, typed: Str) {
   field =
-    counts.combinations(@answers, level).first_where(it => it.key == key) else panic("it shows")
+    division.combinations(@answers, level).first_where(it => it.key == key) else panic("it shows")
   (treatments, groups) = (@dividing(level).map(index => @treatments[index].id), @ids(field))
   @forget_sizes((at, said) => {
     is_beside = at == level and said.treatments == treatments and said.groups != groups
@@ -104,14 +106,14 @@ fn Session.note(edit self, change: Edit) {
   }
 }
 
-fn Session.said(self, level: Size, field: counts.Combination) -> Text? {
+fn Session.said(self, level: Size, field: division.Combination) -> Text? {
   @levels[level].sizes.first_where(it => it.groups == @ids(field))?.typed
 }
 
 // Each box and field has what was last said of those things and groups. If one that's needed is
 // empty, any result would be a guess.
 fn Session.expect_fields(self, level: Size) {
-  (list, fields) = (@levels[level].list, counts.combinations(@answers, level))
+  (list, fields) = (@levels[level].list, division.combinations(@answers, level))
   expect @answers.levels[level].spread == list
   if list == "" { expect reconstruct(@answers) fails Gap { .. } }
   for field in fields {
@@ -120,7 +122,7 @@ fn Session.expect_fields(self, level: Size) {
 
   if not @dividing(level).any(index => @treatments[index].is_unequal) { return }
 
-  expect counts.is_unequal(@answers, level)
+  expect division.is_unequal(@answers, level)
   if fields.any(field => @said(level, field) is none) {
     expect counts.shares(@answers, level) fails Gap { .. }
     expect reconstruct(@answers) fails Gap { .. }
@@ -137,7 +139,7 @@ fn Session.expect_result(self, design: Design, level: Size) {
     for parent, held in numbers(list) { expect parents.count(it => it == parent) == held }
   }
 
-  fields = counts.combinations(@answers, level)
+  fields = division.combinations(@answers, level)
     .filter_map(field => @said(level, field).map(typed => (field.groups, numbers(typed))))
 
   // A field with just one number gives it to each parent.

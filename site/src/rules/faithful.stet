@@ -2,6 +2,7 @@
 import ./answers { Answers }
 import ./counts
 import ./design { Factor, assigns_all }
+import ./division
 import ./nesting { Tier }
 import ./said
 
@@ -82,7 +83,7 @@ pub spec fn has_sizes(
 // Whether it's the factor for a treatment that each thing got just once.
 pub spec fn is_given_once(answers: Answers, index: Size, factor: Factor) -> Bool {
   is_named_for(answers, index, factor)
-    and counts.home_level(answers, index) is some(level)
+    and division.home_level(answers, index) is some(level)
     and level < answers.levels.size
     and factor.tier == tier_of(answers, level)
     and factor.given_to == factor.tier

@@ -6,6 +6,7 @@ import ./answers {
 }
 import ./counts
 import ./design { Scale }
+import ./division
 import ./examples
 
 pub const seeds = 1000
@@ -190,7 +191,7 @@ fn type_total(edit answers: Answers, level: Size, sizes: [List<Int>], times: Int
 // Each size goes in the field that has its groups' names.
 fn type_sizes(edit answers: Answers, level: Size, sizes: [List<Int>]) {
   if sizes.all(row => are_equal(row)) { return }
-  fields = counts.combinations(answers, level)
+  fields = division.combinations(answers, level)
   for kind, groups in kinds_at(answers, level) {
     label = groups.values().join(" + ")
     field = fields.first_where(it => it.label() == label) else panic("the page asks for it")

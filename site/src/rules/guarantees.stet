@@ -2,10 +2,10 @@
 // the advice is worked out.
 import ./advice { Plan, advise, are_sets }
 import ./answers { Answers }
-import ./counts
 import ./design {
   Design, Factor, assigns_all, dividers, numbered, received, recipients, replicates, ways,
 }
+import ./division
 import ./faithful { is_given_once }
 import ./grounds { applies }
 import ./nesting { Nesting, are_siblings_in, has_no_empty_unit, holder, units_above, units_in }
@@ -23,7 +23,7 @@ pub proof fn sample_sizes_are_as_said(answers: Answers, factor: Factor, index: S
   require answers.chosen_level(answers.treatments[index].level) == placed
   claim if reconstruct(answers) returns design {
     if design.factors.has(factor) {
-      counts.home_level(answers, index) is some(level) and every group in 0..factor.groups.size {
+      division.home_level(answers, index) is some(level) and every group in 0..factor.groups.size {
         recipients(design.nesting, factor, group)
           == said.batches(answers, level) * said.in_group(answers, level, index, group)
       }

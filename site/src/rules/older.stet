@@ -1,8 +1,8 @@
 // Reads the studies and links in which "the groups were unequal" was said of a level.
 import json { Json }
 import ./answers { Answers, Level, Repeats, Treatment, max_factors, max_levels }
-import ./counts
 import ./design { Complication, Scale }
+import ./division
 
 // `shares` is none if the groups were equal.
 pub data LevelV1 is Json {
@@ -53,11 +53,11 @@ fn was_unequal(study: AnswersV1, answers: Answers, index: Size) -> Bool {
   for level, saved in study.levels {
     typed = saved.shares else continue
     is_here = match answers.chosen_level(answers.treatments[index].level) {
-      some(placed) => (counts.home_level(answers, index) else placed) <= level <= placed
+      some(placed) => (division.home_level(answers, index) else placed) <= level <= placed
       none => typed.is_empty()
     }
 
-    if is_here or typed.any((key, _) => counts.is_key_for(key, index)) { return true }
+    if is_here or typed.any((key, _) => division.is_key_for(key, index)) { return true }
   }
 
   false

@@ -2,7 +2,8 @@
 // order. Each level remembers the order that its lists were read in, so that a change is noticed.
 import json { Json }
 import ./answers { Answers }
-import ./counts { Gap }
+import ./division
+import ./gaps { Gap }
 
 // A treatment that sorts a list's parents. It divides a level that has this many outside it, and
 // this many between it and the listed things. `treatment` is none once it has been removed.
@@ -12,7 +13,7 @@ pub data Sorter is Json { treatment: Size?, levels_outside: Size, levels_between
 pub fn order(answers: Answers, level: Size) -> List<Sorter> {
   var sorters = List<Sorter>()
   for outer in 0..level {
-    for treatment in counts.dividing(answers, outer) {
+    for treatment in division.dividing(answers, outer) {
       sorters.push(Sorter { treatment, levels_outside: outer, levels_between: level - outer - 1 })
     }
   }
@@ -25,7 +26,7 @@ pub fn in_words(answers: Answers, level: Size) -> Text? {
   var names = List<Text>()
   for outer in 0..level {
     if outer > 0 { names.push(answers.noun(outer - 1).one) }
-    names.append(counts.dividing(answers, outer).map(index => answers.treatment_name(index)))
+    names.append(division.dividing(answers, outer).map(index => answers.treatment_name(index)))
   }
 
   if names.is_empty() { none } else { "by {names.join(", then by ")}" }
@@ -55,7 +56,7 @@ pub fn check_order(answers: Answers, level: Size) {
   (things, now) = (answers.levels[level], order(answers, level))
   if begins(now, things.order) or begins(things.order, now) { return }
 
-  fields = counts.combinations(answers, level)
+  fields = division.combinations(answers, level)
   uses_list = has_different_numbers(things.spread else "")
     or fields.any(field => has_different_numbers(things.shares.get(field.key) else ""))
   if uses_list and in_words(answers, level) is some(sorting) {

@@ -1,13 +1,15 @@
 // Builds the design that the answers describe, or fails with the first Gap in them.
 import unicode
 import ./answers { Answers, Repeats, name_or }
-import ./counts { Gap, repeat_gap, treatment_gap }
+import ./counts
 import ./dealing { Dealt, deal }
 import ./design { Design, Factor, FactorKind, Outcome, assigns_all }
+import ./division
 import ./faithful {
   each_time, has_every_factor, has_levels, has_repeats, has_sizes, holds, is_as_said, is_named_for,
   is_tier_for, tier_of,
 }
+import ./gaps { Gap, repeat_gap, treatment_gap }
 import ./nesting { Nesting, Tier, TierKind, fills, has_no_empty_unit }
 import ./nouns { Noun }
 import ./ordering
@@ -86,7 +88,7 @@ fn check_nesting(answers: Answers) {
 fn read_homes(answers: Answers) -> List<Size?> {
   claim if succeeds {
     result.size == answers.treatments.size and every index, home in result {
-      home == counts.home_level(answers, index) and match home {
+      home == division.home_level(answers, index) and match home {
         some(level) => level < answers.levels.size
         none => answers.is_in_turn(answers.treatments[index])
       }
@@ -101,7 +103,7 @@ fn read_homes(answers: Answers) -> List<Size?> {
       fail treatment_gap("Give each group of {answers.treatment_name(index)} a different name.")
     }
 
-    homes.push(counts.home_level(answers, index))
+    homes.push(division.home_level(answers, index))
   }
 
   homes
@@ -147,7 +149,7 @@ fn draft_levels(answers: Answers) -> Draft {
 }
 
 fn Draft.add_level(edit self, answers: Answers, level: Size, homes: [Size?]) {
-  proved require every index, home in homes { home == counts.home_level(answers, index) }
+  proved require every index, home in homes { home == division.home_level(answers, index) }
   claim if succeeds {
     @tiers.size == (old @tiers).size + 1
       and (old @tiers).is_prefix_of(@tiers)
@@ -195,7 +197,7 @@ fn assigned(answers: Answers, index: Size, level: Size, units: [Dealt]) -> Facto
 
   var factor = factor_for(answers, index, level, level)
   if factor.has_groups() {
-    groups = counts.groups_by_combination(answers, level, index)
+    groups = division.groups_by_combination(answers, level, index)
     factor.assignment = units.map(unit => groups[unit.combination])
     prove every group in 0..factor.groups.size {
       factor.assignment.count(it => it == group) == dealing.in_group(units, groups, group)

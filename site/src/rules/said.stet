@@ -1,8 +1,8 @@
 // The numbers that the answers give, for claims to hold the code to. These never ask or refuse, so
 // they mean something only where the code accepts the answers.
 import ./answers { Answers }
-import ./counts
 import ./dealing { share_for }
+import ./division
 
 spec fn number(typed: [u8]) -> Int { typed.trim().parse_digits(10) else 0 }
 
@@ -81,7 +81,7 @@ pub spec fn held(answers: Answers, level: Size) -> [Int] {
 pub spec fn shares(answers: Answers, level: Size) -> [[Int]] {
   opaque
   things = answers.levels.get(level) else return []
-  (kinds, is_unequal) = (counts.combinations(answers, level), counts.is_unequal(answers, level))
+  (kinds, is_unequal) = (division.combinations(answers, level), division.is_unequal(answers, level))
   range_list(0, parents(answers, level)).map(parent => kinds.map(kind => if is_unequal {
     for_parent(things.shares.get(kind.key) else "", parents(answers, level), parent)
   } else {
@@ -92,6 +92,6 @@ pub spec fn shares(answers: Answers, level: Size) -> [[Int]] {
 // How many things of this level had this group of a treatment at one time, in all of the parents.
 pub spec fn in_group(answers: Answers, level: Size, treatment: Size, group: Int) -> Int {
   opaque
-  groups = counts.groups_by_combination(answers, level, treatment)
+  groups = division.groups_by_combination(answers, level, treatment)
   shares(answers, level).sum(row => share_for(row, groups, group))
 }

@@ -2,6 +2,7 @@
 // Its owner can, so she's told when the outermost thing may be left out.
 import ./answers { Answers }
 import ./counts
+import ./division
 
 // Whether the outermost level is one thing that does nothing but hold the others. It's false while
 // an open question could still give that thing a part.
@@ -13,7 +14,7 @@ pub fn may_be_only_the_setting(answers: Answers) -> Bool {
     counted_at = if answers.is_in_turn(treatment) {
       answers.chosen_level(treatment.level)
     } else {
-      counts.home_level(answers, index)
+      division.home_level(answers, index)
     }
 
     if not is_inside(counted_at) { return false }

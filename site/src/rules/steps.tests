@@ -5,6 +5,7 @@ import ./answers {
   Answers, Origin, RepeatKind, Repeats, Scope, max_factors, max_groups, max_levels,
 }
 import ./counts
+import ./division
 import ./edits { Edit, apply }
 import ./reconstruct { progress }
 import ./studies { simple }
@@ -54,9 +55,9 @@ pub fn long_run(seed: Int) -> (Answers, List<Step>) {
 pub fn edits_for(answers: Answers, step: Step) -> List<Edit> {
   (depth, treatments) = (answers.levels.size, answers.treatments.size)
   level = Size(step.level % depth)
-  has_box = counts.combinations(answers, level).size > 1
+  has_box = division.combinations(answers, level).size > 1
   match step.action {
-    :click_unequal if has_box => [:tick_unequal(level, not counts.is_unequal(answers, level))]
+    :click_unequal if has_box => [:tick_unequal(level, not division.is_unequal(answers, level))]
     :type_sizes if has_box => uneven_sizes(answers, level, step.choice)
     :type_one_size if has_box => [uneven_sizes(answers, level, step.choice)[step.treatment % 2]]
     :click_varies if level > 0 => [:tick_varies(level, answers.levels[level].spread is none)]
@@ -123,7 +124,7 @@ fn uneven_list(answers: Answers, level: Size, seed: Int) -> Text {
 }
 
 fn uneven_sizes(answers: Answers, level: Size, seed: Int) -> List<Edit> {
-  fields = counts.combinations(answers, level)
+  fields = division.combinations(answers, level)
   held = counts.spread(answers, level) catch _ { [5] }
   rows = List.filled_by(held.size, parent => scattered(held[parent], fields.size, seed + parent))
   List.filled_by(fields.size, at => {

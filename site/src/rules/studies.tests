@@ -2,6 +2,7 @@
 import ./answers { Answers, Level, Origin, RepeatKind, Repeats, Treatment }
 import ./counts
 import ./design { Design, Scale }
+import ./division
 import ./examples { Example, level }
 import ./reconstruct { reconstruct }
 
@@ -43,7 +44,7 @@ pub fn Study.answers(self) -> Answers {
     answers.repeats.kind = :once
   }
 
-  splits = List.filled_by(@depth, at => counts.combinations(answers, at).size)
+  splits = List.filled_by(@depth, at => division.combinations(answers, at).size)
   var total = if @is_large { 10 } else { 1 }
   for at, split in splits {
     total *= split * @copies[at]

@@ -1,6 +1,6 @@
 // The pieces that the questions are made of.
 import icons { Icon }
-import ../rules/counts { Gap, Question }
+import ../rules/gaps { Gap, Question }
 
 // A numbered question, which ends with what it still needs if `gap` is about it.
 pub view Step(question: Question, title: Str, gap: Gap?, children: view()) {

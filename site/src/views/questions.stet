@@ -1,8 +1,9 @@
 // The questionnaire. Its two long questions have files of their own.
 import ../rules/answers { Answers, RepeatKind, Scope }
-import ../rules/counts { Gap }
+import ../rules/counts
 import ../rules/design { Complication, Scale }
 import ../rules/edits { apply }
+import ../rules/gaps { Gap }
 import ../words/complications
 import ./fields { Choice, Step }
 import ./nesting_question { NestingQuestion }

@@ -6,8 +6,8 @@ import ../filled/conclusion { Conclusion, conclude }
 import ../outputs/r_script { r_script }
 import ../rules/advice { Advice, advise }
 import ../rules/answers { Answers }
-import ../rules/counts { Gap }
 import ../rules/design { Design }
+import ../rules/gaps { Gap }
 import ../rules/reconstruct { sketch }
 import ../simulation/false_alarms
 import ../words/complications

@@ -1,6 +1,7 @@
 // Asks what's being compared, where each treatment was applied, and how large its groups were.
 import ../rules/answers { Answers, Origin, max_factors, max_groups }
 import ../rules/counts
+import ../rules/division
 import ../rules/edits { apply }
 import ./fields { AddButton, Choice, RemoveButton }
 
@@ -16,7 +17,7 @@ pub view TreatmentsQuestion(edit answers: Answers) {
   for index in 0..@answers.treatments.size {
     <TreatmentCard answers={edit @answers} index={index}/>
   }
-  for level in 0..@answers.levels.size if counts.combinations(@answers, level).size > 1 {
+  for level in 0..@answers.levels.size if division.combinations(@answers, level).size > 1 {
     <GroupSizes answers={edit @answers} level={level}/>
   }
   if @answers.treatments.size < max_factors {
@@ -143,7 +144,7 @@ view GroupSizes(edit answers: Answers, level: Size) {
   when = counts.for_one_time(@answers, level)
   shares = @answers.levels[level].shares
   must_differ = counts.must_be_unequal(@answers, level)
-  is_ticked = must_differ or counts.is_unequal(@answers, level)
+  is_ticked = must_differ or division.is_unequal(@answers, level)
 
   <label>
     <input
@@ -164,7 +165,7 @@ view GroupSizes(edit answers: Answers, level: Size) {
           "How many {things} per {parent} were in each group{when}? If that varied, list a number for each {parent}."
         }
       </legend>
-      for combination in counts.combinations(@answers, level) key combination.key {
+      for combination in division.combinations(@answers, level) key combination.key {
         <label>
           {combination.label()}
           <input

@@ -1,6 +1,7 @@
 // Describes a study that can't be laid out, straight from its answers.
 import ../rules/answers { Answers, name_or }
 import ../rules/counts
+import ../rules/division
 import ../rules/nouns { capitalized, listed, paragraph }
 import ./complications
 import ./referral { scale_name }
@@ -41,8 +42,8 @@ fn list_sentence(answers: Answers, level: Size) -> Text? {
 }
 
 fn sizes_sentence(answers: Answers, level: Size) -> Text? {
-  if not counts.is_unequal(answers, level) { return none }
-  sizes = counts.combinations(answers, level).map(field => {
+  if not division.is_unequal(answers, level) { return none }
+  sizes = division.combinations(answers, level).map(field => {
     typed = answers.levels[level].shares.get(field.key) else ""
     "{field.label()} ({name_or(typed, "not given")})"
   })

@@ -1,6 +1,7 @@
 import ../rules/answers { Repeats, Treatment }
-import ../rules/counts { Gap }
+import ../rules/division
 import ../rules/fieldwork { fieldwork, seeds }
+import ../rules/gaps { Gap }
 import ../rules/reconstruct { reconstruct }
 import ../rules/studies { simple }
 
@@ -44,7 +45,7 @@ test "the description has every list and size that was typed" {
     }
 
     expect text.contains("unequal numbers of {things.many}") == not things.shares.is_empty()
-    for field in counts.combinations(answers, level) {
+    for field in division.combinations(answers, level) {
       if things.shares.get(field.key) is some(size) {
         expect text.contains("{field.label()} ({size})")
       }

@@ -35,9 +35,7 @@ pub fn description(
   var paragraphs = referral.description(design, advice)
   paragraphs.push(paragraph(counts))
   if conclusion is :too_little(_) {
-    paragraphs.push(
-      "I’d like advice on the analysis. {paragraph(notes(design, conclusion))}"
-    )
+    paragraphs.push("I’d like advice on the analysis. {paragraph(notes(design, conclusion))}")
   }
 
   paragraphs

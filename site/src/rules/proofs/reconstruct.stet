@@ -15,7 +15,7 @@ spec fn are_in_groups(answers: Answers, level: Size, units: [Dealt]) -> Bool {
 spec fn is_drafted(answers: Answers, factor: Factor) -> Bool {
   index = factor.treatment else return false
   is_named_for(answers, index, factor)
-    and counts.home_level(answers, index) == factor.tier
+    and division.home_level(answers, index) == factor.tier
     and factor.tier < answers.levels.size
     and factor.given_to == factor.tier
     and has_sizes(answers, index, factor.tier, factor, 1)
