@@ -1,10 +1,9 @@
 // The questionnaire as it has been filled in so far. Everything is kept as it was typed, and a
-// question that hasn't been answered is none, so that the page never has to guess.
+// question that hasn't been answered is none, so that the page never has to guess. edits.stet has
+// the changes in which one answer affects another.
 import json { Json }
 import unicode
-import ./counts
 import ./design { Complication, Scale }
-import ./division
 import ./nouns { Noun, singular }
 import ./older { AnswersV1 }
 import ./ordering { Sorter }
@@ -115,108 +114,8 @@ pub fn Answers.fresh_levels(self) -> List<Size> {
   List.filled_by(@levels.size, level => Size(level)).filter(level => @is_fresh(level))
 }
 
-// Other things are now the new ones, so what their totals are for is asked again.
-pub fn Answers.follow(edit self, level: Size) {
-  @repeats.level = level
-  @repeats.scope = none
-}
-
 pub fn Answers.is_in_turn(self, treatment: Treatment) -> Bool {
   @repeats.kind == :in_turn and treatment.origin == :assigned and not treatment.is_kept
-}
-
-// A new level may be the one that was really treated, or followed, so those are asked again.
-pub fn Answers.insert_level(edit self, position: Size) {
-  // Every number that varied still does.
-  claim every at, level in old @levels {
-    (@levels[if at < position { at } else { at + 1 }].spread is none) == (level.spread is none)
-  }
-
-  claim @treatments.map(it => it.is_unequal) == (old @treatments).map(it => it.is_unequal)
-
-  @levels.insert(position, Level {})
-  @forget_counts_within_parent(position + 1)
-  if position == 0 { @has_nothing_outside = false }
-  @repeats.level = none
-  for edit treatment in @treatments { treatment.level = none }
-}
-
-pub fn Answers.remove_level(edit self, position: Size) {
-  // Things that are still inside something vary just if they did, so the removed list is gone.
-  claim every at in 1..@levels.size {
-    before = (old @levels)[if at < position { at } else { at + 1 }]
-    (@levels[at].spread is none) == (before.spread is none)
-  }
-
-  claim @treatments.map(it => it.is_unequal) == (old @treatments).map(it => it.is_unequal)
-
-  // Only the things that get a new parent are changed.
-  claim @levels.size == (old @levels).size - 1
-  claim every at, before in old @levels {
-    if at < position {
-      identical(@levels[at], before)
-    } else if at == position + 1 {
-      list = @levels[position].spread
-      @levels[position].shares.is_empty() and (list is none or (position > 0 and list == ""))
-    } else if at > position {
-      identical(@levels[at - 1], before)
-    }
-  }
-
-  // The same things are followed, or else that's asked again.
-  claim @repeats.level == after_removal(old @repeats.level, position)
-  claim if (old self).is_fresh(@levels.size) and @levels.size == 1 and @repeats.level is none {
-    @repeats.kind is none
-  }
-
-  had_new_things = @is_fresh(@levels.size - 1)
-    or (@repeats.kind is some(:over_time | :in_turn) and @repeats.scope is not none)
-  _ = @levels.remove(position)
-  @forget_counts_within_parent(position)
-  if position == 0 { @has_nothing_outside = false }
-  @repeats.level = after_removal(@repeats.level, position)
-  for edit treatment in @treatments { treatment.level = after_removal(treatment.level, position) }
-
-  // A lone level would be taken for the one that was gone back to.
-  if had_new_things and @levels.size == 1 and @repeats.level is none {
-    @repeats.kind = none
-    @repeats.scope = none
-  }
-}
-
-pub fn after_removal(choice: Size?, removed: Size) -> Size? {
-  level = try choice
-  if level == removed { none } else if level > removed { level - 1 } else { level }
-}
-
-// These things have a new parent, so their numbers are asked for again. The outermost things have
-// nothing to vary by.
-fn Answers.forget_counts_within_parent(edit self, position: Size) {
-  if position >= @levels.size { return }
-  edit level = @levels[position]
-  level.spread = if position > 0 and level.spread is not none { "" } else { none }
-  level.shares = Map()
-}
-
-pub fn Answers.remove_treatment(edit self, index: Size) {
-  // One box speaks for all the treatments that divide a level, so it stays ticked for the others.
-  if @treatments[index].is_unequal and division.divided_level(self, index) is some(level) {
-    counts.set_unequal(edit self, level, true)
-  }
-
-  _ = @treatments.remove(index)
-  @clear_shares()
-}
-
-pub fn Answers.remove_group(edit self, index: Size, group: Size) {
-  _ = @treatments[index].groups.remove(group)
-  @clear_shares()
-}
-
-// Shares are filed by the positions of treatments and groups, so a removal would hand them to the
-// wrong ones.
-fn Answers.clear_shares(edit self) {
-  for edit level in @levels { level.shares = Map() }
 }
 
 pub fn Answers.set_complication(edit self, complication: Complication, applies: Bool) {

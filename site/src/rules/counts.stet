@@ -1,5 +1,5 @@
 // Reads the numbers in the answers. Where they don't settle a count exactly, it asks for more.
-import ./answers { Answers, Treatment, name_or }
+import ./answers { Answers, name_or }
 import ./division { combinations, is_unequal }
 import ./gaps { Gap, Question, nesting_gap, repeat_gap, treatment_gap }
 import ./nouns { Noun, listed }
@@ -191,50 +191,6 @@ pub fn must_vary(answers: Answers, level: Size) -> Bool {
   count = total(answers, level) catch _ { return false }
   parents = total(answers, level - 1) catch _ { return false }
   count > parents and count % parents != 0
-}
-
-pub fn set_unequal(edit answers: Answers, level: Size, applies: Bool) {
-  treatments = division.dividing(answers, level)
-  mark(edit answers, treatments, applies)
-  if not applies { drop_shares(edit answers, treatments) }
-}
-
-// To give a group's size is to say that the groups are unequal, even if the page ticked the box.
-pub fn set_share(edit answers: Answers, level: Size, key: Str, typed: Str) {
-  (treatments, fields) = (division.dividing(answers, level), combinations(answers, level))
-  var kept = copy answers.levels[level].shares
-  kept.retain((other, _) => fields.any(field => field.key == other))
-  kept[key] = typed
-  mark(edit answers, treatments, true)
-
-  // Sizes that they had at another level, or with other treatments, are now out of date.
-  drop_shares(edit answers, treatments)
-  answers.levels[level].shares = kept
-}
-
-fn mark(edit answers: Answers, treatments: [Size], applies: Bool) {
-  claim identical(answers.levels, (old answers).levels)
-  claim answers.treatments.size == (old answers).treatments.size
-  claim every index, before in (old answers).treatments {
-    is_unequal = if treatments.has(index) { applies } else { before.is_unequal }
-    answers.treatments[index] == Treatment { ..before, is_unequal }
-  }
-
-  for index in treatments { answers.treatments[index].is_unequal = applies }
-}
-
-// Drops these treatments' sizes, at every level where they've been counted.
-fn drop_shares(edit answers: Answers, treatments: [Size]) {
-  claim identical(answers.treatments, (old answers).treatments)
-  claim answers.levels.size == (old answers).levels.size
-  claim every level, before in (old answers).levels {
-    answers.levels[level].spread == before.spread
-      and every key, typed in answers.levels[level].shares { before.shares.get(key) == typed }
-  }
-
-  for edit level in answers.levels {
-    level.shares.retain((key, _) => not treatments.any(index => division.is_key_for(key, index)))
-  }
 }
 
 // Each parent's things are all shared out, among all of the combinations.

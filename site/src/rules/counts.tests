@@ -62,17 +62,6 @@ test "a total that's half typed doesn't make another treatment unequal" {
   expect shares(answers, 0) == [[1, 1, 1]] and shares(answers, 1) == [[4, 6], [4, 6], [4, 6]]
 }
 
-test "the box stays ticked until the last of its treatments is removed" {
-  var answers = pups("12", none, treated: 1)
-  set_unequal(edit answers, 1, true)
-  answers.treatments.push(Treatment { level: 1 })
-  answers.remove_treatment(each(0, 1))
-  expect is_unequal(answers, 1)
-  answers.remove_treatment(0)
-  answers.treatments.push(Treatment { level: 1 })
-  expect not is_unequal(answers, 1)
-}
-
 type Held = Int where 0 <= it <= max_measurements
 
 test "any list is read back, with or without commas in its numbers" (held: List<Held>) {

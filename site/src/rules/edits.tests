@@ -1,4 +1,4 @@
-// Makes any run of the page's edits, and keeps its own notes of what was said.
+// Tries single edits, and then makes any run of them, beside its own notes of what was said.
 import ./answers { max_levels }
 import ./counts
 import ./design { Design }
@@ -8,6 +8,47 @@ import ./gaps { Gap }
 import ./reconstruct { reconstruct }
 import ./steps { Step, edits_for, long_run }
 import ./studies { Study, simple }
+
+fn three_levels() -> Answers {
+  Answers {
+    levels: [Level { many: "trays" }, Level { many: "plants" }, Level { spread: "2, 3" }],
+    has_nothing_outside: true,
+    treatments: [Treatment { level: 0 }, Treatment { level: 1 }, Treatment { level: 2 }],
+  }
+}
+
+test "removing a level keeps the other treatments where they were" {
+  var answers = three_levels()
+  remove_level(edit answers, 1)
+  expect answers.treatments.map(it => it.level) == [some(0), none, some(1)]
+  expect answers.levels[1].spread == ""
+}
+
+test "a removed level takes its own list with it, and leaves the lists that still fit" {
+  var answers = three_levels()
+  answers.levels[1].spread = "1, 1"
+  insert_level(edit answers, 3)
+  remove_level(edit answers, 2)
+  expect answers.levels.map(it => it.spread) == [none, some("1, 1"), none]
+}
+
+test "a new outer level reopens the questions that it could change" {
+  var answers = three_levels()
+  insert_level(edit answers, 0)
+  expect answers.treatments.all(it => it.level is none)
+  expect not answers.has_nothing_outside
+}
+
+test "the box stays ticked until the last of its treatments is removed" {
+  var answers = simple(:amount, [3, 12], 1)
+  set_unequal(edit answers, 1, true)
+  answers.treatments.push(Treatment { level: 1 })
+  remove_treatment(edit answers, each(0, 1))
+  expect division.is_unequal(answers, 1)
+  remove_treatment(edit answers, 0)
+  answers.treatments.push(Treatment { level: 1 })
+  expect not division.is_unequal(answers, 1)
+}
 
 // A size that was typed, with a number for each parent. The notes know a group by an id that's
 // never used again, where the answers know it by its position.

@@ -4,9 +4,9 @@ import random
 import ./answers {
   Answers, Origin, RepeatKind, Repeats, Scope, Treatment, max_factors, max_groups, max_levels,
 }
-import ./counts
 import ./design { Scale }
 import ./division
+import ./edits
 import ./examples
 
 pub const seeds = 1000
@@ -195,7 +195,7 @@ fn type_sizes(edit answers: Answers, level: Size, sizes: [List<Int>]) {
   for kind, groups in kinds_at(answers, level) {
     label = groups.values().join(" + ")
     field = fields.first_where(it => it.label() == label) else panic("the page asks for it")
-    counts.set_share(edit answers, level, field.key, as_list(sizes.map(row => row[kind])))
+    edits.set_share(edit answers, level, field.key, as_list(sizes.map(row => row[kind])))
   }
 }
 

@@ -1,8 +1,8 @@
 // Complete sets of answers for other tests to share, since random ones would nearly all have gaps.
 import ./answers { Answers, Level, Origin, RepeatKind, Repeats, Treatment }
-import ./counts
 import ./design { Design, Scale }
 import ./division
+import ./edits
 import ./examples { Example, level }
 import ./reconstruct { reconstruct }
 
@@ -92,6 +92,6 @@ pub fn simple(scale: Scale, totals: [Int], treated: Size, groups: Size = 2) -> A
 
 // Types the sizes of the two groups of the first treatment.
 pub fn type_shares(edit answers: Answers, treated: Size, first: Str, second: Str) {
-  counts.set_share(edit answers, treated, "0:0;", first)
-  counts.set_share(edit answers, treated, "0:1;", second)
+  edits.set_share(edit answers, treated, "0:0;", first)
+  edits.set_share(edit answers, treated, "0:1;", second)
 }
