@@ -1,7 +1,7 @@
 // A list has a number for each parent, in the order of the drawing, and the treatments decide that
 // order. Each level remembers the order that its lists were read in, so that a change is noticed.
 import json { Json }
-import ./answers { Answers }
+import ./answers { Answers, Level }
 import ./division
 import ./gaps { Gap }
 
@@ -41,13 +41,18 @@ fn has_different_numbers(typed: Str) -> Bool {
   numbers.any(number => number != numbers[0])
 }
 
+// Order only matters in a field whose numbers differ. `sizes` are the groups' fields to look at.
+fn has_list(things: Level, sizes: [Text]) -> Bool {
+  has_different_numbers(things.spread else "") or sizes.any(typed => has_different_numbers(typed))
+}
+
 // The order that this level's lists are in. A list is typed before its treatments are, so a
 // treatment that only sorts it further is taken to be what its owner had in mind.
 pub fn listed_order(answers: Answers, level: Size) -> List<Sorter> {
   (things, now) = (answers.levels[level], order(answers, level))
-  has_list = has_different_numbers(things.spread else "")
-    or things.shares.any((_, typed) => has_different_numbers(typed))
-  if not has_list { return [] }
+
+  // Every size that's kept counts, since one that's out of use comes back with its treatment.
+  if not has_list(things, things.shares.values()) { return [] }
   if begins(now, things.order) { now } else { things.order }
 }
 
@@ -56,10 +61,10 @@ pub fn check_order(answers: Answers, level: Size) {
   (things, now) = (answers.levels[level], order(answers, level))
   if begins(now, things.order) or begins(things.order, now) { return }
 
+  // Only the present groups' sizes count, since no other is read, or shown for her to check.
   fields = division.combinations(answers, level)
-  uses_list = has_different_numbers(things.spread else "")
-    or fields.any(field => has_different_numbers(things.shares.get(field.key) else ""))
-  if uses_list and in_words(answers, level) is some(sorting) {
+  in_use: List<Text> = fields.map(field => things.shares.get(field.key) else "")
+  if has_list(things, in_use) and in_words(answers, level) is some(sorting) {
     fail Gap {
       question: :nesting,
       request: "The {answers.noun(level - 1).many} are now sorted {sorting}. Check that each list of {answers.noun(level).many} goes in that order.",
