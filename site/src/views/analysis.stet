@@ -49,7 +49,7 @@ pub view Referral(
 ) {
   <section class="sheet advice referral" aria-label="Your analysis">
     <p class="eyebrow">"Your analysis"</p>
-    <h2>"Take this one to a statistician"</h2>
+    <h2>{referral.headline}</h2>
     <Points
       title="Why"
       points={obstacles.map(it => referral.explain(design, it))}

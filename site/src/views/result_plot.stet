@@ -3,8 +3,8 @@ import ../filled/conclusion { Worked }
 import ../outputs/picture { mark }
 import ../outputs/plot { plot, side }
 import ../rules/design { Design }
+import ../words/names { group_name }
 import ../words/report
-import ../words/shortfalls { group_name }
 
 pub view ResultPlot(design: Design, worked: Worked) {
   <figure class="result-plot">

@@ -101,7 +101,7 @@ pub view NoDesign(answers: Answers, gap: Gap) {
     if not answers.complications.is_empty() {
       <Outline
         answers={answers}
-        title="Take this one to a statistician"
+        title={referral.headline}
         reason={answers.complications.map(it => complications.consequence(it)).join(" ")}
       />
     }

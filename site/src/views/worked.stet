@@ -7,8 +7,8 @@ import ../rules/design { Design }
 import ../rules/nouns { capitalized }
 import ../words/figures { figure, span_of }
 import ../words/guidance
+import ../words/names { group_name }
 import ../words/report { Entry }
-import ../words/shortfalls { group_name }
 import ./copying
 import ./result_plot { ResultPlot }
 

@@ -7,7 +7,12 @@ import ../outputs/data_sheet { Column }
 import ../rules/design { Design, Factor }
 import ../rules/nouns { listed, paragraph }
 
-const explained_lines = 10
+// The limit is the same for wrong lines and for groups that are too large.
+const most_explained = 10
+
+fn if_cut_short(problems: Size) -> Str {
+  if problems > most_explained { " Here are the first ten." } else { "" }
+}
 
 // `checked` is none if the file isn't text.
 pub fn headline(name: Str, checked: Checked?) -> Text {
@@ -22,14 +27,8 @@ pub fn summary(checked: Checked) -> Text {
   match checked {
     :accepted(filled) => missing(filled.values)
     :unreadable(why) => unreadable(why)
-    :refused(wrong) => {
-      shown = if wrong.size > explained_lines { " Here are the first ten." } else { "" }
-      "It has {wrong.size.with_noun("wrong line", "wrong lines")}.{shown} The header is line 1."
-    }
-    :crowded(crowds) => {
-      shown = if crowds.size > explained_lines { " Here are the first ten." } else { "" }
-      "It has {crowds.size.with_noun("group that’s", "groups that are")} larger than you described.{shown} Check the table’s groups, or give their real sizes in question 4."
-    }
+    :refused(wrong) => "It has {wrong.size.with_noun("wrong line", "wrong lines")}.{if_cut_short(wrong.size)} The header is line 1."
+    :crowded(crowds) => "It has {crowds.size.with_noun("group that’s", "groups that are")} larger than you described.{if_cut_short(crowds.size)} Check the table’s groups, or give their real sizes in question 4."
   }
 }
 
@@ -58,11 +57,11 @@ fn unreadable(why: Unreadable) -> Text {
 
 pub fn first_explanations(design: Design, checked: Checked) -> List<Text> {
   match checked {
-    :refused(wrong) => wrong[..min(wrong.size, explained_lines)].map(
+    :refused(wrong) => wrong[..min(wrong.size, most_explained)].map(
       it => "Line {it.line.number}: {explain(design, it)}"
     )
     :crowded(crowds) =>
-      crowds[..min(crowds.size, explained_lines)].map(it => explain_crowd(design, it))
+      crowds[..min(crowds.size, most_explained)].map(it => explain_crowd(design, it))
     :accepted(_) | :unreadable(_) => []
   }
 }

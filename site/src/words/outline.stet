@@ -33,7 +33,7 @@ pub fn description(answers: Answers) -> List<Text> {
   sentences.extend(treatments)
   sentences.append(levels.filter_map(level => sizes_sentence(answers, level)))
   sentences.extend(ticked)
-  [paragraph(sentences), "I’d like advice on the analysis."]
+  [paragraph(sentences), referral.request]
 }
 
 fn list_sentence(answers: Answers, level: Size) -> Text? {

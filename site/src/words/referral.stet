@@ -9,6 +9,11 @@ import ./complications
 import ./guidance
 import ./summary { held_by_each, unit_noun }
 
+pub const headline = "Take this one to a statistician"
+
+// How a description ends, before any reasons.
+pub const request = "I’d like advice on the analysis."
+
 pub fn explain(design: Design, obstacle: Obstacle) -> Text {
   nesting = design.nesting
   outermost = nesting.noun(0)
@@ -39,7 +44,24 @@ fn unreplicated(design: Design) -> Text {
 }
 
 fn too_few(subject: Str, noun: Noun) -> Text {
-  "{subject} has fewer than two {noun.many}, so its effect can’t be told from the quirks of one {noun.one}. More {noun.many} would mend that, and more measurements of the same ones wouldn’t."
+  "{fewer_than_two(subject, noun)} More {noun.many} would mend that, and more measurements of the same ones wouldn’t."
+}
+
+// The subject is a group or a combination, or a list of them if it's plural.
+pub fn fewer_than_two(
+  subject: Str,
+  noun: Noun,
+  with_data: Bool = false,
+  is_plural: Bool = false,
+) -> Text {
+  things = if with_data { "{noun.many} with data" } else { noun.many }
+  (has, effect, lone) = if is_plural {
+    ("each have", "their effects", "single {noun.many}")
+  } else {
+    ("has", "its effect", "one {noun.one}")
+  }
+
+  "{subject} {has} fewer than two {things}, so {effect} can’t be told from the quirks of {lone}."
 }
 
 // This is for the study's owner, so it's no part of the description that she sends.
@@ -143,7 +165,6 @@ fn conclusion(design: Design, advice: Advice) -> Text {
 
       "Planned analysis: {guidance.title(design, plan)}{detail}."
     }
-    :referral(obstacles) =>
-      "I’d like advice on the analysis. {paragraph(obstacles.map(it => explain(design, it)))}"
+    :referral(obstacles) => "{request} {paragraph(obstacles.map(it => explain(design, it)))}"
   }
 }

@@ -4,7 +4,8 @@ import ../rules/design { Design }
 import ../rules/nouns { capitalized, listed }
 import ../statistics/significance { Difference, Significance, Statistic, mean }
 import ./figures { figure, freedom_figure, p_figure, span_of }
-import ./shortfalls { group_name, method_name }
+import ./names { group_name, method_name }
+import ./referral
 import ./summary { unit_noun }
 
 // One figure of the result, with what it is and what goes with it.
@@ -13,7 +14,7 @@ pub data Entry { label: Text, figure: Text, detail: Text }
 pub fn headline(design: Design, conclusion: Conclusion) -> Text {
   match conclusion {
     :still_referred => "This study still needs a statistician"
-    :too_little(_) => "Take this one to a statistician"
+    :too_little(_) => referral.headline
     :left_to_script(_) | :partly_filled(_, _) => "This result is left to the R script"
     :worked(worked) if worked.significance is none => "Too little varies for a test"
     :worked(worked) => "{capitalized(worked.plan.method.title)}{tested_on(design, worked)}"

@@ -3,19 +3,13 @@ import ../filled/checking { Value }
 import ../filled/conclusion { Conclusion }
 import ../filled/coverage { measurements_in_each, units_with_data }
 import ../filled/shortfall { Group, Shortfall, is_compared }
-import ../rules/advice { Advice, Plan }
+import ../rules/advice { Advice }
 import ../rules/design { Design, Factor }
-import ../rules/methods { Method }
 import ../rules/nouns { capitalized, listed, paragraph }
 import ./checks
-import ./referral
+import ./names { group_name, is_possessive, method_name }
+import ./referral { fewer_than_two }
 import ./summary { unit_noun }
-
-// A name that's only a number needs its factor's, as in "week 2".
-pub fn group_name(factor: Factor, group: Size) -> Text {
-  name = factor.groups[group]
-  if name.to_float() is none { name } else { "{factor.name} {name}" }
-}
 
 // The study's description, and then how much of it has data.
 pub fn description(
@@ -35,7 +29,7 @@ pub fn description(
   var paragraphs = referral.description(design, advice)
   paragraphs.push(paragraph(counts))
   if conclusion is :too_little(_) {
-    paragraphs.push("I’d like advice on the analysis. {paragraph(notes(design, conclusion))}")
+    paragraphs.push("{referral.request} {paragraph(notes(design, conclusion))}")
   }
 
   paragraphs
@@ -78,14 +72,6 @@ pub fn notes(design: Design, conclusion: Conclusion) -> List<Text> {
   }
 }
 
-// Gives "Welch’s t test" or "the paired t test".
-pub fn method_name(plan: Plan) -> Text {
-  title = plan.method.title
-  if is_possessive(plan.method) { title } else { "the {title}" }
-}
-
-fn is_possessive(method: Method) -> Bool { method.title.contains("’s ") }
-
 fn explain(design: Design, shortfall: Shortfall) -> List<Text> {
   noun = design.nesting.noun(0)
   match shortfall {
@@ -94,12 +80,7 @@ fn explain(design: Design, shortfall: Shortfall) -> List<Text> {
     :too_few_units(_) => [
       "Only one {noun.one} has data, so nothing shows whether another {noun.one} would give the same result.",
     ]
-    :thin_combinations([only]) => [
-      "The {combination_name(design, only)} combination has fewer than two {noun.many} with data, so its effect can’t be told from the quirks of one {noun.one}.",
-    ]
-    :thin_combinations(several) => [
-      "The {listed(several.map(it => combination_name(design, it)))} combinations each have fewer than two {noun.many} with data, so their effects can’t be told from the quirks of single {noun.many}.",
-    ]
+    :thin_combinations(combinations) => [thin_combinations(design, combinations)]
     :too_few_sets(method, complete) => {
       test = if is_possessive(method) { Text(method.title) } else { "A {method.title}" }
       groups = if design.factors[0].groups.size == 2 { "both groups" } else { "every group" }
@@ -113,8 +94,15 @@ fn explain(design: Design, shortfall: Shortfall) -> List<Text> {
 
 fn thin_group(design: Design, thin: Group) -> Text {
   factor = design.factors[thin.factor]
-  noun = design.nesting.noun(factor.given_to)
-  "The “{group_name(factor, thin.group)}” group has fewer than two {noun.many} with data, so its effect can’t be told from the quirks of one {noun.one}."
+  subject = "The “{group_name(factor, thin.group)}” group"
+  fewer_than_two(subject, design.nesting.noun(factor.given_to), with_data: true)
+}
+
+fn thin_combinations(design: Design, combinations: [List<Size>]) -> Text {
+  is_plural = combinations.size > 1
+  named = listed(combinations.map(groups => combination_name(design, groups)))
+  subject = "The {named} {if is_plural { "combinations" } else { "combination" }}"
+  fewer_than_two(subject, design.nesting.noun(0), with_data: true, is_plural: is_plural)
 }
 
 // Gives "“cool + dry”", for a combination of the outermost units' groups.
