@@ -24,6 +24,10 @@ pub type Conclusion =
   | partly_filled(plan: Plan, blocks: List<Size>)
   | worked(Worked)
 
+// An accepted table and what it gets. Whatever reports on her data takes this whole, so that it has
+// the design with her groups, and can't be handed the drawing's.
+pub data Assessed { filled: Filled, conclusion: Conclusion }
+
 table test_for(method: Method, groups: Size) -> Test? {
   :welch_t       | _ => :welch_t
   :paired_t      | _ => :paired_t

@@ -1,13 +1,13 @@
 // What an accepted table gets: its result, or the reason that there's none.
-import ../filled/checking { Value }
-import ../filled/conclusion { Conclusion }
-import ../rules/design { Design }
+import ../filled/conclusion { Assessed }
 import ../words/report
 import ../words/shortfalls
 import ./analysis { Description }
 import ./worked { WorkedOut }
 
-pub view Findings(design: Design, values: [Value], conclusion: Conclusion, description: [Text]) {
+pub view Findings(assessed: Assessed, description: [Text]) {
+  design = assessed.filled.design
+  conclusion = assessed.conclusion
   is_too_few = conclusion is :too_little(_)
 
   <section
@@ -20,7 +20,7 @@ pub view Findings(design: Design, values: [Value], conclusion: Conclusion, descr
     for position, note in shortfalls.notes(design, conclusion) key position {
       <p class="note">{note}</p>
     }
-    if shortfalls.unequal_means(design, values, conclusion) is some(warning) {
+    if shortfalls.unequal_means(assessed) is some(warning) {
       <p class="alert warning">{warning}</p>
     }
     if conclusion is :worked(worked) { <WorkedOut design={design} worked={worked}/> }

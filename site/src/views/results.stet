@@ -1,8 +1,8 @@
 // Everything that the page works out from the answers.
 import extra/code_view
 import widgets/tabs
-import ../filled/checking { Checked, Filled, check_table }
-import ../filled/conclusion { Conclusion, conclude }
+import ../filled/checking { Checked, check_table }
+import ../filled/conclusion { Assessed, conclude }
 import ../outputs/r_script { r_script }
 import ../rules/advice { Advice, advise }
 import ../rules/answers { Answers }
@@ -23,19 +23,23 @@ import ./loading
 import ./verdict { Verdict }
 import ./your_data { YourData }
 
+// `design` is the study as it was described and drawn. The one with her groups stays in `assessed`.
 pub view Results(answers: Answers, design: Design) {
   live advice = advise(design)
   live layout = false_alarms.layout(design)
   live checked: Checked? = loading.loaded?.text.map(text => check_table(design, text))
-  live filled: Filled? = if @checked is some(:accepted(found)) { found } else { none }
-  live conclusion: Conclusion? = if @filled is some(found) { conclude(design, found) } else { none }
-  live description = if @filled is some(found) and @conclusion is some(reached) {
-    shortfalls.description(found.design, @advice, found.values, reached)
+  live assessed: Assessed? = if @checked is some(:accepted(filled)) {
+    Assessed { filled, conclusion: conclude(design, filled) }
   } else {
-    referral.description(design, @advice)
+    none
   }
 
-  <Verdict design={design} filled={@filled}/>
+  live description = match @assessed {
+    some(found) => shortfalls.description(@advice, found)
+    none => referral.description(design, @advice)
+  }
+
+  <Verdict design={design} filled={@assessed?.filled}/>
   match @advice {
     :analysis(plan) => <Analysis design={design} plan={plan}/>
     :referral(obstacles) => <Referral
@@ -47,14 +51,7 @@ pub view Results(answers: Answers, design: Design) {
   }
   <Takeaways design={design} advice={@advice} description={@description}/>
   <YourData design={design} checked={@checked}/>
-  if @filled is some(found) and @conclusion is some(reached) {
-    <Findings
-      design={found.design}
-      values={found.values}
-      conclusion={reached}
-      description={@description}
-    />
-  }
+  if @assessed is some(found) { <Findings assessed={found} description={@description}/> }
   if @layout is some(layout) { <Experiment design={design} layout={layout}/> }
 }
 

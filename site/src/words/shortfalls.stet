@@ -1,6 +1,6 @@
 // Says what the missing measurements mean for the analysis, and why there may be no result.
 import ../filled/checking { Value }
-import ../filled/conclusion { Conclusion }
+import ../filled/conclusion { Assessed, Conclusion }
 import ../filled/coverage { measurements_in_each, units_with_data }
 import ../filled/shortfall { Group, Shortfall, is_compared }
 import ../rules/advice { Advice }
@@ -12,12 +12,10 @@ import ./referral { fewer_than_two }
 import ./summary { unit_noun }
 
 // The study's description, and then how much of it has data.
-pub fn description(
-  design: Design,
-  advice: Advice,
-  values: [Value],
-  conclusion: Conclusion,
-) -> List<Text> {
+pub fn description(advice: Advice, assessed: Assessed) -> List<Text> {
+  design = assessed.filled.design
+  values = assessed.filled.values
+  conclusion = assessed.conclusion
   var counts: List<Text> = [checks.missing(values)]
   for factor in design.factors {
     // A referred study may have thousands of occasions.
@@ -131,10 +129,11 @@ fn units_are(design: Design, units: [Size]) -> Text {
   "{capitalized(noun.many)} {listed(runs)} are"
 }
 
-pub fn unequal_means(design: Design, values: [Value], conclusion: Conclusion) -> Text? {
-  (tier, counts) = match conclusion {
+pub fn unequal_means(assessed: Assessed) -> Text? {
+  design = assessed.filled.design
+  (tier, counts) = match assessed.conclusion {
     :left_to_script(plan) | :partly_filled(plan, _) =>
-      (plan.tier, measurements_in_each(design, values, plan.tier))
+      (plan.tier, measurements_in_each(design, assessed.filled.values, plan.tier))
     :worked(found) => (
       found.plan.tier,
       found.groups.flat_map(group => group.map(cell => Int(cell.measurements.size))),
