@@ -1,10 +1,8 @@
 // Reads the columns that a script names, and gathers the downloaded table's rows by them as R
 // would.
 import csv
-import ../rules/advice { advise }
 import ../rules/fieldwork { fieldwork, seeds }
-import ../rules/reconstruct { reconstruct }
-import ./r_script { r_script }
+import ./script_helpers { Script, between, script_if_advised }
 
 // Numbers the rows so that those gathered together have the same number. The numbers are given out
 // in order, so two ways of gathering are the same just if their lists are equal.
@@ -29,10 +27,8 @@ fn piles(gathering: Gathering) -> Size { Set.of(gathering).size }
 data Run { design: Design, plan: Plan, script: Text, sheet: List<List<Text>> }
 
 fn run_for(seed: Int) -> Run? {
-  design = reconstruct(fieldwork(seed).answers)
-  :analysis(plan) = advise(design) else return none
-  sheet = csv.rows(data_sheet.to_csv(design), ',')
-  Run { script: r_script(design, plan), sheet, design, plan }
+  Script { design, plan, text } = try script_if_advised(fieldwork(seed).answers)
+  Run { script: text, sheet: csv.rows(data_sheet.to_csv(design), ','), design, plan }
 }
 
 fn Run.by_columns(self, names: Str, separator: Str) -> Gathering {
@@ -50,13 +46,9 @@ fn Run.by_group(self, index: Size) -> Gathering {
   gathered(List.filled_by(@sheet.size - 1, row => data_sheet.cell(@design, row, :factor(index))))
 }
 
-fn Run.between(self, start: Str, end: Str) -> List<Text> {
-  @script.split_text(start).list()[1..].map(rest => Text(rest.cut_text(end).0))
-}
-
 // Which rows go into each of the values that the method is given.
 fn Run.values(self) -> Gathering {
-  match @between("aggregate(outcome ~ ", ",")[..] {
+  match between(@script, "aggregate(outcome ~ ", ",")[..] {
     [keys] => @by_columns(keys, " + ")
     else => List.filled_by(@sheet.size - 1, row => Size(row))
   }
@@ -80,7 +72,7 @@ test "the script averages each of the plan's units by itself, and never across g
 test "a matched script has one value for each tray in each group" {
   run = run_for(each(0..seeds)) else return
   if run.plan.method.assumes != :matched { return }
-  [keys] = (run.between("list(", ")") + run.between("aov(outcome ~ ", ", data"))[..]
+  [keys] = (between(run.script, "list(", ")") + between(run.script, "aov(outcome ~ ", ", data"))[..]
     else panic("it names them")
   (set, some(group)) =
     keys.cut_text(if keys.has('+') { " + " } else { ", " }) else panic("there are two")
@@ -92,7 +84,7 @@ test "a matched script has one value for each tray in each group" {
 
 test "a mixed model has one random effect for each thing that several values share" {
   run = run_for(each(0..seeds)) else return
-  effects = run.between("(1 | ", ")").map(names => run.by_columns(names, ":"))
+  effects = between(run.script, "(1 | ", ")").map(names => run.by_columns(names, ":"))
   expect effects.is_empty() == (run.plan.method.assumes != :grouped)
   if effects.is_empty() { return }
 

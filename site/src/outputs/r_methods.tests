@@ -1,5 +1,5 @@
 // Holds each script to the method that the page names.
-import ../rules/advice { advise }
+import ../rules/advice { Plan }
 import ../rules/answers { Answers, Treatment }
 import ../rules/design { Scale }
 import ../rules/fieldwork { fieldwork, seeds }
@@ -7,6 +7,7 @@ import ../rules/methods { Method }
 import ../rules/reconstruct { reconstruct }
 import ../rules/studies { simple }
 import ./r_script { r_script }
+import ./script_helpers { between, script_if_advised }
 
 // What each method is in R, by the name that the page gives it. TERMS stands for what explains the
 // outcome. Whoever changes a row should check it against R's manual, and not against the script.
@@ -95,20 +96,14 @@ fn layouts() -> List<Layout> {
   found
 }
 
-// What a script does once the table has been read, without its comments.
-fn after_reading(script: Str) -> Text {
-  rest = script.cut_text("study[!is.na(study$outcome), ]").1 else panic("that ends the reading")
-  rest.lines().map(line => Text(line.cut('#').0.trim())).filter(it => not it.is_empty()).join("\n")
-}
-
 test "each of the 32 methods has a script that runs it, and nothing else" {
   var advised = Set<Text>()
   for layout in layouts() {
-    design = reconstruct(layout.answers)
-    :analysis(plan) = advise(design) else continue
+    script = script_if_advised(layout.answers) else continue
+    plan = script.plan
     call = in_r(plan.method.title) else panic("{plan.method.name} needs a row")
-    var steps = List<Text>()
-    if plan.averages(design) {
+    var steps: List<Text> = ["study <- study[!is.na(study$outcome), ]"]
+    if plan.averages(script.design) {
       keys = layout.answers.treatments.map(it => " + {it.name}").join("")
       steps.push("study <- aggregate(outcome ~ tray{keys}, data = study, FUN = mean)")
     }
@@ -123,20 +118,29 @@ test "each of the 32 methods has a script that runs it, and nothing else" {
       if layout.terms != "1" { steps.push(test_of_terms(plan.method)) }
     }
 
-    expect after_reading(r_script(design, plan)) == steps.join("\n")
+    expect script.steps().join("\n") == steps.join("\n")
     advised.add(plan.method.title)
   }
 
   expect advised.size == 32 and Method.all.size == 32
 }
 
+// The layouts' mixed models all have whole trays treated. Here the treatment is inside each tray.
+test "each method for related values makes a call that allows for them" {
+  design = reconstruct(simple(:amount, [10, 20], 1))
+  for method in Method.all.filter(it => it.assumes != :independent) {
+    call = in_r(method.title) else panic("{method.name} needs a row")
+    expect r_script(design, Plan { method, tier: 1, groupings: [0] })
+      .contains(call.replace("TERMS", "heat"))
+  }
+}
+
 test "in any study, a fitted model adds each number, and crosses all of the groups and the time" {
   answers = fieldwork(each(0..seeds)).answers
-  design = reconstruct(answers)
-  :analysis(plan) = advise(design) else return
-  fit = r_script(design, plan).cut_text("fit <- ").1 else return
-  formula = fit.cut_text(" ~ ").1 else panic("a model has a formula")
-  terms = formula.cut(',').0.split_text(" + ").list().filter(it => not it.starts_with("(1 | "))
+  script = script_if_advised(answers) else return
+  fit = script.steps().first_where(line => line.starts_with("fit <- ")) else return
+  terms =
+    between(fit, " ~ ", ",")[0].split_text(" + ").list().filter(it => not it.starts_with("(1 | "))
 
   var crossed = answers.treatments.filter(it => it.origin != :number).map(it => it.name)
   if answers.repeats.kind == :over_time { crossed.push("week") }

@@ -2,14 +2,12 @@
 import csv
 import unicode
 import ../filled/tables { Table }
-import ../rules/advice { advise }
 import ../rules/answers { Answers, Repeats }
 import ../rules/examples { Example }
 import ../rules/fieldwork { fieldwork, seeds }
-import ../rules/reconstruct { reconstruct }
 import ../rules/studies { simple }
 import ./formula
-import ./r_script { r_script }
+import ./script_helpers { between, script_for, script_if_advised }
 
 type Vector = numbers(List<F64>) | factor(cells: List<Text>, levels: List<Text>)
 
@@ -45,11 +43,6 @@ fn as_label(cells: List<Text>) -> Vector {
   :factor(cells, numerals.map(it => it.1) + names.filter(name => name.to_float() is none))
 }
 
-fn list_in(script: Str, name: Str) -> Text {
-  rest = script.cut_text("{name} <- c(").1 else panic("the script has this list")
-  rest.cut(')').0
-}
-
 // The columns as the method gets them, once `written` has gone round the download's empty cells.
 fn read_in_r(answers: Answers, written: [Text]) -> Map<Text, Vector> {
   var table = tables.filled(answers, "")
@@ -63,22 +56,22 @@ fn read_in_r(answers: Answers, written: [Text]) -> Map<Text, Vector> {
 }
 
 fn read_table(answers: Answers, table: Table) -> Map<Text, Vector> {
-  design = reconstruct(answers)
-  :analysis(plan) = advise(design) else panic("it's supported")
-  lines = r_script(design, plan).lines().filter(it => not it.is_empty() and it[0] != '#')
-  script = lines.filter(it => not it.starts_with("typed$")).join("\n")
-  (labels, numbers) = (list_in(script, "labels"), list_in(script, "numbers"))
+  script = script_for(answers)
+  lines = script.code()
+  code = lines.filter(it => not it.starts_with("typed$")).join("\n")
+  labels = between(code, "labels <- c(", ")")[0]
+  numbers = between(code, "numbers <- c(", ")")[0]
   start = opening
     .replace("LABELS", labels)
     .replace("NUMBERS", numbers)
-    .replace("OUTCOME", formula.column(design, :outcome))
-  expect script.starts_with("{start}\n")
+    .replace("OUTCOME", formula.column(script.design, :outcome))
+  expect code.starts_with("{start}\n")
 
   sheet = table.rows.map(row => row.map(cell => Text(unicode.trim(cell))))
   expect "{labels} {numbers}".words().list().size == sheet[0].size
   var study = Map<Text, Vector>()
   for place, name in sheet[0] {
-    is_unmarked = lines.any(it => it.starts_with(unmarks.replace("COLUMN", name)))
+    is_unmarked = lines.has(unmarks.replace("COLUMN", name))
     cells =
       sheet[1..].map(row => if is_unmarked { csv.unescape_formula(row[place]) } else { row[place] })
     study[name] = if labels.contains("\"{name}\"") {
@@ -156,7 +149,7 @@ fn is_number(answers: Answers, heading: Str) -> Bool {
 
 test "in any study, labels are factors in R, and numbers stay numbers" {
   answers = fieldwork(each(0..seeds)).answers
-  if advise(reconstruct(answers)) is :referral(_) { return }
+  if script_if_advised(answers) is none { return }
   for heading, column in read_in_r(answers, ["1", "0"]) {
     if is_number(answers, heading) {
       expect column is :numbers(values) and values[..2] == [1.0, 0.0]

@@ -1,27 +1,14 @@
 // R isn't run, so this follows its manual to work out what a script has at each line, once the
 // table has been read.
 import ../filled/tables { Table }
-import ../rules/advice { advise }
-import ../rules/answers { Answers }
 import ../rules/fieldwork { fieldwork, seeds }
 import ../rules/methods { Method }
-import ../rules/reconstruct { reconstruct }
 import ./data_sheet
-import ./r_script { r_script }
-
-// The lines from the one that drops the empty rows, without their comments.
-fn steps(study: Answers) -> List<Text> {
-  design = reconstruct(study)
-  :analysis(plan) = advise(design) else panic("it's supported")
-  lines = r_script(design, plan).lines().map(line => Text(line.cut('#').0.trim()))
-  start = lines.find_where(it => it.starts_with("study <- study[")) else panic("it drops them")
-  lines[start..].filter(it => not it.is_empty())
-}
+import ./script_helpers { between, script_for, script_if_advised }
 
 // The names between these two pieces of a line.
 fn names_in(line: Str, start: Str, end: Str) -> List<Text> {
-  rest = line.cut_text(start).1 else panic("the line has this call")
-  rest.cut_text(end).0
+  between(line, start, end)[0]
     .words()
     .list()
     .filter(it => it is not "~" | "+")
@@ -40,7 +27,8 @@ fn aggregated(table: Table, line: Str) -> Table {
 }
 
 test "the paired t test of plants' means gets a pair from each tray" {
-  [_, averaging, matching, _] = steps(tables.plants_study())[..] else panic("it has these steps")
+  [_, averaging, matching, _] =
+    script_for(tables.plants_study()).steps()[..] else panic("it has these steps")
   keys = names_in(matching, "list(", ")")
   means = aggregated(tables.plants(), averaging)
   expect keys == ["tray", "temperature"] and means.rows[0].has("tray")
@@ -51,7 +39,8 @@ test "the paired t test of plants' means gets a pair from each tray" {
 }
 
 test "the blocked ANOVA of plots' means gets each one's block and variety" {
-  [_, averaging, anova] = steps(tables.plots_study())[..] else panic("it has these steps")
+  [_, averaging, anova] =
+    script_for(tables.plots_study()).steps()[..] else panic("it has these steps")
   terms = names_in(anova, "aov(", ", data")
   means = aggregated(tables.plots(), averaging)
   expect terms == ["yield", "block", "variety"] and means.rows[0].has("block")
@@ -95,15 +84,13 @@ test "in any study, a script has every column that it uses, at the line where it
   set_time_limit(120s)
   var averaged = Set<Method>()
   for seed in 0..seeds {
-    study = fieldwork(seed).answers
-    design = reconstruct(study)
-    :analysis(plan) = advise(design) else continue
-    if plan.averages(design) { averaged.add(plan.method) }
+    script = script_if_advised(fieldwork(seed).answers) else continue
+    if script.plan.averages(script.design) { averaged.add(script.plan.method) }
 
     // r_reading.tests shows that `study` starts with all of the table's columns.
-    var columns = data_sheet.columns(design).map(column => column.name)
+    var columns = data_sheet.columns(script.design).map(column => column.name)
     var defined: List<Text> = ["study", "mean", "binomial", "TRUE", "FALSE"]
-    for line in steps(study) {
+    for line in script.steps() {
       expect names_used(line).filter(name => not columns.has(name) and not defined.has(name)) == []
       if line.cut_text(" <- ") is (name, some(value)) {
         defined.push(name)
