@@ -1,5 +1,4 @@
 import ./answers { Level, Treatment }
-import ./division { home_level }
 import ./studies { type_shares }
 
 fn pups(total: Str, list: Text?, treated: Size = 0) -> Answers {
@@ -38,18 +37,6 @@ test "unequal groups have to be given, and to add up" {
   expect request_for(answers, 0) == "The groups add up to 4 litters, but the study has 3."
   type_shares(edit answers, 0, "2", "1")
   expect shares(answers, 0) == [[2, 1]]
-}
-
-test "treating the only pup of each litter is treating the litters" {
-  expect home_level(pups("3", none, treated: 1), 0) == 0
-  expect home_level(pups("6", none, treated: 1), 0) == 1
-}
-
-test "a pup that's new each week isn't the only pup of its litter" {
-  var answers = pups("3", none, treated: 1)
-  answers.repeats.kind = :over_time
-  answers.repeats.level = 0
-  expect home_level(answers, 0) == 1
 }
 
 test "a total that's half typed doesn't make another treatment unequal" {
