@@ -14,7 +14,9 @@ pub fn script_if_advised(study: Answers) -> Script? {
   Script { text: r_script(design, plan), design, plan }
 }
 
-pub fn script_for(study: Answers) -> Script { script_if_advised(study) else panic("it's supported") }
+pub fn script_for(study: Answers) -> Script {
+  script_if_advised(study) else panic("it's supported")
+}
 
 // Its lines, without the comments and the empty ones.
 pub fn Script.code(self) -> List<Text> {
