@@ -99,9 +99,12 @@ pub fn advise(design: Design) -> Advice {
 
   plan = best_plan(design) else return :referral([:no_standard_method])
 
+  // If only the outermost units were treated, their means would have served.
+  prove if lacks_clusters(plan.method, design.nesting.size_of(0)) {
+    grounds.is_clustered(design) and deepest_factor_tier(design) > 0
+  }
+
   if lacks_clusters(plan.method, design.nesting.size_of(0)) {
-    // If only the outermost units were treated, their means would have served.
-    prove grounds.is_clustered(design) and deepest_factor_tier(design) > 0
     return :referral([:too_few_clusters])
   }
 
